@@ -1,0 +1,198 @@
+// The shape of a reporting tree. Its places are numbered from the top down, so the top is 0 and a
+// parent always has a lower number than its children. A loop or a second top can't be written.
+
+pub type Tree { pub readonly parents: List<Size> = [] }  // The top's entry means nothing.
+  claim every place in 1..@parents.size { @parents[place] < place }
+
+pub fn Tree.new() -> Tree { Tree {} }
+
+// Adds a place under `parent`. The first place to be added is the top.
+pub fn Tree.add(edit self, parent: Size) {
+  require @parents.is_empty() or parent < @parents.size
+
+  @parents.push(parent)
+}
+
+// Whether `leader` is `place` itself, or is on its chain of parents.
+pub spec fn Tree.covers(self, leader: Int, place: Int) -> Bool {
+  decreases place
+
+  place == leader or (0 < place < @parents.size and @covers(leader, @parents[place]))
+}
+
+pub proof fn every_chain_reaches_the_top(tree: Tree, place: Int) {
+  require 0 <= place < tree.parents.size
+  claim tree.covers(0, place)
+}
+
+pub proof fn no_chain_loops(tree: Tree, leader: Int, place: Int) {
+  about tree.covers(leader, place)
+  claim if tree.covers(leader, place) { leader <= place }
+}
+
+// Returns the lowest place that covers both.
+pub fn Tree.lowest_over(self, first: Size, second: Size) -> Size {
+  require first < @parents.size, second < @parents.size
+  claim terminates
+  claim result < @parents.size
+  claim @covers(result, first) and @covers(result, second)
+  claim every leader: Int {
+    if @covers(leader, first) and @covers(leader, second) { @covers(leader, result) }
+  }
+
+  var left = first, right = second
+  while left != right {
+    decreases left + right
+    invariant left <= first and right <= second
+    invariant every leader: Int {
+      (@covers(leader, left) and @covers(leader, right))
+        == (@covers(leader, first) and @covers(leader, second))
+    }
+
+    // The higher number can't be above the lower, so it's safe to climb from.
+    if left > right { left = @parents[left] } else { right = @parents[right] }
+  }
+
+  prove @covers(left, left)
+  left
+}
+
+// Returns, for each place, the number of steps in the longest chain beneath it.
+pub fn Tree.layers(self) -> List<Int> {
+  claim result.size == @parents.size
+  claim every place in 0..result.size { result[place] >= 0 }
+  claim every place in 1..result.size { result[@parents[place]] > result[place] }
+  claim every leader in 0..result.size {
+    result[leader] == 0 or any place in 1..result.size {
+      @parents[place] == leader and result[leader] == result[place] + 1
+    }
+  }
+
+  var layers = List.filled(@parents.size, 0)
+  for place in reverse 1..@parents.size {
+    invariant every leader in 0..layers.size { layers[leader] >= 0 }
+    invariant every done in place..layers.size { layers[@parents[done]] > layers[done] }
+    invariant every leader in 0..layers.size {
+      layers[leader] == 0 or any done in place..layers.size {
+        @parents[done] == leader and layers[leader] == layers[done] + 1
+      }
+    }
+
+    parent = @parents[place]
+    layers[parent] = max(layers[parent], layers[place] + 1)
+  }
+
+  layers
+}
+
+// The sum of the amounts of all the places beneath `leader`, among the first `count`.
+pub spec fn Tree.sum_beneath(self, leader: Int, amounts: [Int], count: Int) -> Int {
+  decreases count
+
+  if count <= 0 or count > amounts.size { return 0 }
+  place = count - 1
+  is_beneath = place != leader and @covers(leader, place)
+  @sum_beneath(leader, amounts, place) + if is_beneath { amounts[place] } else { 0 }
+}
+
+// The sum of the amounts of the children of `leader`, from the place `first` on.
+pub spec fn Tree.sum_of_children(self, leader: Int, amounts: [Int], first: Int) -> Int {
+  decreases amounts.size - first
+
+  if first < 1 or first >= amounts.size or first >= @parents.size { return 0 }
+  is_child = @parents[first] == leader
+  @sum_of_children(leader, amounts, first + 1) + if is_child { amounts[first] } else { 0 }
+}
+
+// Given an amount for each place, returns the total beneath each place, which leaves out its own.
+pub fn Tree.totals(self, amounts: [Int]) -> List<Int> {
+  require amounts.size == @parents.size
+  claim result.size == amounts.size
+
+  // A total is the children's amounts plus the totals beneath those children.
+  claim every leader in 0..result.size {
+    result[leader] == @sum_of_children(leader, amounts, 1) + @sum_of_children(leader, result, 1)
+  }
+
+  // Nobody beneath a leader is missed or counted twice, and nobody else is counted.
+  claim every leader in 0..result.size {
+    result[leader] == @sum_beneath(leader, amounts, amounts.size)
+  }
+
+  var totals = List.filled(amounts.size, 0)
+  prove every leader in 0..totals.size { @sum_beneath(leader, totals, totals.size) == 0 } by {
+    zeros_add_nothing(self, leader, totals, totals.size)
+  }
+
+  for place in reverse 1..amounts.size {
+    invariant totals.size == amounts.size
+    invariant every leader in 0..totals.size {
+      totals[leader]
+        == @sum_of_children(leader, amounts, place) + @sum_of_children(leader, totals, place)
+    }
+
+    // What a leader still lacks is held by the places beneath it that haven't passed theirs up.
+    invariant every leader in 0..totals.size {
+      @sum_beneath(leader, amounts, amounts.size)
+        == totals[leader]
+          + @sum_beneath(leader, amounts, place)
+          + @sum_beneath(leader, totals, place)
+    }
+
+    spec before = totals
+    parent = @parents[place]
+    totals[parent] += amounts[place] + totals[place]
+    prove every leader in 0..totals.size {
+      totals[leader]
+        == @sum_of_children(leader, amounts, place) + @sum_of_children(leader, totals, place)
+    } by {
+      earlier_places_are_ignored(self, leader, before, totals, place + 1)
+    }
+
+    prove every leader in 0..totals.size {
+      @sum_beneath(leader, amounts, amounts.size)
+        == totals[leader]
+          + @sum_beneath(leader, amounts, place)
+          + @sum_beneath(leader, totals, place)
+    } by {
+      one_place_changes(self, leader, before, totals, parent, place)
+    }
+  }
+
+  totals
+}
+
+proof fn zeros_add_nothing(tree: Tree, leader: Int, zeros: [Int], count: Int) {
+  require every amount in zeros { amount == 0 }
+  claim tree.sum_beneath(leader, zeros, count) == 0
+}
+
+proof fn earlier_places_are_ignored(
+  tree: Tree,
+  leader: Int,
+  before: [Int],
+  after: [Int],
+  first: Int,
+) {
+  require first >= 0, before.size == after.size
+  require every place in first..before.size { before[place] == after[place] }
+  claim tree.sum_of_children(leader, before, first) == tree.sum_of_children(leader, after, first)
+}
+
+proof fn one_place_changes(
+  tree: Tree,
+  leader: Int,
+  before: [Int],
+  after: [Int],
+  changed: Int,
+  count: Int,
+) {
+  require before.size == after.size, 0 <= changed < before.size, count <= before.size
+  require every place in 0..before.size { place == changed or before[place] == after[place] }
+  claim tree.sum_beneath(leader, after, count) - tree.sum_beneath(leader, before, count)
+    == if changed < count and changed != leader and tree.covers(leader, changed) {
+      after[changed] - before[changed]
+    } else {
+      0
+    }
+}

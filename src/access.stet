@@ -3,8 +3,11 @@
 import keys
 import sql { Row }
 import server/auth
-import server/http { SignedIn }
+import server/db { Tx }
+import server/http { MaybeStaff, SignedIn, Staff }
 import server/tables
+import server/verbs
+import ./records { PersonId }
 
 // ## Callers
 
@@ -14,12 +17,25 @@ pub type Role = employee | personnel | admin
 // The admin isn't in the reporting tree. No person's id has a colon.
 const admin_id: Str = "service:admin"
 
+pub type Admin = verbs.HasRole<Text, 2>
+expect Int(Role.admin) == 2
+
+data TokenOwner is Row { id: Text, is_personnel: Bool }
+
+// The admin's token is a setting. Every other is stored, as its hash.
 pub fn sign_in(request: http.SignInRequest, admin_token: keys.Key) -> auth.SignIn<Text> {
   proof = auth.verify_key("ADMIN_TOKEN", request.bearer(), admin_token) catch e {
     return auth.key_unavailable(e)
   }
 
-  auth.by_proof_lookup(proof, _ => :found(copy admin_id, Int(Role.admin)))
+  if proof is not none {
+    return auth.by_proof_lookup(proof, _ => :found(copy admin_id, Int(Role.admin)))
+  }
+
+  auth.by_hash(request.bearer(), hash => {
+    owner = People.whole().find_by_token<TokenOwner>("token_hash", hash) else return :unknown
+    :found(owner.id, Int(if owner.is_personnel { Role.personnel } else { Role.employee }))
+  })
 }
 
 // ## Tables
@@ -35,3 +51,17 @@ People is tables.Shared {
 fn employed() -> sql.Writable<People, sql.Everyone> { People.rows().where("not has_left") }
 
 pub fn people() -> sql.Rows<People> { employed().read_only() }
+
+// The people whose salaries the caller may see.
+pub fn salaries(user: MaybeStaff<Text>) -> sql.Rows<People> {
+  if user.staff is none { people().where("id = {user.caller.id}") } else { people() }
+}
+
+pub fn people_for_staff(_: Staff<Text>) -> sql.Writable<People, sql.Everyone> { employed() }
+
+pub fn people_for_admin(_: Admin) -> sql.Writable<People, sql.Everyone> { employed() }
+
+// Returns one of `ids` that's someone's, even if they've left.
+pub fn used_id(_: Staff<Text>, edit tx: Tx, ids: [PersonId]) -> Text? {
+  tx.one<Text>("select id from {People.rows()} where id = any({ids}) order by id limit 1")
+}

@@ -12,9 +12,11 @@ import server/http
 import ./access { Role }
 import ./database
 import ./people
+import ./tokens
 
 fn add_routes(edit router: http.Router<Text>) {
   people.add_routes(edit router)
+  tokens.add_routes(edit router)
   router.health("/healthz", () => true)
 }
 

@@ -1,24 +1,20 @@
 // These tests run the real server beside an empty database, on a simulated network and clock.
 import keys { FakeKeys }
+import tasks
 import server/db { Schema }
-import server/scenarios { TestClient, anonymous, as_user }
+import server/scenarios { anonymous }
 import server/test_db
+import ./clients {
+  admin, admin_token, conflict, hire, manager_of, set_up_company, signed_in, with_token,
+}
 
 with scenarios
-
-const admin_token: Str = "the admin's token for tests"
 
 // The test database accepts any client, so its password is empty.
 with Keys, KeyChecks =
   FakeKeys.with_keys([("DATABASE_URL", "".bytes), ("ADMIN_TOKEN", admin_token.bytes)])
 
 fn with_server(scene: fn()) { test_db.run(main, database.Migrations.steps, scene) }
-
-fn with_token(name: Str, token: Str) -> TestClient {
-  as_user(name).with_header("authorization", "Bearer {token}")
-}
-
-fn admin() -> TestClient { with_token("admin", admin_token) }
 
 // ## People
 
@@ -27,5 +23,60 @@ test "the directory starts empty, and is closed to strangers" {
     expect admin().get("/people").int_at("items.size") == 0
     expect anonymous().get("/people").status() == 401
     expect with_token("eve", "a guess at the admin's token").get("/people").status() == 401
+  })
+}
+
+test "personnel staff hire people, but only into the one tree" {
+  with_server(() => {
+    cast = set_up_company()
+    expect hire(cast.ada, "hal", "bo").status() == 403
+    expect conflict(hire(cast.gus, "hal", none)) == "several_tops"
+    expect conflict(hire(cast.gus, "hal", "zed")) == "unknown_manager"
+    expect conflict(hire(cast.gus, "hal", "hal")) == "reporting_loop"
+    expect conflict(hire(cast.gus, "di", "cy")) == "id_taken"
+    expect hire(cast.gus, "service:admin", "bo").status() == 400
+    expect hire(cast.gus, "hal", "bo", -1).status() == 400
+    expect hire(cast.gus, "hal", "bo").status() == 201
+    expect cast.di.get("/people?manager=bo").int_at("items.size") == 3
+  })
+}
+
+test "of two people who are hired as the top at once, only one gets in" {
+  with_server(() => {
+    statuses = tasks.map_index(2, i => hire(admin(), "top{i}", none).status())
+    expect statuses.sorted() == [201, 409]
+  })
+}
+
+test "a salary is shown only to its earner and to personnel staff" {
+  with_server(() => {
+    cast = set_up_company()
+    for client in [cast.di, cast.gus] {
+      expect client.get("/people/di").json_at("salary") == "80.00"
+    }
+
+    for path in ["/people", "/people/bo"] { expect not cast.di.get(path).contains("salary") }
+  })
+}
+
+test "personnel staff change someone's details, but not their manager" {
+  with_server(() => {
+    cast = set_up_company()
+    expect cast.bo.patch("/people/di", `{"salary":90.5}`).status() == 403
+    expect cast.gus.patch("/people/di", `{"salary":90.5}`).status() == 204
+    expect cast.gus.patch("/people/di", `{"manager":"cy"}`).status() == 400
+    expect cast.di.get("/people/di").json_at("salary") == "90.50" and manager_of("di") == "bo"
+  })
+}
+
+test "only the admin hands out tokens, and a replaced or revoked token stops working" {
+  with_server(() => {
+    cast = set_up_company()
+    expect cast.gus.post("/people/ada/token", `{}`).status() == 403
+    expect cast.gus.delete("/people/ada/token").status() == 403
+    renewed = signed_in("ada")
+    expect cast.ada.get("/people").status() == 401 and renewed.get("/people").status() == 200
+    expect admin().delete("/people/ada/token").status() == 204
+    expect renewed.get("/people").status() == 401
   })
 }

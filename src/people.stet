@@ -1,14 +1,24 @@
 // The routes for the people in the company.
+import error
+import format
 import json { Json }
 import sql { Row }
-import server/db { Page }
-import server/http { SignedIn }
+import server/db { Page, Tx }
+import server/http { Created, MaybeStaff, SignedIn, Staff }
 import server/owned
 import server/verbs { Verbs }
 import ./access
-import ./records { PersonId }
+import ./company
+import ./records { Name, Person, PersonId, Salary }
 
-pub fn add_routes(edit router: http.Router<Text>) { router.read("GET /people", list_people) }
+pub fn add_routes(edit router: http.Router<Text>) {
+  router.read("GET /people", list_people)
+  router.query("GET /people/:id", show_person)
+  router.change("PATCH /people/:id", change_details)
+
+  // A whole company can be loaded at once.
+  router.with(http.Options { max_body: 32 << 20 }, group => group.change("POST /people", hire))
+}
 
 // What anyone in the company may know about a person.
 data Listing is Row { id: PersonId, name: Text, title: Text, manager: PersonId?, team: Text? }
@@ -20,4 +30,31 @@ fn list_people(_: SignedIn<Text>, filter: Filter, paging: owned.Wanted<1000>) ->
   var rows = access.people()
   if filter.manager is some(manager) { rows = rows.where("manager = {manager}") }
   db.page<Listing>(rows, "id", paging.page())
+}
+
+data Profile is Json { listing: format.Flat<Listing>, salary: Salary? }
+
+fn show_person(user: MaybeStaff<Text>, edit tx: Tx, id: PersonId) -> Profile {
+  Profile {
+    listing: format.Flat(error.found(tx.find<Listing>(access.people(), id))),
+    salary: tx.one<Salary>("select salary from {access.salaries(user)} where id = {id}"),
+  }
+}
+
+data Hires is Json { people: List<Person> }
+data Hired is Json { hired: Int }
+
+fn hire(staff: Staff<Text>, edit tx: Tx, new: Hires) -> Created<Hired> {
+  company.hire(staff, edit tx, new.people)
+  Created(Hired { hired: new.people.size })
+}
+
+// A reporting line isn't here, since only a draft changes one.
+data Details is Json, Row { name: Name, title: Name, salary: Salary }
+data Editable is Row { id: PersonId, details: Details }
+
+fn change_details(staff: Staff<Text>, edit tx: Tx, id: PersonId, patch: http.Patch<Details>) {
+  rows = access.people_for_staff(staff)
+  before = error.found(tx.find<Editable>(rows, id))
+  tx.save(rows, before, Editable { id, details: patch.applied_to(before.details) })
 }

@@ -1,4 +1,5 @@
 // What the service knows about the company.
+import json { Json }
 import sql { Row }
 
 const id_characters = ascii_set_where(c => c is 'a'..='z' | '0'..='9' | '-' | '_')
@@ -16,7 +17,7 @@ pub type Name = Text
 pub type Money = Decimal(2)
 pub type Salary = Money where 0 <= it <= 10_000_000_000
 
-pub data Person is Row {
+pub data Person is Json, Row {
   id: PersonId,
   name: Name,
   title: Name,

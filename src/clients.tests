@@ -1,0 +1,63 @@
+// The callers and requests that the scenes in main.tests are made of.
+import json
+import server/scenarios { Reply, TestClient, as_user }
+
+pub const admin_token: Str = "the admin's token for tests"
+
+pub fn with_token(name: Str, token: Str) -> TestClient {
+  as_user(name).with_header("authorization", "Bearer {token}")
+}
+
+pub fn admin() -> TestClient { with_token("admin", admin_token) }
+
+pub fn signed_in(id: Str, is_personnel: Bool = false) -> TestClient {
+  grant = json.object().put("is_personnel", is_personnel).finish()
+  with_token(id, admin().post("/people/{id}/token", grant).text_at("token"))
+}
+
+pub fn hire(client: TestClient, id: Str, manager: Str?, salary: Int = 1) -> Reply {
+  var person = json.object().put("id", id).put("name", "Someone").put("title", "Engineer")
+  if manager is some(manager_id) { person = person.put("manager", manager_id) }
+  client.post("/people", "\{\"people\":[{person.put("salary", salary).finish()}]}")
+}
+
+pub data Cast {
+  ada: TestClient,
+  bo: TestClient,
+  cy: TestClient,
+  di: TestClient,
+  ed: TestClient,
+  gus: TestClient,
+}
+
+// ada leads bo and cy. bo leads di and ed, ed leads flo, and cy leads gus, who is personnel staff.
+pub fn set_up_company() -> Cast {
+  expect hire(admin(), "ada", none, 640).status() == 201
+  for (id, manager, salary) in [
+    ("bo", "ada", 320),
+    ("cy", "ada", 160),
+    ("di", "bo", 80),
+    ("ed", "bo", 40),
+    ("flo", "ed", 20),
+    ("gus", "cy", 10),
+  ] {
+    expect hire(admin(), id, manager, salary).status() == 201
+  }
+
+  Cast {
+    ada: signed_in("ada"),
+    bo: signed_in("bo"),
+    cy: signed_in("cy"),
+    di: signed_in("di"),
+    ed: signed_in("ed"),
+    gus: signed_in("gus", is_personnel: true),
+  }
+}
+
+// The code of a reply that has to be a 409.
+pub fn conflict(reply: Reply) -> Text {
+  expect reply.status() == 409
+  reply.text_at("code")
+}
+
+pub fn manager_of(id: Str) -> Text { admin().get("/people/{id}").text_at("manager") }

@@ -1,5 +1,6 @@
 // Who is calling, and which rows they may reach. A statement takes each table from one of these
 // functions, so a handler can't forget the rule.
+import error
 import keys
 import sql { Row }
 import server/auth
@@ -38,6 +39,27 @@ pub fn sign_in(request: http.SignInRequest, admin_token: keys.Key) -> auth.SignI
   })
 }
 
+// A manager, or one of the personnel staff. The person at the top is always a manager.
+pub check Planner { pub readonly id: Text, pub readonly is_manager: Bool, is_personnel: Bool }
+
+pub Planner is verbs.Caller<Text> {
+  checks = ["manager or personnel"]
+
+  fn admit(take by: SignedIn<Text>, _given: (), edit tx: Tx) -> Planner {
+    is_manager = tx.one<Text>("""
+      select id from {people()}
+      where manager = {by.id} or (id = {by.id} and manager is null) limit 1
+      """)
+      is not none
+    is_personnel = by.role >= Int(Role.personnel)
+    if not is_manager and not is_personnel {
+      fail error.forbidden("only managers and personnel staff may do this")
+    }
+
+    Planner { id: by.id, is_manager, is_personnel }
+  }
+}
+
 // ## Tables
 
 pub type People {}
@@ -65,3 +87,8 @@ pub fn people_for_admin(_: Admin) -> sql.Writable<People, sql.Everyone> { employ
 pub fn used_id(_: Staff<Text>, edit tx: Tx, ids: [PersonId]) -> Text? {
   tx.one<Text>("select id from {People.rows()} where id = any({ids}) order by id limit 1")
 }
+
+pub type Vacancies {}
+Vacancies is tables.Shared { name = "vacancy" }
+
+pub fn vacancies() -> sql.Rows<Vacancies> { Vacancies.rows().read_only() }

@@ -1,5 +1,5 @@
 // A company's people, arranged in their reporting tree.
-import ./records { Person, PersonId }
+import ./records { Opening, Person, PersonId }
 import ./tree { Tree }
 
 pub type Chart {
@@ -16,6 +16,9 @@ pub type Chart {
   claim every place in 1..@people.size {
     @people[place].manager == some(@people[@tree.parents[place]].id)
   }
+
+// A chart, and the vacancies under its people, by their ids.
+pub data Company { chart: Chart, vacancies: Map<Int, Opening> = Map() }
 
 // Why some people don't make one tree, and who is at fault.
 pub data Flaw { kind: FlawKind, people: List<PersonId> }

@@ -1,19 +1,27 @@
 // Reads and writes the company as it stands today.
 import error
+import sql { Row }
 import server/db { Tx }
 import server/http { Staff }
 import ./access
-import ./chart { Chart }
-import ./records { Person }
+import ./chart { Chart, Company }
+import ./records { Opening, Person }
 
 // A request may hold the whole company in memory.
 const max_people = 100_000
 
-pub fn load_chart(edit tx: Tx) -> Chart {
+fn load_chart(edit tx: Tx) -> Chart {
   people = tx.all<Person>(
     "select id, name, title, salary, manager, team from {access.people()} order by id"
   )
   Chart.of(people) catch flaw { panic("the saved people aren't one tree: {flaw.kind}") }
+}
+
+data VacancyRow is Row { id: Int, opening: Opening }
+
+pub fn load(edit tx: Tx) -> Company {
+  rows = tx.all<VacancyRow>("select * from {access.vacancies()} order by id")
+  Company { chart: load_chart(edit tx), vacancies: Map.of(rows, row => (row.id, row.opening)) }
 }
 
 // Adds all of `hired`, or nobody. They may report to each other.

@@ -27,5 +27,16 @@ pub Migrations is db.Schema {
         create unique index one_top on person ((true)) where manager is null
         """,
     ),
+    db.step(
+      "create_vacancy",
+      """
+        create table vacancy (
+          id bigserial primary key,
+          title text not null,
+          manager text collate "C" not null references person,
+          salary numeric(13, 2) not null check (salary >= 0));
+        create index vacancy_by_manager on vacancy (manager)
+        """,
+    ),
   ]
 }

@@ -11,12 +11,14 @@ import server/db { Db, Tx }
 import server/http
 import ./access { Role }
 import ./database
+import ./leaders
 import ./people
 import ./tokens
 
 fn add_routes(edit router: http.Router<Text>) {
   people.add_routes(edit router)
   tokens.add_routes(edit router)
+  leaders.add_routes(edit router)
   router.health("/healthz", () => true)
 }
 

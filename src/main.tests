@@ -80,3 +80,16 @@ test "only the admin hands out tokens, and a replaced or revoked token stops wor
     expect renewed.get("/people").status() == 401
   })
 }
+
+test "managers and personnel staff see the figures under every leader" {
+  with_server(() => {
+    cast = set_up_company()
+    for path in ["/leaders", "/vacancies"] { expect cast.di.get(path).status() == 403 }
+    for client in [cast.ed, cast.gus] {
+      reply = client.get("/leaders")
+      expect reply.int_at("leaders.size") == 4 and reply.text_at("leaders.0.id") == "ada"
+      expect reply.int_at("leaders.0.headcount") == 6 and reply.int_at("leaders.0.layers") == 3
+      expect reply.json_at("leaders.0.payroll") == "630.00"
+    }
+  })
+}

@@ -25,3 +25,6 @@ pub data Person is Json, Row {
   manager: PersonId?,  // none for the person at the top
   team: Name? = none,  // the name of the team that they lead
 }
+
+// What a vacancy offers.
+pub data Opening is Json, Row { title: Name, manager: PersonId, salary: Salary }

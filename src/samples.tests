@@ -1,23 +1,31 @@
 // Companies for the tests of the modules that use no database.
-import ./chart { Chart }
-import ./records { Money, Person, PersonId, Salary }
+import ./changes { Change, Transfer }
+import ./chart { Chart, Company }
+import ./records { Money, Opening, Person, PersonId, Salary }
 
 pub fn employee(id: PersonId, manager: PersonId?, salary: Salary = 1) -> Person {
   Person { id, name: "Someone", title: "Engineer", salary, manager }
 }
 
 // ada leads bo and cy. bo leads di and ed, ed leads flo, and cy leads gus.
-pub fn sample_chart() -> Chart {
+fn sample_chart() -> Chart {
   Chart.of([
     employee("ada", none, 640),
     employee("bo", "ada", 320),
-    employee("cy", "ada", 160),
+    Person { ..employee("cy", "ada", 160), team: "Sales" },
     employee("di", "bo", 80),
     employee("ed", "bo", 40),
     employee("flo", "ed", 20),
     employee("gus", "cy", 10),
   ])
 }
+
+pub fn sample_company() -> Company {
+  opening = Opening { title: "Analyst", manager: "cy", salary: 99 }
+  Company { chart: sample_chart(), vacancies: Map.of_pairs([(1, opening)]) }
+}
+
+pub fn transfer(person: PersonId, to: PersonId) -> Change { :transfer(Transfer { person, to }) }
 
 // Generated companies are small, so that generated changes often meet.
 pub type Number = Int where 0 <= it <= 6

@@ -1,0 +1,129 @@
+// Works out the company that a draft's changes would leave. They all happen at once, so their order
+// doesn't matter, and only the end result has to be a tree.
+import json { Json }
+import ./changes { Change }
+import ./chart { Chart, Company, Flaw }
+import ./records { Name, Opening, Person, PersonId }
+
+pub data Plan {
+  chart: Chart,
+  opened: List<Opening>,
+  ended: Set<Int>,  // the vacancies that are filled or closed
+}
+
+pub type ClashKind =
+  | unknown_person
+  | unknown_vacancy
+  | moved_twice
+  | vacancy_ended_twice
+  | already_leads_team
+  | leads_no_team
+  | several_tops
+  | reporting_loop
+
+pub data Clash is Json { kind: ClashKind, people: List<PersonId> = [], vacancy: Int? = none }
+pub data Clashes { list: List<Clash> }
+
+// Fails with Clashes if the changes don't fit the company, or each other.
+pub fn Plan.of(today: Company, changes: [Change]) -> Plan {
+  // A reorganization never changes how many people the company has.
+  claim if succeeds { result.chart.people.size == today.chart.people.size }
+
+  var sketch = Sketch { people: today.chart.people }
+
+  // Teams end first, so that a leader can give up one and start another.
+  for change in changes.sorted_by(change => change is not :disband_team(_)) {
+    sketch.make(today, change)
+  }
+
+  if not sketch.clashes.is_empty() { fail Clashes { list: sketch.clashes } }
+  after = Chart.of(sketch.people) catch flaw { fail Clashes { list: [clash_of(flaw)] } }
+  Plan { chart: after, opened: sketch.opened, ended: sketch.ended }
+}
+
+// The vacancies that there would be afterward.
+pub fn Plan.openings(self, today: Company) -> List<Opening> {
+  today.vacancies.filter((id, _) => not @ended.has(id)).values() + @opened
+}
+
+fn clash_of(flaw: Flaw) -> Clash {
+  match flaw.kind {
+    :several_tops => Clash { kind: :several_tops, people: flaw.people }
+    :reporting_loop => Clash { kind: :reporting_loop, people: flaw.people }
+    :repeated_id | :unknown_manager => panic("a draft adds nobody, and its managers were looked up")
+  }
+}
+
+// A plan in the making, whose people needn't be a tree yet.
+type Sketch {
+  people: List<Person>,  // by their places in today's chart
+  moved: Set<Size> = Set(),
+  opened: List<Opening> = [],
+  ended: Set<Int> = Set(),
+  clashes: List<Clash> = [],
+}
+
+// A change that clashes is noted and left out, so that the author hears of them all at once.
+fn Sketch.make(edit self, today: Company, change: Change) {
+  match change {
+    :transfer(transfer) => if @find(today, transfer.to) is not none {
+      @move(today, transfer.person, transfer.to)
+    }
+    :make_top(top) => @move(today, top.person, none)
+    :open_vacancy(opening) => if @find(today, opening.manager) is not none { @opened.push(opening) }
+    :fill_vacancy(fill) => @fill_vacancy(today, fill.vacancy, fill.person)
+    :close_vacancy(close) => _ = @end_vacancy(today, close.vacancy)
+    :new_team(team) => @start_team(today, team.name, team.leader, team.members)
+    :disband_team(team) => {
+      place = @find(today, team.leader) else return
+      if @people[place].team.take() is none { @note(:leads_no_team, team.leader) }
+    }
+  }
+}
+
+fn Sketch.move(edit self, today: Company, person: PersonId, manager: PersonId?) {
+  place = @find(today, person) else return
+  if @moved.has(place) { return @note(:moved_twice, person) }
+  @moved.add(place)
+  @people[place].manager = manager
+}
+
+fn Sketch.fill_vacancy(edit self, today: Company, vacancy: Int, person: PersonId) {
+  opening = @end_vacancy(today, vacancy) else return
+  place = @find(today, person) else return
+  @move(today, person, opening.manager)
+  @people[place].title = opening.title
+  @people[place].salary = opening.salary
+}
+
+fn Sketch.end_vacancy(edit self, today: Company, vacancy: Int) -> Opening? {
+  opening = today.vacancies.get(vacancy) else {
+    @clashes.push(Clash { kind: :unknown_vacancy, vacancy })
+    return none
+  }
+
+  if @ended.has(vacancy) {
+    @clashes.push(Clash { kind: :vacancy_ended_twice, vacancy })
+    return none
+  }
+
+  @ended.add(vacancy)
+  opening
+}
+
+fn Sketch.start_team(edit self, today: Company, name: Name, leader: PersonId, members: [PersonId]) {
+  place = @find(today, leader) else return
+  if @people[place].team is not none { return @note(:already_leads_team, leader) }
+  @people[place].team = name
+  for member in members { @move(today, member, leader) }
+}
+
+fn Sketch.find(edit self, today: Company, person: PersonId) -> Size? {
+  place = today.chart.place_of(person)
+  if place is none { @note(:unknown_person, person) }
+  place
+}
+
+fn Sketch.note(edit self, kind: ClashKind, person: PersonId) {
+  @clashes.push(Clash { kind, people: [person] })
+}

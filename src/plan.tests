@@ -1,0 +1,97 @@
+import ./changes { CloseVacancy, DisbandTeam, FillVacancy, MakeTop, NewTeam }
+import ./samples { Number, chain_above, generated_chart, numbered, sample_company, transfer }
+
+fn people_after(changes: [Change]) -> List<Person> {
+  Plan.of(sample_company(), changes).chart.people
+}
+
+fn person_after(changes: [Change], id: Str) -> Person {
+  people = people_after(changes)
+  people.first_where(person => person.id == id) else panic("nobody is lost")
+}
+
+fn clashes(changes: [Change]) -> List<Clash> {
+  _ = Plan.of(sample_company(), changes) catch Clashes(found) { return found.list }
+  []
+}
+
+fn new_team(name: Name, leader: PersonId, members: [PersonId]) -> Change {
+  :new_team(NewTeam { name, leader, members })
+}
+
+test "whoever moves takes their reports along" {
+  expect chain_above(people_after([transfer("ed", "cy")]), "flo") == ["ed", "cy", "ada"]
+}
+
+test "moves that are fine alone can make a loop together" {
+  (first, second) = (transfer("bo", "gus"), transfer("cy", "di"))
+  expect clashes([first]).is_empty() and clashes([second]).is_empty()
+  expect clashes([first, second])
+    == [Clash { kind: :reporting_loop, people: ["bo", "gus", "cy", "di"] }]
+}
+
+test "a manager and their report can trade places" {
+  people = people_after([transfer("ed", "flo"), transfer("flo", "bo")])
+  expect chain_above(people, "ed") == ["flo", "bo", "ada"]
+}
+
+test "a new top needs the old one to step down" {
+  promotion: Change = :make_top(MakeTop { person: "bo" })
+  expect clashes([promotion]) == [Clash { kind: :several_tops, people: ["ada", "bo"] }]
+  expect chain_above(people_after([promotion, transfer("ada", "bo")]), "cy") == ["ada", "bo"]
+}
+
+test "a vacancy gives its place, title and salary to whoever fills it" {
+  fill: Change = :fill_vacancy(FillVacancy { vacancy: 1, person: "di" })
+  di = person_after([fill], "di")
+  expect di.manager == "cy" and di.title == "Analyst" and di.salary == 99
+  expect Plan.of(sample_company(), [fill]).openings(sample_company()).is_empty()
+  expect clashes([fill, :close_vacancy(CloseVacancy { vacancy: 1 })])
+    == [Clash { kind: :vacancy_ended_twice, vacancy: 1 }]
+  expect clashes([fill, transfer("di", "ed")]) == [Clash { kind: :moved_twice, people: ["di"] }]
+}
+
+test "a new team gathers its members under its leader" {
+  team = new_team("Search", "di", ["flo", "gus"])
+  expect person_after([team], "di").team == "Search"
+  expect person_after([team], each("flo", "gus")).manager == "di"
+}
+
+test "a leader has one team at a time" {
+  (start, end) = (new_team("Growth", "cy", []), Change.disband_team(DisbandTeam { leader: "cy" }))
+  expect clashes([start]) == [Clash { kind: :already_leads_team, people: ["cy"] }]
+  expect clashes([end, end]) == [Clash { kind: :leads_no_team, people: ["cy"] }]
+  expect person_after([start, end], "cy").team == "Growth"
+  expect person_after([end], "cy").team is none
+}
+
+test "everything that doesn't exist is reported at once" {
+  expect clashes([
+    transfer("zed", "bo"),
+    transfer("di", "yan"),
+    :open_vacancy(Opening { title: "Analyst", manager: "xi", salary: 1 }),
+    :close_vacancy(CloseVacancy { vacancy: 9 }),
+  ])
+    == [
+      Clash { kind: :unknown_person, people: ["zed"] },
+      Clash { kind: :unknown_person, people: ["yan"] },
+      Clash { kind: :unknown_person, people: ["xi"] },
+      Clash { kind: :unknown_vacancy, vacancy: 9 },
+    ]
+}
+
+test "transfers do just what they say, unless they'd cut someone off from the top" (
+  shape: [u8; 6],
+  moves: Map<Number, Number>,
+) {
+  today = Company { chart: generated_chart(shape) }
+  var expected = today.chart.people.sorted_by(person => person.id[..])
+  for person, to in moves { expected[person].manager = numbered(to) }
+
+  transfers = moves.map((person, to) => transfer(numbered(person), numbered(to)))
+  if expected.all(person => chain_above(expected, person.id).size < expected.size) {
+    expect Plan.of(today, transfers).chart.people.sorted_by(person => person.id[..]) == expected
+  } else {
+    expect Plan.of(today, transfers) fails Clashes { .. }
+  }
+}

@@ -1,0 +1,132 @@
+// How far a draft has got with its approvals.
+import json { Json }
+import sql { Row }
+
+pub type Status =
+  | editing
+  | pending
+  | approved
+  | rejected
+  | outdated  // Someone or something that it names has gone.
+  | applied
+
+pub Status is Json
+pub Status is Row
+
+pub type Review {
+  pub readonly status: Status = :editing,
+
+  // Each request for approvals is a new round. A decision names the round that its maker saw.
+  pub readonly round: Int = 0,
+  pub readonly approvers: List<Text> = [],  // one for each thing to approve, in the draft's order
+  pub readonly approved_by: Set<Text> = Set(),
+}
+  claim if @status is :approved | :applied {
+    @approvers.size > 0 and @approvers.all(approver => @approved_by.has(approver))
+  }
+
+pub Review is Row
+
+pub table Refusal   | message: Literal {
+  already_applied   | "the draft has been applied"
+  already_submitted | "the draft has been submitted already"
+  not_submitted     | "the draft isn't waiting for a decision"
+  empty_draft       | "the draft has no changes"
+  old_round         | "the draft is in another round of approvals, so look at it again"
+  not_an_approver   | "the draft doesn't need your approval"
+  not_approved      | "the draft doesn't have all its approvals"
+  approvers_changed | "the draft's approvers have changed, so it has to be approved again"
+}
+
+pub fn Review.new() -> Review { Review {} }
+
+pub fn Review.is_submitted(self) -> Bool { @status is :pending | :approved }
+
+// Takes the draft back for its author to edit.
+pub fn Review.reopen(edit self) {
+  claim fails == (old @status == :applied)
+  claim if succeeds { @status == :editing and @approved_by.is_empty() }
+
+  if @status == :applied { fail Refusal.already_applied }
+  self = Review { round: @round }
+}
+
+pub fn Review.submit(edit self, required: [Text]) {
+  claim if old @status == :applied { fails }
+  claim if succeeds { @is_new_round(old self, required) }
+
+  if @status == :applied { fail Refusal.already_applied }
+  if @is_submitted() { fail Refusal.already_submitted }
+  if required.is_empty() { fail Refusal.empty_draft }
+  @start_round(required)
+}
+
+pub fn Review.approve(edit self, approver: Str, round: Int) {
+  claim succeeds
+    == ((old self).is_submitted() and round == old @round and (old @approvers).has(approver))
+  claim @approvers == old @approvers and @round == old @round
+  claim every other: Text {
+    @approved_by.has(other) == ((old @approved_by).has(other) or (succeeds and other == approver))
+  }
+
+  @check_open(round)
+  if not @approvers.has(approver) { fail Refusal.not_an_approver }
+  @approved_by.add(approver)
+  if @approvers.all(each => @approved_by.has(each)) { @status = :approved }
+}
+
+pub fn Review.reject(edit self, round: Int) {
+  claim if succeeds { (old self).is_submitted() and @status == :rejected }
+
+  @check_open(round)
+  self = Review { status: :rejected, round: @round, approvers: @approvers }
+}
+
+// Follows a change to the company. `required` is none if the draft names something that has gone.
+pub fn Review.follow(edit self, required: List<Text>?) {
+  claim if not (old self).is_submitted() or required == some(old @approvers) {
+    identical(self, old self)
+  } else if required is some(changed) {
+    @is_new_round(old self, changed)
+  } else {
+    @status == :outdated
+  }
+
+  if not @is_submitted() { return }
+  match required {
+    some(approvers) => if approvers != @approvers { @start_round(approvers) }
+    none => self = Review { status: :outdated, round: @round, approvers: @approvers }
+  }
+}
+
+// `required` is who has to approve the draft in the company as it is now.
+pub fn Review.apply(edit self, round: Int, required: [Text]) {
+  claim succeeds
+    == (old @status == :approved and round == old @round and required == old @approvers)
+  claim if succeeds { @status == :applied }
+  claim if succeeds {
+    every approver in required { (old @approved_by).has(approver) }
+  }
+
+  @check_open(round)
+  if @status != :approved { fail Refusal.not_approved }
+  if required != @approvers { fail Refusal.approvers_changed }
+  @status = :applied
+}
+
+spec fn Review.is_new_round(self, earlier: Review, required: [Text]) -> Bool {
+  @status == :pending
+    and @round > earlier.round
+    and @approvers == required
+    and @approved_by.is_empty()
+}
+
+fn Review.start_round(edit self, required: [Text]) {
+  self = Review { status: :pending, round: @round + 1, approvers: required }
+}
+
+fn Review.check_open(self, round: Int) {
+  if @status == :applied { fail Refusal.already_applied }
+  if not @is_submitted() { fail Refusal.not_submitted }
+  if round != @round { fail Refusal.old_round }
+}

@@ -1,0 +1,40 @@
+fn approved_review() -> Review {
+  var review = Review()
+  review.submit(["bo", "cy", "bo"])
+  review.approve("bo", 1)
+  review.approve("bo", 1)
+  expect review.status == :pending
+  review.approve("cy", 1)
+  expect review.status == :approved
+  review
+}
+
+test "an applied draft is final" {
+  var review = approved_review()
+  review.apply(1, ["bo", "cy", "bo"])
+  expect review.apply(1, ["bo", "cy", "bo"]) fails :already_applied
+  expect review.reopen() fails :already_applied
+  expect review.reject(1) fails :already_applied
+  review.follow(none)
+  expect review.status == :applied
+}
+
+test "it goes back if a move passes to another approver, even one who has approved already" {
+  var review = approved_review()
+  expect review.apply(1, ["bo", "cy", "cy"]) fails :approvers_changed
+  review.follow(["bo", "cy", "cy"])
+  expect review.status == :pending and review.approved_by.is_empty()
+  expect review.approve("bo", 1) fails :old_round
+}
+
+test "approvals don't return when the old approvers do" {
+  var review = approved_review()
+  review.follow(["ada", "cy", "bo"])
+  review.follow(["bo", "cy", "bo"])
+  expect review.apply(3, ["bo", "cy", "bo"]) fails :not_approved
+}
+
+test "a draft with nothing to approve can't be submitted" {
+  var review = Review()
+  expect review.submit([]) fails :empty_draft
+}

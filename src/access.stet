@@ -6,6 +6,7 @@ import sql { Row }
 import server/auth
 import server/db { Tx }
 import server/http { MaybeStaff, SignedIn, Staff }
+import server/row_ids
 import server/tables
 import server/verbs
 import ./records { PersonId }
@@ -40,7 +41,7 @@ pub fn sign_in(request: http.SignInRequest, admin_token: keys.Key) -> auth.SignI
 }
 
 // A manager, or one of the personnel staff. The person at the top is always a manager.
-pub check Planner { pub readonly id: Text, pub readonly is_manager: Bool, is_personnel: Bool }
+pub check Planner { pub readonly id: Text, is_manager: Bool, is_personnel: Bool }
 
 pub Planner is verbs.Caller<Text> {
   checks = ["manager or personnel"]
@@ -58,6 +59,19 @@ pub Planner is verbs.Caller<Text> {
 
     Planner { id: by.id, is_manager, is_personnel }
   }
+}
+
+pub fn Planner.check_is_manager(self) {
+  if not @is_manager { fail error.forbidden("only a manager may do this") }
+}
+
+pub fn Planner.check_is_author(self, author: Str) {
+  if @id != author { fail error.forbidden("only the draft's author may do this") }
+}
+
+// Personnel staff can clear away a draft, since its author may have left.
+pub fn Planner.check_may_delete(self, author: Str) {
+  if not @is_personnel { @check_is_author(author) }
 }
 
 // ## Tables
@@ -92,3 +106,21 @@ pub type Vacancies {}
 Vacancies is tables.Shared { name = "vacancy" }
 
 pub fn vacancies() -> sql.Rows<Vacancies> { Vacancies.rows().read_only() }
+
+pub type Drafts {}
+
+Drafts is tables.Shared {
+  name = "draft"
+  fixed = ["author"]
+}
+
+pub Drafts is row_ids.Table {
+  Key = Int
+  fn column() -> row_ids.Column { Drafts.whole().ids_in("id") }
+}
+
+// The drafts that the caller may see. One that's being edited has no approvers yet.
+pub fn drafts(caller: Planner) -> sql.Writable<Drafts, sql.Everyone> {
+  if caller.is_personnel { return Drafts.rows() }
+  Drafts.rows().where("author = {caller.id} or {caller.id} = any(approvers)")
+}

@@ -12,7 +12,10 @@ pub type Change =
   | new_team(NewTeam)
   | disband_team(DisbandTeam)
 
-pub Change is Json { tag = :member("type") }
+pub Change is Json {
+  tag = :member("type")
+  is_saved = true
+}
 
 pub data Transfer { person: PersonId, to: PersonId }
 pub data MakeTop { person: PersonId }

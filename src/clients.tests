@@ -61,3 +61,16 @@ pub fn conflict(reply: Reply) -> Text {
 }
 
 pub fn manager_of(id: Str) -> Text { admin().get("/people/{id}").text_at("manager") }
+
+pub fn transfer(person: Str, to: Str) -> Text {
+  json.object().put("type", "transfer").put("person", person).put("to", to).finish()
+}
+
+pub fn content(changes: [Text]) -> Text {
+  "\{\"title\":\"A plan\",\"changes\":[{changes.join(",")}]}"
+}
+
+// Returns the new draft's path.
+pub fn add_draft(author: TestClient, changes: [Text]) -> Text {
+  "/drafts/{author.post("/drafts", content(changes)).int_at("id")}"
+}

@@ -38,5 +38,21 @@ pub Migrations is db.Schema {
         create index vacancy_by_manager on vacancy (manager)
         """,
     ),
+    db.step(
+      "create_draft",
+      """
+        create table draft (
+          id bigserial primary key,
+          author text collate "C" not null references person,
+          title text not null,
+          changes jsonb not null,
+          status text not null default 'editing',
+          round bigint not null default 0,
+          approvers text[] not null default array[]::text[],
+          approved_by text[] not null default array[]::text[]);
+        create index draft_by_author on draft (author, id);
+        create index draft_by_status on draft (status, id)
+        """,
+    ),
   ]
 }

@@ -11,6 +11,7 @@ import server/db { Db, Tx }
 import server/http
 import ./access { Role }
 import ./database
+import ./drafting
 import ./leaders
 import ./people
 import ./tokens
@@ -19,6 +20,7 @@ fn add_routes(edit router: http.Router<Text>) {
   people.add_routes(edit router)
   tokens.add_routes(edit router)
   leaders.add_routes(edit router)
+  drafting.add_routes(edit router)
   router.health("/healthz", () => true)
 }
 

@@ -5,7 +5,8 @@ import server/db { Schema }
 import server/scenarios { anonymous }
 import server/test_db
 import ./clients {
-  admin, admin_token, conflict, hire, manager_of, set_up_company, signed_in, with_token,
+  add_draft, admin, admin_token, conflict, content, hire, manager_of, set_up_company, signed_in,
+  transfer, with_token,
 }
 
 with scenarios
@@ -91,5 +92,55 @@ test "managers and personnel staff see the figures under every leader" {
       expect reply.int_at("leaders.0.headcount") == 6 and reply.int_at("leaders.0.layers") == 3
       expect reply.json_at("leaders.0.payroll") == "630.00"
     }
+  })
+}
+
+// ## Drafting
+
+test "only managers write drafts" {
+  with_server(() => {
+    cast = set_up_company()
+    for client in [cast.di, cast.gus, admin()] {
+      expect client.post("/drafts", content([])).status() == 403
+    }
+
+    expect cast.ed.post("/drafts", content([`{"type":"merge"}`])).status() == 400
+    expect cast.ed.post("/drafts", content([])).text_at("status") == "editing"
+  })
+}
+
+test "a new draft is hidden from other managers, and only its author edits it" {
+  with_server(() => {
+    cast = set_up_company()
+    path = add_draft(cast.ed, [transfer("flo", "cy")])
+    edited = content([transfer("flo", "di")])
+    expect cast.ada.get("/drafts").int_at("items.size") == 0
+    expect cast.ada.get(path).status() == 404 and cast.ada.delete(path).status() == 404
+    expect cast.ada.put(path, edited).status() == 404 and cast.gus.put(path, edited).status() == 403
+    expect cast.ed.put(path, edited).status() == 200
+    expect cast.gus.get(path).json_at("changes.0") == transfer("flo", "di")
+    expect cast.gus.get("/drafts?status=editing").int_at("items.size") == 1
+    expect cast.gus.get("/drafts?status=pending").int_at("items.size") == 0
+    expect cast.ed.delete(path).status() == 204 and cast.ed.get(path).status() == 404
+  })
+}
+
+test "a manager has a quota of open drafts" {
+  with_server(() => {
+    cast = set_up_company()
+    paths = List.filled_by(100, _ => add_draft(cast.ed, []))
+    expect conflict(cast.ed.post("/drafts", content([]))) == "too_many_drafts"
+    expect cast.bo.post("/drafts", content([])).status() == 201
+    expect cast.gus.delete(paths[0]).status() == 204
+    expect cast.ed.post("/drafts", content([])).status() == 201
+  })
+}
+
+test "a retry with the same key doesn't add a second draft" {
+  with_server(() => {
+    ed = set_up_company().ed.with_header("idempotency-key", "once")
+    first = add_draft(ed, [transfer("flo", "cy")])
+    expect add_draft(ed, [transfer("flo", "cy")]) == first
+    expect ed.get("/drafts").int_at("items.size") == 1
   })
 }

@@ -1,0 +1,90 @@
+// The routes for writing and reading drafts.
+import error
+import json { Json }
+import sql { Row }
+import server/db { Page, Tx }
+import server/http { Created }
+import server/owned
+import server/row
+import server/row_ids { Id }
+import server/verbs { Verbs }
+import ./access { Drafts, Planner }
+import ./changes { Change }
+import ./draft { Draft, View }
+import ./records { Name }
+import ./review { Status }
+
+pub fn add_routes(edit router: http.Router<Text>) {
+  router.query("GET /drafts", list_drafts)
+  router.query("GET /drafts/:id", show_draft)
+  router.change("DELETE /drafts/:id", delete_draft)
+  router.with(http.Options { max_body: 2 << 20 }, group => {
+    group.change("POST /drafts", add_draft)
+    group.change("PUT /drafts/:id", replace_draft)
+  })
+}
+
+const max_changes = 10_000
+const max_open_drafts = 100  // for each author
+
+data Summary is Json, Row { id: Int, author: Text, title: Text, status: Status, round: Int }
+data Filter is http.Query { status: Status? = none }
+
+fn list_drafts(
+  caller: Planner,
+  edit tx: Tx,
+  filter: Filter,
+  paging: owned.Wanted<100>,
+) -> Page<Summary> {
+  var rows = access.drafts(caller)
+  if filter.status is some(status) { rows = rows.where("status = {status}") }
+  tx.page<Summary>(rows, "id", paging.page())
+}
+
+fn show_draft(caller: Planner, edit tx: Tx, id: Id<Drafts>) -> View {
+  draft.find(caller, edit tx, id).view()
+}
+
+data Content is Json { title: Name, changes: List<Change> }
+
+fn Content.check_size(self) {
+  members = @changes.sum(change => if change is :new_team(team) { team.members.size } else { 0 })
+  error.check(
+    @changes.size + members <= max_changes,
+    "a draft can have at most {max_changes} changes, counting each member of a new team",
+  )
+}
+
+fn add_draft(caller: Planner, edit tx: Tx, content: Content) -> Created<View> {
+  caller.check_is_manager()
+  content.check_size()
+  rows = access.drafts(caller)
+  open =
+    tx.one<Int>("select count(*) from {rows} where author = {caller.id} and status <> 'applied'")
+  if row.required(open) >= max_open_drafts {
+    fail error.conflict("you have {max_open_drafts} open drafts already", code: "too_many_drafts")
+  }
+
+  added = tx.execute_one<Draft>("""
+    insert into {rows} (author, title, changes)
+    values ({caller.id}, {content.title}, {json.AsText(content.changes)}) returning *
+    """)
+  Created(row.required(added).view())
+}
+
+fn replace_draft(caller: Planner, edit tx: Tx, id: Id<Drafts>, content: Content) -> View {
+  draft.update(caller, edit tx, id, (_, current) => {
+    caller.check_is_author(current.author)
+    content.check_size()
+    current.review.reopen()
+    current.title = content.title
+    current.changes = json.AsText(content.changes)
+  })
+}
+
+fn delete_draft(caller: Planner, edit tx: Tx, id: Id<Drafts>) {
+  found = draft.find(caller, edit tx, id)
+  caller.check_may_delete(found.author)
+  if found.review.status == :applied { fail draft.error_for(:already_applied) }
+  tx.delete(access.drafts(caller), found)
+}

@@ -74,3 +74,12 @@ pub fn content(changes: [Text]) -> Text {
 pub fn add_draft(author: TestClient, changes: [Text]) -> Text {
   "/drafts/{author.post("/drafts", content(changes)).int_at("id")}"
 }
+
+pub fn open_vacancy(manager: Str) -> Text {
+  json.object()
+    .put("type", "open_vacancy")
+    .put("title", "Analyst")
+    .put("manager", manager)
+    .put("salary", 99)
+    .finish()
+}

@@ -14,6 +14,7 @@ import ./database
 import ./drafting
 import ./leaders
 import ./people
+import ./preview
 import ./tokens
 
 fn add_routes(edit router: http.Router<Text>) {
@@ -21,6 +22,7 @@ fn add_routes(edit router: http.Router<Text>) {
   tokens.add_routes(edit router)
   leaders.add_routes(edit router)
   drafting.add_routes(edit router)
+  preview.add_routes(edit router)
   router.health("/healthz", () => true)
 }
 

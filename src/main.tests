@@ -2,11 +2,11 @@
 import keys { FakeKeys }
 import tasks
 import server/db { Schema }
-import server/scenarios { anonymous }
+import server/scenarios { Reply, anonymous }
 import server/test_db
 import ./clients {
-  add_draft, admin, admin_token, conflict, content, hire, manager_of, set_up_company, signed_in,
-  transfer, with_token,
+  add_draft, admin, admin_token, conflict, content, hire, manager_of, open_vacancy, set_up_company,
+  signed_in, transfer, with_token,
 }
 
 with scenarios
@@ -142,5 +142,56 @@ test "a retry with the same key doesn't add a second draft" {
     first = add_draft(ed, [transfer("flo", "cy")])
     expect add_draft(ed, [transfer("flo", "cy")]) == first
     expect ed.get("/drafts").int_at("items.size") == 1
+  })
+}
+
+// ## Previews
+
+fn figures_at(reply: Reply, path: Str) -> Text {
+  fields = ["direct_reports", "headcount", "payroll", "layers", "vacancies", "vacancy_payroll"]
+  fields.map(field => reply.json_at("{path}.{field}")).join(" ")
+}
+
+fn comparisons(reply: Reply) -> List<Text> {
+  List.filled_by(reply.int_at("leaders.size"), index => {
+    at = "leaders.{index}"
+    "{reply.text_at("{at}.id")}: {figures_at(reply, "{at}.before")} to {figures_at(reply, "{at}.after")}"
+  })
+}
+
+test "a preview compares the figures under every leader, and moves nobody" {
+  with_server(() => {
+    cast = set_up_company()
+    path = add_draft(cast.ed, [transfer("flo", "gus"), open_vacancy("di")])
+    reply = cast.ed.get("{path}/preview")
+    expect comparisons(reply) == [
+      "ada: 2 6 630.00 3 0 0.00 to 2 6 630.00 3 1 99.00",
+      "bo: 2 3 140.00 2 0 0.00 to 2 2 120.00 1 1 99.00",
+      "cy: 1 1 10.00 1 0 0.00 to 1 2 30.00 2 0 0.00",
+      "di: 0 0 0.00 0 0 0.00 to 0 0 0.00 0 1 99.00",
+      "ed: 1 1 20.00 1 0 0.00 to 0 0 0.00 0 0 0.00",
+      "gus: 0 0 0.00 0 0 0.00 to 1 1 20.00 1 0 0.00",
+    ]
+    expect reply.json_at("approvals")
+      == `[{"change":0,"person":"flo","approver":"ada"},{"change":1,"approver":"bo"}]`
+    expect manager_of("flo") == "ed" and cast.cy.get("{path}/preview").status() == 404
+  })
+}
+
+test "a preview can leave out the leaders who aren't affected" {
+  with_server(() => {
+    cast = set_up_company()
+    path = add_draft(cast.bo, [transfer("flo", "di")])
+    expect cast.bo.get("{path}/preview").int_at("leaders.size") == 5
+    expect cast.bo.get("{path}/preview?changed_only=true").int_at("leaders.size") == 2
+  })
+}
+
+test "a preview says how a draft's moves clash" {
+  with_server(() => {
+    cast = set_up_company()
+    path = add_draft(cast.bo, [transfer("bo", "cy"), transfer("cy", "bo")])
+    expect cast.bo.get("{path}/preview").body
+      == `{"clashes":[{"kind":"reporting_loop","people":["bo","cy"]}],"approvals":[],"leaders":[]}`
   })
 }

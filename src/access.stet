@@ -74,6 +74,12 @@ pub fn Planner.check_may_delete(self, author: Str) {
   if not @is_personnel { @check_is_author(author) }
 }
 
+pub fn Planner.check_may_reject(self, approvers: [Text]) {
+  if not @is_personnel and not approvers.has(@id) {
+    fail error.forbidden("only the draft's approvers and personnel staff may do this")
+  }
+}
+
 // ## Tables
 
 pub type People {}

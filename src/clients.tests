@@ -83,3 +83,20 @@ pub fn open_vacancy(manager: Str) -> Text {
     .put("salary", 99)
     .finish()
 }
+
+// Returns the path of a new draft, which is in its first round.
+pub fn submit(author: TestClient, changes: [Text]) -> Text {
+  path = add_draft(author, changes)
+  expect author.post("{path}/submit", "").text_at("status") == "pending"
+  path
+}
+
+pub fn approve(client: TestClient, path: Str, round: Int = 1) -> Reply {
+  client.post("{path}/approve", json.object().put("round", round).finish())
+}
+
+// A draft's status and round, and who it's waiting for.
+pub fn progress(path: Str) -> Text {
+  reply = admin().get(path)
+  "{reply.text_at("status")} {reply.int_at("round")} {reply.json_at("waiting_for")}"
+}

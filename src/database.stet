@@ -54,5 +54,11 @@ pub Migrations is db.Schema {
         create index draft_by_status on draft (status, id)
         """,
     ),
+    db.step(
+      "add_rejection",
+      """
+        alter table draft add rejected_by text, add rejection_reason text
+        """,
+    ),
   ]
 }

@@ -5,7 +5,10 @@ import sql { Row }
 import server/db { Tx }
 import server/row_ids { Id }
 import ./access { Drafts, Planner }
+import ./approvers
 import ./changes { Change }
+import ./chart { Company }
+import ./plan { Plan }
 import ./review { Refusal, Review, Status }
 
 pub data Draft is Row {
@@ -14,6 +17,8 @@ pub data Draft is Row {
   title: Text,
   changes: json.AsText<List<Change>>,
   review: Review,
+  rejected_by: Text?,  // A rejection is kept until the draft is submitted again.
+  rejection_reason: Text?,
 }
 
 // Fails with 404 if the caller may not see it.
@@ -35,6 +40,19 @@ pub fn update(
   after.view()
 }
 
+// Fails with 409 if the changes clash.
+pub fn Draft.plan(self, today: Company) -> Plan {
+  Plan.of(today, @changes.value) catch _ {
+    fail error.conflict("the draft has clashes, which its preview lists", code: "clash")
+  }
+}
+
+// Who would have to approve it today. Returns none if it names something that doesn't exist.
+pub fn Draft.approvers_in(self, today: Company) -> List<Text>? {
+  requirements = try approvers.required(today, @changes.value)
+  requirements.map(requirement => requirement.approver)
+}
+
 pub fn error_for(refusal: Refusal) -> error.Error {
   status: u16 = if refusal == :not_an_approver { 403 } else { 409 }
   error.new(status, "{refusal.message}", code: "{refusal}")
@@ -48,6 +66,8 @@ pub data View is Json {
   round: Int,
   approved_by: List<Text>,
   waiting_for: List<Text>,
+  rejected_by: Text?,
+  rejection_reason: Text?,
   changes: List<Change>,
 }
 
@@ -63,6 +83,8 @@ pub fn Draft.view(self) -> View {
     round: @review.round,
     approved_by: @review.approved_by.keys().sorted(),
     waiting_for: if @review.status == :pending { awaited.keys().sorted() } else { [] },
+    rejected_by: @rejected_by,
+    rejection_reason: @rejection_reason,
     changes: @changes.value,
   }
 }

@@ -10,6 +10,7 @@ import server/config
 import server/db { Db, Tx }
 import server/http
 import ./access { Role }
+import ./approving
 import ./database
 import ./drafting
 import ./leaders
@@ -23,6 +24,7 @@ fn add_routes(edit router: http.Router<Text>) {
   leaders.add_routes(edit router)
   drafting.add_routes(edit router)
   preview.add_routes(edit router)
+  approving.add_routes(edit router)
   router.health("/healthz", () => true)
 }
 

@@ -5,8 +5,8 @@ import server/db { Schema }
 import server/scenarios { Reply, anonymous }
 import server/test_db
 import ./clients {
-  add_draft, admin, admin_token, conflict, content, hire, manager_of, open_vacancy, set_up_company,
-  signed_in, transfer, with_token,
+  add_draft, admin, admin_token, approve, conflict, content, hire, manager_of, open_vacancy,
+  progress, set_up_company, signed_in, submit, transfer, with_token,
 }
 
 with scenarios
@@ -193,5 +193,77 @@ test "a preview says how a draft's moves clash" {
     path = add_draft(cast.bo, [transfer("bo", "cy"), transfer("cy", "bo")])
     expect cast.bo.get("{path}/preview").body
       == `{"clashes":[{"kind":"reporting_loop","people":["bo","cy"]}],"approvals":[],"leaders":[]}`
+  })
+}
+
+// ## Approvals
+
+test "only its author submits a draft, and not if it's empty or has clashes" {
+  with_server(() => {
+    cast = set_up_company()
+    expect conflict(cast.ed.post("{add_draft(cast.ed, [])}/submit", "")) == "empty_draft"
+    looped = add_draft(cast.ed, [transfer("ed", "flo")])
+    expect conflict(cast.ed.post("{looped}/submit", "")) == "clash"
+    path = add_draft(cast.ed, [transfer("flo", "di")])
+    expect cast.gus.post("{path}/submit", "").status() == 403
+    expect cast.ed.post("{path}/submit", "").status() == 200
+    expect conflict(cast.ed.post("{path}/submit", "")) == "already_submitted"
+  })
+}
+
+test "nobody can approve in the approver's place, however high they are" {
+  with_server(() => {
+    cast = set_up_company()
+    path = submit(cast.ed, [transfer("flo", "di")])
+    for client in [cast.ed, cast.di, cast.gus, admin()] {
+      expect approve(client, path).status() == 403
+    }
+
+    expect approve(cast.ada, path).status() == 404
+    expect progress(path) == `pending 1 ["bo"]`
+    expect cast.bo.get("/drafts?status=pending").int_at("items.size") == 1
+    expect cast.ed.get("/drafts?status=approved").int_at("items.size") == 0
+    expect approve(cast.bo, path).text_at("status") == "approved"
+  })
+}
+
+test "approvals that arrive at once all count" {
+  with_server(() => {
+    cast = set_up_company()
+    path = submit(cast.ed, [transfer("flo", "di"), transfer("gus", "bo")])
+    clients = [cast.ada, cast.bo]
+    expect tasks.map_index(2, i => approve(clients[i], path).status()) == [200, 200]
+    expect progress(path) == "approved 1 []"
+  })
+}
+
+test "an edit voids the approvals, and one for the old text is refused" {
+  with_server(() => {
+    cast = set_up_company()
+    path = submit(cast.ed, [transfer("flo", "di")])
+    _ = approve(cast.bo, path)
+    expect cast.ed.put(path, content([transfer("di", "ed")])).json_at("approved_by") == "[]"
+    _ = cast.ed.post("{path}/submit", "")
+    expect conflict(approve(cast.bo, path)) == "old_round"
+    expect progress(path) == `pending 2 ["bo"]`
+  })
+}
+
+test "a draft can be rejected with a reason, submitted again and withdrawn" {
+  with_server(() => {
+    cast = set_up_company()
+    path = submit(cast.ed, [transfer("flo", "di"), transfer("gus", "bo")])
+    _ = approve(cast.ada, path)
+    rejection = `{"round":1,"reason":"Not this quarter"}`
+    expect cast.ed.post("{path}/reject", rejection).status() == 403
+    expect cast.bo.post("{path}/reject", rejection).text_at("rejected_by") == "bo"
+    expect cast.ed.get(path).text_at("rejection_reason") == "Not this quarter"
+    expect conflict(approve(cast.bo, path)) == "not_submitted"
+
+    expect not cast.ed.post("{path}/submit", "").contains("reject")
+    expect progress(path) == `pending 2 ["ada","bo"]`
+    expect cast.bo.post("{path}/withdraw", "").status() == 403
+    expect cast.ed.post("{path}/withdraw", "").text_at("status") == "editing"
+    expect cast.bo.get(path).status() == 404
   })
 }

@@ -55,8 +55,7 @@ pub fn Review.submit(edit self, required: [Text]) {
   claim if old @status == :applied { fails }
   claim if succeeds { @is_new_round(old self, required) }
 
-  if @status == :applied { fail Refusal.already_applied }
-  if @is_submitted() { fail Refusal.already_submitted }
+  @check_can_submit()
   if required.is_empty() { fail Refusal.empty_draft }
   @start_round(required)
 }
@@ -123,6 +122,11 @@ spec fn Review.is_new_round(self, earlier: Review, required: [Text]) -> Bool {
 
 fn Review.start_round(edit self, required: [Text]) {
   self = Review { status: :pending, round: @round + 1, approvers: required }
+}
+
+pub fn Review.check_can_submit(self) {
+  if @status == :applied { fail Refusal.already_applied }
+  if @is_submitted() { fail Refusal.already_submitted }
 }
 
 fn Review.check_open(self, round: Int) {

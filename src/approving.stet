@@ -1,0 +1,60 @@
+// The routes that collect a draft's approvals.
+import json { Json }
+import server/db { Tx }
+import server/http
+import server/row_ids { Id }
+import server/verbs { Verbs }
+import ./access { Drafts, Planner }
+import ./company
+import ./draft { View }
+
+pub fn add_routes(edit router: http.Router<Text>) {
+  router.change("POST /drafts/:id/submit", submit)
+  router.change("POST /drafts/:id/withdraw", withdraw)
+  router.change("POST /drafts/:id/approve", approve)
+  router.change("POST /drafts/:id/reject", reject)
+}
+
+fn submit(caller: Planner, edit tx: Tx, id: Id<Drafts>) -> View {
+  draft.update(caller, edit tx, id, (same, current) => {
+    caller.check_is_author(current.author)
+    current.review.check_can_submit()
+    today = company.load(edit same)
+    _ = current.plan(today)
+    current.review.submit(current.approvers_in(today) else panic("a plan names only what exists"))
+    current.rejected_by = none
+    current.rejection_reason = none
+  })
+}
+
+fn withdraw(caller: Planner, edit tx: Tx, id: Id<Drafts>) -> View {
+  draft.update(caller, edit tx, id, (_, current) => {
+    caller.check_is_author(current.author)
+    current.review.reopen()
+  })
+}
+
+data Approval is Json { round: Int }
+
+fn approve(caller: Planner, edit tx: Tx, id: Id<Drafts>, approval: Approval) -> View {
+  draft.update(
+    caller,
+    edit tx,
+    id,
+    (_, current) => current.review.approve(caller.id, approval.round),
+  )
+}
+
+type Reason = Text
+  where not it.is_blank() and it.char_count() <= 2000, "must be 1 to 2000 characters"
+
+data Rejection is Json { round: Int, reason: Reason }
+
+fn reject(caller: Planner, edit tx: Tx, id: Id<Drafts>, rejection: Rejection) -> View {
+  draft.update(caller, edit tx, id, (_, current) => {
+    caller.check_may_reject(current.review.approvers)
+    current.review.reject(rejection.round)
+    current.rejected_by = caller.id
+    current.rejection_reason = rejection.reason
+  })
+}

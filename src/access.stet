@@ -113,6 +113,10 @@ Vacancies is tables.Shared { name = "vacancy" }
 
 pub fn vacancies() -> sql.Rows<Vacancies> { Vacancies.rows().read_only() }
 
+pub fn vacancies_for_staff(_: Staff<Text>) -> sql.Writable<Vacancies, sql.Everyone> {
+  Vacancies.rows()
+}
+
 pub type Drafts {}
 
 Drafts is tables.Shared {
@@ -130,3 +134,5 @@ pub fn drafts(caller: Planner) -> sql.Writable<Drafts, sql.Everyone> {
   if caller.is_personnel { return Drafts.rows() }
   Drafts.rows().where("author = {caller.id} or {caller.id} = any(approvers)")
 }
+
+pub fn drafts_for_staff(_: Staff<Text>) -> sql.Writable<Drafts, sql.Everyone> { Drafts.rows() }

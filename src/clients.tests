@@ -95,6 +95,17 @@ pub fn approve(client: TestClient, path: Str, round: Int = 1) -> Reply {
   client.post("{path}/approve", json.object().put("round", round).finish())
 }
 
+pub fn apply(client: TestClient, path: Str, round: Int = 1) -> Reply {
+  client.post("{path}/apply", json.object().put("round", round).finish())
+}
+
+// Returns the path of a draft that `approver` has written, and is the only one to have to approve.
+pub fn approved(approver: TestClient, changes: [Text]) -> Text {
+  path = submit(approver, changes)
+  expect approve(approver, path).text_at("status") == "approved"
+  path
+}
+
 // A draft's status and round, and who it's waiting for.
 pub fn progress(path: Str) -> Text {
   reply = admin().get(path)

@@ -5,10 +5,12 @@ import server/db { Tx }
 import server/http { Staff }
 import ./access
 import ./chart { Chart, Company }
+import ./plan { Plan }
 import ./records { Opening, Person }
 
 // A request may hold the whole company in memory.
 const max_people = 100_000
+const max_vacancies = 100_000
 
 fn load_chart(edit tx: Tx) -> Chart {
   people = tx.all<Person>(
@@ -48,3 +50,24 @@ pub fn hire(staff: Staff<Text>, edit tx: Tx, hired: [Person]) {
 }
 
 fn about(id: Str, take refusal: error.Error) -> error.Error { error.with_field(refusal, id) }
+
+// Saves the difference between `today` and a plan that was made from it.
+pub fn reorganize(staff: Staff<Text>, edit tx: Tx, today: Company, planned: Plan) {
+  if today.vacancies.size - planned.ended.size + planned.opened.size > max_vacancies {
+    fail error.conflict(
+      "the company can have at most {max_vacancies} vacancies",
+      code: "too_many_vacancies",
+    )
+  }
+
+  // The top is saved last, because the database never allows two, even for a moment.
+  people = access.people_for_staff(staff)
+  for after in reverse planned.chart.people {
+    before = today.chart.people[today.chart.place_of(after.id) else panic("a draft adds nobody")]
+    if after != before { tx.save(people, before, after) }
+  }
+
+  vacancies = access.vacancies_for_staff(staff)
+  tx.execute("delete from {vacancies} where id = any({planned.ended.keys()})")
+  _ = tx.insert_all(vacancies, planned.opened)
+}

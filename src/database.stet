@@ -60,5 +60,11 @@ pub Migrations is db.Schema {
         alter table draft add rejected_by text, add rejection_reason text
         """,
     ),
+    db.step(
+      "add_application",
+      """
+        alter table draft add applied_by text, add applied_at timestamptz
+        """,
+    ),
   ]
 }

@@ -3,11 +3,14 @@ import error
 import json { Json }
 import sql { Row }
 import server/db { Tx }
+import server/http { Staff }
+import server/row
 import server/row_ids { Id }
 import ./access { Drafts, Planner }
 import ./approvers
 import ./changes { Change }
 import ./chart { Company }
+import ./company
 import ./plan { Plan }
 import ./review { Refusal, Review, Status }
 
@@ -19,6 +22,8 @@ pub data Draft is Row {
   review: Review,
   rejected_by: Text?,  // A rejection is kept until the draft is submitted again.
   rejection_reason: Text?,
+  applied_by: Text?,
+  applied_at: Moment?,
 }
 
 // Fails with 404 if the caller may not see it.
@@ -38,6 +43,24 @@ pub fn update(
   change(edit tx, edit after) catch Refusal(refusal) { fail error_for(refusal) }
   tx.save(access.drafts(caller), before, after)
   after.view()
+}
+
+// Sends back each submitted draft whose approvers have changed. Call it after any write that moves
+// or removes a person or a vacancy. It reads the company again, so it also stops a transaction that
+// would leave anyone without one chain to the top.
+pub fn follow_company(staff: Staff<Text>, edit tx: Tx) {
+  today = company.load(edit tx)
+  rows = access.drafts_for_staff(staff)
+
+  // Drafts can be large, so only one is in memory at a time.
+  for id in tx.all<Int>(
+    "select id from {rows} where status in ('pending', 'approved') order by id"
+  ) {
+    before = row.required(tx.find<Draft>(rows, id))
+    var after = copy before
+    after.review.follow(before.approvers_in(today))
+    tx.save(rows, before, after)
+  }
 }
 
 // Fails with 409 if the changes clash.
@@ -68,6 +91,8 @@ pub data View is Json {
   waiting_for: List<Text>,
   rejected_by: Text?,
   rejection_reason: Text?,
+  applied_by: Text?,
+  applied_at: Moment?,
   changes: List<Change>,
 }
 
@@ -85,6 +110,8 @@ pub fn Draft.view(self) -> View {
     waiting_for: if @review.status == :pending { awaited.keys().sorted() } else { [] },
     rejected_by: @rejected_by,
     rejection_reason: @rejection_reason,
+    applied_by: @applied_by,
+    applied_at: @applied_at,
     changes: @changes.value,
   }
 }

@@ -10,6 +10,7 @@ import server/config
 import server/db { Db, Tx }
 import server/http
 import ./access { Role }
+import ./applying
 import ./approving
 import ./database
 import ./drafting
@@ -25,6 +26,7 @@ fn add_routes(edit router: http.Router<Text>) {
   drafting.add_routes(edit router)
   preview.add_routes(edit router)
   approving.add_routes(edit router)
+  applying.add_routes(edit router)
   router.health("/healthz", () => true)
 }
 

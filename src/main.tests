@@ -2,11 +2,11 @@
 import keys { FakeKeys }
 import tasks
 import server/db { Schema }
-import server/scenarios { Reply, anonymous }
+import server/scenarios { Reply, anonymous, wait }
 import server/test_db
 import ./clients {
-  add_draft, admin, admin_token, approve, conflict, content, hire, manager_of, open_vacancy,
-  progress, set_up_company, signed_in, submit, transfer, with_token,
+  add_draft, admin, admin_token, apply, approve, approved, conflict, content, hire, manager_of,
+  open_vacancy, progress, set_up_company, signed_in, submit, transfer, with_token,
 }
 
 with scenarios
@@ -265,5 +265,141 @@ test "a draft can be rejected with a reason, submitted again and withdrawn" {
     expect cast.bo.post("{path}/withdraw", "").status() == 403
     expect cast.ed.post("{path}/withdraw", "").text_at("status") == "editing"
     expect cast.bo.get(path).status() == 404
+  })
+}
+
+// ## Applying
+
+test "only personnel staff apply a draft, once it has every approval, and only once" {
+  with_server(() => {
+    cast = set_up_company()
+    path = submit(cast.bo, [transfer("flo", "di"), transfer("gus", "bo")])
+    _ = approve(cast.ada, path)
+    expect conflict(apply(cast.gus, path)) == "not_approved"
+    _ = approve(cast.bo, path)
+    expect apply(cast.ada, path).status() == 403
+    expect conflict(apply(cast.gus, path, round: 0)) == "old_round"
+    expect manager_of("flo") == "ed" and manager_of("gus") == "cy"
+
+    expect apply(cast.gus, path).text_at("applied_by") == "gus"
+    expect manager_of("flo") == "di" and manager_of("gus") == "bo"
+    for reply in [apply(cast.gus, path), cast.bo.put(path, content([])), cast.bo.delete(path)] {
+      expect conflict(reply) == "already_applied"
+    }
+
+    // di has become a manager, and ed has stopped being one.
+    expect cast.di.get("/leaders").status() == 200 and cast.ed.get("/leaders").status() == 403
+  })
+}
+
+test "every kind of change is applied with the result that its preview showed" {
+  with_server(() => {
+    cast = set_up_company()
+    sales = `{"type":"new_team","name":"Sales","leader":"cy"}`
+    expect apply(cast.gus, approved(cast.ada, [open_vacancy("cy"), open_vacancy("bo"), sales]))
+        .status()
+      == 200
+    path = submit(cast.bo, [
+      `{"type":"fill_vacancy","vacancy":1,"person":"di"}`,
+      `{"type":"close_vacancy","vacancy":2}`,
+      `{"type":"new_team","name":"Search","leader":"ed","members":["gus"]}`,
+      `{"type":"disband_team","leader":"cy"}`,
+      `{"type":"make_top","person":"bo"}`,
+      transfer("ada", "bo"),
+      open_vacancy("ed"),
+    ])
+    for client in [cast.ada, cast.bo] { _ = approve(client, path) }
+    promised = cast.bo.get("{path}/preview")
+    expect apply(cast.gus, path).status() == 200
+
+    actual = cast.bo.get("/leaders")
+    expect actual.int_at("leaders.size") == 4 and promised.int_at("leaders.size") == 4
+    for index in 0..4 {
+      at = "leaders.{index}"
+      expect actual.text_at("{at}.id") == promised.text_at("{at}.id")
+      expect figures_at(actual, at) == figures_at(promised, "{at}.after")
+    }
+
+    expect figures_at(actual, "leaders.0") == "2 6 969.00 3 1 99.00"
+    expect cast.bo.get("/people/ed").text_at("team") == "Search"
+    expect cast.bo.get("/people/cy").json_at("team") == "null"
+    expect cast.bo.get("/vacancies").json_at("items")
+      == `[{"id":3,"title":"Analyst","manager":"ed","salary":99.00}]`
+  })
+}
+
+test "applying a draft sends back just the drafts whose approvers it changes" {
+  with_server(() => {
+    cast = set_up_company()
+    affected = approved(cast.bo, [transfer("flo", "di")])
+    unaffected = approved(cast.bo, [open_vacancy("ed")])
+    expect apply(cast.gus, approved(cast.ada, [transfer("di", "cy")])).status() == 200
+    expect progress(affected) == `pending 2 ["ada"]` and progress(unaffected) == "approved 1 []"
+
+    expect conflict(apply(cast.gus, affected, round: 2)) == "not_approved"
+    expect approve(cast.bo, affected, round: 2).status() == 403
+    expect approve(cast.ada, affected, round: 2).status() == 200
+    expect apply(cast.gus, affected, round: 2).status() == 200
+    expect apply(cast.gus, unaffected).status() == 200
+  })
+}
+
+test "a draft goes back if its approvers were changed directly in the database" {
+  with_server(() => {
+    cast = set_up_company()
+    path = approved(cast.bo, [transfer("flo", "di")])
+    with db.Pool = db.new_pool(), db.Db = test_db.of_scene() {
+      db.transaction(tx => tx.execute("update person set manager = 'cy' where id = 'di'"))
+    }
+
+    expect conflict(apply(cast.gus, path)) == "approvers_changed"
+    expect progress(path) == `pending 2 ["ada"]` and manager_of("flo") == "ed"
+  })
+}
+
+test "of two drafts that would make a loop together, only one is applied, even at once" {
+  with_server(() => {
+    cast = set_up_company()
+    paths = [approved(cast.ada, [transfer("bo", "cy")]), approved(cast.ada, [transfer("cy", "bo")])]
+    replies = tasks.map_index(2, i => apply(cast.gus, paths[i])).sorted_by(reply => reply.status())
+    expect replies[0].status() == 200 and conflict(replies[1]) == "clash"
+    expect cast.ada.get("/leaders").int_at("leaders.0.headcount") == 6
+  })
+}
+
+test "an edit that races with applying can't slip in an unapproved move" {
+  with_server(() => {
+    cast = set_up_company()
+    path = approved(cast.bo, [transfer("flo", "di")])
+    applier = each(0, 1)
+    statuses = tasks.map_index(2, i => {
+      if i == applier { return apply(cast.gus, path).status() }
+      cast.bo.put(path, content([transfer("flo", "cy")])).status()
+    })
+
+    expect statuses.sorted() == [200, 409]
+    expect manager_of("flo") == if statuses[applier] == 200 { "di" } else { "ed" }
+  })
+}
+
+test "whatever fails, a draft is applied whole or not at all, and a retry doesn't repeat it" {
+  set_time_limit(10m)
+  with_server(() => {
+    cast = set_up_company()
+    path = approved(cast.ada, [transfer("di", "cy"), transfer("gus", "bo"), open_vacancy("cy")])
+    _ = simulate(() => apply(cast.gus, path))
+
+    // The server carries on if its client is cut off, so this looks at everything in one statement.
+    parts_done = test_db.rows("""
+      select (select count(*) from draft where status = 'applied') + (select count(*) from vacancy)
+        + (select count(*) from person where (id, manager) in (('di', 'cy'), ('gus', 'bo')))
+      """)[0][0]
+    expect parts_done == "0" or parts_done == "4"
+
+    wait(1m)
+    is_applied = admin().get(path).text_at("status") == "applied"
+    expect (manager_of("di") == "cy") == is_applied and (manager_of("gus") == "bo") == is_applied
+    expect apply(cast.gus, path).status() == if is_applied { 409 } else { 200 }
+    expect cast.gus.get("/vacancies").int_at("items.size") == 1
   })
 }

@@ -129,7 +129,7 @@ pub fn Review.check_can_submit(self) {
   if @is_submitted() { fail Refusal.already_submitted }
 }
 
-fn Review.check_open(self, round: Int) {
+pub fn Review.check_open(self, round: Int) {
   if @status == :applied { fail Refusal.already_applied }
   if not @is_submitted() { fail Refusal.not_submitted }
   if round != @round { fail Refusal.old_round }

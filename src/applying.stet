@@ -1,0 +1,41 @@
+// The route by which personnel staff apply an approved draft, in one transaction.
+import error
+import json { Json }
+import server/db { Tx }
+import server/http { Attempt, Staff }
+import server/row_ids { Id }
+import server/verbs { Verbs }
+import ./access { Drafts }
+import ./company
+import ./draft { Draft, View }
+
+pub fn add_routes(edit router: http.Router<Text>) { router.change("POST /drafts/:id/apply", apply) }
+
+data Order is Json { round: Int }
+
+fn apply(staff: Staff<Text>, edit tx: Tx, id: Id<Drafts>, order: Order) -> Attempt<View> {
+  rows = access.drafts_for_staff(staff)
+  before = error.found(tx.find<Draft>(rows, id))
+  before.review.check_open(order.round) catch refusal { fail draft.error_for(refusal) }
+
+  today = company.load(edit tx)
+  planned = before.plan(today)
+  required = before.approvers_in(today) else panic("a plan names only what exists")
+  var after = copy before
+
+  // The service sends drafts back as it changes the company, so this is for a change that was made
+  // directly in the database.
+  if required != before.review.approvers {
+    after.review.follow(required)
+    tx.save(rows, before, after)
+    return :refused(draft.error_for(:approvers_changed))
+  }
+
+  after.review.apply(order.round, required) catch refusal { fail draft.error_for(refusal) }
+  after.applied_by = staff.id
+  after.applied_at = Clock.now()
+  tx.save(rows, before, after)
+  company.reorganize(staff, edit tx, today, planned)
+  draft.follow_company(staff, edit tx)
+  :passed(after.view())
+}

@@ -3,10 +3,11 @@ import error
 import sql { Row }
 import server/db { Tx }
 import server/http { Staff }
+import server/row
 import ./access
 import ./chart { Chart, Company }
 import ./plan { Plan }
-import ./records { Opening, Person }
+import ./records { Opening, Person, PersonId }
 
 // A request may hold the whole company in memory.
 const max_people = 100_000
@@ -50,6 +51,21 @@ pub fn hire(staff: Staff<Text>, edit tx: Tx, hired: [Person]) {
 }
 
 fn about(id: Str, take refusal: error.Error) -> error.Error { error.with_field(refusal, id) }
+
+// Takes someone out of the company. A draft has to have moved whatever was under them.
+pub fn remove(staff: Staff<Text>, edit tx: Tx, id: PersonId) {
+  people = access.people_for_staff(staff)
+  person = error.found(tx.find<Person>(people, id))
+  leads_anything = row.required(tx.one<Bool>("""
+    select exists (select 1 from {people} where manager = {id})
+      or exists (select 1 from {access.vacancies()} where manager = {id})
+    """))
+  if leads_anything or person.manager is none {
+    fail error.conflict("they have reports or vacancies, or are at the top", code: "still_leads")
+  }
+
+  tx.must_change("update {people} set has_left = true, token_hash = null where id = {id}")
+}
 
 // Saves the difference between `today` and a plan that was made from it.
 pub fn reorganize(staff: Staff<Text>, edit tx: Tx, today: Company, planned: Plan) {

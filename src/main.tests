@@ -403,3 +403,69 @@ test "whatever fails, a draft is applied whole or not at all, and a retry doesn'
     expect cast.gus.get("/vacancies").int_at("items.size") == 1
   })
 }
+
+// ## Joining and leaving
+
+test "someone can leave once nothing is under them, and loses their token and their id" {
+  with_server(() => {
+    cast = set_up_company()
+    _ = apply(cast.gus, approved(cast.bo, [open_vacancy("di")]))
+    for id in ["ada", "ed", "di"] {
+      expect conflict(cast.gus.delete("/people/{id}")) == "still_leads"
+    }
+
+    expect cast.ed.delete("/people/flo").status() == 403
+    for id in ["flo", "ed"] { expect cast.gus.delete("/people/{id}").status() == 204 }
+
+    expect cast.ed.get("/people").status() == 401 and cast.gus.get("/people/ed").status() == 404
+    expect admin().post("/people/ed/token", `{}`).status() == 404
+    expect conflict(hire(cast.gus, "ed", "bo")) == "id_taken"
+    expect conflict(hire(cast.gus, "hal", "ed")) == "unknown_manager"
+    expect figures_at(cast.gus.get("/leaders"), "leaders.0") == "2 4 570.00 2 1 99.00"
+  })
+}
+
+test "the last person can't leave, and can still draft" {
+  with_server(() => {
+    _ = hire(admin(), "ada", none)
+    expect conflict(admin().delete("/people/ada")) == "still_leads"
+    expect apply(admin(), approved(signed_in("ada"), [open_vacancy("ada")])).status() == 200
+  })
+}
+
+test "a draft is outdated when its vacancy is filled from outside, or its person leaves" {
+  with_server(() => {
+    cast = set_up_company()
+    _ = apply(cast.gus, approved(cast.ada, [open_vacancy("cy")]))
+    filling = approved(cast.ada, [`{"type":"fill_vacancy","vacancy":1,"person":"di"}`])
+    moving = approved(cast.ada, [transfer("flo", "cy")])
+
+    expect conflict(cast.gus.post("/vacancies/1/hire", `{"id":"di","name":"Di"}`)) == "id_taken"
+    expect cast.gus.post("/vacancies/1/hire", `{"id":"hal","name":"Hal"}`).status() == 201
+    expect cast.gus.post("/vacancies/1/hire", `{"id":"ida","name":"Ida"}`).status() == 404
+    expect manager_of("hal") == "cy" and cast.gus.get("/people/hal").json_at("salary") == "99.00"
+    expect progress(filling) == "outdated 1 []" and progress(moving) == "approved 1 []"
+
+    expect cast.gus.delete("/people/flo").status() == 204
+    expect progress(moving) == "outdated 1 []"
+    expect conflict(apply(cast.gus, moving)) == "not_submitted"
+  })
+}
+
+test "nobody is moved under someone who leaves at the same moment" {
+  with_server(() => {
+    cast = set_up_company()
+    path = approved(cast.bo, [transfer("flo", "di")])
+    applier = each(0, 1)
+    statuses = tasks.map_index(2, i => {
+      if i == applier {
+        apply(cast.gus, path).status()
+      } else {
+        cast.gus.delete("/people/di").status()
+      }
+    })
+
+    outcome = (statuses[applier], statuses[1 - applier], manager_of("flo"))
+    expect outcome == (200, 409, "di") or outcome == (409, 204, "ed")
+  })
+}

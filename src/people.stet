@@ -9,12 +9,15 @@ import server/owned
 import server/verbs { Verbs }
 import ./access
 import ./company
-import ./records { Name, Person, PersonId, Salary }
+import ./draft
+import ./records { Name, Opening, Person, PersonId, Salary }
 
 pub fn add_routes(edit router: http.Router<Text>) {
   router.read("GET /people", list_people)
   router.query("GET /people/:id", show_person)
   router.change("PATCH /people/:id", change_details)
+  router.change("DELETE /people/:id", record_departure)
+  router.change("POST /vacancies/:id/hire", hire_into_vacancy)
 
   // A whole company can be loaded at once.
   router.with(http.Options { max_body: 32 << 20 }, group => group.change("POST /people", hire))
@@ -47,6 +50,26 @@ data Hired is Json { hired: Int }
 fn hire(staff: Staff<Text>, edit tx: Tx, new: Hires) -> Created<Hired> {
   company.hire(staff, edit tx, new.people)
   Created(Hired { hired: new.people.size })
+}
+
+data Recruit is Json { id: PersonId, name: Name }
+
+fn hire_into_vacancy(staff: Staff<Text>, edit tx: Tx, id: Int, recruit: Recruit) -> Created<Hired> {
+  Opening { title, manager, salary } = error.found(
+    tx.execute_one<Opening>(
+      "delete from {access.vacancies_for_staff(staff)} where id = {id} returning *"
+    )
+  )
+  company.hire(staff, edit tx, [
+    Person { id: recruit.id, name: recruit.name, title, salary, manager },
+  ])
+  draft.follow_company(staff, edit tx)
+  Created(Hired { hired: 1 })
+}
+
+fn record_departure(staff: Staff<Text>, edit tx: Tx, id: PersonId) {
+  company.remove(staff, edit tx, id)
+  draft.follow_company(staff, edit tx)
 }
 
 // A reporting line isn't here, since only a draft changes one.

@@ -39,7 +39,7 @@ pub fn hire(staff: Staff<Text>, edit tx: Tx, hired: [Person]) {
     fail error.conflict("the company can have at most {max_people} people", code: "too_many_people")
   }
 
-  _ = Chart.of(everyone) catch flaw {
+  after = Chart.of(everyone) catch flaw {
     culprit = flaw.people.last() else panic("a flaw names someone")
     fail about(
       culprit,
@@ -47,7 +47,10 @@ pub fn hire(staff: Staff<Text>, edit tx: Tx, hired: [Person]) {
     )
   }
 
-  _ = tx.insert_all(access.people_for_staff(staff), hired)
+  // A long list is inserted in batches, so managers have to come before their reports.
+  new_ids = Set.of(ids)
+  in_order = after.people.filter(person => new_ids.has(person.id))
+  _ = tx.insert_all(access.people_for_staff(staff), in_order)
 }
 
 fn about(id: Str, take refusal: error.Error) -> error.Error { error.with_field(refusal, id) }

@@ -40,7 +40,13 @@ fn main() {
     fail config.invalid("ADMIN_TOKEN", "it's under 16 bytes, so it could be guessed")
   }
 
-  http_config = http.Config { max_body: 65_536, staff_role: Int(Role.personnel) }
+  // Most routes work on the whole company, which can take more than the usual time and memory.
+  http_config = http.Config {
+    max_body: 65_536,
+    cpu: 20s,
+    memory: 1 << 30,
+    staff_role: Int(Role.personnel),
+  }
 
   // Check the settings first, since a migration can't be undone.
   http_config.validate(host)
@@ -48,6 +54,7 @@ fn main() {
   // Transactions behave as if they ran one at a time, across all copies of the server. So what a
   // handler has checked is still true when it commits.
   var opened = db.open_from_settings(db.all_serializable())
+  opened.idle_transaction_timeout = 20s  // A transaction is idle while its request computes.
   opened.migrate<database.Migrations>()
 
   // Up to four cores serve requests. They share what's created above, and the database's

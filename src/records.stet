@@ -12,7 +12,7 @@ fn is_id(text: Str) -> Bool {
 }
 
 pub type Name = Text
-  where not it.is_blank() and it.char_count() <= 200, "must be 1 to 200 characters"
+  where not it.is_blank() and it.size <= 200, "must be 1 to 200 bytes, and not blank"
 
 pub type Money = Decimal(2)
 pub type Salary = Money where 0 <= it <= 10_000_000_000

@@ -12,12 +12,17 @@ import server/http
 import ./access { Role }
 import ./applying
 import ./approving
+import ./company
 import ./database
 import ./drafting
 import ./leaders
 import ./people
 import ./preview
+import ./review { Review }
 import ./tokens
+
+// No route saves a reorganization unless a review has allowed one in the same transaction.
+claim before company.reorganize(_, _, _, _) inside db.change { Review.apply returned _ }
 
 fn add_routes(edit router: http.Router<Text>) {
   people.add_routes(edit router)

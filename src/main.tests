@@ -1,6 +1,7 @@
 // These tests run the real server beside an empty database, on a simulated network and clock.
 import keys { FakeKeys }
 import tasks
+import server/access_test { Customer }
 import server/db { Schema }
 import server/scenarios { Reply, anonymous, wait }
 import server/test_db
@@ -468,4 +469,44 @@ test "nobody is moved under someone who leaves at the same moment" {
     outcome = (statuses[applier], statuses[1 - applier], manager_of("flo"))
     expect outcome == (200, 409, "di") or outcome == (409, 204, "ed")
   })
+}
+
+// ## Every route, for every role
+
+fn with_top(scene: fn()) {
+  with_server(() => {
+    _ = hire(admin(), "top", none)
+    scene()
+  })
+}
+
+fn set_up_department(name: Str) -> Customer {
+  (head_id, worker_id, spare_id) = ("{name}-head", "{name}-worker", "{name}-spare")
+  _ = hire(admin(), head_id, "top", 7_654_321)
+  for id in [worker_id, spare_id] { _ = hire(admin(), id, head_id) }
+  (head, worker) = (signed_in(head_id), signed_in(worker_id))
+  _ = apply(admin(), approved(head, [open_vacancy(spare_id)]))
+  _ = approved(head, [transfer(worker_id, spare_id)])
+  Customer {
+    people: [head, worker],
+    staff: [admin()],
+    refused: [
+      (worker, "/* except /people/* /healthz"),
+      (worker, "POST PATCH DELETE /people/*"),
+      (head, "POST PATCH DELETE /people/*"),
+      (head, "POST /vacancies/*"),
+      (head, "POST /drafts/:id/apply"),
+    ],
+    never_changes: [
+      ([head, worker], "select person::text from person order by id"),
+      ([head, worker], "select * from vacancy order by id"),
+    ],
+    never_sees: [([worker], "select salary from person where id = {head_id}")],
+  }
+}
+
+// This finds each route by itself, including any that are added later.
+test "managers can't change the company themselves, and their reports can't see others' pay" {
+  set_time_limit(10m)
+  access_test.run(with_top, set_up_department, [:shared("/*")], read_rows: test_db.rows)
 }

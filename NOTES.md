@@ -14,3 +14,20 @@
 4. Nothing moves until everyone who has to approve the draft, as it and the company now stand, has done so. If those people change, it goes back for approval.
 5. Only personnel staff apply a draft. It's applied whole or not at all, only once, and with the result that its preview shows.
 6. A draft is seen only by its author, its approvers and personnel staff. Someone who is neither a manager nor personnel staff sees no pay but their own.
+
+## Other rules
+- One server holds one company, with one currency and one pay period. A salary is 0 to 10,000,000,000, with two decimal places.
+- A leader's figures leave the leader out, so someone with only direct reports has one layer.
+- A leader is anyone with a person or a vacancy beneath them. Someone with only a vacancy isn't a manager yet.
+- A draft's changes happen at once, so their order doesn't matter. It can move a person, or end a vacancy, only once, and can't fill a vacancy that it opens.
+- A leader has at most one named team. Teams' names needn't differ.
+- A draft with clashes can be saved, but not submitted or applied. A loop or a second top is reported one at a time, once the other clashes are mended.
+- A submitted draft keeps its approvals when the company changes, unless the approver of one of its moves or changes does. It then goes back, even if the new approver was already one of its approvers.
+- If a submitted draft comes to clash while its approvers stay the same, it keeps its status. Its preview shows the clash, and applying it is refused.
+- An approver approves the whole draft, and may still reject it until it's applied. A rejection's reason is shown until the next submission.
+- An applied draft is kept for good, and has no preview.
+- Someone who stops being a manager can no longer reach drafts. Any that they've submitted carry on.
+- Hires, departures and changes of name, title or salary need no draft.
+- Nobody can leave while they have reports or vacancies, or are at the top. Their token ends when they do, and their id is never used again.
+- An id is 1 to 40 of a-z, 0-9, - and _. A name or a title is at most 200 bytes, and a reason 2,000 characters.
+- The quotas are 100,000 people, 100,000 vacancies, 100 unapplied drafts for each author, and 10,000 changes in a draft, counting each member of a new team. A draft's body is at most 2 MiB, and a list of hires 32 MiB.

@@ -19,8 +19,9 @@ pub fn Figures.leads_anything(self) -> Bool { @headcount > 0 or @vacancies > 0 }
 pub fn of(chart: Chart, openings: [Opening]) -> List<Figures> {
   claim result.size == chart.people.size
   claim every leader, figures in result {
-    figures.headcount == chart.tree.sum_beneath(leader, heads(chart), result.size)
-      and figures.payroll.units == chart.tree.sum_beneath(leader, salaries(chart), result.size)
+    figures.headcount == chart.tree.sum_beneath(leader, chart.people.map(_ => 1), result.size)
+      and figures.payroll.units
+        == chart.tree.sum_beneath(leader, chart.people.map(each => each.salary.units), result.size)
       and figures.layers == chart.tree.layers()[leader]
   }
 

@@ -1,4 +1,5 @@
 // These tests run the real server beside an empty database, on a simulated network and clock.
+import json
 import keys { FakeKeys }
 import tasks
 import server/access_test { Customer }
@@ -485,8 +486,17 @@ fn set_up_department(name: Str) -> Customer {
   _ = hire(admin(), head_id, "top", 7_654_321)
   for id in [worker_id, spare_id] { _ = hire(admin(), id, head_id) }
   (head, worker) = (signed_in(head_id), signed_in(worker_id))
-  _ = apply(admin(), approved(head, [open_vacancy(spare_id)]))
+  _ = apply(admin(), approved(head, List.filled(4, open_vacancy(spare_id))))
+  vacancies = head.get("/vacancies")
+  newest = vacancies.int_at("items.{vacancies.int_at("items.size") - 1}.id")
+  recruit = json.object().put("id", "{name}-recruit").put("name", name).finish()
+  _ = admin().post("/vacancies/{newest}/hire", recruit)
+  _ = head.get("/vacancies?after={head.get("/vacancies?limit=1").text_at("next")}")
   _ = approved(head, [transfer(worker_id, spare_id)])
+
+  reworked = submit(head, [transfer(spare_id, worker_id)])
+  _ = head.post("{reworked}/reject", `{"round":1,"reason":"Not yet"}`)
+  _ = head.put(reworked, content([open_vacancy(worker_id)]))
   Customer {
     people: [head, worker],
     staff: [admin()],

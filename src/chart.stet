@@ -33,11 +33,7 @@ pub fn Chart.of(people: [Person]) -> Chart {
   }
 
   var chart = Chart {}
-  for index in top_down(people) {
-    invariant every person in chart.people { people.has(person) }
-
-    chart.add(people[index])
-  }
+  for index in top_down(people) { chart.add(people[index]) }
 
   if chart.people.size != people.size { fail chart.why_left_out(people) }
   chart

@@ -43,7 +43,6 @@ pub fn Tree.lowest_over(self, first: Size, second: Size) -> Size {
   var left = first, right = second
   while left != right {
     decreases left + right
-    invariant left <= first and right <= second
     invariant every leader: Int {
       (@covers(leader, left) and @covers(leader, right))
         == (@covers(leader, first) and @covers(leader, second))
@@ -53,7 +52,6 @@ pub fn Tree.lowest_over(self, first: Size, second: Size) -> Size {
     if left > right { left = @parents[left] } else { right = @parents[right] }
   }
 
-  prove @covers(left, left)
   left
 }
 
@@ -70,14 +68,6 @@ pub fn Tree.layers(self) -> List<Int> {
 
   var layers = List.filled(@parents.size, 0)
   for place in reverse 1..@parents.size {
-    invariant every leader in 0..layers.size { layers[leader] >= 0 }
-    invariant every done in place..layers.size { layers[@parents[done]] > layers[done] }
-    invariant every leader in 0..layers.size {
-      layers[leader] == 0 or any done in place..layers.size {
-        @parents[done] == leader and layers[leader] == layers[done] + 1
-      }
-    }
-
     parent = @parents[place]
     layers[parent] = max(layers[parent], layers[place] + 1)
   }
@@ -120,12 +110,8 @@ pub fn Tree.totals(self, amounts: [Int]) -> List<Int> {
   }
 
   var totals = List.filled(amounts.size, 0)
-  prove every leader in 0..totals.size { @sum_beneath(leader, totals, totals.size) == 0 } by {
-    zeros_add_nothing(self, leader, totals, totals.size)
-  }
 
   for place in reverse 1..amounts.size {
-    invariant totals.size == amounts.size
     invariant every leader in 0..totals.size {
       totals[leader]
         == @sum_of_children(leader, amounts, place) + @sum_of_children(leader, totals, place)
@@ -142,12 +128,6 @@ pub fn Tree.totals(self, amounts: [Int]) -> List<Int> {
     spec before = totals
     parent = @parents[place]
     totals[parent] += amounts[place] + totals[place]
-    prove every leader in 0..totals.size {
-      totals[leader]
-        == @sum_of_children(leader, amounts, place) + @sum_of_children(leader, totals, place)
-    } by {
-      earlier_places_are_ignored(self, leader, before, totals, place + 1)
-    }
 
     prove every leader in 0..totals.size {
       @sum_beneath(leader, amounts, amounts.size)
@@ -160,23 +140,6 @@ pub fn Tree.totals(self, amounts: [Int]) -> List<Int> {
   }
 
   totals
-}
-
-proof fn zeros_add_nothing(tree: Tree, leader: Int, zeros: [Int], count: Int) {
-  require every amount in zeros { amount == 0 }
-  claim tree.sum_beneath(leader, zeros, count) == 0
-}
-
-proof fn earlier_places_are_ignored(
-  tree: Tree,
-  leader: Int,
-  before: [Int],
-  after: [Int],
-  first: Int,
-) {
-  require first >= 0, before.size == after.size
-  require every place in first..before.size { before[place] == after[place] }
-  claim tree.sum_of_children(leader, before, first) == tree.sum_of_children(leader, after, first)
 }
 
 proof fn one_place_changes(

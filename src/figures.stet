@@ -25,10 +25,19 @@ pub fn of(chart: Chart, openings: [Opening]) -> List<Figures> {
       and figures.layers == chart.tree.layers()[leader]
   }
 
-  (tree, size) = (chart.tree, chart.people.size)
-  var direct_reports = List.filled(size, 0)
-  for place in 1..size { direct_reports[tree.parents[place]] += 1 }
+  // Direct reports are the people whose records name the leader as their manager.
+  claim every leader, figures in result {
+    figures.direct_reports == chart.people.count(each => each.manager == chart.people[leader].id)
+  }
 
+  // A headcount is the direct reports that are shown, plus the headcounts that are shown for them.
+  claim every leader, figures in result {
+    figures.headcount
+      == figures.direct_reports
+        + chart.tree.sum_of_children(leader, result.map(each => each.headcount), 1)
+  }
+
+  (tree, size) = (chart.tree, chart.people.size)
   var own_vacancies = List.filled(size, 0), own_vacancy_pay = List.filled(size, 0)
   for opening in openings {
     place = chart.place_of(opening.manager) else panic("a vacancy's manager is in the company")
@@ -36,12 +45,13 @@ pub fn of(chart: Chart, openings: [Opening]) -> List<Figures> {
     own_vacancy_pay[place] += opening.salary.units
   }
 
+  direct_reports = count_direct_reports(chart)
   headcounts = tree.totals(heads(chart))
   payrolls = tree.totals(salaries(chart))
   layers = tree.layers()
   lower_vacancies = tree.totals(own_vacancies)
   lower_vacancy_pay = tree.totals(own_vacancy_pay)
-  List.filled_by(size, place => Figures {
+  by_place = List.filled_by(size, place => Figures {
     direct_reports: direct_reports[place],
     headcount: headcounts[place],
     payroll: Money.units(payrolls[place]),
@@ -49,6 +59,36 @@ pub fn of(chart: Chart, openings: [Opening]) -> List<Figures> {
     vacancies: own_vacancies[place] + lower_vacancies[place],
     vacancy_payroll: Money.units(own_vacancy_pay[place] + lower_vacancy_pay[place]),
   })
+
+  prove by_place.map(each => each.headcount) == headcounts
+  by_place
+}
+
+fn count_direct_reports(chart: Chart) -> List<Int> {
+  claim result.size == chart.people.size
+  claim every leader, count in result {
+    count == chart.people.count(each => each.manager == chart.people[leader].id)
+  }
+
+  claim every leader, count in result {
+    count == chart.tree.sum_of_children(leader, heads(chart), 1)
+  }
+
+  var counts = List.filled(chart.people.size, 0)
+  for place in 1..counts.size {
+    invariant every leader, count in counts {
+      count == chart.people[..place].count(each => each.manager == chart.people[leader].id)
+    }
+
+    invariant every leader, count in counts {
+      count + chart.tree.sum_of_children(leader, heads(chart), place)
+        == chart.tree.sum_of_children(leader, heads(chart), 1)
+    }
+
+    counts[chart.tree.parents[place]] += 1
+  }
+
+  counts
 }
 
 fn heads(chart: Chart) -> List<Int> { chart.people.map(_ => 1) }

@@ -1,5 +1,9 @@
 import ./changes { CloseVacancy, DisbandTeam, FillVacancy, MakeTop, NewTeam }
-import ./samples { Number, chain_above, generated_chart, numbered, sample_company, transfer }
+import ./plain { PlainCompany }
+import ./samples {
+  Idea, Ideas, Number, chain_above, changes_for, generated_chart, generated_company, numbered,
+  sample_company, transfer,
+}
 
 fn people_after(changes: [Change]) -> List<Person> {
   Plan.of(sample_company(), changes).chart.people
@@ -94,4 +98,46 @@ test "transfers do just what they say, unless they'd cut someone off from the to
   } else {
     expect Plan.of(today, transfers) fails Clashes { .. }
   }
+}
+
+fn by_id(people: [Person]) -> List<Person> { people.sorted_by(person => person.id[..]) }
+
+fn compare_with_plain(today: Company, changes: [Change]) {
+  plain = PlainCompany { people: today.chart.people, vacancies: today.vacancies }
+  expected = plain.after(changes, next_vacancy: 3) else {
+    expect Plan.of(today, changes) fails Clashes { .. }
+    return
+  }
+
+  planned = Plan.of(today, changes)
+  expect by_id(planned.chart.people) == by_id(expected.people)
+  expect planned.openings(today) == expected.vacancies.values()
+}
+
+test "a draft of any kinds of change does what the plain version says, or clashes if that does" (
+  shape: [u8; 6],
+  hiring: [Number; 2],
+  ideas: Ideas,
+) {
+  compare_with_plain(generated_company(shape, hiring), changes_for(ideas))
+}
+
+// Drawn changes seldom meet on one person or vacancy, so these all do.
+test "so does every draft of three changes that compete" {
+  competing: List<Idea> = [
+    :transfer(1, 3),
+    :transfer(3, 2),
+    :replace_top(1),
+    :open_vacancy(1),
+    :fill_vacancy(1, 1),
+    :fill_vacancy(1, 3),
+    :fill_vacancy(2, 1),
+    :close_vacancy(1),
+    :new_team(1, [2]),
+    :new_team(3, [1]),
+    :disband_team(1),
+    :disband_team(3),
+  ]
+  today = generated_company([0, 0, 1, 1, 2, 4], [2, 3])
+  compare_with_plain(today, changes_for([each(competing), each(competing), each(competing)]))
 }

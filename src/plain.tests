@@ -1,0 +1,87 @@
+// A slow, plain version of the rules in NOTES.md, for tests to compare with. It works on the
+// records alone, and mustn't call the code that it checks.
+import ./changes { Change }
+import ./records { Name, Opening, Person, PersonId }
+import ./samples { chain_above }
+
+pub data PlainCompany { people: List<Person>, vacancies: Map<Int, Opening> }
+
+pub fn PlainCompany.has(self, id: Str) -> Bool { @people.any(person => person.id == id) }
+
+// Whether every person and vacancy that a change names is there.
+fn PlainCompany.knows(self, change: Change) -> Bool {
+  match change {
+    :transfer(transfer) => @has(transfer.person) and @has(transfer.to)
+    :make_top(top) => @has(top.person)
+    :open_vacancy(opening) => @has(opening.manager)
+    :fill_vacancy(fill) => @has(fill.person) and @vacancies.has(fill.vacancy)
+    :close_vacancy(close) => @vacancies.has(close.vacancy)
+    :new_team(team) => @has(team.leader) and team.members.all(member => @has(member))
+    :disband_team(team) => @has(team.leader)
+  }
+}
+
+// Each person whom a change moves, with their new manager.
+fn PlainCompany.moves(self, change: Change) -> List<(PersonId, PersonId?)> {
+  match change {
+    :transfer(transfer) => [(transfer.person, transfer.to)]
+    :make_top(top) => [(top.person, none)]
+    :fill_vacancy(fill) => [(fill.person, @vacancies[fill.vacancy].manager)]
+    :new_team(team) => team.members.map(member => (member, some(team.leader)))
+    :open_vacancy(_) | :close_vacancy(_) | :disband_team(_) => []
+  }
+}
+
+// Returns the company that a draft would leave, or none if it clashes. Its new vacancies are
+// numbered from `next_vacancy`.
+pub fn PlainCompany.after(self, changes: [Change], next_vacancy: Int) -> PlainCompany? {
+  if not changes.all(change => @knows(change)) { return none }
+
+  var people = List<Person>(), vacancies = Map<Int, Opening>()
+  for person in @people { people.push(try @person_after(person, changes)) }
+  if people.count(person => person.manager is none) != 1 { return none }
+  if people.any(person => chain_above(people, person.id).has(person.id)) { return none }
+
+  for id, opening in @vacancies {
+    endings = changes.count(change => {
+      (change is :fill_vacancy(fill) and fill.vacancy == id)
+        or (change is :close_vacancy(close) and close.vacancy == id)
+    })
+
+    if endings > 1 { return none }
+    if endings == 0 { vacancies[id] = opening }
+  }
+
+  var next_id = next_vacancy
+  for change in changes {
+    :open_vacancy(opening) = change else continue
+    vacancies[next_id] = opening
+    next_id += 1
+  }
+
+  PlainCompany { people, vacancies }
+}
+
+fn PlainCompany.person_after(self, before: Person, changes: [Change]) -> Person? {
+  var after = copy before, moves = 0, disbandings = 0, new_teams = List<Name>()
+  for change in changes {
+    for (person, manager) in @moves(change) {
+      if person != before.id { continue }
+      after.manager = manager
+      moves += 1
+    }
+
+    if change is :fill_vacancy(fill) and fill.person == before.id {
+      after.title = @vacancies[fill.vacancy].title
+      after.salary = @vacancies[fill.vacancy].salary
+    }
+
+    if change is :disband_team(team) and team.leader == before.id { disbandings += 1 }
+    if change is :new_team(team) and team.leader == before.id { new_teams.push(team.name) }
+  }
+
+  kept_teams = Int(before.team is not none) - disbandings
+  if moves > 1 or kept_teams < 0 or kept_teams + new_teams.size > 1 { return none }
+  if kept_teams == 0 { after.team = new_teams.first() }
+  after
+}

@@ -1,5 +1,6 @@
 // The changes that a draft can hold.
 import json { Json }
+import ./chart { Company }
 import ./records { Name, Opening, PersonId }
 
 // Whoever moves takes their own reports along, unless the draft moves those too.
@@ -29,3 +30,30 @@ pub data NewTeam { name: Name, leader: PersonId, members: List<PersonId> = [] }
 
 // This ends the team's name. Its members stay where they are, unless the draft moves them.
 pub data DisbandTeam { leader: PersonId }
+
+// ## What a change asks for, in the words that claims use
+
+pub spec fn Change.moves(self, person: Str) -> Bool {
+  match self {
+    :transfer(transfer) => transfer.person == person
+    :make_top(top) => top.person == person
+    :fill_vacancy(fill) => fill.person == person
+    :new_team(team) => any member in team.members { member == person }
+    :open_vacancy(_) | :close_vacancy(_) | :disband_team(_) => false
+  }
+}
+
+// The new manager of those whom it moves, which is none for a move to the top.
+pub spec fn Change.destination(self, today: Company) -> PersonId? {
+  match self {
+    :transfer(transfer) => transfer.to
+    :fill_vacancy(fill) => today.vacancies.get(fill.vacancy)?.manager
+    :new_team(team) => team.leader
+    :make_top(_) | :open_vacancy(_) | :close_vacancy(_) | :disband_team(_) => none
+  }
+}
+
+pub spec fn Change.ends(self, vacancy: Int) -> Bool {
+  (self is :fill_vacancy(fill) and fill.vacancy == vacancy)
+    or (self is :close_vacancy(close) and close.vacancy == vacancy)
+}

@@ -26,16 +26,21 @@ pub type FlawKind = repeated_id | unknown_manager | several_tops | reporting_loo
 
 // Takes people in any order. Fails with a Flaw unless each has exactly one chain to the top.
 pub fn Chart.of(people: [Person]) -> Chart {
-  // A chart's ids all differ, so these say that nobody is lost, added or altered.
+  // Nobody is lost, added or altered.
   claim if succeeds { result.people.size == people.size }
   claim if succeeds {
     every person in result.people { people.has(person) }
+  }
+
+  claim if succeeds {
+    every person in people { result.people.has(person) }
   }
 
   var chart = Chart {}
   for index in top_down(people) { chart.add(people[index]) }
 
   if chart.people.size != people.size { fail chart.why_left_out(people) }
+  proof pigeonhole(chart.people, person => person, people)
   chart
 }
 

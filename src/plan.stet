@@ -3,7 +3,12 @@
 import json { Json }
 import ./changes { Change }
 import ./chart { Chart, Company, Flaw }
+import ./outcome {
+  has_right_job, has_right_manager, has_right_team, has_right_vacancies, is_outcome, takes_job,
+}
 import ./records { Name, Opening, Person, PersonId }
+
+part proofs/plan
 
 pub data Plan {
   chart: Chart,
@@ -29,11 +34,23 @@ pub fn Plan.of(today: Company, changes: [Change]) -> Plan {
   // A reorganization never changes how many people the company has.
   claim if succeeds { result.chart.people.size == today.chart.people.size }
 
-  var sketch = Sketch { people: today.chart.people }
+  // They're the same people, and each is as the changes say. A chart's ids all differ.
+  claim if succeeds {
+    every before in today.chart.people {
+      any after in result.chart.people { is_outcome(today, changes, before, after) }
+    }
+  }
+
+  claim if succeeds { has_right_vacancies(changes, result.opened, result.ended) }
 
   // Teams end first, so that a leader can give up one and start another.
-  for change in changes.sorted_by(change => change is not :disband_team(_)) {
-    sketch.make(today, change)
+  in_order = changes.sorted_by(change => change is not :disband_team(_))
+  sketch = Sketch.of(today, in_order)
+  proof permutation_has_same_items(in_order, changes)
+  prove if sketch.clashes.is_empty() {
+    every place, before in today.chart.people {
+      is_outcome(today, changes, before, sketch.people[place])
+    }
   }
 
   if not sketch.clashes.is_empty() { fail Clashes { list: sketch.clashes } }
@@ -63,8 +80,87 @@ type Sketch {
   clashes: List<Clash> = [],
 }
 
+fn Sketch.of(today: Company, changes: [Change]) -> Sketch {
+  proved require disbands_first(changes)
+  claim result.people.size == today.chart.people.size
+  claim if result.clashes.is_empty() {
+    every place, before in today.chart.people {
+      is_outcome(today, changes, before, result.people[place])
+    }
+  }
+
+  claim if result.clashes.is_empty() { has_right_vacancies(changes, result.opened, result.ended) }
+
+  var sketch = Sketch { people: today.chart.people }
+  for index, change in changes {
+    invariant sketch.people.size == today.chart.people.size
+    invariant if sketch.clashes.is_empty() {
+      every place, before in today.chart.people {
+        is_outcome(today, changes[..index], before, sketch.people[place])
+      }
+    }
+
+    invariant if sketch.clashes.is_empty() {
+      every place, before in today.chart.people {
+        sketch.moved.has(place) == any done in changes[..index] { done.moves(before.id) }
+      }
+    }
+
+    spec earlier = sketch
+    sketch.make(today, change)
+    prove identical(changes[..index] + [change], changes[..index + 1])
+    prove every place, before in today.chart.people {
+      if sketch.clashes.is_empty() {
+        is_outcome(today, changes[..index + 1], before, sketch.people[place])
+      }
+    } by {
+      one_more_change(
+        today,
+        changes[..index],
+        change,
+        before,
+        earlier.people[place],
+        sketch.people[place],
+      )
+    }
+  }
+
+  sketch
+}
+
 // A change that clashes is noted and left out, so that the author hears of them all at once.
 fn Sketch.make(edit self, today: Company, change: Change) {
+  proved require @people.size == today.chart.people.size
+  claim @people.size == (old @people).size
+  claim if @clashes.is_empty() { (old @clashes).is_empty() }
+  claim if @clashes.is_empty() {
+    every place, person in today.chart.people {
+      if (old @people)[place].id == person.id {
+        is_step(today, change, (old @people)[place], @people[place])
+      }
+    }
+  }
+
+  claim if @clashes.is_empty() {
+    every place, person in today.chart.people {
+      if change.moves(person.id) {
+        @moved.has(place) and not (old @moved).has(place)
+      } else {
+        @moved.has(place) == (old @moved).has(place)
+      }
+    }
+  }
+
+  claim if @clashes.is_empty() {
+    @opened == if change is :open_vacancy(opening) { old @opened + [opening] } else { old @opened }
+  }
+
+  claim if @clashes.is_empty() {
+    every vacancy: Int {
+      @ended.has(vacancy) == ((old @ended).has(vacancy) or change.ends(vacancy))
+    }
+  }
+
   match change {
     :transfer(transfer) => if @find(today, transfer.to) is not none {
       @move(today, transfer.person, transfer.to)
@@ -112,10 +208,23 @@ fn Sketch.end_vacancy(edit self, today: Company, vacancy: Int) -> Opening? {
 }
 
 fn Sketch.start_team(edit self, today: Company, name: Name, leader: PersonId, members: [PersonId]) {
+  proved require @people.size == today.chart.people.size
+
   place = @find(today, leader) else return
   if @people[place].team is not none { return @note(:already_leads_team, leader) }
   @people[place].team = name
-  for member in members { @move(today, member, leader) }
+  @move_all(today, members, leader)
+}
+
+fn Sketch.move_all(edit self, today: Company, members: [PersonId], leader: PersonId) {
+  proved require @people.size == today.chart.people.size
+  claim @has_moved(old self, today, members, leader)
+
+  for index, member in members {
+    invariant @has_moved(old self, today, members[..index], leader)
+
+    @move(today, member, leader)
+  }
 }
 
 fn Sketch.find(edit self, today: Company, person: PersonId) -> Size? {

@@ -1,8 +1,12 @@
 import ./changes { CloseVacancy, DisbandTeam, FillVacancy, MakeTop, NewTeam }
 import ./figures
+import ./plain { PlainCompany }
 import ./plan { Plan }
 import ./records { Opening }
-import ./samples { Number, chain_above, generated_chart, numbered, sample_company, transfer }
+import ./samples {
+  Ideas, Number, chain_above, changes_for, generated_chart, generated_company, numbered,
+  sample_company, transfer,
+}
 
 fn approvers_of(change: Change) -> Text {
   requirements = required(sample_company(), [change]) else return "unknown"
@@ -29,6 +33,16 @@ expect approvers_of(:disband_team(DisbandTeam { leader: "cy" })) == "ada"
 
 expect approvers_of(:new_team(NewTeam { name: "Search", leader: "flo", members: ["di", "gus"] }))
   == "ed bo ada"
+
+test "a draft of any kinds of change needs just the approvals that the plain version says" (
+  shape: [u8; 6],
+  hiring: [Number; 2],
+  ideas: Ideas,
+) {
+  (today, draft) = (generated_company(shape, hiring), changes_for(ideas))
+  plain = PlainCompany { people: today.chart.people, vacancies: today.vacancies }
+  expect required(today, draft) == plain.requirements(draft)
+}
 
 // Layers are left out, since a move within one team can deepen the whole company.
 test "no leader gains or loses people or payroll unless they, or someone above, must approve" (

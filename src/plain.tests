@@ -1,5 +1,6 @@
 // A slow, plain version of the rules in NOTES.md, for tests to compare with. It works on the
 // records alone, and mustn't call the code that it checks.
+import ./approvers { Requirement }
 import ./changes { Change }
 import ./records { Name, Opening, Person, PersonId }
 import ./samples { chain_above }
@@ -84,4 +85,44 @@ fn PlainCompany.person_after(self, before: Person, changes: [Change]) -> Person?
   if moves > 1 or kept_teams < 0 or kept_teams + new_teams.size > 1 { return none }
   if kept_teams == 0 { after.team = new_teams.first() }
   after
+}
+
+// Returns what has to be approved and by whom, or none if a change names something that's missing.
+pub fn PlainCompany.requirements(self, changes: [Change]) -> List<Requirement>? {
+  if not changes.all(change => @knows(change)) { return none }
+
+  var requirements = List<Requirement>()
+  for index, change in changes {
+    resized: PersonId? = match change {
+      :open_vacancy(opening) => opening.manager
+      :close_vacancy(close) => @vacancies[close.vacancy].manager
+      :new_team(team) => team.leader
+      :disband_team(team) => team.leader
+      :transfer(_) | :make_top(_) | :fill_vacancy(_) => none
+    }
+
+    if resized is some(leader) {
+      approver = chain_above(@people, leader).first() else @top()
+      requirements.push(Requirement { change: index, person: none, approver })
+    }
+
+    for (person, to) in @moves(change) {
+      above_new_place = if to is some(manager) {
+        chain_above(@people, manager) + [manager]
+      } else {
+        []
+      }
+
+      above_old_place = chain_above(@people, person)
+      approver = above_old_place.first_where(leader => above_new_place.has(leader)) else @top()
+      requirements.push(Requirement { change: index, person, approver })
+    }
+  }
+
+  requirements
+}
+
+pub fn PlainCompany.top(self) -> Text {
+  top = @people.first_where(person => person.manager is none) else panic("someone is at the top")
+  top.id
 }

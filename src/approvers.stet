@@ -11,9 +11,30 @@ pub data Requirement is Json { change: Int, person: PersonId?, approver: PersonI
 
 // Returns none if a change names a person or a vacancy that doesn't exist.
 pub fn required(today: Company, changes: [Change]) -> List<Requirement>? {
+  // No move is left out, and nor is a change to a leader's vacancies or team.
+  claim if result is some(requirements) {
+    every index, change in changes { is_covered(today, index, change, requirements) }
+  }
+
+  // Nothing else is asked for, and each is asked of the right person.
+  claim if result is some(requirements) { are_right(today, changes, requirements) }
+
+  // Nobody but the person at the top approves their own move.
+  claim if result is some(requirements) {
+    every needed in requirements {
+      if needed.person == needed.approver { today.chart.place_of(needed.approver) == 0 }
+    }
+  }
+
   var requirements = List<Requirement>()
   for index, change in changes {
+    invariant are_right(today, changes, requirements)
+    invariant every done in 0..index { is_covered(today, done, changes[done], requirements) }
+
     for step in try steps_of(today, change) {
+      invariant are_right(today, changes, requirements)
+      invariant every done in 0..index { is_covered(today, done, changes[done], requirements) }
+
       person = if step is :move(moved, _) { some(moved) } else { none }
       requirements.push(Requirement {
         change: index,
@@ -26,10 +47,68 @@ pub fn required(today: Company, changes: [Change]) -> List<Requirement>? {
   requirements
 }
 
+spec fn is_covered(
+  today: Company,
+  index: Int,
+  change: Change,
+  requirements: [Requirement],
+) -> Bool {
+  (every person: PersonId {
+    if change.moves(person) {
+      any needed in requirements { needed.change == index and needed.person == person }
+    }
+  })
+    and if change.resized_leader(today) is not none {
+      any needed in requirements { needed.change == index and needed.person is none }
+    }
+}
+
+spec fn are_right(today: Company, changes: [Change], requirements: [Requirement]) -> Bool {
+  every needed in requirements {
+    0 <= needed.change < changes.size and is_right(today, changes[needed.change], needed)
+  }
+}
+
+spec fn is_right(today: Company, change: Change, needed: Requirement) -> Bool {
+  match needed.person {
+    some(person) => change.moves(person)
+      and approves_move(today.chart, needed.approver, person, change.destination(today))
+    none => change.resized_leader(today) is some(leader)
+      and approves_resize(today.chart, needed.approver, leader)
+  }
+}
+
+// A move to the top ends above everyone, so only the present top can approve it.
+spec fn approves_move(chart: Chart, approver: Str, person: Str, to: PersonId?) -> Bool {
+  leader = chart.place_of(approver) else return false
+  mover = chart.place_of(person) else return false
+  destination = to else return leader == 0
+  new_manager = chart.place_of(destination) else return false
+  if mover == 0 { return leader == 0 }
+  is_above_both_ends(chart.tree, leader, mover, new_manager) and every other: Int {
+    if is_above_both_ends(chart.tree, other, mover, new_manager) {
+      chart.tree.covers(other, leader)
+    }
+  }
+}
+
+spec fn approves_resize(chart: Chart, approver: Str, leader: PersonId) -> Bool {
+  chart.place_of(leader) is some(place) and approver == (chart.people[place].manager else leader)
+}
+
 // Every change comes down to moves, and to leaders who gain or lose a vacancy or a team.
 type Step = move(person: PersonId, to: PersonId?) | resize(leader: PersonId)
 
 fn steps_of(today: Company, change: Change) -> List<Step>? {
+  claim if result is some(steps) {
+    every step in steps {
+      match step {
+        :move(person, to) => change.moves(person) and to == change.destination(today)
+        :resize(leader) => change.resized_leader(today) == leader
+      }
+    }
+  }
+
   match change {
     :transfer(transfer) => [:move(transfer.person, transfer.to)]
     :make_top(promotion) => [:move(promotion.person, none)]
@@ -43,6 +122,13 @@ fn steps_of(today: Company, change: Change) -> List<Step>? {
 }
 
 fn approver(chart: Chart, step: Step) -> PersonId? {
+  claim if result is some(found) {
+    match step {
+      :move(person, to) => approves_move(chart, found, person, to)
+      :resize(leader) => approves_resize(chart, found, leader)
+    }
+  }
+
   place = match step {
     :move(person, to) => {
       destination = if to is some(manager) { try chart.place_of(manager) } else { top }

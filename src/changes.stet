@@ -57,3 +57,14 @@ pub spec fn Change.ends(self, vacancy: Int) -> Bool {
   (self is :fill_vacancy(fill) and fill.vacancy == vacancy)
     or (self is :close_vacancy(close) and close.vacancy == vacancy)
 }
+
+// The leader who gains or loses a vacancy or a team by it. Filling a vacancy counts as a move.
+pub spec fn Change.resized_leader(self, today: Company) -> PersonId? {
+  match self {
+    :open_vacancy(opening) => opening.manager
+    :close_vacancy(close) => today.vacancies.get(close.vacancy)?.manager
+    :new_team(team) => team.leader
+    :disband_team(team) => team.leader
+    :transfer(_) | :make_top(_) | :fill_vacancy(_) => none
+  }
+}

@@ -1,5 +1,4 @@
 // The route by which personnel staff apply an approved draft, in one transaction.
-import error
 import json { Json }
 import server/db { Tx }
 import server/http { Attempt, Staff }
@@ -14,8 +13,7 @@ pub fn add_routes(edit router: http.Router<Text>) { router.change("POST /drafts/
 data Order is Json { round: Int }
 
 fn apply(staff: Staff<Text>, edit tx: Tx, id: Id<Drafts>, order: Order) -> Attempt<View> {
-  rows = access.drafts_for_staff(staff)
-  before = error.found(tx.find<Draft>(rows, id))
+  before = draft.find_for_staff(staff, edit tx, id)
   before.review.check_open(order.round) catch refusal { fail draft.error_for(refusal) }
 
   today = company.load(edit tx)
@@ -27,14 +25,14 @@ fn apply(staff: Staff<Text>, edit tx: Tx, id: Id<Drafts>, order: Order) -> Attem
   // directly in the database.
   if required != before.review.approvers {
     after.review.follow(required)
-    tx.save(rows, before, after)
+    draft.save_for_staff(staff, edit tx, before, after)
     return :refused(draft.error_for(:approvers_changed))
   }
 
   after.review.apply(order.round, required) catch refusal { fail draft.error_for(refusal) }
   after.applied_by = staff.id
   after.applied_at = Clock.now()
-  tx.save(rows, before, after)
+  draft.save_for_staff(staff, edit tx, before, after)
   company.reorganize(staff, edit tx, today, planned)
   draft.follow_company(staff, edit tx)
   :passed(after.view())

@@ -31,6 +31,14 @@ pub fn find(caller: Planner, edit tx: Tx, id: Id<Drafts>) -> Draft {
   error.found(tx.find<Draft>(access.drafts(caller), id))
 }
 
+pub fn find_for_staff(staff: Staff<Text>, edit tx: Tx, id: Id<Drafts>) -> Draft {
+  error.found(tx.find<Draft>(access.drafts_for_staff(staff), id))
+}
+
+pub fn save_for_staff(staff: Staff<Text>, edit tx: Tx, before: Draft, after: Draft) {
+  tx.save(access.drafts_for_staff(staff), before, after)
+}
+
 // Saves what `change` does to a draft, and returns the result.
 pub fn update(
   caller: Planner,
@@ -74,6 +82,13 @@ pub fn Draft.plan(self, today: Company) -> Plan {
 pub fn Draft.approvers_in(self, today: Company) -> List<Text>? {
   requirements = try approvers.required(today, @changes.value)
   requirements.map(requirement => requirement.approver)
+}
+
+// Whether everyone who would have to approve it today has done so, and it hasn't been applied.
+pub spec fn Draft.is_approved_in(self, today: Company) -> Bool {
+  @review.status == :approved
+    and approvers.required(today, @changes.value) is some(requirements)
+    and every needed in requirements { @review.approved_by.has(needed.approver) }
 }
 
 pub fn error_for(refusal: Refusal) -> error.Error {

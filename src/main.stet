@@ -14,15 +14,42 @@ import ./applying
 import ./approving
 import ./company
 import ./database
+import ./draft
 import ./drafting
 import ./leaders
 import ./people
+import ./plan { Plan }
 import ./preview
 import ./review { Review }
 import ./tokens
 
 // No route saves a reorganization unless a review has allowed one in the same transaction.
 claim before company.reorganize(_, _, _, _) inside db.change { Review.apply returned _ }
+
+// It's the plan of a stored draft, for the company as it was last read in that transaction.
+// Everyone who has to approve that draft in that company has done so.
+claim before company.reorganize(_, _, today, planned) inside db.change {
+  last company.load returned loaded
+    and identical(loaded, today)
+    and last draft.find_for_staff returned found
+    and found.is_approved_in(today)
+    and Plan.of(today, found.changes.value) returns expected
+    and identical(planned, expected)
+}
+
+// That draft has been saved as applied, so it can't pass again.
+claim before company.reorganize(_, _, _, _) inside db.change {
+  last draft.find_for_staff returned found
+    and last draft.save_for_staff(_, _, before, after) returned _
+    and identical(before, found)
+    and after.id == found.id
+    and after.review.status == :applied
+}
+
+// An approval is only ever recorded in the name of the caller.
+claim before Review.approve(_, approver, _) inside db.change {
+  last access.Planner.admit returned caller and caller.id == approver
+}
 
 fn add_routes(edit router: http.Router<Text>) {
   people.add_routes(edit router)

@@ -99,7 +99,11 @@ pub fn salaries(user: MaybeStaff<Text>) -> sql.Rows<People> {
   if user.staff is none { people().where("id = {user.caller.id}") } else { people() }
 }
 
+// For adding people and changing their details, neither of which can affect a draft's approvers.
 pub fn people_for_staff(_: Staff<Text>) -> sql.Writable<People, sql.Everyone> { employed() }
+
+// For moving people and recording that they've left. Claims in main.stet say where that's allowed.
+pub fn places_for_staff(_: Staff<Text>) -> sql.Writable<People, sql.Everyone> { employed() }
 
 pub fn people_for_admin(_: Admin) -> sql.Writable<People, sql.Everyone> { employed() }
 

@@ -33,7 +33,6 @@ fn apply(staff: Staff<Text>, edit tx: Tx, id: Id<Drafts>, order: Order) -> Attem
   after.applied_by = staff.id
   after.applied_at = Clock.now()
   draft.save_for_staff(staff, edit tx, before, after)
-  company.reorganize(staff, edit tx, today, planned)
-  draft.follow_company(staff, edit tx)
+  draft.change_company(staff, edit tx, same => company.reorganize(staff, edit same, today, planned))
   :passed(after.view())
 }

@@ -57,7 +57,7 @@ fn about(id: Str, take refusal: error.Error) -> error.Error { error.with_field(r
 
 // Takes someone out of the company. A draft has to have moved whatever was under them.
 pub fn remove(staff: Staff<Text>, edit tx: Tx, id: PersonId) {
-  people = access.people_for_staff(staff)
+  people = access.places_for_staff(staff)
   person = error.found(tx.find<Person>(people, id))
   leads_anything = row.required(tx.one<Bool>("""
     select exists (select 1 from {people} where manager = {id})
@@ -80,7 +80,7 @@ pub fn reorganize(staff: Staff<Text>, edit tx: Tx, today: Company, planned: Plan
   }
 
   // The top is saved last, because the database never allows two, even for a moment.
-  people = access.people_for_staff(staff)
+  people = access.places_for_staff(staff)
   for after in reverse planned.chart.people {
     before = today.chart.people[today.chart.place_of(after.id) else panic("a draft adds nobody")]
     if after != before { tx.save(people, before, after) }

@@ -53,10 +53,23 @@ pub fn update(
   after.view()
 }
 
-// Sends back each submitted draft whose approvers have changed. Call it after any write that moves
-// or removes a person or a vacancy. It reads the company again, so it also stops a transaction that
-// would leave anyone without one chain to the top.
-pub fn follow_company(staff: Staff<Text>, edit tx: Tx) {
+// Runs a write that moves or removes a person or a vacancy, and then sends back the drafts that it
+// affects. A claim in main.stet allows such a write nowhere else.
+pub fn change_company(staff: Staff<Text>, edit tx: Tx, write: fn(edit Tx) fails error.Error) {
+  claim if succeeds {
+    after run_write returned _ { follow_company returned _ }
+  }
+
+  run_write(edit tx, write)
+  follow_company(staff, edit tx)
+}
+
+// Claims can't ask about the calls of a parameter, so they ask about this.
+fn run_write(edit tx: Tx, write: fn(edit Tx) fails error.Error) { write(edit tx) }
+
+// Sends back each submitted draft whose approvers have changed. It reads the company again, so it
+// also stops a transaction that would leave anyone without one chain to the top.
+fn follow_company(staff: Staff<Text>, edit tx: Tx) {
   today = company.load(edit tx)
   rows = access.drafts_for_staff(staff)
 

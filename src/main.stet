@@ -46,6 +46,17 @@ claim before company.reorganize(_, _, _, _) inside db.change {
     and after.review.status == :applied
 }
 
+// Only these functions write to people's rows, and only the first two are meant to move or remove
+// anyone. Before adding one to the other lists, make sure that it can't.
+claim never uses access.places_for_staff except [company.reorganize, company.remove]
+claim never uses access.people_for_staff except [company.hire, people.change_details]
+claim never uses access.people_for_admin except [tokens.replace_token, tokens.revoke_token]
+
+// Whatever moves or removes a person or a vacancy goes on to send back the drafts that it affects.
+claim before access.places_for_staff(_) inside draft.run_write { true }
+claim before access.vacancies_for_staff(_) inside draft.run_write { true }
+claim never uses draft.run_write except [draft.change_company]
+
 // An approval is only ever recorded in the name of the caller.
 claim before Review.approve(_, approver, _) inside db.change {
   last access.Planner.admit returned caller and caller.id == approver

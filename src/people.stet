@@ -55,21 +55,22 @@ fn hire(staff: Staff<Text>, edit tx: Tx, new: Hires) -> Created<Hired> {
 data Recruit is Json { id: PersonId, name: Name }
 
 fn hire_into_vacancy(staff: Staff<Text>, edit tx: Tx, id: Int, recruit: Recruit) -> Created<Hired> {
-  Opening { title, manager, salary } = error.found(
-    tx.execute_one<Opening>(
-      "delete from {access.vacancies_for_staff(staff)} where id = {id} returning *"
+  draft.change_company(staff, edit tx, same => {
+    Opening { title, manager, salary } = error.found(
+      same.execute_one<Opening>(
+        "delete from {access.vacancies_for_staff(staff)} where id = {id} returning *"
+      )
     )
-  )
-  company.hire(staff, edit tx, [
-    Person { id: recruit.id, name: recruit.name, title, salary, manager },
-  ])
-  draft.follow_company(staff, edit tx)
+    company.hire(staff, edit same, [
+      Person { id: recruit.id, name: recruit.name, title, salary, manager },
+    ])
+  })
+
   Created(Hired { hired: 1 })
 }
 
 fn record_departure(staff: Staff<Text>, edit tx: Tx, id: PersonId) {
-  company.remove(staff, edit tx, id)
-  draft.follow_company(staff, edit tx)
+  draft.change_company(staff, edit tx, same => company.remove(staff, edit same, id))
 }
 
 // A reporting line isn't here, since only a draft changes one.

@@ -25,6 +25,7 @@
 - A submitted draft keeps its approvals when the company changes, unless the approver of one of its moves or changes does. It then goes back, even if the new approver was already one of its approvers.
 - If a submitted draft comes to clash while its approvers stay the same, it keeps its status. Its preview shows the clash, and applying it is refused.
 - An approver approves the whole draft, and may still reject it until it's applied. A rejection's reason is shown until the next submission.
+- Drafts are numbered in order, so a manager can tell from a new one's id how many have been started, though nothing about them.
 - An applied draft is kept for good, and has no preview.
 - Someone who stops being a manager can no longer reach drafts. Any that they've submitted carry on.
 - Hires, departures and changes of name, title or salary need no draft.

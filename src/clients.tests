@@ -75,12 +75,12 @@ pub fn add_draft(author: TestClient, changes: [Text]) -> Text {
   "/drafts/{author.post("/drafts", content(changes)).int_at("id")}"
 }
 
-pub fn open_vacancy(manager: Str) -> Text {
+pub fn open_vacancy(manager: Str, salary: Int = 99) -> Text {
   json.object()
     .put("type", "open_vacancy")
     .put("title", "Analyst")
     .put("manager", manager)
-    .put("salary", 99)
+    .put("salary", salary)
     .finish()
 }
 

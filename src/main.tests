@@ -6,9 +6,10 @@ import server/access_test { Customer }
 import server/db { Schema }
 import server/scenarios { Reply, anonymous, wait }
 import server/test_db
+import server/two_worlds
 import ./clients {
-  add_draft, admin, admin_token, apply, approve, approved, conflict, content, hire, manager_of,
-  open_vacancy, progress, set_up_company, signed_in, submit, transfer, with_token,
+  Cast, add_draft, admin, admin_token, apply, approve, approved, conflict, content, hire,
+  manager_of, open_vacancy, progress, set_up_company, signed_in, submit, transfer, with_token,
 }
 
 with scenarios
@@ -472,6 +473,63 @@ test "nobody is moved under someone who leaves at the same moment" {
   })
 }
 
+// ## Secrets
+// Each scene is played twice, with only the secret changed, and every route has to give the
+// outsiders the same replies. So a total, an order or a refusal can't give the secret away.
+
+test "nothing that's sent to someone who isn't a manager depends on anyone else's pay" {
+  set_time_limit(10m)
+  two_worlds.run(with_server, worlds => {
+    // di has a vacancy but no reports, and ed has stopped being a manager since writing a draft.
+    cast = set_up_company()
+    _ = submit(cast.ed, [transfer("gus", "bo")])
+    _ = apply(cast.gus, approved(cast.bo, [transfer("flo", "bo"), open_vacancy("di")]))
+    _ = worlds.secretly_either(
+      owner: cast.gus,
+      outsiders: [cast.di, cast.ed, anonymous()],
+      () => set_pay_around_di_and_ed(cast, [9000, 700, 500, 300, 100], vacancy: 200),
+      () => set_pay_around_di_and_ed(cast, [0, 2, 4, 6, 8], vacancy: 1),
+    )
+    worlds.also_get(["/people?manager=bo", "/people?limit=1", "/people/bo", "/people/flo"])
+  })
+}
+
+fn set_pay_around_di_and_ed(cast: Cast, salaries: [Int; 5], vacancy: Int) -> Reply {
+  for index, id in ["ada", "bo", "cy", "flo", "gus"] {
+    details = json.object().put("salary", salaries[index]).finish()
+    expect cast.gus.patch("/people/{id}", details).status() == 204
+  }
+
+  apply(cast.gus, approved(cast.bo, [open_vacancy("di", vacancy)]))
+}
+
+// ada is above its author and its approver, cy has a draft about flo too, and di is named in it.
+test "nothing that's sent to anyone else depends on whether a draft is there" {
+  set_time_limit(10m)
+  two_worlds.run(with_server, worlds => {
+    cast = set_up_company()
+    _ = submit(cast.cy, [transfer("flo", "cy")])
+
+    // Drafts are numbered in order, so both worlds use up the same numbers (NOTES.md).
+    paths = List.filled_by(4, _ => add_draft(cast.ed, [transfer("flo", "di")]))
+    _ = worlds.secretly_either(
+      owner: cast.ed,
+      outsiders: [cast.ada, cast.cy, cast.di, anonymous()],
+      () => {
+        for path in paths[1..] { expect cast.ed.post("{path}/submit", "").status() == 200 }
+        expect approve(cast.bo, paths[2]).status() == 200
+        cast.bo.post("{paths[3]}/reject", `{"round":1,"reason":"Not yet"}`)
+      },
+      () => {
+        for path in paths[1..] { expect cast.ed.delete(path).status() == 204 }
+        cast.ed.delete(paths[0])
+      },
+    )
+    worlds.also_get(["/drafts?limit=1", "/drafts?status=pending", "/drafts?status=editing"])
+    worlds.also_get(paths + paths.map(path => "{path}/preview"))
+  })
+}
+
 // ## Every route, for every role
 
 fn with_top(scene: fn()) {
@@ -500,6 +558,7 @@ fn set_up_department(name: Str) -> Customer {
   Customer {
     people: [head, worker],
     staff: [admin()],
+    staff_only: ["POST /drafts/:id/apply"],
     refused: [
       (worker, "/* except /people/* /healthz"),
       (worker, "POST PATCH DELETE /people/*"),
@@ -516,7 +575,17 @@ fn set_up_department(name: Str) -> Customer {
 }
 
 // This finds each route by itself, including any that are added later.
-test "managers can't change the company themselves, and their reports can't see others' pay" {
+test "managers can't change the company or reach each other's drafts, and reports see no other pay" {
   set_time_limit(10m)
-  access_test.run(with_top, set_up_department, [:shared("/*")], read_rows: test_db.rows)
+  access_test.run(
+    with_top,
+    set_up_department,
+    [
+      :shared("/people/*"),
+      :shared("/vacancies/*"),
+      :shared("/leaders"),
+      :shared_reply("GET /drafts/:id/preview"),
+    ],
+    read_rows: test_db.rows,
+  )
 }

@@ -11,6 +11,7 @@ import ./clients {
   Cast, add_draft, admin, admin_token, apply, approve, approved, conflict, content, hire,
   manager_of, open_vacancy, progress, set_up_company, signed_in, submit, transfer, with_token,
 }
+import ./series
 
 with scenarios
 
@@ -471,6 +472,14 @@ test "nobody is moved under someone who leaves at the same moment" {
     outcome = (statuses[applier], statuses[1 - applier], manager_of("flo"))
     expect outcome == (200, 409, "di") or outcome == (409, 204, "ed")
   })
+}
+
+// ## Many drafts at once
+
+test "the server agrees with a plain version, through drawn series of requests" {
+  set_time_limit(10m)
+  seed = each(0..series.count)
+  with_server(() => series.play(seed))
 }
 
 // ## Secrets

@@ -2,6 +2,7 @@
 // records alone, and mustn't call the code that it checks.
 import ./approvers { Requirement }
 import ./changes { Change }
+import ./figures { Figures }
 import ./records { Name, Opening, Person, PersonId }
 import ./samples { chain_above }
 
@@ -125,4 +126,19 @@ pub fn PlainCompany.requirements(self, changes: [Change]) -> List<Requirement>? 
 pub fn PlainCompany.top(self) -> Text {
   top = @people.first_where(person => person.manager is none) else panic("someone is at the top")
   top.id
+}
+
+pub fn PlainCompany.figures(self, id: Str) -> Figures {
+  beneath = @people.filter(person => chain_above(@people, person.id).has(id))
+  distances = @people.filter_map(person => chain_above(@people, person.id).find(id))
+  openings = @vacancies.values()
+    .filter(opening => opening.manager == id or chain_above(@people, opening.manager).has(id))
+  Figures {
+    direct_reports: @people.count(person => person.manager == id),
+    headcount: beneath.size,
+    payroll: beneath.sum(person => person.salary),
+    layers: if distances.max() is some(longest) { longest + 1 } else { 0 },
+    vacancies: openings.size,
+    vacancy_payroll: openings.sum(opening => opening.salary),
+  }
 }

@@ -1,0 +1,210 @@
+// A plain version of the whole service, from README.md and NOTES.md. It keeps everything in memory,
+// and mustn't call the code that it checks.
+import ./changes { Change }
+import ./plain { PlainCompany }
+import ./records { Person, PersonId, Salary }
+import ./review { Status }
+
+pub type Request =
+  | write(List<Change>)
+  | on_draft(id: Int, Action)
+  | hire(Person)
+  | hire_into(vacancy: Int, PersonId)
+  | depart(PersonId)
+  | set_salary(PersonId, Salary)
+
+pub type Action =
+  | show
+  | preview
+  | replace(List<Change>)
+  | submit
+  | withdraw
+  | delete
+  | approve(round: Int)
+  | reject(round: Int)
+  | apply(round: Int)
+
+pub data PlainDraft {
+  author: Text,
+  changes: List<Change>,
+  status: Status = :editing,
+  round: Int = 0,
+  approvers: List<Text> = [],
+  approved_by: Set<Text> = Set(),
+}
+
+pub fn PlainDraft.is_submitted(self) -> Bool { @status is :pending | :approved }
+
+pub fn PlainDraft.waiting_for(self) -> List<Text> {
+  if @status != :pending { return [] }
+  Set.of(@approvers.filter(approver => not @approved_by.has(approver))).keys().sorted()
+}
+
+fn PlainDraft.ask(edit self, approvers: [Text]) {
+  @round += 1
+  @approvers = approvers
+  @void_approvals(:pending)
+}
+
+fn PlainDraft.void_approvals(edit self, status: Status) {
+  @status = status
+  @approved_by = Set()
+  if status == :editing { @approvers = [] }
+}
+
+pub data PlainService {
+  company: PlainCompany,
+  personnel: List<Text>,  // "admin" is the admin
+  departed: List<Text> = [],
+  drafts: Map<Int, PlainDraft> = Map(),
+  next_draft: Int = 1,
+  next_vacancy: Int = 1,
+}
+
+fn PlainService.is_manager(self, id: Str) -> Bool {
+  @company.top() == id or @company.people.any(person => person.manager == id)
+}
+
+pub fn PlainService.may_plan(self, caller: Str) -> Bool {
+  @personnel.has(caller) or @is_manager(caller)
+}
+
+pub fn PlainService.may_see(self, caller: Str, draft: PlainDraft) -> Bool {
+  @personnel.has(caller) or draft.author == caller or draft.approvers.has(caller)
+}
+
+// Carries out a request, and returns the status of its reply.
+pub fn PlainService.answer(edit self, caller: Str, request: Request) -> Int {
+  if @departed.has(caller) { return 401 }
+  is_allowed = match request {
+    :write(_) => @is_manager(caller)
+    :on_draft(_, action) => if action is :apply(_) {
+      @personnel.has(caller)
+    } else {
+      @may_plan(caller)
+    }
+    :hire(_) | :hire_into(_, _) | :depart(_) | :set_salary(_, _) => @personnel.has(caller)
+  }
+
+  if not is_allowed { return 403 }
+
+  status = match request {
+    :write(changes) => {
+      @drafts[@next_draft] = PlainDraft { author: caller, changes }
+      @next_draft += 1
+      201
+    }
+    :on_draft(id, action) => @act_on_draft(caller, id, action)
+    :hire(person) => @hire(person)
+    :hire_into(vacancy, id) => @hire_into(vacancy, id)
+    :depart(id) => @depart(id)
+    :set_salary(id, salary) => {
+      edit person = @company.people.first_where(each => each.id == id) else return 404
+      person.salary = salary
+      204
+    }
+  }
+
+  // The real service only looks after the writes that it expects to matter.
+  @send_drafts_back()
+  status
+}
+
+fn PlainService.act_on_draft(edit self, caller: Str, id: Int, action: Action) -> Int {
+  var draft = copy @drafts.get(id) else return 404
+  if not @may_see(caller, draft) { return 404 }
+
+  (is_author, is_personnel) = (draft.author == caller, @personnel.has(caller))
+  is_allowed = match action {
+    :replace(_) | :submit | :withdraw => is_author
+    :delete => is_author or is_personnel
+    :reject(_) => draft.approvers.has(caller) or is_personnel
+    :show | :preview | :approve(_) | :apply(_) => true
+  }
+
+  if not is_allowed { return 403 }
+  if draft.status == :applied and action is not :show { return 409 }
+
+  match action {
+    :show | :preview => {}
+    :replace(changes) => {
+      draft.changes = changes
+      draft.void_approvals(:editing)
+    }
+    :withdraw => draft.void_approvals(:editing)
+    :delete => {
+      @drafts.retain((other, _) => other != id)
+      return 204
+    }
+    :submit => {
+      if draft.is_submitted() or draft.changes.is_empty() or @outcome(draft) is none { return 409 }
+      draft.ask(approvers_of(@company, draft) else panic("it doesn't clash"))
+    }
+    :approve(round) => {
+      if not draft.is_submitted() or round != draft.round { return 409 }
+      if not draft.approvers.has(caller) { return 403 }
+      draft.approved_by.add(caller)
+      if draft.waiting_for().is_empty() { draft.status = :approved }
+    }
+    :reject(round) => {
+      if not draft.is_submitted() or round != draft.round { return 409 }
+      draft.void_approvals(:rejected)
+    }
+    :apply(round) => {
+      if draft.status != :approved or round != draft.round { return 409 }
+      @company = @outcome(draft) else return 409
+      @next_vacancy += draft.changes.count(change => change is :open_vacancy(_))
+      draft.status = :applied
+    }
+  }
+
+  @drafts[id] = draft
+  200
+}
+
+pub fn PlainService.outcome(self, draft: PlainDraft) -> PlainCompany? {
+  @company.after(draft.changes, @next_vacancy)
+}
+
+fn approvers_of(company: PlainCompany, draft: PlainDraft) -> List<Text>? {
+  (try company.requirements(draft.changes)).map(needed => needed.approver)
+}
+
+fn PlainService.send_drafts_back(edit self) {
+  for _, edit draft in @drafts {
+    if not draft.is_submitted() { continue }
+    match approvers_of(@company, draft) {
+      some(approvers) => if approvers != draft.approvers { draft.ask(approvers) }
+      none => draft.void_approvals(:outdated)
+    }
+  }
+}
+
+fn PlainService.hire(edit self, person: Person) -> Int {
+  has_manager = person.manager is some(manager) and @company.has(manager)
+  if @company.has(person.id) or @departed.has(person.id) or not has_manager { return 409 }
+  @company.people.push(person)
+  201
+}
+
+fn PlainService.hire_into(edit self, vacancy: Int, id: PersonId) -> Int {
+  opening = copy @company.vacancies.get(vacancy) else return 404
+  status = @hire(Person {
+    id,
+    name: "Someone",
+    title: opening.title,
+    salary: opening.salary,
+    manager: opening.manager,
+  })
+
+  if status == 201 { @company.vacancies.retain((other, _) => other != vacancy) }
+  status
+}
+
+fn PlainService.depart(edit self, id: PersonId) -> Int {
+  if not @company.has(id) { return 404 }
+  if @is_manager(id) or @company.vacancies.any((_, opening) => opening.manager == id) { return 409 }
+  @company.people.retain(person => person.id != id)
+  @departed.push(id)
+  204
+}

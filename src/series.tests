@@ -1,0 +1,338 @@
+// Takes the real server and the plain one through the same drawn series of requests, with several
+// drafts open at once, and compares them after each.
+import arrays
+import format
+import json { Json }
+import random { Rng }
+import server/scenarios { Reply, TestClient }
+import server/test_db
+import ./approvers { Requirement }
+import ./changes { Change, CloseVacancy, DisbandTeam, FillVacancy, MakeTop, NewTeam }
+import ./clients { admin, content, signed_in }
+import ./figures { Figures }
+import ./plain { PlainCompany }
+import ./plain_service { Action, PlainDraft, PlainService, Request }
+import ./records { Money, Opening, Person, PersonId }
+import ./review { Status }
+import ./samples { employee, generated_chart, numbered, transfer }
+
+// The seeds from 0 up to this are played. Raise it for a longer search.
+pub const count = 24
+const length = 150
+
+pub fn play(seed: Int) {
+  var rng = random.new(seed)
+  var plain = draw_start(edit rng), clients = Map<Text, TestClient>()
+  clients["admin"] = admin()
+  expect admin().post("/people", "\{\"people\":{json.encode(plain.company.people)}}").status()
+    == 201
+  for _ in 0..length {
+    for person in plain.company.people {
+      if clients.has(person.id) { continue }
+      clients[person.id] = signed_in(person.id, is_personnel: plain.personnel.has(person.id))
+    }
+
+    (caller, request) = draw_request(edit rng, plain)
+    company_before = copy plain.company
+    reply = send(clients[caller], request)
+    expect reply.status() == plain.answer(caller, request)
+    compare_company(plain.company)
+    compare_drafts(plain)
+    if request is :on_draft(id, :preview) and reply.status() == 200 {
+      compare_preview(reply, plain, plain.drafts[id])
+    }
+
+    // These two are slow, so they're left out after a request that shouldn't affect them.
+    if plain.company != company_before { compare_leaders(plain.company) }
+    if reply.status() < 300 and request is not :on_draft(_, :show | :preview | :approve(_)) {
+      compare_lists(plain, clients)
+    }
+  }
+}
+
+test "the series that are played do reach the states that matter" {
+  var events = Set<Text>()
+  for seed in 0..count {
+    var rng = random.new(seed)
+    var plain = draw_start(edit rng)
+    for _ in 0..length {
+      (caller, request) = draw_request(edit rng, plain)
+      before = copy plain.drafts
+      _ = plain.answer(caller, request)
+      for id, was in before {
+        now = plain.drafts.get(id) else continue
+        if now == was { continue }
+        cause = match request {
+          :on_draft(_, _) => ""
+          :hire_into(_, _) => " by a hire"
+          else => " by a departure"
+        }
+
+        if now.round > was.round or now.status != was.status {
+          events.add("{was.status} to {now.status}{cause}")
+        }
+      }
+    }
+  }
+
+  for event in [
+    "approved to applied",
+    "approved to pending",
+    "pending to pending",
+    "approved to editing",
+    "approved to rejected",
+    "approved to outdated",
+    "approved to outdated by a hire",
+    "approved to outdated by a departure",
+    "outdated to editing",
+    "rejected to pending",
+  ] {
+    expect events.has(event)
+  }
+}
+
+fn send(client: TestClient, request: Request) -> Reply {
+  match request {
+    :write(changes) => client.post("/drafts", body_for(changes))
+    :on_draft(id, action) => act(client, "/drafts/{id}", action)
+    :hire(person) => client.post("/people", "\{\"people\":[{json.encode(person)}]}")
+    :hire_into(vacancy, id) => client.post(
+      "/vacancies/{vacancy}/hire",
+      json.object().put("id", id).put("name", "Someone").finish(),
+    )
+    :depart(id) => client.delete("/people/{id}")
+    :set_salary(id, salary) => client.patch("/people/{id}", "\{\"salary\":{salary}}")
+  }
+}
+
+fn act(client: TestClient, path: Str, action: Action) -> Reply {
+  match action {
+    :show => client.get(path)
+    :preview => client.get("{path}/preview")
+    :replace(changes) => client.put(path, body_for(changes))
+    :submit => client.post("{path}/submit", "")
+    :withdraw => client.post("{path}/withdraw", "")
+    :delete => client.delete(path)
+    :approve(round) => client.post("{path}/approve", "\{\"round\":{round}}")
+    :reject(round) => client.post("{path}/reject", "\{\"round\":{round},\"reason\":\"No\"}")
+    :apply(round) => client.post("{path}/apply", "\{\"round\":{round}}")
+  }
+}
+
+fn body_for(changes: [Change]) -> Text { content(changes.map(change => json.encode(change))) }
+
+// ## Comparing
+
+data Vacancy is Json { id: Int, opening: format.Flat<Opening> }
+
+fn compare_company(company: PlainCompany) {
+  saved = test_db.rows("select json_agg(person order by id) from person where not has_left")[0][0]
+  expect json.decode<List<Person>>(saved else "[]")
+    == company.people.sorted_by(person => person.id[..])
+  expect admin().get("/vacancies").json_at("items")
+    == json.encode(company.vacancies.map((id, opening) => Vacancy {
+      id,
+      opening: format.Flat(opening),
+    }))
+}
+
+fn compare_leaders(company: PlainCompany) {
+  reply = admin().get("/leaders")
+  leaders = company.people.filter(person => is_leader(company, person.id))
+  expect reply.int_at("leaders.size") == leaders.size
+  for index in 0..leaders.size {
+    id = reply.text_at("leaders.{index}.id")
+    expect leaders.any(leader => leader.id == id)
+    expect json.decode<Figures>(reply.json_at("leaders.{index}")) == company.figures(id)
+  }
+}
+
+fn is_leader(company: PlainCompany, id: Str) -> Bool {
+  under = company.figures(id)
+  under.headcount + under.vacancies > 0
+}
+
+data ShownDraft is Json {
+  status: Status,
+  round: Int,
+  approved_by: List<Text>,
+  waiting_for: List<Text>,
+  changes: List<Change>,
+}
+
+fn compare_drafts(plain: PlainService) {
+  for id, draft in plain.drafts {
+    if draft.status == :applied { continue }
+    expect json.decode<ShownDraft>(admin().get("/drafts/{id}").body) == ShownDraft {
+      status: draft.status,
+      round: draft.round,
+      approved_by: draft.approved_by.keys().sorted(),
+      waiting_for: draft.waiting_for(),
+      changes: draft.changes,
+    }
+  }
+}
+
+data Listed is Json { id: Int, status: Status }
+
+fn compare_lists(plain: PlainService, clients: Map<Text, TestClient>) {
+  for caller, client in clients {
+    if plain.departed.has(caller) or not plain.may_plan(caller) { continue }
+    visible = plain.drafts.filter((_, draft) => plain.may_see(caller, draft))
+    expect json.decode<List<Listed>>(client.get("/drafts").json_at("items"))
+      == visible.map((id, draft) => Listed { id, status: draft.status })
+  }
+}
+
+data Comparison is Json { id: Text, before: Figures, after: Figures }
+
+fn compare_preview(reply: Reply, plain: PlainService, draft: PlainDraft) {
+  after = plain.outcome(draft) else {
+    expect reply.int_at("clashes.size") > 0
+    return
+  }
+
+  today = plain.company
+  expect reply.int_at("clashes.size") == 0
+  expect json.decode<List<Requirement>>(reply.json_at("approvals"))
+    == today.requirements(draft.changes)
+  leaders =
+    today.people.map(person => person.id).filter(id => is_leader(today, id) or is_leader(after, id))
+  expect json.decode<List<Comparison>>(reply.json_at("leaders")).sorted_by(leader => leader.id[..])
+    == leaders.sorted()
+      .map(id => Comparison { id, before: today.figures(id), after: after.figures(id) })
+}
+
+// ## Drawing requests
+// Requests that were all drawn blindly would hardly ever get a draft applied. So most take a
+// draft its next step, and the rest try anything, as anyone.
+
+const open_drafts = 5
+
+fn draw_start(edit rng: Rng) -> PlainService {
+  people = generated_chart(arrays.map([0; 6], _ => u8(rng.below(60)))).people
+  PlainService { company: PlainCompany { people, vacancies: Map() }, personnel: ["admin", "p6"] }
+}
+
+fn draw_request(edit rng: Rng, plain: PlainService) -> (Text, Request) {
+  open = plain.drafts.filter((_, draft) => draft.status != :applied).keys()
+  if open.size < open_drafts {
+    return (draw_person(edit rng, plain), :write(draw_changes(edit rng, plain)))
+  }
+
+  match rng.below(10) {
+    0 => (
+      if rng.below(4) == 0 { draw_person(edit rng, plain) } else { "admin" },
+      draw_staffing(edit rng, plain),
+    )
+    1..=3 => {
+      id = if rng.below(4) == 0 { 1 + rng.below(plain.next_draft) } else { pick(edit rng, open) }
+      draft = plain.drafts.get(id) else return ("admin", :on_draft(id, :show))
+      callers: List<Text> =
+        [draw_person(edit rng, plain), "admin", draft.author] + draft.approvers.first_items(1)
+      (pick(edit rng, callers), :on_draft(id, draw_action(edit rng, plain, draft)))
+    }
+    else => {
+      id = pick(edit rng, open)
+      (caller, action) = next_step(edit rng, plain, plain.drafts[id])
+      (caller, :on_draft(id, action))
+    }
+  }
+}
+
+fn next_step(edit rng: Rng, plain: PlainService, draft: PlainDraft) -> (Text, Action) {
+  is_sound = plain.outcome(draft) is not none
+  match draft.status {
+    :pending => (pick(edit rng, draft.waiting_for()), :approve(draft.round))
+    :approved if rng.below(2) == 0 => ("admin", :apply(draft.round))
+    :approved if is_sound => ("admin", :preview)  // It waits, so that others overtake it.
+    _ if not plain.may_plan(draft.author) or plain.departed.has(draft.author) => ("admin", :delete)
+    _ if is_sound and not draft.changes.is_empty() => (draft.author, :submit)
+    else => (draft.author, :replace(draw_changes(edit rng, plain)))
+  }
+}
+
+fn draw_action(edit rng: Rng, plain: PlainService, draft: PlainDraft) -> Action {
+  round = draft.round - Int(rng.below(4) == 0)
+  match rng.below(12) {
+    0 => :show
+    1 => :replace(draw_changes(edit rng, plain))
+    2 => :submit
+    3 => :withdraw
+    4 => :delete
+    5 => :reject(round)
+    6 | 7 => :approve(round)
+    8 | 9 => :apply(round)
+    else => :preview
+  }
+}
+
+fn draw_staffing(edit rng: Rng, plain: PlainService) -> Request {
+  (person, unused) = (draw_person(edit rng, plain), numbered(everyone(plain).size))
+  recruit = if rng.below(5) == 0 { person } else { unused }
+  match rng.below(7) {
+    0 => :hire(employee(recruit, draw_person(edit rng, plain), draw_salary(edit rng)))
+    1 | 2 => :hire_into(draw_vacancy(edit rng, plain), recruit)
+    3 => :set_salary(person, draw_salary(edit rng))
+    4 => :depart(person)
+    else => :depart(
+      pick(
+        edit rng,
+        plain.company.people.filter(each => plain.company.figures(each.id).headcount == 0),
+      ).id
+    )
+  }
+}
+
+// It has a second try if the first clashes, so that most drafts are sound.
+fn draw_changes(edit rng: Rng, plain: PlainService) -> List<Change> {
+  var changes = List<Change>()
+  for _ in 0..2 {
+    changes = []
+    for _ in 0..=rng.below(3) { changes.append(draw_change(edit rng, plain)) }
+    if plain.company.after(changes, plain.next_vacancy) is not none { break }
+  }
+
+  changes
+}
+
+fn draw_change(edit rng: Rng, plain: PlainService) -> List<Change> {
+  (person, other) = (draw_person(edit rng, plain), draw_person(edit rng, plain))
+  match rng.below(12) {
+    0 => [:make_top(MakeTop { person }), transfer(plain.company.top(), person)]
+    1 | 2 => [
+      :open_vacancy(Opening { title: "Analyst", manager: person, salary: draw_salary(edit rng) }),
+    ]
+    3 | 4 => [:fill_vacancy(FillVacancy { vacancy: draw_vacancy(edit rng, plain), person })]
+    5 => [:close_vacancy(CloseVacancy { vacancy: draw_vacancy(edit rng, plain) })]
+    6 => [:new_team(NewTeam { name: "Search", leader: person, members: [other] })]
+    7 => {
+      leader = plain.company.people.first_where(each => each.team is not none)?.id else person
+      [:disband_team(DisbandTeam { leader })]
+    }
+    else => [transfer(person, other)]
+  }
+}
+
+// That includes those who have left.
+fn everyone(plain: PlainService) -> List<PersonId> {
+  List.filled_by(plain.company.people.size + plain.departed.size, number => numbered(number))
+}
+
+fn draw_person(edit rng: Rng, plain: PlainService) -> PersonId {
+  if rng.below(8) == 0 {
+    pick(edit rng, everyone(plain))
+  } else {
+    pick(edit rng, plain.company.people).id
+  }
+}
+
+fn draw_vacancy(edit rng: Rng, plain: PlainService) -> Int {
+  rng.choice(plain.company.vacancies.keys()) else 1
+}
+
+fn draw_salary(edit rng: Rng) -> Money { Money.units(rng.below(1_000_000)) }
+
+fn pick<T: Copy>(edit rng: Rng, choices: [T]) -> T {
+  rng.choice(choices) else panic("there's something to choose")
+}

@@ -1,5 +1,6 @@
 // The tables.
 import server/db
+import server/db_rules
 import server/idempotency_sql
 
 pub type Migrations {}
@@ -65,6 +66,15 @@ pub Migrations is db.Schema {
       """
         alter table draft add applied_by text, add applied_at timestamptz
         """,
+    ),
+
+    // Review can't keep these itself, since a route could write to a draft without it.
+    db_rules.on_update("applied_draft_is_final", "draft", "old.status <> 'applied'"),
+    db_rules.on_delete("applied_draft_is_kept", "draft", "old.status <> 'applied'"),
+    db_rules.on_update(
+      "edit_voids_approvals",
+      "draft",
+      "new.changes = old.changes or (new.status = 'editing' and cardinality(new.approved_by) = 0)",
     ),
   ]
 }

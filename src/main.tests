@@ -1,4 +1,5 @@
 // These tests run the real server beside an empty database, on a simulated network and clock.
+import error
 import json
 import keys { FakeKeys }
 import tasks
@@ -358,6 +359,30 @@ test "a draft goes back if its approvers were changed directly in the database" 
 
     expect conflict(apply(cast.gus, path)) == "approvers_changed"
     expect progress(path) == `pending 2 ["ada"]` and manager_of("flo") == "ed"
+  })
+}
+
+test "the database refuses to alter an applied draft, or to keep approvals through an edit" {
+  with_server(() => {
+    cast = set_up_company()
+    done = approved(cast.bo, [transfer("flo", "di")])
+    expect apply(cast.gus, done).status() == 200
+    waiting = approved(cast.ada, [transfer("flo", "cy")])
+    with db.Pool = db.new_pool(), db.Db = test_db.of_scene() {
+      expect db.execute("update draft set status = 'approved' where id = 1") fails error.Error {
+        status: 500,
+        ..,
+      }
+
+      expect db.execute("delete from draft where id = 1") fails error.Error { status: 500, .. }
+      expect db.execute("update draft set changes = '[]' where id = 2") fails error.Error {
+        status: 500,
+        ..,
+      }
+    }
+
+    expect progress(done) == "applied 1 []" and apply(cast.gus, waiting).status() == 200
+    expect manager_of("flo") == "cy"
   })
 }
 

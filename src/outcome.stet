@@ -13,7 +13,7 @@ pub spec fn is_outcome(today: Company, changes: [Change], before: Person, after:
 }
 
 // Whoever moves ends under the manager that's named, and everyone else stays.
-pub spec fn has_right_manager(
+spec fn has_right_manager(
   today: Company,
   changes: [Change],
   before: Person,
@@ -25,12 +25,7 @@ pub spec fn has_right_manager(
 }
 
 // Whoever fills a vacancy gets its title and salary, and everyone else keeps theirs.
-pub spec fn has_right_job(
-  today: Company,
-  changes: [Change],
-  before: Person,
-  after: Person,
-) -> Bool {
+spec fn has_right_job(today: Company, changes: [Change], before: Person, after: Person) -> Bool {
   (every change in changes {
     if change is :fill_vacancy(fill) and fill.person == before.id {
       takes_job(after, today.vacancies.get(fill.vacancy))
@@ -45,7 +40,7 @@ pub spec fn takes_job(person: Person, vacancy: Opening?) -> Bool {
 }
 
 // A leader has the team that they start, or else the one that they had, unless it's disbanded.
-pub spec fn has_right_team(changes: [Change], before: Person, after: Person) -> Bool {
+spec fn has_right_team(changes: [Change], before: Person, after: Person) -> Bool {
   starts = any change in changes { change is :new_team(team) and team.leader == before.id }
   disbands = any change in changes { change is :disband_team(team) and team.leader == before.id }
   if starts {

@@ -3,9 +3,7 @@
 import json { Json }
 import ./changes { Change }
 import ./chart { Chart, Company, Flaw }
-import ./outcome {
-  has_right_job, has_right_manager, has_right_team, has_right_vacancies, is_outcome, takes_job,
-}
+import ./outcome { has_right_vacancies, is_outcome, takes_job }
 import ./records { Name, Opening, Person, PersonId }
 
 part proofs/plan
@@ -46,7 +44,6 @@ pub fn Plan.of(today: Company, changes: [Change]) -> Plan {
   // Teams end first, so that a leader can give up one and start another.
   in_order = changes.sorted_by(change => change is not :disband_team(_))
   sketch = Sketch.of(today, in_order)
-  proof permutation_has_same_items(in_order, changes)
   prove if sketch.clashes.is_empty() {
     every place, before in today.chart.people {
       is_outcome(today, changes, before, sketch.people[place])
@@ -93,7 +90,6 @@ fn Sketch.of(today: Company, changes: [Change]) -> Sketch {
 
   var sketch = Sketch { people: today.chart.people }
   for index, change in changes {
-    invariant sketch.people.size == today.chart.people.size
     invariant if sketch.clashes.is_empty() {
       every place, before in today.chart.people {
         is_outcome(today, changes[..index], before, sketch.people[place])
@@ -106,23 +102,7 @@ fn Sketch.of(today: Company, changes: [Change]) -> Sketch {
       }
     }
 
-    spec earlier = sketch
     sketch.make(today, change)
-    prove identical(changes[..index] + [change], changes[..index + 1])
-    prove every place, before in today.chart.people {
-      if sketch.clashes.is_empty() {
-        is_outcome(today, changes[..index + 1], before, sketch.people[place])
-      }
-    } by {
-      one_more_change(
-        today,
-        changes[..index],
-        change,
-        before,
-        earlier.people[place],
-        sketch.people[place],
-      )
-    }
   }
 
   sketch

@@ -31,30 +31,6 @@ spec fn is_step(today: Company, change: Change, before: Person, after: Person) -
     and has_team
 }
 
-proof fn one_more_change(
-  today: Company,
-  done: [Change],
-  change: Change,
-  before: Person,
-  between: Person,
-  after: Person,
-) {
-  require is_outcome(today, done, before, between), is_step(today, change, between, after)
-  require if change.moves(before.id) {
-    every earlier in done { not earlier.moves(before.id) }
-  }
-
-  require if change is :disband_team(_) {
-    every earlier in done { earlier is :disband_team(_) }
-  }
-
-  claim is_outcome(today, done + [change], before, after)
-
-  prove has_right_manager(today, done + [change], before, after)
-  prove has_right_job(today, done + [change], before, after)
-  prove has_right_team(done + [change], before, after)
-}
-
 // Whether it's `earlier`, with `members` moved under `leader` and none of them moved twice.
 spec fn Sketch.has_moved(
   self,

@@ -31,9 +31,18 @@ pub fn required(today: Company, changes: [Change]) -> List<Requirement>? {
     invariant are_right(today, changes, requirements)
     invariant every done in 0..index { is_covered(today, done, changes[done], requirements) }
 
-    for step in try steps_of(today, change) {
+    steps = try steps_of(today, change)
+    for position, step in steps {
       invariant are_right(today, changes, requirements)
       invariant every done in 0..index { is_covered(today, done, changes[done], requirements) }
+
+      // The proof finds this without help, but only after a long search.
+      invariant every done in steps[..position] {
+        any needed in requirements {
+          needed.change == index
+            and needed.person == if done is :move(moved, _) { some(moved) } else { none }
+        }
+      }
 
       person = if step is :move(moved, _) { some(moved) } else { none }
       requirements.push(Requirement {
@@ -107,6 +116,18 @@ fn steps_of(today: Company, change: Change) -> List<Step>? {
         :resize(leader) => change.resized_leader(today) == leader
       }
     }
+  }
+
+  claim if result is some(steps) {
+    every person: PersonId {
+      if change.moves(person) {
+        any step in steps { step is :move(moved, _) and moved == person }
+      }
+    }
+  }
+
+  claim if result is some(steps) and change.resized_leader(today) is not none {
+    any step in steps { step is :resize(_) }
   }
 
   match change {

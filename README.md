@@ -68,15 +68,27 @@ A draft's status goes from `editing` to `pending`, `approved` and `applied`. It 
 Lists of people, vacancies and drafts take `?limit=` and `?after=`, and return `{items, next}`. An error is `{error, code?}`. A write, other than issuing a token, can be retried under an `Idempotency-Key` header.
 
 ## What's proved, and what isn't
-**Proved:**
-- The company that a draft works out has as many people as before, each with exactly one chain of managers to the top.
-- A leader's headcount is their direct reports plus everyone beneath those reports, with nobody missed or counted twice. Their payroll is those people's salaries, and their layers are the longest chain beneath them.
-- Given the two ends of a move, its approver is the lowest manager above both. That's never the person who moves or someone beneath them, except that the top approves their own move.
+**Proved, of what's worked out in memory:**
+- If a draft is accepted, the company that it works out has the same people, each with exactly one chain of managers to the top. Whoever moves is under the manager named, and whoever fills a vacancy has its title and salary. Teams and vacancies start and end as the draft says. Nothing else about anyone changes.
+- A leader's direct reports are the people who have them as manager. Their headcount is those plus the headcounts of those reports, with nobody missed or counted twice. Their payroll is those people's salaries, and their layers are the longest chain beneath them.
+- When a draft's approvers are listed, every move in it is put to the lowest manager above both of its ends, or to the person at the top if it's a move to or from the top. Nobody else approves their own move. A change to a leader's vacancies or team is put to that leader's manager, or to the top if they have none. No other approval is asked for.
 - A draft can be marked as applied only if everyone who's required has approved it in its current round. Given a different list of approvers, a submitted draft starts a new round with no approvals.
-- The function that saves a reorganization is only called after a draft has passed that test in the same transaction.
 
-**Checked at run time:** before a draft's transaction commits, the saved company is read back, and has to be one tree.
+**Proved, of every route, including any that are added:**
+- The function that saves a reorganization is only given the plan of a stored draft, for the company as it was last read in the same transaction. Everyone who has to approve that draft in that company has done so, and it has been saved as applied.
+- An approval is only recorded in the caller's name.
+- Any write to vacancies, any reorganization and any departure is followed by a look at the submitted drafts, unless it fails. Besides those, only hiring, changing details and the two token routes can get people's rows for writing.
 
-**Only tested:** that each kind of change does what it says, and leads to the right approvals; that a sound draft isn't refused; the figures for direct reports and vacancies; that drafts are looked at again when the company changes; that what's saved is the approved draft, and matches its preview; who may see and do what; and races, crashes and retries. test/largest.py takes 100,000 people and drafts of 10,000 changes through the built server.
+These proofs stop at the SQL. They say which functions are called, and with what, but not what a statement reads or writes, or what's put in a reply. The one about the saved plan assumes that working out a plan and its approvers returns.
+
+**Checked at run time:**
+- Before a draft's transaction commits, the saved company is read back, and has to be one tree.
+- The database refuses to alter or delete an applied draft, or to let a draft keep its approvals when its changes are edited.
+
+**Only tested:**
+- That a draft is refused just when it clashes, that its approvers can be listed whenever all that it names exists, and the figures for vacancies. Drawn companies and drafts are compared with a plain version, in src/plain.tests.
+- That the rows which are saved match the plan and its preview, that the look at the submitted drafts sends back the right ones, and that no other write moves anyone. src/series.tests takes the server and a plain version through 24 series of 150 requests, with five drafts open at once.
+- Who may see and do what. Besides those series, every route is tried in each role. Scenes are also played twice, with different pay or with and without a draft, and those who may not see that have to get the same replies. How long a reply takes isn't compared.
+- Races, crashes and retries. test/largest.py takes 100,000 people and drafts of 10,000 changes through the built server.
 
 NOTES.md has the open questions, the limits and the smaller rules.

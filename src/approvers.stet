@@ -33,7 +33,6 @@ pub fn required(today: Company, changes: [Change]) -> List<Requirement>? {
 
     steps = try steps_of(today, change)
     for position, step in steps {
-      invariant are_right(today, changes, requirements)
       invariant every done in 0..index { is_covered(today, done, changes[done], requirements) }
 
       // The proof finds this without help, but only after a long search.

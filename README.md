@@ -69,9 +69,9 @@ Lists of people, vacancies and drafts take `?limit=` and `?after=`, and return `
 
 ## What's proved, and what isn't
 **Proved, of what's worked out in memory:**
-- If a draft is accepted, the company that it works out has the same people, each with exactly one chain of managers to the top. Whoever moves is under the manager named, and whoever fills a vacancy has its title and salary. Teams and vacancies start and end as the draft says. Nothing else about anyone changes.
+- If a draft has no clashes, the company that it works out has the same people, each with exactly one chain of managers to the top. Whoever moves is under the manager named, and whoever fills a vacancy has its title and salary. Teams and vacancies start and end as the draft says. Nothing else about anyone changes.
 - A leader's direct reports are the people who have them as manager. Their headcount is those plus the headcounts of those reports, with nobody missed or counted twice. Their payroll is those people's salaries, and their layers are the longest chain beneath them.
-- When a draft's approvers are listed, every move in it is put to the lowest manager above both of its ends, or to the person at the top if it's a move to or from the top. Nobody else approves their own move. A change to a leader's vacancies or team is put to that leader's manager, or to the top if they have none. No other approval is asked for.
+- When a draft's approvers are listed, every move in it is put to the lowest manager above both of its ends, or to the person at the top if it's a move to or from the top. Only the person at the top approves their own move. A change to a leader's vacancies or team is put to that leader's manager, or to the top if they have none. No other approval is asked for.
 - A draft can be marked as applied only if everyone who's required has approved it in its current round. Given a different list of approvers, a submitted draft starts a new round with no approvals.
 
 **Proved, of every route, including any that are added:**
@@ -79,7 +79,7 @@ Lists of people, vacancies and drafts take `?limit=` and `?after=`, and return `
 - An approval is only recorded in the caller's name.
 - Any write to vacancies, any reorganization and any departure is followed by a look at the submitted drafts, unless it fails. Besides those, only hiring, changing details and the two token routes can get people's rows for writing.
 
-These proofs stop at the SQL. They say which functions are called, and with what, but not what a statement reads or writes, or what's put in a reply. The one about the saved plan assumes that working out a plan and its approvers returns.
+These proofs stop at the SQL. They say which functions are called, and with what, but not what a statement reads or writes, or what's put in a reply. A new function in src/access.stet that hands out writable rows would need a claim of its own in src/main.stet. The one about the saved plan assumes that working out a plan and its approvers returns.
 
 **Checked at run time:**
 - Before a draft's transaction commits, the saved company is read back, and has to be one tree.

@@ -1,6 +1,5 @@
 // Takes the real server and the plain one through the same drawn series of requests, with several
 // drafts open at once, and compares them after each.
-import arrays
 import format
 import json { Json }
 import random { Rng }
@@ -210,7 +209,9 @@ fn compare_preview(reply: Reply, plain: PlainService, draft: PlainDraft) {
 const open_drafts = 5
 
 fn draw_start(edit rng: Rng) -> PlainService {
-  people = generated_chart(arrays.map([0; 6], _ => u8(rng.below(60)))).people
+  var shape: [u8; 6] = [0; 6]
+  for edit choice in shape { choice = u8(rng.below(60)) }
+  people = generated_chart(shape).people
   PlainService { company: PlainCompany { people, vacancies: Map() }, personnel: ["admin", "p6"] }
 }
 

@@ -499,6 +499,27 @@ test "nobody is moved under someone who leaves at the same moment" {
   })
 }
 
+// ## Losing access
+// A body that's over 3 s late is covered by the server library, which then signs its caller in
+// again.
+
+test "someone who is dismissed can't finish a write that they've held open" {
+  with_server(() => {
+    cast = set_up_company()
+    statuses = tasks.map_index(2, i => {
+      if i == 0 {
+        return cast.gus.with_slow_body(2s).patch("/people/ada", `{"salary":0}`).status()
+      }
+
+      wait(1s)
+      admin().delete("/people/gus").status()
+    })
+
+    expect statuses == [401, 204]
+    expect cast.ada.get("/people/ada").json_at("salary") == "640.00"
+  })
+}
+
 // ## Many drafts at once
 
 test "the server agrees with a plain version, through drawn series of requests" {

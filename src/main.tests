@@ -5,7 +5,7 @@ import keys { FakeKeys }
 import tasks
 import server/access_test { Customer }
 import server/db { Schema }
-import server/scenarios { Reply, anonymous, wait }
+import server/scenarios { Reply, anonymous, served_routes, wait }
 import server/test_db
 import server/two_worlds
 import ./clients {
@@ -517,6 +517,38 @@ test "someone who is dismissed can't finish a write that they've held open" {
 
     expect statuses == [401, 204]
     expect cast.ada.get("/people/ada").json_at("salary") == "640.00"
+  })
+}
+
+type Loss = revoked | replaced | demoted | dismissed
+
+// The caller is checked before the body is read, so any body will do.
+test "no route serves a request whose token ended while it was on its way" {
+  loss = each(Loss.all)
+  with_server(() => {
+    cast = set_up_company()
+    routes =
+      served_routes().filter(((_, path)) => path != "/healthz" and not path.ends_with("/token"))
+    expect routes.size > 0
+    (statuses, ending) = tasks.all(
+      () => tasks.map_index(routes.size, i => {
+        (method, pattern) = routes[i]
+        cast.gus.with_slow_body(2s)
+          .call(method, pattern.replace(":id", "1"), `{"round":1}`)
+          .status()
+      }),
+      () => {
+        wait(1s)
+        match loss {
+          :revoked => admin().delete("/people/gus/token")
+          :replaced => admin().post("/people/gus/token", `{"is_personnel":true}`)
+          :demoted => admin().post("/people/gus/token", `{}`)
+          :dismissed => admin().delete("/people/gus")
+        }
+      },
+    )
+    expect ending.status() < 300
+    expect statuses == routes.map(_ => 401)
   })
 }
 

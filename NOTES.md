@@ -14,6 +14,7 @@
 4. Nothing moves until everyone who has to approve the draft, as it and the company now stand, has done so. If those people change, it goes back for approval.
 5. Only personnel staff apply a draft. It's applied whole or not at all, only once, and with the result that its preview shows.
 6. A draft is seen only by its author, its approvers and personnel staff. Someone who is neither a manager nor personnel staff sees no pay but their own.
+7. Once a token has ended, no request with it starts work, even one that was already on its way. One that's already running may finish.
 
 ## Other rules
 - One server holds one company, with one currency and one pay period. A salary is 0 to 10,000,000,000, with two decimal places.

@@ -9,3 +9,6 @@ limits src/main.stet
   only src/access may use server/tables
   only src/applying may use src/company.reorganize
   nobody may use db.unchecked
+
+  // These wouldn't look at the caller's token again. A handler takes a caller from src/access.
+  nobody may use http.SignedIn.admit, http.Staff.admit, http.MaybeStaff.admit

@@ -5,7 +5,7 @@ import keys
 import sql { Row }
 import server/auth
 import server/db { Tx }
-import server/http { MaybeStaff, SignedIn, Staff }
+import server/http { SignedIn }
 import server/row_ids
 import server/tables
 import server/verbs
@@ -19,45 +19,88 @@ pub type Role = employee | personnel | admin
 // The admin isn't in the reporting tree. No person's id has a colon.
 const admin_id: Str = "service:admin"
 
-pub type Admin = verbs.HasRole<Text, 2>
+// Whose token a request came with. The admin's has no hash, since it's a setting.
+pub type Bearer { id: Text, token_hash: [u8; 32]? }
+
+pub type Admin = verbs.HasRole<Bearer, 2>
 expect Int(Role.admin) == 2
 
 data TokenOwner is Row { id: Text, is_personnel: Bool }
 
 // The admin's token is a setting. Every other is stored, as its hash.
-pub fn sign_in(request: http.SignInRequest, admin_token: keys.Key) -> auth.SignIn<Text> {
+pub fn sign_in(request: http.SignInRequest, admin_token: keys.Key) -> auth.SignIn<Bearer> {
   proof = auth.verify_key("ADMIN_TOKEN", request.bearer(), admin_token) catch e {
     return auth.key_unavailable(e)
   }
 
   if proof is not none {
-    return auth.by_proof_lookup(proof, _ => :found(copy admin_id, Int(Role.admin)))
+    admin = Bearer { id: admin_id, token_hash: none }
+    return auth.by_proof_lookup_with_id(
+      proof,
+      _ => :found(admin, Int(Role.admin)),
+      bearer => bearer.id,
+    )
   }
 
-  auth.by_hash(request.bearer(), hash => {
-    owner = People.whole().find_by_token<TokenOwner>("token_hash", hash) else return :unknown
-    :found(owner.id, Int(if owner.is_personnel { Role.personnel } else { Role.employee }))
-  })
+  auth.by_hash_with_id(
+    request.bearer(),
+    hash => {
+      owner = People.whole().find_by_token<TokenOwner>("token_hash", hash) else return :unknown
+      role: Role = if owner.is_personnel { :personnel } else { :employee }
+      :found(Bearer { id: owner.id, token_hash: hash }, Int(role))
+    },
+    bearer => bearer.id,
+  )
+}
+
+// Anyone who works here, or the admin.
+pub check Employee { pub readonly id: Text, is_personnel: Bool }
+
+pub Employee is verbs.Caller<Bearer> {
+  checks = ["token hasn't ended"]
+
+  // A token can end while its request is on its way, so it's looked up again in the transaction.
+  // A role only changes along with a token.
+  fn admit(take by: SignedIn<Bearer>, _given: (), edit tx: Tx) -> Employee {
+    if by.id.token_hash is some(hash) {
+      owner = tx.one<Text>("select id from {people()} where token_hash = {hash}")
+      if owner is none { fail error.new(401, "sign in to do this") }
+    }
+
+    Employee { id: by.id.id, is_personnel: by.role >= Int(Role.personnel) }
+  }
+}
+
+// One of the personnel staff, or the admin.
+pub check Personnel { pub readonly id: Text }
+
+pub Personnel is verbs.Caller<Bearer> {
+  checks = ["token hasn't ended"]
+  role = Int(Role.personnel)
+
+  fn admit(take by: SignedIn<Bearer>, _given: (), edit tx: Tx) -> Personnel {
+    Personnel { id: Employee.admit(by, (), edit tx).id }
+  }
 }
 
 // A manager, or one of the personnel staff. The person at the top is always a manager.
 pub check Planner { pub readonly id: Text, is_manager: Bool, is_personnel: Bool }
 
-pub Planner is verbs.Caller<Text> {
-  checks = ["manager or personnel"]
+pub Planner is verbs.Caller<Bearer> {
+  checks = ["token hasn't ended", "manager or personnel"]
 
-  fn admit(take by: SignedIn<Text>, _given: (), edit tx: Tx) -> Planner {
+  fn admit(take by: SignedIn<Bearer>, _given: (), edit tx: Tx) -> Planner {
+    Employee { id, is_personnel } = Employee.admit(by, (), edit tx)
     is_manager = tx.one<Text>("""
       select id from {people()}
-      where manager = {by.id} or (id = {by.id} and manager is null) limit 1
+      where manager = {id} or (id = {id} and manager is null) limit 1
       """)
       is not none
-    is_personnel = by.role >= Int(Role.personnel)
     if not is_manager and not is_personnel {
       fail error.forbidden("only managers and personnel staff may do this")
     }
 
-    Planner { id: by.id, is_manager, is_personnel }
+    Planner { id, is_manager, is_personnel }
   }
 }
 
@@ -95,20 +138,20 @@ fn employed() -> sql.Writable<People, sql.Everyone> { People.rows().where("not h
 pub fn people() -> sql.Rows<People> { employed().read_only() }
 
 // The people whose salaries the caller may see.
-pub fn salaries(user: MaybeStaff<Text>) -> sql.Rows<People> {
-  if user.staff is none { people().where("id = {user.caller.id}") } else { people() }
+pub fn salaries(caller: Employee) -> sql.Rows<People> {
+  if caller.is_personnel { people() } else { people().where("id = {caller.id}") }
 }
 
 // For adding people and changing their details, neither of which can affect a draft's approvers.
-pub fn people_for_staff(_: Staff<Text>) -> sql.Writable<People, sql.Everyone> { employed() }
+pub fn people_for_staff(_: Personnel) -> sql.Writable<People, sql.Everyone> { employed() }
 
 // For moving people and recording that they've left. Claims in main.stet say where that's allowed.
-pub fn places_for_staff(_: Staff<Text>) -> sql.Writable<People, sql.Everyone> { employed() }
+pub fn places_for_staff(_: Personnel) -> sql.Writable<People, sql.Everyone> { employed() }
 
 pub fn people_for_admin(_: Admin) -> sql.Writable<People, sql.Everyone> { employed() }
 
 // Returns one of `ids` that's someone's, even if they've left.
-pub fn used_id(_: Staff<Text>, edit tx: Tx, ids: [PersonId]) -> Text? {
+pub fn used_id(_: Personnel, edit tx: Tx, ids: [PersonId]) -> Text? {
   tx.one<Text>("select id from {People.rows()} where id = any({ids}) order by id limit 1")
 }
 
@@ -117,7 +160,7 @@ Vacancies is tables.Shared { name = "vacancy" }
 
 pub fn vacancies() -> sql.Rows<Vacancies> { Vacancies.rows().read_only() }
 
-pub fn vacancies_for_staff(_: Staff<Text>) -> sql.Writable<Vacancies, sql.Everyone> {
+pub fn vacancies_for_staff(_: Personnel) -> sql.Writable<Vacancies, sql.Everyone> {
   Vacancies.rows()
 }
 
@@ -139,4 +182,4 @@ pub fn drafts(caller: Planner) -> sql.Writable<Drafts, sql.Everyone> {
   Drafts.rows().where("author = {caller.id} or {caller.id} = any(approvers)")
 }
 
-pub fn drafts_for_staff(_: Staff<Text>) -> sql.Writable<Drafts, sql.Everyone> { Drafts.rows() }
+pub fn drafts_for_staff(_: Personnel) -> sql.Writable<Drafts, sql.Everyone> { Drafts.rows() }

@@ -1,18 +1,20 @@
 // The route by which personnel staff apply an approved draft, in one transaction.
 import json { Json }
 import server/db { Tx }
-import server/http { Attempt, Staff }
+import server/http { Attempt }
 import server/row_ids { Id }
 import server/verbs { Verbs }
-import ./access { Drafts }
+import ./access { Bearer, Drafts, Personnel }
 import ./company
 import ./draft { Draft, View }
 
-pub fn add_routes(edit router: http.Router<Text>) { router.change("POST /drafts/:id/apply", apply) }
+pub fn add_routes(edit router: http.Router<Bearer>) {
+  router.change("POST /drafts/:id/apply", apply)
+}
 
 data Order is Json { round: Int }
 
-fn apply(staff: Staff<Text>, edit tx: Tx, id: Id<Drafts>, order: Order) -> Attempt<View> {
+fn apply(staff: Personnel, edit tx: Tx, id: Id<Drafts>, order: Order) -> Attempt<View> {
   before = draft.find_for_staff(staff, edit tx, id)
   before.review.check_open(order.round) catch refusal { fail draft.error_for(refusal) }
 

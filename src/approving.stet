@@ -4,11 +4,11 @@ import server/db { Tx }
 import server/http
 import server/row_ids { Id }
 import server/verbs { Verbs }
-import ./access { Drafts, Planner }
+import ./access { Bearer, Drafts, Planner }
 import ./company
 import ./draft { View }
 
-pub fn add_routes(edit router: http.Router<Text>) {
+pub fn add_routes(edit router: http.Router<Bearer>) {
   router.change("POST /drafts/:id/submit", submit)
   router.change("POST /drafts/:id/withdraw", withdraw)
   router.change("POST /drafts/:id/approve", approve)

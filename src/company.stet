@@ -2,9 +2,8 @@
 import error
 import sql { Row }
 import server/db { Tx }
-import server/http { Staff }
 import server/row
-import ./access
+import ./access { Personnel }
 import ./chart { Chart, Company }
 import ./plan { Plan }
 import ./records { Opening, Person, PersonId }
@@ -28,7 +27,7 @@ pub fn load(edit tx: Tx) -> Company {
 }
 
 // Adds all of `hired`, or nobody. They may report to each other.
-pub fn hire(staff: Staff<Text>, edit tx: Tx, hired: [Person]) {
+pub fn hire(staff: Personnel, edit tx: Tx, hired: [Person]) {
   ids = hired.map(person => person.id)
   if access.used_id(staff, edit tx, ids) is some(id) {
     fail about(id, error.conflict("that id has been used before", code: "id_taken"))
@@ -56,7 +55,7 @@ pub fn hire(staff: Staff<Text>, edit tx: Tx, hired: [Person]) {
 fn about(id: Str, take refusal: error.Error) -> error.Error { error.with_field(refusal, id) }
 
 // Takes someone out of the company. A draft has to have moved whatever was under them.
-pub fn remove(staff: Staff<Text>, edit tx: Tx, id: PersonId) {
+pub fn remove(staff: Personnel, edit tx: Tx, id: PersonId) {
   people = access.places_for_staff(staff)
   person = error.found(tx.find<Person>(people, id))
   leads_anything = row.required(tx.one<Bool>("""
@@ -71,7 +70,7 @@ pub fn remove(staff: Staff<Text>, edit tx: Tx, id: PersonId) {
 }
 
 // Saves the difference between `today` and a plan that was made from it.
-pub fn reorganize(staff: Staff<Text>, edit tx: Tx, today: Company, planned: Plan) {
+pub fn reorganize(staff: Personnel, edit tx: Tx, today: Company, planned: Plan) {
   if today.vacancies.size - planned.ended.size + planned.opened.size > max_vacancies {
     fail error.conflict(
       "the company can have at most {max_vacancies} vacancies",

@@ -3,10 +3,9 @@ import error
 import json { Json }
 import sql { Row }
 import server/db { Tx }
-import server/http { Staff }
 import server/row
 import server/row_ids { Id }
-import ./access { Drafts, Planner }
+import ./access { Drafts, Personnel, Planner }
 import ./approvers
 import ./changes { Change }
 import ./chart { Company }
@@ -31,11 +30,11 @@ pub fn find(caller: Planner, edit tx: Tx, id: Id<Drafts>) -> Draft {
   error.found(tx.find<Draft>(access.drafts(caller), id))
 }
 
-pub fn find_for_staff(staff: Staff<Text>, edit tx: Tx, id: Id<Drafts>) -> Draft {
+pub fn find_for_staff(staff: Personnel, edit tx: Tx, id: Id<Drafts>) -> Draft {
   error.found(tx.find<Draft>(access.drafts_for_staff(staff), id))
 }
 
-pub fn save_for_staff(staff: Staff<Text>, edit tx: Tx, before: Draft, after: Draft) {
+pub fn save_for_staff(staff: Personnel, edit tx: Tx, before: Draft, after: Draft) {
   tx.save(access.drafts_for_staff(staff), before, after)
 }
 
@@ -55,7 +54,7 @@ pub fn update(
 
 // Runs a write that moves or removes a person or a vacancy, and then sends back the drafts that it
 // affects. A claim in main.stet allows such a write nowhere else.
-pub fn change_company(staff: Staff<Text>, edit tx: Tx, write: fn(edit Tx) fails error.Error) {
+pub fn change_company(staff: Personnel, edit tx: Tx, write: fn(edit Tx) fails error.Error) {
   claim if succeeds {
     after run_write returned _ { follow_company returned _ }
   }
@@ -69,7 +68,7 @@ fn run_write(edit tx: Tx, write: fn(edit Tx) fails error.Error) { write(edit tx)
 
 // Sends back each submitted draft whose approvers have changed. It reads the company again, so it
 // also stops a transaction that would leave anyone without one chain to the top.
-fn follow_company(staff: Staff<Text>, edit tx: Tx) {
+fn follow_company(staff: Personnel, edit tx: Tx) {
   today = company.load(edit tx)
   rows = access.drafts_for_staff(staff)
 

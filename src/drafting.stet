@@ -8,13 +8,13 @@ import server/owned
 import server/row
 import server/row_ids { Id }
 import server/verbs { Verbs }
-import ./access { Drafts, Planner }
+import ./access { Bearer, Drafts, Planner }
 import ./changes { Change }
 import ./draft { Draft, View }
 import ./records { Name }
 import ./review { Status }
 
-pub fn add_routes(edit router: http.Router<Text>) {
+pub fn add_routes(edit router: http.Router<Bearer>) {
   router.query("GET /drafts", list_drafts)
   router.query("GET /drafts/:id", show_draft)
   router.change("DELETE /drafts/:id", delete_draft)

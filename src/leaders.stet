@@ -6,12 +6,12 @@ import server/db { Page, Tx }
 import server/http
 import server/owned
 import server/verbs { Verbs }
-import ./access { Planner }
+import ./access { Bearer, Planner }
 import ./company
 import ./figures { Figures }
 import ./records { PersonId, Salary }
 
-pub fn add_routes(edit router: http.Router<Text>) {
+pub fn add_routes(edit router: http.Router<Bearer>) {
   router.query("GET /leaders", list_leaders)
   router.query("GET /vacancies", list_vacancies)
 }

@@ -9,7 +9,7 @@ import system
 import server/config
 import server/db { Db, Tx }
 import server/http
-import ./access { Role }
+import ./access { Bearer }
 import ./applying
 import ./approving
 import ./company
@@ -62,7 +62,7 @@ claim before Review.approve(_, approver, _) inside db.change {
   last access.Planner.admit returned caller and caller.id == approver
 }
 
-fn add_routes(edit router: http.Router<Text>) {
+fn add_routes(edit router: http.Router<Bearer>) {
   people.add_routes(edit router)
   tokens.add_routes(edit router)
   leaders.add_routes(edit router)
@@ -84,12 +84,7 @@ fn main() {
   }
 
   // Most routes work on the whole company, which can take more than the usual time and memory.
-  http_config = http.Config {
-    max_body: 65_536,
-    cpu: 20s,
-    memory: 1 << 30,
-    staff_role: Int(Role.personnel),
-  }
+  http_config = http.Config { max_body: 65_536, cpu: 20s, memory: 1 << 30 }
 
   // Check the settings first, since a migration can't be undone.
   http_config.validate(host)

@@ -4,16 +4,16 @@ import format
 import json { Json }
 import sql { Row }
 import server/db { Page, Tx }
-import server/http { Created, MaybeStaff, SignedIn, Staff }
+import server/http { Created }
 import server/owned
 import server/verbs { Verbs }
-import ./access
+import ./access { Bearer, Employee, Personnel }
 import ./company
 import ./draft
 import ./records { Name, Opening, Person, PersonId, Salary }
 
-pub fn add_routes(edit router: http.Router<Text>) {
-  router.read("GET /people", list_people)
+pub fn add_routes(edit router: http.Router<Bearer>) {
+  router.query("GET /people", list_people)
   router.query("GET /people/:id", show_person)
   router.change("PATCH /people/:id", change_details)
   router.change("DELETE /people/:id", record_departure)
@@ -29,32 +29,37 @@ Listing is Json { writes_null = true }
 
 data Filter is http.Query { manager: PersonId? = none }
 
-fn list_people(_: SignedIn<Text>, filter: Filter, paging: owned.Wanted<1000>) -> Page<Listing> {
+fn list_people(
+  _: Employee,
+  edit tx: Tx,
+  filter: Filter,
+  paging: owned.Wanted<1000>,
+) -> Page<Listing> {
   var rows = access.people()
   if filter.manager is some(manager) { rows = rows.where("manager = {manager}") }
-  db.page<Listing>(rows, "id", paging.page())
+  tx.page<Listing>(rows, "id", paging.page())
 }
 
 data Profile is Json { listing: format.Flat<Listing>, salary: Salary? }
 
-fn show_person(user: MaybeStaff<Text>, edit tx: Tx, id: PersonId) -> Profile {
+fn show_person(caller: Employee, edit tx: Tx, id: PersonId) -> Profile {
   Profile {
     listing: format.Flat(error.found(tx.find<Listing>(access.people(), id))),
-    salary: tx.one<Salary>("select salary from {access.salaries(user)} where id = {id}"),
+    salary: tx.one<Salary>("select salary from {access.salaries(caller)} where id = {id}"),
   }
 }
 
 data Hires is Json { people: List<Person> }
 data Hired is Json { hired: Int }
 
-fn hire(staff: Staff<Text>, edit tx: Tx, new: Hires) -> Created<Hired> {
+fn hire(staff: Personnel, edit tx: Tx, new: Hires) -> Created<Hired> {
   company.hire(staff, edit tx, new.people)
   Created(Hired { hired: new.people.size })
 }
 
 data Recruit is Json { id: PersonId, name: Name }
 
-fn hire_into_vacancy(staff: Staff<Text>, edit tx: Tx, id: Int, recruit: Recruit) -> Created<Hired> {
+fn hire_into_vacancy(staff: Personnel, edit tx: Tx, id: Int, recruit: Recruit) -> Created<Hired> {
   draft.change_company(staff, edit tx, same => {
     Opening { title, manager, salary } = error.found(
       same.execute_one<Opening>(
@@ -69,7 +74,7 @@ fn hire_into_vacancy(staff: Staff<Text>, edit tx: Tx, id: Int, recruit: Recruit)
   Created(Hired { hired: 1 })
 }
 
-fn record_departure(staff: Staff<Text>, edit tx: Tx, id: PersonId) {
+fn record_departure(staff: Personnel, edit tx: Tx, id: PersonId) {
   draft.change_company(staff, edit tx, same => company.remove(staff, edit same, id))
 }
 
@@ -77,7 +82,7 @@ fn record_departure(staff: Staff<Text>, edit tx: Tx, id: PersonId) {
 data Details is Json, Row { name: Name, title: Name, salary: Salary }
 data Editable is Row { id: PersonId, details: Details }
 
-fn change_details(staff: Staff<Text>, edit tx: Tx, id: PersonId, patch: http.Patch<Details>) {
+fn change_details(staff: Personnel, edit tx: Tx, id: PersonId, patch: http.Patch<Details>) {
   rows = access.people_for_staff(staff)
   before = error.found(tx.find<Editable>(rows, id))
   tx.save(rows, before, Editable { id, details: patch.applied_to(before.details) })

@@ -4,7 +4,7 @@ import server/db { Tx }
 import server/http
 import server/row_ids { Id }
 import server/verbs { Verbs }
-import ./access { Drafts, Planner }
+import ./access { Bearer, Drafts, Planner }
 import ./approvers { Requirement }
 import ./chart { Company }
 import ./company
@@ -13,7 +13,7 @@ import ./figures { Figures }
 import ./plan { Clash, Plan }
 import ./records { PersonId }
 
-pub fn add_routes(edit router: http.Router<Text>) {
+pub fn add_routes(edit router: http.Router<Bearer>) {
   router.query("GET /drafts/:id/preview", preview_draft)
 }
 

@@ -552,6 +552,27 @@ test "no route serves a request whose token ended while it was on its way" {
   })
 }
 
+// ## Retries
+
+// What the database keeps for each idempotency key, for a day.
+fn kept_sizes() -> List<Int> {
+  test_db.rows("select octet_length(acted_once::text) from acted_once")
+    .map(row => row[0]?.to_int() else panic("a size is a number"))
+}
+
+test "small requests with new keys don't each store a copy of a large draft" {
+  with_server(() => {
+    cast = set_up_company()
+    path = add_draft(cast.ed, List.filled(1000, open_vacancy("flo")))
+    for key in 0..10 {
+      expect cast.ed.with_header("idempotency-key", "{key}").post("{path}/withdraw", "").status()
+        == 200
+    }
+
+    expect kept_sizes().sum() < 10_000
+  })
+}
+
 // ## Many drafts at once
 
 test "the server agrees with a plain version, through drawn series of requests" {

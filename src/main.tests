@@ -573,6 +573,33 @@ test "small requests with new keys don't each store a copy of a large draft" {
   })
 }
 
+test "any write that a manager makes can be retried, and keeps little for that" {
+  with_server(() => {
+    ada = set_up_company().ada
+    changes = List.filled(100, open_vacancy("bo"))
+    bodies: List<Text> = [`{"round":1}`, `{"round":1,"reason":"No"}`, content(changes)]
+    var worked = Set<Text>(), key = 0
+    for (method, pattern) in served_routes() {
+      if method == "GET" or not pattern.starts_with("/drafts") { continue }
+      for body in bodies {
+        for draft in [add_draft(ada, changes), submit(ada, changes)] {
+          key += 1
+          keyed = ada.with_header("idempotency-key", "{key}")
+          path = pattern.replace("/drafts/:id", draft)
+          first = keyed.call(method, path, body)
+          if first.status() >= 300 { continue }
+          worked.add("{method} {pattern}")
+          retry = keyed.call(method, path, body)
+          expect retry.status() == first.status() and retry.body == first.body
+        }
+      }
+    }
+
+    expect worked.size >= 7
+    expect kept_sizes().max() is some(largest) and largest < 1000
+  })
+}
+
 // ## Many drafts at once
 
 test "the server agrees with a plain version, through drawn series of requests" {

@@ -65,7 +65,7 @@ A *manager* is anyone with a report, or the person at the top. *Personnel* are t
 
 A draft's status goes from `editing` to `pending`, `approved` and `applied`. It may also be `rejected`, or `outdated` if a person or a vacancy that it names has gone. Its `round` goes up each time that it's submitted or sent back, so a decision about an older version is refused.
 
-Lists of people, vacancies and drafts take `?limit=` and `?after=`, and return `{items, next}`. An error is `{error, code?}`. A write, other than issuing a token, can be retried under an `Idempotency-Key` header.
+Lists of people, vacancies and drafts take `?limit=` and `?after=`, and return `{items, next}`. An error is `{error, code?}`. A write, other than issuing a token, can be retried for a day under an `Idempotency-Key` header. The reply to a write shows the draft as it then is, even on a retry. If that can't be shown, as when it has since been deleted, the reply is 409 `already_done`, and the write was made.
 
 ## What's proved, and what isn't
 **Proved, of what's worked out in memory:**

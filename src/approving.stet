@@ -6,16 +6,16 @@ import server/row_ids { Id }
 import server/verbs { Verbs }
 import ./access { Bearer, Drafts, Planner }
 import ./company
-import ./draft { View }
+import ./draft { Saved }
 
 pub fn add_routes(edit router: http.Router<Bearer>) {
-  router.change("POST /drafts/:id/submit", submit)
-  router.change("POST /drafts/:id/withdraw", withdraw)
-  router.change("POST /drafts/:id/approve", approve)
-  router.change("POST /drafts/:id/reject", reject)
+  router.change_then("POST /drafts/:id/submit", submit, draft.show)
+  router.change_then("POST /drafts/:id/withdraw", withdraw, draft.show)
+  router.change_then("POST /drafts/:id/approve", approve, draft.show)
+  router.change_then("POST /drafts/:id/reject", reject, draft.show)
 }
 
-fn submit(caller: Planner, edit tx: Tx, id: Id<Drafts>) -> View {
+fn submit(caller: Planner, edit tx: Tx, id: Id<Drafts>) -> Saved {
   draft.update(caller, edit tx, id, (same, current) => {
     caller.check_is_author(current.author)
     current.review.check_can_submit()
@@ -27,7 +27,7 @@ fn submit(caller: Planner, edit tx: Tx, id: Id<Drafts>) -> View {
   })
 }
 
-fn withdraw(caller: Planner, edit tx: Tx, id: Id<Drafts>) -> View {
+fn withdraw(caller: Planner, edit tx: Tx, id: Id<Drafts>) -> Saved {
   draft.update(caller, edit tx, id, (_, current) => {
     caller.check_is_author(current.author)
     current.review.reopen()
@@ -36,7 +36,7 @@ fn withdraw(caller: Planner, edit tx: Tx, id: Id<Drafts>) -> View {
 
 data Approval is Json { round: Int }
 
-fn approve(caller: Planner, edit tx: Tx, id: Id<Drafts>, approval: Approval) -> View {
+fn approve(caller: Planner, edit tx: Tx, id: Id<Drafts>, approval: Approval) -> Saved {
   draft.update(
     caller,
     edit tx,
@@ -50,7 +50,7 @@ type Reason = Text
 
 data Rejection is Json { round: Int, reason: Reason }
 
-fn reject(caller: Planner, edit tx: Tx, id: Id<Drafts>, rejection: Rejection) -> View {
+fn reject(caller: Planner, edit tx: Tx, id: Id<Drafts>, rejection: Rejection) -> Saved {
   draft.update(caller, edit tx, id, (_, current) => {
     caller.check_may_reject(current.review.approvers)
     current.review.reject(rejection.round)

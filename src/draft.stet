@@ -3,6 +3,7 @@ import error
 import json { Json }
 import sql { Row }
 import server/db { Tx }
+import server/http
 import server/row
 import server/row_ids { Id }
 import ./access { Drafts, Personnel, Planner }
@@ -38,18 +39,28 @@ pub fn save_for_staff(staff: Personnel, edit tx: Tx, before: Draft, after: Draft
   tx.save(access.drafts_for_staff(staff), before, after)
 }
 
-// Saves what `change` does to a draft, and returns the result.
+// All that's kept of a write for its retries, since a draft can be large and its writes are cheap
+// to repeat. `show` makes the reply from it.
+pub type Saved = http.Noted<db.NoNote, Id<Drafts>>
+
+pub fn saved(id: Id<Drafts>) -> Saved { http.Noted { note: (), reply: id } }
+
+pub fn show(caller: Planner, edit tx: Tx, id: Id<Drafts>) -> View? {
+  tx.find<Draft>(access.drafts(caller), id)?.view()
+}
+
+// Saves what `change` does to a draft.
 pub fn update(
   caller: Planner,
   edit tx: Tx,
   id: Id<Drafts>,
   change: fn(edit Tx, edit Draft) fails Refusal | error.Error,
-) -> View {
+) -> Saved {
   before = find(caller, edit tx, id)
   var after = copy before
   change(edit tx, edit after) catch Refusal(refusal) { fail error_for(refusal) }
   tx.save(access.drafts(caller), before, after)
-  after.view()
+  saved(id)
 }
 
 // Runs a write that moves or removes a person or a vacancy, and then sends back the drafts that it

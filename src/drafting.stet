@@ -10,7 +10,7 @@ import server/row_ids { Id }
 import server/verbs { Verbs }
 import ./access { Bearer, Drafts, Planner }
 import ./changes { Change }
-import ./draft { Draft, View }
+import ./draft { Saved, View }
 import ./records { Name }
 import ./review { Status }
 
@@ -19,8 +19,8 @@ pub fn add_routes(edit router: http.Router<Bearer>) {
   router.query("GET /drafts/:id", show_draft)
   router.change("DELETE /drafts/:id", delete_draft)
   router.with(http.Options { max_body: 2 << 20 }, group => {
-    group.change("POST /drafts", add_draft)
-    group.change("PUT /drafts/:id", replace_draft)
+    group.change_then("POST /drafts", add_draft, show_added)
+    group.change_then("PUT /drafts/:id", replace_draft, draft.show)
   })
 }
 
@@ -55,7 +55,7 @@ fn Content.check_size(self) {
   )
 }
 
-fn add_draft(caller: Planner, edit tx: Tx, content: Content) -> Created<View> {
+fn add_draft(caller: Planner, edit tx: Tx, content: Content) -> Saved {
   caller.check_is_manager()
   content.check_size()
   rows = access.drafts(caller)
@@ -65,14 +65,18 @@ fn add_draft(caller: Planner, edit tx: Tx, content: Content) -> Created<View> {
     fail error.conflict("you have {max_open_drafts} open drafts already", code: "too_many_drafts")
   }
 
-  added = tx.execute_one<Draft>("""
+  added = tx.execute_one<Id<Drafts>>("""
     insert into {rows} (author, title, changes)
-    values ({caller.id}, {content.title}, {json.AsText(content.changes)}) returning *
+    values ({caller.id}, {content.title}, {json.AsText(content.changes)}) returning id
     """)
-  Created(row.required(added).view())
+  draft.saved(row.required(added))
 }
 
-fn replace_draft(caller: Planner, edit tx: Tx, id: Id<Drafts>, content: Content) -> View {
+fn show_added(caller: Planner, edit tx: Tx, id: Id<Drafts>) -> Created<View>? {
+  Created(try draft.show(caller, edit tx, id))
+}
+
+fn replace_draft(caller: Planner, edit tx: Tx, id: Id<Drafts>, content: Content) -> Saved {
   draft.update(caller, edit tx, id, (_, current) => {
     caller.check_is_author(current.author)
     content.check_size()

@@ -77,6 +77,11 @@ def exercise():
     vacancy = {"type": "open_vacancy", "title": "t" * 100, "manager": "p1", "salary": SALARY}
     hiring = approved(top, [vacancy] * CHANGES)
 
+    # Each departure and each application looks again at the approvers of every waiting draft.
+    waiting = [approved(top, moves) for _ in range(15)]
+    call(ADMIN, "POST", f"{approved(top, [vacancy])}/apply", {"round": 1})
+    assert call(top, "GET", waiting[-1])["status"] == "approved"
+
     promised = call(top, "GET", f"{moving}/preview")["leaders"]
     call(ADMIN, "POST", f"{moving}/apply", {"round": 1})
     leaders = call(top, "GET", "/leaders")["leaders"]
@@ -103,7 +108,7 @@ def exercise():
     first = call(top, "GET", "/vacancies")["items"][0]["id"]
     call(ADMIN, "POST", f"/vacancies/{first}/hire", {"id": "new", "name": "New"}, 201)
     final = call(top, "GET", "/leaders")["leaders"][0]
-    assert (final["headcount"], final["vacancies"]) == (PEOPLE - 1, CHANGES - 1)
+    assert (final["headcount"], final["vacancies"]) == (PEOPLE - 1, CHANGES)
 
 
 server = subprocess.Popen([os.environ["PROGRAM"]], env={**os.environ, "ADMIN_TOKEN": ADMIN})

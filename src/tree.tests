@@ -1,3 +1,5 @@
+import random
+
 fn tree_of(parents: [Size]) -> Tree {
   var tree = Tree()
   for parent in parents { tree.add(parent) }
@@ -15,3 +17,16 @@ expect sample().lowest_over(5, 2) == 0
 expect sample().lowest_over(1, 5) == 1
 expect sample().lowest_over(4, 4) == 4
 expect Tree().totals([]).is_empty() and Tree().layers().is_empty()
+
+// The places after the top are dealt out in turn among some chains. Two in different chains only
+// meet at the top.
+test "finding the lowest place over two is quick, however deep the tree is" {
+  (size, chains) = (100_000, each(1, 2, 3, 1000))
+  tree = tree_of(List.filled_by(size, place => max(place - chains, 0)))
+  var rng = random.new(chains)
+  for _ in 0..300_000 {
+    (first, second) = (rng.below(size), rng.below(size))
+    expect tree.lowest_over(first, second)
+      == if (first - second) % chains == 0 { min(first, second) } else { 0 }
+  }
+}

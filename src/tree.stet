@@ -1,8 +1,23 @@
 // The shape of a reporting tree. Its places are numbered from the top down, so the top is 0 and a
 // parent always has a lower number than its children. A loop or a second top can't be written.
 
-pub type Tree { pub readonly parents: List<Size> = [] }  // The top's entry means nothing.
+pub type Tree {
+  pub readonly parents: List<Size> = [],  // The top's entry means nothing.
+  shortcuts: List<Shortcut> = [],
+}
   claim every place in 1..@parents.size { @parents[place] < place }
+  claim @shortcuts.size == @parents.size
+  claim every place, shortcut in @shortcuts { shortcut.to < max(place, 1) }
+
+  // A shortcut goes to the parent, or on from there by two more shortcuts.
+  claim every place in 1..@parents.size {
+    @shortcuts[place].to == @parents[place]
+      or @shortcuts[place].to == @shortcuts[@shortcuts[@parents[place]].to].to
+  }
+
+// A way up from a place, past `length` layers. Lengths go 1, 1, 3, 1, 1, 3, 7 and so on down a
+// chain, so a climb of n layers takes about log n steps.
+data Shortcut { to: Size, length: Int }
 
 pub fn Tree.new() -> Tree { Tree {} }
 
@@ -10,6 +25,18 @@ pub fn Tree.new() -> Tree { Tree {} }
 pub fn Tree.add(edit self, parent: Size) {
   require @parents.is_empty() or parent < @parents.size
 
+  var shortcut = Shortcut { to: 0, length: 0 }
+  if not @parents.is_empty() {
+    first = @shortcuts[parent]
+    second = @shortcuts[first.to]
+    shortcut = if first.length == second.length {
+      Shortcut { to: second.to, length: 1 + first.length + second.length }
+    } else {
+      Shortcut { to: parent, length: 1 }
+    }
+  }
+
+  @shortcuts.push(shortcut)
   @parents.push(parent)
 }
 
@@ -30,6 +57,28 @@ pub proof fn no_chain_loops(tree: Tree, leader: Int, place: Int) {
   claim if tree.covers(leader, place) { leader <= place }
 }
 
+// From `middle` up, a place's chain is the same as that of `middle`.
+proof fn chains_agree(tree: Tree, leader: Int, middle: Int, place: Int) {
+  about tree.covers(leader, place), tree.covers(middle, place)
+  claim if tree.covers(middle, place) and leader <= middle {
+    tree.covers(leader, place) == tree.covers(leader, middle)
+  }
+}
+
+proof fn shortcuts_stay_on_chain(tree: Tree, place: Int) {
+  require 0 <= place < tree.parents.size
+  decreases place
+  claim tree.covers(tree.shortcuts[place].to, place)
+
+  if place > 0 {
+    parent = tree.parents[place]
+    middle = tree.shortcuts[parent].to
+    shortcuts_stay_on_chain(tree, parent)
+    shortcuts_stay_on_chain(tree, middle)
+    chains_agree(tree, tree.shortcuts[middle].to, middle, parent)
+  }
+}
+
 // Returns the lowest place that covers both.
 pub fn Tree.lowest_over(self, first: Size, second: Size) -> Size {
   require first < @parents.size, second < @parents.size
@@ -40,19 +89,39 @@ pub fn Tree.lowest_over(self, first: Size, second: Size) -> Size {
     if @covers(leader, first) and @covers(leader, second) { @covers(leader, result) }
   }
 
-  var left = first, right = second
-  while left != right {
-    decreases left + right
+  var place = first
+  while not @is_over(place, second) {
+    decreases place
+    invariant @covers(place, first)
     invariant every leader: Int {
-      (@covers(leader, left) and @covers(leader, right))
-        == (@covers(leader, first) and @covers(leader, second))
+      if @covers(leader, first) and @covers(leader, second) { @covers(leader, place) }
     }
 
-    // The higher number can't be above the lower, so it's safe to climb from.
-    if left > right { left = @parents[left] } else { right = @parents[right] }
+    proof shortcuts_stay_on_chain(self, place)
+    far = @shortcuts[place].to
+    place = if @is_over(far, second) { @parents[place] } else { far }
   }
 
-  left
+  place
+}
+
+// What `covers` says, found by the shortcuts.
+fn Tree.is_over(self, leader: Size, start: Size) -> Bool {
+  require start < @parents.size
+  claim terminates
+  claim result == @covers(leader, start)
+
+  var place = start
+  while place > leader {
+    decreases place
+    invariant @covers(leader, place) == @covers(leader, start)
+
+    proof shortcuts_stay_on_chain(self, place)
+    far = @shortcuts[place].to
+    place = if far < leader { @parents[place] } else { far }
+  }
+
+  place == leader
 }
 
 // Returns, for each place, the number of steps in the longest chain beneath it.

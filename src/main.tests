@@ -5,7 +5,7 @@ import keys { FakeKeys }
 import tasks
 import server/access_test { Customer }
 import server/db { Schema }
-import server/scenarios { Reply, anonymous, served_routes, wait }
+import server/scenarios { Reply, anonymous, served_routes, set_peer, wait }
 import server/test_db
 import server/two_worlds
 import ./clients {
@@ -606,6 +606,37 @@ test "the server agrees with a plain version, through drawn series of requests" 
   set_time_limit(10m)
   seed = each(0..series.count)
   with_server(() => series.play(seed))
+}
+
+type LongWrite = application | departure | recruitment
+
+// A slow database stands in for a large company, since a statement takes none of a test's time.
+test "a change to the company that takes seconds gets through while a manager keeps submitting" {
+  write = each(LongWrite.all)
+  with_server(() => {
+    cast = set_up_company()
+    _ = apply(cast.gus, approved(cast.ada, [open_vacancy("cy")]))
+    for _ in 0..20 { _ = submit(cast.ada, [open_vacancy("cy")]) }
+    busy = submit(cast.ada, [open_vacancy("bo")])
+    path = approved(cast.bo, [transfer("flo", "di")])
+    set_peer("sql", :slow(100ms))
+    (reply, _) = tasks.all(
+      () => match write {
+        :application => apply(cast.gus, path)
+        :departure => cast.gus.delete("/people/flo")
+        :recruitment => cast.gus.post("/vacancies/1/hire", `{"id":"hal","name":"Hal"}`)
+      },
+      () => {
+        for _ in 0..20 {
+          for step in ["withdraw", "submit"] {
+            expect cast.ada.post("{busy}/{step}", "").status() == 200
+          }
+        }
+      },
+    )
+
+    expect reply.status() < 300
+  })
 }
 
 // ## Secrets

@@ -183,3 +183,8 @@ pub fn drafts(caller: Planner) -> sql.Writable<Drafts, sql.Everyone> {
 }
 
 pub fn drafts_for_staff(_: Personnel) -> sql.Writable<Drafts, sql.Everyone> { Drafts.rows() }
+
+// Has every other write to people or drafts wait until this transaction ends. Reads don't wait.
+pub fn hold_other_writes(_: Personnel, edit tx: Tx) {
+  tx.execute("lock table person, draft in share row exclusive mode")
+}

@@ -18,6 +18,7 @@ fn apply(staff: Personnel, edit tx: Tx, id: Id<Drafts>, order: Order) -> Attempt
   before = draft.find_for_staff(staff, edit tx, id)
   before.review.check_open(order.round) catch refusal { fail draft.error_for(refusal) }
 
+  access.hold_other_writes(staff, edit tx)  // from before the company is read
   today = company.load(edit tx)
   planned = before.plan(today)
   required = before.approvers_in(today) else panic("a plan names only what exists")

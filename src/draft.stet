@@ -70,6 +70,8 @@ pub fn change_company(staff: Personnel, edit tx: Tx, write: fn(edit Tx) fails er
     after run_write returned _ { follow_company returned _ }
   }
 
+  // This can take seconds, and would otherwise lose to any draft that's submitted meanwhile.
+  access.hold_other_writes(staff, edit tx)
   run_write(edit tx, write)
   follow_company(staff, edit tx)
 }

@@ -114,6 +114,18 @@ test "only managers write drafts" {
   })
 }
 
+test "personnel staff who have stopped being managers can't go on drafting" {
+  with_server(() => {
+    cast = set_up_company()
+    _ = hire(admin(), "hal", "gus")
+    path = add_draft(cast.gus, [transfer("flo", "di")])
+    _ = admin().delete("/people/hal")
+    expect cast.gus.put(path, content([transfer("bo", "gus")])).status() == 403
+    expect cast.gus.post("{path}/submit", "").status() == 403
+    expect cast.gus.get(path).status() == 200 and cast.gus.delete(path).status() == 204
+  })
+}
+
 test "a new draft is hidden from other managers, and only its author edits it" {
   with_server(() => {
     cast = set_up_company()

@@ -114,7 +114,9 @@ fn PlainService.act_on_draft(edit self, caller: Str, id: Int, action: Action) ->
   var draft = copy @drafts.get(id) else return 404
   if not @may_see(caller, draft) { return 404 }
 
-  (is_author, is_personnel) = (draft.author == caller, @personnel.has(caller))
+  // An author only has their rights while they are a manager.
+  is_author = draft.author == caller and @is_manager(caller)
+  is_personnel = @personnel.has(caller)
   is_allowed = match action {
     :replace(_) | :submit | :withdraw => is_author
     :delete => is_author or is_personnel

@@ -28,7 +28,7 @@
 - An approver approves the whole draft, and may still reject it until it's applied. A rejection's reason is shown until the next submission.
 - Drafts are numbered in order, so a manager can tell from a new one's id how many have been started, though nothing about them.
 - An applied draft is kept for good, and has no preview.
-- Someone who stops being a manager can no longer reach drafts. Any that they've submitted carry on.
+- Someone who stops being a manager loses an author's rights, and can no longer reach drafts unless they're personnel staff. Any that they've submitted carry on.
 - Hires, departures and changes of name, title or salary need no draft.
 - Other writes wait while a draft is applied, a vacancy is filled from outside or a departure is recorded. Reads don't.
 - Nobody can leave while they have reports or vacancies, or are at the top. Their token ends when they do, and their id is never used again.

@@ -110,6 +110,7 @@ pub fn Planner.check_is_manager(self) {
 
 pub fn Planner.check_is_author(self, author: Str) {
   if @id != author { fail error.forbidden("only the draft's author may do this") }
+  @check_is_manager()
 }
 
 // Personnel staff can clear away a draft, since its author may have left.

@@ -84,6 +84,11 @@ test "everything that doesn't exist is reported at once" {
     ]
 }
 
+test "one clash in a change doesn't hide someone else in it who doesn't exist" {
+  expect clashes([transfer("zed", "yan")]).flat_map(clash => clash.people).sorted()
+    == ["yan", "zed"]
+}
+
 test "transfers do just what they say, unless they'd cut someone off from the top" (
   shape: [u8; 6],
   moves: Map<Number, Number>,

@@ -14,8 +14,10 @@ fn person_after(changes: [Change], id: Str) -> Person {
   people.first_where(person => person.id == id) else panic("nobody is lost")
 }
 
-fn clashes(changes: [Change]) -> List<Clash> {
-  _ = Plan.of(sample_company(), changes) catch Clashes(found) { return found.list }
+fn clashes(changes: [Change]) -> List<Clash> { clashes_in(sample_company(), changes) }
+
+fn clashes_in(today: Company, changes: [Change]) -> List<Clash> {
+  _ = Plan.of(today, changes) catch Clashes(found) { return found.list }
   []
 }
 
@@ -125,6 +127,18 @@ test "a draft of any kinds of change does what the plain version says, or clashe
   ideas: Ideas,
 ) {
   compare_with_plain(generated_company(shape, hiring), changes_for(ideas))
+}
+
+// p7 is the one person whom a drawn draft can name, and who isn't in the company.
+test "the unknown people that are reported are just those that a draft names" (
+  shape: [u8; 6],
+  hiring: [Number; 2],
+  ideas: Ideas,
+) {
+  (today, draft) = (generated_company(shape, hiring), changes_for(ideas))
+  unknown = clashes_in(today, draft).filter(clash => clash.kind == :unknown_person)
+  expect unknown.flat_map(clash => clash.people)
+    == List.filled(json.encode(draft).count(`"p7"`), numbered(7))
 }
 
 // Drawn changes seldom meet on one person or vacancy, so these all do.

@@ -108,7 +108,8 @@ fn Sketch.of(today: Company, changes: [Change]) -> Sketch {
   sketch
 }
 
-// A change that clashes is noted and left out, so that the author hears of them all at once.
+// A change that clashes is noted and the work goes on, so that the author hears of them all at
+// once. A sketch with any clash is thrown away.
 fn Sketch.make(edit self, today: Company, change: Change) {
   proved require @people.size == today.chart.people.size
   claim @people.size == (old @people).size
@@ -142,7 +143,8 @@ fn Sketch.make(edit self, today: Company, change: Change) {
   }
 
   match change {
-    :transfer(transfer) => if @find(today, transfer.to) is not none {
+    :transfer(transfer) => {
+      _ = @find(today, transfer.to)
       @move(today, transfer.person, transfer.to)
     }
     :make_top(top) => @move(today, top.person, none)
@@ -165,8 +167,9 @@ fn Sketch.move(edit self, today: Company, person: PersonId, manager: PersonId?) 
 }
 
 fn Sketch.fill_vacancy(edit self, today: Company, vacancy: Int, person: PersonId) {
-  opening = @end_vacancy(today, vacancy) else return
+  offered = @end_vacancy(today, vacancy)
   place = @find(today, person) else return
+  opening = offered else return
   @move(today, person, opening.manager)
   @people[place].title = opening.title
   @people[place].salary = opening.salary
@@ -190,9 +193,11 @@ fn Sketch.end_vacancy(edit self, today: Company, vacancy: Int) -> Opening? {
 fn Sketch.start_team(edit self, today: Company, name: Name, leader: PersonId, members: [PersonId]) {
   proved require @people.size == today.chart.people.size
 
-  place = @find(today, leader) else return
-  if @people[place].team is not none { return @note(:already_leads_team, leader) }
-  @people[place].team = name
+  if @find(today, leader) is some(place) {
+    if @people[place].team is not none { @note(:already_leads_team, leader) }
+    @people[place].team = name
+  }
+
   @move_all(today, members, leader)
 }
 

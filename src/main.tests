@@ -47,6 +47,17 @@ test "personnel staff hire people, but only into the one tree" {
   })
 }
 
+test "someone can be hired as the leader of a team, which a draft can then disband" {
+  with_server(() => {
+    cast = set_up_company()
+    hal = `{"id":"hal","name":"Hal","title":"Lead","salary":1,"manager":"bo","team":"Search"}`
+    expect cast.gus.post("/people", "\{\"people\":[{hal}]}").status() == 201
+    expect cast.di.get("/people/hal").text_at("team") == "Search"
+    _ = apply(cast.gus, approved(cast.bo, [`{"type":"disband_team","leader":"hal"}`]))
+    expect cast.di.get("/people/hal").json_at("team") == "null"
+  })
+}
+
 test "of two people who are hired as the top at once, only one gets in" {
   with_server(() => {
     statuses = tasks.map_index(2, i => hire(admin(), "top{i}", none).status())

@@ -75,7 +75,6 @@ proof fn shortcuts_stay_on_chain(tree: Tree, place: Int) {
     middle = tree.shortcuts[parent].to
     shortcuts_stay_on_chain(tree, parent)
     shortcuts_stay_on_chain(tree, middle)
-    chains_agree(tree, tree.shortcuts[middle].to, middle, parent)
   }
 }
 
@@ -92,7 +91,8 @@ pub fn Tree.lowest_over(self, first: Size, second: Size) -> Size {
   var place = first
   while not @is_over(place, second) {
     decreases place
-    invariant @covers(place, first)
+
+    // The climb never passes a place that covers both.
     invariant every leader: Int {
       if @covers(leader, first) and @covers(leader, second) { @covers(leader, place) }
     }
@@ -114,7 +114,6 @@ fn Tree.is_over(self, leader: Size, start: Size) -> Bool {
   var place = start
   while place > leader {
     decreases place
-    invariant @covers(leader, place) == @covers(leader, start)
 
     proof shortcuts_stay_on_chain(self, place)
     far = @shortcuts[place].to

@@ -1,9 +1,11 @@
 # Notes
 
 ## Open questions about the spec
-- **May every manager see all payroll?** The spec has managers compare payroll "under every leader", so they can. That lets a manager work out anyone's salary, by drafting that person's transfer.
+- **May every manager see all payroll?** The spec has managers compare payroll "under every leader", so they can. That lets a manager work out anyone's salary, by drafting that person's transfer, and even the top's. Showing payroll only beneath the caller wouldn't be enough, since a draft can move anyone there.
 - **What are the "ends" of a move?** They're taken to be the person's old and new places, and the approver is found in today's tree, not the drafted one. So if one of the two managers is above the other, that one approves, even if they wrote the draft.
 - **Who approves a change that isn't a move?** For a vacancy or a team, it's the manager of the leader who gets or loses it. Where nobody is higher, the person at the top approves.
+- **Should a raise need a higher approver?** Today it doesn't. A manager alone approves a vacancy of any salary under one of their reports, and then its filling by another. Only personnel staff, who apply both drafts, see that raise first.
+- **Should the company have a limit on drafts that are waiting?** Only each author has one. Applying a draft, hiring into a vacancy and recording a departure each look at all of them, and 100 of the largest add 3 to 7 s. So five to twelve managers who all fill their quotas can make those fail with 503, until personnel staff reject or delete some. A shared limit would prevent that, but would let those managers stop others from submitting.
 - **Do any approvals survive when the approvers change?** None do. Everyone is asked again.
 - **Does a vacancy count as headcount or payroll?** No. Vacancies and their cost are shown beside those.
 

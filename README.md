@@ -86,9 +86,9 @@ These proofs stop at the SQL. They say which functions are called, and with what
 - The database refuses to alter or delete an applied draft, or to let a draft keep its approvals when its changes are edited.
 
 **Only tested:**
-- That a draft is refused just when it clashes, that its approvers can be listed whenever all that it names exists, and the figures for vacancies. Drawn companies and drafts are compared with a plain version, in src/plain.tests.
+- That a draft is refused just when it clashes, which clashes are listed, that its approvers can be listed whenever all that it names exists, and the figures for vacancies. Drawn companies and drafts are compared with a plain version, in src/plain.tests.
 - That the rows which are saved match the plan and its preview, that the look at the submitted drafts sends back the right ones, and that no other write moves anyone. src/series.tests takes the server and a plain version through 24 series of 150 requests, with five drafts open at once.
-- Who may see and do what. Besides those series, every route is tried in each role. Scenes are also played twice, with different pay or with and without a draft, and those who may not see that have to get the same replies. How long a reply takes isn't compared.
-- Races, crashes and retries. test/largest.py takes 100,000 people and drafts of 10,000 changes through the built server.
+- Who may see and do what. Besides those series, every route is tried in each role, and with a token that ends while the request is on its way. Scenes are also played twice, with different pay or with and without a draft, and those who may not see that have to get the same replies. How long a reply takes isn't compared.
+- Races, crashes and retries. test/largest.py takes 100,000 people and drafts of 10,000 changes through the built server. How long the work takes isn't proved.
 
 NOTES.md has the open questions, the limits and the smaller rules.

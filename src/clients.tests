@@ -44,6 +44,31 @@ pub fn set_up_company() -> Cast {
     expect hire(admin(), id, manager, salary).status() == 201
   }
 
+  sign_in_cast()
+}
+
+// ada leads bo and cy. bo leads di and ed, di leads fay, and cy leads gus, who is personnel staff.
+// di has two vacancies: number 1 pays 100,000, and number 2 pays 80,000.
+pub fn set_up_vacancies() -> Cast {
+  expect hire(admin(), "ada", none, 200_000).status() == 201
+  for (id, manager, salary) in [
+    ("bo", "ada", 150_000),
+    ("cy", "ada", 150_000),
+    ("di", "bo", 120_000),
+    ("ed", "bo", 80_000),
+    ("fay", "di", 70_000),
+    ("gus", "cy", 60_000),
+  ] {
+    expect hire(admin(), id, manager, salary).status() == 201
+  }
+
+  cast = sign_in_cast()
+  opening = approved(cast.bo, [open_vacancy("di", 100_000), open_vacancy("di", 80_000)])
+  expect apply(cast.gus, opening).status() == 200
+  cast
+}
+
+fn sign_in_cast() -> Cast {
   Cast {
     ada: signed_in("ada"),
     bo: signed_in("bo"),
@@ -82,6 +107,10 @@ pub fn open_vacancy(manager: Str, salary: Int = 99) -> Text {
     .put("manager", manager)
     .put("salary", salary)
     .finish()
+}
+
+pub fn fill_vacancy(vacancy: Int, person: Str) -> Text {
+  json.object().put("type", "fill_vacancy").put("vacancy", vacancy).put("person", person).finish()
 }
 
 // Returns the path of a new draft, which is in its first round.

@@ -9,8 +9,9 @@ import server/scenarios { Reply, anonymous, served_routes, set_peer, wait }
 import server/test_db
 import server/two_worlds
 import ./clients {
-  Cast, add_draft, admin, admin_token, apply, approve, approved, conflict, content, hire,
-  manager_of, open_vacancy, progress, set_up_company, signed_in, submit, transfer, with_token,
+  Cast, add_draft, admin, admin_token, apply, approve, approved, conflict, content, fill_vacancy,
+  hire, manager_of, open_vacancy, progress, set_up_company, set_up_vacancies, signed_in, submit,
+  transfer, with_token,
 }
 import ./series
 
@@ -453,6 +454,20 @@ test "whatever fails, a draft is applied whole or not at all, and a retry doesn'
     expect (manager_of("di") == "cy") == is_applied and (manager_of("gus") == "bo") == is_applied
     expect apply(cast.gus, path).status() == if is_applied { 409 } else { 200 }
     expect cast.gus.get("/vacancies").int_at("items.size") == 1
+  })
+}
+
+// ## Raises
+
+test "a manager can't grant a raise alone, by opening a vacancy and having a report fill it" {
+  with_server(() => {
+    cast = set_up_vacancies()
+    expect apply(cast.gus, approved(cast.bo, [open_vacancy("di", 1_000_000)])).status() == 200
+    path = submit(cast.bo, [fill_vacancy(3, "ed")])
+    _ = approve(cast.bo, path)
+    expect conflict(apply(cast.gus, path)) == "not_approved"
+    expect progress(path) == `pending 1 ["ada"]`
+    expect cast.ed.get("/people/ed").json_at("salary") == "80000.00"
   })
 }
 

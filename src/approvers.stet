@@ -3,7 +3,7 @@
 import json { Json }
 import ./changes { Change }
 import ./chart { Chart, Company }
-import ./records { PersonId }
+import ./records { Person, PersonId }
 import ./tree { Tree }
 
 // One thing to approve: the move of `person`, or else the change itself.
@@ -102,6 +102,16 @@ spec fn approves_move(chart: Chart, approver: Str, person: Str, to: PersonId?) -
 
 spec fn approves_resize(chart: Chart, approver: Str, leader: PersonId) -> Bool {
   chart.place_of(leader) is some(place) and approver == (chart.people[place].manager else leader)
+}
+
+// Whether someone who ends up as `after` gets no more pay than today, or else the manager of their
+// move's approver is one of `agreed`, if there is one. It doesn't look at how a draft got there.
+pub spec fn is_pay_agreed(today: Chart, after: Person, agreed: Set<Text>) -> Bool {
+  place = today.place_of(after.id) else return false
+  after.salary <= today.people[place].salary or any leader in today.people {
+    approves_move(today, leader.id, after.id, after.manager)
+      and if leader.manager is some(higher) { agreed.has(higher) }
+  }
 }
 
 // Every change comes down to moves, and to leaders who gain or lose a vacancy or a team.

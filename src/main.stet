@@ -11,6 +11,7 @@ import server/db { Db, Tx }
 import server/http
 import ./access { Bearer }
 import ./applying
+import ./approvers
 import ./approving
 import ./company
 import ./database
@@ -35,6 +36,14 @@ claim before company.reorganize(_, _, today, planned) inside db.change {
     and found.is_approved_in(today)
     and Plan.of(today, found.changes.value) returns expected
     and identical(planned, expected)
+}
+
+// Whatever kind of change does it, nobody's pay goes up unless the manager of their move's approver
+// has approved too, if there is one.
+claim before company.reorganize(_, _, today, planned) inside db.change {
+  last draft.find_for_staff returned found and every after in planned.chart.people {
+    approvers.is_pay_agreed(today.chart, after, found.review.approved_by)
+  }
 }
 
 // That draft has been saved as applied, so it can't pass again.

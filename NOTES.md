@@ -4,7 +4,6 @@
 - **May every manager see all payroll?** The spec has managers compare payroll "under every leader", so they can. That lets a manager work out anyone's salary, by drafting that person's transfer, and even the top's. Showing payroll only beneath the caller wouldn't be enough, since a draft can move anyone there.
 - **What are the "ends" of a move?** They're taken to be the person's old and new places, and the approver is found in today's tree, not the drafted one. So if one of the two managers is above the other, that one approves, even if they wrote the draft.
 - **Who approves a change that isn't a move?** For a vacancy or a team, it's the manager of the leader who gets or loses it. Where nobody is higher, the person at the top approves.
-- **Should a raise need a higher approver?** Today it doesn't. A manager alone approves a vacancy of any salary under one of their reports, and then its filling by another. Only personnel staff, who apply both drafts, see that raise first.
 - **Should the company have a limit on drafts that are waiting?** Only each author has one. Applying a draft, hiring into a vacancy and recording a departure each look at all of them, and 100 of the largest add 3 to 7 s. So five to twelve managers who all fill their quotas can make those fail with 503, until personnel staff reject or delete some. A shared limit would prevent that, but would let those managers stop others from submitting.
 - **Do any approvals survive when the approvers change?** None do. Everyone is asked again.
 - **Does a vacancy count as headcount or payroll?** No. Vacancies and their cost are shown beside those.
@@ -17,12 +16,14 @@
 5. Only personnel staff apply a draft. It's applied whole or not at all, only once, and with the result that its preview shows.
 6. A draft is seen only by its author, its approvers and personnel staff. Someone who is neither a manager nor personnel staff sees no pay but their own.
 7. Once a token has ended, no request with it starts work, even one that was already on its way. One that's already running may finish.
+8. No draft raises someone's pay without the approval of the manager above the move's approver, if there is one, as pay and reporting lines stand when it's applied.
 
 ## Other rules
 - One server holds one company, with one currency and one pay period. A salary is 0 to 10,000,000,000, with two decimal places.
 - A leader's figures leave the leader out, so someone with only direct reports has one layer.
 - A leader is anyone with a person or a vacancy beneath them. Someone with only a vacancy isn't a manager yet.
 - A draft's changes happen at once, so their order doesn't matter. It can move a person, or end a vacancy, only once, and can't fill a vacancy that it opens.
+- Filling a vacancy is a raise if it pays more than the person earns now, by any amount. The higher manager has to approve it even if they wrote the draft. Opening a vacancy needs no such approval, whatever it pays.
 - A leader has at most one named team. Teams' names needn't differ.
 - A draft with clashes can be saved, but not submitted or applied. A loop or a second top is reported one at a time, once the other clashes are mended.
 - A submitted draft keeps its approvals when the company changes, unless the approver of one of its moves or changes does. It then goes back, even if the new approver was already one of its approvers.

@@ -1,17 +1,24 @@
 // Who has to approve a draft. They're found in today's tree, so a draft can't choose its own
 // approvers by promoting them.
 import json { Json }
-import ./changes { Change }
+import ./changes { Change, FillVacancy }
 import ./chart { Chart, Company }
 import ./records { Person, PersonId }
 import ./tree { Tree }
 
-// One thing to approve: the move of `person`, or else the change itself.
-pub data Requirement is Json { change: Int, person: PersonId?, approver: PersonId }
+// One thing to approve: the move or the raise of `person`, or else the change itself.
+pub data Requirement is Json {
+  change: Int,
+  person: PersonId?,
+  approver: PersonId,
+  raise: Bool? = none,  // true or none, so that only a raise's JSON has this field
+}
+
+pub fn Requirement.is_raise(self) -> Bool { @raise == true }
 
 // Returns none if a change names a person or a vacancy that doesn't exist.
 pub fn required(today: Company, changes: [Change]) -> List<Requirement>? {
-  // No move is left out, and nor is a change to a leader's vacancies or team.
+  // No move or raise is left out, and nor is a change to a leader's vacancies or team.
   claim if result is some(requirements) {
     every index, change in changes { is_covered(today, index, change, requirements) }
   }
@@ -39,6 +46,7 @@ pub fn required(today: Company, changes: [Change]) -> List<Requirement>? {
       invariant every done in steps[..position] {
         any needed in requirements {
           needed.change == index
+            and not needed.is_raise()
             and needed.person == if done is :move(moved, _) { some(moved) } else { none }
         }
       }
@@ -48,6 +56,15 @@ pub fn required(today: Company, changes: [Change]) -> List<Requirement>? {
         change: index,
         person,
         approver: try approver(today.chart, step),
+      })
+    }
+
+    if change is :fill_vacancy(fill) and approver_of_raise(today, fill) is some(higher) {
+      requirements.push(Requirement {
+        change: index,
+        person: fill.person,
+        approver: higher,
+        raise: true,
       })
     }
   }
@@ -63,11 +80,16 @@ spec fn is_covered(
 ) -> Bool {
   (every person: PersonId {
     if change.moves(person) {
-      any needed in requirements { needed.change == index and needed.person == person }
+      any needed in requirements {
+        needed.change == index and needed.person == person and not needed.is_raise()
+      }
     }
   })
     and if change.resized_leader(today) is not none {
       any needed in requirements { needed.change == index and needed.person is none }
+    }
+    and if change is :fill_vacancy(fill) and needs_higher_approval(today, fill) {
+      any needed in requirements { needed.change == index and needed.is_raise() }
     }
 }
 
@@ -78,6 +100,12 @@ spec fn are_right(today: Company, changes: [Change], requirements: [Requirement]
 }
 
 spec fn is_right(today: Company, change: Change, needed: Requirement) -> Bool {
+  if needed.is_raise() {
+    return change is :fill_vacancy(fill)
+      and needed.person == fill.person
+      and approves_raise(today, needed.approver, fill)
+  }
+
   match needed.person {
     some(person) => change.moves(person)
       and approves_move(today.chart, needed.approver, person, change.destination(today))
@@ -97,6 +125,26 @@ spec fn approves_move(chart: Chart, approver: Str, person: Str, to: PersonId?) -
     if is_above_both_ends(chart.tree, other, mover, new_manager) {
       chart.tree.covers(other, leader)
     }
+  }
+}
+
+// Whether `fill` is a raise, and `leader` is the one who approves its move.
+spec fn is_raise_under(today: Company, fill: FillVacancy, leader: Str) -> Bool {
+  opening = today.vacancies.get(fill.vacancy) else return false
+  place = today.chart.place_of(fill.person) else return false
+  opening.salary > today.chart.people[place].salary
+    and approves_move(today.chart, leader, fill.person, opening.manager)
+}
+
+spec fn needs_higher_approval(today: Company, fill: FillVacancy) -> Bool {
+  any leader in today.chart.people {
+    is_raise_under(today, fill, leader.id) and leader.manager is not none
+  }
+}
+
+spec fn approves_raise(today: Company, approver: Str, fill: FillVacancy) -> Bool {
+  any leader in today.chart.people {
+    is_raise_under(today, fill, leader.id) and leader.manager == approver
   }
 }
 
@@ -168,6 +216,20 @@ fn approver(chart: Chart, step: Step) -> PersonId? {
   }
 
   chart.people[place].id
+}
+
+// Returns none if it isn't a raise, or if its move's approver is at the top.
+fn approver_of_raise(today: Company, fill: FillVacancy) -> PersonId? {
+  claim match result {
+    some(found) => approves_raise(today, found, fill)
+    none => not needs_higher_approval(today, fill)
+  }
+
+  chart = today.chart
+  opening = try today.vacancies.get(fill.vacancy)
+  place = try chart.place_of(fill.person)
+  if opening.salary <= chart.people[place].salary { return none }
+  chart.people[approver_of_move(chart.tree, place, try chart.place_of(opening.manager))].manager
 }
 
 const top: Size = 0

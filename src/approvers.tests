@@ -2,7 +2,7 @@ import ./changes { CloseVacancy, DisbandTeam, FillVacancy, MakeTop, NewTeam }
 import ./figures
 import ./plain { PlainCompany }
 import ./plan { Plan }
-import ./records { Opening }
+import ./records { Money, Opening }
 import ./samples {
   Ideas, Number, chain_above, changes_for, generated_chart, generated_company, numbered,
   sample_company, transfer,
@@ -25,7 +25,9 @@ expect approvers_of(transfer("bo", "zed")) == "unknown"
 expect approvers_of(:make_top(MakeTop { person: "flo" })) == "ada"
 expect approvers_of(:open_vacancy(Opening { title: "Analyst", manager: "ed", salary: 1 })) == "bo"
 expect approvers_of(:open_vacancy(Opening { title: "Analyst", manager: "ada", salary: 1 })) == "ada"
-expect approvers_of(:fill_vacancy(FillVacancy { vacancy: 1, person: "gus" })) == "cy"
+
+// a raise
+expect approvers_of(:fill_vacancy(FillVacancy { vacancy: 1, person: "gus" })) == "cy ada"
 expect approvers_of(:fill_vacancy(FillVacancy { vacancy: 1, person: "di" })) == "ada"
 expect approvers_of(:close_vacancy(CloseVacancy { vacancy: 1 })) == "ada"
 expect approvers_of(:close_vacancy(CloseVacancy { vacancy: 9 })) == "unknown"
@@ -41,6 +43,22 @@ test "a draft of any kinds of change needs just the approvals that the plain ver
 ) {
   (today, draft) = (generated_company(shape, hiring), changes_for(ideas))
   plain = PlainCompany { people: today.chart.people, vacancies: today.vacancies }
+  expect required(today, draft) == plain.requirements(draft)
+}
+
+// The vacancy pays what one of the people earns, or a cent more or less.
+test "filling a vacancy of any pay needs just the approvals that the plain version says" (
+  shape: [u8; 6],
+  manager: Number,
+  paid_like: Number,
+) {
+  chart = generated_chart(shape)
+  salary = chart.people[paid_like].salary + Money.units(each(-1, 0, 1))
+  opening = Opening { title: "Analyst", manager: numbered(manager), salary }
+  today = Company { chart, vacancies: Map.of_pairs([(1, opening)]) }
+  draft =
+    chart.people.map(person => Change.fill_vacancy(FillVacancy { vacancy: 1, person: person.id }))
+  plain = PlainCompany { people: chart.people, vacancies: today.vacancies }
   expect required(today, draft) == plain.requirements(draft)
 }
 

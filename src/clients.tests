@@ -1,6 +1,7 @@
 // The callers and requests that the scenes in main.tests are made of.
 import json
 import server/scenarios { Reply, TestClient, as_user }
+import ./records { Money }
 
 pub const admin_token: Str = "the admin's token for tests"
 
@@ -19,6 +20,10 @@ pub fn hire(client: TestClient, id: Str, manager: Str?, salary: Int = 1) -> Repl
   var person = json.object().put("id", id).put("name", "Someone").put("title", "Engineer")
   if manager is some(manager_id) { person = person.put("manager", manager_id) }
   client.post("/people", "\{\"people\":[{person.put("salary", salary).finish()}]}")
+}
+
+pub fn set_salary(id: Str, salary: Money) {
+  expect admin().patch("/people/{id}", "\{\"salary\":{salary}}").status() == 204
 }
 
 pub data Cast {

@@ -10,8 +10,8 @@ import server/test_db
 import server/two_worlds
 import ./clients {
   Cast, add_draft, admin, admin_token, apply, approve, approved, conflict, content, fill_vacancy,
-  hire, manager_of, open_vacancy, progress, set_up_company, set_up_vacancies, signed_in, submit,
-  transfer, with_token,
+  hire, manager_of, open_vacancy, progress, set_salary, set_up_company, set_up_vacancies, signed_in,
+  submit, transfer, with_token,
 }
 import ./series
 
@@ -468,6 +468,64 @@ test "a manager can't grant a raise alone, by opening a vacancy and having a rep
     expect conflict(apply(cast.gus, path)) == "not_approved"
     expect progress(path) == `pending 1 ["ada"]`
     expect cast.ed.get("/people/ed").json_at("salary") == "80000.00"
+  })
+}
+
+test "a raise is listed after its move, and is applied once both are approved" {
+  with_server(() => {
+    cast = set_up_vacancies()
+    path = submit(cast.bo, [fill_vacancy(1, "ed")])
+    expect approvals(path) == [
+      `{"change":0,"person":"ed","approver":"bo"}`,
+      `{"change":0,"person":"ed","approver":"ada","raise":true}`,
+    ]
+    expect progress(path) == `pending 1 ["ada","bo"]`
+    for client in [cast.bo, cast.ada] { expect approve(client, path).status() == 200 }
+    expect apply(cast.gus, path).status() == 200
+    expect cast.ed.get("/people/ed").json_at("salary") == "100000.00"
+  })
+}
+
+fn approvals(path: Str) -> List<Text> {
+  reply = admin().get("{path}/preview")
+  List.filled_by(reply.int_at("approvals.size"), index => reply.json_at("approvals.{index}"))
+}
+
+test "the same pay isn't a raise, and a cent more is" {
+  with_server(() => {
+    cast = set_up_vacancies()
+    expect progress(submit(cast.bo, [fill_vacancy(2, "ed")])) == `pending 1 ["bo"]`
+    set_salary("ed", 79_999.99)
+    expect progress(submit(cast.bo, [fill_vacancy(2, "ed")])) == `pending 1 ["ada","bo"]`
+  })
+}
+
+test "a raise needs nothing more if the top approves its move" {
+  with_server(() => {
+    path = add_draft(set_up_vacancies().bo, [fill_vacancy(2, "gus")])
+    expect approvals(path) == [`{"change":0,"person":"gus","approver":"ada"}`]
+  })
+}
+
+test "a raise's approver sees and rejects the draft, and has to approve even their own" {
+  with_server(() => {
+    cast = set_up_vacancies()
+    path = submit(cast.di, [fill_vacancy(2, "fay")])
+    expect cast.bo.get(path).status() == 200 and cast.ada.get(path).status() == 404
+    expect cast.bo.post("{path}/reject", `{"round":1,"reason":"No"}`).text_at("status")
+      == "rejected"
+    expect progress(submit(cast.bo, [fill_vacancy(2, "fay")])) == `pending 1 ["bo","di"]`
+  })
+}
+
+test "a raise goes back when its move's approver gets another manager" {
+  with_server(() => {
+    cast = set_up_vacancies()
+    path = submit(cast.di, [fill_vacancy(2, "fay")])
+    for client in [cast.di, cast.bo] { _ = approve(client, path) }
+    expect progress(path) == "approved 1 []"
+    expect apply(cast.gus, approved(cast.ada, [transfer("di", "cy")])).status() == 200
+    expect progress(path) == `pending 2 ["cy","di"]`
   })
 }
 

@@ -117,6 +117,12 @@ pub fn PlainCompany.requirements(self, changes: [Change]) -> List<Requirement>? 
       above_old_place = chain_above(@people, person)
       approver = above_old_place.first_where(leader => above_new_place.has(leader)) else @top()
       requirements.push(Requirement { change: index, person, approver })
+
+      is_raise = change is :fill_vacancy(fill)
+        and @people.any(each => each.id == person and each.salary < @vacancies[fill.vacancy].salary)
+      if is_raise and chain_above(@people, approver).first() is some(higher) {
+        requirements.push(Requirement { change: index, person, approver: higher, raise: true })
+      }
     }
   }
 

@@ -26,7 +26,7 @@
 - Filling a vacancy is a raise if it pays more than the person earns now, by any amount. The higher manager has to approve it even if they wrote the draft. Opening a vacancy needs no such approval, whatever it pays.
 - A leader has at most one named team. Teams' names needn't differ.
 - A draft with clashes can be saved, but not submitted or applied. A loop or a second top is reported one at a time, once the other clashes are mended.
-- A submitted draft keeps its approvals when the company changes, unless the approver of one of its moves or changes does. It then goes back, even if the new approver was already one of its approvers.
+- A submitted draft keeps its approvals when the company changes, unless one of its changes gains or loses an approval, or needs one from someone else. It then goes back, even if its approvers are the same people as before.
 - If a submitted draft comes to clash while its approvers stay the same, it keeps its status. Its preview shows the clash, and applying it is refused.
 - An approver approves the whole draft, and may still reject it until it's applied. A rejection's reason is shown until the next submission.
 - Drafts are numbered in order, so a manager can tell from a new one's id how many have been started, though nothing about them.

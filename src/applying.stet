@@ -26,7 +26,7 @@ fn apply(staff: Personnel, edit tx: Tx, id: Id<Drafts>, order: Order) -> Attempt
 
   // The service sends drafts back as it changes the company, so this is for a change that was made
   // directly in the database.
-  if required != before.review.approvers {
+  if required != before.review.required {
     after.review.follow(required)
     draft.save_for_staff(staff, edit tx, before, after)
     return :refused(draft.error_for(:approvers_changed))

@@ -52,7 +52,7 @@ data Rejection is Json { round: Int, reason: Reason }
 
 fn reject(caller: Planner, edit tx: Tx, id: Id<Drafts>, rejection: Rejection) -> Saved {
   draft.update(caller, edit tx, id, (_, current) => {
-    caller.check_may_reject(current.review.approvers)
+    caller.check_may_reject(current.review.required.approvers)
     current.review.reject(rejection.round)
     current.rejected_by = caller.id
     current.rejection_reason = rejection.reason

@@ -76,5 +76,11 @@ pub Migrations is db.Schema {
       "draft",
       "new.changes = old.changes or (new.status = 'editing' and cardinality(new.approved_by) = 0)",
     ),
+
+    // An older build would apply a raise without its further approval, so it mustn't start.
+    db.step(
+      "add_raises",
+      "alter table draft add raises bigint[] not null default array[]::bigint[]",
+    ).block_rollback(),
   ]
 }

@@ -12,7 +12,7 @@ import ./changes { Change }
 import ./chart { Company }
 import ./company
 import ./plan { Plan }
-import ./review { Refusal, Review, Status }
+import ./review { Refusal, Required, Review, Status }
 
 pub data Draft is Row {
   id: Id<Drafts>,
@@ -104,9 +104,12 @@ pub fn Draft.plan(self, today: Company) -> Plan {
 }
 
 // Who would have to approve it today. Returns none if it names something that doesn't exist.
-pub fn Draft.approvers_in(self, today: Company) -> List<Text>? {
+pub fn Draft.approvers_in(self, today: Company) -> Required? {
   requirements = try approvers.required(today, @changes.value)
-  requirements.map(requirement => requirement.approver)
+  Required {
+    approvers: requirements.map(needed => needed.approver),
+    raises: requirements.filter(needed => needed.is_raise()).map(needed => needed.change),
+  }
 }
 
 // Whether everyone who would have to approve it today has done so, and it hasn't been applied.
@@ -139,7 +142,7 @@ pub data View is Json {
 pub View is row_ids.Searchable { skip changes }
 
 pub fn Draft.view(self) -> View {
-  awaited = Set.of(@review.approvers).difference(@review.approved_by)
+  awaited = Set.of(@review.required.approvers).difference(@review.approved_by)
   View {
     id: @id,
     author: @author,

@@ -529,6 +529,26 @@ test "a raise goes back when its move's approver gets another manager" {
   })
 }
 
+test "a draft goes back if one change loses a raise and another gains one, with the same names" {
+  with_server(() => {
+    cast = set_up_vacancies()
+    _ = apply(cast.gus, approved(cast.bo, [open_vacancy("di", 90_000)]))
+    path = submit(cast.di, [fill_vacancy(2, "fay"), fill_vacancy(1, "gus")])
+    other = submit(cast.di, [fill_vacancy(3, "fay"), transfer("gus", "bo")])
+    for client in [cast.di, cast.bo, cast.ada] {
+      for draft in [path, other] { expect approve(client, draft).status() == 200 }
+    }
+
+    expect apply(cast.gus, other).status() == 200
+    expect approvals(path) == [
+      `{"change":0,"person":"fay","approver":"di"}`,
+      `{"change":1,"person":"gus","approver":"bo"}`,
+      `{"change":1,"person":"gus","approver":"ada","raise":true}`,
+    ]
+    expect progress(path) == `pending 2 ["ada","bo","di"]`
+  })
+}
+
 // ## Joining and leaving
 
 test "someone can leave once nothing is under them, and loses their token and their id" {

@@ -1,5 +1,6 @@
 // A plain version of the whole service, from README.md and NOTES.md. It keeps everything in memory,
 // and mustn't call the code that it checks.
+import ./approvers { Requirement }
 import ./changes { Change }
 import ./plain { PlainCompany }
 import ./records { Person, PersonId, Salary }
@@ -29,27 +30,29 @@ pub data PlainDraft {
   changes: List<Change>,
   status: Status = :editing,
   round: Int = 0,
-  approvers: List<Text> = [],
+  requirements: List<Requirement> = [],
   approved_by: Set<Text> = Set(),
 }
 
 pub fn PlainDraft.is_submitted(self) -> Bool { @status is :pending | :approved }
 
+pub fn PlainDraft.approvers(self) -> List<Text> { @requirements.map(needed => needed.approver) }
+
 pub fn PlainDraft.waiting_for(self) -> List<Text> {
   if @status != :pending { return [] }
-  Set.of(@approvers.filter(approver => not @approved_by.has(approver))).keys().sorted()
+  Set.of(@approvers().filter(approver => not @approved_by.has(approver))).keys().sorted()
 }
 
-fn PlainDraft.ask(edit self, approvers: [Text]) {
+fn PlainDraft.ask(edit self, requirements: [Requirement]) {
   @round += 1
-  @approvers = approvers
+  @requirements = requirements
   @void_approvals(:pending)
 }
 
 fn PlainDraft.void_approvals(edit self, status: Status) {
   @status = status
   @approved_by = Set()
-  if status == :editing { @approvers = [] }
+  if status == :editing { @requirements = [] }
 }
 
 pub data PlainService {
@@ -70,7 +73,7 @@ pub fn PlainService.may_plan(self, caller: Str) -> Bool {
 }
 
 pub fn PlainService.may_see(self, caller: Str, draft: PlainDraft) -> Bool {
-  @personnel.has(caller) or draft.author == caller or draft.approvers.has(caller)
+  @personnel.has(caller) or draft.author == caller or draft.approvers().has(caller)
 }
 
 // Carries out a request, and returns the status of its reply.
@@ -120,7 +123,7 @@ fn PlainService.act_on_draft(edit self, caller: Str, id: Int, action: Action) ->
   is_allowed = match action {
     :replace(_) | :submit | :withdraw => is_author
     :delete => is_author or is_personnel
-    :reject(_) => draft.approvers.has(caller) or is_personnel
+    :reject(_) => draft.approvers().has(caller) or is_personnel
     :show | :preview | :approve(_) | :apply(_) => true
   }
 
@@ -140,11 +143,11 @@ fn PlainService.act_on_draft(edit self, caller: Str, id: Int, action: Action) ->
     }
     :submit => {
       if draft.is_submitted() or draft.changes.is_empty() or @outcome(draft) is none { return 409 }
-      draft.ask(approvers_of(@company, draft) else panic("it doesn't clash"))
+      draft.ask(@company.requirements(draft.changes) else panic("it doesn't clash"))
     }
     :approve(round) => {
       if not draft.is_submitted() or round != draft.round { return 409 }
-      if not draft.approvers.has(caller) { return 403 }
+      if not draft.approvers().has(caller) { return 403 }
       draft.approved_by.add(caller)
       if draft.waiting_for().is_empty() { draft.status = :approved }
     }
@@ -168,15 +171,11 @@ pub fn PlainService.outcome(self, draft: PlainDraft) -> PlainCompany? {
   @company.after(draft.changes, @next_vacancy)
 }
 
-fn approvers_of(company: PlainCompany, draft: PlainDraft) -> List<Text>? {
-  (try company.requirements(draft.changes)).map(needed => needed.approver)
-}
-
 fn PlainService.send_drafts_back(edit self) {
   for _, edit draft in @drafts {
     if not draft.is_submitted() { continue }
-    match approvers_of(@company, draft) {
-      some(approvers) => if approvers != draft.approvers { draft.ask(approvers) }
+    match @company.requirements(draft.changes) {
+      some(needed) => if needed != draft.requirements { draft.ask(needed) }
       none => draft.void_approvals(:outdated)
     }
   }

@@ -13,16 +13,25 @@ pub type Status =
 pub Status is Json
 pub Status is Row
 
+// Who has to approve what. A draft goes back for approval whenever this changes.
+pub data Required is Row {
+  approvers: List<Text> = [],  // one for each thing to approve, in the draft's order
+
+  // The changes that need a raise approved. One can gain that as another loses it, and leave the
+  // same names in the same order.
+  raises: List<Int> = [],
+}
+
 pub type Review {
   pub readonly status: Status = :editing,
 
   // Each request for approvals is a new round. A decision names the round that its maker saw.
   pub readonly round: Int = 0,
-  pub readonly approvers: List<Text> = [],  // one for each thing to approve, in the draft's order
+  pub readonly required: Required = Required {},
   pub readonly approved_by: Set<Text> = Set(),
 }
   claim if @status is :approved | :applied {
-    @approvers.size > 0 and @approvers.all(approver => @approved_by.has(approver))
+    @required.approvers.size > 0 and @required.approvers.all(approver => @approved_by.has(approver))
   }
 
 pub Review is Row
@@ -51,39 +60,41 @@ pub fn Review.reopen(edit self) {
   self = Review { round: @round }
 }
 
-pub fn Review.submit(edit self, required: [Text]) {
+pub fn Review.submit(edit self, required: Required) {
   claim if old @status == :applied { fails }
   claim if succeeds { @is_new_round(old self, required) }
 
   @check_can_submit()
-  if required.is_empty() { fail Refusal.empty_draft }
+  if required.approvers.is_empty() { fail Refusal.empty_draft }
   @start_round(required)
 }
 
 pub fn Review.approve(edit self, approver: Str, round: Int) {
   claim succeeds
-    == ((old self).is_submitted() and round == old @round and (old @approvers).has(approver))
-  claim @approvers == old @approvers and @round == old @round
+    == ((old self).is_submitted()
+      and round == old @round
+      and (old @required).approvers.has(approver))
+  claim @required == old @required and @round == old @round
   claim every other: Text {
     @approved_by.has(other) == ((old @approved_by).has(other) or (succeeds and other == approver))
   }
 
   @check_open(round)
-  if not @approvers.has(approver) { fail Refusal.not_an_approver }
+  if not @required.approvers.has(approver) { fail Refusal.not_an_approver }
   @approved_by.add(approver)
-  if @approvers.all(each => @approved_by.has(each)) { @status = :approved }
+  if @required.approvers.all(each => @approved_by.has(each)) { @status = :approved }
 }
 
 pub fn Review.reject(edit self, round: Int) {
   claim if succeeds { (old self).is_submitted() and @status == :rejected }
 
   @check_open(round)
-  self = Review { status: :rejected, round: @round, approvers: @approvers }
+  self = Review { status: :rejected, round: @round, required: @required }
 }
 
 // Follows a change to the company. `required` is none if the draft names something that has gone.
-pub fn Review.follow(edit self, required: List<Text>?) {
-  claim if not (old self).is_submitted() or required == some(old @approvers) {
+pub fn Review.follow(edit self, required: Required?) {
+  claim if not (old self).is_submitted() or required == some(old @required) {
     identical(self, old self)
   } else if required is some(changed) {
     @is_new_round(old self, changed)
@@ -93,35 +104,34 @@ pub fn Review.follow(edit self, required: List<Text>?) {
 
   if not @is_submitted() { return }
   match required {
-    some(approvers) => if approvers != @approvers { @start_round(approvers) }
-    none => self = Review { status: :outdated, round: @round, approvers: @approvers }
+    some(now) => if now != @required { @start_round(now) }
+    none => self = Review { status: :outdated, round: @round, required: @required }
   }
 }
 
 // `required` is who has to approve the draft in the company as it is now.
-pub fn Review.apply(edit self, round: Int, required: [Text]) {
-  claim succeeds
-    == (old @status == :approved and round == old @round and required == old @approvers)
+pub fn Review.apply(edit self, round: Int, required: Required) {
+  claim succeeds == (old @status == :approved and round == old @round and required == old @required)
   claim if succeeds { @status == :applied }
   claim if succeeds {
-    every approver in required { (old @approved_by).has(approver) }
+    every approver in required.approvers { (old @approved_by).has(approver) }
   }
 
   @check_open(round)
   if @status != :approved { fail Refusal.not_approved }
-  if required != @approvers { fail Refusal.approvers_changed }
+  if required != @required { fail Refusal.approvers_changed }
   @status = :applied
 }
 
-spec fn Review.is_new_round(self, earlier: Review, required: [Text]) -> Bool {
+spec fn Review.is_new_round(self, earlier: Review, required: Required) -> Bool {
   @status == :pending
     and @round > earlier.round
-    and @approvers == required
+    and @required == required
     and @approved_by.is_empty()
 }
 
-fn Review.start_round(edit self, required: [Text]) {
-  self = Review { status: :pending, round: @round + 1, approvers: required }
+fn Review.start_round(edit self, required: Required) {
+  self = Review { status: :pending, round: @round + 1, required }
 }
 
 pub fn Review.check_can_submit(self) {

@@ -1,6 +1,8 @@
+fn asking(approvers: List<Text>) -> Required { Required { approvers } }
+
 fn approved_review() -> Review {
   var review = Review()
-  review.submit(["bo", "cy", "bo"])
+  review.submit(asking(["bo", "cy", "bo"]))
   review.approve("bo", 1)
   review.approve("bo", 1)
   expect review.status == :pending
@@ -11,8 +13,8 @@ fn approved_review() -> Review {
 
 test "an applied draft is final" {
   var review = approved_review()
-  review.apply(1, ["bo", "cy", "bo"])
-  expect review.apply(1, ["bo", "cy", "bo"]) fails :already_applied
+  review.apply(1, asking(["bo", "cy", "bo"]))
+  expect review.apply(1, asking(["bo", "cy", "bo"])) fails :already_applied
   expect review.reopen() fails :already_applied
   expect review.reject(1) fails :already_applied
   review.follow(none)
@@ -21,20 +23,20 @@ test "an applied draft is final" {
 
 test "it goes back if a move passes to another approver, even one who has approved already" {
   var review = approved_review()
-  expect review.apply(1, ["bo", "cy", "cy"]) fails :approvers_changed
-  review.follow(["bo", "cy", "cy"])
+  expect review.apply(1, asking(["bo", "cy", "cy"])) fails :approvers_changed
+  review.follow(asking(["bo", "cy", "cy"]))
   expect review.status == :pending and review.approved_by.is_empty()
   expect review.approve("bo", 1) fails :old_round
 }
 
 test "approvals don't return when the old approvers do" {
   var review = approved_review()
-  review.follow(["ada", "cy", "bo"])
-  review.follow(["bo", "cy", "bo"])
-  expect review.apply(3, ["bo", "cy", "bo"]) fails :not_approved
+  review.follow(asking(["ada", "cy", "bo"]))
+  review.follow(asking(["bo", "cy", "bo"]))
+  expect review.apply(3, asking(["bo", "cy", "bo"])) fails :not_approved
 }
 
 test "a draft with nothing to approve can't be submitted" {
   var review = Review()
-  expect review.submit([]) fails :empty_draft
+  expect review.submit(asking([])) fails :empty_draft
 }

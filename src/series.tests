@@ -230,7 +230,7 @@ fn draw_request(edit rng: Rng, plain: PlainService) -> (Text, Request) {
       id = if rng.below(4) == 0 { 1 + rng.below(plain.next_draft) } else { pick(edit rng, open) }
       draft = plain.drafts.get(id) else return ("admin", :on_draft(id, :show))
       callers: List<Text> =
-        [draw_person(edit rng, plain), "admin", draft.author] + draft.approvers.first_items(1)
+        [draw_person(edit rng, plain), "admin", draft.author] + draft.approvers().first_items(1)
       (pick(edit rng, callers), :on_draft(id, draw_action(edit rng, plain, draft)))
     }
     else => {

@@ -17,6 +17,7 @@
 6. A draft is seen only by its author, its approvers and personnel staff. Someone who is neither a manager nor personnel staff sees no pay but their own.
 7. Once a token has ended, no request with it starts work, even one that was already on its way. One that's already running may finish.
 8. No draft raises someone's pay without the approval of the manager above the move's approver, if there is one, as pay and reporting lines stand when it's applied.
+9. A submitted draft always shows the approvals that it needs now.
 
 ## Other rules
 - One server holds one company, with one currency and one pay period. A salary is 0 to 10,000,000,000, with two decimal places.
@@ -26,14 +27,14 @@
 - Filling a vacancy is a raise if it pays more than the person earns now, by any amount. The higher manager has to approve it even if they wrote the draft. Opening a vacancy needs no such approval, whatever it pays.
 - A leader has at most one named team. Teams' names needn't differ.
 - A draft with clashes can be saved, but not submitted or applied. A loop or a second top is reported one at a time, once the other clashes are mended.
-- A submitted draft keeps its approvals when the company changes, unless one of its changes gains or loses an approval, or needs one from someone else. It then goes back, even if its approvers are the same people as before.
+- A submitted draft keeps its approvals when the company or a salary changes, unless one of its changes gains or loses an approval, or needs one from someone else. It then goes back, even if its approvers are the same people as before.
 - If a submitted draft comes to clash while its approvers stay the same, it keeps its status. Its preview shows the clash, and applying it is refused.
 - An approver approves the whole draft, and may still reject it until it's applied. A rejection's reason is shown until the next submission.
 - Drafts are numbered in order, so a manager can tell from a new one's id how many have been started, though nothing about them.
 - An applied draft is kept for good, and has no preview.
 - Someone who stops being a manager loses an author's rights, and can no longer reach drafts unless they're personnel staff. Any that they've submitted carry on.
 - Hires, departures and changes of name, title or salary need no draft.
-- Other writes wait while a draft is applied, a vacancy is filled from outside or a departure is recorded. Reads don't.
+- Other writes wait while a draft is applied, a vacancy is filled from outside or a departure is recorded, and while the salary is changed of someone whom a submitted draft puts in a vacancy. Reads don't. Changing anyone else's details doesn't read the company or any draft.
 - Nobody can leave while they have reports or vacancies, or are at the top. Their token ends when they do, and their id is never used again.
 - An id is 1 to 40 of a-z, 0-9, - and _. A name or a title is at most 200 bytes, and a reason 2,000 characters.
 - The quotas are 100,000 people, 100,000 vacancies, 100 unapplied drafts for each author, and 10,000 changes in a draft, counting each member of a new team. A draft's body is at most 2 MiB, and a list of hires 32 MiB.

@@ -143,7 +143,8 @@ pub fn salaries(caller: Employee) -> sql.Rows<People> {
   if caller.is_personnel { people() } else { people().where("id = {caller.id}") }
 }
 
-// For adding people and changing their details, neither of which can affect a draft's approvers.
+// For adding people and changing their details. Of those, only a new salary can affect a draft's
+// approvers, so that goes inside `draft.change_salary`.
 pub fn people_for_staff(_: Personnel) -> sql.Writable<People, sql.Everyone> { employed() }
 
 // For moving people and recording that they've left. Claims in main.stet say where that's allowed.
@@ -184,6 +185,12 @@ pub fn drafts(caller: Planner) -> sql.Writable<Drafts, sql.Everyone> {
 }
 
 pub fn drafts_for_staff(_: Personnel) -> sql.Writable<Drafts, sql.Everyone> { Drafts.rows() }
+
+// Whom each submitted draft puts in a vacancy. The database keeps this up to date itself.
+pub type Candidates {}
+Candidates is tables.Shared { name = "candidate" }
+
+pub fn candidates(_: Personnel) -> sql.Rows<Candidates> { Candidates.rows().read_only() }
 
 // Has every other write to people or drafts wait until this transaction ends. Reads don't wait.
 pub fn hold_other_writes(_: Personnel, edit tx: Tx) {

@@ -82,5 +82,41 @@ pub Migrations is db.Schema {
       "add_raises",
       "alter table draft add raises bigint[] not null default array[]::bigint[]",
     ).block_rollback(),
+
+    // An index of the people whom submitted drafts put in vacancies. The trigger only watches the
+    // status, since edit_voids_approvals keeps a submitted draft's changes as they are. A GIN index
+    // on those wouldn't do, since it can miss a race between a submission and a change of salary.
+    db.step(
+      "create_candidate",
+      """
+        create table candidate (
+          person text collate "C" not null,
+          draft bigint not null references draft on delete cascade,
+          primary key (person, draft));
+        create index candidate_by_draft on candidate (draft);
+
+        create function candidates_in(changes jsonb) returns setof text language sql immutable as $$
+          select distinct change ->> 'person' from jsonb_array_elements(changes) change
+          where change ->> 'type' = 'fill_vacancy'
+        $$;
+
+        create function index_candidates() returns trigger language plpgsql as $$
+        begin
+          if new.status in ('pending', 'approved') then
+            insert into candidate select candidates_in(new.changes), new.id;
+          else
+            delete from candidate where draft = new.id;
+          end if;
+          return null;
+        end $$;
+
+        create trigger index_candidates after update of status on draft for each row
+          when ((old.status in ('pending', 'approved')) <> (new.status in ('pending', 'approved')))
+          execute function index_candidates();
+
+        insert into candidate
+          select candidates_in(changes), id from draft where status in ('pending', 'approved')
+        """,
+    ),
   ]
 }

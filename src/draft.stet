@@ -12,6 +12,7 @@ import ./changes { Change }
 import ./chart { Company }
 import ./company
 import ./plan { Plan }
+import ./records { PersonId }
 import ./review { Refusal, Required, Review, Status }
 
 pub data Draft is Row {
@@ -79,16 +80,34 @@ pub fn change_company(staff: Personnel, edit tx: Tx, write: fn(edit Tx) fails er
 // Claims can't ask about the calls of a parameter, so they ask about this.
 fn run_write(edit tx: Tx, write: fn(edit Tx) fails error.Error) { write(edit tx) }
 
-// Sends back each submitted draft whose approvers have changed. It reads the company again, so it
-// also stops a transaction that would leave anyone without one chain to the top.
+// Runs a write that changes one person's salary, and then sends back the drafts that it affects.
+// A pay review makes thousands of these, so most neither read the company nor hold other writes.
+pub fn change_salary(staff: Personnel, edit tx: Tx, person: PersonId, write: fn(edit Tx)) {
+  affected = tx.all<Int>(
+    "select draft from {access.candidates(staff)} where person = {person} order by draft"
+  )
+  if affected.is_empty() { return write(edit tx) }
+
+  access.hold_other_writes(staff, edit tx)
+  write(edit tx)
+  send_back(staff, edit tx, affected)
+}
+
 fn follow_company(staff: Personnel, edit tx: Tx) {
+  rows = access.drafts_for_staff(staff)
+  submitted =
+    tx.all<Int>("select id from {rows} where status in ('pending', 'approved') order by id")
+  send_back(staff, edit tx, submitted)
+}
+
+// Sends back each of these drafts whose approvers have changed. It reads the company again, so it
+// also stops a transaction that would leave anyone without one chain to the top.
+fn send_back(staff: Personnel, edit tx: Tx, ids: [Int]) {
   today = company.load(edit tx)
   rows = access.drafts_for_staff(staff)
 
   // Drafts can be large, so only one is in memory at a time.
-  for id in tx.all<Int>(
-    "select id from {rows} where status in ('pending', 'approved') order by id"
-  ) {
+  for id in ids {
     before = row.required(tx.find<Draft>(rows, id))
     var after = copy before
     after.review.follow(before.approvers_in(today))

@@ -56,7 +56,8 @@ claim before company.reorganize(_, _, _, _) inside db.change {
 }
 
 // Only these functions write to people's rows, and only the first two are meant to move or remove
-// anyone. Before adding one to the other lists, make sure that it can't.
+// anyone. Before adding one to the other lists, make sure that it can't, and that it only changes a
+// salary inside `draft.change_salary`.
 claim never uses access.places_for_staff except [company.reorganize, company.remove]
 claim never uses access.people_for_staff except [company.hire, people.change_details]
 claim never uses access.people_for_admin except [tokens.replace_token, tokens.revoke_token]

@@ -13,6 +13,7 @@ import ./clients {
   hire, manager_of, open_vacancy, progress, set_salary, set_up_company, set_up_vacancies, signed_in,
   submit, transfer, with_token,
 }
+import ./records { Money }
 import ./series
 
 with scenarios
@@ -546,6 +547,84 @@ test "a draft goes back if one change loses a raise and another gains one, with 
       `{"change":1,"person":"gus","approver":"ada","raise":true}`,
     ]
     expect progress(path) == `pending 2 ["ada","bo","di"]`
+  })
+}
+
+test "a new salary sends a draft back just when it gains or loses a raise" {
+  with_server(() => {
+    cast = set_up_vacancies()
+    path = approved(cast.bo, [fill_vacancy(2, "ed")])
+    set_salary("ed", 85_000)
+    expect progress(path) == "approved 1 []"
+    set_salary("ed", 75_000)
+    expect progress(path) == `pending 2 ["ada","bo"]`
+    expect cast.ada.get(path).json_at("approved_by") == "[]"
+    _ = approve(cast.bo, path, round: 2)
+    set_salary("ed", 76_000)
+    expect progress(path) == `pending 2 ["ada"]`
+    set_salary("ed", 80_000)
+    expect progress(path) == `pending 3 ["bo"]` and cast.ada.get(path).status() == 404
+  })
+}
+
+// The database is slow, so that the pay cut can land between any two of the other's statements.
+fn race_with_pay_cut(request: concurrent fn() -> Reply) -> Reply {
+  set_peer("sql", :slow(100ms))
+  (reply, _) = tasks.all(
+    () => {
+      wait(1s)
+      request()
+    },
+    () => {
+      wait(100ms * each(0..20))
+      set_salary("ed", 75_000)
+    },
+  )
+  reply
+}
+
+test "a pay cut that races with a submission is never missed" {
+  with_server(() => {
+    cast = set_up_vacancies()
+    path = add_draft(cast.bo, [fill_vacancy(2, "ed")])
+    expect race_with_pay_cut(() => cast.bo.post("{path}/submit", "")).status() == 200
+    expect cast.bo.get(path).json_at("waiting_for") == `["ada","bo"]`
+  })
+}
+
+test "a pay cut that races with applying is never undone by an unapproved raise" {
+  with_server(() => {
+    cast = set_up_vacancies()
+    path = approved(cast.bo, [fill_vacancy(2, "ed")])
+    outcome = (race_with_pay_cut(() => apply(cast.gus, path)).status(), progress(path))
+    expect outcome == (200, "applied 1 []") or outcome == (409, `pending 2 ["ada","bo"]`)
+    expect cast.ed.get("/people/ed").json_at("salary") == "75000.00"
+  })
+}
+
+// Only the trips to the database take any of a test's time, so this counts them.
+fn trips_to_set_salary(id: Str, salary: Money) -> Int {
+  set_peer("sql", :slow(1s))
+  started = Clock.monotonic()
+  set_salary(id, salary)
+  set_peer("sql", :ok)
+  (Clock.monotonic() - started).seconds()
+}
+
+test "only a submitted draft that puts someone in a vacancy slows a change of their salary" {
+  with_server(() => {
+    cast = set_up_vacancies()
+    set_salary("ed", 0)  // A statement takes an extra trip the first time, to be prepared.
+    usual = trips_to_set_salary("ed", 1)
+    filling: List<Text> = [fill_vacancy(1, "ed")]
+    _ = submit(cast.bo, [transfer("ed", "di"), fill_vacancy(1, "fay")])
+    expect cast.bo.post("{submit(cast.bo, filling)}/withdraw", "").status() == 200
+    expect cast.bo.delete(submit(cast.bo, filling)).status() == 204
+    _ = add_draft(cast.bo, filling)
+    expect trips_to_set_salary("ed", 2) == usual
+
+    _ = submit(cast.bo, filling)
+    expect trips_to_set_salary("ed", 3) > usual
   })
 }
 

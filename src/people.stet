@@ -85,5 +85,7 @@ data Editable is Row { id: PersonId, details: Details }
 fn change_details(staff: Personnel, edit tx: Tx, id: PersonId, patch: http.Patch<Details>) {
   rows = access.people_for_staff(staff)
   before = error.found(tx.find<Editable>(rows, id))
-  tx.save(rows, before, Editable { id, details: patch.applied_to(before.details) })
+  after = Editable { id, details: patch.applied_to(before.details) }
+  if after.details.salary == before.details.salary { return tx.save(rows, before, after) }
+  draft.change_salary(staff, edit tx, id, same => same.save(rows, before, after))
 }

@@ -11,7 +11,7 @@ import ./clients { admin, content, signed_in }
 import ./figures { Figures }
 import ./plain { PlainCompany }
 import ./plain_service { Action, PlainDraft, PlainService, Request }
-import ./records { Money, Opening, Person, PersonId }
+import ./records { Money, Opening, Person, PersonId, Salary }
 import ./review { Status }
 import ./samples { employee, generated_chart, numbered, transfer }
 
@@ -64,6 +64,7 @@ test "the series that are played do reach the states that matter" {
         cause = match request {
           :on_draft(_, _) => ""
           :hire_into(_, _) => " by a hire"
+          :set_salary(_, _) => " by a salary"
           else => " by a departure"
         }
 
@@ -78,6 +79,8 @@ test "the series that are played do reach the states that matter" {
     "approved to applied",
     "approved to pending",
     "pending to pending",
+    "approved to pending by a salary",
+    "pending to pending by a salary",
     "approved to editing",
     "approved to rejected",
     "approved to outdated",
@@ -221,6 +224,10 @@ fn draw_request(edit rng: Rng, plain: PlainService) -> (Text, Request) {
     return (draw_person(edit rng, plain), :write(draw_changes(edit rng, plain)))
   }
 
+  if rng.below(6) == 0 and draw_close_salary(edit rng, plain) is some(request) {
+    return ("admin", request)
+  }
+
   match rng.below(10) {
     0 => (
       if rng.below(4) == 0 { draw_person(edit rng, plain) } else { "admin" },
@@ -283,6 +290,17 @@ fn draw_staffing(edit rng: Rng, plain: PlainService) -> Request {
       ).id
     )
   }
+}
+
+// Pays someone within a cent of the vacancy that a submitted draft has them fill.
+fn draw_close_salary(edit rng: Rng, plain: PlainService) -> Request? {
+  fills = plain.drafts.values()
+    .filter(draft => draft.is_submitted())
+    .flat_map(draft => draft.changes)
+    .filter_map(change => if change is :fill_vacancy(fill) { some(fill) } else { none })
+  chosen = try rng.choice(fills)
+  salary = plain.company.vacancies[chosen.vacancy].salary + Money.units(rng.below(3) - 1)
+  :set_salary(chosen.person, try Salary.of(salary))
 }
 
 // It has a second try if the first clashes, so that most drafts are sound.

@@ -28,6 +28,7 @@
 - A leader has at most one named team. Teams' names needn't differ.
 - A draft with clashes can be saved, but not submitted or applied. A loop or a second top is reported one at a time, once the other clashes are mended.
 - A submitted draft keeps its approvals when the company or a salary changes, unless one of its changes gains or loses an approval, or needs one from someone else. It then goes back, even if its approvers are the same people as before.
+- A draft that was submitted before raises needed a further approval, and needs one, goes back before the server takes its first request.
 - If a submitted draft comes to clash while its approvers stay the same, it keeps its status. Its preview shows the clash, and applying it is refused.
 - An approver approves the whole draft, and may still reject it until it's applied. A rejection's reason is shown until the next submission.
 - Drafts are numbered in order, so a manager can tell from a new one's id how many have been started, though nothing about them.

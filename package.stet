@@ -8,6 +8,7 @@ limits src/main.stet
   // One file says which rows a statement can reach.
   only src/access may use server/tables
   only src/applying may use src/company.reorganize
+  only src/main may use src/access.at_startup
   nobody may use db.unchecked
 
   // These wouldn't look at the caller's token again. A handler takes a caller from src/access.

@@ -83,6 +83,9 @@ pub Personnel is verbs.Caller<Bearer> {
   }
 }
 
+// The server itself, before it takes any request. package.stet lets only main use this.
+pub fn at_startup() -> Personnel { Personnel { id: "service:startup" } }
+
 // A manager, or one of the personnel staff. The person at the top is always a manager.
 pub check Planner { pub readonly id: Text, is_manager: Bool, is_personnel: Bool }
 
@@ -191,6 +194,11 @@ pub type Candidates {}
 Candidates is tables.Shared { name = "candidate" }
 
 pub fn candidates(_: Personnel) -> sql.Rows<Candidates> { Candidates.rows().read_only() }
+
+pub type Rechecks {}
+Rechecks is tables.Shared { name = "recheck" }
+
+pub fn rechecks(_: Personnel) -> sql.Writable<Rechecks, sql.Everyone> { Rechecks.rows() }
 
 // Has every other write to people or drafts wait until this transaction ends. Reads don't wait.
 pub fn hold_other_writes(_: Personnel, edit tx: Tx) {

@@ -118,5 +118,14 @@ pub Migrations is db.Schema {
           select candidates_in(changes), id from draft where status in ('pending', 'approved')
         """,
     ),
+
+    // The drafts whose approvers were found by older rules. The server empties this as it starts.
+    db.step(
+      "create_recheck",
+      """
+        create table recheck (draft bigint primary key references draft on delete cascade);
+        insert into recheck select distinct draft from candidate
+        """,
+    ),
   ]
 }

@@ -100,6 +100,15 @@ fn follow_company(staff: Personnel, edit tx: Tx) {
   send_back(staff, edit tx, submitted)
 }
 
+// Looks again at the drafts that a migration has listed, when the rules on approvers have changed.
+pub fn follow_new_rules(staff: Personnel, edit tx: Tx) {
+  listed = tx.execute_all<Int>("delete from {access.rechecks(staff)} returning draft")
+  if listed.is_empty() { return }
+
+  access.hold_other_writes(staff, edit tx)
+  send_back(staff, edit tx, listed)
+}
+
 // Sends back each of these drafts whose approvers have changed. It reads the company again, so it
 // also stops a transaction that would leave anyone without one chain to the top.
 fn send_back(staff: Personnel, edit tx: Tx, ids: [Int]) {

@@ -104,6 +104,9 @@ fn main() {
   var opened = db.open_from_settings(db.all_serializable())
   opened.idle_transaction_timeout = 20s  // A transaction is idle while its request computes.
   opened.migrate<database.Migrations>()
+  with Db = opened {
+    db.transaction(tx => draft.follow_new_rules(access.at_startup(), edit tx))
+  }
 
   // Up to four cores serve requests. They share what's created above, and the database's
   // connections. Each has its own copy of anything that's created inside this call.

@@ -2,10 +2,11 @@
 import error
 import json
 import keys { FakeKeys }
+import sql
 import tasks
 import server/access_test { Customer }
 import server/db { Schema }
-import server/scenarios { Reply, anonymous, served_routes, set_peer, wait }
+import server/scenarios { Reply, anonymous, served_routes, set_peer, start, wait }
 import server/test_db
 import server/two_worlds
 import ./clients {
@@ -625,6 +626,48 @@ test "only a submitted draft that puts someone in a vacancy slows a change of th
 
     _ = submit(cast.bo, filling)
     expect trips_to_set_salary("ed", 3) > usual
+  })
+}
+
+// What the build before the rule on raises left: its migrations, and four drafts that ask only bo.
+const steps_before_raises = 10
+const rows_before_raises: Sql = """
+  insert into person (id, name, title, salary, manager)
+  select id, 'Someone', 'Engineer', 80000, manager
+  from (values ('ada', null), ('bo', 'ada'), ('di', 'bo'), ('ed', 'bo')) hired (id, manager);
+  insert into vacancy (title, manager, salary) values ('Lead', 'di', 100000), ('Peer', 'di', 80000);
+  insert into draft (author, title, changes, status, round, approvers, approved_by)
+  select 'bo', 'A plan',
+    jsonb_build_array(jsonb_build_object('type', 'fill_vacancy', 'vacancy', vacancy, 'person', 'ed')),
+    status, 1, array['bo'], case status when 'approved' then array['bo'] else array[]::text[] end
+  from (values (1, 'approved'), (1, 'pending'), (1, 'rejected'), (2, 'approved')) saved (vacancy, status)
+  """
+
+test "a raise that was submitted before the rule goes back as the server starts, and only once" {
+  old_steps = database.Migrations.steps[..steps_before_raises]
+  test_db.run(main, old_steps, inserts: [rows_before_raises], () => {
+    for id in [1, 2] { expect progress("/drafts/{id}") == `pending 2 ["ada","bo"]` }
+    expect progress("/drafts/3") == "rejected 1 []" and progress("/drafts/4") == "approved 1 []"
+
+    expect approve(signed_in("ada"), "/drafts/1", round: 2).status() == 200
+    start([])
+    expect progress("/drafts/1") == `pending 2 ["bo"]`
+
+    set_salary("ed", 75_000)
+    expect progress("/drafts/4") == `pending 2 ["ada","bo"]`
+  })
+}
+
+test "a draft goes back if it became a raise by a change made directly in the database" {
+  with_server(() => {
+    cast = set_up_vacancies()
+    path = approved(cast.bo, [fill_vacancy(2, "ed")])
+    with db.Pool = db.new_pool(), db.Db = test_db.of_scene() {
+      db.transaction(tx => tx.execute("update person set salary = 1 where id = 'ed'"))
+    }
+
+    expect conflict(apply(cast.gus, path)) == "approvers_changed"
+    expect progress(path) == `pending 2 ["ada","bo"]`
   })
 }
 

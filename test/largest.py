@@ -1,64 +1,10 @@
 #!/usr/bin/env python3
 """Takes the largest company and the largest drafts through the built server."""
-import json
-import os
-import subprocess
-import time
-import urllib.error
-import urllib.request
 from concurrent.futures import ThreadPoolExecutor
 
-ADMIN = "the-admin-token-for-this-script"
-PEOPLE, CHANGES, SALARY = 100_000, 10_000, 10_000_000_000
+from harness import ADMIN, SALARY, approved, call, person, token_for, transfer, with_server
 
-
-def call(token, method, path, body=None, expect=200):
-    request = urllib.request.Request(
-        os.environ["URL"] + path,
-        method=method,
-        data=None if body is None else json.dumps(body).encode(),
-        headers={"authorization": f"Bearer {token}", "content-type": "application/json"},
-    )
-    started = time.monotonic()
-    try:
-        reply = urllib.request.urlopen(request, timeout=120)
-    except urllib.error.HTTPError as refusal:
-        reply = refusal
-    text = reply.read()
-    print(f"{time.monotonic() - started:6.2f} s  {reply.status} {method} {path}", flush=True)
-    assert reply.status == expect, text[:500]
-    return json.loads(text) if text.startswith(b"{") else None
-
-
-def wait_until_up():
-    for _ in range(300):
-        try:
-            return call(ADMIN, "GET", "/healthz")
-        except OSError:
-            time.sleep(0.1)
-    raise SystemExit("the server didn't start")
-
-
-def person(number, manager):
-    return {
-        "id": f"p{number}",
-        "name": "n" * 100,
-        "title": "t" * 100,
-        "salary": SALARY,
-        "manager": None if manager is None else f"p{manager}",
-    }
-
-
-def transfer(number, to):
-    return {"type": "transfer", "person": f"p{number}", "to": f"p{to}"}
-
-
-def approved(top, changes):
-    draft = call(top, "POST", "/drafts", {"title": "A plan", "changes": changes}, 201)
-    path = f"/drafts/{draft['id']}"
-    assert call(top, "POST", f"{path}/submit")["waiting_for"] == ["p0"]
-    call(top, "POST", f"{path}/approve", {"round": 1})
-    return path
+PEOPLE, CHANGES = 100_000, 10_000
 
 
 def exercise():
@@ -68,7 +14,7 @@ def exercise():
     call(ADMIN, "POST", "/people", {"people": people[::-1]}, 201)
     refusal = call(ADMIN, "POST", "/people", {"people": [person(PEOPLE, 0)]}, 409)
     assert refusal["code"] == "too_many_people"
-    top = call(ADMIN, "POST", "/people/p0/token", {}, 201)["token"]
+    top = token_for(0)
     assert len(call(top, "GET", "/people")["items"]) == 1000
 
     moves = [transfer(PEOPLE - 1 - 2 * n, PEOPLE - 2) for n in range(CHANGES)]
@@ -111,10 +57,4 @@ def exercise():
     assert (final["headcount"], final["vacancies"]) == (PEOPLE - 1, CHANGES)
 
 
-server = subprocess.Popen([os.environ["PROGRAM"]], env={**os.environ, "ADMIN_TOKEN": ADMIN})
-try:
-    wait_until_up()
-    exercise()
-finally:
-    server.terminate()
-    server.wait()
+with_server(exercise)

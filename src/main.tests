@@ -846,6 +846,12 @@ test "the server agrees with a plain version, through drawn series of requests" 
   with_server(() => series.play(seed))
 }
 
+test "no drawn series of large drafts takes an author over their limit, or refuses one within it" {
+  set_time_limit(10m)
+  seed = each(0..4)
+  with_server(() => series.play_large(seed))
+}
+
 type LongWrite = application | departure | recruitment
 
 // A slow database stands in for a large company, since a statement takes none of a test's time.

@@ -43,6 +43,10 @@ pub fn PlainDraft.waiting_for(self) -> List<Text> {
   Set.of(@approvers().filter(approver => not @approved_by.has(approver))).keys().sorted()
 }
 
+fn PlainDraft.size(self) -> Int {
+  @changes.sum(change => if change is :new_team(team) { 1 + team.members.size } else { 1 })
+}
+
 fn PlainDraft.ask(edit self, requirements: [Requirement]) {
   @round += 1
   @requirements = requirements
@@ -143,6 +147,7 @@ fn PlainService.act_on_draft(edit self, caller: Str, id: Int, action: Action) ->
     }
     :submit => {
       if draft.is_submitted() or draft.changes.is_empty() or @outcome(draft) is none { return 409 }
+      if @waiting_changes(draft.author) + draft.size() > 20_000 { return 409 }
       draft.ask(@company.requirements(draft.changes) else panic("it doesn't clash"))
     }
     :approve(round) => {
@@ -165,6 +170,15 @@ fn PlainService.act_on_draft(edit self, caller: Str, id: Int, action: Action) ->
 
   @drafts[id] = draft
   200
+}
+
+pub fn PlainService.waiting_changes(self, author: Str) -> Int {
+  var total = 0
+  for _, draft in @drafts {
+    if draft.author == author and draft.is_submitted() { total += draft.size() }
+  }
+
+  total
 }
 
 pub fn PlainService.outcome(self, draft: PlainDraft) -> PlainCompany? {

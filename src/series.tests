@@ -49,6 +49,47 @@ pub fn play(seed: Int) {
   }
 }
 
+// Two managers each have six drafts, whose sizes can add up to just under, at or over their limit
+// on waiting changes. Those are too large to read back each time, so this compares their statuses.
+pub fn play_large(seed: Int) {
+  var rng = random.new(seed)
+  people = generated_chart([0, 0, 1, 1, 1, 1]).people
+  var plain = PlainService {
+    company: PlainCompany { people, vacancies: Map() },
+    personnel: ["admin"],
+  }
+
+  expect admin().post("/people", "\{\"people\":{json.encode(people)}}").status() == 201
+  var clients = Map<Text, TestClient>()
+  clients["admin"] = admin()
+  for author in ["p0", "p1"] {
+    clients[author] = signed_in(author)
+    for size in [10_000, 9_998, 9_999, 1, 2, 3] {
+      request = Request.write(draw_sized(edit rng, size))
+      expect send(clients[author], request).status() == plain.answer(author, request)
+    }
+  }
+
+  var refusals = 0
+  for _ in 0..60 {
+    id = pick(edit rng, plain.drafts.keys())
+    draft = copy plain.drafts[id]
+    (caller, action): (Text, Action) = if draft.is_submitted() {
+      draw_decision(edit rng, draft)
+    } else {
+      (draft.author, :submit)
+    }
+
+    reply = send(clients[caller], :on_draft(id, action))
+    expect reply.status() == plain.answer(caller, :on_draft(id, action))
+    compare_lists(plain, clients)
+    expect plain.waiting_changes(draft.author) <= 20_000
+    refusals += Int(reply.status() == 409 and reply.text_at("code") == "too_many_waiting")
+  }
+
+  expect refusals > 0
+}
+
 test "the series that are played do reach the states that matter" {
   var events = Set<Text>()
   for seed in 0..count {
@@ -273,6 +314,22 @@ fn draw_action(edit rng: Rng, plain: PlainService, draft: PlainDraft) -> Action 
     8 | 9 => :apply(round)
     else => :preview
   }
+}
+
+fn draw_decision(edit rng: Rng, submitted: PlainDraft) -> (Text, Action) {
+  match rng.below(8) {
+    0 => (submitted.author, :withdraw)
+    1 => ("admin", :reject(submitted.round))
+    else => (pick(edit rng, submitted.approvers()), :approve(submitted.round))
+  }
+}
+
+// A new team and some vacancies, which count as `size` changes.
+fn draw_sized(edit rng: Rng, size: Int) -> List<Change> {
+  members = List.filled_by(rng.below(min(size, 4)), index => numbered(4 + index))
+  opening = Change.open_vacancy(Opening { title: "Analyst", manager: "p3", salary: 1 })
+  [Change.new_team(NewTeam { name: "Search", leader: "p3", members })]
+    + List.filled(size - 1 - members.size, opening)
 }
 
 fn draw_staffing(edit rng: Rng, plain: PlainService) -> Request {

@@ -4,7 +4,6 @@
 - **May every manager see all payroll?** The spec has managers compare payroll "under every leader", so they can. That lets a manager work out anyone's salary, by drafting that person's transfer, and even the top's. Showing payroll only beneath the caller wouldn't be enough, since a draft can move anyone there.
 - **What are the "ends" of a move?** They're taken to be the person's old and new places, and the approver is found in today's tree, not the drafted one. So if one of the two managers is above the other, that one approves, even if they wrote the draft.
 - **Who approves a change that isn't a move?** For a vacancy or a team, it's the manager of the leader who gets or loses it. Where nobody is higher, the person at the top approves.
-- **Should the company have a limit on drafts that are waiting?** Only each author has one. Applying a draft, hiring into a vacancy and recording a departure each look at all of them, and 100 of the largest add 3 to 7 s. So five to twelve managers who all fill their quotas can make those fail with 503, until personnel staff reject or delete some. A shared limit would prevent that, but would let those managers stop others from submitting.
 - **Do any approvals survive when the approvers change?** None do. Everyone is asked again.
 - **Does a vacancy count as headcount or payroll?** No. Vacancies and their cost are shown beside those.
 
@@ -18,6 +17,7 @@
 7. Once a token has ended, no request with it starts work, even one that was already on its way. One that's already running may finish.
 8. No draft raises someone's pay without the approval of the manager above the move's approver, if there is one, as pay and reporting lines stand when it's applied.
 9. A submitted draft always shows the approvals that it needs now.
+10. No submission takes its author over 20,000 waiting changes, and nobody else's drafts count toward that.
 
 ## Other rules
 - One server holds one company, with one currency and one pay period. A salary is 0 to 10,000,000,000, with two decimal places.
@@ -39,3 +39,5 @@
 - Nobody can leave while they have reports or vacancies, or are at the top. Their token ends when they do, and their id is never used again.
 - An id is 1 to 40 of a-z, 0-9, - and _. A name or a title is at most 200 bytes, and a reason 2,000 characters.
 - The quotas are 100,000 people, 100,000 vacancies, 100 unapplied drafts for each author, and 10,000 changes in a draft, counting each member of a new team. A draft's body is at most 2 MiB, and a list of hires 32 MiB.
+- An author's waiting changes are those in their `pending` and `approved` drafts, counted as for one draft. `too_many_waiting` comes after every other refusal, and leaves the draft as it was.
+- Only submitting is limited by waiting changes. An author who is over that limit keeps their drafts, which can still go back for approval. The company as a whole has no such limit.

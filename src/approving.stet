@@ -5,6 +5,7 @@ import server/http
 import server/row_ids { Id }
 import server/verbs { Verbs }
 import ./access { Bearer, Drafts, Planner }
+import ./changes { count_changes }
 import ./company
 import ./draft { Saved }
 
@@ -21,7 +22,9 @@ fn submit(caller: Planner, edit tx: Tx, id: Id<Drafts>) -> Saved {
     current.review.check_can_submit()
     today = company.load(edit same)
     _ = current.plan(today)
-    current.review.submit(current.approvers_in(today) else panic("a plan names only what exists"))
+    required = current.approvers_in(today) else panic("a plan names only what exists")
+    waiting = draft.count_waiting(caller, edit same) + count_changes(current.changes.value)
+    current.review.submit(required, waiting)
     current.rejected_by = none
     current.rejection_reason = none
   })

@@ -31,6 +31,12 @@ pub data NewTeam { name: Name, leader: PersonId, members: List<PersonId> = [] }
 // This ends the team's name. Its members stay where they are, unless the draft moves them.
 pub data DisbandTeam { leader: PersonId }
 
+// How many changes these are, for the quotas. Each member of a new team counts as one more.
+pub fn count_changes(changes: [Change]) -> Int {
+  changes.size
+    + changes.sum(change => if change is :new_team(team) { team.members.size } else { 0 })
+}
+
 // ## What a change asks for, in the words that claims use
 
 pub spec fn Change.moves(self, person: Str) -> Bool {

@@ -8,7 +8,7 @@ import server/row
 import server/row_ids { Id }
 import ./access { Drafts, Personnel, Planner }
 import ./approvers
-import ./changes { Change }
+import ./changes { Change, count_changes }
 import ./chart { Company }
 import ./company
 import ./plan { Plan }
@@ -62,6 +62,19 @@ pub fn update(
   change(edit tx, edit after) catch Refusal(refusal) { fail error_for(refusal) }
   tx.save(access.drafts(caller), before, after)
   saved(id)
+}
+
+// How many changes the caller's own submitted drafts hold.
+pub fn count_waiting(caller: Planner, edit tx: Tx) -> Int {
+  var total = 0
+  for id in tx.all<Id<Drafts>>("""
+    select id from {access.drafts(caller)}
+    where author = {caller.id} and status in ('pending', 'approved')
+    """) {
+    total += count_changes(find(caller, edit tx, id).changes.value)
+  }
+
+  total
 }
 
 // Runs a write that moves or removes a person or a vacancy, and then sends back the drafts that it

@@ -9,7 +9,7 @@ import server/row
 import server/row_ids { Id }
 import server/verbs { Verbs }
 import ./access { Bearer, Drafts, Planner }
-import ./changes { Change }
+import ./changes { Change, count_changes }
 import ./draft { Saved, View }
 import ./records { Name }
 import ./review { Status }
@@ -48,9 +48,8 @@ fn show_draft(caller: Planner, edit tx: Tx, id: Id<Drafts>) -> View {
 data Content is Json { title: Name, changes: List<Change> }
 
 fn Content.check_size(self) {
-  members = @changes.sum(change => if change is :new_team(team) { team.members.size } else { 0 })
   error.check(
-    @changes.size + members <= max_changes,
+    count_changes(@changes) <= max_changes,
     "a draft can have at most {max_changes} changes, counting each member of a new team",
   )
 }

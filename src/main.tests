@@ -6,7 +6,7 @@ import sql
 import tasks
 import server/access_test { Customer }
 import server/db { Schema }
-import server/scenarios { Reply, anonymous, served_routes, set_peer, start, wait }
+import server/scenarios { Reply, TestClient, anonymous, served_routes, set_peer, start, wait }
 import server/test_db
 import server/two_worlds
 import ./clients {
@@ -603,29 +603,33 @@ test "a pay cut that races with applying is never undone by an unapproved raise"
   })
 }
 
-// Only the trips to the database take any of a test's time, so this counts them.
-fn trips_to_set_salary(id: Str, salary: Money) -> Int {
+// Only the trips to the database take any of a test's time, so this counts them. Each of the four
+// cores makes extra ones the first time, so it returns the fewest of five tries.
+fn trips_to_set_salary(id: Str) -> Int {
   set_peer("sql", :slow(1s))
-  started = Clock.monotonic()
-  set_salary(id, salary)
+  trips = List.filled_by(5, cents => {
+    started = Clock.monotonic()
+    set_salary(id, Money.units(cents))
+    (Clock.monotonic() - started).seconds()
+  })
+
   set_peer("sql", :ok)
-  (Clock.monotonic() - started).seconds()
+  trips.sorted()[0]
 }
 
 test "only a submitted draft that puts someone in a vacancy slows a change of their salary" {
   with_server(() => {
     cast = set_up_vacancies()
-    set_salary("ed", 0)  // A statement takes an extra trip the first time, to be prepared.
-    usual = trips_to_set_salary("ed", 1)
+    usual = trips_to_set_salary("ed")
     filling: List<Text> = [fill_vacancy(1, "ed")]
     _ = submit(cast.bo, [transfer("ed", "di"), fill_vacancy(1, "fay")])
     expect cast.bo.post("{submit(cast.bo, filling)}/withdraw", "").status() == 200
     expect cast.bo.delete(submit(cast.bo, filling)).status() == 204
     _ = add_draft(cast.bo, filling)
-    expect trips_to_set_salary("ed", 2) == usual
+    expect trips_to_set_salary("ed") == usual
 
     _ = submit(cast.bo, filling)
-    expect trips_to_set_salary("ed", 3) > usual
+    expect trips_to_set_salary("ed") > usual
   })
 }
 
@@ -734,6 +738,100 @@ test "nobody is moved under someone who leaves at the same moment" {
 
     outcome = (statuses[applier], statuses[1 - applier], manager_of("flo"))
     expect outcome == (200, 409, "di") or outcome == (409, 204, "ed")
+  })
+}
+
+// ## The limit on waiting changes
+
+// Vacancies make a large draft without a large company. test/waiting.py has transfers.
+fn many(count: Int) -> List<Text> { List.filled(count, open_vacancy("di")) }
+
+fn try_submit(author: TestClient, path: Str) -> Reply { author.post("{path}/submit", "") }
+
+test "an author can have just 20,000 changes waiting, counting a team's members" {
+  with_server(() => {
+    cast = set_up_company()
+    largest = submit(cast.ed, many(10_000))
+    _ = submit(cast.ed, many(9_998))
+    pair =
+      add_draft(cast.ed, [`{"type":"new_team","name":"A","leader":"di","members":["ed","gus"]}`])
+    expect conflict(try_submit(cast.ed, pair)) == "too_many_waiting"
+    expect progress(pair) == "editing 0 []"
+    _ = submit(cast.ed, [`{"type":"new_team","name":"A","leader":"di","members":["gus"]}`])
+
+    // bo is an approver of all of those, but didn't write them.
+    _ = submit(cast.bo, many(10_000))
+    expect cast.bo.post("{largest}/reject", `{"round":1,"reason":"No"}`).status() == 200
+    expect try_submit(cast.ed, pair).status() == 200
+
+    expect conflict(try_submit(cast.ed, largest)) == "too_many_waiting"
+    expect cast.ed.get(largest).text_at("rejection_reason") == "No"
+  })
+}
+
+type Fate = edited | withdrawn | rejected | outdated | applied | deleted
+
+test "an approved draft counts as waiting until it's deleted or has another status" {
+  set_time_limit(10m)
+  with_server(() => {
+    cast = set_up_company()
+    for count in [10_000, 9_999] { _ = submit(cast.bo, many(count)) }
+    next = add_draft(cast.bo, many(1))
+    for fate in Fate.all {
+      _ = hire(admin(), fate.name, "bo")
+      path = approved(cast.bo, [transfer(fate.name, "di")])
+      expect conflict(try_submit(cast.bo, next)) == "too_many_waiting"
+      _ = match fate {
+        :edited => cast.bo.put(path, content(many(1)))
+        :withdrawn => cast.bo.post("{path}/withdraw", "")
+        :rejected => cast.bo.post("{path}/reject", `{"round":1,"reason":"No"}`)
+        :outdated => cast.gus.delete("/people/{fate}")
+        :applied => apply(cast.gus, path)
+        :deleted => cast.bo.delete(path)
+      }
+
+      expect try_submit(cast.bo, next).status() == 200
+      _ = cast.bo.post("{next}/withdraw", "")
+    }
+  })
+}
+
+test "of several drafts that are submitted at once, only as many as fit get in" {
+  with_server(() => {
+    bo = set_up_company().bo
+    for count in [10_000, 9_998] { _ = submit(bo, many(count)) }
+    paths = List.filled_by(4, _ => add_draft(bo, many(1)))
+    statuses = tasks.map_index(4, i => try_submit(bo, paths[i]).status())
+    expect statuses.sorted() == [200, 200, 409, 409]
+  })
+}
+
+test "an author who was over the limit already keeps their drafts, and gets other refusals first" {
+  with_server(() => {
+    cast = set_up_company()
+    _ = submit(cast.bo, many(10_000))
+    moving = approved(cast.bo, [transfer("flo", "di")])
+    with db.Pool = db.new_pool(), db.Db = test_db.of_scene() {
+      db.transaction(tx => tx.execute("""
+        insert into draft (author, title, changes, status, round, approvers)
+        select author, title, changes, status, round, approvers from draft, generate_series(1, 2)
+        where id = 1
+        """))
+    }
+
+    for (path, code) in [
+      (copy moving, "already_submitted"),
+      (add_draft(cast.bo, []), "empty_draft"),
+      (add_draft(cast.bo, [transfer("ed", "flo")]), "clash"),
+      (add_draft(cast.bo, many(1)), "too_many_waiting"),
+    ] {
+      expect conflict(try_submit(cast.bo, path)) == code
+    }
+
+    expect apply(cast.gus, approved(cast.ada, [transfer("di", "cy")])).status() == 200
+    expect progress(moving) == `pending 2 ["ada"]`
+    _ = approve(cast.ada, moving, round: 2)
+    expect apply(cast.gus, moving, round: 2).status() == 200
   })
 }
 

@@ -41,6 +41,7 @@ pub table Refusal   | message: Literal {
   already_submitted | "the draft has been submitted already"
   not_submitted     | "the draft isn't waiting for a decision"
   empty_draft       | "the draft has no changes"
+  too_many_waiting  | "your submitted drafts can hold at most 20,000 changes in all"
   old_round         | "the draft is in another round of approvals, so look at it again"
   not_an_approver   | "the draft doesn't need your approval"
   not_approved      | "the draft doesn't have all its approvals"
@@ -60,12 +61,21 @@ pub fn Review.reopen(edit self) {
   self = Review { round: @round }
 }
 
-pub fn Review.submit(edit self, required: Required) {
-  claim if old @status == :applied { fails }
+// Each change to the company looks at every change that's waiting, so an author can't pile them up.
+const max_waiting_changes = 20_000
+
+// `waiting` is how many changes its author's submitted drafts would hold, with this one.
+pub fn Review.submit(edit self, required: Required, waiting: Int) {
+  claim succeeds
+    == (old @status is :editing | :rejected | :outdated
+      and required.approvers.size > 0
+      and waiting <= 20_000)
+  claim if fails { identical(self, old self) }
   claim if succeeds { @is_new_round(old self, required) }
 
   @check_can_submit()
   if required.approvers.is_empty() { fail Refusal.empty_draft }
+  if waiting > max_waiting_changes { fail Refusal.too_many_waiting }
   @start_round(required)
 }
 

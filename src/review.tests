@@ -2,7 +2,7 @@ fn asking(approvers: List<Text>) -> Required { Required { approvers } }
 
 fn approved_review() -> Review {
   var review = Review()
-  review.submit(asking(["bo", "cy", "bo"]))
+  review.submit(asking(["bo", "cy", "bo"]), waiting: 3)
   review.approve("bo", 1)
   review.approve("bo", 1)
   expect review.status == :pending
@@ -38,5 +38,5 @@ test "approvals don't return when the old approvers do" {
 
 test "a draft with nothing to approve can't be submitted" {
   var review = Review()
-  expect review.submit(asking([])) fails :empty_draft
+  expect review.submit(asking([]), waiting: 0) fails :empty_draft
 }

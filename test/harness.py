@@ -60,9 +60,10 @@ def add_draft(author, changes):
     return f"/drafts/{draft['id']}"
 
 
-def approved(top, changes):
-    path = add_draft(top, changes)
-    assert call(top, "POST", f"{path}/submit")["waiting_for"] == ["p0"]
+def approved(top, changes, author=None):
+    author = author or top
+    path = add_draft(author, changes)
+    assert call(author, "POST", f"{path}/submit")["waiting_for"] == ["p0"]
     call(top, "POST", f"{path}/approve", {"round": 1})
     return path
 

@@ -3,6 +3,7 @@
 import json { Json }
 import ./changes { Change, FillVacancy }
 import ./chart { Chart, Company }
+import ./outcome { is_outcome }
 import ./records { Person, PersonId }
 import ./tree { Tree }
 
@@ -159,6 +160,20 @@ pub spec fn is_pay_agreed(today: Chart, after: Person, agreed: Set<Text>) -> Boo
   after.salary <= today.people[place].salary or any leader in today.people {
     approves_move(today, leader.id, after.id, after.manager)
       and if leader.manager is some(higher) { agreed.has(higher) }
+  }
+}
+
+// Pay only goes up by filling a vacancy, so the approvals that are required are enough for it.
+pub proof fn approvals_cover_pay(
+  today: Company,
+  changes: [Change],
+  agreed: Set<Text>,
+  after: Person,
+) {
+  require any before in today.chart.people { is_outcome(today, changes, before, after) }
+  claim if required(today, changes) is some(requirements)
+      and (every needed in requirements { agreed.has(needed.approver) }) {
+    is_pay_agreed(today.chart, after, agreed)
   }
 }
 

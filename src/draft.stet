@@ -139,6 +139,18 @@ fn send_back(staff: Personnel, edit tx: Tx, ids: [Int]) {
 
 // Fails with 409 if the changes clash.
 pub fn Draft.plan(self, today: Company) -> Plan {
+  claim if succeeds and @is_approved_in(today) {
+    every after in result.chart.people {
+      approvers.is_pay_agreed(today.chart, after, @review.approved_by)
+    }
+  } by {
+    prove every after in result.chart.people {
+      approvers.is_pay_agreed(today.chart, after, @review.approved_by)
+    } by {
+      approvers.approvals_cover_pay(today, @changes.value, @review.approved_by, after)
+    }
+  }
+
   Plan.of(today, @changes.value) catch _ {
     fail error.conflict("the draft has clashes, which its preview lists", code: "clash")
   }

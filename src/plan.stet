@@ -39,6 +39,12 @@ pub fn Plan.of(today: Company, changes: [Change]) -> Plan {
     }
   }
 
+  claim if succeeds {
+    every after in result.chart.people {
+      any before in today.chart.people { is_outcome(today, changes, before, after) }
+    }
+  }
+
   claim if succeeds { has_right_vacancies(changes, result.opened, result.ended) }
 
   // Teams end first, so that a leader can give up one and start another.

@@ -1,11 +1,7 @@
 # Notes
 
 ## Open questions about the spec
-- **May every manager see all payroll?** The spec has managers compare payroll "under every leader", so they can. That lets a manager work out anyone's salary, by drafting that person's transfer, and even the top's. Showing payroll only beneath the caller wouldn't be enough, since a draft can move anyone there.
-- **What are the "ends" of a move?** They're taken to be the person's old and new places, and the approver is found in today's tree, not the drafted one. So if one of the two managers is above the other, that one approves, even if they wrote the draft.
-- **Who approves a change that isn't a move?** For a vacancy or a team, it's the manager of the leader who gets or loses it. Where nobody is higher, the person at the top approves.
-- **Do any approvals survive when the approvers change?** None do. Everyone is asked again.
-- **Does a vacancy count as headcount or payroll?** No. Vacancies and their cost are shown beside those.
+- **Should a large raise go higher still?** A manager can avoid their own manager, with one report's help. Bo alone can transfer Ed under Di, and open a vacancy of any salary there. Ed's filling it is then Di's move to approve and Bo's raise, so Ada is never asked. That's within rule 8.
 
 ## Rules that must always hold
 1. Everyone has exactly one chain of managers to the top, whatever drafts are applied, and in whatever order.
@@ -20,6 +16,11 @@
 10. No submission takes its author over 20,000 waiting changes, and nobody else's drafts count toward that.
 
 ## Other rules
+- Every manager sees the payroll under every leader.
+- A move's ends are the person's old and new places, and its approver is found in today's tree, not the drafted one. So if one of the two managers is above the other, that one approves, even if they wrote the draft.
+- A change to a leader's vacancies or team is approved by that leader's manager. Where nobody is higher, the person at the top approves.
+- When a draft goes back for approval, none of its approvals survive, and everyone is asked again.
+- A vacancy counts as neither headcount nor payroll. Vacancies and their cost are shown beside those.
 - One server holds one company, with one currency and one pay period. A salary is 0 to 10,000,000,000, with two decimal places.
 - A leader's figures leave the leader out, so someone with only direct reports has one layer.
 - A leader is anyone with a person or a vacancy beneath them. Someone with only a vacancy isn't a manager yet.

@@ -1,7 +1,7 @@
 # Notes
 
 ## Open questions about the spec
-- **Should a large raise go higher still?** A manager can avoid their own manager, with one report's help. Bo alone can transfer Ed under Di, and open a vacancy of any salary there. Ed's filling it is then Di's move to approve and Bo's raise, so Ada is never asked. That's within rule 8.
+None.
 
 ## Rules that must always hold
 1. Everyone has exactly one chain of managers to the top, whatever drafts are applied, and in whatever order.
@@ -14,6 +14,9 @@
 8. No draft raises someone's pay without the approval of the manager above the move's approver, if there is one, as pay and reporting lines stand when it's applied.
 9. A submitted draft always shows the approvals that it needs now.
 10. No submission takes its author over 20,000 waiting changes, and nobody else's drafts count toward that.
+11. A set of drafts is applied whole or not at all, with the result that its joint preview shows, in whatever order it's listed.
+12. Every rule that holds for applying one draft holds for a set, and is checked as strongly.
+13. An overtaken draft is never applied on its earlier approvals.
 
 ## Other rules
 - Every manager sees the payroll under every leader.
@@ -26,17 +29,22 @@
 - A leader is anyone with a person or a vacancy beneath them. Someone with only a vacancy isn't a manager yet.
 - A draft's changes happen at once, so their order doesn't matter. It can move a person, or end a vacancy, only once, and can't fill a vacancy that it opens.
 - Filling a vacancy is a raise if it pays more than the person earns now, by any amount. The higher manager has to approve it even if they wrote the draft. Opening a vacancy needs no such approval, whatever it pays.
+- A raise goes no higher than that, whatever the amount. That holds even if a manager has first moved the person further down, so that their own manager isn't asked.
 - A leader has at most one named team. Teams' names needn't differ.
 - A draft with clashes can be saved, but not submitted or applied. A loop or a second top is reported one at a time, once the other clashes are mended.
-- A submitted draft keeps its approvals when the company or a salary changes, unless one of its changes gains or loses an approval, or needs one from someone else. It then goes back, even if its approvers are the same people as before.
+- A submitted draft keeps its approvals when the company or a salary changes, unless it's overtaken, or one of its changes gains or loses an approval, or needs one from someone else. It then goes back, even if its approvers are the same people as before.
+- A draft is overtaken even if it asks for the very move that was applied. An applied move that leaves someone's manager, title and salary as they were overtakes nothing.
 - A draft that was submitted before raises needed a further approval, and needs one, goes back before the server takes its first request.
-- If a submitted draft comes to clash while its approvers stay the same, it keeps its status. Its preview shows the clash, and applying it is refused.
+- If a submitted draft comes to clash while its approvers stay the same, and it isn't overtaken, it keeps its status. Its preview shows the clash, and applying it is refused, unless that's in a set that doesn't clash.
+- In a set, only a `transfer` counts once. Any other change that two drafts share happens twice, so two vacancies are opened, or it clashes. One draft can't fill a vacancy that another in the set opens.
+- A clash's `drafts` are all those that name its unknown person, end its vacancy, start or disband its team (whichever clashed), or else move one of its `people`. A shared transfer counts for each draft that has it.
+- If a set is refused with `approvers_changed`, each of its drafts whose approvers have changed goes back, and the others keep their approvals.
 - An approver approves the whole draft, and may still reject it until it's applied. A rejection's reason is shown until the next submission.
 - Drafts are numbered in order, so a manager can tell from a new one's id how many have been started, though nothing about them.
 - An applied draft is kept for good, and has no preview.
 - Someone who stops being a manager loses an author's rights, and can no longer reach drafts unless they're personnel staff. Any that they've submitted carry on.
 - Hires, departures and changes of name, title or salary need no draft.
-- Other writes wait while a draft is applied, a vacancy is filled from outside or a departure is recorded, and while the salary is changed of someone whom a submitted draft puts in a vacancy. Reads don't. Changing anyone else's details doesn't read the company or any draft.
+- Other writes wait while a draft or a set is applied, a vacancy is filled from outside or a departure is recorded, and while the salary is changed of someone whom a submitted draft puts in a vacancy. Reads don't. Changing anyone else's details doesn't read the company or any draft.
 - Nobody can leave while they have reports or vacancies, or are at the top. Their token ends when they do, and their id is never used again.
 - An id is 1 to 40 of a-z, 0-9, - and _. A name or a title is at most 200 bytes, and a reason 2,000 characters.
 - The quotas are 100,000 people, 100,000 vacancies, 100 unapplied drafts for each author, and 10,000 changes in a draft, counting each member of a new team. A draft's body is at most 2 MiB, and a list of hires 32 MiB.

@@ -36,6 +36,11 @@ fn apply(staff: Personnel, edit tx: Tx, id: Id<Drafts>, order: Order) -> Attempt
   after.applied_by = staff.id
   after.applied_at = Clock.now()
   draft.save_for_staff(staff, edit tx, before, after)
-  draft.change_company(staff, edit tx, same => company.reorganize(staff, edit same, today, planned))
+  draft.change_company(
+    staff,
+    edit tx,
+    same => company.reorganize(staff, edit same, today, planned),
+    reassigned: planned.reassigned(today),
+  )
   :passed(after.view())
 }

@@ -37,6 +37,17 @@ pub fn count_changes(changes: [Change]) -> Int {
     + changes.sum(change => if change is :new_team(team) { team.members.size } else { 0 })
 }
 
+// The people whom it moves, without the reports who go along with them.
+pub fn Change.movers(self) -> List<PersonId> {
+  match self {
+    :transfer(transfer) => [transfer.person]
+    :make_top(top) => [top.person]
+    :fill_vacancy(fill) => [fill.person]
+    :new_team(team) => team.members
+    :open_vacancy(_) | :close_vacancy(_) | :disband_team(_) => []
+  }
+}
+
 // ## What a change asks for, in the words that claims use
 
 pub spec fn Change.moves(self, person: Str) -> Bool {

@@ -54,12 +54,17 @@ pub fn set_up_company() -> Cast {
 
 // ada leads bo and cy. bo leads di and ed, di leads fay, and cy leads gus, who is personnel staff.
 // di has two vacancies: number 1 pays 100,000, and number 2 pays 80,000.
-pub fn set_up_vacancies() -> Cast {
+pub fn set_up_vacancies() -> Cast { set_up_around_di(pay: 120_000, vacancies: [100_000, 80_000]) }
+
+// The same people, but di earns 90,000 and only has vacancy 1.
+pub fn set_up_departments() -> Cast { set_up_around_di(pay: 90_000, vacancies: [100_000]) }
+
+fn set_up_around_di(pay: Int, vacancies: [Int]) -> Cast {
   expect hire(admin(), "ada", none, 200_000).status() == 201
   for (id, manager, salary) in [
     ("bo", "ada", 150_000),
     ("cy", "ada", 150_000),
-    ("di", "bo", 120_000),
+    ("di", "bo", pay),
     ("ed", "bo", 80_000),
     ("fay", "di", 70_000),
     ("gus", "cy", 60_000),
@@ -68,7 +73,7 @@ pub fn set_up_vacancies() -> Cast {
   }
 
   cast = sign_in_cast()
-  opening = approved(cast.bo, [open_vacancy("di", 100_000), open_vacancy("di", 80_000)])
+  opening = approved(cast.bo, vacancies.map(salary => open_vacancy("di", salary)))
   expect apply(cast.gus, opening).status() == 200
   cast
 }
@@ -138,6 +143,20 @@ pub fn approved(approver: TestClient, changes: [Text]) -> Text {
   path = submit(approver, changes)
   expect approve(approver, path).text_at("status") == "approved"
   path
+}
+
+// Returns the path of a draft that bo has written, and that all of its approvers have approved.
+pub fn Cast.agreed(self, changes: [Text]) -> Text {
+  path = submit(@bo, changes)
+  for client in [@ada, @bo, @cy, @di] { _ = approve(client, path) }
+  expect progress(path) == "approved 1 []"
+  path
+}
+
+// A draft's field `overtaken`, as JSON, if it has one.
+pub fn overtaken(path: Str) -> Text? {
+  reply = admin().get(path)
+  if reply.contains("overtaken") { reply.json_at("overtaken") } else { none }
 }
 
 // A draft's status and round, and who it's waiting for.

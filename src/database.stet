@@ -127,5 +127,11 @@ pub Migrations is db.Schema {
         insert into recheck select distinct draft from candidate
         """,
     ),
+
+    // An older build would let an overtaken draft keep its approvals, so it mustn't start.
+    db.step(
+      "add_overtaken",
+      "alter table draft add overtaken text[] not null default array[]::text[]",
+    ).block_rollback(),
   ]
 }

@@ -78,8 +78,14 @@ pub fn count_waiting(caller: Planner, edit tx: Tx) -> Int {
 }
 
 // Runs a write that moves or removes a person or a vacancy, and then sends back the drafts that it
-// affects. A claim in main.stet allows such a write nowhere else.
-pub fn change_company(staff: Personnel, edit tx: Tx, write: fn(edit Tx) fails error.Error) {
+// affects. A claim in main.stet allows such a write nowhere else. If it applies drafts,
+// `reassigned` is the people whose manager, title or salary it changes.
+pub fn change_company(
+  staff: Personnel,
+  edit tx: Tx,
+  write: fn(edit Tx) fails error.Error,
+  reassigned: Set<Text> = Set(),
+) {
   claim if succeeds {
     after run_write returned _ { follow_company returned _ }
   }
@@ -87,7 +93,7 @@ pub fn change_company(staff: Personnel, edit tx: Tx, write: fn(edit Tx) fails er
   // This can take seconds, and would otherwise lose to any draft that's submitted meanwhile.
   access.hold_other_writes(staff, edit tx)
   run_write(edit tx, write)
-  follow_company(staff, edit tx)
+  follow_company(staff, edit tx, reassigned)
 }
 
 // Claims can't ask about the calls of a parameter, so they ask about this.
@@ -106,11 +112,11 @@ pub fn change_salary(staff: Personnel, edit tx: Tx, person: PersonId, write: fn(
   send_back(staff, edit tx, affected)
 }
 
-fn follow_company(staff: Personnel, edit tx: Tx) {
+fn follow_company(staff: Personnel, edit tx: Tx, reassigned: Set<Text>) {
   rows = access.drafts_for_staff(staff)
   submitted =
     tx.all<Int>("select id from {rows} where status in ('pending', 'approved') order by id")
-  send_back(staff, edit tx, submitted)
+  send_back(staff, edit tx, submitted, reassigned)
 }
 
 // Looks again at the drafts that a migration has listed, when the rules on approvers have changed.
@@ -122,9 +128,10 @@ pub fn follow_new_rules(staff: Personnel, edit tx: Tx) {
   send_back(staff, edit tx, listed)
 }
 
-// Sends back each of these drafts whose approvers have changed. It reads the company again, so it
-// also stops a transaction that would leave anyone without one chain to the top.
-fn send_back(staff: Personnel, edit tx: Tx, ids: [Int]) {
+// Sends back each of these drafts whose approvers have changed, or that moves one of `reassigned`.
+// It reads the company again, so it also stops a transaction that would leave anyone without one
+// chain to the top.
+fn send_back(staff: Personnel, edit tx: Tx, ids: [Int], reassigned: Set<Text> = Set()) {
   today = company.load(edit tx)
   rows = access.drafts_for_staff(staff)
 
@@ -132,7 +139,7 @@ fn send_back(staff: Personnel, edit tx: Tx, ids: [Int]) {
   for id in ids {
     before = row.required(tx.find<Draft>(rows, id))
     var after = copy before
-    after.review.follow(before.approvers_in(today))
+    after.review.follow(before.approvers_in(today), before.movers_among(reassigned))
     tx.save(rows, before, after)
   }
 }
@@ -165,6 +172,18 @@ pub fn Draft.approvers_in(self, today: Company) -> Required? {
   }
 }
 
+fn Draft.movers_among(self, people: Set<Text>) -> Set<Text> {
+  var found = Set<Text>()
+  if people.is_empty() { return found }
+  for change in @changes.value {
+    for person in change.movers() {
+      if people.has(person) { found.add(person) }
+    }
+  }
+
+  found
+}
+
 // Whether everyone who would have to approve it today has done so, and it hasn't been applied.
 pub spec fn Draft.is_approved_in(self, today: Company) -> Bool {
   @review.status == :approved
@@ -185,6 +204,7 @@ pub data View is Json {
   round: Int,
   approved_by: List<Text>,
   waiting_for: List<Text>,
+  overtaken: List<Text>?,
   rejected_by: Text?,
   rejection_reason: Text?,
   applied_by: Text?,
@@ -196,6 +216,7 @@ pub View is row_ids.Searchable { skip changes }
 
 pub fn Draft.view(self) -> View {
   awaited = Set.of(@review.required.approvers).difference(@review.approved_by)
+  is_overtaken = @review.is_submitted() and not @review.overtaken.is_empty()
   View {
     id: @id,
     author: @author,
@@ -204,6 +225,7 @@ pub fn Draft.view(self) -> View {
     round: @review.round,
     approved_by: @review.approved_by.keys().sorted(),
     waiting_for: if @review.status == :pending { awaited.keys().sorted() } else { [] },
+    overtaken: if is_overtaken { @review.overtaken.keys().sorted() } else { none },
     rejected_by: @rejected_by,
     rejection_reason: @rejection_reason,
     applied_by: @applied_by,

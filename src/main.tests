@@ -12,7 +12,7 @@ import server/two_worlds
 import ./clients {
   Cast, add_draft, admin, admin_token, apply, approve, approved, conflict, content, fill_vacancy,
   hire, manager_of, open_vacancy, progress, set_salary, set_up_company, set_up_vacancies, signed_in,
-  submit, transfer, with_token,
+  submit, transfer, with_token, overtaken, set_up_departments,
 }
 import ./records { Money }
 import ./series
@@ -672,6 +672,106 @@ test "a draft goes back if it became a raise by a change made directly in the da
 
     expect conflict(apply(cast.gus, path)) == "approvers_changed"
     expect progress(path) == `pending 2 ["ada","bo"]`
+  })
+}
+
+// ## Overtaken drafts
+
+test "a draft goes back when another moves its person, but not when they only go along" {
+  with_server(() => {
+    cast = set_up_departments()
+    first = cast.agreed([transfer("di", "ed")])
+    second = cast.agreed([transfer("di", "cy")])
+    third = cast.agreed([transfer("fay", "cy")])
+    expect apply(cast.gus, first).status() == 200 and overtaken(first) is none
+    expect progress(second) == `pending 2 ["ada"]` and overtaken(second) == `["di"]`
+    expect progress(third) == "approved 1 []" and overtaken(third) is none
+    expect conflict(apply(cast.gus, second)) == "old_round"
+    expect conflict(apply(cast.gus, second, round: 2)) == "not_approved"
+
+    expect approve(cast.ada, second, round: 2).json_at("overtaken") == `["di"]`
+    expect not apply(cast.gus, second, round: 2).contains("overtaken")
+    expect progress(second) == "applied 2 []" and overtaken(second) is none
+  })
+}
+
+test "any kind of move is overtaken, and a change that only names the person isn't" {
+  with_server(() => {
+    cast = set_up_departments()
+    moving = [
+      cast.agreed([transfer("gus", "ada")]),
+      cast.agreed([fill_vacancy(1, "gus")]),
+      cast.agreed([`{"type":"make_top","person":"gus"}`, transfer("ada", "gus")]),
+      cast.agreed([`{"type":"new_team","name":"A","leader":"bo","members":["gus"]}`]),
+    ]
+    naming = cast.agreed([transfer("ed", "gus")])
+    expect apply(cast.gus, cast.agreed([transfer("gus", "ada")])).status() == 200
+    for path in moving {
+      expect progress(path) == `pending 2 ["ada"]` and overtaken(path) == `["gus"]`
+    }
+
+    expect progress(naming) == "approved 1 []"
+  })
+}
+
+// fay is an engineer under di already, and earns 70,000.
+test "a new title or salary is enough to overtake a draft, and a move that changes nothing isn't" {
+  (title, salary) = (each("Engineer", "Analyst"), each(70_000, 69_999))
+  with_server(() => {
+    cast = set_up_departments()
+    _ = apply(cast.gus, cast.agreed([open_vacancy("di", salary).replace("Analyst", title)]))
+    path = cast.agreed([transfer("fay", "cy")])
+    team = `{"type":"new_team","name":"A","leader":"fay"}`
+    expect apply(cast.gus, cast.agreed([fill_vacancy(2, "fay"), team])).status() == 200
+    is_same_job = title == "Engineer" and salary == 70_000
+    expect progress(path) == if is_same_job { "approved 1 []" } else { `pending 2 ["ada"]` }
+  })
+}
+
+test "editing someone's details overtakes nothing" {
+  with_server(() => {
+    cast = set_up_departments()
+    path = cast.agreed([fill_vacancy(1, "ed")])
+    expect cast.gus.patch("/people/ed", `{"title":"Lead","salary":81000}`).status() == 204
+    expect progress(path) == "approved 1 []" and overtaken(path) is none
+  })
+}
+
+test "a draft goes back once for all its reasons, and lists its people until it's submitted again" {
+  with_server(() => {
+    cast = set_up_departments()
+    path = cast.agreed([transfer("gus", "bo"), transfer("fay", "bo"), fill_vacancy(1, "ed")])
+    _ = apply(cast.gus, cast.agreed([transfer("gus", "ada"), transfer("fay", "cy")]))
+    expect progress(path) == `pending 2 ["ada","bo"]` and overtaken(path) == `["fay","gus"]`
+    set_salary("ed", 100_000)
+    expect progress(path) == `pending 3 ["ada","bo"]` and overtaken(path) == `["fay","gus"]`
+    _ = apply(cast.gus, cast.agreed([transfer("ed", "cy"), transfer("gus", "cy")]))
+    expect progress(path) == `pending 4 ["ada"]` and overtaken(path) == `["ed","fay","gus"]`
+
+    expect cast.ada.post("{path}/reject", `{"round":4,"reason":"No"}`).status() == 200
+    expect overtaken(path) is none
+    _ = cast.bo.post("{path}/submit", "")
+    expect progress(path) == `pending 5 ["ada"]` and overtaken(path) is none
+  })
+}
+
+test "becoming outdated comes before being overtaken" {
+  with_server(() => {
+    cast = set_up_departments()
+    path = cast.agreed([fill_vacancy(1, "ed")])
+    expect apply(cast.gus, cast.agreed([fill_vacancy(1, "ed")])).status() == 200
+    expect progress(path) == "outdated 1 []" and overtaken(path) is none
+  })
+}
+
+test "of two drafts that move the same person, only one is applied, even at once" {
+  with_server(() => {
+    cast = set_up_departments()
+    managers = ["cy", "gus"]
+    paths = managers.map(manager => cast.agreed([transfer("ed", manager)]))
+    replies = tasks.map_index(2, i => apply(cast.gus, paths[i]))
+    winner = replies.find_where(reply => reply.status() == 200) else panic("one is applied")
+    expect conflict(replies[1 - winner]) == "old_round" and manager_of("ed") == managers[winner]
   })
 }
 

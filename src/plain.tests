@@ -24,7 +24,7 @@ fn PlainCompany.knows(self, change: Change) -> Bool {
 }
 
 // Each person whom a change moves, with their new manager.
-fn PlainCompany.moves(self, change: Change) -> List<(PersonId, PersonId?)> {
+pub fn PlainCompany.moves(self, change: Change) -> List<(PersonId, PersonId?)> {
   match change {
     :transfer(transfer) => [(transfer.person, transfer.to)]
     :make_top(top) => [(top.person, none)]

@@ -32,6 +32,7 @@ pub data PlainDraft {
   round: Int = 0,
   requirements: List<Requirement> = [],
   approved_by: Set<Text> = Set(),
+  overtaken: List<Text> = [],  // since it was last submitted, with any repeats
 }
 
 pub fn PlainDraft.is_submitted(self) -> Bool { @status is :pending | :approved }
@@ -41,6 +42,11 @@ pub fn PlainDraft.approvers(self) -> List<Text> { @requirements.map(needed => ne
 pub fn PlainDraft.waiting_for(self) -> List<Text> {
   if @status != :pending { return [] }
   Set.of(@approvers().filter(approver => not @approved_by.has(approver))).keys().sorted()
+}
+
+pub fn PlainDraft.shown_overtaken(self) -> List<Text>? {
+  if not @is_submitted() or @overtaken.is_empty() { return none }
+  Set.of(@overtaken).keys().sorted()
 }
 
 fn PlainDraft.size(self) -> Int {
@@ -95,6 +101,7 @@ pub fn PlainService.answer(edit self, caller: Str, request: Request) -> Int {
 
   if not is_allowed { return 403 }
 
+  before = copy @company.people
   status = match request {
     :write(changes) => {
       @drafts[@next_draft] = PlainDraft { author: caller, changes }
@@ -113,7 +120,7 @@ pub fn PlainService.answer(edit self, caller: Str, request: Request) -> Int {
   }
 
   // The real service only looks after the writes that it expects to matter.
-  @send_drafts_back()
+  @send_drafts_back(if request is :on_draft(_, :apply(_)) { @changed_since(before) } else { [] })
   status
 }
 
@@ -149,6 +156,7 @@ fn PlainService.act_on_draft(edit self, caller: Str, id: Int, action: Action) ->
       if draft.is_submitted() or draft.changes.is_empty() or @outcome(draft) is none { return 409 }
       if @waiting_changes(draft.author) + draft.size() > 20_000 { return 409 }
       draft.ask(@company.requirements(draft.changes) else panic("it doesn't clash"))
+      draft.overtaken = []
     }
     :approve(round) => {
       if not draft.is_submitted() or round != draft.round { return 409 }
@@ -185,11 +193,23 @@ pub fn PlainService.outcome(self, draft: PlainDraft) -> PlainCompany? {
   @company.after(draft.changes, @next_vacancy)
 }
 
-fn PlainService.send_drafts_back(edit self) {
+// Those who have another manager, title or salary than they had.
+fn PlainService.changed_since(self, before: [Person]) -> List<PersonId> {
+  @company.people
+    .filter(now => not before.any(was => Person { ..was, name: now.name, team: now.team } == now))
+    .map(person => person.id)
+}
+
+fn PlainService.send_drafts_back(edit self, changed: [PersonId]) {
   for _, edit draft in @drafts {
     if not draft.is_submitted() { continue }
     match @company.requirements(draft.changes) {
-      some(needed) => if needed != draft.requirements { draft.ask(needed) }
+      some(needed) => {
+        moves = draft.changes.flat_map(change => @company.moves(change))
+        overtaken = changed.filter(id => moves.any(((person, _)) => person == id))
+        for id in overtaken { draft.overtaken.push(id) }
+        if needed != draft.requirements or overtaken.size > 0 { draft.ask(needed) }
+      }
       none => draft.void_approvals(:outdated)
     }
   }

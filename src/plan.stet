@@ -66,6 +66,21 @@ pub fn Plan.openings(self, today: Company) -> List<Opening> {
   today.vacancies.filter((id, _) => not @ended.has(id)).values() + @opened
 }
 
+// The people whose own manager, title or salary it changes.
+pub fn Plan.reassigned(self, today: Company) -> Set<Text> {
+  var ids = Set<Text>()
+  for after in @chart.people {
+    before = today.chart.people[today.chart.place_of(after.id) else panic("a draft adds nobody")]
+    if after.manager != before.manager
+        or after.title != before.title
+        or after.salary != before.salary {
+      ids.add(after.id)
+    }
+  }
+
+  ids
+}
+
 fn clash_of(flaw: Flaw) -> Clash {
   match flaw.kind {
     :several_tops => Clash { kind: :several_tops, people: flaw.people }

@@ -29,6 +29,9 @@ pub type Review {
   pub readonly round: Int = 0,
   pub readonly required: Required = Required {},
   pub readonly approved_by: Set<Text> = Set(),
+
+  // The people whom it moves, and whom other drafts have reassigned since it was submitted.
+  pub readonly overtaken: Set<Text> = Set(),
 }
   claim if @status is :approved | :applied {
     @required.approvers.size > 0 and @required.approvers.all(approver => @approved_by.has(approver))
@@ -76,7 +79,7 @@ pub fn Review.submit(edit self, required: Required, waiting: Int) {
   @check_can_submit()
   if required.approvers.is_empty() { fail Refusal.empty_draft }
   if waiting > max_waiting_changes { fail Refusal.too_many_waiting }
-  @start_round(required)
+  @start_round(required, overtaken: Set())
 }
 
 pub fn Review.approve(edit self, approver: Str, round: Int) {
@@ -103,8 +106,10 @@ pub fn Review.reject(edit self, round: Int) {
 }
 
 // Follows a change to the company. `required` is none if the draft names something that has gone.
-pub fn Review.follow(edit self, required: Required?) {
-  claim if not (old self).is_submitted() or required == some(old @required) {
+// `overtaken` is the people whom the draft moves, and whom that change has reassigned.
+pub fn Review.follow(edit self, required: Required?, overtaken: Set<Text> = Set()) {
+  claim if not (old self).is_submitted()
+      or (required == some(old @required) and overtaken.is_empty()) {
     identical(self, old self)
   } else if required is some(changed) {
     @is_new_round(old self, changed)
@@ -114,7 +119,9 @@ pub fn Review.follow(edit self, required: Required?) {
 
   if not @is_submitted() { return }
   match required {
-    some(now) => if now != @required { @start_round(now) }
+    some(now) => if now != @required or not overtaken.is_empty() {
+      @start_round(now, @overtaken.union(overtaken))
+    }
     none => self = Review { status: :outdated, round: @round, required: @required }
   }
 }
@@ -140,8 +147,8 @@ spec fn Review.is_new_round(self, earlier: Review, required: Required) -> Bool {
     and @approved_by.is_empty()
 }
 
-fn Review.start_round(edit self, required: Required) {
-  self = Review { status: :pending, round: @round + 1, required }
+fn Review.start_round(edit self, required: Required, overtaken: Set<Text>) {
+  self = Review { status: :pending, round: @round + 1, required, overtaken }
 }
 
 pub fn Review.check_can_submit(self) {

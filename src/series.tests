@@ -112,6 +112,10 @@ test "the series that are played do reach the states that matter" {
         if now.round > was.round or now.status != was.status {
           events.add("{was.status} to {now.status}{cause}")
         }
+
+        if now.overtaken.size > was.overtaken.size and now.requirements == was.requirements {
+          events.add("{was.status} and only overtaken")
+        }
       }
     }
   }
@@ -129,6 +133,8 @@ test "the series that are played do reach the states that matter" {
     "approved to outdated by a departure",
     "outdated to editing",
     "rejected to pending",
+    "approved and only overtaken",
+    "pending and only overtaken",
   ] {
     expect events.has(event)
   }
@@ -200,6 +206,7 @@ data ShownDraft is Json {
   round: Int,
   approved_by: List<Text>,
   waiting_for: List<Text>,
+  overtaken: List<Text>?,
   changes: List<Change>,
 }
 
@@ -211,6 +218,7 @@ fn compare_drafts(plain: PlainService) {
       round: draft.round,
       approved_by: draft.approved_by.keys().sorted(),
       waiting_for: draft.waiting_for(),
+      overtaken: draft.shown_overtaken(),
       changes: draft.changes,
     }
   }

@@ -34,6 +34,20 @@ pub fn PlainCompany.moves(self, change: Change) -> List<(PersonId, PersonId?)> {
   }
 }
 
+// A set's changes. It has each transfer as often as any one of its drafts does.
+pub fn together(drafts: [List<Change>]) -> List<Change> {
+  var all = List<Change>()
+  for change in drafts.flat_map(draft => draft) {
+    copies = all.count(each => each == change)
+    if change is not :transfer(_)
+        or drafts.any(draft => draft.count(each => each == change) > copies) {
+      all.push(change)
+    }
+  }
+
+  all
+}
+
 // Returns the company that a draft would leave, or none if it clashes. Its new vacancies are
 // numbered from `next_vacancy`.
 pub fn PlainCompany.after(self, changes: [Change], next_vacancy: Int) -> PlainCompany? {

@@ -164,3 +164,12 @@ pub fn progress(path: Str) -> Text {
   reply = admin().get(path)
   "{reply.text_at("status")} {reply.int_at("round")} {reply.json_at("waiting_for")}"
 }
+
+pub fn id_of(path: Str) -> Text { path.trim_prefix("/drafts/") }
+
+pub fn joint_preview(paths: [Text]) -> Text {
+  "/joint/preview?drafts={paths.map(path => id_of(path)).join(",")}"
+}
+
+// The code of a reply that has to be a 409, and the path of the draft that it's about.
+pub fn conflict_over(reply: Reply) -> Text { "{conflict(reply)} /drafts/{reply.text_at("field")}" }

@@ -10,9 +10,10 @@ import server/scenarios { Reply, TestClient, anonymous, served_routes, set_peer,
 import server/test_db
 import server/two_worlds
 import ./clients {
-  Cast, add_draft, admin, admin_token, apply, approve, approved, conflict, content, fill_vacancy,
-  hire, manager_of, open_vacancy, progress, set_salary, set_up_company, set_up_vacancies, signed_in,
-  submit, transfer, with_token, overtaken, set_up_departments,
+  Cast, conflict_over, id_of, joint_preview, add_draft, admin, admin_token, apply, approve,
+  approved, conflict, content, fill_vacancy, hire, manager_of, open_vacancy, progress, set_salary,
+  set_up_company, set_up_vacancies, signed_in, submit, transfer, with_token, overtaken,
+  set_up_departments,
 }
 import ./records { Money }
 import ./series
@@ -775,6 +776,108 @@ test "of two drafts that move the same person, only one is applied, even at once
   })
 }
 
+// ## Sets of drafts
+
+test "a joint preview adds up its drafts, and lists the approvals that each needs alone" {
+  with_server(() => {
+    cast = set_up_departments()
+    (a, b) = (cast.agreed([transfer("di", "cy")]), cast.agreed([transfer("ed", "di")]))
+    reply = cast.gus.get(joint_preview([b, a]))
+    expect reply.json_at("approvals")
+      == `[{"draft":2,"change":0,"person":"di","approver":"ada"},`
+        + `{"draft":3,"change":0,"person":"ed","approver":"bo"}]`
+    expect comparisons(reply).has("cy: 1 1 60000.00 1 0 0.00 to 2 4 300000.00 2 1 100000.00")
+    expect cast.gus.get(joint_preview([a, b])).body == reply.body
+    expect manager_of("di") == "bo"
+  })
+}
+
+test "a joint preview takes drafts that aren't submitted, and can leave out unaffected leaders" {
+  with_server(() => {
+    bo = set_up_departments().bo
+    both = joint_preview([add_draft(bo, [transfer("fay", "ed")]), add_draft(bo, [])])
+    expect bo.get(both).int_at("leaders.size") == 5
+    expect bo.get("{both}&changed_only=true").int_at("leaders.size") == 2
+  })
+}
+
+test "a joint preview is for those who may see every draft, and doesn't say which one is hidden" {
+  with_server(() => {
+    cast = set_up_departments()
+    (a, b) = (cast.agreed([transfer("di", "cy")]), cast.agreed([transfer("ed", "di")]))
+    expect cast.bo.get(joint_preview([a, b])).status() == 200
+    hidden = cast.ada.get(joint_preview([a, b]))
+    missing = cast.ada.get(joint_preview([a, "/drafts/99"]))
+    expect hidden.status() == 404 and missing.status() == 404 and hidden.body == missing.body
+    for paths in [[a, b], [a, a]] { expect cast.ed.get(joint_preview(paths)).status() == 403 }
+    expect cast.bo.get(joint_preview([a, a])).status() == 400
+
+    _ = apply(cast.gus, b)
+    _ = apply(cast.gus, a)
+    expect cast.ada.get(joint_preview([a, b])).status() == 404
+    expect conflict_over(cast.gus.get(joint_preview([b, a]))) == "already_applied {a}"
+  })
+}
+
+test "a set is 1 to 50 different drafts" {
+  with_server(() => {
+    cast = set_up_departments()
+    paths = List.filled_by(51, _ => add_draft(cast.bo, [open_vacancy("di")]))
+    for size in [1, 50] {
+      expect cast.gus.get(joint_preview(paths[..size])).status() == 200
+    }
+
+    for size in [0, 51] {
+      expect cast.gus.get(joint_preview(paths[..size])).status() == 400
+    }
+
+    expect cast.gus.get("/joint/preview").status() == 400
+    for list in ["2,", ",2", "2,,3", "two", "2.5", "2,02", "99,99", "2&drafts=3"] {
+      expect cast.gus.get("/joint/preview?drafts={list}").status() == 400
+    }
+  })
+}
+
+test "drafts that are fine alone can make a loop together" {
+  with_server(() => {
+    cast = set_up_departments()
+    paths = [transfer("bo", "gus"), transfer("cy", "fay"), transfer("ed", "di")].map(
+      change => cast.agreed([change])
+    )
+    expect cast.gus.get(joint_preview(paths)).body
+      == `{"clashes":[{"kind":"reporting_loop","people":["bo","gus","cy","fay","di"],`
+        + `"drafts":[2,3]}],"approvals":[],"leaders":[]}`
+  })
+}
+
+test "the same transfer in two drafts is one move, which each needs approved" {
+  with_server(() => {
+    cast = set_up_departments()
+    (a, b) = (cast.agreed([transfer("ed", "cy")]), cast.agreed([transfer("ed", "cy")]))
+    c = cast.agreed([fill_vacancy(1, "ed")])
+    expect cast.gus.get(joint_preview([a, c])).json_at("clashes")
+      == `[{"kind":"moved_twice","people":["ed"],"drafts":[2,4]}]`
+    reply = cast.gus.get(joint_preview([a, b]))
+    expect reply.json_at("clashes") == "[]" and reply.int_at("approvals.size") == 2
+    for index in 0..2 { expect reply.text_at("approvals.{index}.approver") == "ada" }
+  })
+}
+
+test "a set can hold just 50,000 changes, counting a team's members and shared transfers" {
+  set_time_limit(10m)
+  with_server(() => {
+    cast = set_up_departments()
+    paths = [10_000, 10_000, 10_000, 10_000, 9_999].map(
+      size => add_draft(cast.bo, many(size - 1) + [transfer("ed", "cy")])
+    )
+    one = add_draft(cast.bo, many(1))
+    two = add_draft(cast.bo, [`{"type":"new_team","name":"A","leader":"di","members":["gus"]}`])
+    expect cast.gus.get(joint_preview(paths + [one])).status() == 200
+    expect conflict(cast.gus.get(joint_preview(paths + [two]))) == "too_many_changes"
+    expect conflict(cast.gus.get(joint_preview(paths + [two, "/drafts/1"]))) == "already_applied"
+  })
+}
+
 // ## Joining and leaving
 
 test "someone can leave once nothing is under them, and loses their token and their id" {
@@ -1116,7 +1219,7 @@ test "nothing that's sent to anyone else depends on whether a draft is there" {
   set_time_limit(10m)
   two_worlds.run(with_server, worlds => {
     cast = set_up_company()
-    _ = submit(cast.cy, [transfer("flo", "cy")])
+    known = submit(cast.cy, [transfer("flo", "cy")])
 
     // Drafts are numbered in order, so both worlds use up the same numbers (NOTES.md).
     paths = List.filled_by(4, _ => add_draft(cast.ed, [transfer("flo", "di")]))
@@ -1135,6 +1238,7 @@ test "nothing that's sent to anyone else depends on whether a draft is there" {
     )
     worlds.also_get(["/drafts?limit=1", "/drafts?status=pending", "/drafts?status=editing"])
     worlds.also_get(paths + paths.map(path => "{path}/preview"))
+    worlds.also_get(paths.map(path => joint_preview([known, path])))
   })
 }
 
@@ -1163,6 +1267,7 @@ fn set_up_department(name: Str) -> Customer {
   reworked = submit(head, [transfer(spare_id, worker_id)])
   _ = head.post("{reworked}/reject", `{"round":1,"reason":"Not yet"}`)
   _ = head.put(reworked, content([open_vacancy(worker_id)]))
+  _ = head.get(joint_preview([reworked]))
   Customer {
     people: [head, worker],
     staff: [admin()],
@@ -1193,6 +1298,7 @@ test "managers can't change the company or reach each other's drafts, and report
       :shared("/vacancies/*"),
       :shared("/leaders"),
       :shared_reply("GET /drafts/:id/preview"),
+      :shared_reply("GET /joint/preview"),
     ],
     read_rows: test_db.rows,
   )

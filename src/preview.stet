@@ -1,4 +1,6 @@
-// The route that compares the company today with the one that a draft would leave.
+// The routes that compare the company today with the one that a draft, or a set, would leave.
+import error
+import format { Flat }
 import json { Json }
 import server/db { Tx }
 import server/http
@@ -10,11 +12,14 @@ import ./chart { Company }
 import ./company
 import ./draft
 import ./figures { Figures }
+import ./joint { DraftIds }
 import ./plan { Clash, Plan }
 import ./records { PersonId }
+import ./review { Refusal }
 
 pub fn add_routes(edit router: http.Router<Bearer>) {
   router.query("GET /drafts/:id/preview", preview_draft)
+  router.query("GET /joint/preview", preview_set)
 }
 
 data Comparison { id: PersonId, name: Text, before: Figures, after: Figures }
@@ -40,18 +45,54 @@ fn preview_draft(caller: Planner, edit tx: Tx, id: Id<Drafts>, filter: Filter) -
   approvals =
     approvers.required(today, found.changes.value) else panic("a plan names only what exists")
 
-  var leaders = compare(today, planned)
-  if filter.changed_only { leaders.retain(leader => leader.before != leader.after) }
-  Preview { approvals, leaders }
+  Preview { approvals, leaders: compare(today, planned, filter.changed_only) }
+}
+
+data JointClash { clash: Flat<Clash>, drafts: List<Id<Drafts>> }
+data JointApproval { draft: Id<Drafts>, needed: Flat<Requirement> }
+
+data JointPreview is Json {
+  clashes: List<JointClash> = [],
+  approvals: List<JointApproval> = [],
+  leaders: List<Comparison> = [],
+}
+
+data JointQuery is http.Query { drafts: Text, changed_only: Bool = false }
+
+fn preview_set(caller: Planner, edit tx: Tx, query: JointQuery) -> JointPreview {
+  listed = query.drafts.split(',')
+    .map(id => error.check_field("drafts", id.to_int(), "must be ids, with commas between them"))
+  set = joint.find(caller, edit tx, DraftIds(listed))
+  set.check(member => if member.review.status == :applied { fail Refusal.already_applied })
+
+  today = company.load(edit tx)
+  planned = Plan.of(today, set.changes()) catch found {
+    parties = set.parties(found.list)
+    clashes = List.filled_by(parties.size, at => JointClash {
+      clash: Flat(found.list[at]),
+      drafts: parties[at],
+    })
+
+    return JointPreview { clashes }
+  }
+
+  approvals = set.drafts.flat_map(member => {
+    requirements =
+      approvers.required(today, member.changes.value) else panic("a plan names only what exists")
+    requirements.map(needed => JointApproval { draft: member.id, needed: Flat(needed) })
+  })
+
+  JointPreview { approvals, leaders: compare(today, planned, query.changed_only) }
 }
 
 // Has everyone who is a leader either before or after, from the new top down.
-fn compare(today: Company, planned: Plan) -> List<Comparison> {
+fn compare(today: Company, planned: Plan, changed_only: Bool) -> List<Comparison> {
   figures_today = figures.of(today.chart, today.vacancies.values())
   var leaders = List<Comparison>()
   for place, after in figures.of(planned.chart, planned.openings(today)) {
     person = planned.chart.people[place]
     before = figures_today[today.chart.place_of(person.id) else panic("a draft adds nobody")]
+    if changed_only and before == after { continue }
     if before.leads_anything() or after.leads_anything() {
       leaders.push(Comparison { id: person.id, name: person.name, before, after })
     }

@@ -1,4 +1,4 @@
-// The route by which personnel staff apply an approved draft, in one transaction.
+// The routes by which personnel staff apply an approved draft, or a set, in one transaction.
 import json { Json }
 import server/db { Tx }
 import server/http { Attempt }
@@ -7,40 +7,78 @@ import server/verbs { Verbs }
 import ./access { Bearer, Drafts, Personnel }
 import ./company
 import ./draft { Draft, View }
+import ./joint { DraftIds, DraftSet }
 
 pub fn add_routes(edit router: http.Router<Bearer>) {
-  router.change("POST /drafts/:id/apply", apply)
+  router.change("POST /drafts/:id/apply", apply_draft)
+  router.change("POST /joint/apply", apply_set)
 }
 
 data Order is Json { round: Int }
 
-fn apply(staff: Personnel, edit tx: Tx, id: Id<Drafts>, order: Order) -> Attempt<View> {
-  before = draft.find_for_staff(staff, edit tx, id)
-  before.review.check_open(order.round) catch refusal { fail draft.error_for(refusal) }
+fn apply_draft(staff: Personnel, edit tx: Tx, id: Id<Drafts>, order: Order) -> Attempt<View> {
+  alone = joint.find_for_staff(staff, edit tx, DraftIds([id.value]))
+  alone.drafts[0].review.check_open(order.round) catch refusal { fail draft.error_for(refusal) }
 
   access.hold_other_writes(staff, edit tx)  // from before the company is read
+  applied = apply(staff, edit tx, alone, rounds: [order.round])
+    else return :refused(draft.error_for(:approvers_changed))
+  :passed(applied[0].view())
+}
+
+data Listed { id: Int, round: Int }
+data JointOrder is Json { drafts: List<Listed> }
+data Applied is Json { applied: List<Id<Drafts>> }
+
+fn apply_set(staff: Personnel, edit tx: Tx, order: JointOrder) -> Attempt<Applied> {
+  ids = DraftIds(order.drafts.map(listed => listed.id))
+  round_of = Map.of(order.drafts, listed => (listed.id, listed.round))
+
+  access.hold_other_writes(staff, edit tx)  // Just reading a large set can take seconds.
+  set = joint.find_for_staff(staff, edit tx, ids)
+  set.check(member => member.review.check_approved(round_of[member.id.value]))
+  applied = apply(staff, edit tx, set, rounds: set.drafts.map(member => round_of[member.id.value]))
+    else return :refused(draft.error_for(:approvers_changed))
+  :passed(Applied { applied: applied.map(member => member.id) })
+}
+
+// `rounds` has the round that the caller gave for each draft. Returns the drafts as they're saved.
+// If the approvers of any have changed, it only sends those back, and returns none.
+fn apply(staff: Personnel, edit tx: Tx, set: DraftSet, rounds: [Int]) -> List<Draft>? {
   today = company.load(edit tx)
-  planned = before.plan(today)
-  required = before.approvers_in(today) else panic("a plan names only what exists")
-  var after = copy before
+  planned = set.plan(today)
+  required =
+    set.drafts.map(member => member.approvers_in(today) else panic("a plan names only what exists"))
 
   // The service sends drafts back as it changes the company, so this is for a change that was made
   // directly in the database.
-  if required != before.review.required {
-    after.review.follow(required)
+  var has_sent_back = false
+  for at, before in set.drafts {
+    if required[at] == before.review.required { continue }
+    var after = copy before
+    after.review.follow(required[at])
     draft.save_for_staff(staff, edit tx, before, after)
-    return :refused(draft.error_for(:approvers_changed))
+    has_sent_back = true
   }
 
-  after.review.apply(order.round, required) catch refusal { fail draft.error_for(refusal) }
-  after.applied_by = staff.id
-  after.applied_at = Clock.now()
-  draft.save_for_staff(staff, edit tx, before, after)
+  if has_sent_back { return none }
+
+  now = Clock.now()
+  var applied = List<Draft>()
+  for at, before in set.drafts {
+    var after = copy before
+    after.review.apply(rounds[at], required[at]) catch refusal { fail draft.error_for(refusal) }
+    after.applied_by = staff.id
+    after.applied_at = now
+    draft.save_for_staff(staff, edit tx, before, after)
+    applied.push(after)
+  }
+
   draft.change_company(
     staff,
     edit tx,
     same => company.reorganize(staff, edit same, today, planned),
     reassigned: planned.reassigned(today),
   )
-  :passed(after.view())
+  applied
 }

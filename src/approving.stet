@@ -21,7 +21,7 @@ fn submit(caller: Planner, edit tx: Tx, id: Id<Drafts>) -> Saved {
     caller.check_is_author(current.author)
     current.review.check_can_submit()
     today = company.load(edit same)
-    _ = current.plan(today)
+    _ = draft.plan_for(today, current.changes.value)
     required = current.approvers_in(today) else panic("a plan names only what exists")
     waiting = draft.count_waiting(caller, edit same) + count_changes(current.changes.value)
     current.review.submit(required, waiting)

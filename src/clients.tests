@@ -173,3 +173,13 @@ pub fn joint_preview(paths: [Text]) -> Text {
 
 // The code of a reply that has to be a 409, and the path of the draft that it's about.
 pub fn conflict_over(reply: Reply) -> Text { "{conflict(reply)} /drafts/{reply.text_at("field")}" }
+
+// Gives round 1 for each draft.
+pub fn apply_all(client: TestClient, paths: [Text]) -> Reply {
+  apply_rounds(client, paths.map(path => (copy path, 1)))
+}
+
+pub fn apply_rounds(client: TestClient, drafts: [(Text, Int)]) -> Reply {
+  listed = drafts.map(((path, round)) => "\{\"id\":{id_of(path)},\"round\":{round}}")
+  client.post("/joint/apply", "\{\"drafts\":[{listed.join(",")}]}")
+}

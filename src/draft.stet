@@ -40,6 +40,12 @@ pub fn save_for_staff(staff: Personnel, edit tx: Tx, before: Draft, after: Draft
   tx.save(access.drafts_for_staff(staff), before, after)
 }
 
+pub spec fn is_saved_as_applied(found: Draft) -> Bool {
+  any save_for_staff(_, _, before, after) returned _ {
+    identical(before, found) and after.id == found.id and after.review.status == :applied
+  }
+}
+
 // All that's kept of a write for its retries, since a draft can be large and its writes are cheap
 // to repeat. `show` makes the reply from it.
 pub type Saved = http.Noted<db.NoNote, Id<Drafts>>
@@ -145,20 +151,8 @@ fn send_back(staff: Personnel, edit tx: Tx, ids: [Int], reassigned: Set<Text> = 
 }
 
 // Fails with 409 if the changes clash.
-pub fn Draft.plan(self, today: Company) -> Plan {
-  claim if succeeds and @is_approved_in(today) {
-    every after in result.chart.people {
-      approvers.is_pay_agreed(today.chart, after, @review.approved_by)
-    }
-  } by {
-    prove every after in result.chart.people {
-      approvers.is_pay_agreed(today.chart, after, @review.approved_by)
-    } by {
-      approvers.approvals_cover_pay(today, @changes.value, @review.approved_by, after)
-    }
-  }
-
-  Plan.of(today, @changes.value) catch _ {
+pub fn plan_for(today: Company, changes: [Change]) -> Plan {
+  Plan.of(today, changes) catch _ {
     fail error.conflict("the draft has clashes, which its preview lists", code: "clash")
   }
 }

@@ -2,11 +2,14 @@
 import error
 import server/db { Tx }
 import server/row_ids { Id }
-import ./access { Drafts, Planner }
+import ./access { Drafts, Personnel, Planner }
+import ./approvers
 import ./changes { Change, count_changes }
+import ./chart { Company }
 import ./combining { combine, parties_to }
 import ./draft { Draft }
-import ./plan { Clash }
+import ./plan { Clash, Plan }
+import ./records { Person }
 import ./review { Refusal }
 
 const max_drafts = 50
@@ -33,6 +36,10 @@ pub fn find(caller: Planner, edit tx: Tx, ids: DraftIds) -> DraftSet {
   DraftSet { drafts: ids.ascending.map(id => draft.find(caller, edit tx, Id<Drafts>(id))) }
 }
 
+pub fn find_for_staff(staff: Personnel, edit tx: Tx, ids: DraftIds) -> DraftSet {
+  DraftSet { drafts: ids.ascending.map(id => draft.find_for_staff(staff, edit tx, Id<Drafts>(id))) }
+}
+
 // Fails with 409 for the lowest draft that `check_state` refuses, or else if the set is too large.
 pub fn DraftSet.check(self, check_state: fn(Draft) fails Refusal) {
   for member in @drafts {
@@ -52,6 +59,29 @@ pub fn DraftSet.check(self, check_state: fn(Draft) fails Refusal) {
 fn DraftSet.lists(self) -> List<List<Change>> { @drafts.map(member => member.changes.value) }
 
 pub fn DraftSet.changes(self) -> List<Change> { combine(@lists()) }
+
+// Fails with 409 if the changes clash.
+pub fn DraftSet.plan(self, today: Company) -> Plan {
+  claim if succeeds and @is_approved_in(today) {
+    every after in result.chart.people { @is_pay_agreed(today, after) }
+  }
+
+  draft.plan_for(today, @changes())
+}
+
+pub spec fn DraftSet.is_approved_in(self, today: Company) -> Bool {
+  every member in @drafts { member.is_approved_in(today) }
+}
+
+// Whether someone who ends up as `after` gets no more pay than today, or else one draft both moves
+// them and has that pay agreed. So one draft's approvals can't stand in for another's.
+pub spec fn DraftSet.is_pay_agreed(self, today: Company, after: Person) -> Bool {
+  place = today.chart.place_of(after.id) else return false
+  after.salary <= today.chart.people[place].salary or any member in @drafts {
+    (any change in member.changes.value { change.moves(after.id) })
+      and approvers.is_pay_agreed(today.chart, after, member.review.approved_by)
+  }
+}
 
 // For each clash, the drafts with a change that's part of it.
 pub fn DraftSet.parties(self, clashes: [Clash]) -> List<List<Id<Drafts>>> {

@@ -11,12 +11,12 @@ import server/db { Db, Tx }
 import server/http
 import ./access { Bearer }
 import ./applying
-import ./approvers
 import ./approving
 import ./company
 import ./database
 import ./draft
 import ./drafting
+import ./joint
 import ./leaders
 import ./people
 import ./plan { Plan }
@@ -27,32 +27,28 @@ import ./tokens
 // No route saves a reorganization unless a review has allowed one in the same transaction.
 claim before company.reorganize(_, _, _, _) inside db.change { Review.apply returned _ }
 
-// It's the plan of a stored draft, for the company as it was last read in that transaction.
-// Everyone who has to approve that draft in that company has done so.
+// It's the plan of a set of stored drafts, for the company as it was last read in that transaction.
+// A single draft is a set of one. Everyone who has to approve each in that company has done so.
 claim before company.reorganize(_, _, today, planned) inside db.change {
   last company.load returned loaded
     and identical(loaded, today)
-    and last draft.find_for_staff returned found
-    and found.is_approved_in(today)
-    and Plan.of(today, found.changes.value) returns expected
+    and last joint.find_for_staff returned set
+    and set.is_approved_in(today)
+    and Plan.of(today, set.changes()) returns expected
     and identical(planned, expected)
 }
 
 // Whatever kind of change does it, nobody's pay goes up unless the manager of their move's approver
 // has approved too, if there is one.
 claim before company.reorganize(_, _, today, planned) inside db.change {
-  last draft.find_for_staff returned found and every after in planned.chart.people {
-    approvers.is_pay_agreed(today.chart, after, found.review.approved_by)
-  }
+  last joint.find_for_staff returned set
+    and every after in planned.chart.people { set.is_pay_agreed(today, after) }
 }
 
-// That draft has been saved as applied, so it can't pass again.
+// Each of those drafts has been saved as applied, so it can't pass again.
 claim before company.reorganize(_, _, _, _) inside db.change {
-  last draft.find_for_staff returned found
-    and last draft.save_for_staff(_, _, before, after) returned _
-    and identical(before, found)
-    and after.id == found.id
-    and after.review.status == :applied
+  last joint.find_for_staff returned set
+    and every found in set.drafts { draft.is_saved_as_applied(found) }
 }
 
 // Only these functions write to people's rows, and only the first two are meant to move or remove

@@ -10,10 +10,10 @@ import server/scenarios { Reply, TestClient, anonymous, served_routes, set_peer,
 import server/test_db
 import server/two_worlds
 import ./clients {
-  Cast, conflict_over, id_of, joint_preview, add_draft, admin, admin_token, apply, approve,
-  approved, conflict, content, fill_vacancy, hire, manager_of, open_vacancy, progress, set_salary,
-  set_up_company, set_up_vacancies, signed_in, submit, transfer, with_token, overtaken,
-  set_up_departments,
+  Cast, apply_all, apply_rounds, conflict_over, id_of, joint_preview, add_draft, admin, admin_token,
+  apply, approve, approved, conflict, content, fill_vacancy, hire, manager_of, open_vacancy,
+  progress, set_salary, set_up_company, set_up_vacancies, signed_in, submit, transfer, with_token,
+  overtaken, set_up_departments,
 }
 import ./records { Money }
 import ./series
@@ -778,7 +778,16 @@ test "of two drafts that move the same person, only one is applied, even at once
 
 // ## Sets of drafts
 
-test "a joint preview adds up its drafts, and lists the approvals that each needs alone" {
+fn figures_of(id: Str) -> Text {
+  reply = admin().get("/leaders")
+  places = List.filled_by(reply.int_at("leaders.size"), index => "leaders.{index}")
+  figures_at(
+    reply,
+    places.first_where(at => reply.text_at("{at}.id") == id) else panic("they lead"),
+  )
+}
+
+test "a set adds up its drafts, needs the approvals that each does alone, and is applied as shown" {
   with_server(() => {
     cast = set_up_departments()
     (a, b) = (cast.agreed([transfer("di", "cy")]), cast.agreed([transfer("ed", "di")]))
@@ -789,6 +798,15 @@ test "a joint preview adds up its drafts, and lists the approvals that each need
     expect comparisons(reply).has("cy: 1 1 60000.00 1 0 0.00 to 2 4 300000.00 2 1 100000.00")
     expect cast.gus.get(joint_preview([a, b])).body == reply.body
     expect manager_of("di") == "bo"
+
+    set_peer("sql", :slow(100ms))  // so that time passes while it's applied
+    expect apply_all(cast.gus, [b, a]).body == `{"applied":[2,3]}`
+    expect figures_of("cy") == "2 4 300000.00 2 1 100000.00"
+    for path in [a, b] {
+      expect progress(path) == "applied 1 []" and cast.gus.get(path).text_at("applied_by") == "gus"
+    }
+
+    expect cast.gus.get(a).text_at("applied_at") == cast.gus.get(b).text_at("applied_at")
   })
 }
 
@@ -811,6 +829,7 @@ test "a joint preview is for those who may see every draft, and doesn't say whic
     expect hidden.status() == 404 and missing.status() == 404 and hidden.body == missing.body
     for paths in [[a, b], [a, a]] { expect cast.ed.get(joint_preview(paths)).status() == 403 }
     expect cast.bo.get(joint_preview([a, a])).status() == 400
+    for paths in [[a, b], [a, a]] { expect apply_all(cast.bo, paths).status() == 403 }
 
     _ = apply(cast.gus, b)
     _ = apply(cast.gus, a)
@@ -835,6 +854,13 @@ test "a set is 1 to 50 different drafts" {
     for list in ["2,", ",2", "2,,3", "two", "2.5", "2,02", "99,99", "2&drafts=3"] {
       expect cast.gus.get("/joint/preview?drafts={list}").status() == 400
     }
+
+    for size in [1, 50] {
+      expect conflict(apply_all(cast.gus, paths[..size])) == "not_submitted"
+    }
+
+    for size in [0, 51] { expect apply_all(cast.gus, paths[..size]).status() == 400 }
+    expect apply_rounds(cast.gus, [("/drafts/99", 1), ("/drafts/99", 2)]).status() == 400
   })
 }
 
@@ -847,6 +873,10 @@ test "drafts that are fine alone can make a loop together" {
     expect cast.gus.get(joint_preview(paths)).body
       == `{"clashes":[{"kind":"reporting_loop","people":["bo","gus","cy","fay","di"],`
         + `"drafts":[2,3]}],"approvals":[],"leaders":[]}`
+    before = cast.gus.get("/people").body
+    expect conflict(apply_all(cast.gus, paths)) == "clash"
+    expect cast.gus.get("/people").body == before
+    for path in paths { expect progress(path) == "approved 1 []" }
   })
 }
 
@@ -860,6 +890,9 @@ test "the same transfer in two drafts is one move, which each needs approved" {
     reply = cast.gus.get(joint_preview([a, b]))
     expect reply.json_at("clashes") == "[]" and reply.int_at("approvals.size") == 2
     for index in 0..2 { expect reply.text_at("approvals.{index}.approver") == "ada" }
+    expect apply_all(cast.gus, [a, b]).status() == 200
+    expect figures_of("cy") == "2 2 140000.00 1 0 0.00"
+    expect progress(c) == `pending 2 ["ada"]` and overtaken(c) == `["ed"]`
   })
 }
 
@@ -875,6 +908,91 @@ test "a set can hold just 50,000 changes, counting a team's members and shared t
     expect cast.gus.get(joint_preview(paths + [one])).status() == 200
     expect conflict(cast.gus.get(joint_preview(paths + [two]))) == "too_many_changes"
     expect conflict(cast.gus.get(joint_preview(paths + [two, "/drafts/1"]))) == "already_applied"
+  })
+}
+
+test "a set is refused for its lowest draft that's in the wrong state" {
+  with_server(() => {
+    cast = set_up_departments()
+    (a, b) = (cast.agreed([transfer("gus", "bo")]), submit(cast.bo, [fill_vacancy(1, "ed")]))
+    _ = approve(cast.bo, b)
+    expect conflict_over(apply_all(cast.gus, [a, b])) == "not_approved {b}"
+    expect manager_of("gus") == "cy"
+    expect conflict_over(apply_rounds(cast.gus, [(b, 1), (a, 2)])) == "old_round {a}"
+    expect conflict_over(apply_rounds(cast.gus, [(b, 2), (a, 1)])) == "old_round {b}"
+
+    clashing = add_draft(cast.bo, [transfer("gus", "di")])
+    expect conflict_over(apply_all(cast.gus, [a, clashing])) == "not_submitted {clashing}"
+    _ = try_submit(cast.bo, clashing)
+    expect conflict_over(apply_all(cast.gus, [a, clashing])) == "not_approved {clashing}"
+    expect apply_all(cast.gus, [b, "/drafts/99"]).status() == 404
+
+    _ = approve(cast.ada, b)
+    expect apply_all(cast.gus, [a, b]).status() == 200
+    expect manager_of("gus") == "bo" and cast.ed.get("/people/ed").json_at("salary") == "100000.00"
+    expect conflict_over(cast.gus.get(joint_preview([a, b]))) == "already_applied {a}"
+    expect conflict_over(apply_rounds(cast.gus, [(b, 1), (a, 2)])) == "already_applied {a}"
+  })
+}
+
+test "other drafts are only looked at against the company that the whole set leaves" {
+  is_whole = each(true, false)
+  with_server(() => {
+    cast = set_up_departments()
+    (a, b) = (cast.agreed([transfer("di", "cy")]), cast.agreed([transfer("fay", "bo")]))
+    c = approved(cast.bo, [transfer("ed", "fay")])
+    reply = if is_whole { apply_all(cast.gus, [a, b]) } else { apply(cast.gus, a) }
+    expect reply.status() == 200
+    expect progress(c) == if is_whole { "approved 1 []" } else { `pending 2 ["ada"]` }
+  })
+}
+
+test "the quota on vacancies is for the whole set's result, and a set that's over it does nothing" {
+  set_time_limit(10m)
+  with_server(() => {
+    cast = set_up_departments()
+    opening = cast.agreed([open_vacancy("di"), transfer("ed", "di")])
+    moving = cast.agreed([transfer("fay", "bo")])
+    closing = cast.agreed([`{"type":"close_vacancy","vacancy":1}`])
+    with db.Pool = db.new_pool(), db.Db = test_db.of_scene() {
+      db.transaction(
+        tx => tx.execute(
+          "insert into vacancy (title, manager, salary) select 'A', 'cy', 1 from generate_series(2, 100000)"
+        )
+      )
+    }
+
+    expect conflict(apply_all(cast.gus, [opening, moving])) == "too_many_vacancies"
+    expect progress(moving) == "approved 1 []" and manager_of("ed") == "bo"
+    expect apply_all(cast.gus, [opening, moving, closing]).status() == 200
+  })
+}
+
+test "after a change made directly in the database, just the set's affected drafts go back" {
+  with_server(() => {
+    cast = set_up_departments()
+    paths = [transfer("gus", "bo"), transfer("ed", "di"), open_vacancy("di")].map(
+      change => cast.agreed([change])
+    )
+    with db.Pool = db.new_pool(), db.Db = test_db.of_scene() {
+      db.transaction(tx => tx.execute("update person set manager = 'cy' where id = 'di'"))
+    }
+
+    expect conflict(apply_all(cast.gus, paths)) == "approvers_changed"
+    expect paths.map(path => progress(path))
+      == ["approved 1 []", `pending 2 ["ada"]`, `pending 2 ["cy"]`]
+    expect manager_of("gus") == "cy"
+  })
+}
+
+test "a set's retry under the same key gets the first reply, and its vacancies are in order of draft" {
+  with_server(() => {
+    cast = set_up_departments()
+    (a, b) = (cast.agreed([open_vacancy("ed")]), cast.agreed([open_vacancy("cy")]))
+    keyed = cast.gus.with_header("idempotency-key", "once")
+    for _ in 0..2 { expect apply_all(keyed, [b, a]).body == `{"applied":[2,3]}` }
+    vacancies = cast.gus.get("/vacancies")
+    expect vacancies.int_at("items.size") == 3 and vacancies.text_at("items.1.manager") == "ed"
   })
 }
 
@@ -1201,6 +1319,7 @@ test "nothing that's sent to someone who isn't a manager depends on anyone else'
       () => set_pay_around_di_and_ed(cast, [9000, 700, 500, 300, 100], vacancy: 200),
       () => set_pay_around_di_and_ed(cast, [0, 2, 4, 6, 8], vacancy: 1),
     )
+    for client in [cast.di, cast.ed, anonymous()] { _ = apply_all(client, ["/drafts/1"]) }
     worlds.also_get(["/people?manager=bo", "/people?limit=1", "/people/bo", "/people/flo"])
   })
 }
@@ -1236,6 +1355,7 @@ test "nothing that's sent to anyone else depends on whether a draft is there" {
         cast.ed.delete(paths[0])
       },
     )
+    for client in [cast.ada, cast.cy, cast.di, anonymous()] { _ = apply_all(client, [paths[2]]) }
     worlds.also_get(["/drafts?limit=1", "/drafts?status=pending", "/drafts?status=editing"])
     worlds.also_get(paths + paths.map(path => "{path}/preview"))
     worlds.also_get(paths.map(path => joint_preview([known, path])))
@@ -1271,13 +1391,14 @@ fn set_up_department(name: Str) -> Customer {
   Customer {
     people: [head, worker],
     staff: [admin()],
-    staff_only: ["POST /drafts/:id/apply"],
+    staff_only: ["POST /drafts/:id/apply", "POST /joint/apply"],
     refused: [
       (worker, "/* except /people/* /healthz"),
       (worker, "POST PATCH DELETE /people/*"),
       (head, "POST PATCH DELETE /people/*"),
       (head, "POST /vacancies/*"),
       (head, "POST /drafts/:id/apply"),
+      (head, "POST /joint/apply"),
     ],
     never_changes: [
       ([head, worker], "select person::text from person order by id"),

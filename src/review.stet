@@ -134,8 +134,7 @@ pub fn Review.apply(edit self, round: Int, required: Required) {
     every approver in required.approvers { (old @approved_by).has(approver) }
   }
 
-  @check_open(round)
-  if @status != :approved { fail Refusal.not_approved }
+  @check_approved(round)
   if required != @required { fail Refusal.approvers_changed }
   @status = :applied
 }
@@ -160,4 +159,9 @@ pub fn Review.check_open(self, round: Int) {
   if @status == :applied { fail Refusal.already_applied }
   if not @is_submitted() { fail Refusal.not_submitted }
   if round != @round { fail Refusal.old_round }
+}
+
+pub fn Review.check_approved(self, round: Int) {
+  @check_open(round)
+  if @status != :approved { fail Refusal.not_approved }
 }

@@ -2,17 +2,21 @@
 // and mustn't call the code that it checks.
 import ./approvers { Requirement }
 import ./changes { Change }
-import ./plain { PlainCompany }
+import ./plain { PlainCompany, together }
 import ./records { Person, PersonId, Salary }
 import ./review { Status }
 
 pub type Request =
   | write(List<Change>)
   | on_draft(id: Int, Action)
+  | preview_set(ids: List<Int>)
+  | apply_set(List<InRound>)
   | hire(Person)
   | hire_into(vacancy: Int, PersonId)
   | depart(PersonId)
   | set_salary(PersonId, Salary)
+
+pub data InRound { id: Int, round: Int }
 
 pub type Action =
   | show
@@ -96,6 +100,8 @@ pub fn PlainService.answer(edit self, caller: Str, request: Request) -> Int {
     } else {
       @may_plan(caller)
     }
+    :preview_set(_) => @may_plan(caller)
+    :apply_set(_) => @personnel.has(caller)
     :hire(_) | :hire_into(_, _) | :depart(_) | :set_salary(_, _) => @personnel.has(caller)
   }
 
@@ -109,6 +115,8 @@ pub fn PlainService.answer(edit self, caller: Str, request: Request) -> Int {
       201
     }
     :on_draft(id, action) => @act_on_draft(caller, id, action)
+    :preview_set(ids) => @look_at_set(caller, ids)
+    :apply_set(listed) => @apply_set(caller, listed)
     :hire(person) => @hire(person)
     :hire_into(vacancy, id) => @hire_into(vacancy, id)
     :depart(id) => @depart(id)
@@ -120,7 +128,8 @@ pub fn PlainService.answer(edit self, caller: Str, request: Request) -> Int {
   }
 
   // The real service only looks after the writes that it expects to matter.
-  @send_drafts_back(if request is :on_draft(_, :apply(_)) { @changed_since(before) } else { [] })
+  is_applying = request is :on_draft(_, :apply(_)) | :apply_set(_)
+  @send_drafts_back(if is_applying { @changed_since(before) } else { [] })
   status
 }
 
@@ -178,6 +187,37 @@ fn PlainService.act_on_draft(edit self, caller: Str, id: Int, action: Action) ->
 
   @drafts[id] = draft
   200
+}
+
+fn PlainService.look_at_set(self, caller: Str, ids: [Int]) -> Int {
+  if ids.is_empty() or ids.size > 50 or Set.of(ids).size < ids.size { return 400 }
+  if not ids.all(id => @drafts.get(id) is some(draft) and @may_see(caller, draft)) { return 404 }
+  if ids.any(id => @drafts[id].status == :applied) { return 409 }
+  if ids.sum(id => @drafts[id].size()) > 50_000 { return 409 }
+  200
+}
+
+fn PlainService.apply_set(edit self, caller: Str, listed: [InRound]) -> Int {
+  ids = listed.map(each => each.id)
+  status = @look_at_set(caller, ids)
+  if status != 200 { return status }
+  for given in listed {
+    if @drafts[given.id].status != :approved or @drafts[given.id].round != given.round {
+      return 409
+    }
+  }
+
+  @company = @joint_outcome(ids) else return 409
+  for id in ids {
+    @next_vacancy += @drafts[id].changes.count(change => change is :open_vacancy(_))
+    @drafts[id].status = :applied
+  }
+
+  200
+}
+
+pub fn PlainService.joint_outcome(self, ids: [Int]) -> PlainCompany? {
+  @company.after(together(ids.sorted().map(id => @drafts[id].changes)), @next_vacancy)
 }
 
 pub fn PlainService.waiting_changes(self, author: Str) -> Int {

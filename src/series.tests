@@ -7,17 +7,17 @@ import server/scenarios { Reply, TestClient }
 import server/test_db
 import ./approvers { Requirement }
 import ./changes { Change, CloseVacancy, DisbandTeam, FillVacancy, MakeTop, NewTeam }
-import ./clients { admin, content, signed_in }
+import ./clients { admin, apply_rounds, content, joint_preview, signed_in }
 import ./figures { Figures }
 import ./plain { PlainCompany }
-import ./plain_service { Action, PlainDraft, PlainService, Request }
+import ./plain_service { Action, InRound, PlainDraft, PlainService, Request }
 import ./records { Money, Opening, Person, PersonId, Salary }
 import ./review { Status }
 import ./samples { employee, generated_chart, numbered, transfer }
 
 // The seeds from 0 up to this are played. Raise it for a longer search.
 pub const count = 24
-const length = 150
+const length = 180
 
 pub fn play(seed: Int) {
   var rng = random.new(seed)
@@ -38,12 +38,15 @@ pub fn play(seed: Int) {
     compare_company(plain.company)
     compare_drafts(plain)
     if request is :on_draft(id, :preview) and reply.status() == 200 {
-      compare_preview(reply, plain, plain.drafts[id])
+      compare_preview(reply, plain, [id])
     }
+
+    if request is :preview_set(ids) and reply.status() == 200 { compare_preview(reply, plain, ids) }
 
     // These two are slow, so they're left out after a request that shouldn't affect them.
     if plain.company != company_before { compare_leaders(plain.company) }
-    if reply.status() < 300 and request is not :on_draft(_, :show | :preview | :approve(_)) {
+    if reply.status() < 300
+        and request is not :on_draft(_, :show | :preview | :approve(_)) | :preview_set(_) {
       compare_lists(plain, clients)
     }
   }
@@ -98,12 +101,18 @@ test "the series that are played do reach the states that matter" {
     for _ in 0..length {
       (caller, request) = draw_request(edit rng, plain)
       before = copy plain.drafts
-      _ = plain.answer(caller, request)
+      status = plain.answer(caller, request)
+      if request is :apply_set(listed) and listed.size > 1 { events.add("a set gets {status}") }
+      if request is :preview_set(ids) and ids.size > 1 and status == 200 {
+        events.add(if plain.joint_outcome(ids) is none { "a set clashes" } else { "a set fits" })
+      }
+
       for id, was in before {
         now = plain.drafts.get(id) else continue
         if now == was { continue }
         cause = match request {
           :on_draft(_, _) => ""
+          :apply_set(_) => " by a set"
           :hire_into(_, _) => " by a hire"
           :set_salary(_, _) => " by a salary"
           else => " by a departure"
@@ -135,6 +144,11 @@ test "the series that are played do reach the states that matter" {
     "rejected to pending",
     "approved and only overtaken",
     "pending and only overtaken",
+    "pending to pending by a set",
+    "a set fits",
+    "a set clashes",
+    "a set gets 200",
+    "a set gets 409",
   ] {
     expect events.has(event)
   }
@@ -144,6 +158,9 @@ fn send(client: TestClient, request: Request) -> Reply {
   match request {
     :write(changes) => client.post("/drafts", body_for(changes))
     :on_draft(id, action) => act(client, "/drafts/{id}", action)
+    :preview_set(ids) => client.get(joint_preview(ids.map(id => "/drafts/{id}")))
+    :apply_set(listed) =>
+      apply_rounds(client, listed.map(given => ("/drafts/{given.id}", given.round)))
     :hire(person) => client.post("/people", "\{\"people\":[{json.encode(person)}]}")
     :hire_into(vacancy, id) => client.post(
       "/vacancies/{vacancy}/hire",
@@ -237,16 +254,16 @@ fn compare_lists(plain: PlainService, clients: Map<Text, TestClient>) {
 
 data Comparison is Json { id: Text, before: Figures, after: Figures }
 
-fn compare_preview(reply: Reply, plain: PlainService, draft: PlainDraft) {
-  after = plain.outcome(draft) else {
+fn compare_preview(reply: Reply, plain: PlainService, ids: [Int]) {
+  after = plain.joint_outcome(ids) else {
     expect reply.int_at("clashes.size") > 0
     return
   }
 
   today = plain.company
   expect reply.int_at("clashes.size") == 0
-  expect json.decode<List<Requirement>>(reply.json_at("approvals"))
-    == today.requirements(draft.changes)
+  expect json.decode<List<Requirement>>(reply.json_at("approvals")) == ids.sorted()
+    .flat_map(id => today.requirements(plain.drafts[id].changes) else panic("it doesn't clash"))
   leaders =
     today.people.map(person => person.id).filter(id => is_leader(today, id) or is_leader(after, id))
   expect json.decode<List<Comparison>>(reply.json_at("leaders")).sorted_by(leader => leader.id[..])
@@ -277,6 +294,8 @@ fn draw_request(edit rng: Rng, plain: PlainService) -> (Text, Request) {
     return ("admin", request)
   }
 
+  if rng.below(6) == 0 { return draw_joint(edit rng, plain, open) }
+
   match rng.below(10) {
     0 => (
       if rng.below(4) == 0 { draw_person(edit rng, plain) } else { "admin" },
@@ -297,11 +316,33 @@ fn draw_request(edit rng: Rng, plain: PlainService) -> (Text, Request) {
   }
 }
 
+// Mostly, this applies all the approved drafts, if there are several.
+fn draw_joint(edit rng: Rng, plain: PlainService, open: [Int]) -> (Text, Request) {
+  var ids = open.filter(id => plain.drafts[id].status == :approved)
+  is_ready = ids.size > 1 and rng.below(4) > 0
+  if not is_ready {
+    ids = List.filled_by(1 + rng.below(3), _ => pick(edit rng, open))
+  }
+
+  if rng.below(10) == 0 { ids.push(1 + rng.below(plain.next_draft)) }
+  rng.shuffle(edit ids)
+
+  caller: Text = if rng.below(4) == 0 { draw_person(edit rng, plain) } else { "admin" }
+  if not is_ready and rng.below(3) > 0 { return (caller, :preview_set(ids)) }
+  listed = ids.map(id => InRound {
+    id,
+    round: (plain.drafts.get(id)?.round else 1) - Int(rng.below(12) == 0),
+  })
+
+  (caller, :apply_set(listed))
+}
+
 fn next_step(edit rng: Rng, plain: PlainService, draft: PlainDraft) -> (Text, Action) {
   is_sound = plain.outcome(draft) is not none
   match draft.status {
     :pending => (pick(edit rng, draft.waiting_for()), :approve(draft.round))
     :approved if rng.below(2) == 0 => ("admin", :apply(draft.round))
+    :approved if rng.below(12) == 0 => ("admin", :reject(draft.round))
     :approved if is_sound => ("admin", :preview)  // It waits, so that others overtake it.
     _ if not plain.may_plan(draft.author) or plain.departed.has(draft.author) => ("admin", :delete)
     _ if is_sound and not draft.changes.is_empty() => (draft.author, :submit)

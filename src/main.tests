@@ -569,19 +569,24 @@ test "a new salary sends a draft back just when it gains or loses a raise" {
   })
 }
 
-// The database is slow, so that the pay cut can land between any two of the other's statements.
-fn race_with_pay_cut(request: concurrent fn() -> Reply) -> Reply {
+// The database is slow, so that `other` can land between any two of the request's statements.
+fn race(request: concurrent fn() -> Reply, other: concurrent fn() -> Reply) -> (Reply, Reply) {
   set_peer("sql", :slow(100ms))
-  (reply, _) = tasks.all(
+  tasks.all(
     () => {
       wait(1s)
       request()
     },
     () => {
       wait(100ms * each(0..20))
-      set_salary("ed", 75_000)
+      other()
     },
   )
+}
+
+fn race_with_pay_cut(request: concurrent fn() -> Reply) -> Reply {
+  (reply, cut) = race(request, () => admin().patch("/people/ed", `{"salary":75000}`))
+  expect cut.status() == 204
   reply
 }
 
@@ -996,6 +1001,77 @@ test "a set's retry under the same key gets the first reply, and its vacancies a
   })
 }
 
+test "only personnel staff apply a set" {
+  with_server(() => {
+    cast = set_up_departments()
+    paths = [cast.agreed([transfer("ed", "cy")]), cast.agreed([transfer("fay", "cy")])]
+    expect apply_all(anonymous(), paths).status() == 401
+    for client in [cast.ada, cast.bo, cast.cy, cast.di, cast.ed] {
+      expect apply_all(client, paths).status() == 403
+    }
+
+    expect manager_of("ed") == "bo" and apply_all(admin(), paths).status() == 200
+  })
+}
+
+test "of two sets that share a draft, only one is applied, even at once" {
+  with_server(() => {
+    cast = set_up_departments()
+    common = cast.agreed([open_vacancy("di")])
+    others = ["ed", "fay"].map(person => cast.agreed([transfer(person, "cy")]))
+    replies = tasks.map_index(2, i => apply_all(cast.gus, [others[i], common]))
+    winner = replies.find_where(reply => reply.status() == 200) else panic("one is applied")
+    expect conflict_over(replies[1 - winner]) == "already_applied {common}"
+    expect progress(others[1 - winner]) == "approved 1 []"
+    expect cast.gus.get("/people?manager=cy").int_at("items.size") == 2
+    expect cast.gus.get("/vacancies").int_at("items.size") == 2
+  })
+}
+
+test "an edit that races with applying a set either stops all of it, or is refused" {
+  with_server(() => {
+    cast = set_up_departments()
+    paths = [cast.agreed([transfer("fay", "bo")]), cast.agreed([transfer("ed", "di")])]
+    (applying, editing) = race(
+      () => apply_all(cast.gus, paths),
+      () => cast.bo.put(paths[1], content([transfer("ed", "cy")])),
+    )
+    outcome = (applying.status(), editing.status(), manager_of("fay"), manager_of("ed"))
+    expect outcome == (200, 409, "bo", "di") or outcome == (409, 200, "di", "bo")
+  })
+}
+
+test "an approval that races with a set doesn't outlast being overtaken" {
+  with_server(() => {
+    cast = set_up_departments()
+    paths = [cast.agreed([transfer("fay", "bo")]), cast.agreed([transfer("ed", "di")])]
+    late = submit(cast.bo, [transfer("ed", "cy")])
+    (applying, _) = race(() => apply_all(cast.gus, paths), () => approve(cast.ada, late))
+    expect applying.status() == 200 and progress(late) == `pending 2 ["ada"]`
+  })
+}
+
+test "whatever fails, a set is applied whole or not at all, and a retry doesn't repeat it" {
+  set_time_limit(10m)
+  with_server(() => {
+    cast = set_up_company()
+    paths = [transfer("di", "cy"), open_vacancy("cy")].map(change => approved(cast.ada, [change]))
+    _ = approved(cast.ada, [transfer("di", "ada")])
+    _ = simulate(() => apply_all(cast.gus, paths))
+
+    parts_done = test_db.rows("""
+      select (select count(*) from draft where status <> 'approved') + (select count(*) from vacancy)
+        + (select count(*) from person where (id, manager) = ('di', 'cy'))
+      """)[0][0]
+    expect parts_done == "0" or parts_done == "5"
+
+    wait(1m)
+    is_applied = manager_of("di") == "cy"
+    expect apply_all(cast.gus, paths).status() == if is_applied { 409 } else { 200 }
+    expect cast.gus.get("/vacancies").int_at("items.size") == 1
+  })
+}
+
 // ## Joining and leaving
 
 test "someone can leave once nothing is under them, and loses their token and their id" {
@@ -1271,7 +1347,7 @@ test "no drawn series of large drafts takes an author over their limit, or refus
   with_server(() => series.play_large(seed))
 }
 
-type LongWrite = application | departure | recruitment
+type LongWrite = application | joint_application | departure | recruitment
 
 // A slow database stands in for a large company, since a statement takes none of a test's time.
 test "a change to the company that takes seconds gets through while a manager keeps submitting" {
@@ -1280,12 +1356,16 @@ test "a change to the company that takes seconds gets through while a manager ke
     cast = set_up_company()
     _ = apply(cast.gus, approved(cast.ada, [open_vacancy("cy")]))
     for _ in 0..20 { _ = submit(cast.ada, [open_vacancy("cy")]) }
+    set = List.filled_by(if write == :joint_application { 20 } else { 0 }, _ => approved(cast.bo, [
+      open_vacancy("ed"),
+    ]))
     busy = submit(cast.ada, [open_vacancy("bo")])
     path = approved(cast.bo, [transfer("flo", "di")])
     set_peer("sql", :slow(100ms))
     (reply, _) = tasks.all(
       () => match write {
         :application => apply(cast.gus, path)
+        :joint_application => apply_all(cast.gus, set)
         :departure => cast.gus.delete("/people/flo")
         :recruitment => cast.gus.post("/vacancies/1/hire", `{"id":"hal","name":"Hal"}`)
       },
@@ -1391,14 +1471,13 @@ fn set_up_department(name: Str) -> Customer {
   Customer {
     people: [head, worker],
     staff: [admin()],
-    staff_only: ["POST /drafts/:id/apply", "POST /joint/apply"],
+    staff_only: ["POST /drafts/:id/apply"],
     refused: [
       (worker, "/* except /people/* /healthz"),
       (worker, "POST PATCH DELETE /people/*"),
       (head, "POST PATCH DELETE /people/*"),
       (head, "POST /vacancies/*"),
       (head, "POST /drafts/:id/apply"),
-      (head, "POST /joint/apply"),
     ],
     never_changes: [
       ([head, worker], "select person::text from person order by id"),
@@ -1420,6 +1499,7 @@ test "managers can't change the company or reach each other's drafts, and report
       :shared("/leaders"),
       :shared_reply("GET /drafts/:id/preview"),
       :shared_reply("GET /joint/preview"),
+      :untested("POST /joint/apply"),  // No manager may use it, so a scene tries it in each role.
     ],
     read_rows: test_db.rows,
   )

@@ -66,6 +66,9 @@ fn apply(staff: Personnel, edit tx: Tx, set: DraftSet, rounds: [Int]) -> List<Dr
   now = Clock.now()
   var applied = List<Draft>()
   for at, before in set.drafts {
+    invariant every done in set.drafts[..at] { done.is_approved_in(today) }
+    invariant every done in set.drafts[..at] { draft.is_saved_as_applied(done) }
+
     var after = copy before
     after.review.apply(rounds[at], required[at]) catch refusal { fail draft.error_for(refusal) }
     after.applied_by = staff.id
@@ -74,6 +77,7 @@ fn apply(staff: Personnel, edit tx: Tx, set: DraftSet, rounds: [Int]) -> List<Dr
     applied.push(after)
   }
 
+  prove set.is_approved_in(today)
   draft.change_company(
     staff,
     edit tx,

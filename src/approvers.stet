@@ -3,7 +3,7 @@
 import json { Json }
 import ./changes { Change, FillVacancy }
 import ./chart { Chart, Company }
-import ./outcome { is_outcome }
+import ./outcome { is_placed_by }
 import ./records { Person, PersonId }
 import ./tree { Tree }
 
@@ -163,14 +163,14 @@ pub spec fn is_pay_agreed(today: Chart, after: Person, agreed: Set<Text>) -> Boo
   }
 }
 
-// Pay only goes up by filling a vacancy, so the approvals that are required are enough for it.
+// The approvals that a draft requires are enough for the pay of someone whom it puts in a vacancy.
 pub proof fn approvals_cover_pay(
   today: Company,
   changes: [Change],
   agreed: Set<Text>,
   after: Person,
 ) {
-  require any before in today.chart.people { is_outcome(today, changes, before, after) }
+  require any change in changes { is_placed_by(today, change, after) }
   claim if required(today, changes) is some(requirements)
       and (every needed in requirements { agreed.has(needed.approver) }) {
     is_pay_agreed(today.chart, after, agreed)

@@ -6,10 +6,58 @@ import ./records { PersonId }
 // Returns the changes as if one draft had them all. The giving and the receiving head often list
 // the same transfer, so that counts once. A repeat within a draft is kept, so that it clashes.
 pub fn combine(drafts: [List<Change>]) -> List<Change> {
+  // No change is lost, and none is made up.
+  claim every change: Change {
+    result.has(change) == any changes in drafts { changes.has(change) }
+  }
+
+  // Any that isn't a transfer happens as often as it's listed.
+  claim every change: Change {
+    if change is not :transfer(_) {
+      copies(change, result) == drafts.sum(changes => copies(change, changes))
+    }
+  }
+
+  claim if drafts.size == 1 { result == drafts[0] }
+
   var combined = List<Change>(), earlier = Set<Transfer>()
-  for changes in drafts {
+  for position, changes in drafts {
+    invariant every each: Change {
+      combined.has(each) == any done in drafts[..position] { done.has(each) }
+    }
+
+    invariant every each: Transfer {
+      if earlier.has(each) { combined.has(:transfer(each)) }
+    }
+
+    invariant every each: Change {
+      if each is not :transfer(_) {
+        copies(each, combined) == drafts[..position].sum(done => copies(each, done))
+      }
+    }
+
+    invariant if position == 0 { combined.is_empty() }
+    invariant if position == 1 { combined == drafts[0] }
+
+    spec start = combined
     var own = Set<Transfer>()
-    for change in changes {
+    for index, change in changes {
+      invariant every each: Change {
+        combined.has(each) == (start.has(each) or changes[..index].has(each))
+      }
+
+      invariant every each: Transfer {
+        if own.has(each) { combined.has(:transfer(each)) }
+      }
+
+      invariant every each: Change {
+        if each is not :transfer(_) {
+          copies(each, combined) == copies(each, start) + copies(each, changes[..index])
+        }
+      }
+
+      invariant if position == 0 { combined == changes[..index] }
+
       if change is :transfer(transfer) {
         if own.has(transfer) or not earlier.has(transfer) { combined.push(change) }
         own.add(transfer)
@@ -23,6 +71,8 @@ pub fn combine(drafts: [List<Change>]) -> List<Change> {
 
   combined
 }
+
+spec fn copies(change: Change, changes: [Change]) -> Int { changes.count(each => each == change) }
 
 // Returns, for each clash, the ascending positions of the drafts with a change that's part of it.
 pub fn parties_to(clashes: [Clash], drafts: [List<Change>]) -> List<List<Size>> {

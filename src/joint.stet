@@ -8,6 +8,7 @@ import ./changes { Change, count_changes }
 import ./chart { Company }
 import ./combining { combine, parties_to }
 import ./draft { Draft }
+import ./outcome { is_outcome, is_placed_by }
 import ./plan { Clash, Plan }
 import ./records { Person }
 import ./review { Refusal }
@@ -56,14 +57,31 @@ pub fn DraftSet.check(self, check_state: fn(Draft) fails Refusal) {
   }
 }
 
-fn DraftSet.lists(self) -> List<List<Change>> { @drafts.map(member => member.changes.value) }
+fn DraftSet.lists(self) -> List<List<Change>> {
+  claim result.size == @drafts.size
+  claim every at, member in @drafts { result[at] == member.changes.value }
 
-pub fn DraftSet.changes(self) -> List<Change> { combine(@lists()) }
+  @drafts.map(member => member.changes.value)
+}
+
+pub fn DraftSet.changes(self) -> List<Change> {
+  claim every change: Change {
+    result.has(change) == any member in @drafts { member.changes.value.has(change) }
+  }
+
+  claim if @drafts.size == 1 { result == @drafts[0].changes.value }
+
+  combine(@lists())
+}
 
 // Fails with 409 if the changes clash.
 pub fn DraftSet.plan(self, today: Company) -> Plan {
   claim if succeeds and @is_approved_in(today) {
     every after in result.chart.people { @is_pay_agreed(today, after) }
+  } by {
+    prove every after in result.chart.people { @is_pay_agreed(today, after) } by {
+      one_draft_covers_pay(self, today, @changes(), after)
+    }
   }
 
   draft.plan_for(today, @changes())
@@ -80,6 +98,25 @@ pub spec fn DraftSet.is_pay_agreed(self, today: Company, after: Person) -> Bool 
   after.salary <= today.chart.people[place].salary or any member in @drafts {
     (any change in member.changes.value { change.moves(after.id) })
       and approvers.is_pay_agreed(today.chart, after, member.review.approved_by)
+  }
+}
+
+// Pay only goes up by filling a vacancy, which is a change of one of the drafts.
+proof fn one_draft_covers_pay(set: DraftSet, today: Company, changes: [Change], after: Person) {
+  require set.is_approved_in(today)
+  require every change in changes {
+    any member in set.drafts { member.changes.value.has(change) }
+  }
+
+  require any before in today.chart.people { is_outcome(today, changes, before, after) }
+  claim set.is_pay_agreed(today, after)
+
+  prove every member in set.drafts {
+    if any change in member.changes.value { is_placed_by(today, change, after) } {
+      approvers.is_pay_agreed(today.chart, after, member.review.approved_by)
+    }
+  } by {
+    approvers.approvals_cover_pay(today, member.changes.value, member.review.approved_by, after)
   }
 }
 

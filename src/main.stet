@@ -28,14 +28,18 @@ import ./tokens
 claim before company.reorganize(_, _, _, _) inside db.change { Review.apply returned _ }
 
 // It's the plan of a set of stored drafts, for the company as it was last read in that transaction.
-// A single draft is a set of one. Everyone who has to approve each in that company has done so.
+// A single draft is a set of one.
 claim before company.reorganize(_, _, today, planned) inside db.change {
   last company.load returned loaded
     and identical(loaded, today)
     and last joint.find_for_staff returned set
-    and set.is_approved_in(today)
     and Plan.of(today, set.changes()) returns expected
     and identical(planned, expected)
+}
+
+// Everyone who has to approve each of those drafts in that company has done so.
+claim before company.reorganize(_, _, today, _) inside db.change {
+  last joint.find_for_staff returned set and set.is_approved_in(today)
 }
 
 // Whatever kind of change does it, nobody's pay goes up unless the manager of their move's approver

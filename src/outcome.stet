@@ -39,6 +39,14 @@ pub spec fn takes_job(person: Person, vacancy: Opening?) -> Bool {
   vacancy is some(opening) and person.title == opening.title and person.salary == opening.salary
 }
 
+// Whether `change` has this person fill a vacancy, whose place and job they have.
+pub spec fn is_placed_by(today: Company, change: Change, after: Person) -> Bool {
+  change is :fill_vacancy(fill)
+    and fill.person == after.id
+    and takes_job(after, today.vacancies.get(fill.vacancy))
+    and after.manager == change.destination(today)
+}
+
 // A leader has the team that they start, or else the one that they had, unless it's disbanded.
 spec fn has_right_team(changes: [Change], before: Person, after: Person) -> Bool {
   starts = any change in changes { change is :new_team(team) and team.leader == before.id }

@@ -39,6 +39,10 @@ pub fn count_changes(changes: [Change]) -> Int {
 
 // The people whom it moves, without the reports who go along with them.
 pub fn Change.movers(self) -> List<PersonId> {
+  claim every id: Text {
+    @moves(id) == any person in result { person == id }
+  }
+
   match self {
     :transfer(transfer) => [transfer.person]
     :make_top(top) => [top.person]

@@ -119,6 +119,8 @@ pub fn change_salary(staff: Personnel, edit tx: Tx, person: PersonId, write: fn(
 }
 
 fn follow_company(staff: Personnel, edit tx: Tx, reassigned: Set<Text>) {
+  claim before Draft.follow(_, _, given) { identical(given, reassigned) }
+
   rows = access.drafts_for_staff(staff)
   submitted =
     tx.all<Int>("select id from {rows} where status in ('pending', 'approved') order by id")
@@ -145,7 +147,7 @@ fn send_back(staff: Personnel, edit tx: Tx, ids: [Int], reassigned: Set<Text> = 
   for id in ids {
     before = row.required(tx.find<Draft>(rows, id))
     var after = copy before
-    after.review.follow(before.approvers_in(today), before.movers_among(reassigned))
+    after.follow(today, reassigned)
     tx.save(rows, before, after)
   }
 }
@@ -166,11 +168,39 @@ pub fn Draft.approvers_in(self, today: Company) -> Required? {
   }
 }
 
+fn Draft.follow(edit self, today: Company, reassigned: Set<Text>) {
+  // An overtaken draft keeps none of its approvals, so it can't be applied on them.
+  claim every id: Text {
+    if (old @review).is_submitted() and reassigned.has(id) and (old self).moves(id) {
+      @review.status is :pending | :outdated and @review.approved_by.is_empty()
+    }
+  }
+
+  @review.follow(@approvers_in(today), @movers_among(reassigned))
+}
+
+pub spec fn Draft.moves(self, id: Str) -> Bool {
+  any change in @changes.value { change.moves(id) }
+}
+
 fn Draft.movers_among(self, people: Set<Text>) -> Set<Text> {
+  claim every id: Text { result.has(id) == (people.has(id) and @moves(id)) }
+
   var found = Set<Text>()
   if people.is_empty() { return found }
-  for change in @changes.value {
-    for person in change.movers() {
+  for index, change in @changes.value {
+    invariant every id: Text {
+      found.has(id) == (people.has(id) and any done in @changes.value[..index] { done.moves(id) })
+    }
+
+    spec earlier = found
+    movers = change.movers()
+    for at, person in movers {
+      invariant every id: Text {
+        found.has(id)
+          == (earlier.has(id) or (people.has(id) and any done in movers[..at] { done == id }))
+      }
+
       if people.has(person) { found.add(person) }
     }
   }

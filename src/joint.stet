@@ -96,7 +96,7 @@ pub spec fn DraftSet.is_approved_in(self, today: Company) -> Bool {
 pub spec fn DraftSet.is_pay_agreed(self, today: Company, after: Person) -> Bool {
   place = today.chart.place_of(after.id) else return false
   after.salary <= today.chart.people[place].salary or any member in @drafts {
-    (any change in member.changes.value { change.moves(after.id) })
+    member.moves(after.id)
       and approvers.is_pay_agreed(today.chart, after, member.review.approved_by)
   }
 }

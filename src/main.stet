@@ -18,6 +18,7 @@ import ./draft
 import ./drafting
 import ./joint
 import ./leaders
+import ./outcome { is_reassigned }
 import ./people
 import ./plan { Plan }
 import ./preview
@@ -66,6 +67,17 @@ claim never uses access.people_for_admin except [tokens.replace_token, tokens.re
 claim before access.places_for_staff(_) inside draft.run_write { true }
 claim before access.vacancies_for_staff(_) inside draft.run_write { true }
 claim never uses draft.run_write except [draft.change_company]
+
+// Drafts are overtaken by just the people whom a reorganization in that transaction has reassigned.
+claim before draft.follow_company(_, _, reassigned) inside db.change {
+  if company.reorganize called {
+    last company.reorganize(_, _, today, planned) returned _ and every id: Text {
+      reassigned.has(id) == is_reassigned(today, planned.chart.people, id)
+    }
+  } else {
+    reassigned.is_empty()
+  }
+}
 
 // An approval is only ever recorded in the name of the caller.
 claim before Review.approve(_, approver, _) inside db.change {

@@ -70,3 +70,15 @@ pub spec fn has_right_vacancies(changes: [Change], opened: [Opening], ended: Set
       ended.has(vacancy) == any change in changes { change.ends(vacancy) }
     }
 }
+
+// Whether someone has another manager, title or salary among `people` than they have today.
+pub spec fn is_reassigned(today: Company, people: [Person], id: Str) -> Bool {
+  place = today.chart.place_of(id) else return false
+  before = today.chart.people[place]
+  any after in people {
+    after.id == id
+      and (after.manager != before.manager
+        or after.title != before.title
+        or after.salary != before.salary)
+  }
+}

@@ -3,7 +3,7 @@
 import json { Json }
 import ./changes { Change }
 import ./chart { Chart, Company, Flaw }
-import ./outcome { has_right_vacancies, is_outcome, takes_job }
+import ./outcome { has_right_vacancies, is_outcome, is_reassigned, takes_job }
 import ./records { Name, Opening, Person, PersonId }
 
 part proofs/plan
@@ -68,8 +68,14 @@ pub fn Plan.openings(self, today: Company) -> List<Opening> {
 
 // The people whose own manager, title or salary it changes.
 pub fn Plan.reassigned(self, today: Company) -> Set<Text> {
+  claim every id: Text { result.has(id) == is_reassigned(today, @chart.people, id) }
+
   var ids = Set<Text>()
-  for after in @chart.people {
+  for place, after in @chart.people {
+    invariant every id: Text {
+      ids.has(id) == is_reassigned(today, @chart.people[..place], id)
+    }
+
     before = today.chart.people[today.chart.place_of(after.id) else panic("a draft adds nobody")]
     if after.manager != before.manager
         or after.title != before.title

@@ -74,7 +74,7 @@ pub fn Review.submit(edit self, required: Required, waiting: Int) {
       and required.approvers.size > 0
       and waiting <= 20_000)
   claim if fails { identical(self, old self) }
-  claim if succeeds { @is_new_round(old self, required) }
+  claim if succeeds { @is_new_round(old self, required) and @overtaken.is_empty() }
 
   @check_can_submit()
   if required.approvers.is_empty() { fail Refusal.empty_draft }
@@ -112,7 +112,9 @@ pub fn Review.follow(edit self, required: Required?, overtaken: Set<Text> = Set(
       or (required == some(old @required) and overtaken.is_empty()) {
     identical(self, old self)
   } else if required is some(changed) {
-    @is_new_round(old self, changed)
+    @is_new_round(old self, changed) and every id: Text {
+      @overtaken.has(id) == ((old @overtaken).has(id) or overtaken.has(id))
+    }
   } else {
     @status == :outdated
   }
@@ -141,7 +143,7 @@ pub fn Review.apply(edit self, round: Int, required: Required) {
 
 spec fn Review.is_new_round(self, earlier: Review, required: Required) -> Bool {
   @status == :pending
-    and @round > earlier.round
+    and @round == earlier.round + 1
     and @required == required
     and @approved_by.is_empty()
 }

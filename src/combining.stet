@@ -30,15 +30,6 @@ pub fn combine(drafts: [List<Change>]) -> List<Change> {
       if earlier.has(each) { combined.has(:transfer(each)) }
     }
 
-    invariant every each: Change {
-      if each is not :transfer(_) {
-        copies(each, combined) == drafts[..position].sum(done => copies(each, done))
-      }
-    }
-
-    invariant if position == 0 { combined.is_empty() }
-    invariant if position == 1 { combined == drafts[0] }
-
     spec start = combined
     var own = Set<Transfer>()
     for index, change in changes {

@@ -68,6 +68,7 @@ fn apply(staff: Personnel, edit tx: Tx, set: DraftSet, rounds: [Int]) -> List<Dr
   for at, before in set.drafts {
     invariant every done in set.drafts[..at] { done.is_approved_in(today) }
     invariant every done in set.drafts[..at] { draft.is_saved_as_applied(done) }
+    invariant at == 0 or draft.was_last_save_applied()
 
     var after = copy before
     after.review.apply(rounds[at], required[at]) catch refusal { fail draft.error_for(refusal) }
@@ -77,7 +78,7 @@ fn apply(staff: Personnel, edit tx: Tx, set: DraftSet, rounds: [Int]) -> List<Dr
     applied.push(after)
   }
 
-  prove set.is_approved_in(today)
+  prove set.is_approved_in(today)  // for the claims in main.stet
   draft.change_company(
     staff,
     edit tx,

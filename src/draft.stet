@@ -40,10 +40,18 @@ pub fn save_for_staff(staff: Personnel, edit tx: Tx, before: Draft, after: Draft
   tx.save(access.drafts_for_staff(staff), before, after)
 }
 
+pub spec fn was_read(stored: Draft) -> Bool {
+  any find_for_staff returned found { identical(found, stored) }
+}
+
 pub spec fn is_saved_as_applied(found: Draft) -> Bool {
   any save_for_staff(_, _, before, after) returned _ {
     identical(before, found) and after.id == found.id and after.review.status == :applied
   }
+}
+
+pub spec fn was_last_save_applied() -> Bool {
+  last save_for_staff(_, _, _, after) returned _ and after.review.status == :applied
 }
 
 // All that's kept of a write for its retries, since a draft can be large and its writes are cheap

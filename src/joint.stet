@@ -38,7 +38,18 @@ pub fn find(caller: Planner, edit tx: Tx, ids: DraftIds) -> DraftSet {
 }
 
 pub fn find_for_staff(staff: Personnel, edit tx: Tx, ids: DraftIds) -> DraftSet {
-  DraftSet { drafts: ids.ascending.map(id => draft.find_for_staff(staff, edit tx, Id<Drafts>(id))) }
+  claim if succeeds {
+    every member in result.drafts { draft.was_read(member) }
+  }
+
+  var drafts = List<Draft>()
+  for id in ids.ascending {
+    invariant every member in drafts { draft.was_read(member) }
+
+    drafts.push(draft.find_for_staff(staff, edit tx, Id<Drafts>(id)))
+  }
+
+  DraftSet { drafts }
 }
 
 // Fails with 409 for the lowest draft that `check_state` refuses, or else if the set is too large.

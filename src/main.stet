@@ -54,6 +54,7 @@ claim before company.reorganize(_, _, today, planned) inside db.change {
 claim before company.reorganize(_, _, _, _) inside db.change {
   last joint.find_for_staff returned set
     and every found in set.drafts { draft.is_saved_as_applied(found) }
+    and draft.was_last_save_applied()
 }
 
 // Only these functions write to people's rows, and only the first two are meant to move or remove

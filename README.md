@@ -1,6 +1,6 @@
 # Reorganization Drafts
 
-An HTTP service, on Postgres, that keeps a company's reporting lines. Managers draft transfers, vacancies and new teams, and compare the headcount, payroll and layers that each leader would have. The lowest manager above both ends of each move approves it, and so does their own manager if the move brings a raise. Personnel staff then apply the whole draft in one step.
+An HTTP service, on Postgres, that keeps a company's reporting lines. Managers draft transfers, vacancies and new teams, and compare the headcount, payroll and layers that each leader would have. The lowest manager above both ends of each move approves it, and so does their own manager if the move brings a raise. Personnel staff then apply the whole draft, or several drafts together, in one step.
 
 **Warning: any manager can work out anyone's salary,** even that of the person at the top. Every manager sees the payroll under every leader, so they only have to draft that person's transfer and read its preview.
 
@@ -34,6 +34,8 @@ call "$ADMIN_TOKEN" /drafts/1/apply --json '{"round": 1}'
 
 When you upgrade from a build that had no approval for raises, stop all of its copies first, since they'd apply a raise without one. That build won't start on the database afterward. The first start sends back the raises that were waiting, which took 10 s for 600,000 of them.
 
+Likewise, stop all copies of a build from before overtaken drafts, since they'd let one keep its approvals. That build won't start afterward either.
+
 ## The API
 A *manager* is anyone with a report, or the person at the top. *Personnel* are those whose tokens say so, and the admin.
 
@@ -55,6 +57,8 @@ A *manager* is anyone with a report, or the person at the top. *Personnel* are t
 | `POST /drafts/:id/approve` | approvers | Takes `{round}` |
 | `POST /drafts/:id/reject` | approvers, personnel | Takes `{round, reason}` |
 | `POST /drafts/:id/apply` | personnel | Takes `{round}` |
+| `GET /joint/preview?drafts=3,5` | personnel, and managers who may see every draft listed | Previews a set of drafts together. Takes `changed_only=true` |
+| `POST /joint/apply` | personnel | Applies `{drafts: [{id, round}]}`, all or none, and returns `{applied}`, their ids in ascending order |
 | `GET /healthz` | anyone | Says that the server is up |
 
 | A change's `type` | Its fields | What it does |
@@ -71,6 +75,8 @@ A draft's status goes from `editing` to `pending`, `approved` and `applied`. It 
 
 Filling a vacancy that pays more than the person earns now is a *raise*. It also needs the manager of its move's approver, unless that approver is at the top. The preview lists that straight after the move's approval, with `"raise": true`. A submitted draft goes back when it gains or loses such an approval, as it can when personnel staff change a salary.
 
+A submitted draft is *overtaken* when applying another draft, or a set, changes the manager, title or salary of someone whom it moves. Going along with one's manager isn't a move, and editing someone's details overtakes nothing. The draft goes back for approval, even if its approvers are the same, unless it has become `outdated`. While it's `pending` or `approved`, its `overtaken` lists all such people since it was last submitted, if there are any.
+
 One author's `pending` and `approved` drafts can hold 20,000 changes in all, counting each member of a new team. A submission that would go over gets 409 `too_many_waiting`.
 
 The company as a whole has no such limit. But applying a draft, hiring into a vacancy and recording a departure each look at every waiting change, while other writes wait, and fail with 503 after 30 s. Personnel staff can then reject or delete some drafts. This was measured on four cores, with drafts of 10,000 transfers:
@@ -80,23 +86,40 @@ The company as a whole has no such limit. But applying a draft, hiring into a va
 | 21,000 people, ten to a manager | 0.5 s | 5 s | 18 million, or 900 authors at their limit |
 | 100,000 people in two chains, the slowest shape | 2 s | 17 s | 5 million, or 250 authors |
 
-Lists of people, vacancies and drafts take `?limit=` and `?after=`, and return `{items, next}`. An error is `{error, code?}`. A write, other than issuing a token, can be retried for a day under an `Idempotency-Key` header. The reply to a write shows the draft as it then is, even on a retry. If that can't be shown, as when it has since been deleted, the reply is 409 `already_done`, and the write was made.
+Lists of people, vacancies and drafts take `?limit=` and `?after=`, and return `{items, next}`. An error is `{error, code?, field?}`. A write, other than issuing a token, can be retried for a day under an `Idempotency-Key` header. The reply to a write shows the draft as it then is, even on a retry. If that can't be shown, as when it has since been deleted, the reply is 409 `already_done`, and the write was made.
+
+### Several drafts together
+A *set* is 1 to 50 different drafts, listed in any order. Their changes happen at once, as one draft's would, taken in order of draft id, and only the whole is judged for clashes. The same `transfer` in several drafts counts as one move. Each draft needs just the approvals that it needs alone.
+
+A joint preview has a preview's form. Each approval also has its `draft`, within which its `change` counts. Each clash also has `drafts`, those with a change that's part of it. When a set is applied, its drafts get the same `applied_by` and `applied_at`. Other submitted drafts, and the quota on vacancies, are looked at once, against the final company.
+
+After 401 and 403, both routes give the first of these that fits:
+1. 400, if the list isn't a set.
+2. 404, if any draft doesn't exist or is hidden from the caller.
+3. 409 for the lowest draft in the wrong state, with its id as text in `field`. The code is `already_applied` or, for applying, `not_submitted`, `old_round` or `not_approved`.
+4. 409 `too_many_changes`, if the drafts hold over 50,000 changes, each counted as for its own limit.
+5. For applying, 409 `clash`, `approvers_changed` or `too_many_vacancies`.
+
+With 50,000 moves in a company of 100,000, a joint preview took about 1 s, and applying about 5 s.
 
 ## What's proved, and what isn't
 **Proved, of what's worked out in memory:**
 - If a draft has no clashes, the company that it works out has the same people, each with exactly one chain of managers to the top. Whoever moves is under the manager named, and whoever fills a vacancy has its title and salary. Teams and vacancies start and end as the draft says. Nothing else about anyone changes.
+- The same holds for a set, whose changes are just those of its drafts. None is lost or made up, any that isn't a transfer happens as often as it's listed, and a set of one has exactly its draft's changes.
 - A leader's direct reports are the people who have them as manager. Their headcount is those plus the headcounts of those reports, with nobody missed or counted twice. Their payroll is those people's salaries, and their layers are the longest chain beneath them.
 - When a draft's approvers are listed, every move in it is put to the lowest manager above both of its ends, or to the person at the top if it's a move to or from the top. Only the person at the top approves their own move. A change to a leader's vacancies or team is put to that leader's manager, or to the top if they have none. A raise is also put to the manager of its move's approver, if there is one. No other approval is asked for.
 - A draft can be marked as applied only if everyone who's required has approved it in its current round. Given a different list of approvers or of raises, a submitted draft starts a new round with no approvals.
+- Given the people whose manager, title or salary has changed, a submitted draft that moves any of them becomes pending or outdated, with no approvals. Going back adds just one to its round.
 - Given the number of changes that its author would have waiting, a draft that could otherwise be submitted is refused just when that's over 20,000. Counting them is only tested.
 
 **Proved, of every route, including any that are added:**
-- The function that saves a reorganization is only given the plan of a stored draft, for the company as it was last read in the same transaction. Everyone who has to approve that draft in that company has done so, and it has been saved as applied.
-- Nobody's pay is higher in that plan than in that company, unless the manager of their move's approver has approved the draft, or that approver is at the top.
+- The function that saves a reorganization is only given the plan of a stored draft or a set of them, for the company as it was last read in the same transaction. Everyone who has to approve each of those drafts in that company has done so, and each has been saved as applied.
+- Nobody's pay is higher in that plan than in that company, unless the manager of their move's approver has approved the draft that moves them, or that approver is at the top.
 - An approval is only recorded in the caller's name.
 - Any write to vacancies, any reorganization and any departure is followed by a look at the submitted drafts, unless it fails. Besides those, only hiring, changing details and the two token routes can get people's rows for writing.
+- To find overtaken drafts, that look is given just the people whose manager, title or salary the plan has changed, or nobody if no plan was saved.
 
-These proofs stop at the SQL. They say which functions are called, and with what, but not what a statement reads or writes, or what's put in a reply. A new function in src/access.stet that hands out writable rows would need a claim of its own in src/main.stet. Those about the saved plan assume that working out a plan and its approvers returns.
+These proofs stop at the SQL. They say which functions are called, and with what, but not what a statement reads or writes, or what's put in a reply. A new function in src/access.stet that hands out writable rows would need a claim of its own in src/main.stet. Those about the saved plan assume that working out a set's changes, its plan and its approvers returns.
 
 **Checked at run time:**
 - Before a draft's transaction commits, the saved company is read back, and has to be one tree.
@@ -104,10 +127,11 @@ These proofs stop at the SQL. They say which functions are called, and with what
 
 **Only tested:**
 - That a draft is refused just when it clashes, which clashes are listed, that its approvers can be listed whenever all that it names exists, and the figures for vacancies. Drawn companies and drafts are compared with a plain version, in src/plain.tests.
-- That the rows which are saved match the plan and its preview, that the look at the submitted drafts sends back the right ones, and that no other write moves anyone. src/series.tests takes the server and a plain version through 24 series of 150 requests, with five drafts open at once.
+- That a shared transfer counts once, which drafts a clash names, that a set's order doesn't matter, and a set's limits and order of refusals.
+- That the rows which are saved match the plan and its preview, single or joint, that the look at the submitted drafts sends back the right ones, what `overtaken` shows, and that no other write moves anyone. src/series.tests takes the server and a plain version through 24 series of 180 requests, with five drafts open at once.
 - That a new salary sends back the right drafts, even in a race with submitting or applying, and that the first start after an upgrade does.
 - Which drafts count as an author's waiting changes, and for how many. Drawn series of large drafts are compared with the plain version.
 - Who may see and do what. Besides those series, every route is tried in each role, and with a token that ends while the request is on its way. Scenes are also played twice, with different pay or with and without a draft, and those who may not see that have to get the same replies. How long a reply takes isn't compared.
-- Races, crashes and retries. test/largest.py takes 100,000 people and drafts of 10,000 changes through the built server, and test/waiting.py has twelve managers submit all that they may. How long the work takes isn't proved.
+- Races, crashes and retries, and that a draft or a set is applied whole or not at all through them. test/largest.py takes 100,000 people and drafts of 10,000 changes through the built server, test/joint.py does so for sets of 50,000, and test/waiting.py has twelve managers submit all that they may. How long the work takes isn't proved.
 
 NOTES.md has the open questions, the limits and the smaller rules.

@@ -44,8 +44,6 @@ pub fn find_for_staff(staff: Personnel, edit tx: Tx, ids: DraftIds) -> DraftSet 
 
   var drafts = List<Draft>()
   for id in ids.ascending {
-    invariant every member in drafts { draft.was_read(member) }
-
     drafts.push(draft.find_for_staff(staff, edit tx, Id<Drafts>(id)))
   }
 

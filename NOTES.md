@@ -1,7 +1,8 @@
 # Notes
 
 ## Open questions about the spec
-None.
+- **May a deputy approve their own move?** The ticket on deputies makes no exception, but rule 3 forbids it, and the rule is kept. A deputy gets 403 `not_an_approver` for a manager who has to approve that deputy's own move or raise, so such a draft waits for the manager, or for another deputy.
+- **May one person give both approvals of someone else's raise?** For now they may. If Ada names Bo, he can approve a move as himself and its raise for her, even in his own draft, and `by_deputy` shows that. Rule 8 holds, since the second approval is Ada's, but nobody else has looked at the raise.
 
 ## Rules that must always hold
 1. Everyone has exactly one chain of managers to the top, whatever drafts are applied, and in whatever order.
@@ -9,7 +10,7 @@ None.
 3. Each move is approved by the lowest manager above both of its ends. Nobody but the person at the top approves their own move.
 4. Nothing moves until everyone who has to approve the draft, as it and the company now stand, has done so. If those people change, it goes back for approval.
 5. Only personnel staff apply a draft. It's applied whole or not at all, only once, and with the result that its preview shows.
-6. A draft is seen only by its author, its approvers and personnel staff. Someone who is neither a manager nor personnel staff sees no pay but their own.
+6. A draft is seen only by its author, its approvers and personnel staff, and by its approvers' deputies while it's `pending` or `approved`. Someone who is neither a manager nor personnel staff sees no pay but their own.
 7. Once a token has ended, no request with it starts work, even one that was already on its way. One that's already running may finish.
 8. No draft raises someone's pay without the approval of the manager above the move's approver, if there is one, as pay and reporting lines stand when it's applied.
 9. A submitted draft always shows the approvals that it needs now.
@@ -17,6 +18,8 @@ None.
 11. A set of drafts is applied whole or not at all, with the result that its joint preview shows, in whatever order it's listed.
 12. Every rule that holds for applying one draft holds for a set, and is checked as strongly.
 13. An overtaken draft is never applied on its earlier approvals.
+14. An approval counts as a manager's only if they gave it, or their deputy at that moment did, and the draft shows which.
+15. Once the arrangement ends, the former deputy can see and do only what they could without it.
 
 ## Other rules
 - Every manager sees the payroll under every leader.
@@ -40,6 +43,10 @@ None.
 - A clash's `drafts` are all those that name its unknown person, end its vacancy, start or disband its team (whichever clashed), or else move one of its `people`. A shared transfer counts for each draft that has it.
 - If a set is refused with `approvers_changed`, each of its drafts whose approvers have changed goes back, and the others keep their approvals.
 - An approver approves the whole draft, and may still reject it until it's applied. A rejection's reason is shown until the next submission.
+- A manager can be the deputy of several others, and two can be each other's. A deputy isn't asked first, and the manager needn't be away.
+- A deputy whom a draft moves can still see it, and approve it for a manager who doesn't have to approve that move or its raise. Going along with one's own manager isn't a move.
+- An arrangement outlasts either of the two ceasing to be a manager. The deputy has no rights by it until they're a manager again, even if they're personnel staff. Whoever named them can still end it.
+- On the routes for deputies, 403 comes before 400 and 404.
 - Drafts are numbered in order, so a manager can tell from a new one's id how many have been started, though nothing about them.
 - An applied draft is kept for good, and has no preview.
 - Someone who stops being a manager loses an author's rights, and can no longer reach drafts unless they're personnel staff. Any that they've submitted carry on.

@@ -94,17 +94,21 @@ pub Planner is verbs.Caller<Bearer> {
 
   fn admit(take by: SignedIn<Bearer>, _given: (), edit tx: Tx) -> Planner {
     Employee { id, is_personnel } = Employee.admit(by, (), edit tx)
-    is_manager = tx.one<Text>("""
-      select id from {people()}
-      where manager = {id} or (id = {id} and manager is null) limit 1
-      """)
-      is not none
-    if not is_manager and not is_personnel {
+    planner = Planner { id, is_manager: is_manager(edit tx, id), is_personnel }
+    if not planner.is_manager and not is_personnel {
       fail error.forbidden("only managers and personnel staff may do this")
     }
 
-    Planner { id, is_manager, is_personnel }
+    planner
   }
+}
+
+pub fn is_manager(edit tx: Tx, id: Str) -> Bool {
+  tx.one<Text>("""
+    select id from {people()}
+    where manager = {id} or (id = {id} and manager is null) limit 1
+    """)
+    is not none
 }
 
 pub fn Planner.check_is_manager(self) {
@@ -169,6 +173,51 @@ pub fn vacancies_for_staff(_: Personnel) -> sql.Writable<Vacancies, sql.Everyone
   Vacancies.rows()
 }
 
+// Each row has a manager and the deputy whom they've named.
+pub type Arrangements {}
+
+Arrangements is tables.Shared {
+  name = "arrangement"
+  fixed = ["manager"]
+}
+
+pub fn arrangements() -> sql.Rows<Arrangements> { Arrangements.rows().read_only() }
+
+fn arrangement_of(manager: Str) -> sql.Writable<Arrangements, sql.Everyone> {
+  Arrangements.rows().restrict_to("manager = {manager}")
+}
+
+pub fn arrangement_to_make(
+  caller: Planner,
+  manager: Str,
+) -> sql.Writable<Arrangements, sql.Everyone> {
+  if caller.id != manager {
+    fail error.forbidden("a manager names only their own deputy")
+  }
+
+  caller.check_is_manager()
+  arrangement_of(manager)
+}
+
+pub fn arrangement_to_end(
+  caller: Employee,
+  manager: Str,
+) -> sql.Writable<Arrangements, sql.Everyone> {
+  if caller.id != manager and not caller.is_personnel {
+    fail error.forbidden("only that person and personnel staff may do this")
+  }
+
+  arrangement_of(manager)
+}
+
+// Those that end when `leaver` leaves.
+pub fn arrangements_with(
+  _: Personnel,
+  leaver: PersonId,
+) -> sql.Writable<Arrangements, sql.Everyone> {
+  Arrangements.rows().where("manager = {leaver} or deputy = {leaver}")
+}
+
 pub type Drafts {}
 
 Drafts is tables.Shared {
@@ -200,7 +249,7 @@ Rechecks is tables.Shared { name = "recheck" }
 
 pub fn rechecks(_: Personnel) -> sql.Writable<Rechecks, sql.Everyone> { Rechecks.rows() }
 
-// Has every other write to people or drafts wait until this transaction ends. Reads don't wait.
+// Has every other write to these tables wait until this transaction ends. Reads don't wait.
 pub fn hold_other_writes(_: Personnel, edit tx: Tx) {
-  tx.execute("lock table person, draft in share row exclusive mode")
+  tx.execute("lock table arrangement, person, draft in share row exclusive mode")
 }

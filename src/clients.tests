@@ -97,6 +97,16 @@ pub fn conflict(reply: Reply) -> Text {
 
 pub fn manager_of(id: Str) -> Text { admin().get("/people/{id}").text_at("manager") }
 
+pub fn name_deputy(client: TestClient, manager: Str, deputy: Str) -> Reply {
+  client.put("/people/{manager}/deputy", json.object().put("deputy", deputy).finish())
+}
+
+pub fn deputy_of(id: Str) -> Text? {
+  reply = admin().get("/people/{id}")
+  expect reply.status() == 200
+  if reply.contains("deputy") { reply.text_at("deputy") } else { none }
+}
+
 pub fn transfer(person: Str, to: Str) -> Text {
   json.object().put("type", "transfer").put("person", person).put("to", to).finish()
 }

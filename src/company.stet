@@ -67,6 +67,7 @@ pub fn remove(staff: Personnel, edit tx: Tx, id: PersonId) {
   }
 
   tx.must_change("update {people} set has_left = true, token_hash = null where id = {id}")
+  tx.execute("delete from {access.arrangements_with(staff, id)}")
 }
 
 // Saves the difference between `today` and a plan that was made from it.

@@ -133,5 +133,16 @@ pub Migrations is db.Schema {
       "add_overtaken",
       "alter table draft add overtaken text[] not null default array[]::text[]",
     ).block_rollback(),
+
+    // An older build wouldn't end an arrangement when someone leaves, so it mustn't start.
+    db.step(
+      "create_arrangement",
+      """
+        create table arrangement (
+          manager text collate "C" primary key references person,
+          deputy text collate "C" not null references person check (deputy <> manager));
+        create index arrangement_by_deputy on arrangement (deputy, manager)
+        """,
+    ).block_rollback(),
   ]
 }

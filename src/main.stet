@@ -14,6 +14,7 @@ import ./applying
 import ./approving
 import ./company
 import ./database
+import ./deputies
 import ./draft
 import ./drafting
 import ./joint
@@ -88,6 +89,7 @@ claim before Review.approve(_, approver, _) inside db.change {
 fn add_routes(edit router: http.Router<Bearer>) {
   people.add_routes(edit router)
   tokens.add_routes(edit router)
+  deputies.add_routes(edit router)
   leaders.add_routes(edit router)
   drafting.add_routes(edit router)
   preview.add_routes(edit router)

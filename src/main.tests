@@ -13,7 +13,7 @@ import ./clients {
   Cast, apply_all, apply_rounds, conflict_over, id_of, joint_preview, add_draft, admin, admin_token,
   apply, approve, approved, conflict, content, fill_vacancy, hire, manager_of, open_vacancy,
   progress, set_salary, set_up_company, set_up_vacancies, signed_in, submit, transfer, with_token,
-  overtaken, set_up_departments,
+  overtaken, set_up_departments, deputy_of, name_deputy,
 }
 import ./records { Money }
 import ./series
@@ -1072,6 +1072,99 @@ test "whatever fails, a set is applied whole or not at all, and a retry doesn't 
   })
 }
 
+// ## Deputies
+
+test "a manager names, replaces and ends their one deputy, whom anyone can look up" {
+  with_server(() => {
+    cast = set_up_departments()
+    expect deputy_of("ada") is none and name_deputy(cast.ada, "ada", "cy").status() == 204
+    expect cast.ed.get("/people/ada").text_at("deputy") == "cy" and deputy_of("cy") is none
+    expect name_deputy(cast.bo, "bo", "ada").status() == 204
+    expect name_deputy(cast.ada, "ada", "bo").status() == 204 and deputy_of("ada") == "bo"
+    for _ in 0..2 { expect cast.ada.delete("/people/ada/deputy").status() == 204 }
+    expect deputy_of("ada") is none and deputy_of("bo") == "ada"
+  })
+}
+
+test "a deputy has to be another manager" {
+  with_server(() => {
+    cast = set_up_departments()
+    _ = name_deputy(cast.ada, "ada", "cy")
+    expect cast.gus.delete("/people/fay").status() == 204  // di still has a vacancy.
+    for deputy in ["ada", "ed", "zed", "di", "fay", "gus", "service:admin", ""] {
+      reply = name_deputy(cast.ada, "ada", deputy)
+      expect reply.status() == 400 and reply.text_at("field") == "deputy"
+    }
+
+    for body in [`{}`, `{"deputy":null}`, `{"deputy":1}`] {
+      reply = cast.ada.put("/people/ada/deputy", body)
+      expect reply.status() == 400 and reply.text_at("field") == "deputy"
+    }
+
+    expect deputy_of("ada") == "cy"
+  })
+}
+
+test "nobody names a deputy for someone else, and only a manager names one" {
+  with_server(() => {
+    cast = set_up_departments()
+    for client in [cast.bo, cast.cy, cast.ed, cast.gus, admin()] {
+      for manager in ["ada", "ed", "gus", "zed", "Zed"] {
+        for deputy in ["cy", ""] { expect name_deputy(client, manager, deputy).status() == 403 }
+      }
+    }
+
+    expect name_deputy(anonymous(), "ada", "cy").status() == 401 and deputy_of("ada") is none
+  })
+}
+
+test "only that person and personnel staff end an arrangement" {
+  with_server(() => {
+    cast = set_up_departments()
+    _ = name_deputy(cast.ada, "ada", "cy")
+    for client in [cast.bo, cast.cy, cast.ed] {
+      for manager in ["ada", "zed", "Zed"] {
+        expect client.delete("/people/{manager}/deputy").status() == 403
+      }
+    }
+
+    for manager in ["zed", "Zed"] {
+      expect cast.gus.delete("/people/{manager}/deputy").status() == 404
+    }
+
+    expect cast.ed.delete("/people/ed/deputy").status() == 204 and deputy_of("ada") == "cy"
+    for client in [cast.gus, admin()] { expect client.delete("/people/ada/deputy").status() == 204 }
+    expect deputy_of("ada") is none
+  })
+}
+
+test "an arrangement outlasts being a manager, and ends when either of the two leaves" {
+  with_server(() => {
+    cast = set_up_company()
+    _ = name_deputy(cast.ada, "ada", "ed")
+    _ = name_deputy(cast.cy, "cy", "ed")
+    _ = name_deputy(cast.ed, "ed", "bo")
+    _ = name_deputy(cast.bo, "bo", "ada")
+    expect cast.gus.delete("/people/flo").status() == 204
+    expect deputy_of("ada") == "ed" and deputy_of("ed") == "bo"
+
+    expect cast.gus.delete("/people/ed").status() == 204
+    expect deputy_of("ada") is none and deputy_of("cy") is none and deputy_of("bo") == "ada"
+    expect test_db.rows("select manager from arrangement").size == 1
+    expect cast.gus.delete("/people/ed/deputy").status() == 404
+  })
+}
+
+test "someone who has stopped being a manager can end their arrangement, but not make another" {
+  with_server(() => {
+    cast = set_up_company()
+    _ = name_deputy(cast.ed, "ed", "bo")
+    _ = cast.gus.delete("/people/flo")
+    expect name_deputy(cast.ed, "ed", "cy").status() == 403 and deputy_of("ed") == "bo"
+    expect cast.ed.delete("/people/ed/deputy").status() == 204 and deputy_of("ed") is none
+  })
+}
+
 // ## Joining and leaving
 
 test "someone can leave once nothing is under them, and loses their token and their id" {
@@ -1446,7 +1539,11 @@ test "nothing that's sent to anyone else depends on whether a draft is there" {
 
 fn with_top(scene: fn()) {
   with_server(() => {
-    _ = hire(admin(), "top", none)
+    for (id, manager) in [("top", none), ("lead", some("top")), ("aide", some("lead"))] {
+      _ = hire(admin(), id, manager)
+    }
+
+    _ = name_deputy(signed_in("lead"), "lead", "top")  // an arrangement that no head may change
     scene()
   })
 }
@@ -1468,6 +1565,7 @@ fn set_up_department(name: Str) -> Customer {
   _ = head.post("{reworked}/reject", `{"round":1,"reason":"Not yet"}`)
   _ = head.put(reworked, content([open_vacancy(worker_id)]))
   _ = head.get(joint_preview([reworked]))
+  _ = name_deputy(head, head_id, "top")
   Customer {
     people: [head, worker],
     staff: [admin()],
@@ -1482,6 +1580,8 @@ fn set_up_department(name: Str) -> Customer {
     never_changes: [
       ([head, worker], "select person::text from person order by id"),
       ([head, worker], "select * from vacancy order by id"),
+      ([head], "select * from arrangement where manager <> {head_id} order by manager"),
+      ([worker], "select * from arrangement order by manager"),
     ],
     never_sees: [([worker], "select salary from person where id = {head_id}")],
   }

@@ -40,12 +40,13 @@ fn list_people(
   tx.page<Listing>(rows, "id", paging.page())
 }
 
-data Profile is Json { listing: format.Flat<Listing>, salary: Salary? }
+data Profile is Json { listing: format.Flat<Listing>, salary: Salary?, deputy: PersonId? }
 
 fn show_person(caller: Employee, edit tx: Tx, id: PersonId) -> Profile {
   Profile {
     listing: format.Flat(error.found(tx.find<Listing>(access.people(), id))),
     salary: tx.one<Salary>("select salary from {access.salaries(caller)} where id = {id}"),
+    deputy: tx.one<PersonId>("select deputy from {access.arrangements()} where manager = {id}"),
   }
 }
 

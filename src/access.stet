@@ -233,7 +233,14 @@ pub Drafts is row_ids.Table {
 // The drafts that the caller may see. One that's being edited has no approvers yet.
 pub fn drafts(caller: Planner) -> sql.Writable<Drafts, sql.Everyone> {
   if caller.is_personnel { return Drafts.rows() }
-  Drafts.rows().where("author = {caller.id} or {caller.id} = any(approvers)")
+
+  // So the caller is a manager, as a deputy has to be.
+  as_deputy = arrangements().where("deputy = {caller.id}")
+  Drafts.rows().where("""
+    author = {caller.id} or {caller.id} = any(approvers) or (
+      status in ('pending', 'approved')
+      and exists (select 1 from {as_deputy} where manager = any(draft.approvers)))
+    """)
 }
 
 pub fn drafts_for_staff(_: Personnel) -> sql.Writable<Drafts, sql.Everyone> { Drafts.rows() }

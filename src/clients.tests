@@ -59,6 +59,9 @@ pub fn set_up_vacancies() -> Cast { set_up_around_di(pay: 120_000, vacancies: [1
 // The same people, but di earns 90,000 and only has vacancy 1.
 pub fn set_up_departments() -> Cast { set_up_around_di(pay: 90_000, vacancies: [100_000]) }
 
+// The same again, with no vacancies.
+pub fn set_up_staffed() -> Cast { set_up_around_di(pay: 90_000, vacancies: []) }
+
 fn set_up_around_di(pay: Int, vacancies: [Int]) -> Cast {
   expect hire(admin(), "ada", none, 200_000).status() == 201
   for (id, manager, salary) in [
@@ -73,6 +76,7 @@ fn set_up_around_di(pay: Int, vacancies: [Int]) -> Cast {
   }
 
   cast = sign_in_cast()
+  if vacancies.is_empty() { return cast }
   opening = approved(cast.bo, vacancies.map(salary => open_vacancy("di", salary)))
   expect apply(cast.gus, opening).status() == 200
   cast

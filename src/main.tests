@@ -13,7 +13,7 @@ import ./clients {
   Cast, apply_all, apply_rounds, conflict_over, id_of, joint_preview, add_draft, admin, admin_token,
   apply, approve, approved, conflict, content, fill_vacancy, hire, manager_of, open_vacancy,
   progress, set_salary, set_up_company, set_up_vacancies, signed_in, submit, transfer, with_token,
-  overtaken, set_up_departments, deputy_of, name_deputy,
+  overtaken, set_up_departments, deputy_of, name_deputy, set_up_staffed,
 }
 import ./records { Money }
 import ./series
@@ -1165,6 +1165,91 @@ test "someone who has stopped being a manager can end their arrangement, but not
   })
 }
 
+// Whether the client can list, show and preview a draft, which have to agree.
+fn sees(client: TestClient, path: Str) -> Bool {
+  is_listed = client.get("/drafts").contains("\"id\":{id_of(path)},")
+  for route in [copy path, "{path}/preview", joint_preview([path])] {
+    expect client.get(route).status() == if is_listed { 200 } else { 404 }
+  }
+
+  is_listed
+}
+
+test "a deputy sees the drafts that their manager has to approve, and no others of theirs" {
+  with_server(() => {
+    cast = set_up_staffed()
+    path = submit(cast.bo, [transfer("ed", "cy")])
+    expect not sees(cast.cy, path)
+    _ = name_deputy(cast.ada, "ada", "cy")
+    expect sees(cast.cy, path)
+    expect not sees(cast.cy, add_draft(cast.ada, [transfer("ed", "cy")]))
+    expect not sees(cast.cy, submit(cast.ada, [transfer("ed", "di")]))
+    _ = approve(cast.ada, path)
+    expect sees(cast.cy, path)
+    _ = cast.ada.delete("/people/ada/deputy")
+    expect not sees(cast.cy, path) and progress(path) == "approved 1 []"
+  })
+}
+
+test "a deputy loses sight of a draft once it's neither pending nor approved" {
+  fate = each(Fate.all)
+  with_server(() => {
+    cast = set_up_staffed()
+    _ = name_deputy(cast.ada, "ada", "cy")
+    path = cast.agreed([transfer("ed", "cy")])
+    expect sees(cast.cy, path)
+    cast.end_wait(path, fate, mover: "ed")
+    expect not sees(cast.cy, path)
+  })
+}
+
+test "a deputy's own deputy gains nothing, and a replaced deputy loses what they had" {
+  with_server(() => {
+    cast = set_up_staffed()
+    path = submit(cast.bo, [transfer("ed", "cy")])
+    _ = name_deputy(cast.ada, "ada", "cy")
+    _ = name_deputy(cast.cy, "cy", "di")
+    expect not sees(cast.di, path)
+    _ = name_deputy(cast.ada, "ada", "di")
+    expect sees(cast.di, path) and not sees(cast.cy, path)
+    expect progress(path) == `pending 1 ["ada"]`
+  })
+}
+
+test "a deputy can't reject a draft or act as its author, even for the manager who wrote it" {
+  with_server(() => {
+    cast = set_up_staffed()
+    path = submit(cast.ada, [transfer("ed", "cy")])
+    _ = name_deputy(cast.ada, "ada", "cy")
+    for reply in [
+      cast.cy.post("{path}/reject", `{"round":1,"reason":"No"}`),
+      cast.cy.post("{path}/withdraw", ""),
+      cast.cy.post("{path}/submit", ""),
+      cast.cy.put(path, content([])),
+      cast.cy.delete(path),
+      apply(cast.cy, path),
+    ] {
+      expect reply.status() == 403
+    }
+
+    expect progress(path) == `pending 1 ["ada"]`
+  })
+}
+
+test "a deputy sees nothing while they aren't a manager" {
+  with_server(() => {
+    cast = set_up_staffed()
+    path = submit(cast.bo, [transfer("ed", "cy")])
+    _ = name_deputy(cast.ada, "ada", "di")
+    _ = cast.gus.delete("/people/fay")
+    expect cast.di.get(path).status() == 403 and deputy_of("ada") == "di"
+    _ = hire(admin(), "hal", "di")
+    expect sees(cast.di, path)
+    for id in ["hal", "di"] { expect cast.gus.delete("/people/{id}").status() == 204 }
+    expect deputy_of("ada") is none
+  })
+}
+
 // ## Joining and leaving
 
 test "someone can leave once nothing is under them, and loses their token and their id" {
@@ -1261,6 +1346,20 @@ test "an author can have just 20,000 changes waiting, counting a team's members"
 
 type Fate = edited | withdrawn | rejected | outdated | applied | deleted
 
+// `path` is an approved draft of bo's, which moves `mover`.
+fn Cast.end_wait(self, path: Str, fate: Fate, mover: Str) {
+  reply = match fate {
+    :edited => @bo.put(path, content(many(1)))
+    :withdrawn => @bo.post("{path}/withdraw", "")
+    :rejected => @gus.post("{path}/reject", `{"round":1,"reason":"No"}`)
+    :outdated => @gus.delete("/people/{mover}")
+    :applied => apply(@gus, path)
+    :deleted => @bo.delete(path)
+  }
+
+  expect reply.status() < 300
+}
+
 test "an approved draft counts as waiting until it's deleted or has another status" {
   set_time_limit(10m)
   with_server(() => {
@@ -1271,15 +1370,7 @@ test "an approved draft counts as waiting until it's deleted or has another stat
       _ = hire(admin(), fate.name, "bo")
       path = approved(cast.bo, [transfer(fate.name, "di")])
       expect conflict(try_submit(cast.bo, next)) == "too_many_waiting"
-      _ = match fate {
-        :edited => cast.bo.put(path, content(many(1)))
-        :withdrawn => cast.bo.post("{path}/withdraw", "")
-        :rejected => cast.bo.post("{path}/reject", `{"round":1,"reason":"No"}`)
-        :outdated => cast.gus.delete("/people/{fate}")
-        :applied => apply(cast.gus, path)
-        :deleted => cast.bo.delete(path)
-      }
-
+      cast.end_wait(path, fate, mover: fate.name)
       expect try_submit(cast.bo, next).status() == 200
       _ = cast.bo.post("{next}/withdraw", "")
     }

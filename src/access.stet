@@ -131,6 +131,12 @@ pub fn Planner.check_may_reject(self, approvers: [Text]) {
   }
 }
 
+pub fn Planner.is_deputy_of(self, edit tx: Tx, manager: Str) -> Bool {
+  @is_manager
+    and tx.one<Text>("select deputy from {arrangement_of(manager)} where deputy = {@id}")
+      is not none
+}
+
 // ## Tables
 
 pub type People {}

@@ -8,6 +8,7 @@ import ./access { Bearer, Drafts, Planner }
 import ./changes { count_changes }
 import ./company
 import ./draft { Saved }
+import ./review { Refusal }
 
 pub fn add_routes(edit router: http.Router<Bearer>) {
   router.change_then("POST /drafts/:id/submit", submit, draft.show)
@@ -37,15 +38,19 @@ fn withdraw(caller: Planner, edit tx: Tx, id: Id<Drafts>) -> Saved {
   })
 }
 
-data Approval is Json { round: Int }
+data Approval { round: Int, approver: Text? }
+Approval is Json { approver as "for" }
 
 fn approve(caller: Planner, edit tx: Tx, id: Id<Drafts>, approval: Approval) -> Saved {
-  draft.update(
-    caller,
-    edit tx,
-    id,
-    (_, current) => current.review.approve(caller.id, approval.round),
-  )
+  approver = approval.approver else caller.id
+  draft.update(caller, edit tx, id, (same, current) => {
+    current.review.check_asks(approver, approval.round)
+    if approver != caller.id and not caller.is_deputy_of(edit same, approver) {
+      fail Refusal.not_an_approver
+    }
+
+    current.review.approve(approver, approval.round, given_by: caller.id)
+  })
 }
 
 type Reason = Text

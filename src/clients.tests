@@ -148,6 +148,16 @@ pub fn approve(client: TestClient, path: Str, round: Int = 1) -> Reply {
   client.post("{path}/approve", json.object().put("round", round).finish())
 }
 
+pub fn approve_for(client: TestClient, path: Str, approver: Str, round: Int = 1) -> Reply {
+  client.post("{path}/approve", json.object().put("round", round).put("for", approver).finish())
+}
+
+// A draft's field `by_deputy`, as JSON, if it has one.
+pub fn by_deputy(path: Str) -> Text? {
+  reply = admin().get(path)
+  if reply.contains("by_deputy") { reply.json_at("by_deputy") } else { none }
+}
+
 pub fn apply(client: TestClient, path: Str, round: Int = 1) -> Reply {
   client.post("{path}/apply", json.object().put("round", round).finish())
 }

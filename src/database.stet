@@ -144,5 +144,11 @@ pub Migrations is db.Schema {
         create index arrangement_by_deputy on arrangement (deputy, manager)
         """,
     ).block_rollback(),
+
+    // An older build would show a deputy's approval as the manager's own, so it mustn't start.
+    db.step(
+      "add_by_deputy",
+      "alter table draft add by_deputy jsonb not null default jsonb_build_object()",
+    ).block_rollback(),
   ]
 }

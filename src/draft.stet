@@ -235,6 +235,7 @@ pub data View is Json {
   status: Status,
   round: Int,
   approved_by: List<Text>,
+  by_deputy: Map<Text, Text>?,
   waiting_for: List<Text>,
   overtaken: List<Text>?,
   rejected_by: Text?,
@@ -249,6 +250,7 @@ pub View is row_ids.Searchable { skip changes }
 pub fn Draft.view(self) -> View {
   awaited = Set.of(@review.required.approvers).difference(@review.approved_by)
   is_overtaken = @review.is_submitted() and not @review.overtaken.is_empty()
+  by_deputy = @review.by_deputy.value
   View {
     id: @id,
     author: @author,
@@ -256,6 +258,7 @@ pub fn Draft.view(self) -> View {
     status: @review.status,
     round: @review.round,
     approved_by: @review.approved_by.keys().sorted(),
+    by_deputy: if by_deputy.is_empty() { none } else { by_deputy },
     waiting_for: if @review.status == :pending { awaited.keys().sorted() } else { [] },
     overtaken: if is_overtaken { @review.overtaken.keys().sorted() } else { none },
     rejected_by: @rejected_by,

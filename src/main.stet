@@ -81,9 +81,13 @@ claim before draft.follow_company(_, _, reassigned) inside db.change {
   }
 }
 
-// An approval is only ever recorded in the name of the caller.
-claim before Review.approve(_, approver, _) inside db.change {
-  last access.Planner.admit returned caller and caller.id == approver
+// An approval is only ever recorded as given by the caller, and for themselves or for someone whose
+// deputy they were found to be in that transaction.
+claim before Review.approve(_, approver, _, given_by) inside db.change {
+  last access.Planner.admit returned caller
+    and caller.id == given_by
+    and (approver == given_by
+      or last access.Planner.is_deputy_of(caller, _, approver) returned true)
 }
 
 fn add_routes(edit router: http.Router<Bearer>) {

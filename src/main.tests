@@ -13,7 +13,7 @@ import ./clients {
   Cast, apply_all, apply_rounds, conflict_over, id_of, joint_preview, add_draft, admin, admin_token,
   apply, approve, approved, conflict, content, fill_vacancy, hire, manager_of, open_vacancy,
   progress, set_salary, set_up_company, set_up_vacancies, signed_in, submit, transfer, with_token,
-  overtaken, set_up_departments, deputy_of, name_deputy, set_up_staffed,
+  overtaken, set_up_departments, deputy_of, name_deputy, set_up_staffed, approve_for, by_deputy,
 }
 import ./records { Money }
 import ./series
@@ -1247,6 +1247,160 @@ test "a deputy sees nothing while they aren't a manager" {
     expect sees(cast.di, path)
     for id in ["hal", "di"] { expect cast.gus.delete("/people/{id}").status() == 204 }
     expect deputy_of("ada") is none
+  })
+}
+
+fn is_not_an_approver(reply: Reply) -> Bool {
+  reply.status() == 403 and reply.text_at("code") == "not_an_approver"
+}
+
+test "a deputy gives their manager's approval, and the draft shows that for good" {
+  with_server(() => {
+    cast = set_up_staffed()
+    path = submit(cast.bo, [transfer("ed", "cy")])
+    expect approve_for(cast.cy, path, "ada").status() == 404
+    _ = name_deputy(cast.ada, "ada", "cy")
+    expect cast.cy.get("{path}/preview").text_at("approvals.0.approver") == "ada"
+    reply = approve_for(cast.cy, path, "ada")
+    expect reply.text_at("status") == "approved" and reply.json_at("approved_by") == `["ada"]`
+    expect reply.json_at("by_deputy") == `{"ada":"cy"}`
+
+    expect apply(cast.gus, path).json_at("by_deputy") == `{"ada":"cy"}`
+    expect cast.bo.get(path).json_at("by_deputy") == `{"ada":"cy"}`
+    expect not sees(cast.cy, path) and approve_for(cast.cy, path, "ada").status() == 404
+    for id in ["gus", "ed", "cy"] { expect admin().delete("/people/{id}").status() == 204 }
+    expect by_deputy(path) == `{"ada":"cy"}`
+  })
+}
+
+test "a deputy approves for nobody else, and gets the other refusals first" {
+  with_server(() => {
+    cast = set_up_staffed()
+    path = submit(cast.bo, [transfer("ed", "cy")])
+    _ = name_deputy(cast.ada, "ada", "cy")
+    _ = name_deputy(cast.bo, "bo", "cy")
+    expect is_not_an_approver(approve(cast.cy, path))
+    for other in ["bo", "cy", "zed", "Ada", "", "\0"] {
+      expect is_not_an_approver(approve_for(cast.cy, path, other))
+    }
+
+    for client in [cast.bo, cast.gus, admin()] {
+      expect is_not_an_approver(approve_for(client, path, "ada"))
+    }
+
+    for client in [cast.cy, cast.bo] {
+      expect conflict(approve_for(client, path, "ada", round: 2)) == "old_round"
+    }
+
+    expect progress(path) == `pending 1 ["ada"]`
+    _ = cast.bo.post("{path}/withdraw", "")
+    expect conflict(approve_for(cast.bo, path, "ada")) == "not_submitted"
+  })
+}
+
+test "whichever approval comes first stands, in person or by any deputy" {
+  with_server(() => {
+    cast = set_up_staffed()
+    paths = List.filled_by(2, _ => submit(cast.bo, [transfer("ed", "cy")]))
+    _ = name_deputy(cast.ada, "ada", "cy")
+    expect approve_for(cast.ada, paths[0], "ada").status() == 200
+    for path in paths { expect approve_for(cast.cy, path, "ada").status() == 200 }
+    _ = name_deputy(cast.ada, "ada", "di")
+    for path in paths {
+      expect approve_for(cast.di, path, "ada").status() == 200
+      expect approve(cast.ada, path).status() == 200
+    }
+
+    expect by_deputy(paths[0]) is none and by_deputy(paths[1]) == `{"ada":"cy"}`
+  })
+}
+
+test "a deputy's approval outlasts the arrangement, but not its round" {
+  with_server(() => {
+    cast = set_up_staffed()
+    path = submit(cast.bo, [transfer("ed", "cy")])
+    _ = name_deputy(cast.ada, "ada", "cy")
+    _ = approve_for(cast.cy, path, "ada")
+    for _ in 0..2 { expect cast.gus.delete("/people/ada/deputy").status() == 204 }
+    expect not sees(cast.cy, path)
+    expect progress(path) == "approved 1 []" and by_deputy(path) == `{"ada":"cy"}`
+
+    expect not cast.bo.post("{path}/withdraw", "").contains("by_deputy")
+    _ = cast.bo.post("{path}/submit", "")
+    expect progress(path) == `pending 2 ["ada"]` and by_deputy(path) is none
+    _ = approve(cast.ada, path, round: 2)
+    expect by_deputy(path) is none
+  })
+}
+
+test "a deputy's approval goes with the rest, however they're voided" {
+  with_server(() => {
+    cast = set_up_staffed()
+    _ = name_deputy(cast.ada, "ada", "cy")
+    for fate in [Fate.edited, Fate.withdrawn, Fate.rejected, Fate.outdated] {
+      path = submit(cast.bo, [transfer("ed", "cy")])
+      expect approve_for(cast.cy, path, "ada").status() == 200
+      cast.end_wait(path, fate, mover: "ed")
+      expect by_deputy(path) is none
+    }
+
+    paths = List.filled_by(2, _ => submit(cast.bo, [transfer("fay", "cy")]))
+    for path in paths { _ = approve_for(cast.cy, path, "ada") }
+    expect apply_all(cast.gus, [paths[0]]).status() == 200
+    expect progress(paths[1]) == `pending 2 ["cy"]` and by_deputy(paths[1]) is none
+  })
+}
+
+test "a deputy who is also an approver gives each approval by itself" {
+  with_server(() => {
+    cast = set_up_staffed()
+    path = submit(cast.bo, [transfer("gus", "bo"), transfer("fay", "bo")])
+    _ = name_deputy(cast.ada, "ada", "bo")
+    _ = approve_for(cast.bo, path, "ada")
+    expect progress(path) == `pending 1 ["bo"]`
+    _ = approve(cast.bo, path)
+    expect progress(path) == "approved 1 []" and by_deputy(path) == `{"ada":"bo"}`
+  })
+}
+
+test "one deputy can approve for several managers, but only for those who named them" {
+  with_server(() => {
+    cast = set_up_staffed()
+    path = submit(cast.bo, [transfer("gus", "bo"), transfer("fay", "bo")])
+    _ = name_deputy(cast.ada, "ada", "bo")
+    _ = name_deputy(cast.bo, "bo", "di")
+    expect is_not_an_approver(approve_for(cast.di, path, "ada"))
+    _ = name_deputy(cast.ada, "ada", "di")
+    for manager in ["bo", "ada"] { _ = approve_for(cast.di, path, manager) }
+    expect json.decode<Map<Text, Text>>(by_deputy(path) else "")
+      == Map.of_pairs([("ada", "di"), ("bo", "di")])
+  })
+}
+
+test "personnel staff can't approve as a deputy while they aren't a manager" {
+  with_server(() => {
+    cast = set_up_staffed()
+    path = submit(cast.bo, [transfer("ed", "cy")])
+    _ = hire(admin(), "hal", "gus")
+    expect name_deputy(cast.ada, "ada", "gus").status() == 204
+    _ = admin().delete("/people/hal")
+    expect is_not_an_approver(approve_for(cast.gus, path, "ada"))
+    _ = hire(admin(), "ida", "gus")
+    expect approve_for(cast.gus, path, "ada").text_at("status") == "approved"
+  })
+}
+
+test "a former deputy's retry doesn't show the draft, and a retry doesn't name a deputy again" {
+  with_server(() => {
+    cast = set_up_staffed()
+    path = submit(cast.bo, [transfer("ed", "cy")])
+    ada = cast.ada.with_header("idempotency-key", "once")
+    cy = cast.cy.with_header("idempotency-key", "once")
+    _ = name_deputy(ada, "ada", "cy")
+    expect approve_for(cy, path, "ada").status() == 200
+    _ = cast.ada.delete("/people/ada/deputy")
+    expect name_deputy(ada, "ada", "cy").status() == 204 and deputy_of("ada") is none
+    expect conflict(approve_for(cy, path, "ada")) == "already_done"
   })
 }
 

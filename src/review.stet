@@ -30,6 +30,9 @@ pub type Review {
   pub readonly required: Required = Required {},
   pub readonly approved_by: Set<Text> = Set(),
 
+  // For each of those who didn't approve in person, the deputy who did it for them.
+  pub readonly by_deputy: json.AsText<Map<Text, Text>> = json.AsText(Map<Text, Text>()),
+
   // The people whom it moves, and whom other drafts have reassigned since it was submitted.
   pub readonly overtaken: Set<Text> = Set(),
 }
@@ -82,7 +85,8 @@ pub fn Review.submit(edit self, required: Required, waiting: Int) {
   @start_round(required, overtaken: Set())
 }
 
-pub fn Review.approve(edit self, approver: Str, round: Int) {
+// `given_by` is the approver or their deputy. Whichever of them comes first stands.
+pub fn Review.approve(edit self, approver: Str, round: Int, given_by: Str) {
   claim succeeds
     == ((old self).is_submitted()
       and round == old @round
@@ -92,9 +96,10 @@ pub fn Review.approve(edit self, approver: Str, round: Int) {
     @approved_by.has(other) == ((old @approved_by).has(other) or (succeeds and other == approver))
   }
 
-  @check_open(round)
-  if not @required.approvers.has(approver) { fail Refusal.not_an_approver }
+  @check_asks(approver, round)
+  if @approved_by.has(approver) { return }
   @approved_by.add(approver)
+  if given_by != approver { @by_deputy.value[approver] = given_by }
   if @required.approvers.all(each => @approved_by.has(each)) { @status = :approved }
 }
 
@@ -161,6 +166,11 @@ pub fn Review.check_open(self, round: Int) {
   if @status == :applied { fail Refusal.already_applied }
   if not @is_submitted() { fail Refusal.not_submitted }
   if round != @round { fail Refusal.old_round }
+}
+
+pub fn Review.check_asks(self, approver: Str, round: Int) {
+  @check_open(round)
+  if not @required.approvers.has(approver) { fail Refusal.not_an_approver }
 }
 
 pub fn Review.check_approved(self, round: Int) {

@@ -1,13 +1,15 @@
 // The routes that collect a draft's approvals.
+import error
 import json { Json }
 import server/db { Tx }
 import server/http
 import server/row_ids { Id }
 import server/verbs { Verbs }
 import ./access { Bearer, Drafts, Planner }
+import ./approvers
 import ./changes { count_changes }
 import ./company
-import ./draft { Saved }
+import ./draft { Draft, Saved }
 import ./review { Refusal }
 
 pub fn add_routes(edit router: http.Router<Bearer>) {
@@ -45,12 +47,22 @@ fn approve(caller: Planner, edit tx: Tx, id: Id<Drafts>, approval: Approval) -> 
   approver = approval.approver else caller.id
   draft.update(caller, edit tx, id, (same, current) => {
     current.review.check_asks(approver, approval.round)
-    if approver != caller.id and not caller.is_deputy_of(edit same, approver) {
-      fail Refusal.not_an_approver
-    }
-
+    if approver != caller.id { check_can_stand_in(caller, edit same, current, approver) }
     current.review.approve(approver, approval.round, given_by: caller.id)
   })
+}
+
+fn check_can_stand_in(caller: Planner, edit tx: Tx, current: Draft, approver: Str) {
+  if not caller.is_deputy_of(edit tx, approver) { fail Refusal.not_an_approver }
+
+  // Only the top approves their own move, and does so in person. Most drafts don't move the
+  // deputy, and for those the company isn't read.
+  if current.movers_among(Set.of([copy caller.id])).is_empty() { return }
+  requirements = approvers.required(company.load(edit tx), current.changes.value)
+    else panic("a submitted draft names only what exists")
+  if requirements.any(needed => needed.person == caller.id and needed.approver == approver) {
+    fail error.forbidden("a deputy can't approve their own move", code: "not_an_approver")
+  }
 }
 
 type Reason = Text

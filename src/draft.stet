@@ -191,7 +191,7 @@ pub spec fn Draft.moves(self, id: Str) -> Bool {
   any change in @changes.value { change.moves(id) }
 }
 
-fn Draft.movers_among(self, people: Set<Text>) -> Set<Text> {
+pub fn Draft.movers_among(self, people: Set<Text>) -> Set<Text> {
   claim every id: Text { result.has(id) == (people.has(id) and @moves(id)) }
 
   var found = Set<Text>()

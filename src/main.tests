@@ -1377,6 +1377,75 @@ test "one deputy can approve for several managers, but only for those who named 
   })
 }
 
+test "a deputy can't approve their own move, of any kind, but the manager still can" {
+  with_server(() => {
+    cast = set_up_departments()
+    _ = name_deputy(cast.ada, "ada", "cy")
+    moves: List<List<Text>> = [
+      [transfer("ed", "cy"), transfer("cy", "bo")],
+      [fill_vacancy(1, "cy")],
+      [`{"type":"make_top","person":"cy"}`, transfer("ada", "cy")],
+      [`{"type":"new_team","name":"A","leader":"bo","members":["cy"]}`],
+    ]
+    for changes in moves {
+      path = submit(cast.cy, changes)
+      expect is_not_an_approver(approve_for(cast.cy, path, "ada"))
+      expect conflict(approve_for(cast.cy, path, "ada", round: 2)) == "old_round"
+      expect progress(path) == `pending 1 ["ada"]`
+      expect approve(cast.ada, path).text_at("status") == "approved"
+    }
+  })
+}
+
+test "a deputy can't approve their own raise, for either of its approvers" {
+  with_server(() => {
+    cast = set_up_departments()
+    _ = hire(admin(), "hal", "ed")
+    path = submit(cast.ed, [fill_vacancy(1, "ed")])
+    for (client, manager) in [(cast.ada, "ada"), (cast.bo, "bo")] {
+      expect name_deputy(client, manager, "ed").status() == 204
+      expect is_not_an_approver(approve_for(cast.ed, path, manager))
+    }
+
+    expect progress(path) == `pending 1 ["ada","bo"]`
+  })
+}
+
+test "a deputy can approve the rest of a draft that moves them, and going along with their manager" {
+  with_server(() => {
+    cast = set_up_staffed()
+    _ = name_deputy(cast.ada, "ada", "di")
+    for changes in [
+      [transfer("di", "ed"), transfer("gus", "bo")],
+      [transfer("bo", "cy"), open_vacancy("bo")],
+    ] {
+      expect approve_for(cast.di, submit(cast.bo, changes), "ada").status() == 200
+    }
+  })
+}
+
+test "an approval doesn't come to cover its deputy's own move when the company changes" {
+  with_server(() => {
+    cast = set_up_staffed()
+    _ = name_deputy(cast.ada, "ada", "di")
+    path = submit(cast.bo, [transfer("di", "ed"), transfer("gus", "bo")])
+    expect approve_for(cast.di, path, "ada").status() == 200
+    _ = apply(cast.gus, cast.agreed([transfer("ed", "cy")]))
+    expect progress(path) == `pending 2 ["ada"]`
+    expect is_not_an_approver(approve_for(cast.di, path, "ada", round: 2))
+  })
+}
+
+test "a deputy can give both approvals of someone else's raise, and the draft shows it" {
+  with_server(() => {
+    cast = set_up_departments()
+    _ = name_deputy(cast.ada, "ada", "bo")
+    path = submit(cast.bo, [fill_vacancy(1, "ed")])
+    for manager in ["bo", "ada"] { _ = approve_for(cast.bo, path, manager) }
+    expect progress(path) == "approved 1 []" and by_deputy(path) == `{"ada":"bo"}`
+  })
+}
+
 test "personnel staff can't approve as a deputy while they aren't a manager" {
   with_server(() => {
     cast = set_up_staffed()

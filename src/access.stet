@@ -131,10 +131,12 @@ pub fn Planner.check_may_reject(self, approvers: [Text]) {
   }
 }
 
+// If so, the arrangement can't end before this transaction does. Without the lock, an approval
+// could still be saved after the manager had been told that it had ended.
 pub fn Planner.is_deputy_of(self, edit tx: Tx, manager: Str) -> Bool {
-  @is_manager
-    and tx.one<Text>("select deputy from {arrangement_of(manager)} where deputy = {@id}")
-      is not none
+  if not @is_manager { return false }
+  tx.one<Text>("select deputy from {arrangement_of(manager)} where deputy = {@id} for share")
+    is not none
 }
 
 // ## Tables

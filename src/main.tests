@@ -1473,6 +1473,95 @@ test "a former deputy's retry doesn't show the draft, and a retry doesn't name a
   })
 }
 
+test "of a manager and their deputy who approve at once, both succeed and the first stands" {
+  with_server(() => {
+    cast = set_up_staffed()
+    path = submit(cast.bo, [transfer("ed", "cy")])
+    _ = name_deputy(cast.ada, "ada", "cy")
+    replies = race(() => approve_for(cast.cy, path, "ada"), () => approve(cast.ada, path))
+    for reply in [replies.0, replies.1] {
+      expect reply.text_at("status") == "approved" and reply.body == admin().get(path).body
+    }
+  })
+}
+
+type Ending = ended | replaced | demoted
+
+// The database is asked directly, since a read through the server can itself put two writes in
+// order.
+test "no deputy's approval lands after the reply to what ended their rights" {
+  ending = each(Ending.all)
+  with_server(() => {
+    cast = set_up_staffed()
+    path = submit(cast.bo, [transfer("ed", "cy")])
+    _ = name_deputy(cast.ada, "ada", "di")
+    set_peer("sql", :slow(100ms))
+    (_, approvals_then) = tasks.all(
+      () => {
+        wait(1s)
+        approve_for(cast.di, path, "ada")
+      },
+      () => {
+        wait(100ms * each(0..20))
+        reply = match ending {
+          :ended => cast.ada.delete("/people/ada/deputy")
+          :replaced => name_deputy(cast.ada, "ada", "cy")
+          :demoted => cast.gus.delete("/people/fay")
+        }
+
+        expect reply.status() == 204
+        test_db.rows("select approved_by::text from draft")
+      },
+    )
+    expect test_db.rows("select approved_by::text from draft") == approvals_then
+  })
+}
+
+test "of two deputies who are named at once, just one is left with the rights" {
+  with_server(() => {
+    cast = set_up_staffed()
+    path = submit(cast.bo, [transfer("ed", "cy")])
+    replies =
+      race(() => name_deputy(cast.ada, "ada", "cy"), () => name_deputy(cast.ada, "ada", "di"))
+    expect replies.0.status() == 204 and replies.1.status() == 204
+    expect sees(cast.cy, path) == (deputy_of("ada") == "cy")
+    expect sees(cast.di, path) == (deputy_of("ada") == "di")
+  })
+}
+
+test "a deputy who is named as they leave doesn't stay one" {
+  with_server(() => {
+    cast = set_up_staffed()
+    (_, leaving) = race(
+      () => name_deputy(cast.ada, "ada", "di"),
+      () => {
+        _ = cast.gus.delete("/people/fay")
+        cast.gus.delete("/people/di")
+      },
+    )
+
+    expect leaving.status() == 204 and deputy_of("ada") is none
+  })
+}
+
+test "a departure that takes seconds gets through while a manager keeps changing deputies" {
+  with_server(() => {
+    cast = set_up_staffed()
+    for _ in 0..20 { _ = submit(cast.ada, [open_vacancy("cy")]) }
+    set_peer("sql", :slow(100ms))
+    (reply, _) = tasks.all(
+      () => cast.gus.delete("/people/ed"),
+      () => {
+        for _ in 0..40 {
+          for deputy in ["bo", "cy"] { expect name_deputy(cast.ada, "ada", deputy).status() == 204 }
+        }
+      },
+    )
+
+    expect reply.status() == 204
+  })
+}
+
 // ## Joining and leaving
 
 test "someone can leave once nothing is under them, and loses their token and their id" {

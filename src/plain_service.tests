@@ -15,6 +15,8 @@ pub type Request =
   | hire_into(vacancy: Int, PersonId)
   | depart(PersonId)
   | set_salary(PersonId, Salary)
+  | name_deputy(manager: PersonId, deputy: PersonId)
+  | end_deputy(manager: PersonId)
 
 pub data InRound { id: Int, round: Int }
 
@@ -26,6 +28,7 @@ pub type Action =
   | withdraw
   | delete
   | approve(round: Int)
+  | approve_for(approver: Text, round: Int)
   | reject(round: Int)
   | apply(round: Int)
 
@@ -36,6 +39,7 @@ pub data PlainDraft {
   round: Int = 0,
   requirements: List<Requirement> = [],
   approved_by: Set<Text> = Set(),
+  by_deputy: Map<Text, Text> = Map(),
   overtaken: List<Text> = [],  // since it was last submitted, with any repeats
 }
 
@@ -63,9 +67,16 @@ fn PlainDraft.ask(edit self, requirements: [Requirement]) {
   @void_approvals(:pending)
 }
 
+fn PlainDraft.add_approval(edit self, approver: Str, caller: Str) {
+  if caller != approver and not @approved_by.has(approver) { @by_deputy[approver] = caller }
+  @approved_by.add(approver)
+  if @waiting_for().is_empty() { @status = :approved }
+}
+
 fn PlainDraft.void_approvals(edit self, status: Status) {
   @status = status
   @approved_by = Set()
+  @by_deputy = Map()
   if status == :editing { @requirements = [] }
 }
 
@@ -73,12 +84,13 @@ pub data PlainService {
   company: PlainCompany,
   personnel: List<Text>,  // "admin" is the admin
   departed: List<Text> = [],
+  deputies: Map<Text, Text> = Map(),  // by manager
   drafts: Map<Int, PlainDraft> = Map(),
   next_draft: Int = 1,
   next_vacancy: Int = 1,
 }
 
-fn PlainService.is_manager(self, id: Str) -> Bool {
+pub fn PlainService.is_manager(self, id: Str) -> Bool {
   @company.top() == id or @company.people.any(person => person.manager == id)
 }
 
@@ -87,7 +99,21 @@ pub fn PlainService.may_plan(self, caller: Str) -> Bool {
 }
 
 pub fn PlainService.may_see(self, caller: Str, draft: PlainDraft) -> Bool {
-  @personnel.has(caller) or draft.author == caller or draft.approvers().has(caller)
+  @personnel.has(caller)
+    or draft.author == caller
+    or draft.approvers().has(caller)
+    or (draft.is_submitted() and draft.approvers().any(approver => @stands_in(caller, approver)))
+}
+
+pub fn PlainService.stands_in(self, caller: Str, manager: Str) -> Bool {
+  @deputies.get(manager) == caller and @is_manager(caller)
+}
+
+fn PlainService.may_approve(self, caller: Str, approver: Str, draft: PlainDraft) -> Bool {
+  asked = draft.requirements.filter(needed => needed.approver == approver)
+  if asked.is_empty() { return false }
+  caller == approver
+    or (@stands_in(caller, approver) and asked.all(needed => needed.person != caller))
 }
 
 // Carries out a request, and returns the status of its reply.
@@ -103,6 +129,8 @@ pub fn PlainService.answer(edit self, caller: Str, request: Request) -> Int {
     :preview_set(_) => @may_plan(caller)
     :apply_set(_) => @personnel.has(caller)
     :hire(_) | :hire_into(_, _) | :depart(_) | :set_salary(_, _) => @personnel.has(caller)
+    :name_deputy(manager, _) => caller == manager and @is_manager(caller)
+    :end_deputy(manager) => caller == manager or @personnel.has(caller)
   }
 
   if not is_allowed { return 403 }
@@ -125,6 +153,16 @@ pub fn PlainService.answer(edit self, caller: Str, request: Request) -> Int {
       person.salary = salary
       204
     }
+    :name_deputy(manager, deputy) => {
+      if deputy == manager or not @is_manager(deputy) { return 400 }
+      @deputies[manager] = deputy
+      204
+    }
+    :end_deputy(manager) => {
+      if not @company.has(manager) { return 404 }
+      @deputies.retain((other, _) => other != manager)
+      204
+    }
   }
 
   // The real service only looks after the writes that it expects to matter.
@@ -144,7 +182,7 @@ fn PlainService.act_on_draft(edit self, caller: Str, id: Int, action: Action) ->
     :replace(_) | :submit | :withdraw => is_author
     :delete => is_author or is_personnel
     :reject(_) => draft.approvers().has(caller) or is_personnel
-    :show | :preview | :approve(_) | :apply(_) => true
+    :show | :preview | :approve(_) | :approve_for(_, _) | :apply(_) => true
   }
 
   if not is_allowed { return 403 }
@@ -167,11 +205,11 @@ fn PlainService.act_on_draft(edit self, caller: Str, id: Int, action: Action) ->
       draft.ask(@company.requirements(draft.changes) else panic("it doesn't clash"))
       draft.overtaken = []
     }
-    :approve(round) => {
+    :approve(round) => return @act_on_draft(caller, id, :approve_for(caller, round))
+    :approve_for(approver, round) => {
       if not draft.is_submitted() or round != draft.round { return 409 }
-      if not draft.approvers().has(caller) { return 403 }
-      draft.approved_by.add(caller)
-      if draft.waiting_for().is_empty() { draft.status = :approved }
+      if not @may_approve(caller, approver, draft) { return 403 }
+      draft.add_approval(approver, caller)
     }
     :reject(round) => {
       if not draft.is_submitted() or round != draft.round { return 409 }
@@ -281,5 +319,6 @@ fn PlainService.depart(edit self, id: PersonId) -> Int {
   if @is_manager(id) or @company.vacancies.any((_, opening) => opening.manager == id) { return 409 }
   @company.people.retain(person => person.id != id)
   @departed.push(id)
+  @deputies.retain((manager, deputy) => manager != id and deputy != id)
   204
 }

@@ -7,7 +7,9 @@ import server/scenarios { Reply, TestClient }
 import server/test_db
 import ./approvers { Requirement }
 import ./changes { Change, CloseVacancy, DisbandTeam, FillVacancy, MakeTop, NewTeam }
-import ./clients { admin, apply_rounds, content, joint_preview, signed_in }
+import ./clients {
+  admin, apply_rounds, approve_for, content, joint_preview, name_deputy, signed_in,
+}
 import ./figures { Figures }
 import ./plain { PlainCompany }
 import ./plain_service { Action, InRound, PlainDraft, PlainService, Request }
@@ -17,7 +19,7 @@ import ./samples { employee, generated_chart, numbered, transfer }
 
 // The seeds from 0 up to this are played. Raise it for a longer search.
 pub const count = 24
-const length = 180
+const length = 210
 
 pub fn play(seed: Int) {
   var rng = random.new(seed)
@@ -37,6 +39,7 @@ pub fn play(seed: Int) {
     expect reply.status() == plain.answer(caller, request)
     compare_company(plain.company)
     compare_drafts(plain)
+    if request is :name_deputy(_, _) | :end_deputy(_) | :depart(_) { compare_deputies(plain) }
     if request is :on_draft(id, :preview) and reply.status() == 200 {
       compare_preview(reply, plain, [id])
     }
@@ -46,7 +49,8 @@ pub fn play(seed: Int) {
     // These two are slow, so they're left out after a request that shouldn't affect them.
     if plain.company != company_before { compare_leaders(plain.company) }
     if reply.status() < 300
-        and request is not :on_draft(_, :show | :preview | :approve(_)) | :preview_set(_) {
+        and request is not :on_draft(_, :show | :preview | :approve(_) | :approve_for(_, _))
+          | :preview_set(_) {
       compare_lists(plain, clients)
     }
   }
@@ -100,8 +104,20 @@ test "the series that are played do reach the states that matter" {
     var plain = draw_start(edit rng)
     for _ in 0..length {
       (caller, request) = draw_request(edit rng, plain)
-      before = copy plain.drafts
+      (before, arrangements) = (copy plain.drafts, plain.deputies.size)
       status = plain.answer(caller, request)
+      if request is :on_draft(id, :approve_for(approver, _))
+          and plain.deputies.get(approver) == caller {
+        is_own_move = status == 403
+          and plain.stands_in(caller, approver)
+          and before[id].approvers().has(approver)
+        events.add(if is_own_move { "a deputy's own move" } else { "a deputy gets {status}" })
+      }
+
+      if request is :depart(_) and plain.deputies.size < arrangements {
+        events.add("a departure ends an arrangement")
+      }
+
       if request is :apply_set(listed) and listed.size > 1 { events.add("a set gets {status}") }
       if request is :preview_set(ids) and ids.size > 1 and status == 200 {
         events.add(if plain.joint_outcome(ids) is none { "a set clashes" } else { "a set fits" })
@@ -120,6 +136,10 @@ test "the series that are played do reach the states that matter" {
 
         if now.round > was.round or now.status != was.status {
           events.add("{was.status} to {now.status}{cause}")
+        }
+
+        if not was.by_deputy.is_empty() and (now.by_deputy.is_empty() or now.status == :applied) {
+          events.add("a deputy's approval, then {now.status}")
         }
 
         if now.overtaken.size > was.overtaken.size and now.requirements == was.requirements {
@@ -149,6 +169,13 @@ test "the series that are played do reach the states that matter" {
     "a set clashes",
     "a set gets 200",
     "a set gets 409",
+    "a deputy gets 200",
+    "a deputy gets 403",
+    "a deputy gets 404",
+    "a deputy's own move",
+    "a deputy's approval, then applied",
+    "a deputy's approval, then pending",
+    "a departure ends an arrangement",
   ] {
     expect events.has(event)
   }
@@ -168,6 +195,8 @@ fn send(client: TestClient, request: Request) -> Reply {
     )
     :depart(id) => client.delete("/people/{id}")
     :set_salary(id, salary) => client.patch("/people/{id}", "\{\"salary\":{salary}}")
+    :name_deputy(manager, deputy) => name_deputy(client, manager, deputy)
+    :end_deputy(manager) => client.delete("/people/{manager}/deputy")
   }
 }
 
@@ -180,6 +209,7 @@ fn act(client: TestClient, path: Str, action: Action) -> Reply {
     :withdraw => client.post("{path}/withdraw", "")
     :delete => client.delete(path)
     :approve(round) => client.post("{path}/approve", "\{\"round\":{round}}")
+    :approve_for(approver, round) => approve_for(client, path, approver, round)
     :reject(round) => client.post("{path}/reject", "\{\"round\":{round},\"reason\":\"No\"}")
     :apply(round) => client.post("{path}/apply", "\{\"round\":{round}}")
   }
@@ -202,6 +232,15 @@ fn compare_company(company: PlainCompany) {
     }))
 }
 
+data Profile is Json { deputy: Text? }
+
+fn compare_deputies(plain: PlainService) {
+  for person in plain.company.people {
+    expect json.decode<Profile>(admin().get("/people/{person.id}").body).deputy
+      == plain.deputies.get(person.id)
+  }
+}
+
 fn compare_leaders(company: PlainCompany) {
   reply = admin().get("/leaders")
   leaders = company.people.filter(person => is_leader(company, person.id))
@@ -222,6 +261,7 @@ data ShownDraft is Json {
   status: Status,
   round: Int,
   approved_by: List<Text>,
+  by_deputy: Map<Text, Text>?,
   waiting_for: List<Text>,
   overtaken: List<Text>?,
   changes: List<Change>,
@@ -234,6 +274,7 @@ fn compare_drafts(plain: PlainService) {
       status: draft.status,
       round: draft.round,
       approved_by: draft.approved_by.keys().sorted(),
+      by_deputy: if draft.by_deputy.is_empty() { none } else { draft.by_deputy },
       waiting_for: draft.waiting_for(),
       overtaken: draft.shown_overtaken(),
       changes: draft.changes,
@@ -290,6 +331,8 @@ fn draw_request(edit rng: Rng, plain: PlainService) -> (Text, Request) {
     return (draw_person(edit rng, plain), :write(draw_changes(edit rng, plain)))
   }
 
+  if rng.below(7) == 0 { return draw_about_deputy(edit rng, plain, open) }
+
   if rng.below(6) == 0 and draw_close_salary(edit rng, plain) is some(request) {
     return ("admin", request)
   }
@@ -313,6 +356,32 @@ fn draw_request(edit rng: Rng, plain: PlainService) -> (Text, Request) {
       (caller, action) = next_step(edit rng, plain, plain.drafts[id])
       (caller, :on_draft(id, action))
     }
+  }
+}
+
+// Mostly, a manager names another, or an approver's deputy tries something on a draft.
+fn draw_about_deputy(edit rng: Rng, plain: PlainService, open: [Int]) -> (Text, Request) {
+  id = pick(edit rng, open)
+  draft = plain.drafts[id]
+  if rng.choice(draft.approvers()) is some(approver)
+      and plain.deputies.get(approver) is some(deputy) {
+    action: Action = if rng.below(3) == 0 {
+      draw_action(edit rng, plain, draft)
+    } else {
+      :approve_for(approver, draft.round)
+    }
+
+    return (deputy, :on_draft(id, action))
+  }
+
+  managers = plain.company.people.map(person => person.id).filter(each => plain.is_manager(each))
+  (manager, anyone) = (pick(edit rng, managers), draw_person(edit rng, plain))
+  match rng.below(10) {
+    0 => (anyone, :name_deputy(manager, pick(edit rng, managers)))
+    1 => (manager, :name_deputy(manager, anyone))
+    2 => (anyone, :end_deputy(manager))
+    3 => ("admin", :end_deputy(anyone))
+    else => (manager, :name_deputy(manager, pick(edit rng, managers)))
   }
 }
 
@@ -359,7 +428,12 @@ fn draw_action(edit rng: Rng, plain: PlainService, draft: PlainDraft) -> Action 
     3 => :withdraw
     4 => :delete
     5 => :reject(round)
-    6 | 7 => :approve(round)
+    6 => :approve(round)
+    7 => if rng.choice(draft.approvers()) is some(approver) and rng.below(2) == 0 {
+      :approve_for(approver, round)
+    } else {
+      :approve(round)
+    }
     8 | 9 => :apply(round)
     else => :preview
   }

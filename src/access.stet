@@ -242,12 +242,15 @@ pub Drafts is row_ids.Table {
 pub fn drafts(caller: Planner) -> sql.Writable<Drafts, sql.Everyone> {
   if caller.is_personnel { return Drafts.rows() }
 
-  // So the caller is a manager, as a deputy has to be.
+  // The caller is a manager, as a deputy has to be. Postgres runs each subquery on `as_deputy` just
+  // once, where a join would look up every approver of every draft, whoever is calling.
   as_deputy = arrangements().where("deputy = {caller.id}")
   Drafts.rows().where("""
     author = {caller.id} or {caller.id} = any(approvers) or (
       status in ('pending', 'approved')
-      and exists (select 1 from {as_deputy} where manager = any(draft.approvers)))
+      and exists (select 1 from {as_deputy})
+      and (select bool_or(approver in (select manager from {as_deputy}))
+        from unnest(draft.approvers) approver))
     """)
 }
 

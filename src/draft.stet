@@ -223,6 +223,13 @@ pub spec fn Draft.is_approved_in(self, today: Company) -> Bool {
     and every needed in requirements { @review.approved_by.has(needed.approver) }
 }
 
+// Whether someone other than `approver` has to approve each move and raise of `mover`.
+pub spec fn Draft.leaves_to_others(self, today: Company, approver: Str, mover: Str) -> Bool {
+  approvers.required(today, @changes.value) is some(requirements) and every needed in requirements {
+    if needed.person == mover { needed.approver != approver }
+  }
+}
+
 pub fn error_for(refusal: Refusal) -> error.Error {
   status: u16 = if refusal == :not_an_approver { 403 } else { 409 }
   error.new(status, "{refusal.message}", code: "{refusal}")

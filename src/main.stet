@@ -90,6 +90,15 @@ claim before Review.approve(_, approver, _, given_by) inside db.change {
       or last access.Planner.is_deputy_of(caller, _, approver) returned true)
 }
 
+// No deputy approves their own move or raise, in the company as it was read in that transaction.
+claim before Review.approve(review, approver, _, given_by) inside db.change {
+  last draft.find returned found
+    and identical(review, found.review)
+    and if given_by != approver and found.moves(given_by) {
+      last company.load returned today and found.leaves_to_others(today, approver, mover: given_by)
+    }
+}
+
 fn add_routes(edit router: http.Router<Bearer>) {
   people.add_routes(edit router)
   tokens.add_routes(edit router)

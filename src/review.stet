@@ -40,6 +40,9 @@ pub type Review {
     @required.approvers.size > 0 and @required.approvers.all(approver => @approved_by.has(approver))
   }
 
+  // A deputy is only shown for as long as their approval stands.
+  claim @by_deputy.value.all((approver, _) => @approved_by.has(approver))
+
 pub Review is Row
 
 pub table Refusal   | message: Literal {
@@ -96,6 +99,21 @@ pub fn Review.approve(edit self, approver: Str, round: Int, given_by: Str) {
     @approved_by.has(other) == ((old @approved_by).has(other) or (succeeds and other == approver))
   }
 
+  // A deputy is recorded just when theirs is that approver's first approval.
+  claim every other: Text {
+    @by_deputy.value.get(other)
+      == if succeeds
+          and other == approver
+          and given_by != approver
+          and not (old @approved_by).has(approver) {
+            some(given_by)
+          } else {
+            (old @by_deputy).value.get(other)
+          }
+  }
+
+  claim if (old @approved_by).has(approver) { identical(self, old self) }
+
   @check_asks(approver, round)
   if @approved_by.has(approver) { return }
   @approved_by.add(approver)
@@ -137,6 +155,7 @@ pub fn Review.follow(edit self, required: Required?, overtaken: Set<Text> = Set(
 pub fn Review.apply(edit self, round: Int, required: Required) {
   claim succeeds == (old @status == :approved and round == old @round and required == old @required)
   claim if succeeds { @status == :applied }
+  claim identical(@by_deputy, old @by_deputy)
   claim if succeeds {
     every approver in required.approvers { (old @approved_by).has(approver) }
   }

@@ -34,27 +34,29 @@ call "$ADMIN_TOKEN" /drafts/1/apply --json '{"round": 1}'
 
 When you upgrade from a build that had no approval for raises, stop all of its copies first, since they'd apply a raise without one. That build won't start on the database afterward. The first start sends back the raises that were waiting, which took 10 s for 600,000 of them.
 
-Likewise, stop all copies of a build from before overtaken drafts, since they'd let one keep its approvals. That build won't start afterward either.
+Likewise, stop all copies of a build from before overtaken drafts, since they'd let one keep its approvals. That build won't start afterward either. The same goes for a build from before deputies, which wouldn't keep `by_deputy` up to date.
 
 ## The API
 A *manager* is anyone with a report, or the person at the top. *Personnel* are those whose tokens say so, and the admin.
 
 | Route | Who | What |
 |-|-|-|
-| `GET /people`, `GET /people/:id` | anyone signed in | The directory, which `?manager=` narrows. A salary is shown to its earner and personnel |
+| `GET /people`, `GET /people/:id` | anyone signed in | The directory, which `?manager=` narrows. A salary is shown to its earner and personnel. `GET /people/:id` also shows their `deputy`, if they have one |
 | `POST /people` | personnel | Hires `{people: [{id, name, title, salary, manager?, team?}]}`, all or none |
 | `PATCH /people/:id` | personnel | Changes `name`, `title` or `salary` |
 | `DELETE /people/:id` | personnel | Records that they've left |
 | `POST`, `DELETE /people/:id/token` | the admin | Replaces their token, given `{is_personnel?}`, or revokes it |
+| `PUT /people/:id/deputy` | that manager | Names their one deputy, with `{deputy}`, in place of any earlier one |
+| `DELETE /people/:id/deputy` | that person, personnel | Ends the arrangement, if there is one |
 | `GET /leaders`, `GET /vacancies` | managers, personnel | Today's figures under every leader, and today's vacancies |
 | `POST /vacancies/:id/hire` | personnel | Fills a vacancy from outside, with `{id, name}` |
 | `POST /drafts` | managers | Starts a draft, with `{title, changes}` |
-| `GET /drafts`, `GET /drafts/:id` | author, approvers, personnel | Lists drafts, which `?status=` narrows, or shows one and who it's waiting for |
+| `GET /drafts`, `GET /drafts/:id` | author, approvers and their deputies, personnel | Lists drafts, which `?status=` narrows, or shows one and who it's waiting for |
 | `GET /drafts/:id/preview` | the same | Its `clashes`, or else the `approvals` that it needs and its `leaders` before and after. Takes `?changed_only=true` |
 | `PUT /drafts/:id` | author | Replaces its title and changes, and voids its approvals |
 | `DELETE /drafts/:id` | author, personnel | Deletes it, unless it's been applied |
 | `POST /drafts/:id/submit`, `/withdraw` | author | Starts a round of approvals, or takes the draft back |
-| `POST /drafts/:id/approve` | approvers | Takes `{round}` |
+| `POST /drafts/:id/approve` | approvers and their deputies | Takes `{round, for?}` |
 | `POST /drafts/:id/reject` | approvers, personnel | Takes `{round, reason}` |
 | `POST /drafts/:id/apply` | personnel | Takes `{round}` |
 | `GET /joint/preview?drafts=3,5` | personnel, and managers who may see every draft listed | Previews a set of drafts together. Takes `changed_only=true` |
@@ -88,6 +90,13 @@ The company as a whole has no such limit. But applying a draft, hiring into a va
 
 Lists of people, vacancies and drafts take `?limit=` and `?after=`, and return `{items, next}`. An error is `{error, code?, field?}`. A write, other than issuing a token, can be retried for a day under an `Idempotency-Key` header. The reply to a write shows the draft as it then is, even on a retry. If that can't be shown, as when it has since been deleted, the reply is 409 `already_done`, and the write was made.
 
+### Deputies
+A manager's *deputy* has to be another manager, or naming them gets 400 with `deputy` in `field`. Both routes give 204, or 403 to any other caller, and personnel staff get 404 for an unknown person. The arrangement also ends when either of the two leaves. Naming, replacing or ending a deputy sends no draft back, and approvals that were given stand.
+
+A deputy can list, show and preview the `pending` and `approved` drafts that have their manager as an approver. With `{"round": 1, "for": "ada"}`, Ada's deputy gives Ada's approval, and nobody else's. `for` defaults to the caller. A caller who can't approve for that person gets 403 `not_an_approver`, after the other refusals. So does a deputy if Ada has to approve that deputy's own move or raise. A deputy can't reject for her or pass her rights on, and has none of them while they aren't a manager.
+
+Previews, `waiting_for` and `approved_by` still name Ada. The draft also shows `"by_deputy": {"ada": "cy"}` for as long as that approval stands, and for good once it's applied. With no such approval, it has no such field. Ada can still approve in person. Whichever approval comes first stands, and the second changes nothing.
+
 ### Several drafts together
 A *set* is 1 to 50 different drafts, listed in any order. Their changes happen at once, as one draft's would, taken in order of draft id, and only the whole is judged for clashes. The same `transfer` in several drafts counts as one move. Each draft needs just the approvals that it needs alone.
 
@@ -109,13 +118,15 @@ With 50,000 moves in a company of 100,000, a joint preview took about 1 s, and a
 - A leader's direct reports are the people who have them as manager. Their headcount is those plus the headcounts of those reports, with nobody missed or counted twice. Their payroll is those people's salaries, and their layers are the longest chain beneath them.
 - When a draft's approvers are listed, every move in it is put to the lowest manager above both of its ends, or to the person at the top if it's a move to or from the top. Only the person at the top approves their own move. A change to a leader's vacancies or team is put to that leader's manager, or to the top if they have none. A raise is also put to the manager of its move's approver, if there is one. No other approval is asked for.
 - A draft can be marked as applied only if everyone who's required has approved it in its current round. Given a different list of approvers or of raises, a submitted draft starts a new round with no approvals.
+- A deputy is recorded just when they give an approver's first approval of the round, and a second approval changes nothing. A draft never records a deputy for an approval that it doesn't have, and marking it as applied keeps those that it records.
 - Given the people whose manager, title or salary has changed, a submitted draft that moves any of them becomes pending or outdated, with no approvals. Going back adds just one to its round.
 - Given the number of changes that its author would have waiting, a draft that could otherwise be submitted is refused just when that's over 20,000. Counting them is only tested.
 
 **Proved, of every route, including any that are added:**
-- The function that saves a reorganization is only given the plan of a stored draft or a set of them, for the company as it was last read in the same transaction. Everyone who has to approve each of those drafts in that company has done so, and each has been saved as applied.
-- Nobody's pay is higher in that plan than in that company, unless the manager of their move's approver has approved the draft that moves them, or that approver is at the top.
-- An approval is only recorded in the caller's name.
+- The function that saves a reorganization is only given the plan of a stored draft or a set of them, for the company as it was last read in the same transaction. Everyone who has to approve each of those drafts in that company has done so, in person or by a deputy, and each has been saved as applied.
+- Nobody's pay is higher in that plan than in that company, unless the manager of their move's approver has approved the draft that moves them, or that approver is at the top. That manager's deputy can give that approval, even if they're the move's approver.
+- An approval is only recorded as given by the caller. It counts as someone else's only if the caller was looked up in the same transaction, and found to be their deputy. The lookup itself is only tested.
+- No deputy approves for a manager who has to approve that deputy's own move or raise, in the company as it was read in that transaction.
 - Any write to vacancies, any reorganization and any departure is followed by a look at the submitted drafts, unless it fails. Besides those, only hiring, changing details and the two token routes can get people's rows for writing.
 - To find overtaken drafts, that look is given just the people whose manager, title or salary the plan has changed, or nobody if no plan was saved.
 
@@ -128,10 +139,11 @@ These proofs stop at the SQL. They say which functions are called, and with what
 **Only tested:**
 - That a draft is refused just when it clashes, which clashes are listed, that its approvers can be listed whenever all that it names exists, and the figures for vacancies. Drawn companies and drafts are compared with a plain version, in src/plain.tests.
 - That a shared transfer counts once, which drafts a clash names, that a set's order doesn't matter, and a set's limits and order of refusals.
-- That the rows which are saved match the plan and its preview, single or joint, that the look at the submitted drafts sends back the right ones, what `overtaken` shows, and that no other write moves anyone. src/series.tests takes the server and a plain version through 24 series of 180 requests, with five drafts open at once.
+- That the rows which are saved match the plan and its preview, single or joint, that the look at the submitted drafts sends back the right ones, what `overtaken` shows, and that no other write moves anyone. src/series.tests takes the server and a plain version through 24 series of 210 requests, with five drafts open at once.
 - That a new salary sends back the right drafts, even in a race with submitting or applying, and that the first start after an upgrade does.
 - Which drafts count as an author's waiting changes, and for how many. Drawn series of large drafts are compared with the plain version.
+- Who is whose deputy, what a deputy sees, what `by_deputy` shows, and that no approval of theirs is saved once the arrangement has ended, even in a race. The series have deputies too.
 - Who may see and do what. Besides those series, every route is tried in each role, and with a token that ends while the request is on its way. Scenes are also played twice, with different pay or with and without a draft, and those who may not see that have to get the same replies. How long a reply takes isn't compared.
-- Races, crashes and retries, and that a draft or a set is applied whole or not at all through them. test/largest.py takes 100,000 people and drafts of 10,000 changes through the built server, test/joint.py does so for sets of 50,000, and test/waiting.py has twelve managers submit all that they may. How long the work takes isn't proved.
+- Races, crashes and retries, and that a draft or a set is applied whole or not at all through them. test/largest.py takes 100,000 people and drafts of 10,000 changes through the built server, test/joint.py does so for sets of 50,000, test/deputies.py for a deputy and 10,000 approvers, and test/waiting.py has twelve managers submit all that they may. How long the work takes isn't proved.
 
 NOTES.md has the open questions, the limits and the smaller rules.

@@ -123,23 +123,23 @@ With 50,000 moves in a company of 100,000, a joint preview took about 1 s, and a
 - Given the number of changes that its author would have waiting, a draft that could otherwise be submitted is refused just when that's over 20,000. Counting them is only tested.
 
 **Proved, of every route, including any that are added:**
-- The function that saves a reorganization is only given the plan of a stored draft or a set of them, for the company as it was last read in the same transaction. Everyone who has to approve each of those drafts in that company has done so, in person or by a deputy, and each has been saved as applied.
-- Nobody's pay is higher in that plan than in that company, unless the manager of their move's approver has approved the draft that moves them, or that approver is at the top. That manager's deputy can give that approval, even if they're the move's approver.
-- An approval is only recorded as given by the caller. It counts as someone else's only if the caller was looked up in the same transaction, and found to be their deputy. The lookup itself is only tested.
-- No deputy approves for a manager who has to approve that deputy's own move or raise, in the company as it was read in that transaction.
-- Any write to vacancies, any reorganization and any departure is followed by a look at the submitted drafts, unless it fails. Besides those, only hiring, changing details and the two token routes can get people's rows for writing.
-- To find overtaken drafts, that look is given just the people whose manager, title or salary the plan has changed, or nobody if no plan was saved.
+- A reorganization is worked out from stored drafts, and from the company as it was last read in the same transaction. Before it's saved, everyone who has to approve those drafts in that company has done so, in person or by a deputy, and each draft has been marked as applied.
+- A reorganization raises someone's pay only if the manager of their move's approver has approved the draft that moves them, or that approver is at the top. That manager's deputy can give the approval, even if they're the move's approver, so it needn't come from a second person.
+- An approval is always recorded as given by the caller. It counts as someone else's only if a lookup in the same transaction found the caller to be their deputy. The lookup itself is only tested.
+- A deputy can't approve for a manager who, at that moment, has to approve the deputy's own move or raise. If the company later changes so that the manager has to, the draft goes back, but that's only tested.
+- After any reorganization, departure or change to vacancies, the submitted drafts are rechecked in the same transaction. The recheck is told exactly whose manager, title or salary a reorganization has changed, so that it can find the overtaken drafts. That it sends back the right ones is only tested.
+- Nothing can write to people's rows except reorganizing, recording a departure, hiring, changing details and the two token routes.
 
-These proofs stop at the SQL. They say which functions are called, and with what, but not what a statement reads or writes, or what's put in a reply. A new function in src/access.stet that hands out writable rows would need a claim of its own in src/main.stet. Those about the saved plan assume that working out a set's changes, its plan and its approvers returns.
+These proofs stop at the SQL. They say which functions are called, and with what, but not what a statement reads or writes, or what's put in a reply. The first two assume that working out a reorganization and its approvers finishes. A new function in src/access.stet that hands out writable rows would need a claim of its own in src/main.stet.
 
 **Checked at run time:**
-- Before a draft's transaction commits, the saved company is read back, and has to be one tree.
+- When a draft or a set is applied, the saved company is read back before the transaction commits, and has to be one tree.
 - The database refuses to alter or delete an applied draft, or to let a draft keep its approvals when its changes are edited.
 
 **Only tested:**
 - That a draft is refused just when it clashes, which clashes are listed, that its approvers can be listed whenever all that it names exists, and the figures for vacancies. Drawn companies and drafts are compared with a plain version, in src/plain.tests.
 - That a shared transfer counts once, which drafts a clash names, that a set's order doesn't matter, and a set's limits and order of refusals.
-- That the rows which are saved match the plan and its preview, single or joint, that the look at the submitted drafts sends back the right ones, what `overtaken` shows, and that no other write moves anyone. src/series.tests takes the server and a plain version through 24 series of 210 requests, with five drafts open at once.
+- That the drafts and rounds which are applied are the ones asked for, that what's saved matches their preview, what `overtaken` shows, and that no other write moves anyone. src/series.tests takes the server and a plain version through 24 series of 210 requests, with five drafts open at once.
 - That a new salary sends back the right drafts, even in a race with submitting or applying, and that the first start after an upgrade does.
 - Which drafts count as an author's waiting changes, and for how many. Drawn series of large drafts are compared with the plain version.
 - Who is whose deputy, what a deputy sees, what `by_deputy` shows, and that no approval of theirs is saved once the arrangement has ended, even in a race. The series have deputies too.

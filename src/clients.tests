@@ -62,6 +62,15 @@ pub fn set_up_departments() -> Cast { set_up_around_di(pay: 90_000, vacancies: [
 // The same again, with no vacancies.
 pub fn set_up_staffed() -> Cast { set_up_around_di(pay: 90_000, vacancies: []) }
 
+// The same again, with three vacancies. Number 1 is under di and pays 100,000, number 2 is under cy
+// and pays 75,000, and number 3 is under di and pays 80,000.
+pub fn set_up_three_vacancies() -> Cast {
+  cast = set_up_departments()
+  opening = cast.agreed([open_vacancy("cy", 75_000), open_vacancy("di", 80_000)])
+  expect apply(cast.gus, opening).status() == 200
+  cast
+}
+
 fn set_up_around_di(pay: Int, vacancies: [Int]) -> Cast {
   expect hire(admin(), "ada", none, 200_000).status() == 201
   for (id, manager, salary) in [
@@ -100,6 +109,8 @@ pub fn conflict(reply: Reply) -> Text {
 }
 
 pub fn manager_of(id: Str) -> Text { admin().get("/people/{id}").text_at("manager") }
+
+pub fn salary_of(id: Str) -> Text { admin().get("/people/{id}").json_at("salary") }
 
 pub fn name_deputy(client: TestClient, manager: Str, deputy: Str) -> Reply {
   client.put("/people/{manager}/deputy", json.object().put("deputy", deputy).finish())

@@ -14,6 +14,7 @@ import ./clients {
   apply, approve, approved, conflict, content, fill_vacancy, hire, manager_of, open_vacancy,
   progress, set_salary, set_up_company, set_up_vacancies, signed_in, submit, transfer, with_token,
   overtaken, set_up_departments, deputy_of, name_deputy, set_up_staffed, approve_for, by_deputy,
+  salary_of, set_up_three_vacancies,
 }
 import ./records { Money }
 import ./series
@@ -740,6 +741,28 @@ test "editing someone's details overtakes nothing" {
     path = cast.agreed([fill_vacancy(1, "ed")])
     expect cast.gus.patch("/people/ed", `{"title":"Lead","salary":81000}`).status() == 204
     expect progress(path) == "approved 1 []" and overtaken(path) is none
+  })
+}
+
+test "a draft is overtaken each time that its person's salary is increased above its vacancy's" {
+  with_server(() => {
+    cast = set_up_three_vacancies()
+    path = cast.agreed([fill_vacancy(2, "fay")])
+    set_salary("fay", 75_000)
+    expect progress(path) == "approved 1 []"
+    set_salary("fay", 85_000)
+    expect progress(path) == `pending 2 ["ada"]` and overtaken(path) == `["fay"]`
+    expect cast.bo.get(path).json_at("approved_by") == "[]"
+    expect conflict(apply(cast.gus, path)) == "old_round"
+
+    _ = approve(cast.ada, path, round: 2)
+    for _ in 0..2 { set_salary("fay", 80_000) }
+    expect cast.gus.patch("/people/fay", `{"title":"Lead"}`).status() == 204
+    expect progress(path) == "approved 2 []"
+    set_salary("fay", 80_000.01)
+    expect progress(path) == `pending 3 ["ada"]`
+    _ = approve(cast.ada, path, round: 3)
+    expect apply(cast.gus, path, round: 3).status() == 200 and salary_of("fay") == "75000.00"
   })
 }
 

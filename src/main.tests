@@ -1860,6 +1860,12 @@ test "the server agrees with a plain version, through drawn series of requests" 
   with_server(() => series.play(seed))
 }
 
+test "no drawn series of pay changes and approvals does harm, or differs from the plain version" {
+  set_time_limit(10m)
+  seed = each(0..series.count_about_pay)
+  with_server(() => series.play_about_pay(seed))
+}
+
 test "no drawn series of large drafts takes an author over their limit, or refuses one within it" {
   set_time_limit(10m)
   seed = each(0..4)

@@ -16,14 +16,20 @@ import ./plain_service { Action, InRound, PlainDraft, PlainService, Request }
 import ./records { Money, Opening, Person, PersonId, Salary }
 import ./review { Status }
 import ./samples { employee, generated_chart, numbered, transfer }
+import ./witness { Witness }
 
-// The seeds from 0 up to this are played. Raise it for a longer search.
+// The seeds from 0 up to these are played. Raise them for a longer search.
 pub const count = 24
+pub const count_about_pay = 8
 const length = 210
 
-pub fn play(seed: Int) {
+pub fn play(seed: Int) { play_drawn(seed, draw_request) }
+
+pub fn play_about_pay(seed: Int) { play_drawn(seed, draw_about_pay) }
+
+fn play_drawn(seed: Int, draw: fn(edit Rng, PlainService) -> (Text, Request)) {
   var rng = random.new(seed)
-  var plain = draw_start(edit rng), clients = Map<Text, TestClient>()
+  var plain = draw_start(edit rng), clients = Map<Text, TestClient>(), witness = Witness()
   clients["admin"] = admin()
   expect admin().post("/people", "\{\"people\":{json.encode(plain.company.people)}}").status()
     == 201
@@ -33,11 +39,12 @@ pub fn play(seed: Int) {
       clients[person.id] = signed_in(person.id, is_personnel: plain.personnel.has(person.id))
     }
 
-    (caller, request) = draw_request(edit rng, plain)
+    (caller, request) = draw(edit rng, plain)
     company_before = copy plain.company
     reply = send(clients[caller], request)
     expect reply.status() == plain.answer(caller, request)
     compare_company(plain.company)
+    if reply.status() < 300 { witness.see(caller, request, company_before, plain) }
     compare_drafts(plain)
     if request is :name_deputy(_, _) | :end_deputy(_) | :depart(_) { compare_deputies(plain) }
     if request is :on_draft(id, :preview) and reply.status() == 200 {
@@ -359,6 +366,56 @@ fn draw_request(edit rng: Rng, plain: PlainService) -> (Text, Request) {
   }
 }
 
+// Two drafts are open at once, and mostly fill vacancies. Salaries change while they wait, and
+// deputies try to give most of their approvals.
+fn draw_about_pay(edit rng: Rng, plain: PlainService) -> (Text, Request) {
+  open = plain.drafts.filter((_, draft) => draft.status != :applied).keys()
+  if open.size < 2 {
+    return (plain.company.top(), :write(draw_filling(edit rng, plain)))
+  }
+
+  if rng.below(8) == 0 and draw_close_salary(edit rng, plain) is some(request) {
+    return ("admin", request)
+  }
+
+  id = pick(edit rng, open)
+  draft = plain.drafts[id]
+  if draft.status != :pending and plain.outcome(draft) is none {
+    return ("admin", :on_draft(id, :delete))
+  }
+
+  if draft.status == :pending and rng.below(4) > 0 {
+    approver = pick(edit rng, draft.approvers())
+    if plain.deputies.get(approver) is some(deputy) and rng.below(5) > 0 {
+      return (deputy, :on_draft(id, :approve_for(approver, draft.round)))
+    }
+
+    return (approver, :name_deputy(approver, pick(edit rng, managers(plain))))
+  }
+
+  (caller, action) = next_step(edit rng, plain, draft)
+  (caller, :on_draft(id, action))
+}
+
+// It opens a vacancy and, if it can, fills another from below the top's own reports.
+fn draw_filling(edit rng: Rng, plain: PlainService) -> List<Change> {
+  (people, top) = (plain.company.people, plain.company.top())
+  juniors = people.filter(each => each.id != top and each.manager != top)
+  person = rng.choice(juniors)?.id else top
+  (manager, salary) = (pick(edit rng, people).manager else top, pick(edit rng, people).salary)
+  opening = Change.open_vacancy(Opening { title: "Analyst", manager, salary })
+  if rng.below(10) == 0 {
+    return [:make_top(MakeTop { person }), transfer(top, person)]
+  }
+
+  vacancy = rng.choice(plain.company.vacancies.keys()) else return List.filled(3, opening)
+  [opening, :fill_vacancy(FillVacancy { vacancy, person })]
+}
+
+fn managers(plain: PlainService) -> List<PersonId> {
+  plain.company.people.map(person => person.id).filter(id => plain.is_manager(id))
+}
+
 // Mostly, a manager names another, or an approver's deputy tries something on a draft.
 fn draw_about_deputy(edit rng: Rng, plain: PlainService, open: [Int]) -> (Text, Request) {
   id = pick(edit rng, open)
@@ -374,14 +431,13 @@ fn draw_about_deputy(edit rng: Rng, plain: PlainService, open: [Int]) -> (Text, 
     return (deputy, :on_draft(id, action))
   }
 
-  managers = plain.company.people.map(person => person.id).filter(each => plain.is_manager(each))
-  (manager, anyone) = (pick(edit rng, managers), draw_person(edit rng, plain))
+  (manager, anyone) = (pick(edit rng, managers(plain)), draw_person(edit rng, plain))
   match rng.below(10) {
-    0 => (anyone, :name_deputy(manager, pick(edit rng, managers)))
+    0 => (anyone, :name_deputy(manager, pick(edit rng, managers(plain))))
     1 => (manager, :name_deputy(manager, anyone))
     2 => (anyone, :end_deputy(manager))
     3 => ("admin", :end_deputy(anyone))
-    else => (manager, :name_deputy(manager, pick(edit rng, managers)))
+    else => (manager, :name_deputy(manager, pick(edit rng, managers(plain))))
   }
 }
 

@@ -20,6 +20,7 @@
 13. An overtaken draft is never applied on its earlier approvals.
 14. An approval counts as a manager's only if they gave it, or their deputy at that moment did, and the draft shows which.
 15. Once the arrangement ends, the former deputy can see and do only what they could without it.
+16. No draft lowers someone's pay on approvals that were given before that pay was last increased by personnel staff. An increase that an older build saved is the one exception, since nothing recorded it.
 
 ## Other rules
 - Every manager sees the payroll under every leader.

@@ -77,7 +77,7 @@ A draft's status goes from `editing` to `pending`, `approved` and `applied`. It 
 
 Filling a vacancy that pays more than the person earns now is a *raise*. It also needs the manager of its move's approver, unless that approver is at the top. The preview lists that straight after the move's approval, with `"raise": true`. A submitted draft goes back when it gains or loses such an approval, as it can when personnel staff change a salary.
 
-A submitted draft is *overtaken* when applying another draft, or a set, changes the manager, title or salary of someone whom it moves. Going along with one's manager isn't a move, and editing someone's details overtakes nothing. The draft goes back for approval, even if its approvers are the same, unless it has become `outdated`. While it's `pending` or `approved`, its `overtaken` lists all such people since it was last submitted, if there are any.
+A submitted draft is *overtaken* when applying another draft, or a set, changes the manager, title or salary of someone whom it moves. Going along with one's manager isn't a move. It's also overtaken when personnel staff increase someone's salary, and it puts them in a vacancy that pays less than the new one. No other edit of someone's details overtakes anything. The draft goes back for approval, even if its approvers are the same, unless it has become `outdated`. While it's `pending` or `approved`, its `overtaken` lists all such people since it was last submitted, if there are any.
 
 One author's `pending` and `approved` drafts can hold 20,000 changes in all, counting each member of a new team. A submission that would go over gets 409 `too_many_waiting`.
 

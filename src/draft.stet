@@ -115,7 +115,13 @@ fn run_write(edit tx: Tx, write: fn(edit Tx) fails error.Error) { write(edit tx)
 
 // Runs a write that changes one person's salary, and then sends back the drafts that it affects.
 // A pay review makes thousands of these, so most neither read the company nor hold other writes.
-pub fn change_salary(staff: Personnel, edit tx: Tx, person: PersonId, write: fn(edit Tx)) {
+pub fn change_salary(
+  staff: Personnel,
+  edit tx: Tx,
+  person: PersonId,
+  is_increase: Bool,
+  write: fn(edit Tx),
+) {
   affected = tx.all<Int>(
     "select draft from {access.candidates(staff)} where person = {person} order by draft"
   )
@@ -123,11 +129,11 @@ pub fn change_salary(staff: Personnel, edit tx: Tx, person: PersonId, write: fn(
 
   access.hold_other_writes(staff, edit tx)
   write(edit tx)
-  send_back(staff, edit tx, affected)
+  send_back(staff, edit tx, affected, increased: if is_increase { person } else { none })
 }
 
 fn follow_company(staff: Personnel, edit tx: Tx, reassigned: Set<Text>) {
-  claim before Draft.follow(_, _, given) { identical(given, reassigned) }
+  claim before Draft.follow(_, _, given, _) { identical(given, reassigned) }
 
   rows = access.drafts_for_staff(staff)
   submitted =
@@ -144,10 +150,16 @@ pub fn follow_new_rules(staff: Personnel, edit tx: Tx) {
   send_back(staff, edit tx, listed)
 }
 
-// Sends back each of these drafts whose approvers have changed, or that moves one of `reassigned`.
-// It reads the company again, so it also stops a transaction that would leave anyone without one
-// chain to the top.
-fn send_back(staff: Personnel, edit tx: Tx, ids: [Int], reassigned: Set<Text> = Set()) {
+// Sends back each of these drafts whose approvers have changed, that moves one of `reassigned`, or
+// that would lower the pay of the person whose salary was just `increased`. It reads the company
+// again, so it also stops a transaction that would leave anyone without one chain to the top.
+fn send_back(
+  staff: Personnel,
+  edit tx: Tx,
+  ids: [Int],
+  reassigned: Set<Text> = Set(),
+  increased: PersonId? = none,
+) {
   today = company.load(edit tx)
   rows = access.drafts_for_staff(staff)
 
@@ -155,7 +167,7 @@ fn send_back(staff: Personnel, edit tx: Tx, ids: [Int], reassigned: Set<Text> = 
   for id in ids {
     before = row.required(tx.find<Draft>(rows, id))
     var after = copy before
-    after.follow(today, reassigned)
+    after.follow(today, reassigned, increased)
     tx.save(rows, before, after)
   }
 }
@@ -176,7 +188,7 @@ pub fn Draft.approvers_in(self, today: Company) -> Required? {
   }
 }
 
-fn Draft.follow(edit self, today: Company, reassigned: Set<Text>) {
+fn Draft.follow(edit self, today: Company, reassigned: Set<Text>, increased: PersonId?) {
   // An overtaken draft keeps none of its approvals, so it can't be applied on them.
   claim every id: Text {
     if (old @review).is_submitted() and reassigned.has(id) and (old self).moves(id) {
@@ -184,7 +196,25 @@ fn Draft.follow(edit self, today: Company, reassigned: Set<Text>) {
     }
   }
 
-  @review.follow(@approvers_in(today), @movers_among(reassigned))
+  claim if (old @review).is_submitted()
+      and increased is some(id)
+      and (old self).lowers_pay(today, id) {
+    @review.status is :pending | :outdated and @review.approved_by.is_empty()
+  }
+
+  var overtaken = @movers_among(reassigned)
+  if increased is some(id) and @lowers_pay(today, id) { overtaken.add(id) }
+  @review.follow(@approvers_in(today), overtaken)
+}
+
+fn Draft.lowers_pay(self, today: Company, id: PersonId) -> Bool {
+  place = today.chart.place_of(id) else return false
+  @changes.value.any(change => {
+    change is :fill_vacancy(fill)
+      and fill.person == id
+      and today.vacancies.get(fill.vacancy) is some(opening)
+      and opening.salary < today.chart.people[place].salary
+  })
 }
 
 pub spec fn Draft.moves(self, id: Str) -> Bool {

@@ -557,8 +557,6 @@ test "a new salary sends a draft back just when it gains or loses a raise" {
   with_server(() => {
     cast = set_up_vacancies()
     path = approved(cast.bo, [fill_vacancy(2, "ed")])
-    set_salary("ed", 85_000)
-    expect progress(path) == "approved 1 []"
     set_salary("ed", 75_000)
     expect progress(path) == `pending 2 ["ada","bo"]`
     expect cast.ada.get(path).json_at("approved_by") == "[]"
@@ -735,12 +733,16 @@ test "a new title or salary is enough to overtake a draft, and a move that chang
   })
 }
 
-test "editing someone's details overtakes nothing" {
+test "a new title overtakes nothing, and nor does an increase that a draft wouldn't undo" {
   with_server(() => {
     cast = set_up_departments()
     path = cast.agreed([fill_vacancy(1, "ed")])
     expect cast.gus.patch("/people/ed", `{"title":"Lead","salary":81000}`).status() == 204
     expect progress(path) == "approved 1 []" and overtaken(path) is none
+
+    moving = cast.agreed([transfer("ed", "cy"), fill_vacancy(1, "gus")])
+    set_salary("ed", 200_000)
+    expect progress(moving) == "approved 1 []" and overtaken(path) == `["ed"]`
   })
 }
 
@@ -763,6 +765,24 @@ test "a draft is overtaken each time that its person's salary is increased above
     expect progress(path) == `pending 3 ["ada"]`
     _ = approve(cast.ada, path, round: 3)
     expect apply(cast.gus, path, round: 3).status() == 200 and salary_of("fay") == "75000.00"
+  })
+}
+
+test "an increase that races with approving and applying is never undone" {
+  with_server(() => {
+    cast = set_up_three_vacancies()
+    path = submit(cast.bo, [fill_vacancy(2, "fay")])
+    (applying, increase) = race(
+      () => {
+        _ = approve(cast.ada, path)
+        apply(cast.gus, path)
+      },
+      () => admin().patch("/people/fay", `{"salary":85000}`),
+    )
+
+    outcome = (applying.status(), progress(path))
+    expect outcome == (200, "applied 1 []") or outcome == (409, `pending 2 ["ada"]`)
+    expect increase.status() == 204 and salary_of("fay") == "85000.00"
   })
 }
 

@@ -88,5 +88,6 @@ fn change_details(staff: Personnel, edit tx: Tx, id: PersonId, patch: http.Patch
   before = error.found(tx.find<Editable>(rows, id))
   after = Editable { id, details: patch.applied_to(before.details) }
   if after.details.salary == before.details.salary { return tx.save(rows, before, after) }
-  draft.change_salary(staff, edit tx, id, same => same.save(rows, before, after))
+  is_increase = after.details.salary > before.details.salary
+  draft.change_salary(staff, edit tx, id, is_increase, same => same.save(rows, before, after))
 }

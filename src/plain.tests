@@ -34,6 +34,12 @@ pub fn PlainCompany.moves(self, change: Change) -> List<(PersonId, PersonId?)> {
   }
 }
 
+pub fn PlainCompany.whose_pay_is_cut(self, change: Change) -> PersonId? {
+  :fill_vacancy(fill) = change else return none
+  offer = @vacancies[fill.vacancy].salary
+  @people.first_where(each => each.id == fill.person and each.salary > offer)?.id
+}
+
 // A set's changes. It has each transfer as often as any one of its drafts does.
 pub fn together(drafts: [List<Change>]) -> List<Change> {
   var all = List<Change>()

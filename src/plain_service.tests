@@ -136,6 +136,7 @@ pub fn PlainService.answer(edit self, caller: Str, request: Request) -> Int {
   if not is_allowed { return 403 }
 
   before = copy @company.people
+  var increased: PersonId? = none
   status = match request {
     :write(changes) => {
       @drafts[@next_draft] = PlainDraft { author: caller, changes }
@@ -150,6 +151,7 @@ pub fn PlainService.answer(edit self, caller: Str, request: Request) -> Int {
     :depart(id) => @depart(id)
     :set_salary(id, salary) => {
       edit person = @company.people.first_where(each => each.id == id) else return 404
+      if salary > person.salary { increased = id }
       person.salary = salary
       204
     }
@@ -167,7 +169,7 @@ pub fn PlainService.answer(edit self, caller: Str, request: Request) -> Int {
 
   // The real service only looks after the writes that it expects to matter.
   is_applying = request is :on_draft(_, :apply(_)) | :apply_set(_)
-  @send_drafts_back(if is_applying { @changed_since(before) } else { [] })
+  @send_drafts_back(if is_applying { @changed_since(before) } else { [] }, increased)
   status
 }
 
@@ -278,13 +280,15 @@ fn PlainService.changed_since(self, before: [Person]) -> List<PersonId> {
     .map(person => person.id)
 }
 
-fn PlainService.send_drafts_back(edit self, changed: [PersonId]) {
+fn PlainService.send_drafts_back(edit self, changed: [PersonId], increased: PersonId?) {
   for _, edit draft in @drafts {
     if not draft.is_submitted() { continue }
     match @company.requirements(draft.changes) {
       some(needed) => {
         moves = draft.changes.flat_map(change => @company.moves(change))
+        lowered = draft.changes.filter_map(change => @company.whose_pay_is_cut(change))
         overtaken = changed.filter(id => moves.any(((person, _)) => person == id))
+          + lowered.filter(id => id == increased)
         for id in overtaken { draft.overtaken.push(id) }
         if needed != draft.requirements or overtaken.size > 0 { draft.ask(needed) }
       }

@@ -33,7 +33,8 @@ pub type Review {
   // For each of those who didn't approve in person, the deputy who did it for them.
   pub readonly by_deputy: json.AsText<Map<Text, Text>> = json.AsText(Map<Text, Text>()),
 
-  // The people whom it moves, and whom other drafts have reassigned since it was submitted.
+  // The people whom it moves, and who have been reassigned since it was submitted, or have had
+  // their salary increased above what it would pay them.
   pub readonly overtaken: Set<Text> = Set(),
 }
   claim if @status is :approved | :applied {
@@ -129,7 +130,7 @@ pub fn Review.reject(edit self, round: Int) {
 }
 
 // Follows a change to the company. `required` is none if the draft names something that has gone.
-// `overtaken` is the people whom the draft moves, and whom that change has reassigned.
+// `overtaken` is the people for whom that change overtakes the draft.
 pub fn Review.follow(edit self, required: Required?, overtaken: Set<Text> = Set()) {
   claim if not (old self).is_submitted()
       or (required == some(old @required) and overtaken.is_empty()) {

@@ -1479,13 +1479,61 @@ test "an approval doesn't come to cover its deputy's own move when the company c
   })
 }
 
-test "a deputy can give both approvals of someone else's raise, and the draft shows it" {
+test "of the two managers whom a raise needs, neither approves as the other's deputy" {
   with_server(() => {
-    cast = set_up_departments()
+    cast = set_up_three_vacancies()
     _ = name_deputy(cast.ada, "ada", "bo")
+    _ = name_deputy(cast.bo, "bo", "ada")
     path = submit(cast.bo, [fill_vacancy(1, "ed")])
-    for manager in ["bo", "ada"] { _ = approve_for(cast.bo, path, manager) }
-    expect progress(path) == "approved 1 []" and by_deputy(path) == `{"ada":"bo"}`
+    expect is_not_an_approver(approve_for(cast.bo, path, "ada"))
+    expect is_not_an_approver(approve_for(cast.ada, path, "bo"))
+    expect approve(cast.bo, path).status() == 200
+    expect is_not_an_approver(approve_for(cast.bo, path, "ada"))
+    expect approve(cast.ada, path).text_at("status") == "approved" and by_deputy(path) is none
+
+    moving = submit(cast.bo, [transfer("gus", "bo"), transfer("fay", "bo")])
+    for manager in ["ada", "bo"] { _ = approve_for(cast.bo, moving, manager) }
+    expect progress(moving) == "approved 1 []"
+
+    // That holds even if a third person gave the manager's own approval.
+    _ = name_deputy(cast.bo, "bo", "cy")
+    other = submit(cast.bo, [fill_vacancy(1, "ed")])
+    expect approve_for(cast.cy, other, "bo").status() == 200
+    expect is_not_an_approver(approve_for(cast.bo, other, "ada"))
+  })
+}
+
+test "a deputy who gave one of a raise's two approvals can't give the other" {
+  with_server(() => {
+    cast = set_up_three_vacancies()
+    _ = name_deputy(cast.ada, "ada", "cy")
+    _ = name_deputy(cast.bo, "bo", "cy")
+    path = submit(cast.bo, [fill_vacancy(1, "ed")])
+    for _ in 0..2 { expect approve_for(cast.cy, path, "bo").status() == 200 }
+    expect is_not_an_approver(approve_for(cast.cy, path, "ada"))
+    expect approve(cast.bo, path).status() == 200
+    expect is_not_an_approver(approve_for(cast.cy, path, "ada"))
+    _ = name_deputy(cast.ada, "ada", "di")
+    expect approve_for(cast.di, path, "ada").text_at("status") == "approved"
+    expect by_deputy(path) == `{"ada":"di","bo":"cy"}`
+
+    _ = name_deputy(cast.ada, "ada", "cy")
+    second = submit(cast.bo, [fill_vacancy(1, "ed")])
+    for client in [cast.bo, cast.cy] { expect approve_for(client, second, "bo").status() == 200 }
+    expect approve_for(cast.cy, second, "ada").text_at("status") == "approved"
+    expect is_not_an_approver(approve_for(cast.cy, second, "bo"))
+  })
+}
+
+test "a deputy who sends both of a raise's approvals at once gives only one" {
+  with_server(() => {
+    cast = set_up_three_vacancies()
+    _ = name_deputy(cast.ada, "ada", "cy")
+    _ = name_deputy(cast.bo, "bo", "cy")
+    path = submit(cast.bo, [fill_vacancy(1, "ed")])
+    replies = race(() => approve_for(cast.cy, path, "ada"), () => approve_for(cast.cy, path, "bo"))
+    outcome = (replies.0.status(), replies.1.status(), progress(path))
+    expect outcome == (200, 403, `pending 1 ["bo"]`) or outcome == (403, 200, `pending 1 ["ada"]`)
   })
 }
 

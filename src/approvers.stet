@@ -5,6 +5,7 @@ import ./changes { Change, FillVacancy }
 import ./chart { Chart, Company }
 import ./outcome { is_placed_by }
 import ./records { Person, PersonId }
+import ./review { Review }
 import ./tree { Tree }
 
 // One thing to approve: the move or the raise of `person`, or else the change itself.
@@ -153,27 +154,23 @@ spec fn approves_resize(chart: Chart, approver: Str, leader: PersonId) -> Bool {
   chart.place_of(leader) is some(place) and approver == (chart.people[place].manager else leader)
 }
 
-// Whether someone who ends up as `after` gets no more pay than today, or else the manager of their
-// move's approver is one of `agreed`, if there is one. It doesn't look at how a draft got there.
-pub spec fn is_pay_agreed(today: Chart, after: Person, agreed: Set<Text>) -> Bool {
+// Whether someone who ends up as `after` gets no more pay than today, or else two people have
+// agreed for their move's approver and that approver's manager, if there is one. It doesn't look at
+// how a draft got there.
+pub spec fn is_pay_agreed(today: Chart, after: Person, review: Review) -> Bool {
   place = today.place_of(after.id) else return false
   after.salary <= today.people[place].salary or any leader in today.people {
     approves_move(today, leader.id, after.id, after.manager)
-      and if leader.manager is some(higher) { agreed.has(higher) }
+      and if leader.manager is some(higher) { review.is_agreed_by_two(leader.id, higher) }
   }
 }
 
 // The approvals that a draft requires are enough for the pay of someone whom it puts in a vacancy.
-pub proof fn approvals_cover_pay(
-  today: Company,
-  changes: [Change],
-  agreed: Set<Text>,
-  after: Person,
-) {
+pub proof fn approvals_cover_pay(today: Company, changes: [Change], review: Review, after: Person) {
   require any change in changes { is_placed_by(today, change, after) }
   claim if required(today, changes) is some(requirements)
-      and (every needed in requirements { agreed.has(needed.approver) }) {
-    is_pay_agreed(today.chart, after, agreed)
+      and (every needed in requirements { review.approved_by.has(needed.approver) }) {
+    is_pay_agreed(today.chart, after, review)
   }
 }
 

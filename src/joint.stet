@@ -105,8 +105,7 @@ pub spec fn DraftSet.is_approved_in(self, today: Company) -> Bool {
 pub spec fn DraftSet.is_pay_agreed(self, today: Company, after: Person) -> Bool {
   place = today.chart.place_of(after.id) else return false
   after.salary <= today.chart.people[place].salary or any member in @drafts {
-    member.moves(after.id)
-      and approvers.is_pay_agreed(today.chart, after, member.review.approved_by)
+    member.moves(after.id) and approvers.is_pay_agreed(today.chart, after, member.review)
   }
 }
 
@@ -122,10 +121,10 @@ proof fn one_draft_covers_pay(set: DraftSet, today: Company, changes: [Change], 
 
   prove every member in set.drafts {
     if any change in member.changes.value { is_placed_by(today, change, after) } {
-      approvers.is_pay_agreed(today.chart, after, member.review.approved_by)
+      approvers.is_pay_agreed(today.chart, after, member.review)
     }
   } by {
-    approvers.approvals_cover_pay(today, member.changes.value, member.review.approved_by, after)
+    approvers.approvals_cover_pay(today, member.changes.value, member.review, after)
   }
 }
 

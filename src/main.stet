@@ -44,8 +44,8 @@ claim before company.reorganize(_, _, today, _) inside db.change {
   last joint.find_for_staff returned set and set.is_approved_in(today)
 }
 
-// Whatever kind of change does it, nobody's pay goes up unless the manager of their move's approver
-// has approved too, if there is one.
+// Whatever kind of change does it, nobody's pay goes up unless two different people gave the
+// approvals of their move's approver and of that approver's manager, if there is one.
 claim before company.reorganize(_, _, today, planned) inside db.change {
   last joint.find_for_staff returned set
     and every after in planned.chart.people { set.is_pay_agreed(today, after) }

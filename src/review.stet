@@ -166,6 +166,13 @@ pub fn Review.apply(edit self, round: Int, required: Required) {
   @status = :applied
 }
 
+// Whether both managers' approvals stand, and came from different people.
+pub spec fn Review.is_agreed_by_two(self, first: Text, second: Text) -> Bool {
+  @approved_by.has(first)
+    and @approved_by.has(second)
+    and (@by_deputy.value.get(first) else first) != (@by_deputy.value.get(second) else second)
+}
+
 spec fn Review.is_new_round(self, earlier: Review, required: Required) -> Bool {
   @status == :pending
     and @round == earlier.round + 1

@@ -4,8 +4,9 @@
 import ./plain { PlainCompany }
 import ./plain_service { InRound, PlainService, Request }
 import ./records { Person }
+import ./samples { chain_above }
 
-data Approval { draft: InRound, approver: Text, step: Int }
+data Approval { draft: InRound, approver: Text, given_by: Text, step: Int }
 
 pub type Witness {
   step: Int = 0,
@@ -27,8 +28,12 @@ pub fn Witness.see(
   match request {
     :on_draft(id, :approve(round)) =>
       @see(caller, :on_draft(id, :approve_for(caller, round)), before, now)
-    :on_draft(id, :approve_for(approver, round)) =>
-      @approvals.push(Approval { draft: InRound { id, round }, approver, step: @step })
+    :on_draft(id, :approve_for(approver, round)) => @approvals.push(Approval {
+      draft: InRound { id, round },
+      approver,
+      given_by: caller,
+      step: @step,
+    })
     :set_salary(id, salary) => if salary > record_of(before, id).salary {
       @last_increase[id] = @step
     }
@@ -49,6 +54,19 @@ fn Witness.check_move(self, draft: InRound, before: PlainCompany, after: Person)
   if after.salary < was.salary and @last_increase.get(was.id) is some(increase) {
     expect @approvals.all(given => given.draft != draft or given.step > increase)
   }
+
+  // Nobody's pay goes up on one person's word, unless the move is for the top to approve.
+  if after.salary > was.salary and after.manager is some(manager) {
+    above_new_place = chain_above(before.people, manager) + [manager]
+    above_both = chain_above(before.people, was.id).filter(leader => above_new_place.has(leader))
+    if above_both is [lowest, next, ..] { expect @giver(draft, lowest) != @giver(draft, next) }
+  }
+}
+
+fn Witness.giver(self, draft: InRound, approver: Str) -> Text {
+  first = @approvals.first_where(given => given.draft == draft and given.approver == approver)
+    else panic("a draft was applied without an approval that it needs")
+  first.given_by
 }
 
 fn record_of(company: PlainCompany, id: Str) -> Person {

@@ -1,8 +1,7 @@
 # Notes
 
 ## Open questions about the spec
-- **May a deputy approve their own move?** The ticket on deputies makes no exception, but rule 3 forbids it, and the rule is kept. A deputy gets 403 `not_an_approver` for a manager who has to approve that deputy's own move or raise, so such a draft waits for the manager, or for another deputy.
-- **May one person give both approvals of someone else's raise?** For now they may. If Ada names Bo, he can approve a move as himself and its raise for her, even in his own draft, and `by_deputy` shows that. Rule 8 holds, since the second approval is Ada's, but nobody else has looked at the raise.
+None.
 
 ## Rules that must always hold
 1. Everyone has exactly one chain of managers to the top, whatever drafts are applied, and in whatever order.
@@ -21,6 +20,7 @@
 14. An approval counts as a manager's only if they gave it, or their deputy at that moment did, and the draft shows which.
 15. Once the arrangement ends, the former deputy can see and do only what they could without it.
 16. No draft lowers someone's pay on approvals that were given before that pay was last increased by personnel staff. An increase that an older build saved is the one exception, since nothing recorded it.
+17. A draft raises someone's pay only if two different people gave the approvals of the move's approver and that approver's manager, unless the approver is at the top.
 
 ## Other rules
 - Every manager sees the payroll under every leader.
@@ -46,6 +46,7 @@
 - An approver approves the whole draft, and may still reject it until it's applied. A rejection's reason is shown until the next submission.
 - A manager can be the deputy of several others, and two can be each other's. A deputy isn't asked first, and the manager needn't be away.
 - A deputy whom a draft moves can still see it, and approve it for a manager who doesn't have to approve that move or its raise. Going along with one's own manager isn't a move.
+- A deputy is refused for one of a raise's two managers even if that manager has approved already, and for the whole draft, whatever else it holds.
 - An arrangement outlasts either of the two ceasing to be a manager. The deputy has no rights by it until they're a manager again, even if they're personnel staff. Whoever named them can still end it.
 - On the routes for deputies, 403 comes before 400 and 404.
 - Drafts are numbered in order, so a manager can tell from a new one's id how many have been started, though nothing about them.

@@ -93,7 +93,11 @@ Lists of people, vacancies and drafts take `?limit=` and `?after=`, and return `
 ### Deputies
 A manager's *deputy* has to be another manager, or naming them gets 400 with `deputy` in `field`. Both routes give 204, or 403 to any other caller, and personnel staff get 404 for an unknown person. The arrangement also ends when either of the two leaves. Naming, replacing or ending a deputy sends no draft back, and approvals that were given stand.
 
-A deputy can list, show and preview the `pending` and `approved` drafts that have their manager as an approver. With `{"round": 1, "for": "ada"}`, Ada's deputy gives Ada's approval, and nobody else's. `for` defaults to the caller. A caller who can't approve for that person gets 403 `not_an_approver`, after the other refusals. So does a deputy if Ada has to approve that deputy's own move or raise. A deputy can't reject for her or pass her rights on, and has none of them while they aren't a manager.
+A deputy can list, show and preview the `pending` and `approved` drafts that have their manager as an approver. With `{"round": 1, "for": "ada"}`, Ada's deputy gives Ada's approval, and nobody else's. `for` defaults to the caller. A caller who can't approve for that person gets 403 `not_an_approver`, after the other refusals. So does Ada's deputy if:
+- She has to approve that deputy's own move or raise.
+- She's one of the two managers whom a raise needs, and her deputy is the other, or gave the other's standing approval.
+
+A deputy can't reject for her or pass her rights on, and has none of them while they aren't a manager.
 
 Previews, `waiting_for` and `approved_by` still name Ada. The draft also shows `"by_deputy": {"ada": "cy"}` for as long as that approval stands, and for good once it's applied. With no such approval, it has no such field. Ada can still approve in person. Whichever approval comes first stands, and the second changes nothing.
 

@@ -61,7 +61,7 @@ pub fn required(today: Company, changes: [Change]) -> List<Requirement>? {
       })
     }
 
-    if change is :fill_vacancy(fill) and approver_of_raise(today, fill) is some(higher) {
+    if change is :fill_vacancy(fill) and pair_for(today, fill) is some((_, higher)) {
       requirements.push(Requirement {
         change: index,
         person: fill.person,
@@ -72,6 +72,34 @@ pub fn required(today: Company, changes: [Change]) -> List<Requirement>? {
   }
 
   requirements
+}
+
+// For each raise that needs a further approval, its move's approver and that approver's manager.
+pub fn pairs(today: Company, changes: [Change]) -> Map<Text, Text> {
+  claim has_pairs(today, changes, result)
+
+  var found = Map<Text, Text>()
+  for index, change in changes {
+    invariant has_pairs(today, changes[..index], found)
+
+    if change is :fill_vacancy(fill) and pair_for(today, fill) is some((lower, higher)) {
+      found[lower] = higher
+    }
+  }
+
+  found
+}
+
+pub spec fn has_pairs(today: Company, changes: [Change], found: Map<Text, Text>) -> Bool {
+  every change in changes {
+    every leader in today.chart.people {
+      if change is :fill_vacancy(fill)
+          and is_raise_under(today, fill, leader.id)
+          and leader.manager is some(higher) {
+        found.get(leader.id) == higher
+      }
+    }
+  }
 }
 
 spec fn is_covered(
@@ -168,6 +196,7 @@ pub spec fn is_pay_agreed(today: Chart, after: Person, review: Review) -> Bool {
 // The approvals that a draft requires are enough for the pay of someone whom it puts in a vacancy.
 pub proof fn approvals_cover_pay(today: Company, changes: [Change], review: Review, after: Person) {
   require any change in changes { is_placed_by(today, change, after) }
+  require has_pairs(today, changes, review.required.pairs.value)
   claim if required(today, changes) is some(requirements)
       and (every needed in requirements { review.approved_by.has(needed.approver) }) {
     is_pay_agreed(today.chart, after, review)
@@ -230,10 +259,15 @@ fn approver(chart: Chart, step: Step) -> PersonId? {
   chart.people[place].id
 }
 
-// Returns none if it isn't a raise, or if its move's approver is at the top.
-fn approver_of_raise(today: Company, fill: FillVacancy) -> PersonId? {
+// Returns the approver of a raise's move, and their manager. Returns none if it isn't a raise, or
+// if that approver is at the top.
+fn pair_for(today: Company, fill: FillVacancy) -> (PersonId, PersonId)? {
   claim match result {
-    some(found) => approves_raise(today, found, fill)
+    some((lower, higher)) => approves_raise(today, higher, fill)
+      and every leader in today.chart.people {
+        is_raise_under(today, fill, leader.id) == (leader.id == lower)
+          and if leader.id == lower { leader.manager == higher }
+      }
     none => not needs_higher_approval(today, fill)
   }
 
@@ -241,7 +275,8 @@ fn approver_of_raise(today: Company, fill: FillVacancy) -> PersonId? {
   opening = try today.vacancies.get(fill.vacancy)
   place = try chart.place_of(fill.person)
   if opening.salary <= chart.people[place].salary { return none }
-  chart.people[approver_of_move(chart.tree, place, try chart.place_of(opening.manager))].manager
+  lower = chart.people[approver_of_move(chart.tree, place, try chart.place_of(opening.manager))]
+  (lower.id, try lower.manager)
 }
 
 const top: Size = 0

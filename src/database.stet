@@ -150,5 +150,14 @@ pub Migrations is db.Schema {
       "add_by_deputy",
       "alter table draft add by_deputy jsonb not null default jsonb_build_object()",
     ).block_rollback(),
+
+    // An older build would let one person give both approvals of a raise, so it mustn't start.
+    db.step(
+      "add_pairs",
+      """
+        alter table draft add pairs jsonb not null default jsonb_build_object();
+        insert into recheck select distinct draft from candidate on conflict do nothing
+        """,
+    ).block_rollback(),
   ]
 }

@@ -129,7 +129,8 @@ pub fn change_salary(
 
   access.hold_other_writes(staff, edit tx)
   write(edit tx)
-  send_back(staff, edit tx, affected, increased: if is_increase { person } else { none })
+  increased: PersonId? = if is_increase { person } else { none }
+  recheck(staff, edit tx, affected, (today, each) => each.follow(today, increased: increased))
 }
 
 fn follow_company(staff: Personnel, edit tx: Tx, reassigned: Set<Text>) {
@@ -138,7 +139,7 @@ fn follow_company(staff: Personnel, edit tx: Tx, reassigned: Set<Text>) {
   rows = access.drafts_for_staff(staff)
   submitted =
     tx.all<Int>("select id from {rows} where status in ('pending', 'approved') order by id")
-  send_back(staff, edit tx, submitted, reassigned)
+  recheck(staff, edit tx, submitted, (today, each) => each.follow(today, reassigned))
 }
 
 // Looks again at the drafts that a migration has listed, when the rules on approvers have changed.
@@ -147,19 +148,17 @@ pub fn follow_new_rules(staff: Personnel, edit tx: Tx) {
   if listed.is_empty() { return }
 
   access.hold_other_writes(staff, edit tx)
-  send_back(staff, edit tx, listed)
+  recheck(
+    staff,
+    edit tx,
+    listed,
+    (today, each) => each.review.follow_new_rules(each.approvers_in(today)),
+  )
 }
 
-// Sends back each of these drafts whose approvers have changed, that moves one of `reassigned`, or
-// that would lower the pay of the person whose salary was just `increased`. It reads the company
-// again, so it also stops a transaction that would leave anyone without one chain to the top.
-fn send_back(
-  staff: Personnel,
-  edit tx: Tx,
-  ids: [Int],
-  reassigned: Set<Text> = Set(),
-  increased: PersonId? = none,
-) {
+// Saves what `follow` does to each of these drafts. It reads the company again, so it also stops a
+// transaction that would leave anyone without one chain to the top.
+fn recheck(staff: Personnel, edit tx: Tx, ids: [Int], follow: fn(Company, edit Draft)) {
   today = company.load(edit tx)
   rows = access.drafts_for_staff(staff)
 
@@ -167,7 +166,7 @@ fn send_back(
   for id in ids {
     before = row.required(tx.find<Draft>(rows, id))
     var after = copy before
-    after.follow(today, reassigned, increased)
+    follow(today, edit after)
     tx.save(rows, before, after)
   }
 }
@@ -181,14 +180,28 @@ pub fn plan_for(today: Company, changes: [Change]) -> Plan {
 
 // Who would have to approve it today. Returns none if it names something that doesn't exist.
 pub fn Draft.approvers_in(self, today: Company) -> Required? {
+  claim if result is some(found) {
+    approvers.has_pairs(today, @changes.value, found.pairs.value)
+      and approvers.required(today, @changes.value) is some(requirements)
+      and every needed in requirements { found.approvers.has(needed.approver) }
+  }
+
   requirements = try approvers.required(today, @changes.value)
   Required {
     approvers: requirements.map(needed => needed.approver),
     raises: requirements.filter(needed => needed.is_raise()).map(needed => needed.change),
+    pairs: json.AsText(approvers.pairs(today, @changes.value)),
   }
 }
 
-fn Draft.follow(edit self, today: Company, reassigned: Set<Text>, increased: PersonId?) {
+// Sends it back if its approvers have changed, if it moves one of `reassigned`, or if it would
+// lower the pay of the person whose salary was just `increased`.
+fn Draft.follow(
+  edit self,
+  today: Company,
+  reassigned: Set<Text> = Set(),
+  increased: PersonId? = none,
+) {
   // An overtaken draft keeps none of its approvals, so it can't be applied on them.
   claim every id: Text {
     if (old @review).is_submitted() and reassigned.has(id) and (old self).moves(id) {
@@ -250,7 +263,8 @@ pub fn Draft.movers_among(self, people: Set<Text>) -> Set<Text> {
 pub spec fn Draft.is_approved_in(self, today: Company) -> Bool {
   @review.status == :approved
     and approvers.required(today, @changes.value) is some(requirements)
-    and every needed in requirements { @review.approved_by.has(needed.approver) }
+    and (every needed in requirements { @review.approved_by.has(needed.approver) })
+    and approvers.has_pairs(today, @changes.value, @review.required.pairs.value)
 }
 
 // Whether someone other than `approver` has to approve each move and raise of `mover`.
@@ -261,8 +275,11 @@ pub spec fn Draft.leaves_to_others(self, today: Company, approver: Str, mover: S
 }
 
 pub fn error_for(refusal: Refusal) -> error.Error {
-  status: u16 = if refusal == :not_an_approver { 403 } else { 409 }
-  error.new(status, "{refusal.message}", code: "{refusal}")
+  if refusal is :not_an_approver | :not_by_deputy {
+    return error.forbidden("{refusal.message}", code: "not_an_approver")
+  }
+
+  error.conflict("{refusal.message}", code: "{refusal}")
 }
 
 pub data View is Json {

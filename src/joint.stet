@@ -97,6 +97,7 @@ pub fn DraftSet.plan(self, today: Company) -> Plan {
 }
 
 pub spec fn DraftSet.is_approved_in(self, today: Company) -> Bool {
+  opaque
   every member in @drafts { member.is_approved_in(today) }
 }
 

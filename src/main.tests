@@ -1515,7 +1515,8 @@ test "a deputy who gave one of a raise's two approvals can't give the other" {
     expect is_not_an_approver(approve_for(cast.cy, path, "ada"))
     _ = name_deputy(cast.ada, "ada", "di")
     expect approve_for(cast.di, path, "ada").text_at("status") == "approved"
-    expect by_deputy(path) == `{"ada":"di","bo":"cy"}`
+    expect json.decode<Map<Text, Text>>(by_deputy(path) else "")
+      == Map.of_pairs([("ada", "di"), ("bo", "cy")])
 
     _ = name_deputy(cast.ada, "ada", "cy")
     second = submit(cast.bo, [fill_vacancy(1, "ed")])
@@ -1650,6 +1651,78 @@ test "a departure that takes seconds gets through while a manager keeps changing
     )
 
     expect reply.status() == 204
+  })
+}
+
+// ## Upgrading from the first build with deputies
+
+const steps_with_first_deputies = 16
+
+// The company of `set_up_three_vacancies`, with a fourth vacancy under ed that pays 0.
+const company_with_first_deputies: Sql = """
+  insert into person (id, name, title, salary, manager)
+  select id, 'Someone', 'Engineer', salary, manager
+  from (values ('ada', 200000, null), ('bo', 150000, 'ada'), ('cy', 150000, 'ada'),
+    ('di', 90000, 'bo'), ('ed', 80000, 'bo'), ('fay', 70000, 'di'), ('gus', 60000, 'cy')
+  ) hired (id, salary, manager);
+  insert into vacancy (title, manager, salary)
+  values ('A', 'di', 100000), ('B', 'cy', 75000), ('C', 'di', 80000), ('D', 'ed', 0);
+  insert into arrangement values ('ada', 'bo')
+  """
+
+// One of bo's drafts in round 1, as that build saved it. Unless it's pending, it has every
+// approval.
+fn old_draft(
+  changes: [Text],
+  approvers: [Text],
+  deputies: Str = `{}`,
+  raises: [Int] = [],
+  status: Str = "approved",
+) -> Sql {
+  listed = "[{changes.join(",")}]"
+  approved_by = approvers[..approvers.size - Int(status == "pending")]
+  """
+    insert into draft (author, title, changes, status, round, approvers, raises, approved_by, by_deputy)
+    values ('bo', 'A plan', {listed}::jsonb, {status}, 1, {approvers}::text[], {raises}::int8[],
+      {approved_by}::text[], {deputies}::jsonb)
+    """
+}
+
+fn with_upgraded(drafts: [Sql], scene: fn()) {
+  candidates: Sql =
+    "insert into candidate select candidates_in(changes), id from draft where status <> 'applied'"
+  old_steps = database.Migrations.steps[..steps_with_first_deputies]
+  test_db.run(
+    main,
+    old_steps,
+    inserts: [company_with_first_deputies] + drafts + [candidates],
+    scene,
+  )
+}
+
+fn old_raise(deputies: Str, status: Str = "approved") -> Sql {
+  old_draft([fill_vacancy(1, "ed")], ["bo", "ada"], deputies, raises: [0], status: status)
+}
+
+test "a raise goes back as the server starts just if its approvals would now be refused" {
+  refused = [`{"ada":"bo"}`, `{"ada":"cy","bo":"cy"}`].map(deputies => old_raise(deputies))
+  drafts = refused + [
+    old_raise(`{"bo":"ada"}`, "pending"),
+    old_raise(`{"ada":"cy"}`),
+    old_raise(`{}`, "pending"),
+    old_raise(`{"ada":"bo"}`, "applied"),
+  ]
+  with_upgraded(drafts, () => {
+    for _ in 0..2 {
+      for id in 1..=3 { expect progress("/drafts/{id}") == `pending 2 ["ada","bo"]` }
+      expect progress("/drafts/4") == "approved 1 []" and by_deputy("/drafts/4") == `{"ada":"cy"}`
+      expect progress("/drafts/5") == `pending 1 ["ada"]`
+      expect progress("/drafts/6") == "applied 1 []" and by_deputy("/drafts/6") == `{"ada":"bo"}`
+      start([])
+    }
+
+    expect is_not_an_approver(approve_for(signed_in("bo"), "/drafts/5", "ada"))
+    expect apply(admin(), "/drafts/4").status() == 200
   })
 }
 

@@ -47,6 +47,15 @@ pub fn PlainDraft.is_submitted(self) -> Bool { @status is :pending | :approved }
 
 pub fn PlainDraft.approvers(self) -> List<Text> { @requirements.map(needed => needed.approver) }
 
+// The other managers whom a raise needs as well as this one.
+pub fn PlainDraft.partners_of(self, manager: Str) -> List<PersonId> {
+  @requirements.filter(needed => needed.raise == true).flat_map(further => {
+    both =
+      @requirements.filter(needed => needed.change == further.change).map(needed => needed.approver)
+    both.filter(other => other != manager and both.any(each => each == manager))
+  })
+}
+
 pub fn PlainDraft.waiting_for(self) -> List<Text> {
   if @status != :pending { return [] }
   Set.of(@approvers().filter(approver => not @approved_by.has(approver))).keys().sorted()
@@ -112,8 +121,11 @@ pub fn PlainService.stands_in(self, caller: Str, manager: Str) -> Bool {
 fn PlainService.may_approve(self, caller: Str, approver: Str, draft: PlainDraft) -> Bool {
   asked = draft.requirements.filter(needed => needed.approver == approver)
   if asked.is_empty() { return false }
-  caller == approver
-    or (@stands_in(caller, approver) and asked.all(needed => needed.person != caller))
+  if caller == approver { return true }
+  @stands_in(caller, approver)
+    and asked.all(needed => needed.person != caller)
+    and draft.partners_of(approver)
+      .all(other => other != caller and draft.by_deputy.get(other) != caller)
 }
 
 // Carries out a request, and returns the status of its reply.

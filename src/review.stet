@@ -20,6 +20,18 @@ pub data Required is Row {
   // The changes that need a raise approved. One can gain that as another loses it, and leave the
   // same names in the same order.
   raises: List<Int> = [],
+
+  // The two managers whom each raise needs: its move's approver, and that approver's manager.
+  pairs: json.AsText<Map<Text, Text>> = json.AsText(Map<Text, Text>()),
+}
+
+// Whether these deputies may give these managers' approvals. Neither of a pair stands in for the
+// other, and nobody stands in for both.
+fn Required.allows(self, by_deputy: Map<Text, Text>) -> Bool {
+  @pairs.value.all((lower, higher) => {
+    (for_lower, for_higher) = (by_deputy.get(lower), by_deputy.get(higher))
+    for_lower != higher and for_higher != lower and (for_lower is none or for_lower != for_higher)
+  })
 }
 
 pub type Review {
@@ -43,6 +55,7 @@ pub type Review {
 
   // A deputy is only shown for as long as their approval stands.
   claim @by_deputy.value.all((approver, _) => @approved_by.has(approver))
+  claim @required.allows(@by_deputy.value)
 
 pub Review is Row
 
@@ -54,6 +67,7 @@ pub table Refusal   | message: Literal {
   too_many_waiting  | "your submitted drafts can hold at most 20,000 changes in all"
   old_round         | "the draft is in another round of approvals, so look at it again"
   not_an_approver   | "the draft doesn't need your approval"
+  not_by_deputy     | "that approval has to come from someone other than you"
   not_approved      | "the draft doesn't have all its approvals"
   approvers_changed | "the draft's approvers have changed, so it has to be approved again"
 }
@@ -94,7 +108,8 @@ pub fn Review.approve(edit self, approver: Str, round: Int, given_by: Str) {
   claim succeeds
     == ((old self).is_submitted()
       and round == old @round
-      and (old @required).approvers.has(approver))
+      and (old @required).approvers.has(approver)
+      and (given_by == approver or (old self).may_stand_in(given_by, approver)))
   claim @required == old @required and @round == old @round
   claim every other: Text {
     @approved_by.has(other) == ((old @approved_by).has(other) or (succeeds and other == approver))
@@ -116,10 +131,17 @@ pub fn Review.approve(edit self, approver: Str, round: Int, given_by: Str) {
   claim if (old @approved_by).has(approver) { identical(self, old self) }
 
   @check_asks(approver, round)
+  if given_by != approver and not @may_stand_in(given_by, approver) { fail Refusal.not_by_deputy }
   if @approved_by.has(approver) { return }
   @approved_by.add(approver)
   if given_by != approver { @by_deputy.value[approver] = given_by }
   if @required.approvers.all(each => @approved_by.has(each)) { @status = :approved }
+}
+
+fn Review.may_stand_in(self, deputy: Str, approver: Str) -> Bool {
+  var proposed = copy @by_deputy.value
+  proposed[approver] = deputy
+  @required.allows(proposed)
 }
 
 pub fn Review.reject(edit self, round: Int) {
@@ -149,6 +171,19 @@ pub fn Review.follow(edit self, required: Required?, overtaken: Set<Text> = Set(
       @start_round(now, @overtaken.union(overtaken))
     }
     none => self = Review { status: :outdated, round: @round, required: @required }
+  }
+}
+
+// Like `follow`, for a draft that an older build may have saved without its limits on deputies. If
+// it keeps to those, and is asked for nothing new, it keeps its round and its approvals.
+pub fn Review.follow_new_rules(edit self, required: Required?) {
+  if @is_submitted()
+      and required is some(now)
+      and now == Required { ..@required, pairs: now.pairs }
+      and now.allows(@by_deputy.value) {
+    @required = now
+  } else {
+    @follow(required)
   }
 }
 

@@ -680,6 +680,60 @@ test "a draft goes back if it became a raise by a change made directly in the da
   })
 }
 
+// ## Cuts
+
+test "a manager can't cut someone's pay to nothing alone" {
+  with_server(() => {
+    cast = set_up_staffed()
+    expect apply(cast.gus, approved(cast.bo, [open_vacancy("di", 0)])).status() == 200
+    path = submit(cast.bo, [fill_vacancy(1, "ed")])
+    _ = approve(cast.bo, path)
+    expect conflict(apply(cast.gus, path)) == "not_approved" and salary_of("ed") == "80000.00"
+  })
+}
+
+test "a cut of a cent needs what a raise does, and nothing more if the top approves its move" {
+  with_server(() => {
+    cast = set_up_three_vacancies()
+    expect approvals(add_draft(cast.bo, [fill_vacancy(2, "di")]))
+      == [`{"change":0,"person":"di","approver":"ada"}`]
+
+    set_salary("ed", 80_000.01)
+    path = submit(cast.bo, [fill_vacancy(3, "ed")])
+    expect approvals(path) == [
+      `{"change":0,"person":"ed","approver":"bo"}`,
+      `{"change":0,"person":"ed","approver":"ada","cut":true}`,
+    ]
+    expect cast.gus.get(joint_preview([path])).json_at("approvals.1.cut") == "true"
+    _ = approve(cast.bo, path)
+    expect conflict(apply(cast.gus, path)) == "not_approved"
+    _ = name_deputy(cast.ada, "ada", "bo")
+    expect is_not_an_approver(approve_for(cast.bo, path, "ada"))
+    _ = approve(cast.ada, path)
+    expect apply(cast.gus, path).status() == 200 and salary_of("ed") == "80000.00"
+  })
+}
+
+test "a draft goes back when it becomes a cut, and when that turns into a raise" {
+  with_server(() => {
+    cast = set_up_three_vacancies()
+    path = approved(cast.bo, [fill_vacancy(3, "ed")])
+    set_salary("ed", 85_000)
+    expect progress(path) == `pending 2 ["ada","bo"]` and overtaken(path) == `["ed"]`
+    set_salary("ed", 75_000)
+    expect progress(path) == `pending 3 ["ada","bo"]`
+    _ = approve(cast.bo, path, round: 3)
+    set_salary("ed", 76_000)
+    expect progress(path) == `pending 3 ["ada"]`
+
+    // That's both a turn and an overtaking, and adds one round.
+    set_salary("ed", 85_000)
+    expect progress(path) == `pending 4 ["ada","bo"]`
+    set_salary("ed", 80_000)
+    expect progress(path) == `pending 5 ["bo"]`
+  })
+}
+
 // ## Overtaken drafts
 
 test "a draft goes back when another moves its person, but not when they only go along" {
@@ -1440,9 +1494,10 @@ test "a deputy can't approve their own move, of any kind, but the manager still 
   })
 }
 
-test "a deputy can't approve their own raise, for either of its approvers" {
+test "a deputy can't approve their own raise or cut, for either of its approvers" {
   with_server(() => {
     cast = set_up_departments()
+    set_salary("ed", each(80_000, 120_000))
     _ = hire(admin(), "hal", "ed")
     path = submit(cast.ed, [fill_vacancy(1, "ed")])
     for (client, manager) in [(cast.ada, "ada"), (cast.bo, "bo")] {

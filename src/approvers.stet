@@ -182,12 +182,12 @@ spec fn approves_resize(chart: Chart, approver: Str, leader: PersonId) -> Bool {
   chart.place_of(leader) is some(place) and approver == (chart.people[place].manager else leader)
 }
 
-// Whether someone who ends up as `after` gets no more pay than today, or else two people have
+// Whether someone who ends up as `after` is paid the same as today, or else two people have
 // agreed for their move's approver and that approver's manager, if there is one. It doesn't look at
 // how a draft got there.
 pub spec fn is_pay_agreed(today: Chart, after: Person, review: Review) -> Bool {
   place = today.place_of(after.id) else return false
-  after.salary <= today.people[place].salary or any leader in today.people {
+  after.salary == today.people[place].salary or any leader in today.people {
     approves_move(today, leader.id, after.id, after.manager)
       and if leader.manager is some(higher) { review.is_agreed_by_two(leader.id, higher) }
   }

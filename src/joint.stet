@@ -101,16 +101,16 @@ pub spec fn DraftSet.is_approved_in(self, today: Company) -> Bool {
   every member in @drafts { member.is_approved_in(today) }
 }
 
-// Whether someone who ends up as `after` gets no more pay than today, or else one draft both moves
+// Whether someone who ends up as `after` is paid the same as today, or else one draft both moves
 // them and has that pay agreed. So one draft's approvals can't stand in for another's.
 pub spec fn DraftSet.is_pay_agreed(self, today: Company, after: Person) -> Bool {
   place = today.chart.place_of(after.id) else return false
-  after.salary <= today.chart.people[place].salary or any member in @drafts {
+  after.salary == today.chart.people[place].salary or any member in @drafts {
     member.moves(after.id) and approvers.is_pay_agreed(today.chart, after, member.review)
   }
 }
 
-// Pay only goes up by filling a vacancy, which is a change of one of the drafts.
+// Pay only changes by filling a vacancy, which is a change of one of the drafts.
 proof fn one_draft_covers_pay(set: DraftSet, today: Company, changes: [Change], after: Person) {
   require set.is_approved_in(today)
   require every change in changes {

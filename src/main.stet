@@ -44,7 +44,7 @@ claim before company.reorganize(_, _, today, _) inside db.change {
   last joint.find_for_staff returned set and set.is_approved_in(today)
 }
 
-// Whatever kind of change does it, nobody's pay goes up unless two different people gave the
+// Whatever kind of change does it, nobody's pay changes unless two different people gave the
 // approvals of their move's approver and of that approver's manager, if there is one.
 claim before company.reorganize(_, _, today, planned) inside db.change {
   last joint.find_for_staff returned set

@@ -55,8 +55,8 @@ fn Witness.check_move(self, draft: InRound, before: PlainCompany, after: Person)
     expect @approvals.all(given => given.draft != draft or given.step > increase)
   }
 
-  // Nobody's pay goes up on one person's word, unless the move is for the top to approve.
-  if after.salary > was.salary and after.manager is some(manager) {
+  // Nobody's pay changes on one person's word, unless the move is for the top to approve.
+  if after.salary != was.salary and after.manager is some(manager) {
     above_new_place = chain_above(before.people, manager) + [manager]
     above_both = chain_above(before.people, was.id).filter(leader => above_new_place.has(leader))
     if above_both is [lowest, next, ..] { expect @giver(draft, lowest) != @giver(draft, next) }

@@ -11,7 +11,7 @@ None.
 5. Only personnel staff apply a draft. It's applied whole or not at all, only once, and with the result that its preview shows.
 6. A draft is seen only by its author, its approvers and personnel staff, and by its approvers' deputies while it's `pending` or `approved`. Someone who is neither a manager nor personnel staff sees no pay but their own.
 7. Once a token has ended, no request with it starts work, even one that was already on its way. One that's already running may finish.
-8. No draft raises someone's pay without the approval of the manager above the move's approver, if there is one, as pay and reporting lines stand when it's applied.
+8. No draft changes someone's pay without the approval of the manager above the move's approver, if there is one, as pay and reporting lines stand when it's applied.
 9. A submitted draft always shows the approvals that it needs now.
 10. No submission takes its author over 20,000 waiting changes, and nobody else's drafts count toward that.
 11. A set of drafts is applied whole or not at all, with the result that its joint preview shows, in whatever order it's listed.
@@ -20,7 +20,7 @@ None.
 14. An approval counts as a manager's only if they gave it, or their deputy at that moment did, and the draft shows which.
 15. Once the arrangement ends, the former deputy can see and do only what they could without it.
 16. No draft lowers someone's pay on approvals that were given before that pay was last increased by personnel staff. An increase that an older build saved is the one exception, since nothing recorded it.
-17. A draft raises someone's pay only if two different people gave the approvals of the move's approver and that approver's manager, unless the approver is at the top.
+17. A draft changes someone's pay only if two different people gave the approvals of the move's approver and that approver's manager, unless the approver is at the top.
 
 ## Other rules
 - Every manager sees the payroll under every leader.
@@ -32,11 +32,11 @@ None.
 - A leader's figures leave the leader out, so someone with only direct reports has one layer.
 - A leader is anyone with a person or a vacancy beneath them. Someone with only a vacancy isn't a manager yet.
 - A draft's changes happen at once, so their order doesn't matter. It can move a person, or end a vacancy, only once, and can't fill a vacancy that it opens.
-- Filling a vacancy is a raise if it pays more than the person earns now, by any amount. The higher manager has to approve it even if they wrote the draft. Opening a vacancy needs no such approval, whatever it pays.
-- A raise goes no higher than that, whatever the amount. That holds even if a manager has first moved the person further down, so that their own manager isn't asked.
+- Filling a vacancy is a raise if it pays more than the person earns now, and a cut if it pays less, by any amount. The higher manager has to approve it even if they wrote the draft. Opening a vacancy needs no such approval, whatever it pays.
+- A raise or a cut goes no higher than that, whatever the amount. That holds even if a manager has first moved the person further down, so that their own manager isn't asked.
 - A leader has at most one named team. Teams' names needn't differ.
 - A draft with clashes can be saved, but not submitted or applied. A loop or a second top is reported one at a time, once the other clashes are mended.
-- A submitted draft keeps its approvals when the company or a salary changes, unless it's overtaken, or one of its changes gains or loses an approval, or needs one from someone else. It then goes back, even if its approvers are the same people as before.
+- A submitted draft keeps its approvals when the company or a salary changes, unless it's overtaken, or one of its changes gains or loses an approval, needs one from someone else, or has its further approval turn between a raise and a cut. It then goes back, even if its approvers are the same people as before.
 - A draft is overtaken even if it asks for the very move that was applied. An applied move that leaves someone's manager, title and salary as they were overtakes nothing.
 - A draft that was submitted before raises needed a further approval, and needs one, goes back before the server takes its first request.
 - If a submitted draft comes to clash while its approvers stay the same, and it isn't overtaken, it keeps its status. Its preview shows the clash, and applying it is refused, unless that's in a set that doesn't clash.
@@ -45,8 +45,8 @@ None.
 - If a set is refused with `approvers_changed`, each of its drafts whose approvers have changed goes back, and the others keep their approvals.
 - An approver approves the whole draft, and may still reject it until it's applied. A rejection's reason is shown until the next submission.
 - A manager can be the deputy of several others, and two can be each other's. A deputy isn't asked first, and the manager needn't be away.
-- A deputy whom a draft moves can still see it, and approve it for a manager who doesn't have to approve that move or its raise. Going along with one's own manager isn't a move.
-- A deputy is refused for one of a raise's two managers even if that manager has approved already, and for the whole draft, whatever else it holds.
+- A deputy whom a draft moves can still see it, and approve it for a manager who doesn't have to approve that move, or its raise or cut. Going along with one's own manager isn't a move.
+- A deputy is refused for one of the two managers whom a raise or a cut needs even if that manager has approved already, and for the whole draft, whatever else it holds.
 - An arrangement outlasts either of the two ceasing to be a manager. The deputy has no rights by it until they're a manager again, even if they're personnel staff. Whoever named them can still end it.
 - On the routes for deputies, 403 comes before 400 and 404.
 - Drafts are numbered in order, so a manager can tell from a new one's id how many have been started, though nothing about them.

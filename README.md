@@ -1,6 +1,6 @@
 # Reorganization Drafts
 
-An HTTP service, on Postgres, that keeps a company's reporting lines. Managers draft transfers, vacancies and new teams, and compare the headcount, payroll and layers that each leader would have. The lowest manager above both ends of each move approves it, and so does their own manager if the move brings a raise. Personnel staff then apply the whole draft, or several drafts together, in one step.
+An HTTP service, on Postgres, that keeps a company's reporting lines. Managers draft transfers, vacancies and new teams, and compare the headcount, payroll and layers that each leader would have. The lowest manager above both ends of each move approves it, and so does their own manager if the move brings a raise or a pay cut. Personnel staff then apply the whole draft, or several drafts together, in one step.
 
 **Warning: any manager can work out anyone's salary,** even that of the person at the top. Every manager sees the payroll under every leader, so they only have to draft that person's transfer and read its preview.
 
@@ -75,7 +75,7 @@ A *manager* is anyone with a report, or the person at the top. *Personnel* are t
 
 A draft's status goes from `editing` to `pending`, `approved` and `applied`. It may also be `rejected`, or `outdated` if a person or a vacancy that it names has gone. Its `round` goes up each time that it's submitted or sent back, so a decision about an older version is refused.
 
-Filling a vacancy that pays more than the person earns now is a *raise*. It also needs the manager of its move's approver, unless that approver is at the top. The preview lists that straight after the move's approval, with `"raise": true`. A submitted draft goes back when it gains or loses such an approval, as it can when personnel staff change a salary.
+Filling a vacancy that pays more than the person earns now is a *raise*, and filling one that pays less is a *cut*. Either also needs the manager of its move's approver, unless that approver is at the top. The preview lists that straight after the move's approval, with `"raise": true` or `"cut": true`. A submitted draft goes back when it gains or loses such an approval, or when that turns from one kind to the other, as it can when personnel staff change a salary.
 
 A submitted draft is *overtaken* when applying another draft, or a set, changes the manager, title or salary of someone whom it moves. Going along with one's manager isn't a move. It's also overtaken when personnel staff increase someone's salary, and it puts them in a vacancy that pays less than the new one. No other edit of someone's details overtakes anything. The draft goes back for approval, even if its approvers are the same, unless it has become `outdated`. While it's `pending` or `approved`, its `overtaken` lists all such people since it was last submitted, if there are any.
 
@@ -94,8 +94,8 @@ Lists of people, vacancies and drafts take `?limit=` and `?after=`, and return `
 A manager's *deputy* has to be another manager, or naming them gets 400 with `deputy` in `field`. Both routes give 204, or 403 to any other caller, and personnel staff get 404 for an unknown person. The arrangement also ends when either of the two leaves. Naming, replacing or ending a deputy sends no draft back, and approvals that were given stand.
 
 A deputy can list, show and preview the `pending` and `approved` drafts that have their manager as an approver. With `{"round": 1, "for": "ada"}`, Ada's deputy gives Ada's approval, and nobody else's. `for` defaults to the caller. A caller who can't approve for that person gets 403 `not_an_approver`, after the other refusals. So does Ada's deputy if:
-- She has to approve that deputy's own move or raise.
-- She's one of the two managers whom a raise needs, and her deputy is the other, or gave the other's standing approval.
+- She has to approve that deputy's own move, raise or cut.
+- She's one of the two managers whom a raise or a cut needs, and her deputy is the other, or gave the other's standing approval.
 
 A deputy can't reject for her or pass her rights on, and has none of them while they aren't a manager.
 

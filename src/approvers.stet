@@ -8,19 +8,22 @@ import ./records { Person, PersonId }
 import ./review { Review }
 import ./tree { Tree }
 
-// One thing to approve: the move or the raise of `person`, or else the change itself.
+// One thing to approve: the move, raise or cut of `person`, or else the change itself.
 pub data Requirement is Json {
   change: Int,
   person: PersonId?,
   approver: PersonId,
   raise: Bool? = none,  // true or none, so that only a raise's JSON has this field
+  cut: Bool? = none,    // likewise
 }
 
 pub fn Requirement.is_raise(self) -> Bool { @raise == true }
+pub fn Requirement.is_cut(self) -> Bool { @cut == true }
+spec fn Requirement.is_about_pay(self) -> Bool { @is_raise() or @is_cut() }
 
 // Returns none if a change names a person or a vacancy that doesn't exist.
 pub fn required(today: Company, changes: [Change]) -> List<Requirement>? {
-  // No move or raise is left out, and nor is a change to a leader's vacancies or team.
+  // No move, raise or cut is left out, and nor is a change to a leader's vacancies or team.
   claim if result is some(requirements) {
     every index, change in changes { is_covered(today, index, change, requirements) }
   }
@@ -48,7 +51,7 @@ pub fn required(today: Company, changes: [Change]) -> List<Requirement>? {
       invariant every done in steps[..position] {
         any needed in requirements {
           needed.change == index
-            and not needed.is_raise()
+            and not needed.is_about_pay()
             and needed.person == if done is :move(moved, _) { some(moved) } else { none }
         }
       }
@@ -61,12 +64,13 @@ pub fn required(today: Company, changes: [Change]) -> List<Requirement>? {
       })
     }
 
-    if change is :fill_vacancy(fill) and pair_for(today, fill) is some((_, higher)) {
+    if change is :fill_vacancy(fill) and pay_change(today, fill) is some(pay) {
       requirements.push(Requirement {
         change: index,
         person: fill.person,
-        approver: higher,
-        raise: true,
+        approver: pay.higher,
+        raise: if pay.is_raise { true } else { none },
+        cut: if pay.is_raise { none } else { true },
       })
     }
   }
@@ -74,7 +78,8 @@ pub fn required(today: Company, changes: [Change]) -> List<Requirement>? {
   requirements
 }
 
-// For each raise that needs a further approval, its move's approver and that approver's manager.
+// For each raise or cut that needs a further approval, its move's approver and that approver's
+// manager.
 pub fn pairs(today: Company, changes: [Change]) -> Map<Text, Text> {
   claim has_pairs(today, changes, result)
 
@@ -82,8 +87,8 @@ pub fn pairs(today: Company, changes: [Change]) -> Map<Text, Text> {
   for index, change in changes {
     invariant has_pairs(today, changes[..index], found)
 
-    if change is :fill_vacancy(fill) and pair_for(today, fill) is some((lower, higher)) {
-      found[lower] = higher
+    if change is :fill_vacancy(fill) and pay_change(today, fill) is some(pay) {
+      found[pay.lower] = pay.higher
     }
   }
 
@@ -94,7 +99,7 @@ pub spec fn has_pairs(today: Company, changes: [Change], found: Map<Text, Text>)
   every change in changes {
     every leader in today.chart.people {
       if change is :fill_vacancy(fill)
-          and is_raise_under(today, fill, leader.id)
+          and changes_pay_under(today, fill, leader.id)
           and leader.manager is some(higher) {
         found.get(leader.id) == higher
       }
@@ -111,7 +116,7 @@ spec fn is_covered(
   (every person: PersonId {
     if change.moves(person) {
       any needed in requirements {
-        needed.change == index and needed.person == person and not needed.is_raise()
+        needed.change == index and needed.person == person and not needed.is_about_pay()
       }
     }
   })
@@ -119,7 +124,7 @@ spec fn is_covered(
       any needed in requirements { needed.change == index and needed.person is none }
     }
     and if change is :fill_vacancy(fill) and needs_higher_approval(today, fill) {
-      any needed in requirements { needed.change == index and needed.is_raise() }
+      any needed in requirements { needed.change == index and needed.is_about_pay() }
     }
 }
 
@@ -130,10 +135,12 @@ spec fn are_right(today: Company, changes: [Change], requirements: [Requirement]
 }
 
 spec fn is_right(today: Company, change: Change, needed: Requirement) -> Bool {
-  if needed.is_raise() {
+  if needed.is_about_pay() {
     return change is :fill_vacancy(fill)
       and needed.person == fill.person
-      and approves_raise(today, needed.approver, fill)
+      and approves_pay(today, needed.approver, fill)
+      and needed.is_raise() == pays_more(today, fill)
+      and needed.is_cut() != needed.is_raise()
   }
 
   match needed.person {
@@ -158,23 +165,29 @@ spec fn approves_move(chart: Chart, approver: Str, person: Str, to: PersonId?) -
   }
 }
 
-// Whether `fill` is a raise, and `leader` is the one who approves its move.
-spec fn is_raise_under(today: Company, fill: FillVacancy, leader: Str) -> Bool {
+spec fn pays_more(today: Company, fill: FillVacancy) -> Bool {
   opening = today.vacancies.get(fill.vacancy) else return false
   place = today.chart.place_of(fill.person) else return false
   opening.salary > today.chart.people[place].salary
+}
+
+// Whether `fill` is a raise or a cut, and `leader` is the one who approves its move.
+spec fn changes_pay_under(today: Company, fill: FillVacancy, leader: Str) -> Bool {
+  opening = today.vacancies.get(fill.vacancy) else return false
+  place = today.chart.place_of(fill.person) else return false
+  opening.salary != today.chart.people[place].salary
     and approves_move(today.chart, leader, fill.person, opening.manager)
 }
 
 spec fn needs_higher_approval(today: Company, fill: FillVacancy) -> Bool {
   any leader in today.chart.people {
-    is_raise_under(today, fill, leader.id) and leader.manager is not none
+    changes_pay_under(today, fill, leader.id) and leader.manager is not none
   }
 }
 
-spec fn approves_raise(today: Company, approver: Str, fill: FillVacancy) -> Bool {
+spec fn approves_pay(today: Company, approver: Str, fill: FillVacancy) -> Bool {
   any leader in today.chart.people {
-    is_raise_under(today, fill, leader.id) and leader.manager == approver
+    changes_pay_under(today, fill, leader.id) and leader.manager == approver
   }
 }
 
@@ -259,14 +272,17 @@ fn approver(chart: Chart, step: Step) -> PersonId? {
   chart.people[place].id
 }
 
-// Returns the approver of a raise's move, and their manager. Returns none if it isn't a raise, or
-// if that approver is at the top.
-fn pair_for(today: Company, fill: FillVacancy) -> (PersonId, PersonId)? {
+// A raise or a cut. `lower` approves its move, and `higher` is their manager.
+data PayChange { lower: PersonId, higher: PersonId, is_raise: Bool }
+
+// Returns none if the pay stays the same, or if the move's approver is at the top.
+fn pay_change(today: Company, fill: FillVacancy) -> PayChange? {
   claim match result {
-    some((lower, higher)) => approves_raise(today, higher, fill)
+    some(pay) => approves_pay(today, pay.higher, fill)
+      and pay.is_raise == pays_more(today, fill)
       and every leader in today.chart.people {
-        is_raise_under(today, fill, leader.id) == (leader.id == lower)
-          and if leader.id == lower { leader.manager == higher }
+        changes_pay_under(today, fill, leader.id) == (leader.id == pay.lower)
+          and if leader.id == pay.lower { leader.manager == pay.higher }
       }
     none => not needs_higher_approval(today, fill)
   }
@@ -274,9 +290,10 @@ fn pair_for(today: Company, fill: FillVacancy) -> (PersonId, PersonId)? {
   chart = today.chart
   opening = try today.vacancies.get(fill.vacancy)
   place = try chart.place_of(fill.person)
-  if opening.salary <= chart.people[place].salary { return none }
+  salary = chart.people[place].salary
+  if opening.salary == salary { return none }
   lower = chart.people[approver_of_move(chart.tree, place, try chart.place_of(opening.manager))]
-  (lower.id, try lower.manager)
+  PayChange { lower: lower.id, higher: try lower.manager, is_raise: opening.salary > salary }
 }
 
 const top: Size = 0

@@ -159,5 +159,14 @@ pub Migrations is db.Schema {
         insert into recheck select distinct draft from candidate on conflict do nothing
         """,
     ).block_rollback(),
+
+    // An older build would apply a cut without its further approval, so it mustn't start.
+    db.step(
+      "add_cuts",
+      """
+        alter table draft add cuts bigint[] not null default array[]::bigint[];
+        insert into recheck select distinct draft from candidate on conflict do nothing
+        """,
+    ).block_rollback(),
   ]
 }

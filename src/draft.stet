@@ -190,6 +190,7 @@ pub fn Draft.approvers_in(self, today: Company) -> Required? {
   Required {
     approvers: requirements.map(needed => needed.approver),
     raises: requirements.filter(needed => needed.is_raise()).map(needed => needed.change),
+    cuts: requirements.filter(needed => needed.is_cut()).map(needed => needed.change),
     pairs: json.AsText(approvers.pairs(today, @changes.value)),
   }
 }
@@ -267,7 +268,7 @@ pub spec fn Draft.is_approved_in(self, today: Company) -> Bool {
     and approvers.has_pairs(today, @changes.value, @review.required.pairs.value)
 }
 
-// Whether someone other than `approver` has to approve each move and raise of `mover`.
+// Whether someone other than `approver` has to approve each move, raise and cut of `mover`.
 pub spec fn Draft.leaves_to_others(self, today: Company, approver: Str, mover: Str) -> Bool {
   approvers.required(today, @changes.value) is some(requirements) and every needed in requirements {
     if needed.person == mover { needed.approver != approver }

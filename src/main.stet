@@ -90,7 +90,8 @@ claim before Review.approve(_, approver, _, given_by) inside db.change {
       or last access.Planner.is_deputy_of(caller, _, approver) returned true)
 }
 
-// No deputy approves their own move or raise, in the company as it was read in that transaction.
+// No deputy approves their own move, raise or cut, in the company as it was read in that
+// transaction.
 claim before Review.approve(review, approver, _, given_by) inside db.change {
   last draft.find returned found
     and identical(review, found.review)

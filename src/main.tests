@@ -536,7 +536,7 @@ test "a raise goes back when its move's approver gets another manager" {
 test "a draft goes back if one change loses a raise and another gains one, with the same names" {
   with_server(() => {
     cast = set_up_vacancies()
-    _ = apply(cast.gus, approved(cast.bo, [open_vacancy("di", 90_000)]))
+    _ = apply(cast.gus, approved(cast.bo, [open_vacancy("di", 80_000)]))
     path = submit(cast.di, [fill_vacancy(2, "fay"), fill_vacancy(1, "gus")])
     other = submit(cast.di, [fill_vacancy(3, "fay"), transfer("gus", "bo")])
     for client in [cast.di, cast.bo, cast.ada] {
@@ -1778,6 +1778,25 @@ test "a raise goes back as the server starts just if its approvals would now be 
 
     expect is_not_an_approver(approve_for(signed_in("bo"), "/drafts/5", "ada"))
     expect apply(admin(), "/drafts/4").status() == 200
+  })
+}
+
+test "a cut goes back as the server starts just if it needs a further approval" {
+  drafts = [
+    old_draft([fill_vacancy(4, "di")], ["bo"]),
+    old_draft([fill_vacancy(4, "di"), transfer("fay", "cy")], ["bo", "ada"]),
+    old_draft([fill_vacancy(2, "di")], ["ada"], `{"ada":"bo"}`),
+    old_draft([fill_vacancy(4, "di")], ["bo"], status: "applied"),
+  ]
+  with_upgraded(drafts, () => {
+    for _ in 0..2 {
+      for id in 1..=2 { expect progress("/drafts/{id}") == `pending 2 ["ada","bo"]` }
+      expect progress("/drafts/3") == "approved 1 []" and progress("/drafts/4") == "applied 1 []"
+      for id in 1..=3 { expect overtaken("/drafts/{id}") is none }
+      start([])
+    }
+
+    expect apply(admin(), "/drafts/3").status() == 200
   })
 }
 

@@ -140,8 +140,11 @@ pub fn PlainCompany.requirements(self, changes: [Change]) -> List<Requirement>? 
 
       is_raise = change is :fill_vacancy(fill)
         and @people.any(each => each.id == person and each.salary < @vacancies[fill.vacancy].salary)
-      if is_raise and chain_above(@people, approver).first() is some(higher) {
-        requirements.push(Requirement { change: index, person, approver: higher, raise: true })
+      higher = chain_above(@people, approver).first() else continue
+      further = Requirement { change: index, person, approver: higher }
+      if is_raise { requirements.push(Requirement { ..further, raise: true }) }
+      if @whose_pay_is_cut(change) == person {
+        requirements.push(Requirement { ..further, cut: true })
       }
     }
   }

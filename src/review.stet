@@ -17,11 +17,13 @@ pub Status is Row
 pub data Required is Row {
   approvers: List<Text> = [],  // one for each thing to approve, in the draft's order
 
-  // The changes that need a raise approved. One can gain that as another loses it, and leave the
-  // same names in the same order.
+  // The changes that need a raise approved, and those that need a cut approved. These can change
+  // and leave the same names in the same order.
   raises: List<Int> = [],
+  cuts: List<Int> = [],
 
-  // The two managers whom each raise needs: its move's approver, and that approver's manager.
+  // The two managers whom each raise or cut needs: its move's approver, and that approver's
+  // manager.
   pairs: json.AsText<Map<Text, Text>> = json.AsText(Map<Text, Text>()),
 }
 

@@ -126,6 +126,10 @@ pub fn transfer(person: Str, to: Str) -> Text {
   json.object().put("type", "transfer").put("person", person).put("to", to).finish()
 }
 
+pub fn make_top(person: Str) -> Text {
+  json.object().put("type", "make_top").put("person", person).finish()
+}
+
 pub fn content(changes: [Text]) -> Text {
   "\{\"title\":\"A plan\",\"changes\":[{changes.join(",")}]}"
 }

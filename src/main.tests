@@ -14,7 +14,7 @@ import ./clients {
   apply, approve, approved, conflict, content, fill_vacancy, hire, manager_of, open_vacancy,
   progress, set_salary, set_up_company, set_up_vacancies, signed_in, submit, transfer, with_token,
   overtaken, set_up_departments, deputy_of, name_deputy, set_up_staffed, approve_for, by_deputy,
-  salary_of, set_up_three_vacancies,
+  salary_of, set_up_three_vacancies, make_top,
 }
 import ./records { Money }
 import ./series
@@ -1593,6 +1593,40 @@ test "a deputy who sends both of a raise's approvals at once gives only one" {
   })
 }
 
+test "no deputy approves a draft that deposes the person at the top, though they can see it" {
+  with_server(() => {
+    cast = set_up_three_vacancies()
+    _ = name_deputy(cast.ada, "ada", "bo")
+    path = submit(cast.bo, [make_top("cy"), transfer("ada", "gus")])
+    expect is_not_an_approver(approve_for(cast.bo, path, "ada"))
+    _ = name_deputy(cast.ada, "ada", "di")
+    expect sees(cast.di, path) and is_not_an_approver(approve_for(cast.di, path, "ada"))
+    expect progress(path) == `pending 1 ["ada"]`
+
+    expect approve(cast.ada, path).text_at("status") == "approved"
+    expect is_not_an_approver(approve_for(cast.di, path, "ada"))
+    expect apply(cast.gus, path).status() == 200 and manager_of("ada") == "gus"
+  })
+}
+
+test "any kind of move needs the top in person, and other managers' deputies can still approve" {
+  with_server(() => {
+    cast = set_up_three_vacancies()
+    _ = name_deputy(cast.ada, "ada", "di")
+    _ = name_deputy(cast.bo, "bo", "di")
+    moves: List<List<Text>> = [
+      [make_top("ada")],
+      [make_top("cy"), fill_vacancy(2, "ada")],
+      [make_top("bo"), `{"type":"new_team","name":"A","leader":"bo","members":["ada"]}`],
+    ]
+    for changes in moves {
+      path = submit(cast.bo, changes + [transfer("fay", "bo")])
+      expect is_not_an_approver(approve_for(cast.di, path, "ada"))
+      expect approve_for(cast.di, path, "bo").json_at("waiting_for") == `["ada"]`
+    }
+  })
+}
+
 test "personnel staff can't approve as a deputy while they aren't a manager" {
   with_server(() => {
     cast = set_up_staffed()
@@ -1735,7 +1769,7 @@ fn old_draft(
   status: Str = "approved",
 ) -> Sql {
   listed = "[{changes.join(",")}]"
-  approved_by = approvers[..approvers.size - Int(status == "pending")]
+  approved_by = Set.of(approvers[..approvers.size - Int(status == "pending")])
   """
     insert into draft (author, title, changes, status, round, approvers, raises, approved_by, by_deputy)
     values ('bo', 'A plan', {listed}::jsonb, {status}, 1, {approvers}::text[], {raises}::int8[],
@@ -1797,6 +1831,33 @@ test "a cut goes back as the server starts just if it needs a further approval" 
     }
 
     expect apply(admin(), "/drafts/3").status() == 200
+  })
+}
+
+test "of the drafts that a deputy approved alone, just those that went too far go back" {
+  deposing: List<Text> = [make_top("cy"), transfer("ada", "gus")]
+  drafts = [
+    old_raise(`{"ada":"bo"}`),
+    old_draft([fill_vacancy(4, "di")], ["bo"]),
+    old_draft(deposing, ["ada", "ada"], `{"ada":"bo"}`),
+    old_draft([transfer("fay", "cy")], ["ada"], `{"ada":"bo"}`),
+    old_draft(deposing, ["ada", "ada"]),
+    old_draft(deposing, ["ada", "ada"], `{"ada":"bo"}`, status: "applied"),
+  ]
+  with_upgraded(drafts, () => {
+    for _ in 0..2 {
+      for id in 1..=3 {
+        reply = admin().get("/drafts/{id}")
+        expect reply.text_at("status") == "pending" and reply.int_at("round") == 2
+        expect reply.json_at("approved_by") == "[]" and not reply.contains("by_deputy")
+      }
+
+      for id in 4..=5 { expect progress("/drafts/{id}") == "approved 1 []" }
+      for id in [4, 6] { expect by_deputy("/drafts/{id}") == `{"ada":"bo"}` }
+      start([])
+    }
+
+    expect apply_all(admin(), ["/drafts/4", "/drafts/5"]).status() == 200
   })
 }
 

@@ -93,6 +93,10 @@ pub fn DraftSet.plan(self, today: Company) -> Plan {
     }
   }
 
+  claim if succeeds and @is_approved_in(today) {
+    every after in result.chart.people { @is_top_willing(today, after) }
+  }
+
   draft.plan_for(today, @changes())
 }
 
@@ -107,6 +111,16 @@ pub spec fn DraftSet.is_pay_agreed(self, today: Company, after: Person) -> Bool 
   place = today.chart.place_of(after.id) else return false
   after.salary == today.chart.people[place].salary or any member in @drafts {
     member.moves(after.id) and approvers.is_pay_agreed(today.chart, after, member.review)
+  }
+}
+
+// Whether, if `after` is today's top and has a manager, they approved a draft that moves them in
+// person.
+pub spec fn DraftSet.is_top_willing(self, today: Company, after: Person) -> Bool {
+  if today.chart.place_of(after.id) == 0 and after.manager is not none {
+    any member in @drafts {
+      member.moves(after.id) and member.review.is_approved_in_person(after.id)
+    }
   }
 }
 

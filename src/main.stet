@@ -51,6 +51,12 @@ claim before company.reorganize(_, _, today, planned) inside db.change {
     and every after in planned.chart.people { set.is_pay_agreed(today, after) }
 }
 
+// The person at the top stays there, unless they've approved the draft that moves them in person.
+claim before company.reorganize(_, _, today, planned) inside db.change {
+  last joint.find_for_staff returned set
+    and every after in planned.chart.people { set.is_top_willing(today, after) }
+}
+
 // Each of those drafts has been saved as applied, so it can't pass again.
 claim before company.reorganize(_, _, _, _) inside db.change {
   last joint.find_for_staff returned set

@@ -203,6 +203,10 @@ pub fn Review.apply(edit self, round: Int, required: Required) {
   @status = :applied
 }
 
+pub spec fn Review.is_approved_in_person(self, approver: Text) -> Bool {
+  @approved_by.has(approver) and not @by_deputy.value.has(approver)
+}
+
 // Whether both managers' approvals stand, and came from different people.
 pub spec fn Review.is_agreed_by_two(self, first: Text, second: Text) -> Bool {
   @approved_by.has(first)

@@ -50,6 +50,9 @@ pub fn Witness.see(
 fn Witness.check_move(self, draft: InRound, before: PlainCompany, after: Person) {
   was = record_of(before, after.id)
 
+  // The top is only moved on their own word.
+  if was.manager is none { expect @giver(draft, was.id) == was.id }
+
   // Nobody's pay is lowered on an approval from before it was last increased.
   if after.salary < was.salary and @last_increase.get(was.id) is some(increase) {
     expect @approvals.all(given => given.draft != draft or given.step > increase)

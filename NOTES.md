@@ -21,6 +21,7 @@ None.
 15. Once the arrangement ends, the former deputy can see and do only what they could without it.
 16. No draft lowers someone's pay on approvals that were given before that pay was last increased by personnel staff. An increase that an older build saved is the one exception, since nothing recorded it.
 17. A draft changes someone's pay only if two different people gave the approvals of the move's approver and that approver's manager, unless the approver is at the top.
+18. The person at the top is moved only on their own approval, given in person.
 
 ## Other rules
 - Every manager sees the payroll under every leader.
@@ -38,7 +39,7 @@ None.
 - A draft with clashes can be saved, but not submitted or applied. A loop or a second top is reported one at a time, once the other clashes are mended.
 - A submitted draft keeps its approvals when the company or a salary changes, unless it's overtaken, or one of its changes gains or loses an approval, needs one from someone else, or has its further approval turn between a raise and a cut. It then goes back, even if its approvers are the same people as before.
 - A draft is overtaken even if it asks for the very move that was applied. An applied move that leaves someone's manager, title and salary as they were overtakes nothing.
-- A draft that was submitted before raises needed a further approval, and needs one, goes back before the server takes its first request.
+- A draft that an older build left submitted goes back before the server takes its first request, if it now needs a further approval, or has one that would now be refused. The others keep their rounds and approvals.
 - If a submitted draft comes to clash while its approvers stay the same, and it isn't overtaken, it keeps its status. Its preview shows the clash, and applying it is refused, unless that's in a set that doesn't clash.
 - In a set, only a `transfer` counts once. Any other change that two drafts share happens twice, so two vacancies are opened, or it clashes. One draft can't fill a vacancy that another in the set opens.
 - A clash's `drafts` are all those that name its unknown person, end its vacancy, start or disband its team (whichever clashed), or else move one of its `people`. A shared transfer counts for each draft that has it.
@@ -47,6 +48,7 @@ None.
 - A manager can be the deputy of several others, and two can be each other's. A deputy isn't asked first, and the manager needn't be away.
 - A deputy whom a draft moves can still see it, and approve it for a manager who doesn't have to approve that move, or its raise or cut. Going along with one's own manager isn't a move.
 - A deputy is refused for one of the two managers whom a raise or a cut needs even if that manager has approved already, and for the whole draft, whatever else it holds.
+- A `make_top` of whoever is at the top already counts as moving them, so it needs them in person.
 - An arrangement outlasts either of the two ceasing to be a manager. The deputy has no rights by it until they're a manager again, even if they're personnel staff. Whoever named them can still end it.
 - On the routes for deputies, 403 comes before 400 and 404.
 - Drafts are numbered in order, so a manager can tell from a new one's id how many have been started, though nothing about them.

@@ -96,6 +96,7 @@ A manager's *deputy* has to be another manager, or naming them gets 400 with `de
 A deputy can list, show and preview the `pending` and `approved` drafts that have their manager as an approver. With `{"round": 1, "for": "ada"}`, Ada's deputy gives Ada's approval, and nobody else's. `for` defaults to the caller. A caller who can't approve for that person gets 403 `not_an_approver`, after the other refusals. So does Ada's deputy if:
 - She has to approve that deputy's own move, raise or cut.
 - She's one of the two managers whom a raise or a cut needs, and her deputy is the other, or gave the other's standing approval.
+- She's at the top, and the draft moves her. The deputy can still see it.
 
 A deputy can't reject for her or pass her rights on, and has none of them while they aren't a manager.
 

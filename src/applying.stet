@@ -5,7 +5,6 @@ import server/http { Attempt }
 import server/row_ids { Id }
 import server/verbs { Verbs }
 import ./access { Bearer, Drafts, Personnel }
-import ./approvers
 import ./company
 import ./draft { Draft, View }
 import ./joint { DraftIds, DraftSet }
@@ -73,9 +72,6 @@ fn apply(staff: Personnel, edit tx: Tx, set: DraftSet, rounds: [Int]) -> List<Dr
 
     var after = copy before
     after.review.apply(rounds[at], required[at]) catch refusal { fail draft.error_for(refusal) }
-    prove approvers.has_pairs(today, before.changes.value, required[at].pairs.value)
-    prove required[at].pairs.value == before.review.required.pairs.value
-    prove before.is_approved_in(today)
     after.applied_by = staff.id
     after.applied_at = now
     draft.save_for_staff(staff, edit tx, before, after)

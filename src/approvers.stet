@@ -216,6 +216,14 @@ pub proof fn approvals_cover_pay(today: Company, changes: [Change], review: Revi
   }
 }
 
+pub proof fn top_approves_own_move(today: Company, changes: [Change], id: PersonId) {
+  claim if required(today, changes) is some(requirements)
+      and today.chart.place_of(id) == 0
+      and (any change in changes { change.moves(id) }) {
+    any needed in requirements { needed.approver == id }
+  }
+}
+
 // Every change comes down to moves, and to leaders who gain or lose a vacancy or a team.
 type Step = move(person: PersonId, to: PersonId?) | resize(leader: PersonId)
 

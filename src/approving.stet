@@ -55,8 +55,7 @@ fn approve(caller: Planner, edit tx: Tx, id: Id<Drafts>, approval: Approval) -> 
 fn check_can_stand_in(caller: Planner, edit tx: Tx, current: Draft, approver: Str) {
   if not caller.is_deputy_of(edit tx, approver) { fail Refusal.not_an_approver }
 
-  // Only the top approves their own move, and does so in person. Most drafts don't move the
-  // deputy, and for those the company isn't read.
+  // Most drafts don't move the deputy, and for those the company isn't read.
   if current.movers_among(Set.of([copy caller.id])).is_empty() { return }
   requirements = approvers.required(company.load(edit tx), current.changes.value)
     else panic("a submitted draft names only what exists")

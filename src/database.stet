@@ -168,5 +168,15 @@ pub Migrations is db.Schema {
         insert into recheck select distinct draft from candidate on conflict do nothing
         """,
     ).block_rollback(),
+
+    // An older build would let a deputy approve the top's own move, so it mustn't start.
+    db.step(
+      "add_moved_top",
+      """
+        alter table draft add moved_top text;
+        insert into recheck select id from draft where status in ('pending', 'approved')
+          on conflict do nothing
+        """,
+    ).block_rollback(),
   ]
 }

@@ -180,11 +180,8 @@ pub fn plan_for(today: Company, changes: [Change]) -> Plan {
 
 // Who would have to approve it today. Returns none if it names something that doesn't exist.
 pub fn Draft.approvers_in(self, today: Company) -> Required? {
-  claim if result is some(found) {
-    approvers.has_pairs(today, @changes.value, found.pairs.value)
-      and approvers.required(today, @changes.value) is some(requirements)
-      and every needed in requirements { found.approvers.has(needed.approver) }
-  }
+  // The approvals that it has are enough, if they're for the same requirements.
+  claim if result == @review.required and @review.status == :approved { @is_approved_in(today) }
 
   requirements = try approvers.required(today, @changes.value)
   Required {
@@ -192,6 +189,7 @@ pub fn Draft.approvers_in(self, today: Company) -> Required? {
     raises: requirements.filter(needed => needed.is_raise()).map(needed => needed.change),
     cuts: requirements.filter(needed => needed.is_cut()).map(needed => needed.change),
     pairs: json.AsText(approvers.pairs(today, @changes.value)),
+    moved_top: requirements.first_where(needed => needed.person == needed.approver)?.approver,
   }
 }
 
@@ -262,10 +260,19 @@ pub fn Draft.movers_among(self, people: Set<Text>) -> Set<Text> {
 
 // Whether everyone who would have to approve it today has done so, and it hasn't been applied.
 pub spec fn Draft.is_approved_in(self, today: Company) -> Bool {
+  opaque
   @review.status == :approved
     and approvers.required(today, @changes.value) is some(requirements)
     and (every needed in requirements { @review.approved_by.has(needed.approver) })
-    and approvers.has_pairs(today, @changes.value, @review.required.pairs.value)
+    and @limits_deputies(today, @review.required)
+}
+
+// Whether `required` has all that a review needs to keep deputies within the rules.
+spec fn Draft.limits_deputies(self, today: Company, required: Required) -> Bool {
+  approvers.has_pairs(today, @changes.value, required.pairs.value)
+    and every top in today.chart.people {
+      if top.manager is none and @moves(top.id) { required.moved_top == top.id }
+    }
 }
 
 // Whether someone other than `approver` has to approve each move, raise and cut of `mover`.

@@ -95,6 +95,10 @@ pub fn DraftSet.plan(self, today: Company) -> Plan {
 
   claim if succeeds and @is_approved_in(today) {
     every after in result.chart.people { @is_top_willing(today, after) }
+  } by {
+    prove every after in result.chart.people { @is_top_willing(today, after) } by {
+      one_draft_covers_top(self, today, @changes(), after)
+    }
   }
 
   draft.plan_for(today, @changes())
@@ -108,6 +112,7 @@ pub spec fn DraftSet.is_approved_in(self, today: Company) -> Bool {
 // Whether someone who ends up as `after` is paid the same as today, or else one draft both moves
 // them and has that pay agreed. So one draft's approvals can't stand in for another's.
 pub spec fn DraftSet.is_pay_agreed(self, today: Company, after: Person) -> Bool {
+  opaque
   place = today.chart.place_of(after.id) else return false
   after.salary == today.chart.people[place].salary or any member in @drafts {
     member.moves(after.id) and approvers.is_pay_agreed(today.chart, after, member.review)
@@ -117,6 +122,7 @@ pub spec fn DraftSet.is_pay_agreed(self, today: Company, after: Person) -> Bool 
 // Whether, if `after` is today's top and has a manager, they approved a draft that moves them in
 // person.
 pub spec fn DraftSet.is_top_willing(self, today: Company, after: Person) -> Bool {
+  opaque
   if today.chart.place_of(after.id) == 0 and after.manager is not none {
     any member in @drafts {
       member.moves(after.id) and member.review.is_approved_in_person(after.id)
@@ -140,6 +146,25 @@ proof fn one_draft_covers_pay(set: DraftSet, today: Company, changes: [Change], 
     }
   } by {
     approvers.approvals_cover_pay(today, member.changes.value, member.review, after)
+  }
+}
+
+// The top only gets a manager by a move, which is a change of one of the drafts.
+proof fn one_draft_covers_top(set: DraftSet, today: Company, changes: [Change], after: Person) {
+  require set.is_approved_in(today)
+  require every change in changes {
+    any member in set.drafts { member.changes.value.has(change) }
+  }
+
+  require any before in today.chart.people { is_outcome(today, changes, before, after) }
+  claim set.is_top_willing(today, after)
+
+  prove every member in set.drafts {
+    if today.chart.place_of(after.id) == 0 and member.moves(after.id) {
+      member.review.is_approved_in_person(after.id)
+    }
+  } by {
+    approvers.top_approves_own_move(today, member.changes.value, after.id)
   }
 }
 

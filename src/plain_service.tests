@@ -122,6 +122,8 @@ fn PlainService.may_approve(self, caller: Str, approver: Str, draft: PlainDraft)
   asked = draft.requirements.filter(needed => needed.approver == approver)
   if asked.is_empty() { return false }
   if caller == approver { return true }
+  moves = draft.changes.flat_map(change => @company.moves(change))
+  if approver == @company.top() and moves.any(((person, _)) => person == approver) { return false }
   @stands_in(caller, approver)
     and asked.all(needed => needed.person != caller)
     and draft.partners_of(approver)

@@ -25,11 +25,13 @@ pub data Required is Row {
   // The two managers whom each raise or cut needs: its move's approver, and that approver's
   // manager.
   pairs: json.AsText<Map<Text, Text>> = json.AsText(Map<Text, Text>()),
+  moved_top: Text? = none,  // the person at the top, if the draft moves them
 }
 
-// Whether these deputies may give these managers' approvals. Neither of a pair stands in for the
-// other, and nobody stands in for both.
+// Whether these deputies may give these managers' approvals. Nobody stands in for a top who is
+// moved, or for both of a pair, and neither of a pair stands in for the other.
 fn Required.allows(self, by_deputy: Map<Text, Text>) -> Bool {
+  if @moved_top is some(top) and by_deputy.has(top) { return false }
   @pairs.value.all((lower, higher) => {
     (for_lower, for_higher) = (by_deputy.get(lower), by_deputy.get(higher))
     for_lower != higher and for_higher != lower and (for_lower is none or for_lower != for_higher)
@@ -181,7 +183,7 @@ pub fn Review.follow(edit self, required: Required?, overtaken: Set<Text> = Set(
 pub fn Review.follow_new_rules(edit self, required: Required?) {
   if @is_submitted()
       and required is some(now)
-      and now == Required { ..@required, pairs: now.pairs }
+      and now == Required { ..@required, pairs: now.pairs, moved_top: now.moved_top }
       and now.allows(@by_deputy.value) {
     @required = now
   } else {

@@ -117,7 +117,9 @@ test "the series that are played do reach the states that matter" {
           and plain.deputies.get(approver) == caller {
         is_own_move = status == 403
           and plain.stands_in(caller, approver)
-          and before[id].approvers().has(approver)
+          and before[id].requirements.any(
+            needed => needed.approver == approver and needed.person == caller
+          )
         events.add(if is_own_move { "a deputy's own move" } else { "a deputy gets {status}" })
       }
 
@@ -186,6 +188,66 @@ test "the series that are played do reach the states that matter" {
   ] {
     expect events.has(event)
   }
+}
+
+test "the series about pay do reach the states that matter" {
+  var events = Set<Text>()
+  for seed in 0..count_about_pay {
+    var rng = random.new(seed)
+    var plain = draw_start(edit rng)
+    for _ in 0..length {
+      (caller, request) = draw_about_pay(edit rng, plain)
+      before = copy plain.drafts
+      status = plain.answer(caller, request)
+      if request is :on_draft(id, :approve_for(approver, _)) and status == 403 {
+        draft = before[id]
+        if draft.requirements.any(
+          needed => needed.person == approver and needed.approver == approver
+        ) {
+          events.add("a deputy for a top who is moved")
+        }
+
+        for other in draft.partners_of(approver) {
+          if other == caller { events.add("one of a pair for the other") }
+          if draft.by_deputy.get(other) == caller { events.add("a deputy for both of a pair") }
+        }
+      }
+
+      for id, was in before {
+        now = plain.drafts.get(id) else continue
+        (kind, kind_now) = (pay_change(was), pay_change(now))
+        if now.status == :applied and not now.by_deputy.is_empty() {
+          events.add("{kind} with a deputy")
+        }
+
+        if request is not :set_salary(_, _) or now.round == was.round { continue }
+        events.add("{kind} to {kind_now}")
+        if was.status == :approved and now.requirements == was.requirements {
+          events.add("only overtaken")
+        }
+      }
+    }
+  }
+
+  for event in [
+    "a deputy for a top who is moved",
+    "one of a pair for the other",
+    "a deputy for both of a pair",
+    "a raise with a deputy",
+    "a cut with a deputy",
+    "a raise to a cut",
+    "a cut to a raise",
+    "neither to a cut",
+    "a cut to neither",
+    "only overtaken",
+  ] {
+    expect events.has(event)
+  }
+}
+
+fn pay_change(draft: PlainDraft) -> Text {
+  if draft.requirements.any(needed => needed.raise == true) { return "a raise" }
+  if draft.requirements.any(needed => needed.cut == true) { "a cut" } else { "neither" }
 }
 
 fn send(client: TestClient, request: Request) -> Reply {

@@ -2148,7 +2148,7 @@ test "no drawn series of large drafts takes an author over their limit, or refus
   with_server(() => series.play_large(seed))
 }
 
-type LongWrite = application | joint_application | departure | recruitment
+type LongWrite = application | joint_application | departure | recruitment | new_salary
 
 // A slow database stands in for a large company, since a statement takes none of a test's time.
 test "a change to the company that takes seconds gets through while a manager keeps submitting" {
@@ -2157,6 +2157,7 @@ test "a change to the company that takes seconds gets through while a manager ke
     cast = set_up_company()
     _ = apply(cast.gus, approved(cast.ada, [open_vacancy("cy")]))
     for _ in 0..20 { _ = submit(cast.ada, [open_vacancy("cy")]) }
+    _ = submit(cast.ada, [fill_vacancy(1, "di")])
     set = List.filled_by(if write == :joint_application { 20 } else { 0 }, _ => approved(cast.bo, [
       open_vacancy("ed"),
     ]))
@@ -2169,6 +2170,7 @@ test "a change to the company that takes seconds gets through while a manager ke
         :joint_application => apply_all(cast.gus, set)
         :departure => cast.gus.delete("/people/flo")
         :recruitment => cast.gus.post("/vacancies/1/hire", `{"id":"hal","name":"Hal"}`)
+        :new_salary => cast.gus.patch("/people/di", `{"salary":100}`)
       },
       () => {
         for _ in 0..20 {
@@ -2181,6 +2183,65 @@ test "a change to the company that takes seconds gets through while a manager ke
 
     expect reply.status() < 300
   })
+}
+
+// Makes a change that holds other writes for seconds, while `crowd` of them wait. Every route that
+// reads has to answer before it ends, including any that are added later.
+fn read_behind_crowd(write: LongWrite, crowd: Int) {
+  cast = set_up_three_vacancies()
+  for _ in 0..80 { _ = submit(cast.ada, [fill_vacancy(2, "fay")]) }
+  path = approved(cast.bo, [transfer("ed", "di")])
+  reads = served_routes().filter(((method, _)) => method == "GET").map(((_, pattern)) => {
+    pattern
+      .replace("/people/:id", "/people/fay")
+      .replace("/drafts/:id", "/drafts/3")
+      .replace("/joint/preview", joint_preview(["/drafts/3"]))
+  })
+
+  set_peer("sql", :slow(100ms))
+  (changed_at, written_at, read_at) = tasks.all(
+    () => success_time(match write {
+      :application => apply(cast.gus, path)
+      :joint_application => apply_all(cast.gus, [path])
+      :departure => cast.gus.delete("/people/ed")
+      :recruitment => cast.gus.post("/vacancies/1/hire", `{"id":"hal","name":"Hal"}`)
+      :new_salary => cast.gus.patch("/people/fay", `{"salary":71000}`)
+    }),
+    () => {
+      wait(3s)
+      tasks.map_index(crowd, i => success_time(match i % 3 {
+        0 => [cast.bo, cast.cy, cast.di][i / 3 % 3].post("/drafts", content([]))
+        1 => name_deputy(cast.ada, "ada", "cy")
+        else => cast.gus.patch("/people/bo", "\{\"title\":\"Grade {i}\"}")
+      }))
+    },
+    () => {
+      wait(5s)
+      times = tasks.map_index(reads.size, i => success_time(cast.ada.get(reads[i])))
+      set_peer("sql", :ok)
+      times
+    },
+  )
+
+  expect reads.size >= 9 and read_at.all(time => time < changed_at)
+  expect written_at.all(time => read_at.all(earlier => earlier < time))
+}
+
+fn success_time(reply: Reply) -> MonotonicTime {
+  expect reply.status() < 300
+  Clock.monotonic()
+}
+
+test "no read waits for any kind of change to the company, and the writes that do wait succeed" {
+  set_time_limit(10m)
+  write = each(LongWrite.all)
+  with_server(() => read_behind_crowd(write, crowd: 60))
+}
+
+// That's more than the 512 requests that the server runs at once.
+test "no read waits behind hundreds of writes" {
+  set_time_limit(10m)
+  with_server(() => read_behind_crowd(:departure, crowd: 800))
 }
 
 // ## Secrets

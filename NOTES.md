@@ -55,7 +55,7 @@ None.
 - An applied draft is kept for good, and has no preview.
 - Someone who stops being a manager loses an author's rights, and can no longer reach drafts unless they're personnel staff. Any that they've submitted carry on.
 - Hires, departures and changes of name, title or salary need no draft.
-- Other writes wait while a draft or a set is applied, a vacancy is filled from outside or a departure is recorded, and while the salary is changed of someone whom a submitted draft puts in a vacancy. Reads don't. Changing anyone else's details doesn't read the company or any draft.
+- Other writes wait while a draft or a set is applied, a vacancy is filled from outside or a departure is recorded, and while the salary is changed of someone whom a submitted draft puts in a vacancy. Reads don't, however many writes are waiting. Changing anyone else's details doesn't read the company or any draft.
 - Nobody can leave while they have reports or vacancies, or are at the top. Their token ends when they do, and their id is never used again.
 - An id is 1 to 40 of a-z, 0-9, - and _. A name or a title is at most 200 bytes, and a reason 2,000 characters.
 - The quotas are 100,000 people, 100,000 vacancies, 100 unapplied drafts for each author, and 10,000 changes in a draft, counting each member of a new team. A draft's body is at most 2 MiB, and a list of hires 32 MiB.

@@ -88,6 +88,8 @@ The company as a whole has no such limit. But applying a draft, hiring into a va
 | 21,000 people, ten to a manager | 0.5 s | 5 s | 18 million, or 900 authors at their limit |
 | 100,000 people in two chains, the slowest shape | 2 s | 17 s | 5 million, or 250 authors |
 
+Reads don't wait for such a change, however many writes do. Of a server's 16 connections to the database, writes use at most 9, and the other writes queue in the server, where one that has waited 30 s gets 503. `SQL_POOL` sets the number of connections, and has to be at least 4 for reads to have their own. The queue is only limited by the server's open connections and its memory, of which large bodies may take a quarter. With 1,500 writes waiting for a set of 50,000 transfers, reads took under 0.1 s, and every write succeeded.
+
 Lists of people, vacancies and drafts take `?limit=` and `?after=`, and return `{items, next}`. An error is `{error, code?, field?}`. A write, other than issuing a token, can be retried for a day under an `Idempotency-Key` header. The reply to a write shows the draft as it then is, even on a retry. If that can't be shown, as when it has since been deleted, the reply is 409 `already_done`, and the write was made.
 
 ### Deputies

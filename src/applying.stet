@@ -9,7 +9,7 @@ import ./company
 import ./draft { Draft, View }
 import ./joint { DraftIds, DraftSet }
 
-pub fn add_routes(edit router: http.Router<Bearer>) {
+pub fn add_writes(edit router: http.Router<Bearer>) {
   router.change("POST /drafts/:id/apply", apply_draft)
   router.change("POST /joint/apply", apply_set)
 }

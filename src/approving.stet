@@ -12,7 +12,7 @@ import ./company
 import ./draft { Draft, Saved }
 import ./review { Refusal }
 
-pub fn add_routes(edit router: http.Router<Bearer>) {
+pub fn add_writes(edit router: http.Router<Bearer>) {
   router.change_then("POST /drafts/:id/submit", submit, draft.show)
   router.change_then("POST /drafts/:id/withdraw", withdraw, draft.show)
   router.change_then("POST /drafts/:id/approve", approve, draft.show)

@@ -8,7 +8,7 @@ import ./access { Bearer, Employee, Planner }
 import ./records { PersonId }
 
 // These take any text as the id, and read the body late, so that 403 comes before 400 and 404.
-pub fn add_routes(edit router: http.Router<Bearer>) {
+pub fn add_writes(edit router: http.Router<Bearer>) {
   router.change("PUT /people/:id/deputy", name_deputy)
   router.change("DELETE /people/:id/deputy", end_arrangement)
 }

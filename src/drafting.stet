@@ -14,16 +14,20 @@ import ./draft { Saved, View }
 import ./records { Name }
 import ./review { Status }
 
-pub fn add_routes(edit router: http.Router<Bearer>) {
+pub fn add_reads(edit router: http.Router<Bearer>) {
   router.query("GET /drafts", list_drafts)
   router.query("GET /drafts/:id", show_draft)
+}
+
+pub fn add_writes(edit router: http.Router<Bearer>) {
   router.change("DELETE /drafts/:id", delete_draft)
-  router.with(http.Options { max_body: 2 << 20 }, group => {
+  router.with(http.Options { max_body: max_draft_bytes }, group => {
     group.change_then("POST /drafts", add_draft, show_added)
     group.change_then("PUT /drafts/:id", replace_draft, draft.show)
   })
 }
 
+pub const max_draft_bytes = 2 << 20
 const max_changes = 10_000
 const max_open_drafts = 100  // for each author
 

@@ -11,7 +11,7 @@ import ./company
 import ./figures { Figures }
 import ./records { PersonId, Salary }
 
-pub fn add_routes(edit router: http.Router<Bearer>) {
+pub fn add_reads(edit router: http.Router<Bearer>) {
   router.query("GET /leaders", list_leaders)
   router.query("GET /vacancies", list_vacancies)
 }

@@ -9,6 +9,7 @@ import system
 import server/config
 import server/db { Db, Tx }
 import server/http
+import server/slots { SlotTable, Slots }
 import ./access { Bearer }
 import ./applying
 import ./approving
@@ -25,6 +26,7 @@ import ./plan { Plan }
 import ./preview
 import ./review { Review }
 import ./tokens
+import ./turns { WritesTakeTurns }
 
 // No route saves a reorganization unless a review has allowed one in the same transaction.
 claim before company.reorganize(_, _, _, _) inside db.change { Review.apply returned _ }
@@ -107,15 +109,33 @@ claim before Review.approve(review, approver, _, given_by) inside db.change {
 }
 
 fn add_routes(edit router: http.Router<Bearer>) {
-  people.add_routes(edit router)
-  tokens.add_routes(edit router)
-  deputies.add_routes(edit router)
-  leaders.add_routes(edit router)
-  drafting.add_routes(edit router)
-  preview.add_routes(edit router)
-  approving.add_routes(edit router)
-  applying.add_routes(edit router)
+  max_body = 65_536
+  router.with(http.Options { max_body }, add_reads)
+
+  // This is the usual time limit. But routes that set one have their own share of the requests that
+  // the server runs at once, so waiting writes can't use up the share of reads.
+  router.with(http.Options { max_body, time_limit: 30s }, add_writes)
   router.health("/healthz", () => true)
+}
+
+fn add_reads(edit router: http.Router<Bearer>) {
+  claim before http.Router.adds(_, route, _) { not route.writes }
+
+  people.add_reads(edit router)
+  leaders.add_reads(edit router)
+  drafting.add_reads(edit router)
+  preview.add_reads(edit router)
+}
+
+fn add_writes(edit router: http.Router<Bearer>) {
+  claim before http.Router.adds(_, route, _) { route.writes }
+
+  people.add_writes(edit router)
+  tokens.add_writes(edit router)
+  deputies.add_writes(edit router)
+  drafting.add_writes(edit router)
+  approving.add_writes(edit router)
+  applying.add_writes(edit router)
 }
 
 // HOSTS lists the names that the server answers to, and DATABASE_URL names the database.
@@ -128,8 +148,9 @@ fn main() {
     fail config.invalid("ADMIN_TOKEN", "it's under 16 bytes, so it could be guessed")
   }
 
-  // Most routes work on the whole company, which can take more than the usual time and memory.
-  http_config = http.Config { max_body: 65_536, cpu: 20s, memory: 1 << 30 }
+  // Most routes work on the whole company, which can take more than the usual time and memory. Most
+  // take smaller bodies, but only one within this limit is read before its write takes a turn.
+  http_config = http.Config { max_body: drafting.max_draft_bytes, cpu: 20s, memory: 1 << 30 }
 
   // Check the settings first, since a migration can't be undone.
   http_config.validate(host)
@@ -138,6 +159,8 @@ fn main() {
   // handler has checked is still true when it commits.
   var opened = db.open_from_settings(db.all_serializable())
   opened.idle_transaction_timeout = 20s  // A transaction is idle while its request computes.
+  connections = settings.int("SQL_POOL", 1) else 16
+  opened.set_max_connections(connections)
   opened.migrate<database.Migrations>()
   with Db = opened {
     db.transaction(tx => draft.follow_new_rules(access.at_startup(), edit tx))
@@ -145,16 +168,19 @@ fn main() {
 
   // Up to four cores serve requests. They share what's created above, and the database's
   // connections. Each has its own copy of anything that's created inside this call.
-  cores.each(config.core_count(port), _ => {
-    with Db = opened {
-      http.serve(
-        host,
-        port,
-        http_config,
-        request => access.sign_in(request, admin_token),
-        http.json_errors,
-        add_routes,
-      )
-    }
-  })
+  with Slots = SlotTable.new() {
+    cores.each(config.core_count(port), _ => {
+      with Db = opened {
+        http.serve(
+          host,
+          port,
+          http_config,
+          request => access.sign_in(request, admin_token),
+          http.json_errors,
+          add_routes,
+          order: WritesTakeTurns(connections),
+        )
+      }
+    })
+  }
 }

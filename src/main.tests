@@ -2244,6 +2244,42 @@ test "no read waits behind hundreds of writes" {
   with_server(() => read_behind_crowd(:departure, crowd: 800))
 }
 
+test "writes whose bodies are slow to arrive hold up no other write" {
+  with_server(() => {
+    cast = set_up_company()
+    (slow_at, quick_at) = tasks.all(
+      () => tasks.map_index(40, i => {
+        slow = cast.bo.with_slow_body(2s)
+        success_time(
+          if i % 2 == 0 { slow.post("/drafts", content([])) } else { name_deputy(slow, "bo", "cy") }
+        )
+      }),
+      () => {
+        wait(1s)
+        success_time(name_deputy(cast.ada, "ada", "cy"))
+      },
+    )
+    expect slow_at.all(time => quick_at < time)
+  })
+}
+
+// JSON may have any amount of white space.
+test "a body is at most 64 KiB, or 2 MiB for a draft, and that's refused after 401 and 403" {
+  with_server(() => {
+    cast = set_up_company()
+    for (client, method, path, body, limit) in [
+      (cast.gus, "PATCH", "/people/di", `{"title":"Lead"}`, 65_536),
+      (cast.bo, "POST", "/drafts", `{"title":"A plan","changes":[]}`, 2 << 20),
+    ] {
+      expect client.call(method, path, body.pad_end(limit)).status() < 300
+      expect client.call(method, path, body.pad_end(limit + 1)).status() == 413
+      expect anonymous().call(method, path, body.pad_end(limit + 1)).status() == 401
+    }
+
+    expect cast.bo.patch("/people/di", " ".repeat(3 << 20)).status() == 403
+  })
+}
+
 // ## Secrets
 // Each scene is played twice, with only the secret changed, and every route has to give the
 // outsiders the same replies. So a total, an order or a refusal can't give the secret away.

@@ -12,9 +12,12 @@ import ./company
 import ./draft
 import ./records { Name, Opening, Person, PersonId, Salary }
 
-pub fn add_routes(edit router: http.Router<Bearer>) {
+pub fn add_reads(edit router: http.Router<Bearer>) {
   router.query("GET /people", list_people)
   router.query("GET /people/:id", show_person)
+}
+
+pub fn add_writes(edit router: http.Router<Bearer>) {
   router.change("PATCH /people/:id", change_details)
   router.change("DELETE /people/:id", record_departure)
   router.change("POST /vacancies/:id/hire", hire_into_vacancy)

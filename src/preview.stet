@@ -17,7 +17,7 @@ import ./plan { Clash, Plan }
 import ./records { PersonId }
 import ./review { Refusal }
 
-pub fn add_routes(edit router: http.Router<Bearer>) {
+pub fn add_reads(edit router: http.Router<Bearer>) {
   router.query("GET /drafts/:id/preview", preview_draft)
   router.query("GET /joint/preview", preview_set)
 }

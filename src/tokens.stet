@@ -7,7 +7,7 @@ import server/verbs { Verbs }
 import ./access { Admin, Bearer }
 import ./records { PersonId }
 
-pub fn add_routes(edit router: http.Router<Bearer>) {
+pub fn add_writes(edit router: http.Router<Bearer>) {
   // A token is never stored, so a retry can't be sent the same one. It gets a new one.
   router.change("POST /people/:id/token", replace_token, key: :ignored)
   router.change("DELETE /people/:id/token", revoke_token)

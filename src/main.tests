@@ -1627,6 +1627,26 @@ test "any kind of move needs the top in person, and other managers' deputies can
   })
 }
 
+test "a draft isn't applied on a forbidden deputy's approval that was put directly in the database" {
+  with_server(() => {
+    cast = set_up_three_vacancies()
+    paths = [
+      cast.agreed([fill_vacancy(1, "ed")]),
+      cast.agreed([make_top("cy"), transfer("ada", "gus")]),
+    ]
+    with db.Pool = db.new_pool(), db.Db = test_db.of_scene() {
+      db.transaction(
+        tx => tx.execute(
+          "update draft set by_deputy = jsonb_build_object('ada', 'bo') where status = 'approved'"
+        )
+      )
+    }
+
+    for path in paths { expect apply(cast.gus, path).status() == 500 }
+    expect salary_of("ed") == "80000.00" and manager_of("cy") == "ada"
+  })
+}
+
 test "personnel staff can't approve as a deputy while they aren't a manager" {
   with_server(() => {
     cast = set_up_staffed()

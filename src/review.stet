@@ -181,6 +181,23 @@ pub fn Review.follow(edit self, required: Required?, overtaken: Set<Text> = Set(
 // Like `follow`, for a draft that an older build may have saved without its limits on deputies. If
 // it keeps to those, and is asked for nothing new, it keeps its round and its approvals.
 pub fn Review.follow_new_rules(edit self, required: Required?) {
+  claim if not (old self).is_submitted() { identical(self, old self) }
+  claim if (old self).is_submitted() and required is some(now) {
+    was = old @required
+    if now.approvers == was.approvers
+        and now.raises == was.raises
+        and now.cuts == was.cuts
+        and now.allows((old @by_deputy).value) {
+      @required == now
+        and @round == old @round
+        and @status == old @status
+        and @approved_by == old @approved_by
+        and @by_deputy == old @by_deputy
+    } else {
+      @is_new_round(old self, now)
+    }
+  }
+
   if @is_submitted()
       and required is some(now)
       and now == Required { ..@required, pairs: now.pairs, moved_top: now.moved_top }

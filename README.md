@@ -34,7 +34,7 @@ call "$ADMIN_TOKEN" /drafts/1/apply --json '{"round": 1}'
 
 When you upgrade from a build that had no approval for raises, stop all of its copies first, since they'd apply a raise without one. That build won't start on the database afterward. The first start sends back the raises that were waiting, which took 10 s for 600,000 of them.
 
-Likewise, stop all copies of a build from before overtaken drafts, since they'd let one keep its approvals. That build won't start afterward either. The same goes for a build from before deputies, which wouldn't keep `by_deputy` up to date.
+Likewise, stop all copies of a build from before overtaken drafts, since they'd let one keep its approvals. That build won't start afterward either. The same goes for a build from before deputies, which wouldn't keep `by_deputy` up to date, and for one from before cuts, which would let one person change pay. The first start sends back each submitted draft that now needs a further approval, or has one that would now be refused. Earlier salary changes overtake nothing, and applied drafts stay as they are.
 
 ## The API
 A *manager* is anyone with a report, or the person at the top. *Personnel* are those whose tokens say so, and the admin.
@@ -88,7 +88,7 @@ The company as a whole has no such limit. But applying a draft, hiring into a va
 | 21,000 people, ten to a manager | 0.5 s | 5 s | 18 million, or 900 authors at their limit |
 | 100,000 people in two chains, the slowest shape | 2 s | 17 s | 5 million, or 250 authors |
 
-Reads don't wait for such a change, however many writes do. Of a server's 16 connections to the database, writes use at most 9, and the other writes queue in the server, where one that has waited 30 s gets 503. `SQL_POOL` sets the number of connections, and has to be at least 4 for reads to have their own. The queue is only limited by the server's open connections and its memory, of which large bodies may take a quarter. With 1,500 writes waiting for a set of 50,000 transfers, reads took under 0.1 s, and every write succeeded.
+Reads don't wait for such a change, however many writes do. Of a server's 16 connections to the database, writes use at most 9, and the other writes queue in the server, where one that has waited 30 s can get 503. `SQL_POOL` sets the number of connections, and has to be at least 4 for reads to have their own. The queue is only limited by the server's open connections and its memory, of which large bodies may take a quarter. With 1,500 writes waiting for a set of 50,000 transfers, reads took under 0.1 s, and every write succeeded.
 
 Lists of people, vacancies and drafts take `?limit=` and `?after=`, and return `{items, next}`. An error is `{error, code?, field?}`. A write, other than issuing a token, can be retried for a day under an `Idempotency-Key` header. The reply to a write shows the draft as it then is, even on a retry. If that can't be shown, as when it has since been deleted, the reply is 409 `already_done`, and the write was made.
 
@@ -123,34 +123,37 @@ With 50,000 moves in a company of 100,000, a joint preview took about 1 s, and a
 - If a draft has no clashes, the company that it works out has the same people, each with exactly one chain of managers to the top. Whoever moves is under the manager named, and whoever fills a vacancy has its title and salary. Teams and vacancies start and end as the draft says. Nothing else about anyone changes.
 - The same holds for a set, whose changes are just those of its drafts. None is lost or made up, any that isn't a transfer happens as often as it's listed, and a set of one has exactly its draft's changes.
 - A leader's direct reports are the people who have them as manager. Their headcount is those plus the headcounts of those reports, with nobody missed or counted twice. Their payroll is those people's salaries, and their layers are the longest chain beneath them.
-- When a draft's approvers are listed, every move in it is put to the lowest manager above both of its ends, or to the person at the top if it's a move to or from the top. Only the person at the top approves their own move. A change to a leader's vacancies or team is put to that leader's manager, or to the top if they have none. A raise is also put to the manager of its move's approver, if there is one. No other approval is asked for.
-- A draft can be marked as applied only if everyone who's required has approved it in its current round. Given a different list of approvers or of raises, a submitted draft starts a new round with no approvals.
-- A deputy is recorded just when they give an approver's first approval of the round, and a second approval changes nothing. A draft never records a deputy for an approval that it doesn't have, and marking it as applied keeps those that it records.
+- When a draft's approvers are listed, every move in it is put to the lowest manager above both of its ends, or to the person at the top if it's a move to or from the top. Only the person at the top approves their own move. A change to a leader's vacancies or team is put to that leader's manager, or to the top if they have none. A raise or a cut is also put to the manager of its move's approver, if there is one, and is marked as the right one of the two. No other approval is asked for.
+- A draft can be marked as applied only if everyone who's required has approved it in its current round. Given a different list of approvers, raises or cuts, a submitted draft starts a new round with no approvals.
+- A deputy is recorded just when they give an approver's first approval of the round, and a second approval changes nothing. A draft never records a deputy for an approval that it doesn't have, and marking it as applied keeps those that it records. An approver can always approve the current round of a submitted draft in person.
 - Given the people whose manager, title or salary has changed, a submitted draft that moves any of them becomes pending or outdated, with no approvals. Going back adds just one to its round.
 - Given the number of changes that its author would have waiting, a draft that could otherwise be submitted is refused just when that's over 20,000. Counting them is only tested.
 
 **Proved, of every route, including any that are added:**
 - A reorganization is worked out from stored drafts, and from the company as it was last read in the same transaction. Before it's saved, everyone who has to approve those drafts in that company has done so, in person or by a deputy, and each draft has been marked as applied.
-- A reorganization raises someone's pay only if the manager of their move's approver has approved the draft that moves them, or that approver is at the top. That manager's deputy can give the approval, even if they're the move's approver, so it needn't come from a second person.
+- A reorganization changes someone's pay only if the draft that moves them records two different people as giving the approvals of the move's approver and of that approver's manager, or that approver is at the top.
+- A reorganization puts the person at the top under someone only if a draft that moves them has their approval, and records no deputy for it.
 - An approval is always recorded as given by the caller. It counts as someone else's only if a lookup in the same transaction found the caller to be their deputy. The lookup itself is only tested.
-- A deputy can't approve for a manager who, at that moment, has to approve the deputy's own move or raise. If the company later changes so that the manager has to, the draft goes back, but that's only tested.
+- A deputy can't approve for a manager who, at that moment, has to approve the deputy's own move, raise or cut. If the company later changes so that the manager has to, the draft goes back, but that's only tested.
 - After any reorganization, departure or change to vacancies, the submitted drafts are rechecked in the same transaction. The recheck is told exactly whose manager, title or salary a reorganization has changed, so that it can find the overtaken drafts. That it sends back the right ones is only tested.
 - Nothing can write to people's rows except reorganizing, recording a departure, hiring, changing details and the two token routes.
 
-These proofs stop at the SQL. They say which functions are called, and with what, but not what a statement reads or writes, or what's put in a reply. The first two assume that working out a reorganization and its approvers finishes. A new function in src/access.stet that hands out writable rows would need a claim of its own in src/main.stet.
+These proofs stop at the SQL. They say which functions are called, and with what, but not what a statement reads or writes, or what's put in a reply. The first three assume that working out a reorganization and its approvers finishes. A new function in src/access.stet that hands out writable rows would need a claim of its own in src/main.stet.
 
 **Checked at run time:**
 - When a draft or a set is applied, the saved company is read back before the transaction commits, and has to be one tree.
+- A saved draft can't be read if it records a deputy for a top whom it moves, or one person behind both approvals of a raise or a cut. Drafts that were applied before those rules are left as they are.
 - The database refuses to alter or delete an applied draft, or to let a draft keep its approvals when its changes are edited.
 
 **Only tested:**
 - That a draft is refused just when it clashes, which clashes are listed, that its approvers can be listed whenever all that it names exists, and the figures for vacancies. Drawn companies and drafts are compared with a plain version, in src/plain.tests.
 - That a shared transfer counts once, which drafts a clash names, that a set's order doesn't matter, and a set's limits and order of refusals.
 - That the drafts and rounds which are applied are the ones asked for, that what's saved matches their preview, what `overtaken` shows, and that no other write moves anyone. src/series.tests takes the server and a plain version through 24 series of 210 requests, with five drafts open at once.
-- That a new salary sends back the right drafts, even in a race with submitting or applying, and that the first start after an upgrade does.
+- That a new salary sends back the right drafts, even in a race with submitting or applying, and that the first start after an upgrade does. So it's only tested that no draft lowers someone's pay on approvals from before its last increase. Eight more series are about pay and deputies, and src/witness.tests watches every series for that harm, for pay that changes on one person's word, and for a top who is moved on a deputy's.
+- That reads don't wait. Every route that reads is tried during every kind of change that holds writes, with 60 of those waiting, and during a departure with 800. test/reads.py does so for three of them, with a set of 50,000 transfers.
 - Which drafts count as an author's waiting changes, and for how many. Drawn series of large drafts are compared with the plain version.
-- Who is whose deputy, what a deputy sees, what `by_deputy` shows, and that no approval of theirs is saved once the arrangement has ended, even in a race. The series have deputies too.
+- Who is whose deputy, what a deputy sees, that they're refused only when the rules say, what `by_deputy` shows, and that no approval of theirs is saved once the arrangement has ended, even in a race. The series have deputies too.
 - Who may see and do what. Besides those series, every route is tried in each role, and with a token that ends while the request is on its way. Scenes are also played twice, with different pay or with and without a draft, and those who may not see that have to get the same replies. How long a reply takes isn't compared.
-- Races, crashes and retries, and that a draft or a set is applied whole or not at all through them. test/largest.py takes 100,000 people and drafts of 10,000 changes through the built server, test/joint.py does so for sets of 50,000, test/deputies.py for a deputy and 10,000 approvers, and test/waiting.py has twelve managers submit all that they may. How long the work takes isn't proved.
+- Races, crashes and retries, and that a draft or a set is applied whole or not at all through them. test/largest.py takes 100,000 people and drafts of 10,000 changes through the built server, test/joint.py does so for sets of 50,000, test/deputies.py for a deputy and 10,000 approvers, test/pay.py for 10,000 cuts, and test/waiting.py has twelve managers submit all that they may. How long the work takes isn't proved.
 
 NOTES.md has the open questions, the limits and the smaller rules.

@@ -156,4 +156,4 @@ These proofs stop at the SQL. They say which functions are called, and with what
 - Who may see and do what. Besides those series, every route is tried in each role, and with a token that ends while the request is on its way. Scenes are also played twice, with different pay or with and without a draft, and those who may not see that have to get the same replies. How long a reply takes isn't compared.
 - Races, crashes and retries, and that a draft or a set is applied whole or not at all through them. test/largest.py takes 100,000 people and drafts of 10,000 changes through the built server, test/joint.py does so for sets of 50,000, test/deputies.py for a deputy and 10,000 approvers, test/pay.py for 10,000 cuts, and test/waiting.py has twelve managers submit all that they may. How long the work takes isn't proved.
 
-NOTES.md has the open questions, the limits and the smaller rules.
+NOTES.md has the rules that must always hold, the limits and the smaller rules.

@@ -66,7 +66,10 @@ pub fn set_up_staffed() -> Cast { set_up_around_di(pay: 90_000, vacancies: []) }
 // and pays 75,000, and number 3 is under di and pays 80,000.
 pub fn set_up_three_vacancies() -> Cast {
   cast = set_up_departments()
-  opening = cast.agreed([open_vacancy("cy", 75_000), open_vacancy("di", 80_000)])
+  opening = approved(cast.bo, [open_vacancy("cy", 75_000), open_vacancy("di", 80_000)], by: [
+    cast.ada,
+    cast.bo,
+  ])
   expect apply(cast.gus, opening).status() == 200
   cast
 }
@@ -177,19 +180,25 @@ pub fn apply(client: TestClient, path: Str, round: Int = 1) -> Reply {
   client.post("{path}/apply", json.object().put("round", round).finish())
 }
 
-// Returns the path of a draft that `approver` has written, and is the only one to have to approve.
-pub fn approved(approver: TestClient, changes: [Text]) -> Text {
-  path = submit(approver, changes)
-  expect approve(approver, path).text_at("status") == "approved"
+// Returns the path of a new draft that has all its approvals. `by` is its approvers, if they aren't
+// just its author.
+pub fn approved(author: TestClient, changes: [Text], by: [TestClient] = []) -> Text {
+  path = submit(author, changes)
+  replies = if by.is_empty() {
+    [approve(author, path)]
+  } else {
+    by.map(each => approve(each, path))
+  }
+
+  expect replies.all(reply => reply.status() == 200)
+  last = replies[replies.size - 1]
+  expect last.text_at("status") == "approved" and last.int_at("round") == 1
   path
 }
 
-// Returns the path of a draft that bo has written, and that all of its approvers have approved.
-pub fn Cast.agreed(self, changes: [Text]) -> Text {
-  path = submit(@bo, changes)
-  for client in [@ada, @bo, @cy, @di] { _ = approve(client, path) }
-  expect progress(path) == "approved 1 []"
-  path
+// Changes the company by a new draft, whose approvers are as for `approved`.
+pub fn reorganize(author: TestClient, changes: [Text], by: [TestClient] = []) {
+  expect apply(admin(), approved(author, changes, by)).status() == 200
 }
 
 // A draft's field `overtaken`, as JSON, if it has one.

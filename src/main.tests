@@ -14,7 +14,7 @@ import ./clients {
   apply, approve, approved, conflict, content, fill_vacancy, hire, manager_of, open_vacancy,
   progress, set_salary, set_up_company, set_up_vacancies, signed_in, submit, transfer, with_token,
   overtaken, set_up_departments, deputy_of, name_deputy, set_up_staffed, approve_for, by_deputy,
-  salary_of, set_up_three_vacancies, make_top,
+  reorganize, salary_of, set_up_three_vacancies, make_top,
 }
 import ./records { Money }
 import ./series
@@ -58,7 +58,7 @@ test "someone can be hired as the leader of a team, which a draft can then disba
     hal = `{"id":"hal","name":"Hal","title":"Lead","salary":1,"manager":"bo","team":"Search"}`
     expect cast.gus.post("/people", "\{\"people\":[{hal}]}").status() == 201
     expect cast.di.get("/people/hal").text_at("team") == "Search"
-    _ = apply(cast.gus, approved(cast.bo, [`{"type":"disband_team","leader":"hal"}`]))
+    reorganize(cast.bo, [`{"type":"disband_team","leader":"hal"}`])
     expect cast.di.get("/people/hal").json_at("team") == "null"
   })
 }
@@ -329,9 +329,7 @@ test "every kind of change is applied with the result that its preview showed" {
   with_server(() => {
     cast = set_up_company()
     sales = `{"type":"new_team","name":"Sales","leader":"cy"}`
-    expect apply(cast.gus, approved(cast.ada, [open_vacancy("cy"), open_vacancy("bo"), sales]))
-        .status()
-      == 200
+    reorganize(cast.ada, [open_vacancy("cy"), open_vacancy("bo"), sales])
     path = submit(cast.bo, [
       `{"type":"fill_vacancy","vacancy":1,"person":"di"}`,
       `{"type":"close_vacancy","vacancy":2}`,
@@ -366,7 +364,7 @@ test "applying a draft sends back just the drafts whose approvers it changes" {
     cast = set_up_company()
     affected = approved(cast.bo, [transfer("flo", "di")])
     unaffected = approved(cast.bo, [open_vacancy("ed")])
-    expect apply(cast.gus, approved(cast.ada, [transfer("di", "cy")])).status() == 200
+    reorganize(cast.ada, [transfer("di", "cy")])
     expect progress(affected) == `pending 2 ["ada"]` and progress(unaffected) == "approved 1 []"
 
     expect conflict(apply(cast.gus, affected, round: 2)) == "not_approved"
@@ -466,7 +464,7 @@ test "whatever fails, a draft is applied whole or not at all, and a retry doesn'
 test "a manager can't grant a raise alone, by opening a vacancy and having a report fill it" {
   with_server(() => {
     cast = set_up_vacancies()
-    expect apply(cast.gus, approved(cast.bo, [open_vacancy("di", 1_000_000)])).status() == 200
+    reorganize(cast.bo, [open_vacancy("di", 1_000_000)])
     path = submit(cast.bo, [fill_vacancy(3, "ed")])
     _ = approve(cast.bo, path)
     expect conflict(apply(cast.gus, path)) == "not_approved"
@@ -528,7 +526,7 @@ test "a raise goes back when its move's approver gets another manager" {
     path = submit(cast.di, [fill_vacancy(2, "fay")])
     for client in [cast.di, cast.bo] { _ = approve(client, path) }
     expect progress(path) == "approved 1 []"
-    expect apply(cast.gus, approved(cast.ada, [transfer("di", "cy")])).status() == 200
+    reorganize(cast.ada, [transfer("di", "cy")])
     expect progress(path) == `pending 2 ["cy","di"]`
   })
 }
@@ -536,7 +534,7 @@ test "a raise goes back when its move's approver gets another manager" {
 test "a draft goes back if one change loses a raise and another gains one, with the same names" {
   with_server(() => {
     cast = set_up_vacancies()
-    _ = apply(cast.gus, approved(cast.bo, [open_vacancy("di", 80_000)]))
+    reorganize(cast.bo, [open_vacancy("di", 80_000)])
     path = submit(cast.di, [fill_vacancy(2, "fay"), fill_vacancy(1, "gus")])
     other = submit(cast.di, [fill_vacancy(3, "fay"), transfer("gus", "bo")])
     for client in [cast.di, cast.bo, cast.ada] {
@@ -685,7 +683,7 @@ test "a draft goes back if it became a raise by a change made directly in the da
 test "a manager can't cut someone's pay to nothing alone" {
   with_server(() => {
     cast = set_up_staffed()
-    expect apply(cast.gus, approved(cast.bo, [open_vacancy("di", 0)])).status() == 200
+    reorganize(cast.bo, [open_vacancy("di", 0)])
     path = submit(cast.bo, [fill_vacancy(1, "ed")])
     _ = approve(cast.bo, path)
     expect conflict(apply(cast.gus, path)) == "not_approved" and salary_of("ed") == "80000.00"
@@ -739,9 +737,9 @@ test "a draft goes back when it becomes a cut, and when that turns into a raise"
 test "a draft goes back when another moves its person, but not when they only go along" {
   with_server(() => {
     cast = set_up_departments()
-    first = cast.agreed([transfer("di", "ed")])
-    second = cast.agreed([transfer("di", "cy")])
-    third = cast.agreed([transfer("fay", "cy")])
+    first = approved(cast.bo, [transfer("di", "ed")])
+    second = approved(cast.bo, [transfer("di", "cy")], by: [cast.ada])
+    third = approved(cast.bo, [transfer("fay", "cy")], by: [cast.ada])
     expect apply(cast.gus, first).status() == 200 and overtaken(first) is none
     expect progress(second) == `pending 2 ["ada"]` and overtaken(second) == `["di"]`
     expect progress(third) == "approved 1 []" and overtaken(third) is none
@@ -758,13 +756,17 @@ test "any kind of move is overtaken, and a change that only names the person isn
   with_server(() => {
     cast = set_up_departments()
     moving = [
-      cast.agreed([transfer("gus", "ada")]),
-      cast.agreed([fill_vacancy(1, "gus")]),
-      cast.agreed([`{"type":"make_top","person":"gus"}`, transfer("ada", "gus")]),
-      cast.agreed([`{"type":"new_team","name":"A","leader":"bo","members":["gus"]}`]),
+      approved(cast.bo, [transfer("gus", "ada")], by: [cast.ada]),
+      approved(cast.bo, [fill_vacancy(1, "gus")], by: [cast.ada]),
+      approved(cast.bo, [`{"type":"make_top","person":"gus"}`, transfer("ada", "gus")], by: [
+        cast.ada,
+      ]),
+      approved(cast.bo, [`{"type":"new_team","name":"A","leader":"bo","members":["gus"]}`], by: [
+        cast.ada,
+      ]),
     ]
-    naming = cast.agreed([transfer("ed", "gus")])
-    expect apply(cast.gus, cast.agreed([transfer("gus", "ada")])).status() == 200
+    naming = approved(cast.bo, [transfer("ed", "gus")], by: [cast.ada])
+    reorganize(cast.bo, [transfer("gus", "ada")], by: [cast.ada])
     for path in moving {
       expect progress(path) == `pending 2 ["ada"]` and overtaken(path) == `["gus"]`
     }
@@ -778,10 +780,11 @@ test "a new title or salary is enough to overtake a draft, and a move that chang
   (title, salary) = (each("Engineer", "Analyst"), each(70_000, 69_999))
   with_server(() => {
     cast = set_up_departments()
-    _ = apply(cast.gus, cast.agreed([open_vacancy("di", salary).replace("Analyst", title)]))
-    path = cast.agreed([transfer("fay", "cy")])
+    reorganize(cast.bo, [open_vacancy("di", salary).replace("Analyst", title)])
+    path = approved(cast.bo, [transfer("fay", "cy")], by: [cast.ada])
     team = `{"type":"new_team","name":"A","leader":"fay"}`
-    expect apply(cast.gus, cast.agreed([fill_vacancy(2, "fay"), team])).status() == 200
+    approvers: List<TestClient> = if salary == 70_000 { [cast.di] } else { [cast.di, cast.bo] }
+    reorganize(cast.bo, [fill_vacancy(2, "fay"), team], by: approvers)
     is_same_job = title == "Engineer" and salary == 70_000
     expect progress(path) == if is_same_job { "approved 1 []" } else { `pending 2 ["ada"]` }
   })
@@ -790,11 +793,11 @@ test "a new title or salary is enough to overtake a draft, and a move that chang
 test "a new title overtakes nothing, and nor does an increase that a draft wouldn't undo" {
   with_server(() => {
     cast = set_up_departments()
-    path = cast.agreed([fill_vacancy(1, "ed")])
+    path = approved(cast.bo, [fill_vacancy(1, "ed")], by: [cast.bo, cast.ada])
     expect cast.gus.patch("/people/ed", `{"title":"Lead","salary":81000}`).status() == 204
     expect progress(path) == "approved 1 []" and overtaken(path) is none
 
-    moving = cast.agreed([transfer("ed", "cy"), fill_vacancy(1, "gus")])
+    moving = approved(cast.bo, [transfer("ed", "cy"), fill_vacancy(1, "gus")], by: [cast.ada])
     set_salary("ed", 200_000)
     expect progress(moving) == "approved 1 []" and overtaken(path) == `["ed"]`
   })
@@ -803,7 +806,7 @@ test "a new title overtakes nothing, and nor does an increase that a draft would
 test "a draft is overtaken each time that its person's salary is increased above its vacancy's" {
   with_server(() => {
     cast = set_up_three_vacancies()
-    path = cast.agreed([fill_vacancy(2, "fay")])
+    path = approved(cast.bo, [fill_vacancy(2, "fay")], by: [cast.ada])
     set_salary("fay", 75_000)
     expect progress(path) == "approved 1 []"
     set_salary("fay", 85_000)
@@ -843,12 +846,13 @@ test "an increase that races with approving and applying is never undone" {
 test "a draft goes back once for all its reasons, and lists its people until it's submitted again" {
   with_server(() => {
     cast = set_up_departments()
-    path = cast.agreed([transfer("gus", "bo"), transfer("fay", "bo"), fill_vacancy(1, "ed")])
-    _ = apply(cast.gus, cast.agreed([transfer("gus", "ada"), transfer("fay", "cy")]))
+    changes = [transfer("gus", "bo"), transfer("fay", "bo"), fill_vacancy(1, "ed")]
+    path = approved(cast.bo, changes, by: [cast.bo, cast.ada])
+    reorganize(cast.bo, [transfer("gus", "ada"), transfer("fay", "cy")], by: [cast.ada])
     expect progress(path) == `pending 2 ["ada","bo"]` and overtaken(path) == `["fay","gus"]`
     set_salary("ed", 100_000)
     expect progress(path) == `pending 3 ["ada","bo"]` and overtaken(path) == `["fay","gus"]`
-    _ = apply(cast.gus, cast.agreed([transfer("ed", "cy"), transfer("gus", "cy")]))
+    reorganize(cast.bo, [transfer("ed", "cy"), transfer("gus", "cy")], by: [cast.ada])
     expect progress(path) == `pending 4 ["ada"]` and overtaken(path) == `["ed","fay","gus"]`
 
     expect cast.ada.post("{path}/reject", `{"round":4,"reason":"No"}`).status() == 200
@@ -861,8 +865,8 @@ test "a draft goes back once for all its reasons, and lists its people until it'
 test "becoming outdated comes before being overtaken" {
   with_server(() => {
     cast = set_up_departments()
-    path = cast.agreed([fill_vacancy(1, "ed")])
-    expect apply(cast.gus, cast.agreed([fill_vacancy(1, "ed")])).status() == 200
+    path = approved(cast.bo, [fill_vacancy(1, "ed")], by: [cast.bo, cast.ada])
+    reorganize(cast.bo, [fill_vacancy(1, "ed")], by: [cast.bo, cast.ada])
     expect progress(path) == "outdated 1 []" and overtaken(path) is none
   })
 }
@@ -871,7 +875,7 @@ test "of two drafts that move the same person, only one is applied, even at once
   with_server(() => {
     cast = set_up_departments()
     managers = ["cy", "gus"]
-    paths = managers.map(manager => cast.agreed([transfer("ed", manager)]))
+    paths = managers.map(manager => approved(cast.bo, [transfer("ed", manager)], by: [cast.ada]))
     replies = tasks.map_index(2, i => apply(cast.gus, paths[i]))
     winner = replies.find_where(reply => reply.status() == 200) else panic("one is applied")
     expect conflict(replies[1 - winner]) == "old_round" and manager_of("ed") == managers[winner]
@@ -892,7 +896,8 @@ fn figures_of(id: Str) -> Text {
 test "a set adds up its drafts, needs the approvals that each does alone, and is applied as shown" {
   with_server(() => {
     cast = set_up_departments()
-    (a, b) = (cast.agreed([transfer("di", "cy")]), cast.agreed([transfer("ed", "di")]))
+    a = approved(cast.bo, [transfer("di", "cy")], by: [cast.ada])
+    b = approved(cast.bo, [transfer("ed", "di")])
     reply = cast.gus.get(joint_preview([b, a]))
     expect reply.json_at("approvals")
       == `[{"draft":2,"change":0,"person":"di","approver":"ada"},`
@@ -924,7 +929,8 @@ test "a joint preview takes drafts that aren't submitted, and can leave out unaf
 test "a joint preview is for those who may see every draft, and doesn't say which one is hidden" {
   with_server(() => {
     cast = set_up_departments()
-    (a, b) = (cast.agreed([transfer("di", "cy")]), cast.agreed([transfer("ed", "di")]))
+    a = approved(cast.bo, [transfer("di", "cy")], by: [cast.ada])
+    b = approved(cast.bo, [transfer("ed", "di")])
     expect cast.bo.get(joint_preview([a, b])).status() == 200
     hidden = cast.ada.get(joint_preview([a, b]))
     missing = cast.ada.get(joint_preview([a, "/drafts/99"]))
@@ -969,9 +975,11 @@ test "a set is 1 to 50 different drafts" {
 test "drafts that are fine alone can make a loop together" {
   with_server(() => {
     cast = set_up_departments()
-    paths = [transfer("bo", "gus"), transfer("cy", "fay"), transfer("ed", "di")].map(
-      change => cast.agreed([change])
-    )
+    paths = [
+      approved(cast.bo, [transfer("bo", "gus")], by: [cast.ada]),
+      approved(cast.bo, [transfer("cy", "fay")], by: [cast.ada]),
+      approved(cast.bo, [transfer("ed", "di")]),
+    ]
     expect cast.gus.get(joint_preview(paths)).body
       == `{"clashes":[{"kind":"reporting_loop","people":["bo","gus","cy","fay","di"],`
         + `"drafts":[2,3]}],"approvals":[],"leaders":[]}`
@@ -985,8 +993,9 @@ test "drafts that are fine alone can make a loop together" {
 test "the same transfer in two drafts is one move, which each needs approved" {
   with_server(() => {
     cast = set_up_departments()
-    (a, b) = (cast.agreed([transfer("ed", "cy")]), cast.agreed([transfer("ed", "cy")]))
-    c = cast.agreed([fill_vacancy(1, "ed")])
+    a = approved(cast.bo, [transfer("ed", "cy")], by: [cast.ada])
+    b = approved(cast.bo, [transfer("ed", "cy")], by: [cast.ada])
+    c = approved(cast.bo, [fill_vacancy(1, "ed")], by: [cast.bo, cast.ada])
     expect cast.gus.get(joint_preview([a, c])).json_at("clashes")
       == `[{"kind":"moved_twice","people":["ed"],"drafts":[2,4]}]`
     reply = cast.gus.get(joint_preview([a, b]))
@@ -1016,7 +1025,8 @@ test "a set can hold just 50,000 changes, counting a team's members and shared t
 test "a set is refused for its lowest draft that's in the wrong state" {
   with_server(() => {
     cast = set_up_departments()
-    (a, b) = (cast.agreed([transfer("gus", "bo")]), submit(cast.bo, [fill_vacancy(1, "ed")]))
+    a = approved(cast.bo, [transfer("gus", "bo")], by: [cast.ada])
+    b = submit(cast.bo, [fill_vacancy(1, "ed")])
     _ = approve(cast.bo, b)
     expect conflict_over(apply_all(cast.gus, [a, b])) == "not_approved {b}"
     expect manager_of("gus") == "cy"
@@ -1041,7 +1051,8 @@ test "other drafts are only looked at against the company that the whole set lea
   is_whole = each(true, false)
   with_server(() => {
     cast = set_up_departments()
-    (a, b) = (cast.agreed([transfer("di", "cy")]), cast.agreed([transfer("fay", "bo")]))
+    a = approved(cast.bo, [transfer("di", "cy")], by: [cast.ada])
+    b = approved(cast.bo, [transfer("fay", "bo")])
     c = approved(cast.bo, [transfer("ed", "fay")])
     reply = if is_whole { apply_all(cast.gus, [a, b]) } else { apply(cast.gus, a) }
     expect reply.status() == 200
@@ -1053,9 +1064,9 @@ test "the quota on vacancies is for the whole set's result, and a set that's ove
   set_time_limit(10m)
   with_server(() => {
     cast = set_up_departments()
-    opening = cast.agreed([open_vacancy("di"), transfer("ed", "di")])
-    moving = cast.agreed([transfer("fay", "bo")])
-    closing = cast.agreed([`{"type":"close_vacancy","vacancy":1}`])
+    opening = approved(cast.bo, [open_vacancy("di"), transfer("ed", "di")])
+    moving = approved(cast.bo, [transfer("fay", "bo")])
+    closing = approved(cast.bo, [`{"type":"close_vacancy","vacancy":1}`])
     with db.Pool = db.new_pool(), db.Db = test_db.of_scene() {
       db.transaction(
         tx => tx.execute(
@@ -1073,9 +1084,11 @@ test "the quota on vacancies is for the whole set's result, and a set that's ove
 test "after a change made directly in the database, just the set's affected drafts go back" {
   with_server(() => {
     cast = set_up_departments()
-    paths = [transfer("gus", "bo"), transfer("ed", "di"), open_vacancy("di")].map(
-      change => cast.agreed([change])
-    )
+    paths = [
+      approved(cast.bo, [transfer("gus", "bo")], by: [cast.ada]),
+      approved(cast.bo, [transfer("ed", "di")]),
+      approved(cast.bo, [open_vacancy("di")]),
+    ]
     with db.Pool = db.new_pool(), db.Db = test_db.of_scene() {
       db.transaction(tx => tx.execute("update person set manager = 'cy' where id = 'di'"))
     }
@@ -1090,7 +1103,8 @@ test "after a change made directly in the database, just the set's affected draf
 test "a set's retry under the same key gets the first reply, and its vacancies are in order of draft" {
   with_server(() => {
     cast = set_up_departments()
-    (a, b) = (cast.agreed([open_vacancy("ed")]), cast.agreed([open_vacancy("cy")]))
+    a = approved(cast.bo, [open_vacancy("ed")])
+    b = approved(cast.bo, [open_vacancy("cy")], by: [cast.ada])
     keyed = cast.gus.with_header("idempotency-key", "once")
     for _ in 0..2 { expect apply_all(keyed, [b, a]).body == `{"applied":[2,3]}` }
     vacancies = cast.gus.get("/vacancies")
@@ -1101,7 +1115,7 @@ test "a set's retry under the same key gets the first reply, and its vacancies a
 test "only personnel staff apply a set" {
   with_server(() => {
     cast = set_up_departments()
-    paths = [cast.agreed([transfer("ed", "cy")]), cast.agreed([transfer("fay", "cy")])]
+    paths = ["ed", "fay"].map(id => approved(cast.bo, [transfer(id, "cy")], by: [cast.ada]))
     expect apply_all(anonymous(), paths).status() == 401
     for client in [cast.ada, cast.bo, cast.cy, cast.di, cast.ed] {
       expect apply_all(client, paths).status() == 403
@@ -1114,8 +1128,8 @@ test "only personnel staff apply a set" {
 test "of two sets that share a draft, only one is applied, even at once" {
   with_server(() => {
     cast = set_up_departments()
-    common = cast.agreed([open_vacancy("di")])
-    others = ["ed", "fay"].map(person => cast.agreed([transfer(person, "cy")]))
+    common = approved(cast.bo, [open_vacancy("di")])
+    others = ["ed", "fay"].map(id => approved(cast.bo, [transfer(id, "cy")], by: [cast.ada]))
     replies = tasks.map_index(2, i => apply_all(cast.gus, [others[i], common]))
     winner = replies.find_where(reply => reply.status() == 200) else panic("one is applied")
     expect conflict_over(replies[1 - winner]) == "already_applied {common}"
@@ -1128,7 +1142,7 @@ test "of two sets that share a draft, only one is applied, even at once" {
 test "an edit that races with applying a set either stops all of it, or is refused" {
   with_server(() => {
     cast = set_up_departments()
-    paths = [cast.agreed([transfer("fay", "bo")]), cast.agreed([transfer("ed", "di")])]
+    paths = [approved(cast.bo, [transfer("fay", "bo")]), approved(cast.bo, [transfer("ed", "di")])]
     (applying, editing) = race(
       () => apply_all(cast.gus, paths),
       () => cast.bo.put(paths[1], content([transfer("ed", "cy")])),
@@ -1141,7 +1155,7 @@ test "an edit that races with applying a set either stops all of it, or is refus
 test "an approval that races with a set doesn't outlast being overtaken" {
   with_server(() => {
     cast = set_up_departments()
-    paths = [cast.agreed([transfer("fay", "bo")]), cast.agreed([transfer("ed", "di")])]
+    paths = [approved(cast.bo, [transfer("fay", "bo")]), approved(cast.bo, [transfer("ed", "di")])]
     late = submit(cast.bo, [transfer("ed", "cy")])
     (applying, _) = race(() => apply_all(cast.gus, paths), () => approve(cast.ada, late))
     expect applying.status() == 200 and progress(late) == `pending 2 ["ada"]`
@@ -1293,7 +1307,7 @@ test "a deputy loses sight of a draft once it's neither pending nor approved" {
   with_server(() => {
     cast = set_up_staffed()
     _ = name_deputy(cast.ada, "ada", "cy")
-    path = cast.agreed([transfer("ed", "cy")])
+    path = approved(cast.bo, [transfer("ed", "cy")], by: [cast.ada])
     expect sees(cast.cy, path)
     cast.end_wait(path, fate, mover: "ed")
     expect not sees(cast.cy, path)
@@ -1528,7 +1542,7 @@ test "an approval doesn't come to cover its deputy's own move when the company c
     _ = name_deputy(cast.ada, "ada", "di")
     path = submit(cast.bo, [transfer("di", "ed"), transfer("gus", "bo")])
     expect approve_for(cast.di, path, "ada").status() == 200
-    _ = apply(cast.gus, cast.agreed([transfer("ed", "cy")]))
+    reorganize(cast.bo, [transfer("ed", "cy")], by: [cast.ada])
     expect progress(path) == `pending 2 ["ada"]`
     expect is_not_an_approver(approve_for(cast.di, path, "ada", round: 2))
   })
@@ -1631,8 +1645,8 @@ test "a draft isn't applied on a forbidden deputy's approval that was put direct
   with_server(() => {
     cast = set_up_three_vacancies()
     paths = [
-      cast.agreed([fill_vacancy(1, "ed")]),
-      cast.agreed([make_top("cy"), transfer("ada", "gus")]),
+      approved(cast.bo, [fill_vacancy(1, "ed")], by: [cast.bo, cast.ada]),
+      approved(cast.bo, [make_top("cy"), transfer("ada", "gus")], by: [cast.ada]),
     ]
     with db.Pool = db.new_pool(), db.Db = test_db.of_scene() {
       db.transaction(
@@ -1886,7 +1900,7 @@ test "of the drafts that a deputy approved alone, just those that went too far g
 test "someone can leave once nothing is under them, and loses their token and their id" {
   with_server(() => {
     cast = set_up_company()
-    _ = apply(cast.gus, approved(cast.bo, [open_vacancy("di")]))
+    reorganize(cast.bo, [open_vacancy("di")])
     for id in ["ada", "ed", "di"] {
       expect conflict(cast.gus.delete("/people/{id}")) == "still_leads"
     }
@@ -1913,7 +1927,7 @@ test "the last person can't leave, and can still draft" {
 test "a draft is outdated when its vacancy is filled from outside, or its person leaves" {
   with_server(() => {
     cast = set_up_company()
-    _ = apply(cast.gus, approved(cast.ada, [open_vacancy("cy")]))
+    reorganize(cast.ada, [open_vacancy("cy")])
     filling = approved(cast.ada, [`{"type":"fill_vacancy","vacancy":1,"person":"di"}`])
     moving = approved(cast.ada, [transfer("flo", "cy")])
 
@@ -2040,7 +2054,7 @@ test "an author who was over the limit already keeps their drafts, and gets othe
       expect conflict(try_submit(cast.bo, path)) == code
     }
 
-    expect apply(cast.gus, approved(cast.ada, [transfer("di", "cy")])).status() == 200
+    reorganize(cast.ada, [transfer("di", "cy")])
     expect progress(moving) == `pending 2 ["ada"]`
     _ = approve(cast.ada, moving, round: 2)
     expect apply(cast.gus, moving, round: 2).status() == 200
@@ -2175,7 +2189,7 @@ test "a change to the company that takes seconds gets through while a manager ke
   write = each(LongWrite.all)
   with_server(() => {
     cast = set_up_company()
-    _ = apply(cast.gus, approved(cast.ada, [open_vacancy("cy")]))
+    reorganize(cast.ada, [open_vacancy("cy")])
     for _ in 0..20 { _ = submit(cast.ada, [open_vacancy("cy")]) }
     _ = submit(cast.ada, [fill_vacancy(1, "di")])
     set = List.filled_by(if write == :joint_application { 20 } else { 0 }, _ => approved(cast.bo, [

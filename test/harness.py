@@ -1,4 +1,5 @@
 """What the scripts in this folder share."""
+import functools
 import json
 import os
 import subprocess
@@ -51,6 +52,7 @@ def transfer(number, to):
     return {"type": "transfer", "person": f"p{number}", "to": f"p{to}"}
 
 
+@functools.cache  # A new token would end the earlier one.
 def token_for(number):
     return call(ADMIN, "POST", f"/people/p{number}/token", {}, 201)["token"]
 
@@ -60,11 +62,12 @@ def add_draft(author, changes):
     return f"/drafts/{draft['id']}"
 
 
-def approved(top, changes, author=None):
-    author = author or top
+def approved(author, changes, by=(0,)):
+    """Returns the path of a new draft that has all its approvals. `by` numbers its approvers."""
     path = add_draft(author, changes)
-    assert call(author, "POST", f"{path}/submit")["waiting_for"] == ["p0"]
-    call(top, "POST", f"{path}/approve", {"round": 1})
+    assert call(author, "POST", f"{path}/submit")["waiting_for"] == sorted(f"p{n}" for n in by)
+    for number in by:
+        call(token_for(number), "POST", f"{path}/approve", {"round": 1})
     return path
 
 

@@ -33,10 +33,7 @@ def exercise():
 
     # Between them, five drafts move everyone in the odd chain to the foot of the even one.
     moves = [transfer(n, PEOPLE - 2) for n in range(1, PEOPLE, 2)]
-    five = [
-        approved(top, moves[n * CHANGES:(n + 1) * CHANGES], author=token_for(10 + n))
-        for n in range(5)
-    ]
+    five = [approved(token_for(10 + n), moves[n * CHANGES:(n + 1) * CHANGES]) for n in range(5)]
     sixth = approved(top, [transfer(3, 0)])
     for route in (preview, apply):
         assert route(five + [sixth], 409)["code"] == "too_many_changes"

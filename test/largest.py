@@ -21,10 +21,10 @@ def exercise():
     call(top, "POST", "/drafts", {"title": "Too big", "changes": moves + [transfer(1, 2)]}, 400)
     moving = approved(top, moves)
     vacancy = {"type": "open_vacancy", "title": "t" * 100, "manager": "p1", "salary": SALARY}
-    hiring = approved(top, [vacancy] * CHANGES, author=token_for(1))
+    hiring = approved(token_for(1), [vacancy] * CHANGES)
 
     # Each departure and each application looks again at the approvers of every waiting draft.
-    waiting = [approved(top, moves, author=token_for(10 + n)) for n in range(15)]
+    waiting = [approved(token_for(10 + n), moves) for n in range(15)]
     call(ADMIN, "POST", f"{approved(top, [vacancy])}/apply", {"round": 1})
     assert call(top, "GET", waiting[-1])["status"] == "approved"
 

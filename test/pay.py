@@ -1,16 +1,9 @@
 #!/usr/bin/env python3
 """Takes the largest drafts of pay cuts through the built server, in the largest company."""
-from harness import ADMIN, SALARY, add_draft, call, person, token_for, with_server
+from harness import ADMIN, SALARY, add_draft, approved, call, person, token_for, with_server
 
 PEOPLE, CHANGES = 100_000, 10_000
 FOOT = PEOPLE - 2 * CHANGES - 1
-
-
-def agreed(author, changes):
-    path = add_draft(author, changes)
-    for approver in call(author, "POST", f"{path}/submit")["waiting_for"]:
-        call(token_for(approver[1:]), "POST", f"{path}/approve", {"round": 1})
-    return path
 
 
 def cuts(first):
@@ -26,7 +19,8 @@ def exercise():
     call(ADMIN, "POST", "/people", {"people": people}, 201)
     author, deputy = token_for(50_000), token_for(50_001)
     vacancy = {"type": "open_vacancy", "title": "t" * 100, "manager": f"p{FOOT}", "salary": 1}
-    call(ADMIN, "POST", f"{agreed(author, [vacancy] * CHANGES)}/apply", {"round": 1})
+    opening = approved(author, [vacancy] * CHANGES, by=[FOOT - 1])
+    call(ADMIN, "POST", f"{opening}/apply", {"round": 1})
 
     # Each of these cuts needs two managers of its own.
     wide = add_draft(author, cuts(spread))
@@ -40,7 +34,8 @@ def exercise():
         shown = call(author, "GET", wide)
         assert (shown["round"], shown.get("overtaken")) == expected
 
-    call(ADMIN, "POST", f"{agreed(author, cuts(together))}/apply", {"round": 1})
+    narrow = approved(author, cuts(together), by=[FOOT - 1, FOOT - 2])
+    call(ADMIN, "POST", f"{narrow}/apply", {"round": 1})
     assert call(ADMIN, "GET", f"/people/p{PEOPLE - 1}")["salary"] == 1
 
 

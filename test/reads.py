@@ -15,7 +15,7 @@ def exercise():
 
     # The last 50,000 people are under p5 to p9, so only the top approves their moves to p1.
     moves = [transfer(n, 1) for n in range(PEOPLE - 5 * CHANGES, PEOPLE)]
-    five = [approved(top, moves[n * CHANGES:(n + 1) * CHANGES], managers[n]) for n in range(5)]
+    five = [approved(managers[n], moves[n * CHANGES:(n + 1) * CHANGES]) for n in range(5)]
     listed = [{"id": int(path.split("/")[-1]), "round": 1} for path in five]
 
     with ThreadPoolExecutor(1 + MANAGERS) as pool:

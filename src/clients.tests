@@ -35,66 +35,44 @@ pub data Cast {
   gus: TestClient,
 }
 
-// ada leads bo and cy. bo leads di and ed, ed leads flo, and cy leads gus, who is personnel staff.
-pub fn set_up_company() -> Cast {
-  expect hire(admin(), "ada", none, 640).status() == 201
-  for (id, manager, salary) in [
+// In both of these companies, ada leads bo and cy, bo leads di and ed, and cy leads gus, who is
+// personnel staff.
+
+// Each salary is twice the next, so a payroll shows just who is counted in it.
+pub fn set_up_flo_under_ed() -> Cast {
+  hire_cast([
+    ("ada", none, 640),
     ("bo", "ada", 320),
     ("cy", "ada", 160),
     ("di", "bo", 80),
     ("ed", "bo", 40),
     ("flo", "ed", 20),
     ("gus", "cy", 10),
-  ] {
-    expect hire(admin(), id, manager, salary).status() == 201
-  }
-
-  sign_in_cast()
-}
-
-// ada leads bo and cy. bo leads di and ed, di leads fay, and cy leads gus, who is personnel staff.
-// di has two vacancies: number 1 pays 100,000, and number 2 pays 80,000.
-pub fn set_up_vacancies() -> Cast { set_up_around_di(pay: 120_000, vacancies: [100_000, 80_000]) }
-
-// The same people, but di earns 90,000 and only has vacancy 1.
-pub fn set_up_departments() -> Cast { set_up_around_di(pay: 90_000, vacancies: [100_000]) }
-
-// The same again, with no vacancies.
-pub fn set_up_staffed() -> Cast { set_up_around_di(pay: 90_000, vacancies: []) }
-
-// The same again, with three vacancies. Number 1 is under di and pays 100,000, number 2 is under cy
-// and pays 75,000, and number 3 is under di and pays 80,000.
-pub fn set_up_three_vacancies() -> Cast {
-  cast = set_up_departments()
-  opening = approved(cast.bo, [open_vacancy("cy", 75_000), open_vacancy("di", 80_000)], by: [
-    cast.ada,
-    cast.bo,
   ])
-  expect apply(cast.gus, opening).status() == 200
-  cast
 }
 
-fn set_up_around_di(pay: Int, vacancies: [Int]) -> Cast {
-  expect hire(admin(), "ada", none, 200_000).status() == 201
-  for (id, manager, salary) in [
+// Each vacancy is a manager and a salary. They're numbered from 1, and draft 1 opens them.
+pub fn set_up_fay_under_di(vacancies: [(Str, Int)] = []) -> Cast {
+  cast = hire_cast([
+    ("ada", none, 200_000),
     ("bo", "ada", 150_000),
     ("cy", "ada", 150_000),
-    ("di", "bo", pay),
+    ("di", "bo", 90_000),
     ("ed", "bo", 80_000),
     ("fay", "di", 70_000),
     ("gus", "cy", 60_000),
-  ] {
-    expect hire(admin(), id, manager, salary).status() == 201
-  }
-
-  cast = sign_in_cast()
+  ])
   if vacancies.is_empty() { return cast }
-  opening = approved(cast.bo, vacancies.map(salary => open_vacancy("di", salary)))
-  expect apply(cast.gus, opening).status() == 200
+
+  path = submit(cast.bo, vacancies.map(((manager, salary)) => open_vacancy(manager, salary)))
+  for client in [cast.ada, cast.bo] { _ = approve(client, path) }
+  expect apply(cast.gus, path).status() == 200
   cast
 }
 
-fn sign_in_cast() -> Cast {
+fn hire_cast(people: [(Str, Str?, Int)]) -> Cast {
+  for (id, manager, salary) in people { expect hire(admin(), id, manager, salary).status() == 201 }
+
   Cast {
     ada: signed_in("ada"),
     bo: signed_in("bo"),

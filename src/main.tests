@@ -12,9 +12,9 @@ import server/two_worlds
 import ./clients {
   Cast, apply_all, apply_rounds, conflict_over, id_of, joint_preview, add_draft, admin, admin_token,
   apply, approve, approved, conflict, content, fill_vacancy, hire, manager_of, open_vacancy,
-  progress, set_salary, set_up_company, set_up_vacancies, signed_in, submit, transfer, with_token,
-  overtaken, set_up_departments, deputy_of, name_deputy, set_up_staffed, approve_for, by_deputy,
-  reorganize, salary_of, set_up_three_vacancies, make_top,
+  progress, set_salary, set_up_fay_under_di, set_up_flo_under_ed, signed_in, submit, transfer,
+  with_token, overtaken, deputy_of, name_deputy, approve_for, by_deputy, reorganize, salary_of,
+  make_top,
 }
 import ./records { Money }
 import ./series
@@ -39,7 +39,7 @@ test "the directory starts empty, and is closed to strangers" {
 
 test "personnel staff hire people, but only into the one tree" {
   with_server(() => {
-    cast = set_up_company()
+    cast = set_up_flo_under_ed()
     expect hire(cast.ada, "hal", "bo").status() == 403
     expect conflict(hire(cast.gus, "hal", none)) == "several_tops"
     expect conflict(hire(cast.gus, "hal", "zed")) == "unknown_manager"
@@ -54,7 +54,7 @@ test "personnel staff hire people, but only into the one tree" {
 
 test "someone can be hired as the leader of a team, which a draft can then disband" {
   with_server(() => {
-    cast = set_up_company()
+    cast = set_up_flo_under_ed()
     hal = `{"id":"hal","name":"Hal","title":"Lead","salary":1,"manager":"bo","team":"Search"}`
     expect cast.gus.post("/people", "\{\"people\":[{hal}]}").status() == 201
     expect cast.di.get("/people/hal").text_at("team") == "Search"
@@ -72,7 +72,7 @@ test "of two people who are hired as the top at once, only one gets in" {
 
 test "a salary is shown only to its earner and to personnel staff" {
   with_server(() => {
-    cast = set_up_company()
+    cast = set_up_flo_under_ed()
     for client in [cast.di, cast.gus] {
       expect client.get("/people/di").json_at("salary") == "80.00"
     }
@@ -83,7 +83,7 @@ test "a salary is shown only to its earner and to personnel staff" {
 
 test "personnel staff change someone's details, but not their manager" {
   with_server(() => {
-    cast = set_up_company()
+    cast = set_up_flo_under_ed()
     expect cast.bo.patch("/people/di", `{"salary":90.5}`).status() == 403
     expect cast.gus.patch("/people/di", `{"salary":90.5}`).status() == 204
     expect cast.gus.patch("/people/di", `{"manager":"cy"}`).status() == 400
@@ -93,7 +93,7 @@ test "personnel staff change someone's details, but not their manager" {
 
 test "only the admin hands out tokens, and a replaced or revoked token stops working" {
   with_server(() => {
-    cast = set_up_company()
+    cast = set_up_flo_under_ed()
     expect cast.gus.post("/people/ada/token", `{}`).status() == 403
     expect cast.gus.delete("/people/ada/token").status() == 403
     renewed = signed_in("ada")
@@ -105,7 +105,7 @@ test "only the admin hands out tokens, and a replaced or revoked token stops wor
 
 test "managers and personnel staff see the figures under every leader" {
   with_server(() => {
-    cast = set_up_company()
+    cast = set_up_flo_under_ed()
     for path in ["/leaders", "/vacancies"] { expect cast.di.get(path).status() == 403 }
     for client in [cast.ed, cast.gus] {
       reply = client.get("/leaders")
@@ -120,7 +120,7 @@ test "managers and personnel staff see the figures under every leader" {
 
 test "only managers write drafts" {
   with_server(() => {
-    cast = set_up_company()
+    cast = set_up_flo_under_ed()
     for client in [cast.di, cast.gus, admin()] {
       expect client.post("/drafts", content([])).status() == 403
     }
@@ -132,7 +132,7 @@ test "only managers write drafts" {
 
 test "personnel staff who have stopped being managers can't go on drafting" {
   with_server(() => {
-    cast = set_up_company()
+    cast = set_up_flo_under_ed()
     _ = hire(admin(), "hal", "gus")
     path = add_draft(cast.gus, [transfer("flo", "di")])
     _ = admin().delete("/people/hal")
@@ -144,7 +144,7 @@ test "personnel staff who have stopped being managers can't go on drafting" {
 
 test "a new draft is hidden from other managers, and only its author edits it" {
   with_server(() => {
-    cast = set_up_company()
+    cast = set_up_flo_under_ed()
     path = add_draft(cast.ed, [transfer("flo", "cy")])
     edited = content([transfer("flo", "di")])
     expect cast.ada.get("/drafts").int_at("items.size") == 0
@@ -160,7 +160,7 @@ test "a new draft is hidden from other managers, and only its author edits it" {
 
 test "a manager has a quota of open drafts" {
   with_server(() => {
-    cast = set_up_company()
+    cast = set_up_flo_under_ed()
     paths = List.filled_by(100, _ => add_draft(cast.ed, []))
     expect conflict(cast.ed.post("/drafts", content([]))) == "too_many_drafts"
     expect cast.bo.post("/drafts", content([])).status() == 201
@@ -171,7 +171,7 @@ test "a manager has a quota of open drafts" {
 
 test "a retry with the same key doesn't add a second draft" {
   with_server(() => {
-    ed = set_up_company().ed.with_header("idempotency-key", "once")
+    ed = set_up_flo_under_ed().ed.with_header("idempotency-key", "once")
     first = add_draft(ed, [transfer("flo", "cy")])
     expect add_draft(ed, [transfer("flo", "cy")]) == first
     expect ed.get("/drafts").int_at("items.size") == 1
@@ -194,7 +194,7 @@ fn comparisons(reply: Reply) -> List<Text> {
 
 test "a preview compares the figures under every leader, and moves nobody" {
   with_server(() => {
-    cast = set_up_company()
+    cast = set_up_flo_under_ed()
     path = add_draft(cast.ed, [transfer("flo", "gus"), open_vacancy("di")])
     reply = cast.ed.get("{path}/preview")
     expect comparisons(reply) == [
@@ -213,7 +213,7 @@ test "a preview compares the figures under every leader, and moves nobody" {
 
 test "a preview can leave out the leaders who aren't affected" {
   with_server(() => {
-    cast = set_up_company()
+    cast = set_up_flo_under_ed()
     path = add_draft(cast.bo, [transfer("flo", "di")])
     expect cast.bo.get("{path}/preview").int_at("leaders.size") == 5
     expect cast.bo.get("{path}/preview?changed_only=true").int_at("leaders.size") == 2
@@ -222,7 +222,7 @@ test "a preview can leave out the leaders who aren't affected" {
 
 test "a preview says how a draft's moves clash" {
   with_server(() => {
-    cast = set_up_company()
+    cast = set_up_flo_under_ed()
     path = add_draft(cast.bo, [transfer("bo", "cy"), transfer("cy", "bo")])
     expect cast.bo.get("{path}/preview").body
       == `{"clashes":[{"kind":"reporting_loop","people":["bo","cy"]}],"approvals":[],"leaders":[]}`
@@ -233,7 +233,7 @@ test "a preview says how a draft's moves clash" {
 
 test "only its author submits a draft, and not if it's empty or has clashes" {
   with_server(() => {
-    cast = set_up_company()
+    cast = set_up_flo_under_ed()
     expect conflict(cast.ed.post("{add_draft(cast.ed, [])}/submit", "")) == "empty_draft"
     looped = add_draft(cast.ed, [transfer("ed", "flo")])
     expect conflict(cast.ed.post("{looped}/submit", "")) == "clash"
@@ -246,7 +246,7 @@ test "only its author submits a draft, and not if it's empty or has clashes" {
 
 test "nobody can approve in the approver's place, however high they are" {
   with_server(() => {
-    cast = set_up_company()
+    cast = set_up_flo_under_ed()
     path = submit(cast.ed, [transfer("flo", "di")])
     for client in [cast.ed, cast.di, cast.gus, admin()] {
       expect approve(client, path).status() == 403
@@ -262,7 +262,7 @@ test "nobody can approve in the approver's place, however high they are" {
 
 test "approvals that arrive at once all count" {
   with_server(() => {
-    cast = set_up_company()
+    cast = set_up_flo_under_ed()
     path = submit(cast.ed, [transfer("flo", "di"), transfer("gus", "bo")])
     clients = [cast.ada, cast.bo]
     expect tasks.map_index(2, i => approve(clients[i], path).status()) == [200, 200]
@@ -272,7 +272,7 @@ test "approvals that arrive at once all count" {
 
 test "an edit voids the approvals, and one for the old text is refused" {
   with_server(() => {
-    cast = set_up_company()
+    cast = set_up_flo_under_ed()
     path = submit(cast.ed, [transfer("flo", "di")])
     _ = approve(cast.bo, path)
     expect cast.ed.put(path, content([transfer("di", "ed")])).json_at("approved_by") == "[]"
@@ -284,7 +284,7 @@ test "an edit voids the approvals, and one for the old text is refused" {
 
 test "a draft can be rejected with a reason, submitted again and withdrawn" {
   with_server(() => {
-    cast = set_up_company()
+    cast = set_up_flo_under_ed()
     path = submit(cast.ed, [transfer("flo", "di"), transfer("gus", "bo")])
     _ = approve(cast.ada, path)
     rejection = `{"round":1,"reason":"Not this quarter"}`
@@ -305,7 +305,7 @@ test "a draft can be rejected with a reason, submitted again and withdrawn" {
 
 test "only personnel staff apply a draft, once it has every approval, and only once" {
   with_server(() => {
-    cast = set_up_company()
+    cast = set_up_flo_under_ed()
     path = submit(cast.bo, [transfer("flo", "di"), transfer("gus", "bo")])
     _ = approve(cast.ada, path)
     expect conflict(apply(cast.gus, path)) == "not_approved"
@@ -327,7 +327,7 @@ test "only personnel staff apply a draft, once it has every approval, and only o
 
 test "every kind of change is applied with the result that its preview showed" {
   with_server(() => {
-    cast = set_up_company()
+    cast = set_up_flo_under_ed()
     sales = `{"type":"new_team","name":"Sales","leader":"cy"}`
     reorganize(cast.ada, [open_vacancy("cy"), open_vacancy("bo"), sales])
     path = submit(cast.bo, [
@@ -361,7 +361,7 @@ test "every kind of change is applied with the result that its preview showed" {
 
 test "applying a draft sends back just the drafts whose approvers it changes" {
   with_server(() => {
-    cast = set_up_company()
+    cast = set_up_flo_under_ed()
     affected = approved(cast.bo, [transfer("flo", "di")])
     unaffected = approved(cast.bo, [open_vacancy("ed")])
     reorganize(cast.ada, [transfer("di", "cy")])
@@ -377,7 +377,7 @@ test "applying a draft sends back just the drafts whose approvers it changes" {
 
 test "a draft goes back if its approvers were changed directly in the database" {
   with_server(() => {
-    cast = set_up_company()
+    cast = set_up_flo_under_ed()
     path = approved(cast.bo, [transfer("flo", "di")])
     with db.Pool = db.new_pool(), db.Db = test_db.of_scene() {
       db.transaction(tx => tx.execute("update person set manager = 'cy' where id = 'di'"))
@@ -390,7 +390,7 @@ test "a draft goes back if its approvers were changed directly in the database" 
 
 test "the database refuses to alter an applied draft, or to keep approvals through an edit" {
   with_server(() => {
-    cast = set_up_company()
+    cast = set_up_flo_under_ed()
     done = approved(cast.bo, [transfer("flo", "di")])
     expect apply(cast.gus, done).status() == 200
     waiting = approved(cast.ada, [transfer("flo", "cy")])
@@ -414,7 +414,7 @@ test "the database refuses to alter an applied draft, or to keep approvals throu
 
 test "of two drafts that would make a loop together, only one is applied, even at once" {
   with_server(() => {
-    cast = set_up_company()
+    cast = set_up_flo_under_ed()
     paths = [approved(cast.ada, [transfer("bo", "cy")]), approved(cast.ada, [transfer("cy", "bo")])]
     replies = tasks.map_index(2, i => apply(cast.gus, paths[i])).sorted_by(reply => reply.status())
     expect replies[0].status() == 200 and conflict(replies[1]) == "clash"
@@ -424,7 +424,7 @@ test "of two drafts that would make a loop together, only one is applied, even a
 
 test "an edit that races with applying can't slip in an unapproved move" {
   with_server(() => {
-    cast = set_up_company()
+    cast = set_up_flo_under_ed()
     path = approved(cast.bo, [transfer("flo", "di")])
     applier = each(0, 1)
     statuses = tasks.map_index(2, i => {
@@ -440,7 +440,7 @@ test "an edit that races with applying can't slip in an unapproved move" {
 test "whatever fails, a draft is applied whole or not at all, and a retry doesn't repeat it" {
   set_time_limit(10m)
   with_server(() => {
-    cast = set_up_company()
+    cast = set_up_flo_under_ed()
     path = approved(cast.ada, [transfer("di", "cy"), transfer("gus", "bo"), open_vacancy("cy")])
     _ = simulate(() => apply(cast.gus, path))
 
@@ -463,7 +463,7 @@ test "whatever fails, a draft is applied whole or not at all, and a retry doesn'
 
 test "a manager can't grant a raise alone, by opening a vacancy and having a report fill it" {
   with_server(() => {
-    cast = set_up_vacancies()
+    cast = set_up_fay_under_di(vacancies: [("di", 100_000), ("di", 80_000)])
     reorganize(cast.bo, [open_vacancy("di", 1_000_000)])
     path = submit(cast.bo, [fill_vacancy(3, "ed")])
     _ = approve(cast.bo, path)
@@ -475,7 +475,7 @@ test "a manager can't grant a raise alone, by opening a vacancy and having a rep
 
 test "a raise is listed after its move, and is applied once both are approved" {
   with_server(() => {
-    cast = set_up_vacancies()
+    cast = set_up_fay_under_di(vacancies: [("di", 100_000), ("di", 80_000)])
     path = submit(cast.bo, [fill_vacancy(1, "ed")])
     expect approvals(path) == [
       `{"change":0,"person":"ed","approver":"bo"}`,
@@ -495,7 +495,7 @@ fn approvals(path: Str) -> List<Text> {
 
 test "the same pay isn't a raise, and a cent more is" {
   with_server(() => {
-    cast = set_up_vacancies()
+    cast = set_up_fay_under_di(vacancies: [("di", 100_000), ("di", 80_000)])
     expect progress(submit(cast.bo, [fill_vacancy(2, "ed")])) == `pending 1 ["bo"]`
     set_salary("ed", 79_999.99)
     expect progress(submit(cast.bo, [fill_vacancy(2, "ed")])) == `pending 1 ["ada","bo"]`
@@ -504,14 +504,15 @@ test "the same pay isn't a raise, and a cent more is" {
 
 test "a raise needs nothing more if the top approves its move" {
   with_server(() => {
-    path = add_draft(set_up_vacancies().bo, [fill_vacancy(2, "gus")])
+    cast = set_up_fay_under_di(vacancies: [("di", 100_000), ("di", 80_000)])
+    path = add_draft(cast.bo, [fill_vacancy(2, "gus")])
     expect approvals(path) == [`{"change":0,"person":"gus","approver":"ada"}`]
   })
 }
 
 test "a raise's approver sees and rejects the draft, and has to approve even their own" {
   with_server(() => {
-    cast = set_up_vacancies()
+    cast = set_up_fay_under_di(vacancies: [("di", 100_000), ("di", 80_000)])
     path = submit(cast.di, [fill_vacancy(2, "fay")])
     expect cast.bo.get(path).status() == 200 and cast.ada.get(path).status() == 404
     expect cast.bo.post("{path}/reject", `{"round":1,"reason":"No"}`).text_at("status")
@@ -522,7 +523,7 @@ test "a raise's approver sees and rejects the draft, and has to approve even the
 
 test "a raise goes back when its move's approver gets another manager" {
   with_server(() => {
-    cast = set_up_vacancies()
+    cast = set_up_fay_under_di(vacancies: [("di", 100_000), ("di", 80_000)])
     path = submit(cast.di, [fill_vacancy(2, "fay")])
     for client in [cast.di, cast.bo] { _ = approve(client, path) }
     expect progress(path) == "approved 1 []"
@@ -533,7 +534,7 @@ test "a raise goes back when its move's approver gets another manager" {
 
 test "a draft goes back if one change loses a raise and another gains one, with the same names" {
   with_server(() => {
-    cast = set_up_vacancies()
+    cast = set_up_fay_under_di(vacancies: [("di", 100_000), ("di", 80_000)])
     reorganize(cast.bo, [open_vacancy("di", 80_000)])
     path = submit(cast.di, [fill_vacancy(2, "fay"), fill_vacancy(1, "gus")])
     other = submit(cast.di, [fill_vacancy(3, "fay"), transfer("gus", "bo")])
@@ -553,7 +554,7 @@ test "a draft goes back if one change loses a raise and another gains one, with 
 
 test "a new salary sends a draft back just when it gains or loses a raise" {
   with_server(() => {
-    cast = set_up_vacancies()
+    cast = set_up_fay_under_di(vacancies: [("di", 100_000), ("di", 80_000)])
     path = approved(cast.bo, [fill_vacancy(2, "ed")])
     set_salary("ed", 75_000)
     expect progress(path) == `pending 2 ["ada","bo"]`
@@ -589,7 +590,7 @@ fn race_with_pay_cut(request: concurrent fn() -> Reply) -> Reply {
 
 test "a pay cut that races with a submission is never missed" {
   with_server(() => {
-    cast = set_up_vacancies()
+    cast = set_up_fay_under_di(vacancies: [("di", 100_000), ("di", 80_000)])
     path = add_draft(cast.bo, [fill_vacancy(2, "ed")])
     expect race_with_pay_cut(() => cast.bo.post("{path}/submit", "")).status() == 200
     expect cast.bo.get(path).json_at("waiting_for") == `["ada","bo"]`
@@ -598,7 +599,7 @@ test "a pay cut that races with a submission is never missed" {
 
 test "a pay cut that races with applying is never undone by an unapproved raise" {
   with_server(() => {
-    cast = set_up_vacancies()
+    cast = set_up_fay_under_di(vacancies: [("di", 100_000), ("di", 80_000)])
     path = approved(cast.bo, [fill_vacancy(2, "ed")])
     outcome = (race_with_pay_cut(() => apply(cast.gus, path)).status(), progress(path))
     expect outcome == (200, "applied 1 []") or outcome == (409, `pending 2 ["ada","bo"]`)
@@ -622,7 +623,7 @@ fn trips_to_set_salary(id: Str) -> Int {
 
 test "only a submitted draft that puts someone in a vacancy slows a change of their salary" {
   with_server(() => {
-    cast = set_up_vacancies()
+    cast = set_up_fay_under_di(vacancies: [("di", 100_000), ("di", 80_000)])
     usual = trips_to_set_salary("ed")
     filling: List<Text> = [fill_vacancy(1, "ed")]
     _ = submit(cast.bo, [transfer("ed", "di"), fill_vacancy(1, "fay")])
@@ -667,7 +668,7 @@ test "a raise that was submitted before the rule goes back as the server starts,
 
 test "a draft goes back if it became a raise by a change made directly in the database" {
   with_server(() => {
-    cast = set_up_vacancies()
+    cast = set_up_fay_under_di(vacancies: [("di", 100_000), ("di", 80_000)])
     path = approved(cast.bo, [fill_vacancy(2, "ed")])
     with db.Pool = db.new_pool(), db.Db = test_db.of_scene() {
       db.transaction(tx => tx.execute("update person set salary = 1 where id = 'ed'"))
@@ -682,7 +683,7 @@ test "a draft goes back if it became a raise by a change made directly in the da
 
 test "a manager can't cut someone's pay to nothing alone" {
   with_server(() => {
-    cast = set_up_staffed()
+    cast = set_up_fay_under_di()
     reorganize(cast.bo, [open_vacancy("di", 0)])
     path = submit(cast.bo, [fill_vacancy(1, "ed")])
     _ = approve(cast.bo, path)
@@ -692,7 +693,7 @@ test "a manager can't cut someone's pay to nothing alone" {
 
 test "a cut of a cent needs what a raise does, and nothing more if the top approves its move" {
   with_server(() => {
-    cast = set_up_three_vacancies()
+    cast = set_up_fay_under_di(vacancies: [("di", 100_000), ("cy", 75_000), ("di", 80_000)])
     expect approvals(add_draft(cast.bo, [fill_vacancy(2, "di")]))
       == [`{"change":0,"person":"di","approver":"ada"}`]
 
@@ -714,7 +715,7 @@ test "a cut of a cent needs what a raise does, and nothing more if the top appro
 
 test "a draft goes back when it becomes a cut, and when that turns into a raise" {
   with_server(() => {
-    cast = set_up_three_vacancies()
+    cast = set_up_fay_under_di(vacancies: [("di", 100_000), ("cy", 75_000), ("di", 80_000)])
     path = approved(cast.bo, [fill_vacancy(3, "ed")])
     set_salary("ed", 85_000)
     expect progress(path) == `pending 2 ["ada","bo"]` and overtaken(path) == `["ed"]`
@@ -736,7 +737,7 @@ test "a draft goes back when it becomes a cut, and when that turns into a raise"
 
 test "a draft goes back when another moves its person, but not when they only go along" {
   with_server(() => {
-    cast = set_up_departments()
+    cast = set_up_fay_under_di(vacancies: [("di", 100_000)])
     first = approved(cast.bo, [transfer("di", "ed")])
     second = approved(cast.bo, [transfer("di", "cy")], by: [cast.ada])
     third = approved(cast.bo, [transfer("fay", "cy")], by: [cast.ada])
@@ -754,7 +755,7 @@ test "a draft goes back when another moves its person, but not when they only go
 
 test "any kind of move is overtaken, and a change that only names the person isn't" {
   with_server(() => {
-    cast = set_up_departments()
+    cast = set_up_fay_under_di(vacancies: [("di", 100_000)])
     moving = [
       approved(cast.bo, [transfer("gus", "ada")], by: [cast.ada]),
       approved(cast.bo, [fill_vacancy(1, "gus")], by: [cast.ada]),
@@ -779,7 +780,7 @@ test "any kind of move is overtaken, and a change that only names the person isn
 test "a new title or salary is enough to overtake a draft, and a move that changes nothing isn't" {
   (title, salary) = (each("Engineer", "Analyst"), each(70_000, 69_999))
   with_server(() => {
-    cast = set_up_departments()
+    cast = set_up_fay_under_di(vacancies: [("di", 100_000)])
     reorganize(cast.bo, [open_vacancy("di", salary).replace("Analyst", title)])
     path = approved(cast.bo, [transfer("fay", "cy")], by: [cast.ada])
     team = `{"type":"new_team","name":"A","leader":"fay"}`
@@ -792,7 +793,7 @@ test "a new title or salary is enough to overtake a draft, and a move that chang
 
 test "a new title overtakes nothing, and nor does an increase that a draft wouldn't undo" {
   with_server(() => {
-    cast = set_up_departments()
+    cast = set_up_fay_under_di(vacancies: [("di", 100_000)])
     path = approved(cast.bo, [fill_vacancy(1, "ed")], by: [cast.bo, cast.ada])
     expect cast.gus.patch("/people/ed", `{"title":"Lead","salary":81000}`).status() == 204
     expect progress(path) == "approved 1 []" and overtaken(path) is none
@@ -805,7 +806,7 @@ test "a new title overtakes nothing, and nor does an increase that a draft would
 
 test "a draft is overtaken each time that its person's salary is increased above its vacancy's" {
   with_server(() => {
-    cast = set_up_three_vacancies()
+    cast = set_up_fay_under_di(vacancies: [("di", 100_000), ("cy", 75_000), ("di", 80_000)])
     path = approved(cast.bo, [fill_vacancy(2, "fay")], by: [cast.ada])
     set_salary("fay", 75_000)
     expect progress(path) == "approved 1 []"
@@ -827,7 +828,7 @@ test "a draft is overtaken each time that its person's salary is increased above
 
 test "an increase that races with approving and applying is never undone" {
   with_server(() => {
-    cast = set_up_three_vacancies()
+    cast = set_up_fay_under_di(vacancies: [("di", 100_000), ("cy", 75_000), ("di", 80_000)])
     path = submit(cast.bo, [fill_vacancy(2, "fay")])
     (applying, increase) = race(
       () => {
@@ -845,7 +846,7 @@ test "an increase that races with approving and applying is never undone" {
 
 test "a draft goes back once for all its reasons, and lists its people until it's submitted again" {
   with_server(() => {
-    cast = set_up_departments()
+    cast = set_up_fay_under_di(vacancies: [("di", 100_000)])
     changes = [transfer("gus", "bo"), transfer("fay", "bo"), fill_vacancy(1, "ed")]
     path = approved(cast.bo, changes, by: [cast.bo, cast.ada])
     reorganize(cast.bo, [transfer("gus", "ada"), transfer("fay", "cy")], by: [cast.ada])
@@ -864,7 +865,7 @@ test "a draft goes back once for all its reasons, and lists its people until it'
 
 test "becoming outdated comes before being overtaken" {
   with_server(() => {
-    cast = set_up_departments()
+    cast = set_up_fay_under_di(vacancies: [("di", 100_000)])
     path = approved(cast.bo, [fill_vacancy(1, "ed")], by: [cast.bo, cast.ada])
     reorganize(cast.bo, [fill_vacancy(1, "ed")], by: [cast.bo, cast.ada])
     expect progress(path) == "outdated 1 []" and overtaken(path) is none
@@ -873,7 +874,7 @@ test "becoming outdated comes before being overtaken" {
 
 test "of two drafts that move the same person, only one is applied, even at once" {
   with_server(() => {
-    cast = set_up_departments()
+    cast = set_up_fay_under_di(vacancies: [("di", 100_000)])
     managers = ["cy", "gus"]
     paths = managers.map(manager => approved(cast.bo, [transfer("ed", manager)], by: [cast.ada]))
     replies = tasks.map_index(2, i => apply(cast.gus, paths[i]))
@@ -895,7 +896,7 @@ fn figures_of(id: Str) -> Text {
 
 test "a set adds up its drafts, needs the approvals that each does alone, and is applied as shown" {
   with_server(() => {
-    cast = set_up_departments()
+    cast = set_up_fay_under_di(vacancies: [("di", 100_000)])
     a = approved(cast.bo, [transfer("di", "cy")], by: [cast.ada])
     b = approved(cast.bo, [transfer("ed", "di")])
     reply = cast.gus.get(joint_preview([b, a]))
@@ -919,7 +920,7 @@ test "a set adds up its drafts, needs the approvals that each does alone, and is
 
 test "a joint preview takes drafts that aren't submitted, and can leave out unaffected leaders" {
   with_server(() => {
-    bo = set_up_departments().bo
+    bo = set_up_fay_under_di(vacancies: [("di", 100_000)]).bo
     both = joint_preview([add_draft(bo, [transfer("fay", "ed")]), add_draft(bo, [])])
     expect bo.get(both).int_at("leaders.size") == 5
     expect bo.get("{both}&changed_only=true").int_at("leaders.size") == 2
@@ -928,7 +929,7 @@ test "a joint preview takes drafts that aren't submitted, and can leave out unaf
 
 test "a joint preview is for those who may see every draft, and doesn't say which one is hidden" {
   with_server(() => {
-    cast = set_up_departments()
+    cast = set_up_fay_under_di(vacancies: [("di", 100_000)])
     a = approved(cast.bo, [transfer("di", "cy")], by: [cast.ada])
     b = approved(cast.bo, [transfer("ed", "di")])
     expect cast.bo.get(joint_preview([a, b])).status() == 200
@@ -948,7 +949,7 @@ test "a joint preview is for those who may see every draft, and doesn't say whic
 
 test "a set is 1 to 50 different drafts" {
   with_server(() => {
-    cast = set_up_departments()
+    cast = set_up_fay_under_di(vacancies: [("di", 100_000)])
     paths = List.filled_by(51, _ => add_draft(cast.bo, [open_vacancy("di")]))
     for size in [1, 50] {
       expect cast.gus.get(joint_preview(paths[..size])).status() == 200
@@ -974,7 +975,7 @@ test "a set is 1 to 50 different drafts" {
 
 test "drafts that are fine alone can make a loop together" {
   with_server(() => {
-    cast = set_up_departments()
+    cast = set_up_fay_under_di(vacancies: [("di", 100_000)])
     paths = [
       approved(cast.bo, [transfer("bo", "gus")], by: [cast.ada]),
       approved(cast.bo, [transfer("cy", "fay")], by: [cast.ada]),
@@ -992,7 +993,7 @@ test "drafts that are fine alone can make a loop together" {
 
 test "the same transfer in two drafts is one move, which each needs approved" {
   with_server(() => {
-    cast = set_up_departments()
+    cast = set_up_fay_under_di(vacancies: [("di", 100_000)])
     a = approved(cast.bo, [transfer("ed", "cy")], by: [cast.ada])
     b = approved(cast.bo, [transfer("ed", "cy")], by: [cast.ada])
     c = approved(cast.bo, [fill_vacancy(1, "ed")], by: [cast.bo, cast.ada])
@@ -1010,7 +1011,7 @@ test "the same transfer in two drafts is one move, which each needs approved" {
 test "a set can hold just 50,000 changes, counting a team's members and shared transfers" {
   set_time_limit(10m)
   with_server(() => {
-    cast = set_up_departments()
+    cast = set_up_fay_under_di(vacancies: [("di", 100_000)])
     paths = [10_000, 10_000, 10_000, 10_000, 9_999].map(
       size => add_draft(cast.bo, many(size - 1) + [transfer("ed", "cy")])
     )
@@ -1024,7 +1025,7 @@ test "a set can hold just 50,000 changes, counting a team's members and shared t
 
 test "a set is refused for its lowest draft that's in the wrong state" {
   with_server(() => {
-    cast = set_up_departments()
+    cast = set_up_fay_under_di(vacancies: [("di", 100_000)])
     a = approved(cast.bo, [transfer("gus", "bo")], by: [cast.ada])
     b = submit(cast.bo, [fill_vacancy(1, "ed")])
     _ = approve(cast.bo, b)
@@ -1050,7 +1051,7 @@ test "a set is refused for its lowest draft that's in the wrong state" {
 test "other drafts are only looked at against the company that the whole set leaves" {
   is_whole = each(true, false)
   with_server(() => {
-    cast = set_up_departments()
+    cast = set_up_fay_under_di(vacancies: [("di", 100_000)])
     a = approved(cast.bo, [transfer("di", "cy")], by: [cast.ada])
     b = approved(cast.bo, [transfer("fay", "bo")])
     c = approved(cast.bo, [transfer("ed", "fay")])
@@ -1063,7 +1064,7 @@ test "other drafts are only looked at against the company that the whole set lea
 test "the quota on vacancies is for the whole set's result, and a set that's over it does nothing" {
   set_time_limit(10m)
   with_server(() => {
-    cast = set_up_departments()
+    cast = set_up_fay_under_di(vacancies: [("di", 100_000)])
     opening = approved(cast.bo, [open_vacancy("di"), transfer("ed", "di")])
     moving = approved(cast.bo, [transfer("fay", "bo")])
     closing = approved(cast.bo, [`{"type":"close_vacancy","vacancy":1}`])
@@ -1083,7 +1084,7 @@ test "the quota on vacancies is for the whole set's result, and a set that's ove
 
 test "after a change made directly in the database, just the set's affected drafts go back" {
   with_server(() => {
-    cast = set_up_departments()
+    cast = set_up_fay_under_di(vacancies: [("di", 100_000)])
     paths = [
       approved(cast.bo, [transfer("gus", "bo")], by: [cast.ada]),
       approved(cast.bo, [transfer("ed", "di")]),
@@ -1102,7 +1103,7 @@ test "after a change made directly in the database, just the set's affected draf
 
 test "a set's retry under the same key gets the first reply, and its vacancies are in order of draft" {
   with_server(() => {
-    cast = set_up_departments()
+    cast = set_up_fay_under_di(vacancies: [("di", 100_000)])
     a = approved(cast.bo, [open_vacancy("ed")])
     b = approved(cast.bo, [open_vacancy("cy")], by: [cast.ada])
     keyed = cast.gus.with_header("idempotency-key", "once")
@@ -1114,7 +1115,7 @@ test "a set's retry under the same key gets the first reply, and its vacancies a
 
 test "only personnel staff apply a set" {
   with_server(() => {
-    cast = set_up_departments()
+    cast = set_up_fay_under_di(vacancies: [("di", 100_000)])
     paths = ["ed", "fay"].map(id => approved(cast.bo, [transfer(id, "cy")], by: [cast.ada]))
     expect apply_all(anonymous(), paths).status() == 401
     for client in [cast.ada, cast.bo, cast.cy, cast.di, cast.ed] {
@@ -1127,7 +1128,7 @@ test "only personnel staff apply a set" {
 
 test "of two sets that share a draft, only one is applied, even at once" {
   with_server(() => {
-    cast = set_up_departments()
+    cast = set_up_fay_under_di(vacancies: [("di", 100_000)])
     common = approved(cast.bo, [open_vacancy("di")])
     others = ["ed", "fay"].map(id => approved(cast.bo, [transfer(id, "cy")], by: [cast.ada]))
     replies = tasks.map_index(2, i => apply_all(cast.gus, [others[i], common]))
@@ -1141,7 +1142,7 @@ test "of two sets that share a draft, only one is applied, even at once" {
 
 test "an edit that races with applying a set either stops all of it, or is refused" {
   with_server(() => {
-    cast = set_up_departments()
+    cast = set_up_fay_under_di(vacancies: [("di", 100_000)])
     paths = [approved(cast.bo, [transfer("fay", "bo")]), approved(cast.bo, [transfer("ed", "di")])]
     (applying, editing) = race(
       () => apply_all(cast.gus, paths),
@@ -1154,7 +1155,7 @@ test "an edit that races with applying a set either stops all of it, or is refus
 
 test "an approval that races with a set doesn't outlast being overtaken" {
   with_server(() => {
-    cast = set_up_departments()
+    cast = set_up_fay_under_di(vacancies: [("di", 100_000)])
     paths = [approved(cast.bo, [transfer("fay", "bo")]), approved(cast.bo, [transfer("ed", "di")])]
     late = submit(cast.bo, [transfer("ed", "cy")])
     (applying, _) = race(() => apply_all(cast.gus, paths), () => approve(cast.ada, late))
@@ -1165,7 +1166,7 @@ test "an approval that races with a set doesn't outlast being overtaken" {
 test "whatever fails, a set is applied whole or not at all, and a retry doesn't repeat it" {
   set_time_limit(10m)
   with_server(() => {
-    cast = set_up_company()
+    cast = set_up_flo_under_ed()
     paths = [transfer("di", "cy"), open_vacancy("cy")].map(change => approved(cast.ada, [change]))
     _ = approved(cast.ada, [transfer("di", "ada")])
     _ = simulate(() => apply_all(cast.gus, paths))
@@ -1187,7 +1188,7 @@ test "whatever fails, a set is applied whole or not at all, and a retry doesn't 
 
 test "a manager names, replaces and ends their one deputy, whom anyone can look up" {
   with_server(() => {
-    cast = set_up_departments()
+    cast = set_up_fay_under_di(vacancies: [("di", 100_000)])
     expect deputy_of("ada") is none and name_deputy(cast.ada, "ada", "cy").status() == 204
     expect cast.ed.get("/people/ada").text_at("deputy") == "cy" and deputy_of("cy") is none
     expect name_deputy(cast.bo, "bo", "ada").status() == 204
@@ -1199,7 +1200,7 @@ test "a manager names, replaces and ends their one deputy, whom anyone can look 
 
 test "a deputy has to be another manager" {
   with_server(() => {
-    cast = set_up_departments()
+    cast = set_up_fay_under_di(vacancies: [("di", 100_000)])
     _ = name_deputy(cast.ada, "ada", "cy")
     expect cast.gus.delete("/people/fay").status() == 204  // di still has a vacancy.
     for deputy in ["ada", "ed", "zed", "di", "fay", "gus", "service:admin", ""] {
@@ -1218,7 +1219,7 @@ test "a deputy has to be another manager" {
 
 test "nobody names a deputy for someone else, and only a manager names one" {
   with_server(() => {
-    cast = set_up_departments()
+    cast = set_up_fay_under_di(vacancies: [("di", 100_000)])
     for client in [cast.bo, cast.cy, cast.ed, cast.gus, admin()] {
       for manager in ["ada", "ed", "gus", "zed", "Zed"] {
         for deputy in ["cy", ""] { expect name_deputy(client, manager, deputy).status() == 403 }
@@ -1231,7 +1232,7 @@ test "nobody names a deputy for someone else, and only a manager names one" {
 
 test "only that person and personnel staff end an arrangement" {
   with_server(() => {
-    cast = set_up_departments()
+    cast = set_up_fay_under_di(vacancies: [("di", 100_000)])
     _ = name_deputy(cast.ada, "ada", "cy")
     for client in [cast.bo, cast.cy, cast.ed] {
       for manager in ["ada", "zed", "Zed"] {
@@ -1251,7 +1252,7 @@ test "only that person and personnel staff end an arrangement" {
 
 test "an arrangement outlasts being a manager, and ends when either of the two leaves" {
   with_server(() => {
-    cast = set_up_company()
+    cast = set_up_flo_under_ed()
     _ = name_deputy(cast.ada, "ada", "ed")
     _ = name_deputy(cast.cy, "cy", "ed")
     _ = name_deputy(cast.ed, "ed", "bo")
@@ -1268,7 +1269,7 @@ test "an arrangement outlasts being a manager, and ends when either of the two l
 
 test "someone who has stopped being a manager can end their arrangement, but not make another" {
   with_server(() => {
-    cast = set_up_company()
+    cast = set_up_flo_under_ed()
     _ = name_deputy(cast.ed, "ed", "bo")
     _ = cast.gus.delete("/people/flo")
     expect name_deputy(cast.ed, "ed", "cy").status() == 403 and deputy_of("ed") == "bo"
@@ -1288,7 +1289,7 @@ fn sees(client: TestClient, path: Str) -> Bool {
 
 test "a deputy sees the drafts that their manager has to approve, and no others of theirs" {
   with_server(() => {
-    cast = set_up_staffed()
+    cast = set_up_fay_under_di()
     path = submit(cast.bo, [transfer("ed", "cy")])
     expect not sees(cast.cy, path)
     _ = name_deputy(cast.ada, "ada", "cy")
@@ -1305,7 +1306,7 @@ test "a deputy sees the drafts that their manager has to approve, and no others 
 test "a deputy loses sight of a draft once it's neither pending nor approved" {
   fate = each(Fate.all)
   with_server(() => {
-    cast = set_up_staffed()
+    cast = set_up_fay_under_di()
     _ = name_deputy(cast.ada, "ada", "cy")
     path = approved(cast.bo, [transfer("ed", "cy")], by: [cast.ada])
     expect sees(cast.cy, path)
@@ -1316,7 +1317,7 @@ test "a deputy loses sight of a draft once it's neither pending nor approved" {
 
 test "a deputy's own deputy gains nothing, and a replaced deputy loses what they had" {
   with_server(() => {
-    cast = set_up_staffed()
+    cast = set_up_fay_under_di()
     path = submit(cast.bo, [transfer("ed", "cy")])
     _ = name_deputy(cast.ada, "ada", "cy")
     _ = name_deputy(cast.cy, "cy", "di")
@@ -1329,7 +1330,7 @@ test "a deputy's own deputy gains nothing, and a replaced deputy loses what they
 
 test "a deputy can't reject a draft or act as its author, even for the manager who wrote it" {
   with_server(() => {
-    cast = set_up_staffed()
+    cast = set_up_fay_under_di()
     path = submit(cast.ada, [transfer("ed", "cy")])
     _ = name_deputy(cast.ada, "ada", "cy")
     for reply in [
@@ -1349,7 +1350,7 @@ test "a deputy can't reject a draft or act as its author, even for the manager w
 
 test "a deputy sees nothing while they aren't a manager" {
   with_server(() => {
-    cast = set_up_staffed()
+    cast = set_up_fay_under_di()
     path = submit(cast.bo, [transfer("ed", "cy")])
     _ = name_deputy(cast.ada, "ada", "di")
     _ = cast.gus.delete("/people/fay")
@@ -1367,7 +1368,7 @@ fn is_not_an_approver(reply: Reply) -> Bool {
 
 test "a deputy gives their manager's approval, and the draft shows that for good" {
   with_server(() => {
-    cast = set_up_staffed()
+    cast = set_up_fay_under_di()
     path = submit(cast.bo, [transfer("ed", "cy")])
     expect approve_for(cast.cy, path, "ada").status() == 404
     _ = name_deputy(cast.ada, "ada", "cy")
@@ -1386,7 +1387,7 @@ test "a deputy gives their manager's approval, and the draft shows that for good
 
 test "a deputy approves for nobody else, and gets the other refusals first" {
   with_server(() => {
-    cast = set_up_staffed()
+    cast = set_up_fay_under_di()
     path = submit(cast.bo, [transfer("ed", "cy")])
     _ = name_deputy(cast.ada, "ada", "cy")
     _ = name_deputy(cast.bo, "bo", "cy")
@@ -1411,7 +1412,7 @@ test "a deputy approves for nobody else, and gets the other refusals first" {
 
 test "whichever approval comes first stands, in person or by any deputy" {
   with_server(() => {
-    cast = set_up_staffed()
+    cast = set_up_fay_under_di()
     paths = List.filled_by(2, _ => submit(cast.bo, [transfer("ed", "cy")]))
     _ = name_deputy(cast.ada, "ada", "cy")
     expect approve_for(cast.ada, paths[0], "ada").status() == 200
@@ -1428,7 +1429,7 @@ test "whichever approval comes first stands, in person or by any deputy" {
 
 test "a deputy's approval outlasts the arrangement, but not its round" {
   with_server(() => {
-    cast = set_up_staffed()
+    cast = set_up_fay_under_di()
     path = submit(cast.bo, [transfer("ed", "cy")])
     _ = name_deputy(cast.ada, "ada", "cy")
     _ = approve_for(cast.cy, path, "ada")
@@ -1446,7 +1447,7 @@ test "a deputy's approval outlasts the arrangement, but not its round" {
 
 test "a deputy's approval goes with the rest, however they're voided" {
   with_server(() => {
-    cast = set_up_staffed()
+    cast = set_up_fay_under_di()
     _ = name_deputy(cast.ada, "ada", "cy")
     for fate in [Fate.edited, Fate.withdrawn, Fate.rejected, Fate.outdated] {
       path = submit(cast.bo, [transfer("ed", "cy")])
@@ -1464,7 +1465,7 @@ test "a deputy's approval goes with the rest, however they're voided" {
 
 test "a deputy who is also an approver gives each approval by itself" {
   with_server(() => {
-    cast = set_up_staffed()
+    cast = set_up_fay_under_di()
     path = submit(cast.bo, [transfer("gus", "bo"), transfer("fay", "bo")])
     _ = name_deputy(cast.ada, "ada", "bo")
     _ = approve_for(cast.bo, path, "ada")
@@ -1476,7 +1477,7 @@ test "a deputy who is also an approver gives each approval by itself" {
 
 test "one deputy can approve for several managers, but only for those who named them" {
   with_server(() => {
-    cast = set_up_staffed()
+    cast = set_up_fay_under_di()
     path = submit(cast.bo, [transfer("gus", "bo"), transfer("fay", "bo")])
     _ = name_deputy(cast.ada, "ada", "bo")
     _ = name_deputy(cast.bo, "bo", "di")
@@ -1490,7 +1491,7 @@ test "one deputy can approve for several managers, but only for those who named 
 
 test "a deputy can't approve their own move, of any kind, but the manager still can" {
   with_server(() => {
-    cast = set_up_departments()
+    cast = set_up_fay_under_di(vacancies: [("di", 100_000)])
     _ = name_deputy(cast.ada, "ada", "cy")
     moves: List<List<Text>> = [
       [transfer("ed", "cy"), transfer("cy", "bo")],
@@ -1510,7 +1511,7 @@ test "a deputy can't approve their own move, of any kind, but the manager still 
 
 test "a deputy can't approve their own raise or cut, for either of its approvers" {
   with_server(() => {
-    cast = set_up_departments()
+    cast = set_up_fay_under_di(vacancies: [("di", 100_000)])
     set_salary("ed", each(80_000, 120_000))
     _ = hire(admin(), "hal", "ed")
     path = submit(cast.ed, [fill_vacancy(1, "ed")])
@@ -1525,7 +1526,7 @@ test "a deputy can't approve their own raise or cut, for either of its approvers
 
 test "a deputy can approve the rest of a draft that moves them, and going along with their manager" {
   with_server(() => {
-    cast = set_up_staffed()
+    cast = set_up_fay_under_di()
     _ = name_deputy(cast.ada, "ada", "di")
     for changes in [
       [transfer("di", "ed"), transfer("gus", "bo")],
@@ -1538,7 +1539,7 @@ test "a deputy can approve the rest of a draft that moves them, and going along 
 
 test "an approval doesn't come to cover its deputy's own move when the company changes" {
   with_server(() => {
-    cast = set_up_staffed()
+    cast = set_up_fay_under_di()
     _ = name_deputy(cast.ada, "ada", "di")
     path = submit(cast.bo, [transfer("di", "ed"), transfer("gus", "bo")])
     expect approve_for(cast.di, path, "ada").status() == 200
@@ -1550,7 +1551,7 @@ test "an approval doesn't come to cover its deputy's own move when the company c
 
 test "of the two managers whom a raise needs, neither approves as the other's deputy" {
   with_server(() => {
-    cast = set_up_three_vacancies()
+    cast = set_up_fay_under_di(vacancies: [("di", 100_000), ("cy", 75_000), ("di", 80_000)])
     _ = name_deputy(cast.ada, "ada", "bo")
     _ = name_deputy(cast.bo, "bo", "ada")
     path = submit(cast.bo, [fill_vacancy(1, "ed")])
@@ -1574,7 +1575,7 @@ test "of the two managers whom a raise needs, neither approves as the other's de
 
 test "a deputy who gave one of a raise's two approvals can't give the other" {
   with_server(() => {
-    cast = set_up_three_vacancies()
+    cast = set_up_fay_under_di(vacancies: [("di", 100_000), ("cy", 75_000), ("di", 80_000)])
     _ = name_deputy(cast.ada, "ada", "cy")
     _ = name_deputy(cast.bo, "bo", "cy")
     path = submit(cast.bo, [fill_vacancy(1, "ed")])
@@ -1597,7 +1598,7 @@ test "a deputy who gave one of a raise's two approvals can't give the other" {
 
 test "a deputy who sends both of a raise's approvals at once gives only one" {
   with_server(() => {
-    cast = set_up_three_vacancies()
+    cast = set_up_fay_under_di(vacancies: [("di", 100_000), ("cy", 75_000), ("di", 80_000)])
     _ = name_deputy(cast.ada, "ada", "cy")
     _ = name_deputy(cast.bo, "bo", "cy")
     path = submit(cast.bo, [fill_vacancy(1, "ed")])
@@ -1609,7 +1610,7 @@ test "a deputy who sends both of a raise's approvals at once gives only one" {
 
 test "no deputy approves a draft that deposes the person at the top, though they can see it" {
   with_server(() => {
-    cast = set_up_three_vacancies()
+    cast = set_up_fay_under_di(vacancies: [("di", 100_000), ("cy", 75_000), ("di", 80_000)])
     _ = name_deputy(cast.ada, "ada", "bo")
     path = submit(cast.bo, [make_top("cy"), transfer("ada", "gus")])
     expect is_not_an_approver(approve_for(cast.bo, path, "ada"))
@@ -1625,7 +1626,7 @@ test "no deputy approves a draft that deposes the person at the top, though they
 
 test "any kind of move needs the top in person, and other managers' deputies can still approve" {
   with_server(() => {
-    cast = set_up_three_vacancies()
+    cast = set_up_fay_under_di(vacancies: [("di", 100_000), ("cy", 75_000), ("di", 80_000)])
     _ = name_deputy(cast.ada, "ada", "di")
     _ = name_deputy(cast.bo, "bo", "di")
     moves: List<List<Text>> = [
@@ -1643,7 +1644,7 @@ test "any kind of move needs the top in person, and other managers' deputies can
 
 test "a draft isn't applied on a forbidden deputy's approval that was put directly in the database" {
   with_server(() => {
-    cast = set_up_three_vacancies()
+    cast = set_up_fay_under_di(vacancies: [("di", 100_000), ("cy", 75_000), ("di", 80_000)])
     paths = [
       approved(cast.bo, [fill_vacancy(1, "ed")], by: [cast.bo, cast.ada]),
       approved(cast.bo, [make_top("cy"), transfer("ada", "gus")], by: [cast.ada]),
@@ -1663,7 +1664,7 @@ test "a draft isn't applied on a forbidden deputy's approval that was put direct
 
 test "personnel staff can't approve as a deputy while they aren't a manager" {
   with_server(() => {
-    cast = set_up_staffed()
+    cast = set_up_fay_under_di()
     path = submit(cast.bo, [transfer("ed", "cy")])
     _ = hire(admin(), "hal", "gus")
     expect name_deputy(cast.ada, "ada", "gus").status() == 204
@@ -1676,7 +1677,7 @@ test "personnel staff can't approve as a deputy while they aren't a manager" {
 
 test "a former deputy's retry doesn't show the draft, and a retry doesn't name a deputy again" {
   with_server(() => {
-    cast = set_up_staffed()
+    cast = set_up_fay_under_di()
     path = submit(cast.bo, [transfer("ed", "cy")])
     ada = cast.ada.with_header("idempotency-key", "once")
     cy = cast.cy.with_header("idempotency-key", "once")
@@ -1690,7 +1691,7 @@ test "a former deputy's retry doesn't show the draft, and a retry doesn't name a
 
 test "of a manager and their deputy who approve at once, both succeed and the first stands" {
   with_server(() => {
-    cast = set_up_staffed()
+    cast = set_up_fay_under_di()
     path = submit(cast.bo, [transfer("ed", "cy")])
     _ = name_deputy(cast.ada, "ada", "cy")
     replies = race(() => approve_for(cast.cy, path, "ada"), () => approve(cast.ada, path))
@@ -1707,7 +1708,7 @@ type Ending = ended | replaced | demoted
 test "no deputy's approval lands after the reply to what ended their rights" {
   ending = each(Ending.all)
   with_server(() => {
-    cast = set_up_staffed()
+    cast = set_up_fay_under_di()
     path = submit(cast.bo, [transfer("ed", "cy")])
     _ = name_deputy(cast.ada, "ada", "di")
     set_peer("sql", :slow(100ms))
@@ -1734,7 +1735,7 @@ test "no deputy's approval lands after the reply to what ended their rights" {
 
 test "of two deputies who are named at once, just one is left with the rights" {
   with_server(() => {
-    cast = set_up_staffed()
+    cast = set_up_fay_under_di()
     path = submit(cast.bo, [transfer("ed", "cy")])
     replies =
       race(() => name_deputy(cast.ada, "ada", "cy"), () => name_deputy(cast.ada, "ada", "di"))
@@ -1746,7 +1747,7 @@ test "of two deputies who are named at once, just one is left with the rights" {
 
 test "a deputy who is named as they leave doesn't stay one" {
   with_server(() => {
-    cast = set_up_staffed()
+    cast = set_up_fay_under_di()
     (_, leaving) = race(
       () => name_deputy(cast.ada, "ada", "di"),
       () => {
@@ -1761,7 +1762,7 @@ test "a deputy who is named as they leave doesn't stay one" {
 
 test "a departure that takes seconds gets through while a manager keeps changing deputies" {
   with_server(() => {
-    cast = set_up_staffed()
+    cast = set_up_fay_under_di()
     for _ in 0..20 { _ = submit(cast.ada, [open_vacancy("cy")]) }
     set_peer("sql", :slow(100ms))
     (reply, _) = tasks.all(
@@ -1781,7 +1782,7 @@ test "a departure that takes seconds gets through while a manager keeps changing
 
 const steps_with_first_deputies = 16
 
-// The company of `set_up_three_vacancies`, with a fourth vacancy under ed that pays 0.
+// The people of `set_up_fay_under_di`, with four vacancies. bo is ada's deputy.
 const company_with_first_deputies: Sql = """
   insert into person (id, name, title, salary, manager)
   select id, 'Someone', 'Engineer', salary, manager
@@ -1899,7 +1900,7 @@ test "of the drafts that a deputy approved alone, just those that went too far g
 
 test "someone can leave once nothing is under them, and loses their token and their id" {
   with_server(() => {
-    cast = set_up_company()
+    cast = set_up_flo_under_ed()
     reorganize(cast.bo, [open_vacancy("di")])
     for id in ["ada", "ed", "di"] {
       expect conflict(cast.gus.delete("/people/{id}")) == "still_leads"
@@ -1926,7 +1927,7 @@ test "the last person can't leave, and can still draft" {
 
 test "a draft is outdated when its vacancy is filled from outside, or its person leaves" {
   with_server(() => {
-    cast = set_up_company()
+    cast = set_up_flo_under_ed()
     reorganize(cast.ada, [open_vacancy("cy")])
     filling = approved(cast.ada, [`{"type":"fill_vacancy","vacancy":1,"person":"di"}`])
     moving = approved(cast.ada, [transfer("flo", "cy")])
@@ -1945,7 +1946,7 @@ test "a draft is outdated when its vacancy is filled from outside, or its person
 
 test "nobody is moved under someone who leaves at the same moment" {
   with_server(() => {
-    cast = set_up_company()
+    cast = set_up_flo_under_ed()
     path = approved(cast.bo, [transfer("flo", "di")])
     applier = each(0, 1)
     statuses = tasks.map_index(2, i => {
@@ -1970,7 +1971,7 @@ fn try_submit(author: TestClient, path: Str) -> Reply { author.post("{path}/subm
 
 test "an author can have just 20,000 changes waiting, counting a team's members" {
   with_server(() => {
-    cast = set_up_company()
+    cast = set_up_flo_under_ed()
     largest = submit(cast.ed, many(10_000))
     _ = submit(cast.ed, many(9_998))
     pair =
@@ -2008,7 +2009,7 @@ fn Cast.end_wait(self, path: Str, fate: Fate, mover: Str) {
 test "an approved draft counts as waiting until it's deleted or has another status" {
   set_time_limit(10m)
   with_server(() => {
-    cast = set_up_company()
+    cast = set_up_flo_under_ed()
     for count in [10_000, 9_999] { _ = submit(cast.bo, many(count)) }
     next = add_draft(cast.bo, many(1))
     for fate in Fate.all {
@@ -2024,7 +2025,7 @@ test "an approved draft counts as waiting until it's deleted or has another stat
 
 test "of several drafts that are submitted at once, only as many as fit get in" {
   with_server(() => {
-    bo = set_up_company().bo
+    bo = set_up_flo_under_ed().bo
     for count in [10_000, 9_998] { _ = submit(bo, many(count)) }
     paths = List.filled_by(4, _ => add_draft(bo, many(1)))
     statuses = tasks.map_index(4, i => try_submit(bo, paths[i]).status())
@@ -2034,7 +2035,7 @@ test "of several drafts that are submitted at once, only as many as fit get in" 
 
 test "an author who was over the limit already keeps their drafts, and gets other refusals first" {
   with_server(() => {
-    cast = set_up_company()
+    cast = set_up_flo_under_ed()
     _ = submit(cast.bo, many(10_000))
     moving = approved(cast.bo, [transfer("flo", "di")])
     with db.Pool = db.new_pool(), db.Db = test_db.of_scene() {
@@ -2067,7 +2068,7 @@ test "an author who was over the limit already keeps their drafts, and gets othe
 
 test "someone who is dismissed can't finish a write that they've held open" {
   with_server(() => {
-    cast = set_up_company()
+    cast = set_up_flo_under_ed()
     statuses = tasks.map_index(2, i => {
       if i == 0 {
         return cast.gus.with_slow_body(2s).patch("/people/ada", `{"salary":0}`).status()
@@ -2088,7 +2089,7 @@ type Loss = revoked | replaced | demoted | dismissed
 test "no route serves a request whose token ended while it was on its way" {
   loss = each(Loss.all)
   with_server(() => {
-    cast = set_up_company()
+    cast = set_up_flo_under_ed()
     routes =
       served_routes().filter(((_, path)) => path != "/healthz" and not path.ends_with("/token"))
     expect routes.size > 0
@@ -2124,7 +2125,7 @@ fn kept_sizes() -> List<Int> {
 
 test "small requests with new keys don't each store a copy of a large draft" {
   with_server(() => {
-    cast = set_up_company()
+    cast = set_up_flo_under_ed()
     path = add_draft(cast.ed, List.filled(1000, open_vacancy("flo")))
     for key in 0..10 {
       expect cast.ed.with_header("idempotency-key", "{key}").post("{path}/withdraw", "").status()
@@ -2137,7 +2138,7 @@ test "small requests with new keys don't each store a copy of a large draft" {
 
 test "any write that a manager makes can be retried, and keeps little for that" {
   with_server(() => {
-    ada = set_up_company().ada
+    ada = set_up_flo_under_ed().ada
     changes = List.filled(100, open_vacancy("bo"))
     bodies: List<Text> = [`{"round":1}`, `{"round":1,"reason":"No"}`, content(changes)]
     var worked = Set<Text>(), key = 0
@@ -2188,7 +2189,7 @@ type LongWrite = application | joint_application | departure | recruitment | new
 test "a change to the company that takes seconds gets through while a manager keeps submitting" {
   write = each(LongWrite.all)
   with_server(() => {
-    cast = set_up_company()
+    cast = set_up_flo_under_ed()
     reorganize(cast.ada, [open_vacancy("cy")])
     for _ in 0..20 { _ = submit(cast.ada, [open_vacancy("cy")]) }
     _ = submit(cast.ada, [fill_vacancy(1, "di")])
@@ -2222,14 +2223,14 @@ test "a change to the company that takes seconds gets through while a manager ke
 // Makes a change that holds other writes for seconds, while `crowd` of them wait. Every route that
 // reads has to answer before it ends, including any that are added later.
 fn read_behind_crowd(write: LongWrite, crowd: Int) {
-  cast = set_up_three_vacancies()
-  for _ in 0..80 { _ = submit(cast.ada, [fill_vacancy(2, "fay")]) }
+  cast = set_up_fay_under_di(vacancies: [("di", 100_000), ("cy", 75_000), ("di", 80_000)])
+  waiting = List.filled_by(80, _ => submit(cast.ada, [fill_vacancy(2, "fay")]))
   path = approved(cast.bo, [transfer("ed", "di")])
   reads = served_routes().filter(((method, _)) => method == "GET").map(((_, pattern)) => {
     pattern
       .replace("/people/:id", "/people/fay")
-      .replace("/drafts/:id", "/drafts/3")
-      .replace("/joint/preview", joint_preview(["/drafts/3"]))
+      .replace("/drafts/:id", waiting[0])
+      .replace("/joint/preview", joint_preview(waiting[..1]))
   })
 
   set_peer("sql", :slow(100ms))
@@ -2280,7 +2281,7 @@ test "no read waits behind hundreds of writes" {
 
 test "writes whose bodies are slow to arrive hold up no other write" {
   with_server(() => {
-    cast = set_up_company()
+    cast = set_up_flo_under_ed()
     (slow_at, quick_at) = tasks.all(
       () => tasks.map_index(40, i => {
         slow = cast.bo.with_slow_body(2s)
@@ -2300,7 +2301,7 @@ test "writes whose bodies are slow to arrive hold up no other write" {
 // JSON may have any amount of white space.
 test "a body is at most 64 KiB, or 2 MiB for a draft, and that's refused after 401 and 403" {
   with_server(() => {
-    cast = set_up_company()
+    cast = set_up_flo_under_ed()
     for (client, method, path, body, limit) in [
       (cast.gus, "PATCH", "/people/di", `{"title":"Lead"}`, 65_536),
       (cast.bo, "POST", "/drafts", `{"title":"A plan","changes":[]}`, 2 << 20),
@@ -2322,7 +2323,7 @@ test "nothing that's sent to someone who isn't a manager depends on anyone else'
   set_time_limit(10m)
   two_worlds.run(with_server, worlds => {
     // di has a vacancy but no reports, and ed has stopped being a manager since writing a draft.
-    cast = set_up_company()
+    cast = set_up_flo_under_ed()
     _ = submit(cast.ed, [transfer("gus", "bo")])
     _ = apply(cast.gus, approved(cast.bo, [transfer("flo", "bo"), open_vacancy("di")]))
     _ = worlds.secretly_either(
@@ -2349,7 +2350,7 @@ fn set_pay_around_di_and_ed(cast: Cast, salaries: [Int; 5], vacancy: Int) -> Rep
 test "nothing that's sent to anyone else depends on whether a draft is there" {
   set_time_limit(10m)
   two_worlds.run(with_server, worlds => {
-    cast = set_up_company()
+    cast = set_up_flo_under_ed()
     known = submit(cast.cy, [transfer("flo", "cy")])
 
     // Drafts are numbered in order, so both worlds use up the same numbers (NOTES.md).

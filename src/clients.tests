@@ -1,6 +1,9 @@
 // The callers and requests that the scenes in main.tests are made of.
 import json
+import sql
+import server/db
 import server/scenarios { Reply, TestClient, as_user }
+import server/test_db
 import ./records { Money }
 
 pub const admin_token: Str = "the admin's token for tests"
@@ -20,6 +23,16 @@ pub fn hire(client: TestClient, id: Str, manager: Str?, salary: Int = 1) -> Repl
   var person = json.object().put("id", id).put("name", "Someone").put("title", "Engineer")
   if manager is some(manager_id) { person = person.put("manager", manager_id) }
   client.post("/people", "\{\"people\":[{person.put("salary", salary).finish()}]}")
+}
+
+pub fn hire_into(client: TestClient, vacancy: Int, id: Str) -> Reply {
+  recruit = json.object().put("id", id).put("name", "Someone").finish()
+  client.post("/vacancies/{vacancy}/hire", recruit)
+}
+
+// Runs a statement on the scene's database, without the server's knowing.
+pub fn in_database(statement: sql.Statement) {
+  with db.Pool = db.new_pool(), db.Db = test_db.of_scene() { _ = db.execute(statement) }
 }
 
 pub fn set_salary(id: Str, salary: Money) {
@@ -64,7 +77,7 @@ pub fn set_up_fay_under_di(vacancies: [(Str, Int)] = []) -> Cast {
   ])
   if vacancies.is_empty() { return cast }
 
-  path = submit(cast.bo, vacancies.map(((manager, salary)) => open_vacancy(manager, salary)))
+  path = submitted(cast.bo, vacancies.map(((manager, salary)) => open_vacancy(manager, salary)))
   for client in [cast.ada, cast.bo] { _ = approve(client, path) }
   expect apply(cast.gus, path).status() == 200
   cast
@@ -133,11 +146,33 @@ pub fn fill_vacancy(vacancy: Int, person: Str) -> Text {
   json.object().put("type", "fill_vacancy").put("vacancy", vacancy).put("person", person).finish()
 }
 
+pub fn close_vacancy(vacancy: Int) -> Text {
+  json.object().put("type", "close_vacancy").put("vacancy", vacancy).finish()
+}
+
+// With no members, it leaves that field out.
+pub fn new_team(leader: Str, members: [Text] = [], name: Str = "Search") -> Text {
+  team = json.object().put("type", "new_team").put("name", name).put("leader", leader)
+  if members.is_empty() { team.finish() } else { team.put("members", members).finish() }
+}
+
+pub fn disband_team(leader: Str) -> Text {
+  json.object().put("type", "disband_team").put("leader", leader).finish()
+}
+
 // Returns the path of a new draft, which is in its first round.
-pub fn submit(author: TestClient, changes: [Text]) -> Text {
+pub fn submitted(author: TestClient, changes: [Text]) -> Text {
   path = add_draft(author, changes)
-  expect author.post("{path}/submit", "").text_at("status") == "pending"
+  expect submit(author, path).text_at("status") == "pending"
   path
+}
+
+pub fn submit(client: TestClient, path: Str) -> Reply { client.post("{path}/submit", "") }
+
+pub fn withdraw(client: TestClient, path: Str) -> Reply { client.post("{path}/withdraw", "") }
+
+pub fn reject(client: TestClient, path: Str, round: Int = 1, reason: Str = "No") -> Reply {
+  client.post("{path}/reject", json.object().put("round", round).put("reason", reason).finish())
 }
 
 pub fn approve(client: TestClient, path: Str, round: Int = 1) -> Reply {
@@ -161,7 +196,7 @@ pub fn apply(client: TestClient, path: Str, round: Int = 1) -> Reply {
 // Returns the path of a new draft that has all its approvals. `by` is its approvers, if they aren't
 // just its author.
 pub fn approved(author: TestClient, changes: [Text], by: [TestClient] = []) -> Text {
-  path = submit(author, changes)
+  path = submitted(author, changes)
   replies = if by.is_empty() {
     [approve(author, path)]
   } else {

@@ -10,11 +10,12 @@ import server/scenarios { Reply, TestClient, anonymous, served_routes, set_peer,
 import server/test_db
 import server/two_worlds
 import ./clients {
-  Cast, apply_all, apply_rounds, conflict_over, id_of, joint_preview, add_draft, admin, admin_token,
-  apply, approve, approved, conflict, content, fill_vacancy, hire, manager_of, open_vacancy,
-  progress, set_salary, set_up_fay_under_di, set_up_flo_under_ed, signed_in, submit, transfer,
-  with_token, overtaken, deputy_of, name_deputy, approve_for, by_deputy, reorganize, salary_of,
-  make_top,
+  Cast, add_draft, admin, admin_token, apply, apply_all, apply_rounds, approve, approve_for,
+  approved, by_deputy, close_vacancy, conflict, conflict_over, content, deputy_of, disband_team,
+  fill_vacancy, hire, hire_into, id_of, in_database, joint_preview, make_top, manager_of,
+  name_deputy, new_team, open_vacancy, overtaken, progress, reject, reorganize, salary_of,
+  set_salary, set_up_fay_under_di, set_up_flo_under_ed, signed_in, submit, submitted, transfer,
+  with_token, withdraw,
 }
 import ./records { Money }
 import ./series
@@ -58,7 +59,7 @@ test "someone can be hired as the leader of a team, which a draft can then disba
     hal = `{"id":"hal","name":"Hal","title":"Lead","salary":1,"manager":"bo","team":"Search"}`
     expect cast.gus.post("/people", "\{\"people\":[{hal}]}").status() == 201
     expect cast.di.get("/people/hal").text_at("team") == "Search"
-    reorganize(cast.bo, [`{"type":"disband_team","leader":"hal"}`])
+    reorganize(cast.bo, [disband_team("hal")])
     expect cast.di.get("/people/hal").json_at("team") == "null"
   })
 }
@@ -137,7 +138,7 @@ test "personnel staff who have stopped being managers can't go on drafting" {
     path = add_draft(cast.gus, [transfer("flo", "di")])
     _ = admin().delete("/people/hal")
     expect cast.gus.put(path, content([transfer("bo", "gus")])).status() == 403
-    expect cast.gus.post("{path}/submit", "").status() == 403
+    expect submit(cast.gus, path).status() == 403
     expect cast.gus.get(path).status() == 200 and cast.gus.delete(path).status() == 204
   })
 }
@@ -234,20 +235,20 @@ test "a preview says how a draft's moves clash" {
 test "only its author submits a draft, and not if it's empty or has clashes" {
   with_server(() => {
     cast = set_up_flo_under_ed()
-    expect conflict(cast.ed.post("{add_draft(cast.ed, [])}/submit", "")) == "empty_draft"
+    expect conflict(submit(cast.ed, add_draft(cast.ed, []))) == "empty_draft"
     looped = add_draft(cast.ed, [transfer("ed", "flo")])
-    expect conflict(cast.ed.post("{looped}/submit", "")) == "clash"
+    expect conflict(submit(cast.ed, looped)) == "clash"
     path = add_draft(cast.ed, [transfer("flo", "di")])
-    expect cast.gus.post("{path}/submit", "").status() == 403
-    expect cast.ed.post("{path}/submit", "").status() == 200
-    expect conflict(cast.ed.post("{path}/submit", "")) == "already_submitted"
+    expect submit(cast.gus, path).status() == 403
+    expect submit(cast.ed, path).status() == 200
+    expect conflict(submit(cast.ed, path)) == "already_submitted"
   })
 }
 
 test "nobody can approve in the approver's place, however high they are" {
   with_server(() => {
     cast = set_up_flo_under_ed()
-    path = submit(cast.ed, [transfer("flo", "di")])
+    path = submitted(cast.ed, [transfer("flo", "di")])
     for client in [cast.ed, cast.di, cast.gus, admin()] {
       expect approve(client, path).status() == 403
     }
@@ -263,7 +264,7 @@ test "nobody can approve in the approver's place, however high they are" {
 test "approvals that arrive at once all count" {
   with_server(() => {
     cast = set_up_flo_under_ed()
-    path = submit(cast.ed, [transfer("flo", "di"), transfer("gus", "bo")])
+    path = submitted(cast.ed, [transfer("flo", "di"), transfer("gus", "bo")])
     clients = [cast.ada, cast.bo]
     expect tasks.map_index(2, i => approve(clients[i], path).status()) == [200, 200]
     expect progress(path) == "approved 1 []"
@@ -273,10 +274,10 @@ test "approvals that arrive at once all count" {
 test "an edit voids the approvals, and one for the old text is refused" {
   with_server(() => {
     cast = set_up_flo_under_ed()
-    path = submit(cast.ed, [transfer("flo", "di")])
+    path = submitted(cast.ed, [transfer("flo", "di")])
     _ = approve(cast.bo, path)
     expect cast.ed.put(path, content([transfer("di", "ed")])).json_at("approved_by") == "[]"
-    _ = cast.ed.post("{path}/submit", "")
+    _ = submit(cast.ed, path)
     expect conflict(approve(cast.bo, path)) == "old_round"
     expect progress(path) == `pending 2 ["bo"]`
   })
@@ -285,18 +286,17 @@ test "an edit voids the approvals, and one for the old text is refused" {
 test "a draft can be rejected with a reason, submitted again and withdrawn" {
   with_server(() => {
     cast = set_up_flo_under_ed()
-    path = submit(cast.ed, [transfer("flo", "di"), transfer("gus", "bo")])
+    path = submitted(cast.ed, [transfer("flo", "di"), transfer("gus", "bo")])
     _ = approve(cast.ada, path)
-    rejection = `{"round":1,"reason":"Not this quarter"}`
-    expect cast.ed.post("{path}/reject", rejection).status() == 403
-    expect cast.bo.post("{path}/reject", rejection).text_at("rejected_by") == "bo"
+    expect reject(cast.ed, path).status() == 403
+    expect reject(cast.bo, path, reason: "Not this quarter").text_at("rejected_by") == "bo"
     expect cast.ed.get(path).text_at("rejection_reason") == "Not this quarter"
     expect conflict(approve(cast.bo, path)) == "not_submitted"
 
-    expect not cast.ed.post("{path}/submit", "").contains("reject")
+    expect not submit(cast.ed, path).contains("reject")
     expect progress(path) == `pending 2 ["ada","bo"]`
-    expect cast.bo.post("{path}/withdraw", "").status() == 403
-    expect cast.ed.post("{path}/withdraw", "").text_at("status") == "editing"
+    expect withdraw(cast.bo, path).status() == 403
+    expect withdraw(cast.ed, path).text_at("status") == "editing"
     expect cast.bo.get(path).status() == 404
   })
 }
@@ -306,7 +306,7 @@ test "a draft can be rejected with a reason, submitted again and withdrawn" {
 test "only personnel staff apply a draft, once it has every approval, and only once" {
   with_server(() => {
     cast = set_up_flo_under_ed()
-    path = submit(cast.bo, [transfer("flo", "di"), transfer("gus", "bo")])
+    path = submitted(cast.bo, [transfer("flo", "di"), transfer("gus", "bo")])
     _ = approve(cast.ada, path)
     expect conflict(apply(cast.gus, path)) == "not_approved"
     _ = approve(cast.bo, path)
@@ -328,14 +328,13 @@ test "only personnel staff apply a draft, once it has every approval, and only o
 test "every kind of change is applied with the result that its preview showed" {
   with_server(() => {
     cast = set_up_flo_under_ed()
-    sales = `{"type":"new_team","name":"Sales","leader":"cy"}`
-    reorganize(cast.ada, [open_vacancy("cy"), open_vacancy("bo"), sales])
-    path = submit(cast.bo, [
-      `{"type":"fill_vacancy","vacancy":1,"person":"di"}`,
-      `{"type":"close_vacancy","vacancy":2}`,
-      `{"type":"new_team","name":"Search","leader":"ed","members":["gus"]}`,
-      `{"type":"disband_team","leader":"cy"}`,
-      `{"type":"make_top","person":"bo"}`,
+    reorganize(cast.ada, [open_vacancy("cy"), open_vacancy("bo"), new_team("cy")])
+    path = submitted(cast.bo, [
+      fill_vacancy(1, "di"),
+      close_vacancy(2),
+      new_team("ed", ["gus"], name: "Search"),
+      disband_team("cy"),
+      make_top("bo"),
       transfer("ada", "bo"),
       open_vacancy("ed"),
     ])
@@ -379,10 +378,7 @@ test "a draft goes back if its approvers were changed directly in the database" 
   with_server(() => {
     cast = set_up_flo_under_ed()
     path = approved(cast.bo, [transfer("flo", "di")])
-    with db.Pool = db.new_pool(), db.Db = test_db.of_scene() {
-      db.transaction(tx => tx.execute("update person set manager = 'cy' where id = 'di'"))
-    }
-
+    in_database("update person set manager = 'cy' where id = 'di'")
     expect conflict(apply(cast.gus, path)) == "approvers_changed"
     expect progress(path) == `pending 2 ["ada"]` and manager_of("flo") == "ed"
   })
@@ -394,17 +390,13 @@ test "the database refuses to alter an applied draft, or to keep approvals throu
     done = approved(cast.bo, [transfer("flo", "di")])
     expect apply(cast.gus, done).status() == 200
     waiting = approved(cast.ada, [transfer("flo", "cy")])
-    with db.Pool = db.new_pool(), db.Db = test_db.of_scene() {
-      expect db.execute("update draft set status = 'approved' where id = 1") fails error.Error {
-        status: 500,
-        ..,
-      }
-
-      expect db.execute("delete from draft where id = 1") fails error.Error { status: 500, .. }
-      expect db.execute("update draft set changes = '[]' where id = 2") fails error.Error {
-        status: 500,
-        ..,
-      }
+    statements: List<sql.Statement> = [
+      "update draft set status = 'approved' where id = 1",
+      "delete from draft where id = 1",
+      "update draft set changes = '[]' where id = 2",
+    ]
+    for statement in statements {
+      expect in_database(statement) fails error.Error { status: 500, .. }
     }
 
     expect progress(done) == "applied 1 []" and apply(cast.gus, waiting).status() == 200
@@ -465,7 +457,7 @@ test "a manager can't grant a raise alone, by opening a vacancy and having a rep
   with_server(() => {
     cast = set_up_fay_under_di(vacancies: [("di", 100_000), ("di", 80_000)])
     reorganize(cast.bo, [open_vacancy("di", 1_000_000)])
-    path = submit(cast.bo, [fill_vacancy(3, "ed")])
+    path = submitted(cast.bo, [fill_vacancy(3, "ed")])
     _ = approve(cast.bo, path)
     expect conflict(apply(cast.gus, path)) == "not_approved"
     expect progress(path) == `pending 1 ["ada"]`
@@ -476,7 +468,7 @@ test "a manager can't grant a raise alone, by opening a vacancy and having a rep
 test "a raise is listed after its move, and is applied once both are approved" {
   with_server(() => {
     cast = set_up_fay_under_di(vacancies: [("di", 100_000), ("di", 80_000)])
-    path = submit(cast.bo, [fill_vacancy(1, "ed")])
+    path = submitted(cast.bo, [fill_vacancy(1, "ed")])
     expect approvals(path) == [
       `{"change":0,"person":"ed","approver":"bo"}`,
       `{"change":0,"person":"ed","approver":"ada","raise":true}`,
@@ -496,9 +488,9 @@ fn approvals(path: Str) -> List<Text> {
 test "the same pay isn't a raise, and a cent more is" {
   with_server(() => {
     cast = set_up_fay_under_di(vacancies: [("di", 100_000), ("di", 80_000)])
-    expect progress(submit(cast.bo, [fill_vacancy(2, "ed")])) == `pending 1 ["bo"]`
+    expect progress(submitted(cast.bo, [fill_vacancy(2, "ed")])) == `pending 1 ["bo"]`
     set_salary("ed", 79_999.99)
-    expect progress(submit(cast.bo, [fill_vacancy(2, "ed")])) == `pending 1 ["ada","bo"]`
+    expect progress(submitted(cast.bo, [fill_vacancy(2, "ed")])) == `pending 1 ["ada","bo"]`
   })
 }
 
@@ -513,18 +505,17 @@ test "a raise needs nothing more if the top approves its move" {
 test "a raise's approver sees and rejects the draft, and has to approve even their own" {
   with_server(() => {
     cast = set_up_fay_under_di(vacancies: [("di", 100_000), ("di", 80_000)])
-    path = submit(cast.di, [fill_vacancy(2, "fay")])
+    path = submitted(cast.di, [fill_vacancy(2, "fay")])
     expect cast.bo.get(path).status() == 200 and cast.ada.get(path).status() == 404
-    expect cast.bo.post("{path}/reject", `{"round":1,"reason":"No"}`).text_at("status")
-      == "rejected"
-    expect progress(submit(cast.bo, [fill_vacancy(2, "fay")])) == `pending 1 ["bo","di"]`
+    expect reject(cast.bo, path).text_at("status") == "rejected"
+    expect progress(submitted(cast.bo, [fill_vacancy(2, "fay")])) == `pending 1 ["bo","di"]`
   })
 }
 
 test "a raise goes back when its move's approver gets another manager" {
   with_server(() => {
     cast = set_up_fay_under_di(vacancies: [("di", 100_000), ("di", 80_000)])
-    path = submit(cast.di, [fill_vacancy(2, "fay")])
+    path = submitted(cast.di, [fill_vacancy(2, "fay")])
     for client in [cast.di, cast.bo] { _ = approve(client, path) }
     expect progress(path) == "approved 1 []"
     reorganize(cast.ada, [transfer("di", "cy")])
@@ -536,8 +527,8 @@ test "a draft goes back if one change loses a raise and another gains one, with 
   with_server(() => {
     cast = set_up_fay_under_di(vacancies: [("di", 100_000), ("di", 80_000)])
     reorganize(cast.bo, [open_vacancy("di", 80_000)])
-    path = submit(cast.di, [fill_vacancy(2, "fay"), fill_vacancy(1, "gus")])
-    other = submit(cast.di, [fill_vacancy(3, "fay"), transfer("gus", "bo")])
+    path = submitted(cast.di, [fill_vacancy(2, "fay"), fill_vacancy(1, "gus")])
+    other = submitted(cast.di, [fill_vacancy(3, "fay"), transfer("gus", "bo")])
     for client in [cast.di, cast.bo, cast.ada] {
       for draft in [path, other] { expect approve(client, draft).status() == 200 }
     }
@@ -592,7 +583,7 @@ test "a pay cut that races with a submission is never missed" {
   with_server(() => {
     cast = set_up_fay_under_di(vacancies: [("di", 100_000), ("di", 80_000)])
     path = add_draft(cast.bo, [fill_vacancy(2, "ed")])
-    expect race_with_pay_cut(() => cast.bo.post("{path}/submit", "")).status() == 200
+    expect race_with_pay_cut(() => submit(cast.bo, path)).status() == 200
     expect cast.bo.get(path).json_at("waiting_for") == `["ada","bo"]`
   })
 }
@@ -626,13 +617,13 @@ test "only a submitted draft that puts someone in a vacancy slows a change of th
     cast = set_up_fay_under_di(vacancies: [("di", 100_000), ("di", 80_000)])
     usual = trips_to_set_salary("ed")
     filling: List<Text> = [fill_vacancy(1, "ed")]
-    _ = submit(cast.bo, [transfer("ed", "di"), fill_vacancy(1, "fay")])
-    expect cast.bo.post("{submit(cast.bo, filling)}/withdraw", "").status() == 200
-    expect cast.bo.delete(submit(cast.bo, filling)).status() == 204
+    _ = submitted(cast.bo, [transfer("ed", "di"), fill_vacancy(1, "fay")])
+    expect withdraw(cast.bo, submitted(cast.bo, filling)).status() == 200
+    expect cast.bo.delete(submitted(cast.bo, filling)).status() == 204
     _ = add_draft(cast.bo, filling)
     expect trips_to_set_salary("ed") == usual
 
-    _ = submit(cast.bo, filling)
+    _ = submitted(cast.bo, filling)
     expect trips_to_set_salary("ed") > usual
   })
 }
@@ -670,10 +661,7 @@ test "a draft goes back if it became a raise by a change made directly in the da
   with_server(() => {
     cast = set_up_fay_under_di(vacancies: [("di", 100_000), ("di", 80_000)])
     path = approved(cast.bo, [fill_vacancy(2, "ed")])
-    with db.Pool = db.new_pool(), db.Db = test_db.of_scene() {
-      db.transaction(tx => tx.execute("update person set salary = 1 where id = 'ed'"))
-    }
-
+    in_database("update person set salary = 1 where id = 'ed'")
     expect conflict(apply(cast.gus, path)) == "approvers_changed"
     expect progress(path) == `pending 2 ["ada","bo"]`
   })
@@ -685,7 +673,7 @@ test "a manager can't cut someone's pay to nothing alone" {
   with_server(() => {
     cast = set_up_fay_under_di()
     reorganize(cast.bo, [open_vacancy("di", 0)])
-    path = submit(cast.bo, [fill_vacancy(1, "ed")])
+    path = submitted(cast.bo, [fill_vacancy(1, "ed")])
     _ = approve(cast.bo, path)
     expect conflict(apply(cast.gus, path)) == "not_approved" and salary_of("ed") == "80000.00"
   })
@@ -698,7 +686,7 @@ test "a cut of a cent needs what a raise does, and nothing more if the top appro
       == [`{"change":0,"person":"di","approver":"ada"}`]
 
     set_salary("ed", 80_000.01)
-    path = submit(cast.bo, [fill_vacancy(3, "ed")])
+    path = submitted(cast.bo, [fill_vacancy(3, "ed")])
     expect approvals(path) == [
       `{"change":0,"person":"ed","approver":"bo"}`,
       `{"change":0,"person":"ed","approver":"ada","cut":true}`,
@@ -759,12 +747,8 @@ test "any kind of move is overtaken, and a change that only names the person isn
     moving = [
       approved(cast.bo, [transfer("gus", "ada")], by: [cast.ada]),
       approved(cast.bo, [fill_vacancy(1, "gus")], by: [cast.ada]),
-      approved(cast.bo, [`{"type":"make_top","person":"gus"}`, transfer("ada", "gus")], by: [
-        cast.ada,
-      ]),
-      approved(cast.bo, [`{"type":"new_team","name":"A","leader":"bo","members":["gus"]}`], by: [
-        cast.ada,
-      ]),
+      approved(cast.bo, [make_top("gus"), transfer("ada", "gus")], by: [cast.ada]),
+      approved(cast.bo, [new_team("bo", ["gus"])], by: [cast.ada]),
     ]
     naming = approved(cast.bo, [transfer("ed", "gus")], by: [cast.ada])
     reorganize(cast.bo, [transfer("gus", "ada")], by: [cast.ada])
@@ -783,9 +767,8 @@ test "a new title or salary is enough to overtake a draft, and a move that chang
     cast = set_up_fay_under_di(vacancies: [("di", 100_000)])
     reorganize(cast.bo, [open_vacancy("di", salary).replace("Analyst", title)])
     path = approved(cast.bo, [transfer("fay", "cy")], by: [cast.ada])
-    team = `{"type":"new_team","name":"A","leader":"fay"}`
     approvers: List<TestClient> = if salary == 70_000 { [cast.di] } else { [cast.di, cast.bo] }
-    reorganize(cast.bo, [fill_vacancy(2, "fay"), team], by: approvers)
+    reorganize(cast.bo, [fill_vacancy(2, "fay"), new_team("fay")], by: approvers)
     is_same_job = title == "Engineer" and salary == 70_000
     expect progress(path) == if is_same_job { "approved 1 []" } else { `pending 2 ["ada"]` }
   })
@@ -829,7 +812,7 @@ test "a draft is overtaken each time that its person's salary is increased above
 test "an increase that races with approving and applying is never undone" {
   with_server(() => {
     cast = set_up_fay_under_di(vacancies: [("di", 100_000), ("cy", 75_000), ("di", 80_000)])
-    path = submit(cast.bo, [fill_vacancy(2, "fay")])
+    path = submitted(cast.bo, [fill_vacancy(2, "fay")])
     (applying, increase) = race(
       () => {
         _ = approve(cast.ada, path)
@@ -856,9 +839,9 @@ test "a draft goes back once for all its reasons, and lists its people until it'
     reorganize(cast.bo, [transfer("ed", "cy"), transfer("gus", "cy")], by: [cast.ada])
     expect progress(path) == `pending 4 ["ada"]` and overtaken(path) == `["ed","fay","gus"]`
 
-    expect cast.ada.post("{path}/reject", `{"round":4,"reason":"No"}`).status() == 200
+    expect reject(cast.ada, path, round: 4).status() == 200
     expect overtaken(path) is none
-    _ = cast.bo.post("{path}/submit", "")
+    _ = submit(cast.bo, path)
     expect progress(path) == `pending 5 ["ada"]` and overtaken(path) is none
   })
 }
@@ -1016,7 +999,7 @@ test "a set can hold just 50,000 changes, counting a team's members and shared t
       size => add_draft(cast.bo, many(size - 1) + [transfer("ed", "cy")])
     )
     one = add_draft(cast.bo, many(1))
-    two = add_draft(cast.bo, [`{"type":"new_team","name":"A","leader":"di","members":["gus"]}`])
+    two = add_draft(cast.bo, [new_team("di", ["gus"])])
     expect cast.gus.get(joint_preview(paths + [one])).status() == 200
     expect conflict(cast.gus.get(joint_preview(paths + [two]))) == "too_many_changes"
     expect conflict(cast.gus.get(joint_preview(paths + [two, "/drafts/1"]))) == "already_applied"
@@ -1027,7 +1010,7 @@ test "a set is refused for its lowest draft that's in the wrong state" {
   with_server(() => {
     cast = set_up_fay_under_di(vacancies: [("di", 100_000)])
     a = approved(cast.bo, [transfer("gus", "bo")], by: [cast.ada])
-    b = submit(cast.bo, [fill_vacancy(1, "ed")])
+    b = submitted(cast.bo, [fill_vacancy(1, "ed")])
     _ = approve(cast.bo, b)
     expect conflict_over(apply_all(cast.gus, [a, b])) == "not_approved {b}"
     expect manager_of("gus") == "cy"
@@ -1036,7 +1019,7 @@ test "a set is refused for its lowest draft that's in the wrong state" {
 
     clashing = add_draft(cast.bo, [transfer("gus", "di")])
     expect conflict_over(apply_all(cast.gus, [a, clashing])) == "not_submitted {clashing}"
-    _ = try_submit(cast.bo, clashing)
+    _ = submit(cast.bo, clashing)
     expect conflict_over(apply_all(cast.gus, [a, clashing])) == "not_approved {clashing}"
     expect apply_all(cast.gus, [b, "/drafts/99"]).status() == 404
 
@@ -1067,15 +1050,11 @@ test "the quota on vacancies is for the whole set's result, and a set that's ove
     cast = set_up_fay_under_di(vacancies: [("di", 100_000)])
     opening = approved(cast.bo, [open_vacancy("di"), transfer("ed", "di")])
     moving = approved(cast.bo, [transfer("fay", "bo")])
-    closing = approved(cast.bo, [`{"type":"close_vacancy","vacancy":1}`])
-    with db.Pool = db.new_pool(), db.Db = test_db.of_scene() {
-      db.transaction(
-        tx => tx.execute(
-          "insert into vacancy (title, manager, salary) select 'A', 'cy', 1 from generate_series(2, 100000)"
-        )
-      )
-    }
-
+    closing = approved(cast.bo, [close_vacancy(1)])
+    in_database("""
+      insert into vacancy (title, manager, salary)
+      select 'A', 'cy', 1 from generate_series(2, 100000)
+      """)
     expect conflict(apply_all(cast.gus, [opening, moving])) == "too_many_vacancies"
     expect progress(moving) == "approved 1 []" and manager_of("ed") == "bo"
     expect apply_all(cast.gus, [opening, moving, closing]).status() == 200
@@ -1090,10 +1069,7 @@ test "after a change made directly in the database, just the set's affected draf
       approved(cast.bo, [transfer("ed", "di")]),
       approved(cast.bo, [open_vacancy("di")]),
     ]
-    with db.Pool = db.new_pool(), db.Db = test_db.of_scene() {
-      db.transaction(tx => tx.execute("update person set manager = 'cy' where id = 'di'"))
-    }
-
+    in_database("update person set manager = 'cy' where id = 'di'")
     expect conflict(apply_all(cast.gus, paths)) == "approvers_changed"
     expect paths.map(path => progress(path))
       == ["approved 1 []", `pending 2 ["ada"]`, `pending 2 ["cy"]`]
@@ -1157,7 +1133,7 @@ test "an approval that races with a set doesn't outlast being overtaken" {
   with_server(() => {
     cast = set_up_fay_under_di(vacancies: [("di", 100_000)])
     paths = [approved(cast.bo, [transfer("fay", "bo")]), approved(cast.bo, [transfer("ed", "di")])]
-    late = submit(cast.bo, [transfer("ed", "cy")])
+    late = submitted(cast.bo, [transfer("ed", "cy")])
     (applying, _) = race(() => apply_all(cast.gus, paths), () => approve(cast.ada, late))
     expect applying.status() == 200 and progress(late) == `pending 2 ["ada"]`
   })
@@ -1290,12 +1266,12 @@ fn sees(client: TestClient, path: Str) -> Bool {
 test "a deputy sees the drafts that their manager has to approve, and no others of theirs" {
   with_server(() => {
     cast = set_up_fay_under_di()
-    path = submit(cast.bo, [transfer("ed", "cy")])
+    path = submitted(cast.bo, [transfer("ed", "cy")])
     expect not sees(cast.cy, path)
     _ = name_deputy(cast.ada, "ada", "cy")
     expect sees(cast.cy, path)
     expect not sees(cast.cy, add_draft(cast.ada, [transfer("ed", "cy")]))
-    expect not sees(cast.cy, submit(cast.ada, [transfer("ed", "di")]))
+    expect not sees(cast.cy, submitted(cast.ada, [transfer("ed", "di")]))
     _ = approve(cast.ada, path)
     expect sees(cast.cy, path)
     _ = cast.ada.delete("/people/ada/deputy")
@@ -1318,7 +1294,7 @@ test "a deputy loses sight of a draft once it's neither pending nor approved" {
 test "a deputy's own deputy gains nothing, and a replaced deputy loses what they had" {
   with_server(() => {
     cast = set_up_fay_under_di()
-    path = submit(cast.bo, [transfer("ed", "cy")])
+    path = submitted(cast.bo, [transfer("ed", "cy")])
     _ = name_deputy(cast.ada, "ada", "cy")
     _ = name_deputy(cast.cy, "cy", "di")
     expect not sees(cast.di, path)
@@ -1331,12 +1307,12 @@ test "a deputy's own deputy gains nothing, and a replaced deputy loses what they
 test "a deputy can't reject a draft or act as its author, even for the manager who wrote it" {
   with_server(() => {
     cast = set_up_fay_under_di()
-    path = submit(cast.ada, [transfer("ed", "cy")])
+    path = submitted(cast.ada, [transfer("ed", "cy")])
     _ = name_deputy(cast.ada, "ada", "cy")
     for reply in [
-      cast.cy.post("{path}/reject", `{"round":1,"reason":"No"}`),
-      cast.cy.post("{path}/withdraw", ""),
-      cast.cy.post("{path}/submit", ""),
+      reject(cast.cy, path),
+      withdraw(cast.cy, path),
+      submit(cast.cy, path),
       cast.cy.put(path, content([])),
       cast.cy.delete(path),
       apply(cast.cy, path),
@@ -1351,7 +1327,7 @@ test "a deputy can't reject a draft or act as its author, even for the manager w
 test "a deputy sees nothing while they aren't a manager" {
   with_server(() => {
     cast = set_up_fay_under_di()
-    path = submit(cast.bo, [transfer("ed", "cy")])
+    path = submitted(cast.bo, [transfer("ed", "cy")])
     _ = name_deputy(cast.ada, "ada", "di")
     _ = cast.gus.delete("/people/fay")
     expect cast.di.get(path).status() == 403 and deputy_of("ada") == "di"
@@ -1369,7 +1345,7 @@ fn is_not_an_approver(reply: Reply) -> Bool {
 test "a deputy gives their manager's approval, and the draft shows that for good" {
   with_server(() => {
     cast = set_up_fay_under_di()
-    path = submit(cast.bo, [transfer("ed", "cy")])
+    path = submitted(cast.bo, [transfer("ed", "cy")])
     expect approve_for(cast.cy, path, "ada").status() == 404
     _ = name_deputy(cast.ada, "ada", "cy")
     expect cast.cy.get("{path}/preview").text_at("approvals.0.approver") == "ada"
@@ -1388,7 +1364,7 @@ test "a deputy gives their manager's approval, and the draft shows that for good
 test "a deputy approves for nobody else, and gets the other refusals first" {
   with_server(() => {
     cast = set_up_fay_under_di()
-    path = submit(cast.bo, [transfer("ed", "cy")])
+    path = submitted(cast.bo, [transfer("ed", "cy")])
     _ = name_deputy(cast.ada, "ada", "cy")
     _ = name_deputy(cast.bo, "bo", "cy")
     expect is_not_an_approver(approve(cast.cy, path))
@@ -1405,7 +1381,7 @@ test "a deputy approves for nobody else, and gets the other refusals first" {
     }
 
     expect progress(path) == `pending 1 ["ada"]`
-    _ = cast.bo.post("{path}/withdraw", "")
+    _ = withdraw(cast.bo, path)
     expect conflict(approve_for(cast.bo, path, "ada")) == "not_submitted"
   })
 }
@@ -1413,7 +1389,7 @@ test "a deputy approves for nobody else, and gets the other refusals first" {
 test "whichever approval comes first stands, in person or by any deputy" {
   with_server(() => {
     cast = set_up_fay_under_di()
-    paths = List.filled_by(2, _ => submit(cast.bo, [transfer("ed", "cy")]))
+    paths = List.filled_by(2, _ => submitted(cast.bo, [transfer("ed", "cy")]))
     _ = name_deputy(cast.ada, "ada", "cy")
     expect approve_for(cast.ada, paths[0], "ada").status() == 200
     for path in paths { expect approve_for(cast.cy, path, "ada").status() == 200 }
@@ -1430,15 +1406,15 @@ test "whichever approval comes first stands, in person or by any deputy" {
 test "a deputy's approval outlasts the arrangement, but not its round" {
   with_server(() => {
     cast = set_up_fay_under_di()
-    path = submit(cast.bo, [transfer("ed", "cy")])
+    path = submitted(cast.bo, [transfer("ed", "cy")])
     _ = name_deputy(cast.ada, "ada", "cy")
     _ = approve_for(cast.cy, path, "ada")
     for _ in 0..2 { expect cast.gus.delete("/people/ada/deputy").status() == 204 }
     expect not sees(cast.cy, path)
     expect progress(path) == "approved 1 []" and by_deputy(path) == `{"ada":"cy"}`
 
-    expect not cast.bo.post("{path}/withdraw", "").contains("by_deputy")
-    _ = cast.bo.post("{path}/submit", "")
+    expect not withdraw(cast.bo, path).contains("by_deputy")
+    _ = submit(cast.bo, path)
     expect progress(path) == `pending 2 ["ada"]` and by_deputy(path) is none
     _ = approve(cast.ada, path, round: 2)
     expect by_deputy(path) is none
@@ -1450,13 +1426,13 @@ test "a deputy's approval goes with the rest, however they're voided" {
     cast = set_up_fay_under_di()
     _ = name_deputy(cast.ada, "ada", "cy")
     for fate in [Fate.edited, Fate.withdrawn, Fate.rejected, Fate.outdated] {
-      path = submit(cast.bo, [transfer("ed", "cy")])
+      path = submitted(cast.bo, [transfer("ed", "cy")])
       expect approve_for(cast.cy, path, "ada").status() == 200
       cast.end_wait(path, fate, mover: "ed")
       expect by_deputy(path) is none
     }
 
-    paths = List.filled_by(2, _ => submit(cast.bo, [transfer("fay", "cy")]))
+    paths = List.filled_by(2, _ => submitted(cast.bo, [transfer("fay", "cy")]))
     for path in paths { _ = approve_for(cast.cy, path, "ada") }
     expect apply_all(cast.gus, [paths[0]]).status() == 200
     expect progress(paths[1]) == `pending 2 ["cy"]` and by_deputy(paths[1]) is none
@@ -1466,7 +1442,7 @@ test "a deputy's approval goes with the rest, however they're voided" {
 test "a deputy who is also an approver gives each approval by itself" {
   with_server(() => {
     cast = set_up_fay_under_di()
-    path = submit(cast.bo, [transfer("gus", "bo"), transfer("fay", "bo")])
+    path = submitted(cast.bo, [transfer("gus", "bo"), transfer("fay", "bo")])
     _ = name_deputy(cast.ada, "ada", "bo")
     _ = approve_for(cast.bo, path, "ada")
     expect progress(path) == `pending 1 ["bo"]`
@@ -1478,7 +1454,7 @@ test "a deputy who is also an approver gives each approval by itself" {
 test "one deputy can approve for several managers, but only for those who named them" {
   with_server(() => {
     cast = set_up_fay_under_di()
-    path = submit(cast.bo, [transfer("gus", "bo"), transfer("fay", "bo")])
+    path = submitted(cast.bo, [transfer("gus", "bo"), transfer("fay", "bo")])
     _ = name_deputy(cast.ada, "ada", "bo")
     _ = name_deputy(cast.bo, "bo", "di")
     expect is_not_an_approver(approve_for(cast.di, path, "ada"))
@@ -1496,11 +1472,11 @@ test "a deputy can't approve their own move, of any kind, but the manager still 
     moves: List<List<Text>> = [
       [transfer("ed", "cy"), transfer("cy", "bo")],
       [fill_vacancy(1, "cy")],
-      [`{"type":"make_top","person":"cy"}`, transfer("ada", "cy")],
-      [`{"type":"new_team","name":"A","leader":"bo","members":["cy"]}`],
+      [make_top("cy"), transfer("ada", "cy")],
+      [new_team("bo", ["cy"])],
     ]
     for changes in moves {
-      path = submit(cast.cy, changes)
+      path = submitted(cast.cy, changes)
       expect is_not_an_approver(approve_for(cast.cy, path, "ada"))
       expect conflict(approve_for(cast.cy, path, "ada", round: 2)) == "old_round"
       expect progress(path) == `pending 1 ["ada"]`
@@ -1514,7 +1490,7 @@ test "a deputy can't approve their own raise or cut, for either of its approvers
     cast = set_up_fay_under_di(vacancies: [("di", 100_000)])
     set_salary("ed", each(80_000, 120_000))
     _ = hire(admin(), "hal", "ed")
-    path = submit(cast.ed, [fill_vacancy(1, "ed")])
+    path = submitted(cast.ed, [fill_vacancy(1, "ed")])
     for (client, manager) in [(cast.ada, "ada"), (cast.bo, "bo")] {
       expect name_deputy(client, manager, "ed").status() == 204
       expect is_not_an_approver(approve_for(cast.ed, path, manager))
@@ -1532,7 +1508,7 @@ test "a deputy can approve the rest of a draft that moves them, and going along 
       [transfer("di", "ed"), transfer("gus", "bo")],
       [transfer("bo", "cy"), open_vacancy("bo")],
     ] {
-      expect approve_for(cast.di, submit(cast.bo, changes), "ada").status() == 200
+      expect approve_for(cast.di, submitted(cast.bo, changes), "ada").status() == 200
     }
   })
 }
@@ -1541,7 +1517,7 @@ test "an approval doesn't come to cover its deputy's own move when the company c
   with_server(() => {
     cast = set_up_fay_under_di()
     _ = name_deputy(cast.ada, "ada", "di")
-    path = submit(cast.bo, [transfer("di", "ed"), transfer("gus", "bo")])
+    path = submitted(cast.bo, [transfer("di", "ed"), transfer("gus", "bo")])
     expect approve_for(cast.di, path, "ada").status() == 200
     reorganize(cast.bo, [transfer("ed", "cy")], by: [cast.ada])
     expect progress(path) == `pending 2 ["ada"]`
@@ -1554,20 +1530,20 @@ test "of the two managers whom a raise needs, neither approves as the other's de
     cast = set_up_fay_under_di(vacancies: [("di", 100_000), ("cy", 75_000), ("di", 80_000)])
     _ = name_deputy(cast.ada, "ada", "bo")
     _ = name_deputy(cast.bo, "bo", "ada")
-    path = submit(cast.bo, [fill_vacancy(1, "ed")])
+    path = submitted(cast.bo, [fill_vacancy(1, "ed")])
     expect is_not_an_approver(approve_for(cast.bo, path, "ada"))
     expect is_not_an_approver(approve_for(cast.ada, path, "bo"))
     expect approve(cast.bo, path).status() == 200
     expect is_not_an_approver(approve_for(cast.bo, path, "ada"))
     expect approve(cast.ada, path).text_at("status") == "approved" and by_deputy(path) is none
 
-    moving = submit(cast.bo, [transfer("gus", "bo"), transfer("fay", "bo")])
+    moving = submitted(cast.bo, [transfer("gus", "bo"), transfer("fay", "bo")])
     for manager in ["ada", "bo"] { _ = approve_for(cast.bo, moving, manager) }
     expect progress(moving) == "approved 1 []"
 
     // That holds even if a third person gave the manager's own approval.
     _ = name_deputy(cast.bo, "bo", "cy")
-    other = submit(cast.bo, [fill_vacancy(1, "ed")])
+    other = submitted(cast.bo, [fill_vacancy(1, "ed")])
     expect approve_for(cast.cy, other, "bo").status() == 200
     expect is_not_an_approver(approve_for(cast.bo, other, "ada"))
   })
@@ -1578,7 +1554,7 @@ test "a deputy who gave one of a raise's two approvals can't give the other" {
     cast = set_up_fay_under_di(vacancies: [("di", 100_000), ("cy", 75_000), ("di", 80_000)])
     _ = name_deputy(cast.ada, "ada", "cy")
     _ = name_deputy(cast.bo, "bo", "cy")
-    path = submit(cast.bo, [fill_vacancy(1, "ed")])
+    path = submitted(cast.bo, [fill_vacancy(1, "ed")])
     for _ in 0..2 { expect approve_for(cast.cy, path, "bo").status() == 200 }
     expect is_not_an_approver(approve_for(cast.cy, path, "ada"))
     expect approve(cast.bo, path).status() == 200
@@ -1589,7 +1565,7 @@ test "a deputy who gave one of a raise's two approvals can't give the other" {
       == Map.of_pairs([("ada", "di"), ("bo", "cy")])
 
     _ = name_deputy(cast.ada, "ada", "cy")
-    second = submit(cast.bo, [fill_vacancy(1, "ed")])
+    second = submitted(cast.bo, [fill_vacancy(1, "ed")])
     for client in [cast.bo, cast.cy] { expect approve_for(client, second, "bo").status() == 200 }
     expect approve_for(cast.cy, second, "ada").text_at("status") == "approved"
     expect is_not_an_approver(approve_for(cast.cy, second, "bo"))
@@ -1601,7 +1577,7 @@ test "a deputy who sends both of a raise's approvals at once gives only one" {
     cast = set_up_fay_under_di(vacancies: [("di", 100_000), ("cy", 75_000), ("di", 80_000)])
     _ = name_deputy(cast.ada, "ada", "cy")
     _ = name_deputy(cast.bo, "bo", "cy")
-    path = submit(cast.bo, [fill_vacancy(1, "ed")])
+    path = submitted(cast.bo, [fill_vacancy(1, "ed")])
     replies = race(() => approve_for(cast.cy, path, "ada"), () => approve_for(cast.cy, path, "bo"))
     outcome = (replies.0.status(), replies.1.status(), progress(path))
     expect outcome == (200, 403, `pending 1 ["bo"]`) or outcome == (403, 200, `pending 1 ["ada"]`)
@@ -1612,7 +1588,7 @@ test "no deputy approves a draft that deposes the person at the top, though they
   with_server(() => {
     cast = set_up_fay_under_di(vacancies: [("di", 100_000), ("cy", 75_000), ("di", 80_000)])
     _ = name_deputy(cast.ada, "ada", "bo")
-    path = submit(cast.bo, [make_top("cy"), transfer("ada", "gus")])
+    path = submitted(cast.bo, [make_top("cy"), transfer("ada", "gus")])
     expect is_not_an_approver(approve_for(cast.bo, path, "ada"))
     _ = name_deputy(cast.ada, "ada", "di")
     expect sees(cast.di, path) and is_not_an_approver(approve_for(cast.di, path, "ada"))
@@ -1632,10 +1608,10 @@ test "any kind of move needs the top in person, and other managers' deputies can
     moves: List<List<Text>> = [
       [make_top("ada")],
       [make_top("cy"), fill_vacancy(2, "ada")],
-      [make_top("bo"), `{"type":"new_team","name":"A","leader":"bo","members":["ada"]}`],
+      [make_top("bo"), new_team("bo", ["ada"])],
     ]
     for changes in moves {
-      path = submit(cast.bo, changes + [transfer("fay", "bo")])
+      path = submitted(cast.bo, changes + [transfer("fay", "bo")])
       expect is_not_an_approver(approve_for(cast.di, path, "ada"))
       expect approve_for(cast.di, path, "bo").json_at("waiting_for") == `["ada"]`
     }
@@ -1649,14 +1625,9 @@ test "a draft isn't applied on a forbidden deputy's approval that was put direct
       approved(cast.bo, [fill_vacancy(1, "ed")], by: [cast.bo, cast.ada]),
       approved(cast.bo, [make_top("cy"), transfer("ada", "gus")], by: [cast.ada]),
     ]
-    with db.Pool = db.new_pool(), db.Db = test_db.of_scene() {
-      db.transaction(
-        tx => tx.execute(
-          "update draft set by_deputy = jsonb_build_object('ada', 'bo') where status = 'approved'"
-        )
-      )
-    }
-
+    in_database(
+      "update draft set by_deputy = jsonb_build_object('ada', 'bo') where status = 'approved'"
+    )
     for path in paths { expect apply(cast.gus, path).status() == 500 }
     expect salary_of("ed") == "80000.00" and manager_of("cy") == "ada"
   })
@@ -1665,7 +1636,7 @@ test "a draft isn't applied on a forbidden deputy's approval that was put direct
 test "personnel staff can't approve as a deputy while they aren't a manager" {
   with_server(() => {
     cast = set_up_fay_under_di()
-    path = submit(cast.bo, [transfer("ed", "cy")])
+    path = submitted(cast.bo, [transfer("ed", "cy")])
     _ = hire(admin(), "hal", "gus")
     expect name_deputy(cast.ada, "ada", "gus").status() == 204
     _ = admin().delete("/people/hal")
@@ -1678,7 +1649,7 @@ test "personnel staff can't approve as a deputy while they aren't a manager" {
 test "a former deputy's retry doesn't show the draft, and a retry doesn't name a deputy again" {
   with_server(() => {
     cast = set_up_fay_under_di()
-    path = submit(cast.bo, [transfer("ed", "cy")])
+    path = submitted(cast.bo, [transfer("ed", "cy")])
     ada = cast.ada.with_header("idempotency-key", "once")
     cy = cast.cy.with_header("idempotency-key", "once")
     _ = name_deputy(ada, "ada", "cy")
@@ -1692,7 +1663,7 @@ test "a former deputy's retry doesn't show the draft, and a retry doesn't name a
 test "of a manager and their deputy who approve at once, both succeed and the first stands" {
   with_server(() => {
     cast = set_up_fay_under_di()
-    path = submit(cast.bo, [transfer("ed", "cy")])
+    path = submitted(cast.bo, [transfer("ed", "cy")])
     _ = name_deputy(cast.ada, "ada", "cy")
     replies = race(() => approve_for(cast.cy, path, "ada"), () => approve(cast.ada, path))
     for reply in [replies.0, replies.1] {
@@ -1709,7 +1680,7 @@ test "no deputy's approval lands after the reply to what ended their rights" {
   ending = each(Ending.all)
   with_server(() => {
     cast = set_up_fay_under_di()
-    path = submit(cast.bo, [transfer("ed", "cy")])
+    path = submitted(cast.bo, [transfer("ed", "cy")])
     _ = name_deputy(cast.ada, "ada", "di")
     set_peer("sql", :slow(100ms))
     (_, approvals_then) = tasks.all(
@@ -1736,7 +1707,7 @@ test "no deputy's approval lands after the reply to what ended their rights" {
 test "of two deputies who are named at once, just one is left with the rights" {
   with_server(() => {
     cast = set_up_fay_under_di()
-    path = submit(cast.bo, [transfer("ed", "cy")])
+    path = submitted(cast.bo, [transfer("ed", "cy")])
     replies =
       race(() => name_deputy(cast.ada, "ada", "cy"), () => name_deputy(cast.ada, "ada", "di"))
     expect replies.0.status() == 204 and replies.1.status() == 204
@@ -1763,7 +1734,7 @@ test "a deputy who is named as they leave doesn't stay one" {
 test "a departure that takes seconds gets through while a manager keeps changing deputies" {
   with_server(() => {
     cast = set_up_fay_under_di()
-    for _ in 0..20 { _ = submit(cast.ada, [open_vacancy("cy")]) }
+    for _ in 0..20 { _ = submitted(cast.ada, [open_vacancy("cy")]) }
     set_peer("sql", :slow(100ms))
     (reply, _) = tasks.all(
       () => cast.gus.delete("/people/ed"),
@@ -1929,12 +1900,12 @@ test "a draft is outdated when its vacancy is filled from outside, or its person
   with_server(() => {
     cast = set_up_flo_under_ed()
     reorganize(cast.ada, [open_vacancy("cy")])
-    filling = approved(cast.ada, [`{"type":"fill_vacancy","vacancy":1,"person":"di"}`])
+    filling = approved(cast.ada, [fill_vacancy(1, "di")])
     moving = approved(cast.ada, [transfer("flo", "cy")])
 
-    expect conflict(cast.gus.post("/vacancies/1/hire", `{"id":"di","name":"Di"}`)) == "id_taken"
-    expect cast.gus.post("/vacancies/1/hire", `{"id":"hal","name":"Hal"}`).status() == 201
-    expect cast.gus.post("/vacancies/1/hire", `{"id":"ida","name":"Ida"}`).status() == 404
+    expect conflict(hire_into(cast.gus, 1, "di")) == "id_taken"
+    expect hire_into(cast.gus, 1, "hal").status() == 201
+    expect hire_into(cast.gus, 1, "ida").status() == 404
     expect manager_of("hal") == "cy" and cast.gus.get("/people/hal").json_at("salary") == "99.00"
     expect progress(filling) == "outdated 1 []" and progress(moving) == "approved 1 []"
 
@@ -1967,25 +1938,22 @@ test "nobody is moved under someone who leaves at the same moment" {
 // Vacancies make a large draft without a large company. test/waiting.py has transfers.
 fn many(count: Int) -> List<Text> { List.filled(count, open_vacancy("di")) }
 
-fn try_submit(author: TestClient, path: Str) -> Reply { author.post("{path}/submit", "") }
-
 test "an author can have just 20,000 changes waiting, counting a team's members" {
   with_server(() => {
     cast = set_up_flo_under_ed()
-    largest = submit(cast.ed, many(10_000))
-    _ = submit(cast.ed, many(9_998))
-    pair =
-      add_draft(cast.ed, [`{"type":"new_team","name":"A","leader":"di","members":["ed","gus"]}`])
-    expect conflict(try_submit(cast.ed, pair)) == "too_many_waiting"
+    largest = submitted(cast.ed, many(10_000))
+    _ = submitted(cast.ed, many(9_998))
+    pair = add_draft(cast.ed, [new_team("di", ["ed", "gus"])])
+    expect conflict(submit(cast.ed, pair)) == "too_many_waiting"
     expect progress(pair) == "editing 0 []"
-    _ = submit(cast.ed, [`{"type":"new_team","name":"A","leader":"di","members":["gus"]}`])
+    _ = submitted(cast.ed, [new_team("di", ["gus"])])
 
     // bo is an approver of all of those, but didn't write them.
-    _ = submit(cast.bo, many(10_000))
-    expect cast.bo.post("{largest}/reject", `{"round":1,"reason":"No"}`).status() == 200
-    expect try_submit(cast.ed, pair).status() == 200
+    _ = submitted(cast.bo, many(10_000))
+    expect reject(cast.bo, largest).status() == 200
+    expect submit(cast.ed, pair).status() == 200
 
-    expect conflict(try_submit(cast.ed, largest)) == "too_many_waiting"
+    expect conflict(submit(cast.ed, largest)) == "too_many_waiting"
     expect cast.ed.get(largest).text_at("rejection_reason") == "No"
   })
 }
@@ -1996,8 +1964,8 @@ type Fate = edited | withdrawn | rejected | outdated | applied | deleted
 fn Cast.end_wait(self, path: Str, fate: Fate, mover: Str) {
   reply = match fate {
     :edited => @bo.put(path, content(many(1)))
-    :withdrawn => @bo.post("{path}/withdraw", "")
-    :rejected => @gus.post("{path}/reject", `{"round":1,"reason":"No"}`)
+    :withdrawn => withdraw(@bo, path)
+    :rejected => reject(@gus, path)
     :outdated => @gus.delete("/people/{mover}")
     :applied => apply(@gus, path)
     :deleted => @bo.delete(path)
@@ -2010,15 +1978,15 @@ test "an approved draft counts as waiting until it's deleted or has another stat
   set_time_limit(10m)
   with_server(() => {
     cast = set_up_flo_under_ed()
-    for count in [10_000, 9_999] { _ = submit(cast.bo, many(count)) }
+    for count in [10_000, 9_999] { _ = submitted(cast.bo, many(count)) }
     next = add_draft(cast.bo, many(1))
     for fate in Fate.all {
       _ = hire(admin(), fate.name, "bo")
       path = approved(cast.bo, [transfer(fate.name, "di")])
-      expect conflict(try_submit(cast.bo, next)) == "too_many_waiting"
+      expect conflict(submit(cast.bo, next)) == "too_many_waiting"
       cast.end_wait(path, fate, mover: fate.name)
-      expect try_submit(cast.bo, next).status() == 200
-      _ = cast.bo.post("{next}/withdraw", "")
+      expect submit(cast.bo, next).status() == 200
+      _ = withdraw(cast.bo, next)
     }
   })
 }
@@ -2026,9 +1994,9 @@ test "an approved draft counts as waiting until it's deleted or has another stat
 test "of several drafts that are submitted at once, only as many as fit get in" {
   with_server(() => {
     bo = set_up_flo_under_ed().bo
-    for count in [10_000, 9_998] { _ = submit(bo, many(count)) }
+    for count in [10_000, 9_998] { _ = submitted(bo, many(count)) }
     paths = List.filled_by(4, _ => add_draft(bo, many(1)))
-    statuses = tasks.map_index(4, i => try_submit(bo, paths[i]).status())
+    statuses = tasks.map_index(4, i => submit(bo, paths[i]).status())
     expect statuses.sorted() == [200, 200, 409, 409]
   })
 }
@@ -2036,15 +2004,13 @@ test "of several drafts that are submitted at once, only as many as fit get in" 
 test "an author who was over the limit already keeps their drafts, and gets other refusals first" {
   with_server(() => {
     cast = set_up_flo_under_ed()
-    _ = submit(cast.bo, many(10_000))
+    _ = submitted(cast.bo, many(10_000))
     moving = approved(cast.bo, [transfer("flo", "di")])
-    with db.Pool = db.new_pool(), db.Db = test_db.of_scene() {
-      db.transaction(tx => tx.execute("""
-        insert into draft (author, title, changes, status, round, approvers)
-        select author, title, changes, status, round, approvers from draft, generate_series(1, 2)
-        where id = 1
-        """))
-    }
+    in_database("""
+      insert into draft (author, title, changes, status, round, approvers)
+      select author, title, changes, status, round, approvers from draft, generate_series(1, 2)
+      where id = 1
+      """)
 
     for (path, code) in [
       (copy moving, "already_submitted"),
@@ -2052,7 +2018,7 @@ test "an author who was over the limit already keeps their drafts, and gets othe
       (add_draft(cast.bo, [transfer("ed", "flo")]), "clash"),
       (add_draft(cast.bo, many(1)), "too_many_waiting"),
     ] {
-      expect conflict(try_submit(cast.bo, path)) == code
+      expect conflict(submit(cast.bo, path)) == code
     }
 
     reorganize(cast.ada, [transfer("di", "cy")])
@@ -2128,8 +2094,7 @@ test "small requests with new keys don't each store a copy of a large draft" {
     cast = set_up_flo_under_ed()
     path = add_draft(cast.ed, List.filled(1000, open_vacancy("flo")))
     for key in 0..10 {
-      expect cast.ed.with_header("idempotency-key", "{key}").post("{path}/withdraw", "").status()
-        == 200
+      expect withdraw(cast.ed.with_header("idempotency-key", "{key}"), path).status() == 200
     }
 
     expect kept_sizes().sum() < 10_000
@@ -2145,7 +2110,7 @@ test "any write that a manager makes can be retried, and keeps little for that" 
     for (method, pattern) in served_routes() {
       if method == "GET" or not pattern.starts_with("/drafts") { continue }
       for body in bodies {
-        for draft in [add_draft(ada, changes), submit(ada, changes)] {
+        for draft in [add_draft(ada, changes), submitted(ada, changes)] {
           key += 1
           keyed = ada.with_header("idempotency-key", "{key}")
           path = pattern.replace("/drafts/:id", draft)
@@ -2191,12 +2156,12 @@ test "a change to the company that takes seconds gets through while a manager ke
   with_server(() => {
     cast = set_up_flo_under_ed()
     reorganize(cast.ada, [open_vacancy("cy")])
-    for _ in 0..20 { _ = submit(cast.ada, [open_vacancy("cy")]) }
-    _ = submit(cast.ada, [fill_vacancy(1, "di")])
+    for _ in 0..20 { _ = submitted(cast.ada, [open_vacancy("cy")]) }
+    _ = submitted(cast.ada, [fill_vacancy(1, "di")])
     set = List.filled_by(if write == :joint_application { 20 } else { 0 }, _ => approved(cast.bo, [
       open_vacancy("ed"),
     ]))
-    busy = submit(cast.ada, [open_vacancy("bo")])
+    busy = submitted(cast.ada, [open_vacancy("bo")])
     path = approved(cast.bo, [transfer("flo", "di")])
     set_peer("sql", :slow(100ms))
     (reply, _) = tasks.all(
@@ -2204,14 +2169,13 @@ test "a change to the company that takes seconds gets through while a manager ke
         :application => apply(cast.gus, path)
         :joint_application => apply_all(cast.gus, set)
         :departure => cast.gus.delete("/people/flo")
-        :recruitment => cast.gus.post("/vacancies/1/hire", `{"id":"hal","name":"Hal"}`)
+        :recruitment => hire_into(cast.gus, 1, "hal")
         :new_salary => cast.gus.patch("/people/di", `{"salary":100}`)
       },
       () => {
         for _ in 0..20 {
-          for step in ["withdraw", "submit"] {
-            expect cast.ada.post("{busy}/{step}", "").status() == 200
-          }
+          expect withdraw(cast.ada, busy).status() == 200
+          expect submit(cast.ada, busy).status() == 200
         }
       },
     )
@@ -2224,7 +2188,7 @@ test "a change to the company that takes seconds gets through while a manager ke
 // reads has to answer before it ends, including any that are added later.
 fn read_behind_crowd(write: LongWrite, crowd: Int) {
   cast = set_up_fay_under_di(vacancies: [("di", 100_000), ("cy", 75_000), ("di", 80_000)])
-  waiting = List.filled_by(80, _ => submit(cast.ada, [fill_vacancy(2, "fay")]))
+  waiting = List.filled_by(80, _ => submitted(cast.ada, [fill_vacancy(2, "fay")]))
   path = approved(cast.bo, [transfer("ed", "di")])
   reads = served_routes().filter(((method, _)) => method == "GET").map(((_, pattern)) => {
     pattern
@@ -2239,7 +2203,7 @@ fn read_behind_crowd(write: LongWrite, crowd: Int) {
       :application => apply(cast.gus, path)
       :joint_application => apply_all(cast.gus, [path])
       :departure => cast.gus.delete("/people/ed")
-      :recruitment => cast.gus.post("/vacancies/1/hire", `{"id":"hal","name":"Hal"}`)
+      :recruitment => hire_into(cast.gus, 1, "hal")
       :new_salary => cast.gus.patch("/people/fay", `{"salary":71000}`)
     }),
     () => {
@@ -2324,7 +2288,7 @@ test "nothing that's sent to someone who isn't a manager depends on anyone else'
   two_worlds.run(with_server, worlds => {
     // di has a vacancy but no reports, and ed has stopped being a manager since writing a draft.
     cast = set_up_flo_under_ed()
-    _ = submit(cast.ed, [transfer("gus", "bo")])
+    _ = submitted(cast.ed, [transfer("gus", "bo")])
     _ = apply(cast.gus, approved(cast.bo, [transfer("flo", "bo"), open_vacancy("di")]))
     _ = worlds.secretly_either(
       owner: cast.gus,
@@ -2351,7 +2315,7 @@ test "nothing that's sent to anyone else depends on whether a draft is there" {
   set_time_limit(10m)
   two_worlds.run(with_server, worlds => {
     cast = set_up_flo_under_ed()
-    known = submit(cast.cy, [transfer("flo", "cy")])
+    known = submitted(cast.cy, [transfer("flo", "cy")])
 
     // Drafts are numbered in order, so both worlds use up the same numbers (NOTES.md).
     paths = List.filled_by(4, _ => add_draft(cast.ed, [transfer("flo", "di")]))
@@ -2359,9 +2323,9 @@ test "nothing that's sent to anyone else depends on whether a draft is there" {
       owner: cast.ed,
       outsiders: [cast.ada, cast.cy, cast.di, anonymous()],
       () => {
-        for path in paths[1..] { expect cast.ed.post("{path}/submit", "").status() == 200 }
+        for path in paths[1..] { expect submit(cast.ed, path).status() == 200 }
         expect approve(cast.bo, paths[2]).status() == 200
-        cast.bo.post("{paths[3]}/reject", `{"round":1,"reason":"Not yet"}`)
+        reject(cast.bo, paths[3], reason: "Not yet")
       },
       () => {
         for path in paths[1..] { expect cast.ed.delete(path).status() == 204 }
@@ -2396,13 +2360,12 @@ fn set_up_department(name: Str) -> Customer {
   _ = apply(admin(), approved(head, List.filled(4, open_vacancy(spare_id))))
   vacancies = head.get("/vacancies")
   newest = vacancies.int_at("items.{vacancies.int_at("items.size") - 1}.id")
-  recruit = json.object().put("id", "{name}-recruit").put("name", name).finish()
-  _ = admin().post("/vacancies/{newest}/hire", recruit)
+  _ = hire_into(admin(), newest, "{name}-recruit")
   _ = head.get("/vacancies?after={head.get("/vacancies?limit=1").text_at("next")}")
   _ = approved(head, [transfer(worker_id, spare_id)])
 
-  reworked = submit(head, [transfer(spare_id, worker_id)])
-  _ = head.post("{reworked}/reject", `{"round":1,"reason":"Not yet"}`)
+  reworked = submitted(head, [transfer(spare_id, worker_id)])
+  _ = reject(head, reworked, reason: "Not yet")
   _ = head.put(reworked, content([open_vacancy(worker_id)]))
   _ = head.get(joint_preview([reworked]))
   _ = name_deputy(head, head_id, "top")

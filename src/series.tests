@@ -8,7 +8,8 @@ import server/test_db
 import ./approvers { Requirement }
 import ./changes { Change, CloseVacancy, DisbandTeam, FillVacancy, MakeTop, NewTeam }
 import ./clients {
-  admin, apply_rounds, approve_for, content, joint_preview, name_deputy, signed_in,
+  admin, apply, apply_rounds, approve, approve_for, content, hire_into, joint_preview, name_deputy,
+  reject, signed_in, submit, withdraw,
 }
 import ./figures { Figures }
 import ./plain { PlainCompany }
@@ -258,10 +259,7 @@ fn send(client: TestClient, request: Request) -> Reply {
     :apply_set(listed) =>
       apply_rounds(client, listed.map(given => ("/drafts/{given.id}", given.round)))
     :hire(person) => client.post("/people", "\{\"people\":[{json.encode(person)}]}")
-    :hire_into(vacancy, id) => client.post(
-      "/vacancies/{vacancy}/hire",
-      json.object().put("id", id).put("name", "Someone").finish(),
-    )
+    :hire_into(vacancy, id) => hire_into(client, vacancy, id)
     :depart(id) => client.delete("/people/{id}")
     :set_salary(id, salary) => client.patch("/people/{id}", "\{\"salary\":{salary}}")
     :name_deputy(manager, deputy) => name_deputy(client, manager, deputy)
@@ -274,13 +272,13 @@ fn act(client: TestClient, path: Str, action: Action) -> Reply {
     :show => client.get(path)
     :preview => client.get("{path}/preview")
     :replace(changes) => client.put(path, body_for(changes))
-    :submit => client.post("{path}/submit", "")
-    :withdraw => client.post("{path}/withdraw", "")
+    :submit => submit(client, path)
+    :withdraw => withdraw(client, path)
     :delete => client.delete(path)
-    :approve(round) => client.post("{path}/approve", "\{\"round\":{round}}")
+    :approve(round) => approve(client, path, round)
     :approve_for(approver, round) => approve_for(client, path, approver, round)
-    :reject(round) => client.post("{path}/reject", "\{\"round\":{round},\"reason\":\"No\"}")
-    :apply(round) => client.post("{path}/apply", "\{\"round\":{round}}")
+    :reject(round) => reject(client, path, round)
+    :apply(round) => apply(client, path, round)
   }
 }
 

@@ -10,13 +10,14 @@ import server/scenarios { Reply, TestClient, anonymous, served_routes, set_peer,
 import server/test_db
 import server/two_worlds
 import ./clients {
-  Cast, add_draft, admin, admin_token, apply, apply_all, apply_rounds, approve, approve_for,
-  approved, by_deputy, close_vacancy, conflict, conflict_over, content, deputy_of, disband_team,
-  fill_vacancy, hire, hire_into, id_of, in_database, joint_preview, make_top, manager_of,
-  name_deputy, new_team, open_vacancy, overtaken, progress, reject, reorganize, salary_of,
-  set_salary, set_up_fay_under_di, set_up_flo_under_ed, signed_in, submit, submitted, transfer,
-  with_token, withdraw,
+  add_draft, admin, admin_token, apply, apply_all, apply_rounds, approvals, approve, approve_for,
+  approved, by_deputy, close_vacancy, comparisons, conflict, conflict_over, content, deputy_of,
+  disband_team, figures_at, fill_vacancy, hire, hire_into, in_database, is_not_an_approver,
+  joint_preview, make_top, manager_of, many_vacancies, name_deputy, new_team, open_vacancy,
+  overtaken, progress, race, reject, reorganize, salary_of, sees, set_salary, signed_in, submit,
+  submitted, transfer, with_token, withdraw,
 }
+import ./companies { Cast, Fate, set_up_fay_under_di, set_up_flo_under_ed }
 import ./records { Money }
 import ./series
 
@@ -180,18 +181,6 @@ test "a retry with the same key doesn't add a second draft" {
 }
 
 // ## Previews
-
-fn figures_at(reply: Reply, path: Str) -> Text {
-  fields = ["direct_reports", "headcount", "payroll", "layers", "vacancies", "vacancy_payroll"]
-  fields.map(field => reply.json_at("{path}.{field}")).join(" ")
-}
-
-fn comparisons(reply: Reply) -> List<Text> {
-  List.filled_by(reply.int_at("leaders.size"), index => {
-    at = "leaders.{index}"
-    "{reply.text_at("{at}.id")}: {figures_at(reply, "{at}.before")} to {figures_at(reply, "{at}.after")}"
-  })
-}
 
 test "a preview compares the figures under every leader, and moves nobody" {
   with_server(() => {
@@ -480,11 +469,6 @@ test "a raise is listed after its move, and is applied once both are approved" {
   })
 }
 
-fn approvals(path: Str) -> List<Text> {
-  reply = admin().get("{path}/preview")
-  List.filled_by(reply.int_at("approvals.size"), index => reply.json_at("approvals.{index}"))
-}
-
 test "the same pay isn't a raise, and a cent more is" {
   with_server(() => {
     cast = set_up_fay_under_di(vacancies: [("di", 100_000), ("di", 80_000)])
@@ -556,21 +540,6 @@ test "a new salary sends a draft back just when it gains or loses a raise" {
     set_salary("ed", 80_000)
     expect progress(path) == `pending 3 ["bo"]` and cast.ada.get(path).status() == 404
   })
-}
-
-// The database is slow, so that `other` can land between any two of the request's statements.
-fn race(request: concurrent fn() -> Reply, other: concurrent fn() -> Reply) -> (Reply, Reply) {
-  set_peer("sql", :slow(100ms))
-  tasks.all(
-    () => {
-      wait(1s)
-      request()
-    },
-    () => {
-      wait(100ms * each(0..20))
-      other()
-    },
-  )
 }
 
 fn race_with_pay_cut(request: concurrent fn() -> Reply) -> Reply {
@@ -996,9 +965,9 @@ test "a set can hold just 50,000 changes, counting a team's members and shared t
   with_server(() => {
     cast = set_up_fay_under_di(vacancies: [("di", 100_000)])
     paths = [10_000, 10_000, 10_000, 10_000, 9_999].map(
-      size => add_draft(cast.bo, many(size - 1) + [transfer("ed", "cy")])
+      size => add_draft(cast.bo, many_vacancies(size - 1) + [transfer("ed", "cy")])
     )
-    one = add_draft(cast.bo, many(1))
+    one = add_draft(cast.bo, many_vacancies(1))
     two = add_draft(cast.bo, [new_team("di", ["gus"])])
     expect cast.gus.get(joint_preview(paths + [one])).status() == 200
     expect conflict(cast.gus.get(joint_preview(paths + [two]))) == "too_many_changes"
@@ -1253,16 +1222,6 @@ test "someone who has stopped being a manager can end their arrangement, but not
   })
 }
 
-// Whether the client can list, show and preview a draft, which have to agree.
-fn sees(client: TestClient, path: Str) -> Bool {
-  is_listed = client.get("/drafts").contains("\"id\":{id_of(path)},")
-  for route in [copy path, "{path}/preview", joint_preview([path])] {
-    expect client.get(route).status() == if is_listed { 200 } else { 404 }
-  }
-
-  is_listed
-}
-
 test "a deputy sees the drafts that their manager has to approve, and no others of theirs" {
   with_server(() => {
     cast = set_up_fay_under_di()
@@ -1336,10 +1295,6 @@ test "a deputy sees nothing while they aren't a manager" {
     for id in ["hal", "di"] { expect cast.gus.delete("/people/{id}").status() == 204 }
     expect deputy_of("ada") is none
   })
-}
-
-fn is_not_an_approver(reply: Reply) -> Bool {
-  reply.status() == 403 and reply.text_at("code") == "not_an_approver"
 }
 
 test "a deputy gives their manager's approval, and the draft shows that for good" {
@@ -1935,21 +1890,18 @@ test "nobody is moved under someone who leaves at the same moment" {
 
 // ## The limit on waiting changes
 
-// Vacancies make a large draft without a large company. test/waiting.py has transfers.
-fn many(count: Int) -> List<Text> { List.filled(count, open_vacancy("di")) }
-
 test "an author can have just 20,000 changes waiting, counting a team's members" {
   with_server(() => {
     cast = set_up_flo_under_ed()
-    largest = submitted(cast.ed, many(10_000))
-    _ = submitted(cast.ed, many(9_998))
+    largest = submitted(cast.ed, many_vacancies(10_000))
+    _ = submitted(cast.ed, many_vacancies(9_998))
     pair = add_draft(cast.ed, [new_team("di", ["ed", "gus"])])
     expect conflict(submit(cast.ed, pair)) == "too_many_waiting"
     expect progress(pair) == "editing 0 []"
     _ = submitted(cast.ed, [new_team("di", ["gus"])])
 
     // bo is an approver of all of those, but didn't write them.
-    _ = submitted(cast.bo, many(10_000))
+    _ = submitted(cast.bo, many_vacancies(10_000))
     expect reject(cast.bo, largest).status() == 200
     expect submit(cast.ed, pair).status() == 200
 
@@ -1958,28 +1910,12 @@ test "an author can have just 20,000 changes waiting, counting a team's members"
   })
 }
 
-type Fate = edited | withdrawn | rejected | outdated | applied | deleted
-
-// `path` is an approved draft of bo's, which moves `mover`.
-fn Cast.end_wait(self, path: Str, fate: Fate, mover: Str) {
-  reply = match fate {
-    :edited => @bo.put(path, content(many(1)))
-    :withdrawn => withdraw(@bo, path)
-    :rejected => reject(@gus, path)
-    :outdated => @gus.delete("/people/{mover}")
-    :applied => apply(@gus, path)
-    :deleted => @bo.delete(path)
-  }
-
-  expect reply.status() < 300
-}
-
 test "an approved draft counts as waiting until it's deleted or has another status" {
   set_time_limit(10m)
   with_server(() => {
     cast = set_up_flo_under_ed()
-    for count in [10_000, 9_999] { _ = submitted(cast.bo, many(count)) }
-    next = add_draft(cast.bo, many(1))
+    for count in [10_000, 9_999] { _ = submitted(cast.bo, many_vacancies(count)) }
+    next = add_draft(cast.bo, many_vacancies(1))
     for fate in Fate.all {
       _ = hire(admin(), fate.name, "bo")
       path = approved(cast.bo, [transfer(fate.name, "di")])
@@ -1994,8 +1930,8 @@ test "an approved draft counts as waiting until it's deleted or has another stat
 test "of several drafts that are submitted at once, only as many as fit get in" {
   with_server(() => {
     bo = set_up_flo_under_ed().bo
-    for count in [10_000, 9_998] { _ = submitted(bo, many(count)) }
-    paths = List.filled_by(4, _ => add_draft(bo, many(1)))
+    for count in [10_000, 9_998] { _ = submitted(bo, many_vacancies(count)) }
+    paths = List.filled_by(4, _ => add_draft(bo, many_vacancies(1)))
     statuses = tasks.map_index(4, i => submit(bo, paths[i]).status())
     expect statuses.sorted() == [200, 200, 409, 409]
   })
@@ -2004,7 +1940,7 @@ test "of several drafts that are submitted at once, only as many as fit get in" 
 test "an author who was over the limit already keeps their drafts, and gets other refusals first" {
   with_server(() => {
     cast = set_up_flo_under_ed()
-    _ = submitted(cast.bo, many(10_000))
+    _ = submitted(cast.bo, many_vacancies(10_000))
     moving = approved(cast.bo, [transfer("flo", "di")])
     in_database("""
       insert into draft (author, title, changes, status, round, approvers)
@@ -2016,7 +1952,7 @@ test "an author who was over the limit already keeps their drafts, and gets othe
       (copy moving, "already_submitted"),
       (add_draft(cast.bo, []), "empty_draft"),
       (add_draft(cast.bo, [transfer("ed", "flo")]), "clash"),
-      (add_draft(cast.bo, many(1)), "too_many_waiting"),
+      (add_draft(cast.bo, many_vacancies(1)), "too_many_waiting"),
     ] {
       expect conflict(submit(cast.bo, path)) == code
     }

@@ -1,7 +1,6 @@
 // These tests run the real server beside an empty database, on a simulated network and clock.
 import error
 import json
-import keys { FakeKeys }
 import sql
 import tasks
 import server/access_test { Customer }
@@ -15,7 +14,7 @@ import ./clients {
   disband_team, figures_at, fill_vacancy, hire, hire_into, in_database, is_not_an_approver,
   joint_preview, make_top, manager_of, many_vacancies, name_deputy, new_team, open_vacancy,
   overtaken, progress, race, reject, reorganize, salary_of, sees, set_salary, signed_in, submit,
-  submitted, transfer, with_token, withdraw,
+  submitted, transfer, withdraw,
 }
 import ./companies { Cast, Fate, set_up_fay_under_di, set_up_flo_under_ed }
 import ./records { Money }
@@ -23,201 +22,11 @@ import ./series
 
 with scenarios
 
-// The test database accepts any client, so its password is empty.
-with Keys, KeyChecks =
-  FakeKeys.with_keys([("DATABASE_URL", "".bytes), ("ADMIN_TOKEN", admin_token.bytes)])
-
-fn with_server(scene: fn()) { test_db.run(main, database.Migrations.steps, scene) }
-
-// ## People
-
-test "the directory starts empty, and is closed to strangers" {
-  with_server(() => {
-    expect admin().get("/people").int_at("items.size") == 0
-    expect anonymous().get("/people").status() == 401
-    expect with_token("eve", "a guess at the admin's token").get("/people").status() == 401
-  })
+pub fn with_server(scene: fn()) {
+  test_db.run(main, database.Migrations.steps, settings: environment, scene)
 }
 
-test "personnel staff hire people, but only into the one tree" {
-  with_server(() => {
-    cast = set_up_flo_under_ed()
-    expect hire(cast.ada, "hal", "bo").status() == 403
-    expect conflict(hire(cast.gus, "hal", none)) == "several_tops"
-    expect conflict(hire(cast.gus, "hal", "zed")) == "unknown_manager"
-    expect conflict(hire(cast.gus, "hal", "hal")) == "reporting_loop"
-    expect conflict(hire(cast.gus, "di", "cy")) == "id_taken"
-    expect hire(cast.gus, "service:admin", "bo").status() == 400
-    expect hire(cast.gus, "hal", "bo", -1).status() == 400
-    expect hire(cast.gus, "hal", "bo").status() == 201
-    expect cast.di.get("/people?manager=bo").int_at("items.size") == 3
-  })
-}
-
-test "someone can be hired as the leader of a team, which a draft can then disband" {
-  with_server(() => {
-    cast = set_up_flo_under_ed()
-    hal = `{"id":"hal","name":"Hal","title":"Lead","salary":1,"manager":"bo","team":"Search"}`
-    expect cast.gus.post("/people", "\{\"people\":[{hal}]}").status() == 201
-    expect cast.di.get("/people/hal").text_at("team") == "Search"
-    reorganize(cast.bo, [disband_team("hal")])
-    expect cast.di.get("/people/hal").json_at("team") == "null"
-  })
-}
-
-test "of two people who are hired as the top at once, only one gets in" {
-  with_server(() => {
-    statuses = tasks.map_index(2, i => hire(admin(), "top{i}", none).status())
-    expect statuses.sorted() == [201, 409]
-  })
-}
-
-test "a salary is shown only to its earner and to personnel staff" {
-  with_server(() => {
-    cast = set_up_flo_under_ed()
-    for client in [cast.di, cast.gus] {
-      expect client.get("/people/di").json_at("salary") == "80.00"
-    }
-
-    for path in ["/people", "/people/bo"] { expect not cast.di.get(path).contains("salary") }
-  })
-}
-
-test "personnel staff change someone's details, but not their manager" {
-  with_server(() => {
-    cast = set_up_flo_under_ed()
-    expect cast.bo.patch("/people/di", `{"salary":90.5}`).status() == 403
-    expect cast.gus.patch("/people/di", `{"salary":90.5}`).status() == 204
-    expect cast.gus.patch("/people/di", `{"manager":"cy"}`).status() == 400
-    expect cast.di.get("/people/di").json_at("salary") == "90.50" and manager_of("di") == "bo"
-  })
-}
-
-test "only the admin hands out tokens, and a replaced or revoked token stops working" {
-  with_server(() => {
-    cast = set_up_flo_under_ed()
-    expect cast.gus.post("/people/ada/token", `{}`).status() == 403
-    expect cast.gus.delete("/people/ada/token").status() == 403
-    renewed = signed_in("ada")
-    expect cast.ada.get("/people").status() == 401 and renewed.get("/people").status() == 200
-    expect admin().delete("/people/ada/token").status() == 204
-    expect renewed.get("/people").status() == 401
-  })
-}
-
-test "managers and personnel staff see the figures under every leader" {
-  with_server(() => {
-    cast = set_up_flo_under_ed()
-    for path in ["/leaders", "/vacancies"] { expect cast.di.get(path).status() == 403 }
-    for client in [cast.ed, cast.gus] {
-      reply = client.get("/leaders")
-      expect reply.int_at("leaders.size") == 4 and reply.text_at("leaders.0.id") == "ada"
-      expect reply.int_at("leaders.0.headcount") == 6 and reply.int_at("leaders.0.layers") == 3
-      expect reply.json_at("leaders.0.payroll") == "630.00"
-    }
-  })
-}
-
-// ## Drafting
-
-test "only managers write drafts" {
-  with_server(() => {
-    cast = set_up_flo_under_ed()
-    for client in [cast.di, cast.gus, admin()] {
-      expect client.post("/drafts", content([])).status() == 403
-    }
-
-    expect cast.ed.post("/drafts", content([`{"type":"merge"}`])).status() == 400
-    expect cast.ed.post("/drafts", content([])).text_at("status") == "editing"
-  })
-}
-
-test "personnel staff who have stopped being managers can't go on drafting" {
-  with_server(() => {
-    cast = set_up_flo_under_ed()
-    _ = hire(admin(), "hal", "gus")
-    path = add_draft(cast.gus, [transfer("flo", "di")])
-    _ = admin().delete("/people/hal")
-    expect cast.gus.put(path, content([transfer("bo", "gus")])).status() == 403
-    expect submit(cast.gus, path).status() == 403
-    expect cast.gus.get(path).status() == 200 and cast.gus.delete(path).status() == 204
-  })
-}
-
-test "a new draft is hidden from other managers, and only its author edits it" {
-  with_server(() => {
-    cast = set_up_flo_under_ed()
-    path = add_draft(cast.ed, [transfer("flo", "cy")])
-    edited = content([transfer("flo", "di")])
-    expect cast.ada.get("/drafts").int_at("items.size") == 0
-    expect cast.ada.get(path).status() == 404 and cast.ada.delete(path).status() == 404
-    expect cast.ada.put(path, edited).status() == 404 and cast.gus.put(path, edited).status() == 403
-    expect cast.ed.put(path, edited).status() == 200
-    expect cast.gus.get(path).json_at("changes.0") == transfer("flo", "di")
-    expect cast.gus.get("/drafts?status=editing").int_at("items.size") == 1
-    expect cast.gus.get("/drafts?status=pending").int_at("items.size") == 0
-    expect cast.ed.delete(path).status() == 204 and cast.ed.get(path).status() == 404
-  })
-}
-
-test "a manager has a quota of open drafts" {
-  with_server(() => {
-    cast = set_up_flo_under_ed()
-    paths = List.filled_by(100, _ => add_draft(cast.ed, []))
-    expect conflict(cast.ed.post("/drafts", content([]))) == "too_many_drafts"
-    expect cast.bo.post("/drafts", content([])).status() == 201
-    expect cast.gus.delete(paths[0]).status() == 204
-    expect cast.ed.post("/drafts", content([])).status() == 201
-  })
-}
-
-test "a retry with the same key doesn't add a second draft" {
-  with_server(() => {
-    ed = set_up_flo_under_ed().ed.with_header("idempotency-key", "once")
-    first = add_draft(ed, [transfer("flo", "cy")])
-    expect add_draft(ed, [transfer("flo", "cy")]) == first
-    expect ed.get("/drafts").int_at("items.size") == 1
-  })
-}
-
-// ## Previews
-
-test "a preview compares the figures under every leader, and moves nobody" {
-  with_server(() => {
-    cast = set_up_flo_under_ed()
-    path = add_draft(cast.ed, [transfer("flo", "gus"), open_vacancy("di")])
-    reply = cast.ed.get("{path}/preview")
-    expect comparisons(reply) == [
-      "ada: 2 6 630.00 3 0 0.00 to 2 6 630.00 3 1 99.00",
-      "bo: 2 3 140.00 2 0 0.00 to 2 2 120.00 1 1 99.00",
-      "cy: 1 1 10.00 1 0 0.00 to 1 2 30.00 2 0 0.00",
-      "di: 0 0 0.00 0 0 0.00 to 0 0 0.00 0 1 99.00",
-      "ed: 1 1 20.00 1 0 0.00 to 0 0 0.00 0 0 0.00",
-      "gus: 0 0 0.00 0 0 0.00 to 1 1 20.00 1 0 0.00",
-    ]
-    expect reply.json_at("approvals")
-      == `[{"change":0,"person":"flo","approver":"ada"},{"change":1,"approver":"bo"}]`
-    expect manager_of("flo") == "ed" and cast.cy.get("{path}/preview").status() == 404
-  })
-}
-
-test "a preview can leave out the leaders who aren't affected" {
-  with_server(() => {
-    cast = set_up_flo_under_ed()
-    path = add_draft(cast.bo, [transfer("flo", "di")])
-    expect cast.bo.get("{path}/preview").int_at("leaders.size") == 5
-    expect cast.bo.get("{path}/preview?changed_only=true").int_at("leaders.size") == 2
-  })
-}
-
-test "a preview says how a draft's moves clash" {
-  with_server(() => {
-    cast = set_up_flo_under_ed()
-    path = add_draft(cast.bo, [transfer("bo", "cy"), transfer("cy", "bo")])
-    expect cast.bo.get("{path}/preview").body
-      == `{"clashes":[{"kind":"reporting_loop","people":["bo","cy"]}],"approvals":[],"leaders":[]}`
-  })
-}
+const environment: List<Str> = ["ADMIN_TOKEN={admin_token}"]
 
 // ## Approvals
 
@@ -613,7 +422,7 @@ const rows_before_raises: Sql = """
 
 test "a raise that was submitted before the rule goes back as the server starts, and only once" {
   old_steps = database.Migrations.steps[..steps_before_raises]
-  test_db.run(main, old_steps, inserts: [rows_before_raises], () => {
+  test_db.run(main, old_steps, settings: environment, inserts: [rows_before_raises], () => {
     for id in [1, 2] { expect progress("/drafts/{id}") == `pending 2 ["ada","bo"]` }
     expect progress("/drafts/3") == "rejected 1 []" and progress("/drafts/4") == "approved 1 []"
 
@@ -1745,6 +1554,7 @@ fn with_upgraded(drafts: [Sql], scene: fn()) {
   test_db.run(
     main,
     old_steps,
+    settings: environment,
     inserts: [company_with_first_deputies] + drafts + [candidates],
     scene,
   )
@@ -1819,72 +1629,6 @@ test "of the drafts that a deputy approved alone, just those that went too far g
     }
 
     expect apply_all(admin(), ["/drafts/4", "/drafts/5"]).status() == 200
-  })
-}
-
-// ## Joining and leaving
-
-test "someone can leave once nothing is under them, and loses their token and their id" {
-  with_server(() => {
-    cast = set_up_flo_under_ed()
-    reorganize(cast.bo, [open_vacancy("di")])
-    for id in ["ada", "ed", "di"] {
-      expect conflict(cast.gus.delete("/people/{id}")) == "still_leads"
-    }
-
-    expect cast.ed.delete("/people/flo").status() == 403
-    for id in ["flo", "ed"] { expect cast.gus.delete("/people/{id}").status() == 204 }
-
-    expect cast.ed.get("/people").status() == 401 and cast.gus.get("/people/ed").status() == 404
-    expect admin().post("/people/ed/token", `{}`).status() == 404
-    expect conflict(hire(cast.gus, "ed", "bo")) == "id_taken"
-    expect conflict(hire(cast.gus, "hal", "ed")) == "unknown_manager"
-    expect figures_at(cast.gus.get("/leaders"), "leaders.0") == "2 4 570.00 2 1 99.00"
-  })
-}
-
-test "the last person can't leave, and can still draft" {
-  with_server(() => {
-    _ = hire(admin(), "ada", none)
-    expect conflict(admin().delete("/people/ada")) == "still_leads"
-    expect apply(admin(), approved(signed_in("ada"), [open_vacancy("ada")])).status() == 200
-  })
-}
-
-test "a draft is outdated when its vacancy is filled from outside, or its person leaves" {
-  with_server(() => {
-    cast = set_up_flo_under_ed()
-    reorganize(cast.ada, [open_vacancy("cy")])
-    filling = approved(cast.ada, [fill_vacancy(1, "di")])
-    moving = approved(cast.ada, [transfer("flo", "cy")])
-
-    expect conflict(hire_into(cast.gus, 1, "di")) == "id_taken"
-    expect hire_into(cast.gus, 1, "hal").status() == 201
-    expect hire_into(cast.gus, 1, "ida").status() == 404
-    expect manager_of("hal") == "cy" and cast.gus.get("/people/hal").json_at("salary") == "99.00"
-    expect progress(filling) == "outdated 1 []" and progress(moving) == "approved 1 []"
-
-    expect cast.gus.delete("/people/flo").status() == 204
-    expect progress(moving) == "outdated 1 []"
-    expect conflict(apply(cast.gus, moving)) == "not_submitted"
-  })
-}
-
-test "nobody is moved under someone who leaves at the same moment" {
-  with_server(() => {
-    cast = set_up_flo_under_ed()
-    path = approved(cast.bo, [transfer("flo", "di")])
-    applier = each(0, 1)
-    statuses = tasks.map_index(2, i => {
-      if i == applier {
-        apply(cast.gus, path).status()
-      } else {
-        cast.gus.delete("/people/di").status()
-      }
-    })
-
-    outcome = (statuses[applier], statuses[1 - applier], manager_of("flo"))
-    expect outcome == (200, 409, "di") or outcome == (409, 204, "ed")
   })
 }
 
@@ -2014,53 +1758,6 @@ test "no route serves a request whose token ended while it was on its way" {
     )
     expect ending.status() < 300
     expect statuses == routes.map(_ => 401)
-  })
-}
-
-// ## Retries
-
-// What the database keeps for each idempotency key, for a day.
-fn kept_sizes() -> List<Int> {
-  test_db.rows("select octet_length(acted_once::text) from acted_once")
-    .map(row => row[0]?.to_int() else panic("a size is a number"))
-}
-
-test "small requests with new keys don't each store a copy of a large draft" {
-  with_server(() => {
-    cast = set_up_flo_under_ed()
-    path = add_draft(cast.ed, List.filled(1000, open_vacancy("flo")))
-    for key in 0..10 {
-      expect withdraw(cast.ed.with_header("idempotency-key", "{key}"), path).status() == 200
-    }
-
-    expect kept_sizes().sum() < 10_000
-  })
-}
-
-test "any write that a manager makes can be retried, and keeps little for that" {
-  with_server(() => {
-    ada = set_up_flo_under_ed().ada
-    changes = List.filled(100, open_vacancy("bo"))
-    bodies: List<Text> = [`{"round":1}`, `{"round":1,"reason":"No"}`, content(changes)]
-    var worked = Set<Text>(), key = 0
-    for (method, pattern) in served_routes() {
-      if method == "GET" or not pattern.starts_with("/drafts") { continue }
-      for body in bodies {
-        for draft in [add_draft(ada, changes), submitted(ada, changes)] {
-          key += 1
-          keyed = ada.with_header("idempotency-key", "{key}")
-          path = pattern.replace("/drafts/:id", draft)
-          first = keyed.call(method, path, body)
-          if first.status() >= 300 { continue }
-          worked.add("{method} {pattern}")
-          retry = keyed.call(method, path, body)
-          expect retry.status() == first.status() and retry.body == first.body
-        }
-      }
-    }
-
-    expect worked.size >= 7
-    expect kept_sizes().max() is some(largest) and largest < 1000
   })
 }
 

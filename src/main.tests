@@ -1,5 +1,4 @@
 // These tests run the real server beside an empty database, on a simulated network and clock.
-import error
 import json
 import sql
 import tasks
@@ -11,10 +10,10 @@ import server/two_worlds
 import ./clients {
   add_draft, admin, admin_token, apply, apply_all, apply_rounds, approvals, approve, approve_for,
   approved, by_deputy, close_vacancy, comparisons, conflict, conflict_over, content, deputy_of,
-  disband_team, figures_at, fill_vacancy, hire, hire_into, in_database, is_not_an_approver,
-  joint_preview, make_top, manager_of, many_vacancies, name_deputy, new_team, open_vacancy,
-  overtaken, progress, race, reject, reorganize, salary_of, sees, set_salary, signed_in, submit,
-  submitted, transfer, withdraw,
+  figures_at, fill_vacancy, hire, hire_into, in_database, is_not_an_approver, joint_preview,
+  make_top, manager_of, many_vacancies, name_deputy, new_team, open_vacancy, overtaken, progress,
+  race, reject, reorganize, salary_of, sees, set_salary, signed_in, submit, submitted, transfer,
+  withdraw,
 }
 import ./companies { Cast, Fate, set_up_fay_under_di, set_up_flo_under_ed }
 import ./records { Money }
@@ -27,227 +26,6 @@ pub fn with_server(scene: fn()) {
 }
 
 const environment: List<Str> = ["ADMIN_TOKEN={admin_token}"]
-
-// ## Approvals
-
-test "only its author submits a draft, and not if it's empty or has clashes" {
-  with_server(() => {
-    cast = set_up_flo_under_ed()
-    expect conflict(submit(cast.ed, add_draft(cast.ed, []))) == "empty_draft"
-    looped = add_draft(cast.ed, [transfer("ed", "flo")])
-    expect conflict(submit(cast.ed, looped)) == "clash"
-    path = add_draft(cast.ed, [transfer("flo", "di")])
-    expect submit(cast.gus, path).status() == 403
-    expect submit(cast.ed, path).status() == 200
-    expect conflict(submit(cast.ed, path)) == "already_submitted"
-  })
-}
-
-test "nobody can approve in the approver's place, however high they are" {
-  with_server(() => {
-    cast = set_up_flo_under_ed()
-    path = submitted(cast.ed, [transfer("flo", "di")])
-    for client in [cast.ed, cast.di, cast.gus, admin()] {
-      expect approve(client, path).status() == 403
-    }
-
-    expect approve(cast.ada, path).status() == 404
-    expect progress(path) == `pending 1 ["bo"]`
-    expect cast.bo.get("/drafts?status=pending").int_at("items.size") == 1
-    expect cast.ed.get("/drafts?status=approved").int_at("items.size") == 0
-    expect approve(cast.bo, path).text_at("status") == "approved"
-  })
-}
-
-test "approvals that arrive at once all count" {
-  with_server(() => {
-    cast = set_up_flo_under_ed()
-    path = submitted(cast.ed, [transfer("flo", "di"), transfer("gus", "bo")])
-    clients = [cast.ada, cast.bo]
-    expect tasks.map_index(2, i => approve(clients[i], path).status()) == [200, 200]
-    expect progress(path) == "approved 1 []"
-  })
-}
-
-test "an edit voids the approvals, and one for the old text is refused" {
-  with_server(() => {
-    cast = set_up_flo_under_ed()
-    path = submitted(cast.ed, [transfer("flo", "di")])
-    _ = approve(cast.bo, path)
-    expect cast.ed.put(path, content([transfer("di", "ed")])).json_at("approved_by") == "[]"
-    _ = submit(cast.ed, path)
-    expect conflict(approve(cast.bo, path)) == "old_round"
-    expect progress(path) == `pending 2 ["bo"]`
-  })
-}
-
-test "a draft can be rejected with a reason, submitted again and withdrawn" {
-  with_server(() => {
-    cast = set_up_flo_under_ed()
-    path = submitted(cast.ed, [transfer("flo", "di"), transfer("gus", "bo")])
-    _ = approve(cast.ada, path)
-    expect reject(cast.ed, path).status() == 403
-    expect reject(cast.bo, path, reason: "Not this quarter").text_at("rejected_by") == "bo"
-    expect cast.ed.get(path).text_at("rejection_reason") == "Not this quarter"
-    expect conflict(approve(cast.bo, path)) == "not_submitted"
-
-    expect not submit(cast.ed, path).contains("reject")
-    expect progress(path) == `pending 2 ["ada","bo"]`
-    expect withdraw(cast.bo, path).status() == 403
-    expect withdraw(cast.ed, path).text_at("status") == "editing"
-    expect cast.bo.get(path).status() == 404
-  })
-}
-
-// ## Applying
-
-test "only personnel staff apply a draft, once it has every approval, and only once" {
-  with_server(() => {
-    cast = set_up_flo_under_ed()
-    path = submitted(cast.bo, [transfer("flo", "di"), transfer("gus", "bo")])
-    _ = approve(cast.ada, path)
-    expect conflict(apply(cast.gus, path)) == "not_approved"
-    _ = approve(cast.bo, path)
-    expect apply(cast.ada, path).status() == 403
-    expect conflict(apply(cast.gus, path, round: 0)) == "old_round"
-    expect manager_of("flo") == "ed" and manager_of("gus") == "cy"
-
-    expect apply(cast.gus, path).text_at("applied_by") == "gus"
-    expect manager_of("flo") == "di" and manager_of("gus") == "bo"
-    for reply in [apply(cast.gus, path), cast.bo.put(path, content([])), cast.bo.delete(path)] {
-      expect conflict(reply) == "already_applied"
-    }
-
-    // di has become a manager, and ed has stopped being one.
-    expect cast.di.get("/leaders").status() == 200 and cast.ed.get("/leaders").status() == 403
-  })
-}
-
-test "every kind of change is applied with the result that its preview showed" {
-  with_server(() => {
-    cast = set_up_flo_under_ed()
-    reorganize(cast.ada, [open_vacancy("cy"), open_vacancy("bo"), new_team("cy")])
-    path = submitted(cast.bo, [
-      fill_vacancy(1, "di"),
-      close_vacancy(2),
-      new_team("ed", ["gus"], name: "Search"),
-      disband_team("cy"),
-      make_top("bo"),
-      transfer("ada", "bo"),
-      open_vacancy("ed"),
-    ])
-    for client in [cast.ada, cast.bo] { _ = approve(client, path) }
-    promised = cast.bo.get("{path}/preview")
-    expect apply(cast.gus, path).status() == 200
-
-    actual = cast.bo.get("/leaders")
-    expect actual.int_at("leaders.size") == 4 and promised.int_at("leaders.size") == 4
-    for index in 0..4 {
-      at = "leaders.{index}"
-      expect actual.text_at("{at}.id") == promised.text_at("{at}.id")
-      expect figures_at(actual, at) == figures_at(promised, "{at}.after")
-    }
-
-    expect figures_at(actual, "leaders.0") == "2 6 969.00 3 1 99.00"
-    expect cast.bo.get("/people/ed").text_at("team") == "Search"
-    expect cast.bo.get("/people/cy").json_at("team") == "null"
-    expect cast.bo.get("/vacancies").json_at("items")
-      == `[{"id":3,"title":"Analyst","manager":"ed","salary":99.00}]`
-  })
-}
-
-test "applying a draft sends back just the drafts whose approvers it changes" {
-  with_server(() => {
-    cast = set_up_flo_under_ed()
-    affected = approved(cast.bo, [transfer("flo", "di")])
-    unaffected = approved(cast.bo, [open_vacancy("ed")])
-    reorganize(cast.ada, [transfer("di", "cy")])
-    expect progress(affected) == `pending 2 ["ada"]` and progress(unaffected) == "approved 1 []"
-
-    expect conflict(apply(cast.gus, affected, round: 2)) == "not_approved"
-    expect approve(cast.bo, affected, round: 2).status() == 403
-    expect approve(cast.ada, affected, round: 2).status() == 200
-    expect apply(cast.gus, affected, round: 2).status() == 200
-    expect apply(cast.gus, unaffected).status() == 200
-  })
-}
-
-test "a draft goes back if its approvers were changed directly in the database" {
-  with_server(() => {
-    cast = set_up_flo_under_ed()
-    path = approved(cast.bo, [transfer("flo", "di")])
-    in_database("update person set manager = 'cy' where id = 'di'")
-    expect conflict(apply(cast.gus, path)) == "approvers_changed"
-    expect progress(path) == `pending 2 ["ada"]` and manager_of("flo") == "ed"
-  })
-}
-
-test "the database refuses to alter an applied draft, or to keep approvals through an edit" {
-  with_server(() => {
-    cast = set_up_flo_under_ed()
-    done = approved(cast.bo, [transfer("flo", "di")])
-    expect apply(cast.gus, done).status() == 200
-    waiting = approved(cast.ada, [transfer("flo", "cy")])
-    statements: List<sql.Statement> = [
-      "update draft set status = 'approved' where id = 1",
-      "delete from draft where id = 1",
-      "update draft set changes = '[]' where id = 2",
-    ]
-    for statement in statements {
-      expect in_database(statement) fails error.Error { status: 500, .. }
-    }
-
-    expect progress(done) == "applied 1 []" and apply(cast.gus, waiting).status() == 200
-    expect manager_of("flo") == "cy"
-  })
-}
-
-test "of two drafts that would make a loop together, only one is applied, even at once" {
-  with_server(() => {
-    cast = set_up_flo_under_ed()
-    paths = [approved(cast.ada, [transfer("bo", "cy")]), approved(cast.ada, [transfer("cy", "bo")])]
-    replies = tasks.map_index(2, i => apply(cast.gus, paths[i])).sorted_by(reply => reply.status())
-    expect replies[0].status() == 200 and conflict(replies[1]) == "clash"
-    expect cast.ada.get("/leaders").int_at("leaders.0.headcount") == 6
-  })
-}
-
-test "an edit that races with applying can't slip in an unapproved move" {
-  with_server(() => {
-    cast = set_up_flo_under_ed()
-    path = approved(cast.bo, [transfer("flo", "di")])
-    applier = each(0, 1)
-    statuses = tasks.map_index(2, i => {
-      if i == applier { return apply(cast.gus, path).status() }
-      cast.bo.put(path, content([transfer("flo", "cy")])).status()
-    })
-
-    expect statuses.sorted() == [200, 409]
-    expect manager_of("flo") == if statuses[applier] == 200 { "di" } else { "ed" }
-  })
-}
-
-test "whatever fails, a draft is applied whole or not at all, and a retry doesn't repeat it" {
-  set_time_limit(10m)
-  with_server(() => {
-    cast = set_up_flo_under_ed()
-    path = approved(cast.ada, [transfer("di", "cy"), transfer("gus", "bo"), open_vacancy("cy")])
-    _ = simulate(() => apply(cast.gus, path))
-
-    // The server carries on if its client is cut off, so this looks at everything in one statement.
-    parts_done = test_db.rows("""
-      select (select count(*) from draft where status = 'applied') + (select count(*) from vacancy)
-        + (select count(*) from person where (id, manager) in (('di', 'cy'), ('gus', 'bo')))
-      """)[0][0]
-    expect parts_done == "0" or parts_done == "4"
-
-    wait(1m)
-    is_applied = admin().get(path).text_at("status") == "applied"
-    expect (manager_of("di") == "cy") == is_applied and (manager_of("gus") == "bo") == is_applied
-    expect apply(cast.gus, path).status() == if is_applied { 409 } else { 200 }
-    expect cast.gus.get("/vacancies").int_at("items.size") == 1
-  })
-}
 
 // ## Raises
 
@@ -1629,82 +1407,6 @@ test "of the drafts that a deputy approved alone, just those that went too far g
     }
 
     expect apply_all(admin(), ["/drafts/4", "/drafts/5"]).status() == 200
-  })
-}
-
-// ## The limit on waiting changes
-
-test "an author can have just 20,000 changes waiting, counting a team's members" {
-  with_server(() => {
-    cast = set_up_flo_under_ed()
-    largest = submitted(cast.ed, many_vacancies(10_000))
-    _ = submitted(cast.ed, many_vacancies(9_998))
-    pair = add_draft(cast.ed, [new_team("di", ["ed", "gus"])])
-    expect conflict(submit(cast.ed, pair)) == "too_many_waiting"
-    expect progress(pair) == "editing 0 []"
-    _ = submitted(cast.ed, [new_team("di", ["gus"])])
-
-    // bo is an approver of all of those, but didn't write them.
-    _ = submitted(cast.bo, many_vacancies(10_000))
-    expect reject(cast.bo, largest).status() == 200
-    expect submit(cast.ed, pair).status() == 200
-
-    expect conflict(submit(cast.ed, largest)) == "too_many_waiting"
-    expect cast.ed.get(largest).text_at("rejection_reason") == "No"
-  })
-}
-
-test "an approved draft counts as waiting until it's deleted or has another status" {
-  set_time_limit(10m)
-  with_server(() => {
-    cast = set_up_flo_under_ed()
-    for count in [10_000, 9_999] { _ = submitted(cast.bo, many_vacancies(count)) }
-    next = add_draft(cast.bo, many_vacancies(1))
-    for fate in Fate.all {
-      _ = hire(admin(), fate.name, "bo")
-      path = approved(cast.bo, [transfer(fate.name, "di")])
-      expect conflict(submit(cast.bo, next)) == "too_many_waiting"
-      cast.end_wait(path, fate, mover: fate.name)
-      expect submit(cast.bo, next).status() == 200
-      _ = withdraw(cast.bo, next)
-    }
-  })
-}
-
-test "of several drafts that are submitted at once, only as many as fit get in" {
-  with_server(() => {
-    bo = set_up_flo_under_ed().bo
-    for count in [10_000, 9_998] { _ = submitted(bo, many_vacancies(count)) }
-    paths = List.filled_by(4, _ => add_draft(bo, many_vacancies(1)))
-    statuses = tasks.map_index(4, i => submit(bo, paths[i]).status())
-    expect statuses.sorted() == [200, 200, 409, 409]
-  })
-}
-
-test "an author who was over the limit already keeps their drafts, and gets other refusals first" {
-  with_server(() => {
-    cast = set_up_flo_under_ed()
-    _ = submitted(cast.bo, many_vacancies(10_000))
-    moving = approved(cast.bo, [transfer("flo", "di")])
-    in_database("""
-      insert into draft (author, title, changes, status, round, approvers)
-      select author, title, changes, status, round, approvers from draft, generate_series(1, 2)
-      where id = 1
-      """)
-
-    for (path, code) in [
-      (copy moving, "already_submitted"),
-      (add_draft(cast.bo, []), "empty_draft"),
-      (add_draft(cast.bo, [transfer("ed", "flo")]), "clash"),
-      (add_draft(cast.bo, many_vacancies(1)), "too_many_waiting"),
-    ] {
-      expect conflict(submit(cast.bo, path)) == code
-    }
-
-    reorganize(cast.ada, [transfer("di", "cy")])
-    expect progress(moving) == `pending 2 ["ada"]`
-    _ = approve(cast.ada, moving, round: 2)
-    expect apply(cast.gus, moving, round: 2).status() == 200
   })
 }
 

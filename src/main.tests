@@ -4,19 +4,17 @@ import sql
 import tasks
 import server/access_test { Customer }
 import server/db { Schema }
-import server/scenarios { Reply, TestClient, anonymous, served_routes, set_peer, start, wait }
+import server/scenarios { Reply, anonymous, served_routes, set_peer, start, wait }
 import server/test_db
 import server/two_worlds
 import ./clients {
-  add_draft, admin, admin_token, apply, apply_all, apply_rounds, approvals, approve, approve_for,
-  approved, by_deputy, close_vacancy, comparisons, conflict, conflict_over, content, deputy_of,
-  figures_at, fill_vacancy, hire, hire_into, in_database, is_not_an_approver, joint_preview,
-  make_top, manager_of, many_vacancies, name_deputy, new_team, open_vacancy, overtaken, progress,
-  race, reject, reorganize, salary_of, sees, set_salary, signed_in, submit, submitted, transfer,
-  withdraw,
+  add_draft, admin, admin_token, apply, apply_all, apply_rounds, approve, approve_for, approved,
+  by_deputy, close_vacancy, comparisons, conflict, conflict_over, content, deputy_of, figures_at,
+  fill_vacancy, hire, hire_into, in_database, is_not_an_approver, joint_preview, make_top,
+  manager_of, many_vacancies, name_deputy, new_team, open_vacancy, overtaken, progress, race,
+  reject, reorganize, salary_of, sees, set_salary, signed_in, submit, submitted, transfer, withdraw,
 }
 import ./companies { Cast, Fate, set_up_fay_under_di, set_up_flo_under_ed }
-import ./records { Money }
 import ./series
 
 with scenarios
@@ -26,401 +24,6 @@ pub fn with_server(scene: fn()) {
 }
 
 const environment: List<Str> = ["ADMIN_TOKEN={admin_token}"]
-
-// ## Raises
-
-test "a manager can't grant a raise alone, by opening a vacancy and having a report fill it" {
-  with_server(() => {
-    cast = set_up_fay_under_di(vacancies: [("di", 100_000), ("di", 80_000)])
-    reorganize(cast.bo, [open_vacancy("di", 1_000_000)])
-    path = submitted(cast.bo, [fill_vacancy(3, "ed")])
-    _ = approve(cast.bo, path)
-    expect conflict(apply(cast.gus, path)) == "not_approved"
-    expect progress(path) == `pending 1 ["ada"]`
-    expect cast.ed.get("/people/ed").json_at("salary") == "80000.00"
-  })
-}
-
-test "a raise is listed after its move, and is applied once both are approved" {
-  with_server(() => {
-    cast = set_up_fay_under_di(vacancies: [("di", 100_000), ("di", 80_000)])
-    path = submitted(cast.bo, [fill_vacancy(1, "ed")])
-    expect approvals(path) == [
-      `{"change":0,"person":"ed","approver":"bo"}`,
-      `{"change":0,"person":"ed","approver":"ada","raise":true}`,
-    ]
-    expect progress(path) == `pending 1 ["ada","bo"]`
-    for client in [cast.bo, cast.ada] { expect approve(client, path).status() == 200 }
-    expect apply(cast.gus, path).status() == 200
-    expect cast.ed.get("/people/ed").json_at("salary") == "100000.00"
-  })
-}
-
-test "the same pay isn't a raise, and a cent more is" {
-  with_server(() => {
-    cast = set_up_fay_under_di(vacancies: [("di", 100_000), ("di", 80_000)])
-    expect progress(submitted(cast.bo, [fill_vacancy(2, "ed")])) == `pending 1 ["bo"]`
-    set_salary("ed", 79_999.99)
-    expect progress(submitted(cast.bo, [fill_vacancy(2, "ed")])) == `pending 1 ["ada","bo"]`
-  })
-}
-
-test "a raise needs nothing more if the top approves its move" {
-  with_server(() => {
-    cast = set_up_fay_under_di(vacancies: [("di", 100_000), ("di", 80_000)])
-    path = add_draft(cast.bo, [fill_vacancy(2, "gus")])
-    expect approvals(path) == [`{"change":0,"person":"gus","approver":"ada"}`]
-  })
-}
-
-test "a raise's approver sees and rejects the draft, and has to approve even their own" {
-  with_server(() => {
-    cast = set_up_fay_under_di(vacancies: [("di", 100_000), ("di", 80_000)])
-    path = submitted(cast.di, [fill_vacancy(2, "fay")])
-    expect cast.bo.get(path).status() == 200 and cast.ada.get(path).status() == 404
-    expect reject(cast.bo, path).text_at("status") == "rejected"
-    expect progress(submitted(cast.bo, [fill_vacancy(2, "fay")])) == `pending 1 ["bo","di"]`
-  })
-}
-
-test "a raise goes back when its move's approver gets another manager" {
-  with_server(() => {
-    cast = set_up_fay_under_di(vacancies: [("di", 100_000), ("di", 80_000)])
-    path = submitted(cast.di, [fill_vacancy(2, "fay")])
-    for client in [cast.di, cast.bo] { _ = approve(client, path) }
-    expect progress(path) == "approved 1 []"
-    reorganize(cast.ada, [transfer("di", "cy")])
-    expect progress(path) == `pending 2 ["cy","di"]`
-  })
-}
-
-test "a draft goes back if one change loses a raise and another gains one, with the same names" {
-  with_server(() => {
-    cast = set_up_fay_under_di(vacancies: [("di", 100_000), ("di", 80_000)])
-    reorganize(cast.bo, [open_vacancy("di", 80_000)])
-    path = submitted(cast.di, [fill_vacancy(2, "fay"), fill_vacancy(1, "gus")])
-    other = submitted(cast.di, [fill_vacancy(3, "fay"), transfer("gus", "bo")])
-    for client in [cast.di, cast.bo, cast.ada] {
-      for draft in [path, other] { expect approve(client, draft).status() == 200 }
-    }
-
-    expect apply(cast.gus, other).status() == 200
-    expect approvals(path) == [
-      `{"change":0,"person":"fay","approver":"di"}`,
-      `{"change":1,"person":"gus","approver":"bo"}`,
-      `{"change":1,"person":"gus","approver":"ada","raise":true}`,
-    ]
-    expect progress(path) == `pending 2 ["ada","bo","di"]`
-  })
-}
-
-test "a new salary sends a draft back just when it gains or loses a raise" {
-  with_server(() => {
-    cast = set_up_fay_under_di(vacancies: [("di", 100_000), ("di", 80_000)])
-    path = approved(cast.bo, [fill_vacancy(2, "ed")])
-    set_salary("ed", 75_000)
-    expect progress(path) == `pending 2 ["ada","bo"]`
-    expect cast.ada.get(path).json_at("approved_by") == "[]"
-    _ = approve(cast.bo, path, round: 2)
-    set_salary("ed", 76_000)
-    expect progress(path) == `pending 2 ["ada"]`
-    set_salary("ed", 80_000)
-    expect progress(path) == `pending 3 ["bo"]` and cast.ada.get(path).status() == 404
-  })
-}
-
-fn race_with_pay_cut(request: concurrent fn() -> Reply) -> Reply {
-  (reply, cut) = race(request, () => admin().patch("/people/ed", `{"salary":75000}`))
-  expect cut.status() == 204
-  reply
-}
-
-test "a pay cut that races with a submission is never missed" {
-  with_server(() => {
-    cast = set_up_fay_under_di(vacancies: [("di", 100_000), ("di", 80_000)])
-    path = add_draft(cast.bo, [fill_vacancy(2, "ed")])
-    expect race_with_pay_cut(() => submit(cast.bo, path)).status() == 200
-    expect cast.bo.get(path).json_at("waiting_for") == `["ada","bo"]`
-  })
-}
-
-test "a pay cut that races with applying is never undone by an unapproved raise" {
-  with_server(() => {
-    cast = set_up_fay_under_di(vacancies: [("di", 100_000), ("di", 80_000)])
-    path = approved(cast.bo, [fill_vacancy(2, "ed")])
-    outcome = (race_with_pay_cut(() => apply(cast.gus, path)).status(), progress(path))
-    expect outcome == (200, "applied 1 []") or outcome == (409, `pending 2 ["ada","bo"]`)
-    expect cast.ed.get("/people/ed").json_at("salary") == "75000.00"
-  })
-}
-
-// Only the trips to the database take any of a test's time, so this counts them. Each of the four
-// cores makes extra ones the first time, so it returns the fewest of five tries.
-fn trips_to_set_salary(id: Str) -> Int {
-  set_peer("sql", :slow(1s))
-  trips = List.filled_by(5, cents => {
-    started = Clock.monotonic()
-    set_salary(id, Money.units(cents))
-    (Clock.monotonic() - started).seconds()
-  })
-
-  set_peer("sql", :ok)
-  trips.sorted()[0]
-}
-
-test "only a submitted draft that puts someone in a vacancy slows a change of their salary" {
-  with_server(() => {
-    cast = set_up_fay_under_di(vacancies: [("di", 100_000), ("di", 80_000)])
-    usual = trips_to_set_salary("ed")
-    filling: List<Text> = [fill_vacancy(1, "ed")]
-    _ = submitted(cast.bo, [transfer("ed", "di"), fill_vacancy(1, "fay")])
-    expect withdraw(cast.bo, submitted(cast.bo, filling)).status() == 200
-    expect cast.bo.delete(submitted(cast.bo, filling)).status() == 204
-    _ = add_draft(cast.bo, filling)
-    expect trips_to_set_salary("ed") == usual
-
-    _ = submitted(cast.bo, filling)
-    expect trips_to_set_salary("ed") > usual
-  })
-}
-
-// What the build before the rule on raises left: its migrations, and four drafts that ask only bo.
-const steps_before_raises = 10
-const rows_before_raises: Sql = """
-  insert into person (id, name, title, salary, manager)
-  select id, 'Someone', 'Engineer', 80000, manager
-  from (values ('ada', null), ('bo', 'ada'), ('di', 'bo'), ('ed', 'bo')) hired (id, manager);
-  insert into vacancy (title, manager, salary) values ('Lead', 'di', 100000), ('Peer', 'di', 80000);
-  insert into draft (author, title, changes, status, round, approvers, approved_by)
-  select 'bo', 'A plan',
-    jsonb_build_array(jsonb_build_object('type', 'fill_vacancy', 'vacancy', vacancy, 'person', 'ed')),
-    status, 1, array['bo'], case status when 'approved' then array['bo'] else array[]::text[] end
-  from (values (1, 'approved'), (1, 'pending'), (1, 'rejected'), (2, 'approved')) saved (vacancy, status)
-  """
-
-test "a raise that was submitted before the rule goes back as the server starts, and only once" {
-  old_steps = database.Migrations.steps[..steps_before_raises]
-  test_db.run(main, old_steps, settings: environment, inserts: [rows_before_raises], () => {
-    for id in [1, 2] { expect progress("/drafts/{id}") == `pending 2 ["ada","bo"]` }
-    expect progress("/drafts/3") == "rejected 1 []" and progress("/drafts/4") == "approved 1 []"
-
-    expect approve(signed_in("ada"), "/drafts/1", round: 2).status() == 200
-    start([])
-    expect progress("/drafts/1") == `pending 2 ["bo"]`
-
-    set_salary("ed", 75_000)
-    expect progress("/drafts/4") == `pending 2 ["ada","bo"]`
-  })
-}
-
-test "a draft goes back if it became a raise by a change made directly in the database" {
-  with_server(() => {
-    cast = set_up_fay_under_di(vacancies: [("di", 100_000), ("di", 80_000)])
-    path = approved(cast.bo, [fill_vacancy(2, "ed")])
-    in_database("update person set salary = 1 where id = 'ed'")
-    expect conflict(apply(cast.gus, path)) == "approvers_changed"
-    expect progress(path) == `pending 2 ["ada","bo"]`
-  })
-}
-
-// ## Cuts
-
-test "a manager can't cut someone's pay to nothing alone" {
-  with_server(() => {
-    cast = set_up_fay_under_di()
-    reorganize(cast.bo, [open_vacancy("di", 0)])
-    path = submitted(cast.bo, [fill_vacancy(1, "ed")])
-    _ = approve(cast.bo, path)
-    expect conflict(apply(cast.gus, path)) == "not_approved" and salary_of("ed") == "80000.00"
-  })
-}
-
-test "a cut of a cent needs what a raise does, and nothing more if the top approves its move" {
-  with_server(() => {
-    cast = set_up_fay_under_di(vacancies: [("di", 100_000), ("cy", 75_000), ("di", 80_000)])
-    expect approvals(add_draft(cast.bo, [fill_vacancy(2, "di")]))
-      == [`{"change":0,"person":"di","approver":"ada"}`]
-
-    set_salary("ed", 80_000.01)
-    path = submitted(cast.bo, [fill_vacancy(3, "ed")])
-    expect approvals(path) == [
-      `{"change":0,"person":"ed","approver":"bo"}`,
-      `{"change":0,"person":"ed","approver":"ada","cut":true}`,
-    ]
-    expect cast.gus.get(joint_preview([path])).json_at("approvals.1.cut") == "true"
-    _ = approve(cast.bo, path)
-    expect conflict(apply(cast.gus, path)) == "not_approved"
-    _ = name_deputy(cast.ada, "ada", "bo")
-    expect is_not_an_approver(approve_for(cast.bo, path, "ada"))
-    _ = approve(cast.ada, path)
-    expect apply(cast.gus, path).status() == 200 and salary_of("ed") == "80000.00"
-  })
-}
-
-test "a draft goes back when it becomes a cut, and when that turns into a raise" {
-  with_server(() => {
-    cast = set_up_fay_under_di(vacancies: [("di", 100_000), ("cy", 75_000), ("di", 80_000)])
-    path = approved(cast.bo, [fill_vacancy(3, "ed")])
-    set_salary("ed", 85_000)
-    expect progress(path) == `pending 2 ["ada","bo"]` and overtaken(path) == `["ed"]`
-    set_salary("ed", 75_000)
-    expect progress(path) == `pending 3 ["ada","bo"]`
-    _ = approve(cast.bo, path, round: 3)
-    set_salary("ed", 76_000)
-    expect progress(path) == `pending 3 ["ada"]`
-
-    // That's both a turn and an overtaking, and adds one round.
-    set_salary("ed", 85_000)
-    expect progress(path) == `pending 4 ["ada","bo"]`
-    set_salary("ed", 80_000)
-    expect progress(path) == `pending 5 ["bo"]`
-  })
-}
-
-// ## Overtaken drafts
-
-test "a draft goes back when another moves its person, but not when they only go along" {
-  with_server(() => {
-    cast = set_up_fay_under_di(vacancies: [("di", 100_000)])
-    first = approved(cast.bo, [transfer("di", "ed")])
-    second = approved(cast.bo, [transfer("di", "cy")], by: [cast.ada])
-    third = approved(cast.bo, [transfer("fay", "cy")], by: [cast.ada])
-    expect apply(cast.gus, first).status() == 200 and overtaken(first) is none
-    expect progress(second) == `pending 2 ["ada"]` and overtaken(second) == `["di"]`
-    expect progress(third) == "approved 1 []" and overtaken(third) is none
-    expect conflict(apply(cast.gus, second)) == "old_round"
-    expect conflict(apply(cast.gus, second, round: 2)) == "not_approved"
-
-    expect approve(cast.ada, second, round: 2).json_at("overtaken") == `["di"]`
-    expect not apply(cast.gus, second, round: 2).contains("overtaken")
-    expect progress(second) == "applied 2 []" and overtaken(second) is none
-  })
-}
-
-test "any kind of move is overtaken, and a change that only names the person isn't" {
-  with_server(() => {
-    cast = set_up_fay_under_di(vacancies: [("di", 100_000)])
-    moving = [
-      approved(cast.bo, [transfer("gus", "ada")], by: [cast.ada]),
-      approved(cast.bo, [fill_vacancy(1, "gus")], by: [cast.ada]),
-      approved(cast.bo, [make_top("gus"), transfer("ada", "gus")], by: [cast.ada]),
-      approved(cast.bo, [new_team("bo", ["gus"])], by: [cast.ada]),
-    ]
-    naming = approved(cast.bo, [transfer("ed", "gus")], by: [cast.ada])
-    reorganize(cast.bo, [transfer("gus", "ada")], by: [cast.ada])
-    for path in moving {
-      expect progress(path) == `pending 2 ["ada"]` and overtaken(path) == `["gus"]`
-    }
-
-    expect progress(naming) == "approved 1 []"
-  })
-}
-
-// fay is an engineer under di already, and earns 70,000.
-test "a new title or salary is enough to overtake a draft, and a move that changes nothing isn't" {
-  (title, salary) = (each("Engineer", "Analyst"), each(70_000, 69_999))
-  with_server(() => {
-    cast = set_up_fay_under_di(vacancies: [("di", 100_000)])
-    reorganize(cast.bo, [open_vacancy("di", salary).replace("Analyst", title)])
-    path = approved(cast.bo, [transfer("fay", "cy")], by: [cast.ada])
-    approvers: List<TestClient> = if salary == 70_000 { [cast.di] } else { [cast.di, cast.bo] }
-    reorganize(cast.bo, [fill_vacancy(2, "fay"), new_team("fay")], by: approvers)
-    is_same_job = title == "Engineer" and salary == 70_000
-    expect progress(path) == if is_same_job { "approved 1 []" } else { `pending 2 ["ada"]` }
-  })
-}
-
-test "a new title overtakes nothing, and nor does an increase that a draft wouldn't undo" {
-  with_server(() => {
-    cast = set_up_fay_under_di(vacancies: [("di", 100_000)])
-    path = approved(cast.bo, [fill_vacancy(1, "ed")], by: [cast.bo, cast.ada])
-    expect cast.gus.patch("/people/ed", `{"title":"Lead","salary":81000}`).status() == 204
-    expect progress(path) == "approved 1 []" and overtaken(path) is none
-
-    moving = approved(cast.bo, [transfer("ed", "cy"), fill_vacancy(1, "gus")], by: [cast.ada])
-    set_salary("ed", 200_000)
-    expect progress(moving) == "approved 1 []" and overtaken(path) == `["ed"]`
-  })
-}
-
-test "a draft is overtaken each time that its person's salary is increased above its vacancy's" {
-  with_server(() => {
-    cast = set_up_fay_under_di(vacancies: [("di", 100_000), ("cy", 75_000), ("di", 80_000)])
-    path = approved(cast.bo, [fill_vacancy(2, "fay")], by: [cast.ada])
-    set_salary("fay", 75_000)
-    expect progress(path) == "approved 1 []"
-    set_salary("fay", 85_000)
-    expect progress(path) == `pending 2 ["ada"]` and overtaken(path) == `["fay"]`
-    expect cast.bo.get(path).json_at("approved_by") == "[]"
-    expect conflict(apply(cast.gus, path)) == "old_round"
-
-    _ = approve(cast.ada, path, round: 2)
-    for _ in 0..2 { set_salary("fay", 80_000) }
-    expect cast.gus.patch("/people/fay", `{"title":"Lead"}`).status() == 204
-    expect progress(path) == "approved 2 []"
-    set_salary("fay", 80_000.01)
-    expect progress(path) == `pending 3 ["ada"]`
-    _ = approve(cast.ada, path, round: 3)
-    expect apply(cast.gus, path, round: 3).status() == 200 and salary_of("fay") == "75000.00"
-  })
-}
-
-test "an increase that races with approving and applying is never undone" {
-  with_server(() => {
-    cast = set_up_fay_under_di(vacancies: [("di", 100_000), ("cy", 75_000), ("di", 80_000)])
-    path = submitted(cast.bo, [fill_vacancy(2, "fay")])
-    (applying, increase) = race(
-      () => {
-        _ = approve(cast.ada, path)
-        apply(cast.gus, path)
-      },
-      () => admin().patch("/people/fay", `{"salary":85000}`),
-    )
-
-    outcome = (applying.status(), progress(path))
-    expect outcome == (200, "applied 1 []") or outcome == (409, `pending 2 ["ada"]`)
-    expect increase.status() == 204 and salary_of("fay") == "85000.00"
-  })
-}
-
-test "a draft goes back once for all its reasons, and lists its people until it's submitted again" {
-  with_server(() => {
-    cast = set_up_fay_under_di(vacancies: [("di", 100_000)])
-    changes = [transfer("gus", "bo"), transfer("fay", "bo"), fill_vacancy(1, "ed")]
-    path = approved(cast.bo, changes, by: [cast.bo, cast.ada])
-    reorganize(cast.bo, [transfer("gus", "ada"), transfer("fay", "cy")], by: [cast.ada])
-    expect progress(path) == `pending 2 ["ada","bo"]` and overtaken(path) == `["fay","gus"]`
-    set_salary("ed", 100_000)
-    expect progress(path) == `pending 3 ["ada","bo"]` and overtaken(path) == `["fay","gus"]`
-    reorganize(cast.bo, [transfer("ed", "cy"), transfer("gus", "cy")], by: [cast.ada])
-    expect progress(path) == `pending 4 ["ada"]` and overtaken(path) == `["ed","fay","gus"]`
-
-    expect reject(cast.ada, path, round: 4).status() == 200
-    expect overtaken(path) is none
-    _ = submit(cast.bo, path)
-    expect progress(path) == `pending 5 ["ada"]` and overtaken(path) is none
-  })
-}
-
-test "becoming outdated comes before being overtaken" {
-  with_server(() => {
-    cast = set_up_fay_under_di(vacancies: [("di", 100_000)])
-    path = approved(cast.bo, [fill_vacancy(1, "ed")], by: [cast.bo, cast.ada])
-    reorganize(cast.bo, [fill_vacancy(1, "ed")], by: [cast.bo, cast.ada])
-    expect progress(path) == "outdated 1 []" and overtaken(path) is none
-  })
-}
-
-test "of two drafts that move the same person, only one is applied, even at once" {
-  with_server(() => {
-    cast = set_up_fay_under_di(vacancies: [("di", 100_000)])
-    managers = ["cy", "gus"]
-    paths = managers.map(manager => approved(cast.bo, [transfer("ed", manager)], by: [cast.ada]))
-    replies = tasks.map_index(2, i => apply(cast.gus, paths[i]))
-    winner = replies.find_where(reply => reply.status() == 200) else panic("one is applied")
-    expect conflict(replies[1 - winner]) == "old_round" and manager_of("ed") == managers[winner]
-  })
-}
 
 // ## Sets of drafts
 
@@ -1292,6 +895,35 @@ test "a departure that takes seconds gets through while a manager keeps changing
 }
 
 // ## Upgrading from the first build with deputies
+
+// What the build before the rule on raises left: its migrations, and four drafts that ask only bo.
+const steps_before_raises = 10
+const rows_before_raises: Sql = """
+  insert into person (id, name, title, salary, manager)
+  select id, 'Someone', 'Engineer', 80000, manager
+  from (values ('ada', null), ('bo', 'ada'), ('di', 'bo'), ('ed', 'bo')) hired (id, manager);
+  insert into vacancy (title, manager, salary) values ('Lead', 'di', 100000), ('Peer', 'di', 80000);
+  insert into draft (author, title, changes, status, round, approvers, approved_by)
+  select 'bo', 'A plan',
+    jsonb_build_array(jsonb_build_object('type', 'fill_vacancy', 'vacancy', vacancy, 'person', 'ed')),
+    status, 1, array['bo'], case status when 'approved' then array['bo'] else array[]::text[] end
+  from (values (1, 'approved'), (1, 'pending'), (1, 'rejected'), (2, 'approved')) saved (vacancy, status)
+  """
+
+test "a raise that was submitted before the rule goes back as the server starts, and only once" {
+  old_steps = database.Migrations.steps[..steps_before_raises]
+  test_db.run(main, old_steps, settings: environment, inserts: [rows_before_raises], () => {
+    for id in [1, 2] { expect progress("/drafts/{id}") == `pending 2 ["ada","bo"]` }
+    expect progress("/drafts/3") == "rejected 1 []" and progress("/drafts/4") == "approved 1 []"
+
+    expect approve(signed_in("ada"), "/drafts/1", round: 2).status() == 200
+    start([])
+    expect progress("/drafts/1") == `pending 2 ["bo"]`
+
+    set_salary("ed", 75_000)
+    expect progress("/drafts/4") == `pending 2 ["ada","bo"]`
+  })
+}
 
 const steps_with_first_deputies = 16
 

@@ -214,9 +214,6 @@ pub fn conflict(reply: Reply) -> Text {
   reply.text_at("code")
 }
 
-// The code of a reply that has to be a 409, and the path of the draft that it's about.
-pub fn conflict_over(reply: Reply) -> Text { "{conflict(reply)} /drafts/{reply.text_at("field")}" }
-
 pub fn is_not_an_approver(reply: Reply) -> Bool {
   reply.status() == 403 and reply.text_at("code") == "not_an_approver"
 }

@@ -47,12 +47,6 @@ pub fn manager_of(id: Str) -> Text { admin().get("/people/{id}").text_at("manage
 
 pub fn salary_of(id: Str) -> Text { admin().get("/people/{id}").json_at("salary") }
 
-pub fn deputy_of(id: Str) -> Text? {
-  reply = admin().get("/people/{id}")
-  expect reply.status() == 200
-  if reply.contains("deputy") { reply.text_at("deputy") } else { none }
-}
-
 // ## Changes, as JSON
 
 pub fn transfer(person: Str, to: Str) -> Text {

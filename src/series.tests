@@ -12,6 +12,7 @@ import ./clients {
   reject, signed_in, submit, withdraw,
 }
 import ./figures { Figures }
+import ./main { with_server }
 import ./plain { PlainCompany }
 import ./plain_service { Action, InRound, PlainDraft, PlainService, Request }
 import ./records { Money, Opening, Person, PersonId, Salary }
@@ -20,15 +21,31 @@ import ./samples { employee, generated_chart, numbered, transfer }
 import ./witness { Witness }
 
 // The seeds from 0 up to these are played. Raise them for a longer search.
-pub const count = 24
-pub const count_about_pay = 8
+const count = 24
+const count_about_pay = 8
 const length = 210
 
-pub fn play(seed: Int) { play_drawn(seed, draw_request) }
+test "the server agrees with a plain version, through drawn series of requests" with scenarios {
+  set_time_limit(10m)
+  seed = each(0..count)
+  with_server(() => play(seed, draw_request))
+}
 
-pub fn play_about_pay(seed: Int) { play_drawn(seed, draw_about_pay) }
+test "no drawn series of pay changes and approvals does harm, or differs from the plain version"
+    with scenarios {
+  set_time_limit(10m)
+  seed = each(0..count_about_pay)
+  with_server(() => play(seed, draw_about_pay))
+}
 
-fn play_drawn(seed: Int, draw: fn(edit Rng, PlainService) -> (Text, Request)) {
+test "no drawn series of large drafts takes an author over their limit, or refuses one within it"
+    with scenarios {
+  set_time_limit(10m)
+  seed = each(0..4)
+  with_server(() => play_large(seed))
+}
+
+fn play(seed: Int, draw: fn(edit Rng, PlainService) -> (Text, Request)) {
   var rng = random.new(seed)
   var plain = draw_start(edit rng), clients = Map<Text, TestClient>(), witness = Witness()
   clients["admin"] = admin()
@@ -66,7 +83,7 @@ fn play_drawn(seed: Int, draw: fn(edit Rng, PlainService) -> (Text, Request)) {
 
 // Two managers each have six drafts, whose sizes can add up to just under, at or over their limit
 // on waiting changes. Those are too large to read back each time, so this compares their statuses.
-pub fn play_large(seed: Int) {
+fn play_large(seed: Int) {
   var rng = random.new(seed)
   people = generated_chart([0, 0, 1, 1, 1, 1]).people
   var plain = PlainService {

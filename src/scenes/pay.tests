@@ -132,7 +132,7 @@ test "a draft goes back if one change loses a raise and another gains one, with 
   })
 }
 
-test "a new salary sends a draft back just when it gains or loses a raise" {
+test "a draft goes back when it becomes a raise or stops being one, but not when the raise shrinks" {
   with_server(() => {
     cast = set_up_fay_under_di(vacancies: [("di", 100_000), ("di", 80_000)])
     path = approved(cast.bo, [fill_vacancy(2, "ed")])
@@ -179,26 +179,27 @@ test "a draft goes back if it became a raise by a change made directly in the da
 
 // ## A new salary, beside other requests
 
-fn race_with_pay_cut(request: concurrent fn() -> Reply) -> Reply {
-  (reply, cut) = race(request, () => admin().patch("/people/ed", `{"salary":75000}`))
-  expect cut.status() == 204
+// Lowers ed's salary to 75,000, so that putting him in a vacancy of 80,000 becomes a raise.
+fn race_with_lower_salary(request: concurrent fn() -> Reply) -> Reply {
+  (reply, lowering) = race(request, () => admin().patch("/people/ed", `{"salary":75000}`))
+  expect lowering.status() == 204
   reply
 }
 
-test "a pay cut that races with a submission is never missed" {
+test "a draft that becomes a raise while it's being submitted asks for the further approval" {
   with_server(() => {
     cast = set_up_fay_under_di(vacancies: [("di", 100_000), ("di", 80_000)])
     path = add_draft(cast.bo, [fill_vacancy(2, "ed")])
-    expect race_with_pay_cut(() => submit(cast.bo, path)).status() == 200
+    expect race_with_lower_salary(() => submit(cast.bo, path)).status() == 200
     expect cast.bo.get(path).json_at("waiting_for") == `["ada","bo"]`
   })
 }
 
-test "a pay cut that races with applying is never undone by an unapproved raise" {
+test "a lower salary that races with applying is never undone by an unapproved raise" {
   with_server(() => {
     cast = set_up_fay_under_di(vacancies: [("di", 100_000), ("di", 80_000)])
     path = approved(cast.bo, [fill_vacancy(2, "ed")])
-    outcome = (race_with_pay_cut(() => apply(cast.gus, path)).status(), progress(path))
+    outcome = (race_with_lower_salary(() => apply(cast.gus, path)).status(), progress(path))
     expect outcome == (200, "applied 1 []") or outcome == (409, `pending 2 ["ada","bo"]`)
     expect cast.ed.get("/people/ed").json_at("salary") == "75000.00"
   })

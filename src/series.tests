@@ -122,60 +122,34 @@ fn play_large(seed: Int) {
   expect refusals > 0
 }
 
-test "the series that are played do reach the states that matter" {
+// ## What the series reach
+// A series can only find a fault in a state that it reaches, so these play the plain version alone
+// and look for the events that matter.
+
+data Step { caller: Text, request: Request, status: Int, before: PlainService, after: PlainService }
+
+fn events_reached(
+  seeds: Int,
+  draw: fn(edit Rng, PlainService) -> (Text, Request),
+  note: fn(Step, edit Set<Text>),
+) -> Set<Text> {
   var events = Set<Text>()
-  for seed in 0..count {
+  for seed in 0..seeds {
     var rng = random.new(seed)
     var plain = draw_start(edit rng)
     for _ in 0..length {
-      (caller, request) = draw_request(edit rng, plain)
-      (before, arrangements) = (copy plain.drafts, plain.deputies.size)
+      (caller, request) = draw(edit rng, plain)
+      before = copy plain
       status = plain.answer(caller, request)
-      if request is :on_draft(id, :approve_for(approver, _))
-          and plain.deputies.get(approver) == caller {
-        is_own_move = status == 403
-          and plain.stands_in(caller, approver)
-          and before[id].requirements.any(
-            needed => needed.approver == approver and needed.person == caller
-          )
-        events.add(if is_own_move { "a deputy's own move" } else { "a deputy gets {status}" })
-      }
-
-      if request is :depart(_) and plain.deputies.size < arrangements {
-        events.add("a departure ends an arrangement")
-      }
-
-      if request is :apply_set(listed) and listed.size > 1 { events.add("a set gets {status}") }
-      if request is :preview_set(ids) and ids.size > 1 and status == 200 {
-        events.add(if plain.joint_outcome(ids) is none { "a set clashes" } else { "a set fits" })
-      }
-
-      for id, was in before {
-        now = plain.drafts.get(id) else continue
-        if now == was { continue }
-        cause = match request {
-          :on_draft(_, _) => ""
-          :apply_set(_) => " by a set"
-          :hire_into(_, _) => " by a hire"
-          :set_salary(_, _) => " by a salary"
-          else => " by a departure"
-        }
-
-        if now.round > was.round or now.status != was.status {
-          events.add("{was.status} to {now.status}{cause}")
-        }
-
-        if not was.by_deputy.is_empty() and (now.by_deputy.is_empty() or now.status == :applied) {
-          events.add("a deputy's approval, then {now.status}")
-        }
-
-        if now.overtaken.size > was.overtaken.size and now.requirements == was.requirements {
-          events.add("{was.status} and only overtaken")
-        }
-      }
+      note(Step { caller, request, status, before, after: plain }, edit events)
     }
   }
 
+  events
+}
+
+test "the series that are played do reach the states that matter" {
+  events = events_reached(count, draw_request, note_events)
   for event in [
     "approved to applied",
     "approved to pending",
@@ -208,45 +182,54 @@ test "the series that are played do reach the states that matter" {
   }
 }
 
-test "the series about pay do reach the states that matter" {
-  var events = Set<Text>()
-  for seed in 0..count_about_pay {
-    var rng = random.new(seed)
-    var plain = draw_start(edit rng)
-    for _ in 0..length {
-      (caller, request) = draw_about_pay(edit rng, plain)
-      before = copy plain.drafts
-      status = plain.answer(caller, request)
-      if request is :on_draft(id, :approve_for(approver, _)) and status == 403 {
-        draft = before[id]
-        if draft.requirements.any(
-          needed => needed.person == approver and needed.approver == approver
-        ) {
-          events.add("a deputy for a top who is moved")
-        }
-
-        for other in draft.partners_of(approver) {
-          if other == caller { events.add("one of a pair for the other") }
-          if draft.by_deputy.get(other) == caller { events.add("a deputy for both of a pair") }
-        }
-      }
-
-      for id, was in before {
-        now = plain.drafts.get(id) else continue
-        (kind, kind_now) = (pay_change(was), pay_change(now))
-        if now.status == :applied and not now.by_deputy.is_empty() {
-          events.add("{kind} with a deputy")
-        }
-
-        if request is not :set_salary(_, _) or now.round == was.round { continue }
-        events.add("{kind} to {kind_now}")
-        if was.status == :approved and now.requirements == was.requirements {
-          events.add("only overtaken")
-        }
-      }
-    }
+fn note_events(step: Step, edit events: Set<Text>) {
+  Step { caller, request, status, before, after } = step
+  if request is :on_draft(id, :approve_for(approver, _))
+      and after.deputies.get(approver) == caller {
+    is_own_move = status == 403
+      and after.stands_in(caller, approver)
+      and before.drafts[id].requirements.any(
+        needed => needed.approver == approver and needed.person == caller
+      )
+    events.add(if is_own_move { "a deputy's own move" } else { "a deputy gets {status}" })
   }
 
+  if request is :depart(_) and after.deputies.size < before.deputies.size {
+    events.add("a departure ends an arrangement")
+  }
+
+  if request is :apply_set(listed) and listed.size > 1 { events.add("a set gets {status}") }
+  if request is :preview_set(ids) and ids.size > 1 and status == 200 {
+    events.add(if after.joint_outcome(ids) is none { "a set clashes" } else { "a set fits" })
+  }
+
+  for id, was in before.drafts {
+    now = after.drafts.get(id) else continue
+    if now == was { continue }
+    cause = match request {
+      :on_draft(_, _) => ""
+      :apply_set(_) => " by a set"
+      :hire_into(_, _) => " by a hire"
+      :set_salary(_, _) => " by a salary"
+      else => " by a departure"
+    }
+
+    if now.round > was.round or now.status != was.status {
+      events.add("{was.status} to {now.status}{cause}")
+    }
+
+    if not was.by_deputy.is_empty() and (now.by_deputy.is_empty() or now.status == :applied) {
+      events.add("a deputy's approval, then {now.status}")
+    }
+
+    if now.overtaken.size > was.overtaken.size and now.requirements == was.requirements {
+      events.add("{was.status} and only overtaken")
+    }
+  }
+}
+
+test "the series about pay do reach the states that matter" {
+  events = events_reached(count_about_pay, draw_about_pay, note_events_about_pay)
   for event in [
     "a deputy for a top who is moved",
     "one of a pair for the other",
@@ -263,10 +246,41 @@ test "the series about pay do reach the states that matter" {
   }
 }
 
+fn note_events_about_pay(step: Step, edit events: Set<Text>) {
+  Step { caller, request, status, before, after } = step
+  if request is :on_draft(id, :approve_for(approver, _)) and status == 403 {
+    draft = before.drafts[id]
+    if draft.requirements.any(needed => needed.person == approver and needed.approver == approver) {
+      events.add("a deputy for a top who is moved")
+    }
+
+    for other in draft.partners_of(approver) {
+      if other == caller { events.add("one of a pair for the other") }
+      if draft.by_deputy.get(other) == caller { events.add("a deputy for both of a pair") }
+    }
+  }
+
+  for id, was in before.drafts {
+    now = after.drafts.get(id) else continue
+    (kind, kind_now) = (pay_change(was), pay_change(now))
+    if now.status == :applied and not now.by_deputy.is_empty() {
+      events.add("{kind} with a deputy")
+    }
+
+    if request is not :set_salary(_, _) or now.round == was.round { continue }
+    events.add("{kind} to {kind_now}")
+    if was.status == :approved and now.requirements == was.requirements {
+      events.add("only overtaken")
+    }
+  }
+}
+
 fn pay_change(draft: PlainDraft) -> Text {
   if draft.requirements.any(needed => needed.raise == true) { return "a raise" }
   if draft.requirements.any(needed => needed.cut == true) { "a cut" } else { "neither" }
 }
+
+// ## Sending requests
 
 fn send(client: TestClient, request: Request) -> Reply {
   match request {

@@ -25,9 +25,17 @@ pub fn signed_in(id: Str, is_personnel: Bool = false) -> TestClient {
 // ## People
 
 pub fn hire(client: TestClient, id: Str, manager: Str?, salary: Int = 1) -> Reply {
+  hire_all(client, [newcomer(id, manager, salary)])
+}
+
+pub fn hire_all(client: TestClient, people: [Text]) -> Reply {
+  client.post("/people", "\{\"people\":[{people.join(",")}]}")
+}
+
+pub fn newcomer(id: Str, manager: Str?, salary: Int = 1) -> Text {
   var person = json.object().put("id", id).put("name", "Someone").put("title", "Engineer")
   if manager is some(manager_id) { person = person.put("manager", manager_id) }
-  client.post("/people", "\{\"people\":[{person.put("salary", salary).finish()}]}")
+  person.put("salary", salary).finish()
 }
 
 pub fn hire_into(client: TestClient, vacancy: Int, id: Str) -> Reply {
@@ -206,6 +214,12 @@ pub fn sees(client: TestClient, path: Str) -> Bool {
 pub fn conflict(reply: Reply) -> Text {
   expect reply.status() == 409
   reply.text_at("code")
+}
+
+// The field of a reply that has to be a 400.
+pub fn bad_field(reply: Reply) -> Text {
+  expect reply.status() == 400
+  reply.text_at("field")
 }
 
 pub fn is_not_an_approver(reply: Reply) -> Bool {

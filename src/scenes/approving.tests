@@ -2,10 +2,10 @@
 import tasks
 import server/scenarios
 import /src/clients {
-  add_draft, admin, approve, conflict, content, progress, reject, submit, submitted, transfer,
-  withdraw,
+  add_draft, admin, approve, bad_field, conflict, content, progress, reject, submit, submitted,
+  transfer, withdraw,
 }
-import /src/companies { set_up_flo_under_ed }
+import /src/companies { set_up_fay_under_di, set_up_flo_under_ed }
 import /src/main { with_server }
 
 with scenarios
@@ -76,5 +76,15 @@ test "a draft can be rejected with a reason, submitted again and withdrawn" {
     expect withdraw(cast.bo, path).status() == 403
     expect withdraw(cast.ed, path).text_at("status") == "editing"
     expect cast.bo.get(path).status() == 404
+  })
+}
+
+test "a rejection's reason is 1 to 2,000 characters, and isn't blank" {
+  with_server(() => {
+    cast = set_up_fay_under_di()
+    path = submitted(cast.bo, [transfer("ed", "cy")])
+    expect bad_field(reject(cast.ada, path, reason: " ")) == "reason"
+    expect bad_field(reject(cast.ada, path, reason: "é".repeat(2001))) == "reason"
+    expect reject(cast.ada, path, reason: "é".repeat(2000)).text_at("status") == "rejected"
   })
 }

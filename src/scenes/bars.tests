@@ -2,7 +2,7 @@
 import json
 import server/scenarios
 import /src/clients {
-  admin, apply, approve, approve_for, approved, by_deputy, conflict, fill_vacancy, hire,
+  admin, apply, approvals, approve, approve_for, approved, by_deputy, conflict, fill_vacancy, hire,
   in_database, is_not_an_approver, make_top, manager_of, name_deputy, new_team, open_vacancy,
   progress, race, reorganize, salary_of, sees, set_salary, submitted, transfer,
 }
@@ -10,6 +10,29 @@ import /src/companies { set_up_fay_under_di }
 import /src/main { with_server }
 
 with scenarios
+
+test "a deputy who is refused is told why" {
+  with_server(() => {
+    cast = set_up_fay_under_di(vacancies: [("di", 100_000), ("cy", 75_000), ("di", 80_000)])
+    _ = name_deputy(cast.ada, "ada", "bo")
+    _ = name_deputy(cast.cy, "cy", "bo")
+    own_move = "a deputy can't approve their own move"
+    someone_else = "that approval has to come from someone other than you"
+    not_needed = "the draft doesn't need your approval"
+    cases: List<(Text, List<Text>, Text)> = [
+      ("ada", [transfer("bo", "cy")], own_move),
+      ("ada", [make_top("bo"), transfer("ada", "bo")], own_move),
+      ("ada", [fill_vacancy(1, "ed")], someone_else),
+      ("ada", [make_top("cy"), transfer("ada", "cy")], someone_else),
+      ("cy", [transfer("ed", "cy")], not_needed),
+      ("di", [transfer("fay", "di")], not_needed),  // It needs di, who hasn't named bo.
+    ]
+    for (manager, changes, why) in cases {
+      reply = approve_for(cast.bo, submitted(cast.bo, changes), manager)
+      expect is_not_an_approver(reply) and reply.text_at("error") == why
+    }
+  })
+}
 
 // ## Their own move
 
@@ -119,6 +142,29 @@ test "a deputy who gave one of a raise's two approvals can't give the other" {
     for client in [cast.bo, cast.cy] { expect approve_for(client, second, "bo").status() == 200 }
     expect approve_for(cast.cy, second, "ada").text_at("status") == "approved"
     expect is_not_an_approver(approve_for(cast.cy, second, "bo"))
+  })
+}
+
+test "a deputy can approve for two managers whom no one raise needs, but not for the one between" {
+  with_server(() => {
+    cast = set_up_fay_under_di(vacancies: [("di", 100_000), ("cy", 75_000), ("di", 80_000)])
+    path = submitted(cast.bo, [fill_vacancy(3, "fay"), fill_vacancy(1, "ed")])
+    expect approvals(path) == [
+      `{"change":0,"person":"fay","approver":"di"}`,
+      `{"change":0,"person":"fay","approver":"bo","raise":true}`,
+      `{"change":1,"person":"ed","approver":"bo"}`,
+      `{"change":1,"person":"ed","approver":"ada","raise":true}`,
+    ]
+    for (client, manager) in [(cast.ada, "ada"), (cast.bo, "bo"), (cast.di, "di")] {
+      expect name_deputy(client, manager, "cy").status() == 204
+    }
+
+    expect approve_for(cast.cy, path, "di").status() == 200
+    expect is_not_an_approver(approve_for(cast.cy, path, "bo"))
+    expect approve_for(cast.cy, path, "ada").status() == 200
+    expect approve(cast.bo, path).text_at("status") == "approved"
+    expect json.decode<Map<Text, Text>>(by_deputy(path) else "")
+      == Map.of_pairs([("ada", "cy"), ("di", "cy")])
   })
 }
 

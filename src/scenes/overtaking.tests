@@ -2,9 +2,9 @@
 import tasks
 import server/scenarios { TestClient }
 import /src/clients {
-  admin, apply, approve, approved, conflict, fill_vacancy, make_top, manager_of, new_team,
-  open_vacancy, overtaken, progress, race, reject, reorganize, salary_of, set_salary, submit,
-  submitted, transfer,
+  add_draft, admin, apply, approve, approved, conflict, fill_vacancy, make_top, manager_of,
+  new_team, open_vacancy, overtaken, progress, race, reject, reorganize, salary_of, set_salary,
+  submit, submitted, transfer,
 }
 import /src/companies { set_up_fay_under_di }
 import /src/main { with_server }
@@ -94,6 +94,20 @@ test "a draft is overtaken each time that its person's salary is increased above
     expect progress(path) == `pending 3 ["ada"]`
     _ = approve(cast.ada, path, round: 3)
     expect apply(cast.gus, path, round: 3).status() == 200 and salary_of("fay") == "75000.00"
+  })
+}
+
+test "an increase doesn't overtake a draft that's being edited, or has been rejected" {
+  with_server(() => {
+    cast = set_up_fay_under_di(vacancies: [("di", 100_000), ("cy", 75_000), ("di", 80_000)])
+    editing = add_draft(cast.bo, [fill_vacancy(2, "fay")])
+    rejected = submitted(cast.bo, [fill_vacancy(2, "fay")])
+    expect reject(cast.ada, rejected).status() == 200
+    set_salary("fay", 85_000)
+    expect progress(editing) == "editing 0 []" and overtaken(editing) is none
+    expect progress(rejected) == "rejected 1 []" and overtaken(rejected) is none
+    _ = submit(cast.bo, rejected)
+    expect progress(rejected) == `pending 2 ["ada"]` and overtaken(rejected) is none
   })
 }
 

@@ -1,9 +1,10 @@
 // Drafts that change pay, whether by a raise or by a cut.
 import server/scenarios { Reply, set_peer }
 import /src/clients {
-  add_draft, admin, apply, approvals, approve, approve_for, approved, conflict, fill_vacancy,
-  in_database, is_not_an_approver, joint_preview, name_deputy, open_vacancy, overtaken, progress,
-  race, reject, reorganize, salary_of, set_salary, submit, submitted, transfer, withdraw,
+  add_draft, admin, apply, apply_all, approvals, approve, approve_for, approved, conflict,
+  fill_vacancy, in_database, is_not_an_approver, joint_preview, name_deputy, open_vacancy,
+  overtaken, progress, race, reject, reorganize, salary_of, set_salary, submit, submitted, transfer,
+  withdraw,
 }
 import /src/companies { set_up_fay_under_di }
 import /src/main { with_server }
@@ -86,6 +87,22 @@ test "a cut of a cent needs what a raise does, and nothing more if the top appro
     expect is_not_an_approver(approve_for(cast.bo, path, "ada"))
     _ = approve(cast.ada, path)
     expect apply(cast.gus, path).status() == 200 and salary_of("ed") == "80000.00"
+  })
+}
+
+test "a set shows each draft's raise or cut after its move, and applies both" {
+  with_server(() => {
+    cast = set_up_fay_under_di(vacancies: [("di", 100_000), ("cy", 75_000), ("di", 80_000)])
+    set_salary("ed", 120_000)
+    cut = approved(cast.bo, [fill_vacancy(1, "ed")], by: [cast.bo, cast.ada])
+    raise = approved(cast.bo, [fill_vacancy(3, "fay")], by: [cast.di, cast.bo])
+    expect cast.gus.get(joint_preview([raise, cut])).json_at("approvals")
+      == `[{"draft":2,"change":0,"person":"ed","approver":"bo"},`
+        + `{"draft":2,"change":0,"person":"ed","approver":"ada","cut":true},`
+        + `{"draft":3,"change":0,"person":"fay","approver":"di"},`
+        + `{"draft":3,"change":0,"person":"fay","approver":"bo","raise":true}]`
+    expect apply_all(cast.gus, [raise, cut]).status() == 200
+    expect salary_of("ed") == "100000.00" and salary_of("fay") == "80000.00"
   })
 }
 

@@ -1,11 +1,13 @@
 // Hiring people, their details and tokens, and their leaving.
+import json
 import tasks
 import server/scenarios { anonymous }
 import /src/clients {
-  admin, apply, approved, conflict, disband_team, figures_at, fill_vacancy, hire, hire_into,
-  manager_of, open_vacancy, progress, reorganize, signed_in, transfer, with_token,
+  admin, apply, approved, bad_field, conflict, disband_team, figures_at, fill_vacancy, hire,
+  hire_all, hire_into, manager_of, newcomer, open_vacancy, progress, reorganize, signed_in,
+  transfer, with_token,
 }
-import /src/companies { set_up_flo_under_ed }
+import /src/companies { set_up_fay_under_di, set_up_flo_under_ed }
 import /src/main { with_server }
 
 with scenarios
@@ -35,11 +37,23 @@ test "personnel staff hire people, but only into the one tree" {
   })
 }
 
+test "a list of hires may be in any order, and is taken whole or not at all" {
+  with_server(() => {
+    cast = set_up_fay_under_di()
+    people = [newcomer("ida", "hal"), newcomer("hal", "bo"), newcomer("jo", "zed")]
+    refusal = hire_all(cast.gus, people)
+    expect conflict(refusal) == "unknown_manager" and refusal.text_at("field") == "jo"
+    expect cast.gus.get("/people/hal").status() == 404
+    reply = hire_all(cast.gus, people[..2])
+    expect reply.status() == 201 and reply.body == `{"hired":2}`
+  })
+}
+
 test "someone can be hired as the leader of a team, which a draft can then disband" {
   with_server(() => {
     cast = set_up_flo_under_ed()
     hal = `{"id":"hal","name":"Hal","title":"Lead","salary":1,"manager":"bo","team":"Search"}`
-    expect cast.gus.post("/people", "\{\"people\":[{hal}]}").status() == 201
+    expect hire_all(cast.gus, [hal]).status() == 201
     expect cast.di.get("/people/hal").text_at("team") == "Search"
     reorganize(cast.bo, [disband_team("hal")])
     expect cast.di.get("/people/hal").json_at("team") == "null"
@@ -71,6 +85,21 @@ test "personnel staff change someone's details, but not their manager" {
     expect cast.gus.patch("/people/di", `{"salary":90.5}`).status() == 204
     expect cast.gus.patch("/people/di", `{"manager":"cy"}`).status() == 400
     expect cast.di.get("/people/di").json_at("salary") == "90.50" and manager_of("di") == "bo"
+  })
+}
+
+test "a name is at most 200 bytes, and a salary at most 10,000,000,000 in whole cents" {
+  with_server(() => {
+    gus = set_up_fay_under_di().gus
+    longest = "é".repeat(100)
+    expect gus.patch("/people/ed", json.object().put("name", longest).finish()).status() == 204
+    too_long = json.object().put("name", "{longest}x").finish()
+    expect bad_field(gus.patch("/people/ed", too_long)) == "name"
+
+    expect gus.patch("/people/ed", `{"salary":10000000000}`).status() == 204
+    for details in [`{"salary":10000000000.01}`, `{"salary":1.001}`] {
+      expect bad_field(gus.patch("/people/ed", details)) == "salary"
+    }
   })
 }
 

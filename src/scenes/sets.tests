@@ -5,7 +5,8 @@ import server/test_db
 import /src/clients {
   add_draft, admin, apply, apply_all, apply_rounds, approve, approved, close_vacancy, comparisons,
   conflict, content, figures_at, fill_vacancy, in_database, joint_preview, manager_of,
-  many_vacancies, new_team, open_vacancy, overtaken, progress, race, submit, submitted, transfer,
+  many_vacancies, new_team, open_vacancy, overtaken, progress, race, reorganize, submit, submitted,
+  transfer,
 }
 import /src/companies { set_up_fay_under_di, set_up_flo_under_ed }
 import /src/main { with_server }
@@ -175,6 +176,19 @@ test "a set is refused for its lowest draft that's in the wrong state" {
     expect manager_of("gus") == "bo" and cast.ed.get("/people/ed").json_at("salary") == "100000.00"
     expect conflict_over(cast.gus.get(joint_preview([a, b]))) == "already_applied {a}"
     expect conflict_over(apply_rounds(cast.gus, [(b, 1), (a, 2)])) == "already_applied {a}"
+  })
+}
+
+test "a pending draft that has come to clash is refused for that alone, but as unapproved in a set" {
+  with_server(() => {
+    cast = set_up_fay_under_di(vacancies: [("di", 100_000), ("cy", 75_000), ("di", 80_000)])
+    path = submitted(cast.bo, [transfer("bo", "gus")])
+    reorganize(cast.bo, [transfer("cy", "di")], by: [cast.ada])
+    expect progress(path) == `pending 1 ["ada"]`
+    alone = apply(cast.gus, path)
+    expect conflict(alone) == "clash" and not alone.contains(`"field"`)
+    expect alone.text_at("error") == "the draft has clashes, which its preview lists"
+    expect conflict_over(apply_all(cast.gus, [path])) == "not_approved {path}"
   })
 }
 

@@ -14,6 +14,7 @@ with scenarios
 table Build           | migrations: Size {
   before_raises       | 10
   first_with_deputies | 16
+  first_with_cuts     | 19
 }
 
 // Starts today's server on a database that `build` left, with these drafts, numbered from 1. It has
@@ -49,6 +50,9 @@ data OldDraft is Json {
   approvers: List<Text>,
   approved_by: Set<Text>,
   raises: List<Int>,
+  cuts: List<Int> = [],
+  pairs: Map<Text, Text> = Map(),
+  moved_top: Text? = none,
   overtaken: List<Text> = [],
   by_deputy: json.Tree,
 }
@@ -171,5 +175,29 @@ test "of the drafts that a deputy approved alone, just those that went too far g
     }
 
     expect apply_all(admin(), ["/drafts/4", "/drafts/5"]).status() == 200
+  })
+}
+
+test "drafts that were saved under today's rules keep their rounds, approvals and bars" {
+  pairs: Map<Text, Text> = Map.of_pairs([("bo", "ada")])
+  drafts = [
+    OldDraft { ..old_raise(`{"ada":"cy"}`), pairs },
+    OldDraft {
+      ..old_draft([fill_vacancy(4, "di")], ["bo", "ada"], status: "pending"),
+      cuts: [0],
+      pairs,
+    },
+    OldDraft { ..old_draft([make_top("ada")], ["ada"], status: "pending"), moved_top: "ada" },
+  ]
+  with_upgraded(:first_with_cuts, drafts, () => {
+    // A departure has every submitted draft compared with what it would need now.
+    expect admin().delete("/people/gus").status() == 204
+    expect progress("/drafts/1") == "approved 1 []" and by_deputy("/drafts/1") == `{"ada":"cy"}`
+    for id in 2..=3 {
+      expect progress("/drafts/{id}") == `pending 1 ["ada"]`
+      expect is_not_an_approver(approve_for(signed_in("bo"), "/drafts/{id}", "ada"))
+    }
+
+    expect apply(admin(), "/drafts/1").status() == 200
   })
 }

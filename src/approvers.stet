@@ -1,25 +1,15 @@
 // Who has to approve a draft. They're found in today's tree, so a draft can't choose its own
 // approvers by promoting them.
-import json { Json }
 import ./changes { Change, FillVacancy }
 import ./chart { Chart, Company }
 import ./outcome { is_placed_by }
+import ./pay { PayChange, PayColumns, direction_of }
 import ./records { Person, PersonId }
-import ./review { Review }
+import ./review { Required, Review }
 import ./tree { Tree }
 
-// One thing to approve: the move, raise or cut of `person`, or else the change itself.
-pub data Requirement is Json {
-  change: Int,
-  person: PersonId?,
-  approver: PersonId,
-  raise: Bool? = none,  // true or none, so that only a raise's JSON has this field
-  cut: Bool? = none,    // likewise
-}
-
-pub fn Requirement.is_raise(self) -> Bool { @raise == true }
-pub fn Requirement.is_cut(self) -> Bool { @cut == true }
-spec fn Requirement.is_about_pay(self) -> Bool { @is_raise() or @is_cut() }
+// One thing to approve: the move of `person`, the change of their `pay`, or else the change itself.
+pub data Requirement { change: Int, person: PersonId?, approver: PersonId, pay: PayChange? = none }
 
 // Returns none if a change names a person or a vacancy that doesn't exist.
 pub fn required(today: Company, changes: [Change]) -> List<Requirement>? {
@@ -51,7 +41,7 @@ pub fn required(today: Company, changes: [Change]) -> List<Requirement>? {
       invariant every done in steps[..position] {
         any needed in requirements {
           needed.change == index
-            and not needed.is_about_pay()
+            and needed.pay is none
             and needed.person == if done is :move(moved, _) { some(moved) } else { none }
         }
       }
@@ -69,8 +59,7 @@ pub fn required(today: Company, changes: [Change]) -> List<Requirement>? {
         change: index,
         person: fill.person,
         approver: pay.higher,
-        raise: if pay.is_raise { true } else { none },
-        cut: if pay.is_raise { none } else { true },
+        pay,
       })
     }
   }
@@ -78,21 +67,23 @@ pub fn required(today: Company, changes: [Change]) -> List<Requirement>? {
   requirements
 }
 
-// For each raise or cut that needs a further approval, its move's approver and that approver's
-// manager.
-pub fn pairs(today: Company, changes: [Change]) -> Map<Text, Text> {
-  claim has_pairs(today, changes, result)
+// What a review keeps of those requirements.
+pub fn summary(today: Company, changes: [Change]) -> Required? {
+  claim if result is some(kept) { has_pairs(today, changes, kept.pay.pairs.value) }
 
-  var found = Map<Text, Text>()
-  for index, change in changes {
-    invariant has_pairs(today, changes[..index], found)
-
-    if change is :fill_vacancy(fill) and pay_change(today, fill) is some(pay) {
-      found[pay.lower] = pay.higher
-    }
+  requirements = try required(today, changes)
+  var pay = PayColumns()
+  for needed in requirements {
+    if needed.pay is some(change) { pay.add(needed.change, change) }
   }
 
-  found
+  // Only the person at the top is ever asked to approve their own move, as `required` claims.
+  own_move = requirements.first_where(needed => needed.person == needed.approver)
+  Required {
+    approvers: requirements.map(needed => needed.approver),
+    pay,
+    moved_top: own_move?.approver,
+  }
 }
 
 pub spec fn has_pairs(today: Company, changes: [Change], found: Map<Text, Text>) -> Bool {
@@ -116,7 +107,7 @@ spec fn is_covered(
   (every person: PersonId {
     if change.moves(person) {
       any needed in requirements {
-        needed.change == index and needed.person == person and not needed.is_about_pay()
+        needed.change == index and needed.person == person and needed.pay is none
       }
     }
   })
@@ -124,7 +115,7 @@ spec fn is_covered(
       any needed in requirements { needed.change == index and needed.person is none }
     }
     and if change is :fill_vacancy(fill) and needs_higher_approval(today, fill) {
-      any needed in requirements { needed.change == index and needed.is_about_pay() }
+      any needed in requirements { needed.change == index and needed.pay is not none }
     }
 }
 
@@ -135,12 +126,11 @@ spec fn are_right(today: Company, changes: [Change], requirements: [Requirement]
 }
 
 spec fn is_right(today: Company, change: Change, needed: Requirement) -> Bool {
-  if needed.is_about_pay() {
+  if needed.pay is some(pay) {
     return change is :fill_vacancy(fill)
       and needed.person == fill.person
-      and approves_pay(today, needed.approver, fill)
-      and needed.is_raise() == pays_more(today, fill)
-      and needed.is_cut() != needed.is_raise()
+      and needed.approver == pay.higher
+      and is_right_pay(today, fill, pay)
   }
 
   match needed.person {
@@ -185,10 +175,13 @@ spec fn needs_higher_approval(today: Company, fill: FillVacancy) -> Bool {
   }
 }
 
-spec fn approves_pay(today: Company, approver: Str, fill: FillVacancy) -> Bool {
-  any leader in today.chart.people {
-    changes_pay_under(today, fill, leader.id) and leader.manager == approver
-  }
+spec fn is_right_pay(today: Company, fill: FillVacancy, pay: PayChange) -> Bool {
+  (pay.direction == :raise) == pays_more(today, fill)
+    and (any leader in today.chart.people { leader.id == pay.lower })
+    and every leader in today.chart.people {
+      changes_pay_under(today, fill, leader.id) == (leader.id == pay.lower)
+        and if leader.id == pay.lower { leader.manager == pay.higher }
+    }
 }
 
 spec fn approves_resize(chart: Chart, approver: Str, leader: PersonId) -> Bool {
@@ -209,7 +202,7 @@ pub spec fn is_pay_agreed(today: Chart, after: Person, review: Review) -> Bool {
 // The approvals that a draft requires are enough for the pay of someone whom it puts in a vacancy.
 pub proof fn approvals_cover_pay(today: Company, changes: [Change], review: Review, after: Person) {
   require any change in changes { is_placed_by(today, change, after) }
-  require has_pairs(today, changes, review.required.pairs.value)
+  require has_pairs(today, changes, review.required.pay.pairs.value)
   claim if required(today, changes) is some(requirements)
       and (every needed in requirements { review.approved_by.has(needed.approver) }) {
     is_pay_agreed(today.chart, after, review)
@@ -280,28 +273,19 @@ fn approver(chart: Chart, step: Step) -> PersonId? {
   chart.people[place].id
 }
 
-// A raise or a cut. `lower` approves its move, and `higher` is their manager.
-data PayChange { lower: PersonId, higher: PersonId, is_raise: Bool }
-
 // Returns none if the pay stays the same, or if the move's approver is at the top.
 fn pay_change(today: Company, fill: FillVacancy) -> PayChange? {
   claim match result {
-    some(pay) => approves_pay(today, pay.higher, fill)
-      and pay.is_raise == pays_more(today, fill)
-      and every leader in today.chart.people {
-        changes_pay_under(today, fill, leader.id) == (leader.id == pay.lower)
-          and if leader.id == pay.lower { leader.manager == pay.higher }
-      }
+    some(pay) => is_right_pay(today, fill, pay)
     none => not needs_higher_approval(today, fill)
   }
 
+  direction = try direction_of(today, fill)
   chart = today.chart
-  opening = try today.vacancies.get(fill.vacancy)
   place = try chart.place_of(fill.person)
-  salary = chart.people[place].salary
-  if opening.salary == salary { return none }
-  lower = chart.people[approver_of_move(chart.tree, place, try chart.place_of(opening.manager))]
-  PayChange { lower: lower.id, higher: try lower.manager, is_raise: opening.salary > salary }
+  new_manager = try chart.place_of(today.vacancies[fill.vacancy].manager)
+  lower = chart.people[approver_of_move(chart.tree, place, new_manager)]
+  PayChange { direction, lower: lower.id, higher: try lower.manager }
 }
 
 const top: Size = 0

@@ -11,6 +11,7 @@ import ./approvers
 import ./changes { Change, count_changes }
 import ./chart { Company }
 import ./company
+import ./pay
 import ./plan { Plan }
 import ./records { PersonId }
 import ./review { Refusal, Required, Review, Status }
@@ -183,14 +184,7 @@ pub fn Draft.approvers_in(self, today: Company) -> Required? {
   // The approvals that it has are enough, if they're for the same requirements.
   claim if result == @review.required and @review.status == :approved { @is_approved_in(today) }
 
-  requirements = try approvers.required(today, @changes.value)
-  Required {
-    approvers: requirements.map(needed => needed.approver),
-    raises: requirements.filter(needed => needed.is_raise()).map(needed => needed.change),
-    cuts: requirements.filter(needed => needed.is_cut()).map(needed => needed.change),
-    pairs: json.AsText(approvers.pairs(today, @changes.value)),
-    moved_top: requirements.first_where(needed => needed.person == needed.approver)?.approver,
-  }
+  approvers.summary(today, @changes.value)
 }
 
 // Sends it back if its approvers have changed, if it moves one of `reassigned`, or if it would
@@ -215,11 +209,17 @@ fn Draft.follow(
   }
 
   var overtaken = @movers_among(reassigned)
-  if increased is some(id) and @lowers_pay(today, id) { overtaken.add(id) }
+  if increased is some(id) and @cuts_pay_of(today, id) { overtaken.add(id) }
   @review.follow(@approvers_in(today), overtaken)
 }
 
-fn Draft.lowers_pay(self, today: Company, id: PersonId) -> Bool {
+fn Draft.cuts_pay_of(self, today: Company, id: PersonId) -> Bool {
+  @changes.value.any(change => {
+    change is :fill_vacancy(fill) and fill.person == id and pay.direction_of(today, fill) == :cut
+  })
+}
+
+spec fn Draft.lowers_pay(self, today: Company, id: PersonId) -> Bool {
   place = today.chart.place_of(id) else return false
   @changes.value.any(change => {
     change is :fill_vacancy(fill)
@@ -269,7 +269,7 @@ pub spec fn Draft.is_approved_in(self, today: Company) -> Bool {
 
 // Whether `required` has all that a review needs to keep deputies within the rules.
 spec fn Draft.limits_deputies(self, today: Company, required: Required) -> Bool {
-  approvers.has_pairs(today, @changes.value, required.pairs.value)
+  approvers.has_pairs(today, @changes.value, required.pay.pairs.value)
     and every top in today.chart.people {
       if top.manager is none and @moves(top.id) { required.moved_top == top.id }
     }

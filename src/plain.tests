@@ -3,6 +3,7 @@
 import ./approvers { Requirement }
 import ./changes { Change }
 import ./figures { Figures }
+import ./pay { PayChange }
 import ./records { Name, Opening, Person, PersonId }
 import ./samples { chain_above }
 
@@ -141,11 +142,9 @@ pub fn PlainCompany.requirements(self, changes: [Change]) -> List<Requirement>? 
       is_raise = change is :fill_vacancy(fill)
         and @people.any(each => each.id == person and each.salary < @vacancies[fill.vacancy].salary)
       higher = chain_above(@people, approver).first() else continue
-      further = Requirement { change: index, person, approver: higher }
-      if is_raise { requirements.push(Requirement { ..further, raise: true }) }
-      if @whose_pay_is_cut(change) == person {
-        requirements.push(Requirement { ..further, cut: true })
-      }
+      if not is_raise and @whose_pay_is_cut(change) != person { continue }
+      pay = PayChange { direction: if is_raise { :raise } else { :cut }, lower: approver, higher }
+      requirements.push(Requirement { change: index, person, approver: higher, pay })
     }
   }
 

@@ -49,7 +49,7 @@ pub fn PlainDraft.approvers(self) -> List<Text> { @requirements.map(needed => ne
 
 // The other managers whom a raise or a cut needs as well as this one.
 pub fn PlainDraft.partners_of(self, manager: Str) -> List<PersonId> {
-  @requirements.filter(needed => needed.raise == true or needed.cut == true).flat_map(further => {
+  @requirements.filter(needed => needed.pay is not none).flat_map(further => {
     both =
       @requirements.filter(needed => needed.change == further.change).map(needed => needed.approver)
     both.filter(other => other != manager and both.any(each => each == manager))

@@ -7,7 +7,8 @@ import server/http
 import server/row_ids { Id }
 import server/verbs { Verbs }
 import ./access { Bearer, Drafts, Planner }
-import ./approvers { Requirement }
+import ./approvers
+import ./changes { Change }
 import ./chart { Company }
 import ./company
 import ./draft
@@ -24,10 +25,25 @@ pub fn add_reads(edit router: http.Router<Bearer>) {
 
 data Comparison { id: PersonId, name: Text, before: Figures, after: Figures }
 
+// A requirement, as the API has it. A change of pay has a field that's named for its direction.
+data Approval { change: Int, person: PersonId?, approver: PersonId, raise: Bool?, cut: Bool? }
+
+// `changes` have to have a plan.
+fn approvals_for(today: Company, changes: [Change]) -> List<Approval> {
+  requirements = approvers.required(today, changes) else panic("a plan names only what exists")
+  requirements.map(needed => Approval {
+    change: needed.change,
+    person: needed.person,
+    approver: needed.approver,
+    raise: if needed.pay?.direction == :raise { true } else { none },
+    cut: if needed.pay?.direction == :cut { true } else { none },
+  })
+}
+
 // A draft that has clashes has no result to show, and nothing to approve yet.
 data Preview is Json {
   clashes: List<Clash> = [],
-  approvals: List<Requirement> = [],
+  approvals: List<Approval> = [],
   leaders: List<Comparison> = [],
 }
 
@@ -42,14 +58,12 @@ fn preview_draft(caller: Planner, edit tx: Tx, id: Id<Drafts>, filter: Filter) -
     return Preview { clashes: clashes.list }
   }
 
-  approvals =
-    approvers.required(today, found.changes.value) else panic("a plan names only what exists")
-
+  approvals = approvals_for(today, found.changes.value)
   Preview { approvals, leaders: compare(today, planned, filter.changed_only) }
 }
 
 data JointClash { clash: Flat<Clash>, drafts: List<Id<Drafts>> }
-data JointApproval { draft: Id<Drafts>, needed: Flat<Requirement> }
+data JointApproval { draft: Id<Drafts>, needed: Flat<Approval> }
 
 data JointPreview is Json {
   clashes: List<JointClash> = [],
@@ -77,9 +91,8 @@ fn preview_set(caller: Planner, edit tx: Tx, query: JointQuery) -> JointPreview 
   }
 
   approvals = set.drafts.flat_map(member => {
-    requirements =
-      approvers.required(today, member.changes.value) else panic("a plan names only what exists")
-    requirements.map(needed => JointApproval { draft: member.id, needed: Flat(needed) })
+    approvals_for(today, member.changes.value)
+      .map(needed => JointApproval { draft: member.id, needed: Flat(needed) })
   })
 
   JointPreview { approvals, leaders: compare(today, planned, query.changed_only) }

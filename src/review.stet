@@ -1,6 +1,7 @@
 // How far a draft has got with its approvals.
 import json { Json }
 import sql { Row }
+import ./pay { PayColumns }
 
 pub type Status =
   | editing
@@ -16,15 +17,7 @@ pub Status is Row
 // Who has to approve what. A draft goes back for approval whenever this changes.
 pub data Required is Row {
   approvers: List<Text> = [],  // one for each thing to approve, in the draft's order
-
-  // The changes that need a raise approved, and those that need a cut approved. These can change
-  // and leave the same names in the same order.
-  raises: List<Int> = [],
-  cuts: List<Int> = [],
-
-  // The two managers whom each raise or cut needs: its move's approver, and that approver's
-  // manager.
-  pairs: json.AsText<Map<Text, Text>> = json.AsText(Map<Text, Text>()),
+  pay: PayColumns = PayColumns(),
   moved_top: Text? = none,  // the person at the top, if the draft moves them
 }
 
@@ -32,7 +25,7 @@ pub data Required is Row {
 // moved, or for both of a pair, and neither of a pair stands in for the other.
 fn Required.allows(self, by_deputy: Map<Text, Text>) -> Bool {
   if @moved_top is some(top) and by_deputy.has(top) { return false }
-  @pairs.value.all((lower, higher) => {
+  @pay.pairs.value.all((lower, higher) => {
     (for_lower, for_higher) = (by_deputy.get(lower), by_deputy.get(higher))
     for_lower != higher and for_higher != lower and (for_lower is none or for_lower != for_higher)
   })
@@ -185,8 +178,8 @@ pub fn Review.follow_new_rules(edit self, required: Required?) {
   claim if (old self).is_submitted() and required is some(now) {
     was = old @required
     if now.approvers == was.approvers
-        and now.raises == was.raises
-        and now.cuts == was.cuts
+        and now.pay.raises == was.pay.raises
+        and now.pay.cuts == was.pay.cuts
         and now.allows((old @by_deputy).value) {
       @required == now
         and @round == old @round
@@ -200,7 +193,8 @@ pub fn Review.follow_new_rules(edit self, required: Required?) {
 
   if @is_submitted()
       and required is some(now)
-      and now == Required { ..@required, pairs: now.pairs, moved_top: now.moved_top }
+      and now.approvers == @required.approvers
+      and now.pay.has_same_changes(@required.pay)
       and now.allows(@by_deputy.value) {
     @required = now
   } else {

@@ -276,8 +276,8 @@ fn note_events_about_pay(step: Step, edit events: Set<Text>) {
 }
 
 fn pay_change(draft: PlainDraft) -> Text {
-  if draft.requirements.any(needed => needed.raise == true) { return "a raise" }
-  if draft.requirements.any(needed => needed.cut == true) { "a cut" } else { "neither" }
+  if draft.requirements.any(needed => needed.pay?.direction == :raise) { return "a raise" }
+  if draft.requirements.any(needed => needed.pay?.direction == :cut) { "a cut" } else { "neither" }
 }
 
 // ## Sending requests
@@ -391,6 +391,23 @@ fn compare_lists(plain: PlainService, clients: Map<Text, TestClient>) {
   }
 }
 
+data ShownApproval is Json {
+  change: Int,
+  person: Text?,
+  approver: Text,
+  raise: Bool? = none,
+  cut: Bool? = none,
+}
+
+fn as_shown(needed: Requirement) -> ShownApproval {
+  shown = ShownApproval { change: needed.change, person: needed.person, approver: needed.approver }
+  match needed.pay?.direction {
+    some(:raise) => ShownApproval { ..shown, raise: true }
+    some(:cut) => ShownApproval { ..shown, cut: true }
+    none => shown
+  }
+}
+
 data Comparison is Json { id: Text, before: Figures, after: Figures }
 
 fn compare_preview(reply: Reply, plain: PlainService, ids: [Int]) {
@@ -401,8 +418,10 @@ fn compare_preview(reply: Reply, plain: PlainService, ids: [Int]) {
 
   today = plain.company
   expect reply.int_at("clashes.size") == 0
-  expect json.decode<List<Requirement>>(reply.json_at("approvals")) == ids.sorted()
+  requirements = ids.sorted()
     .flat_map(id => today.requirements(plain.drafts[id].changes) else panic("it doesn't clash"))
+  expect json.decode<List<ShownApproval>>(reply.json_at("approvals"))
+    == requirements.map(needed => as_shown(needed))
   leaders =
     today.people.map(person => person.id).filter(id => is_leader(today, id) or is_leader(after, id))
   expect json.decode<List<Comparison>>(reply.json_at("leaders")).sorted_by(leader => leader.id[..])

@@ -1,5 +1,4 @@
 // The routes that collect a draft's approvals.
-import error
 import json { Json }
 import server/db { Tx }
 import server/http
@@ -7,10 +6,10 @@ import server/row_ids { Id }
 import server/verbs { Verbs }
 import ./access { Bearer, Drafts, Planner }
 import ./approvers
+import ./bars { Bar }
 import ./changes { count_changes }
 import ./company
 import ./draft { Draft, Saved }
-import ./review { Refusal }
 
 pub fn add_writes(edit router: http.Router<Bearer>) {
   router.change_then("POST /drafts/:id/submit", submit, draft.show)
@@ -46,22 +45,30 @@ Approval is Json { approver as "for" }
 fn approve(caller: Planner, edit tx: Tx, id: Id<Drafts>, approval: Approval) -> Saved {
   approver = approval.approver else caller.id
   draft.update(caller, edit tx, id, (same, current) => {
-    current.review.check_asks(approver, approval.round)
-    if approver != caller.id { check_can_stand_in(caller, edit same, current, approver) }
-    current.review.approve(approver, approval.round, given_by: caller.id)
+    give_approval(caller, edit same, edit current, approver, approval.round) catch Bar(bar) {
+      fail bar.error()
+    }
   })
 }
 
-fn check_can_stand_in(caller: Planner, edit tx: Tx, current: Draft, approver: Str) {
-  if not caller.is_deputy_of(edit tx, approver) { fail Refusal.not_an_approver }
+fn give_approval(caller: Planner, edit tx: Tx, edit current: Draft, approver: Str, round: Int) {
+  current.review.check_asks(approver, round)
+  var own_approvers = List<Text>()
+  if approver != caller.id {
+    if not caller.is_deputy_of(edit tx, approver) { fail Bar.not_their_deputy }
+    own_approvers = approvers_of_mover(edit tx, current, caller.id)
+  }
 
+  current.review.approve(approver, round, given_by: caller.id, own_approvers)
+}
+
+// Who has to approve this person's move, and any raise or cut that comes with it.
+fn approvers_of_mover(edit tx: Tx, current: Draft, person: Str) -> List<Text> {
   // Most drafts don't move the deputy, and for those the company isn't read.
-  if current.movers_among(Set.of([copy caller.id])).is_empty() { return }
+  if current.movers_among(Set.of([copy person])).is_empty() { return [] }
   requirements = approvers.required(company.load(edit tx), current.changes.value)
     else panic("a submitted draft names only what exists")
-  if requirements.any(needed => needed.person == caller.id and needed.approver == approver) {
-    fail error.forbidden("a deputy can't approve their own move", code: "not_an_approver")
-  }
+  requirements.filter(needed => needed.person == person).map(needed => needed.approver)
 }
 
 type Reason = Text

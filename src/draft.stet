@@ -283,10 +283,6 @@ pub spec fn Draft.leaves_to_others(self, today: Company, approver: Str, mover: S
 }
 
 pub fn error_for(refusal: Refusal) -> error.Error {
-  if refusal is :not_an_approver | :not_by_deputy {
-    return error.forbidden("{refusal.message}", code: "not_an_approver")
-  }
-
   error.conflict("{refusal.message}", code: "{refusal}")
 }
 

@@ -91,7 +91,7 @@ claim before draft.follow_company(_, _, reassigned) inside db.change {
 
 // An approval is only ever recorded as given by the caller, and for themselves or for someone whose
 // deputy they were found to be in that transaction.
-claim before Review.approve(_, approver, _, given_by) inside db.change {
+claim before Review.approve(_, approver, _, given_by, _) inside db.change {
   last access.Planner.admit returned caller
     and caller.id == given_by
     and (approver == given_by
@@ -99,11 +99,11 @@ claim before Review.approve(_, approver, _, given_by) inside db.change {
 }
 
 // No deputy approves their own move, raise or cut, in the company as it was read in that
-// transaction.
-claim before Review.approve(review, approver, _, given_by) inside db.change {
+// transaction. `Review.approve` claims to refuse them for anyone in `own_approvers`.
+claim before Review.approve(review, approver, _, given_by, own_approvers) inside db.change {
   last draft.find returned found
     and identical(review, found.review)
-    and if given_by != approver and found.moves(given_by) {
+    and if given_by != approver and found.moves(given_by) and not own_approvers.has(approver) {
       last company.load returned today and found.leaves_to_others(today, approver, mover: given_by)
     }
 }

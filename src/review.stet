@@ -1,6 +1,7 @@
 // How far a draft has got with its approvals.
 import json { Json }
 import sql { Row }
+import ./bars { Bar }
 import ./pay { PayColumns }
 
 pub type Status =
@@ -19,16 +20,6 @@ pub data Required is Row {
   approvers: List<Text> = [],  // one for each thing to approve, in the draft's order
   pay: PayColumns = PayColumns(),
   moved_top: Text? = none,  // the person at the top, if the draft moves them
-}
-
-// Whether these deputies may give these managers' approvals. Nobody stands in for a top who is
-// moved, or for both of a pair, and neither of a pair stands in for the other.
-fn Required.allows(self, by_deputy: Map<Text, Text>) -> Bool {
-  if @moved_top is some(top) and by_deputy.has(top) { return false }
-  @pay.pairs.value.all((lower, higher) => {
-    (for_lower, for_higher) = (by_deputy.get(lower), by_deputy.get(higher))
-    for_lower != higher and for_higher != lower and (for_lower is none or for_lower != for_higher)
-  })
 }
 
 pub type Review {
@@ -52,7 +43,7 @@ pub type Review {
 
   // A deputy is only shown for as long as their approval stands.
   claim @by_deputy.value.all((approver, _) => @approved_by.has(approver))
-  claim @required.allows(@by_deputy.value)
+  claim bars.broken_by(@required, @by_deputy.value) is none
 
 pub Review is Row
 
@@ -63,8 +54,6 @@ pub table Refusal   | message: Literal {
   empty_draft       | "the draft has no changes"
   too_many_waiting  | "your submitted drafts can hold at most 20,000 changes in all"
   old_round         | "the draft is in another round of approvals, so look at it again"
-  not_an_approver   | "the draft doesn't need your approval"
-  not_by_deputy     | "that approval has to come from someone other than you"
   not_approved      | "the draft doesn't have all its approvals"
   approvers_changed | "the draft's approvers have changed, so it has to be approved again"
 }
@@ -101,12 +90,14 @@ pub fn Review.submit(edit self, required: Required, waiting: Int) {
 }
 
 // `given_by` is the approver or their deputy. Whichever of them comes first stands.
-pub fn Review.approve(edit self, approver: Str, round: Int, given_by: Str) {
+// `own_approvers` is those who have to approve a deputy's own move, raise or cut.
+pub fn Review.approve(edit self, approver: Str, round: Int, given_by: Str, own_approvers: [Text]) {
   claim succeeds
     == ((old self).is_submitted()
       and round == old @round
       and (old @required).approvers.has(approver)
-      and (given_by == approver or (old self).may_stand_in(given_by, approver)))
+      and (given_by == approver or (old self).bar_on(given_by, approver, own_approvers) is none))
+  claim if succeeds and given_by != approver { not own_approvers.has(approver) }
   claim @required == old @required and @round == old @round
   claim every other: Text {
     @approved_by.has(other) == ((old @approved_by).has(other) or (succeeds and other == approver))
@@ -128,17 +119,15 @@ pub fn Review.approve(edit self, approver: Str, round: Int, given_by: Str) {
   claim if (old @approved_by).has(approver) { identical(self, old self) }
 
   @check_asks(approver, round)
-  if given_by != approver and not @may_stand_in(given_by, approver) { fail Refusal.not_by_deputy }
+  if given_by != approver and @bar_on(given_by, approver, own_approvers) is some(bar) { fail bar }
   if @approved_by.has(approver) { return }
   @approved_by.add(approver)
   if given_by != approver { @by_deputy.value[approver] = given_by }
   if @required.approvers.all(each => @approved_by.has(each)) { @status = :approved }
 }
 
-fn Review.may_stand_in(self, deputy: Str, approver: Str) -> Bool {
-  var proposed = copy @by_deputy.value
-  proposed[approver] = deputy
-  @required.allows(proposed)
+fn Review.bar_on(self, deputy: Str, approver: Str, own_approvers: [Text]) -> Bar? {
+  bars.on_deputy(@required, @by_deputy.value, deputy, approver, own_approvers)
 }
 
 pub fn Review.reject(edit self, round: Int) {
@@ -180,7 +169,7 @@ pub fn Review.follow_new_rules(edit self, required: Required?) {
     if now.approvers == was.approvers
         and now.pay.raises == was.pay.raises
         and now.pay.cuts == was.pay.cuts
-        and now.allows((old @by_deputy).value) {
+        and bars.broken_by(now, (old @by_deputy).value) is none {
       @required == now
         and @round == old @round
         and @status == old @status
@@ -195,7 +184,7 @@ pub fn Review.follow_new_rules(edit self, required: Required?) {
       and required is some(now)
       and now.approvers == @required.approvers
       and now.pay.has_same_changes(@required.pay)
-      and now.allows(@by_deputy.value) {
+      and bars.broken_by(now, @by_deputy.value) is none {
     @required = now
   } else {
     @follow(required)
@@ -251,7 +240,7 @@ pub fn Review.check_open(self, round: Int) {
 
 pub fn Review.check_asks(self, approver: Str, round: Int) {
   @check_open(round)
-  if not @required.approvers.has(approver) { fail Refusal.not_an_approver }
+  if not @required.approvers.has(approver) { fail Bar.not_asked }
 }
 
 pub fn Review.check_approved(self, round: Int) {

@@ -3,10 +3,10 @@ fn asking(approvers: List<Text>) -> Required { Required { approvers } }
 fn approved_review() -> Review {
   var review = Review()
   review.submit(asking(["bo", "cy", "bo"]), waiting: 3)
-  review.approve("bo", 1, given_by: "bo")
-  review.approve("bo", 1, given_by: "bo")
+  review.approve("bo", 1, given_by: "bo", own_approvers: [])
+  review.approve("bo", 1, given_by: "bo", own_approvers: [])
   expect review.status == :pending
-  review.approve("cy", 1, given_by: "cy")
+  review.approve("cy", 1, given_by: "cy", own_approvers: [])
   expect review.status == :approved
   review
 }
@@ -26,7 +26,7 @@ test "it goes back if a move passes to another approver, even one who has approv
   expect review.apply(1, asking(["bo", "cy", "cy"])) fails :approvers_changed
   review.follow(asking(["bo", "cy", "cy"]))
   expect review.status == :pending and review.approved_by.is_empty()
-  expect review.approve("bo", 1, given_by: "bo") fails :old_round
+  expect review.approve("bo", 1, given_by: "bo", own_approvers: []) fails :old_round
 }
 
 test "approvals don't return when the old approvers do" {

@@ -6,8 +6,10 @@ import server/row_ids { Id }
 import server/verbs { Verbs }
 import ./access { Bearer, Drafts, Personnel }
 import ./company
-import ./draft { Draft, View }
+import ./draft { Draft }
 import ./joint { DraftIds, DraftSet }
+import ./refusals { Refusal }
+import ./view { View }
 
 pub fn add_writes(edit router: http.Router<Bearer>) {
   router.change("POST /drafts/:id/apply", apply_draft)
@@ -18,12 +20,12 @@ data Order is Json { round: Int }
 
 fn apply_draft(staff: Personnel, edit tx: Tx, id: Id<Drafts>, order: Order) -> Attempt<View> {
   alone = joint.find_for_staff(staff, edit tx, DraftIds([id.value]))
-  alone.drafts[0].review.check_open(order.round) catch refusal { fail draft.error_for(refusal) }
+  alone.drafts[0].review.check_open(order.round) catch refusal { fail refusal.error() }
 
   access.hold_other_writes(staff, edit tx)  // from before the company is read
   applied = apply(staff, edit tx, alone, rounds: [order.round])
-    else return :refused(draft.error_for(:approvers_changed))
-  :passed(applied[0].view())
+    else return :refused(Refusal.approvers_changed.error())
+  :passed(View.of(applied[0]))
 }
 
 data Listed { id: Int, round: Int }
@@ -38,7 +40,7 @@ fn apply_set(staff: Personnel, edit tx: Tx, order: JointOrder) -> Attempt<Applie
   set = joint.find_for_staff(staff, edit tx, ids)
   set.check(member => member.review.check_approved(round_of[member.id.value]))
   applied = apply(staff, edit tx, set, rounds: set.drafts.map(member => round_of[member.id.value]))
-    else return :refused(draft.error_for(:approvers_changed))
+    else return :refused(Refusal.approvers_changed.error())
   :passed(Applied { applied: applied.map(member => member.id) })
 }
 
@@ -71,7 +73,7 @@ fn apply(staff: Personnel, edit tx: Tx, set: DraftSet, rounds: [Int]) -> List<Dr
     invariant at == 0 or draft.was_last_save_applied()
 
     var after = copy before
-    after.review.apply(rounds[at], required[at]) catch refusal { fail draft.error_for(refusal) }
+    after.review.apply(rounds[at], required[at]) catch refusal { fail refusal.error() }
     after.applied_by = staff.id
     after.applied_at = now
     draft.save_for_staff(staff, edit tx, before, after)

@@ -10,12 +10,15 @@ import ./bars { Bar }
 import ./changes { count_changes }
 import ./company
 import ./draft { Draft, Saved }
+import ./plan { Plan }
+import ./refusals { Refusal }
+import ./view
 
 pub fn add_writes(edit router: http.Router<Bearer>) {
-  router.change_then("POST /drafts/:id/submit", submit, draft.show)
-  router.change_then("POST /drafts/:id/withdraw", withdraw, draft.show)
-  router.change_then("POST /drafts/:id/approve", approve, draft.show)
-  router.change_then("POST /drafts/:id/reject", reject, draft.show)
+  router.change_then("POST /drafts/:id/submit", submit, view.show)
+  router.change_then("POST /drafts/:id/withdraw", withdraw, view.show)
+  router.change_then("POST /drafts/:id/approve", approve, view.show)
+  router.change_then("POST /drafts/:id/reject", reject, view.show)
 }
 
 fn submit(caller: Planner, edit tx: Tx, id: Id<Drafts>) -> Saved {
@@ -23,7 +26,7 @@ fn submit(caller: Planner, edit tx: Tx, id: Id<Drafts>) -> Saved {
     caller.check_is_author(current.author)
     current.review.check_can_submit()
     today = company.load(edit same)
-    _ = draft.plan_for(today, current.changes.value)
+    _ = Plan.of(today, current.changes.value) catch _ { fail Refusal.clash }
     required = current.approvers_in(today) else panic("a plan names only what exists")
     waiting = draft.count_waiting(caller, edit same) + count_changes(current.changes.value)
     current.review.submit(required, waiting)

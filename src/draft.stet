@@ -1,6 +1,6 @@
-// A draft, as it's saved and as it's shown.
+// A draft, as it's saved.
 import error
-import json { Json }
+import json
 import sql { Row }
 import server/db { Tx }
 import server/http
@@ -12,9 +12,9 @@ import ./changes { Change, count_changes }
 import ./chart { Company }
 import ./company
 import ./pay
-import ./plan { Plan }
 import ./records { PersonId }
-import ./review { Refusal, Required, Review, Status }
+import ./refusals { Refusal }
+import ./review { Required, Review }
 
 pub data Draft is Row {
   id: Id<Drafts>,
@@ -56,14 +56,10 @@ pub spec fn was_last_save_applied() -> Bool {
 }
 
 // All that's kept of a write for its retries, since a draft can be large and its writes are cheap
-// to repeat. `show` makes the reply from it.
+// to repeat. `view.show` makes the reply from it.
 pub type Saved = http.Noted<db.NoNote, Id<Drafts>>
 
 pub fn saved(id: Id<Drafts>) -> Saved { http.Noted { note: (), reply: id } }
-
-pub fn show(caller: Planner, edit tx: Tx, id: Id<Drafts>) -> View? {
-  tx.find<Draft>(access.drafts(caller), id)?.view()
-}
 
 // Saves what `change` does to a draft.
 pub fn update(
@@ -74,7 +70,7 @@ pub fn update(
 ) -> Saved {
   before = find(caller, edit tx, id)
   var after = copy before
-  change(edit tx, edit after) catch Refusal(refusal) { fail error_for(refusal) }
+  change(edit tx, edit after) catch Refusal(refusal) { fail refusal.error() }
   tx.save(access.drafts(caller), before, after)
   saved(id)
 }
@@ -169,13 +165,6 @@ fn recheck(staff: Personnel, edit tx: Tx, ids: [Int], follow: fn(Company, edit D
     var after = copy before
     follow(today, edit after)
     tx.save(rows, before, after)
-  }
-}
-
-// Fails with 409 if the changes clash.
-pub fn plan_for(today: Company, changes: [Change]) -> Plan {
-  Plan.of(today, changes) catch _ {
-    fail error.conflict("the draft has clashes, which its preview lists", code: "clash")
   }
 }
 
@@ -279,50 +268,5 @@ spec fn Draft.limits_deputies(self, today: Company, required: Required) -> Bool 
 pub spec fn Draft.leaves_to_others(self, today: Company, approver: Str, mover: Str) -> Bool {
   approvers.required(today, @changes.value) is some(requirements) and every needed in requirements {
     if needed.person == mover { needed.approver != approver }
-  }
-}
-
-pub fn error_for(refusal: Refusal) -> error.Error {
-  error.conflict("{refusal.message}", code: "{refusal}")
-}
-
-pub data View is Json {
-  id: Id<Drafts>,
-  author: Text,
-  title: Text,
-  status: Status,
-  round: Int,
-  approved_by: List<Text>,
-  by_deputy: Map<Text, Text>?,
-  waiting_for: List<Text>,
-  overtaken: List<Text>?,
-  rejected_by: Text?,
-  rejection_reason: Text?,
-  applied_by: Text?,
-  applied_at: Moment?,
-  changes: List<Change>,
-}
-
-pub View is row_ids.Searchable { skip changes }
-
-pub fn Draft.view(self) -> View {
-  awaited = Set.of(@review.required.approvers).difference(@review.approved_by)
-  is_overtaken = @review.is_submitted() and not @review.overtaken.is_empty()
-  by_deputy = @review.by_deputy.value
-  View {
-    id: @id,
-    author: @author,
-    title: @title,
-    status: @review.status,
-    round: @review.round,
-    approved_by: @review.approved_by.keys().sorted(),
-    by_deputy: if by_deputy.is_empty() { none } else { by_deputy },
-    waiting_for: if @review.status == :pending { awaited.keys().sorted() } else { [] },
-    overtaken: if is_overtaken { @review.overtaken.keys().sorted() } else { none },
-    rejected_by: @rejected_by,
-    rejection_reason: @rejection_reason,
-    applied_by: @applied_by,
-    applied_at: @applied_at,
-    changes: @changes.value,
   }
 }

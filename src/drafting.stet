@@ -10,9 +10,11 @@ import server/row_ids { Id }
 import server/verbs { Verbs }
 import ./access { Bearer, Drafts, Planner }
 import ./changes { Change, count_changes }
-import ./draft { Saved, View }
+import ./draft { Saved }
 import ./records { Name }
+import ./refusals { Refusal }
 import ./review { Status }
+import ./view { View }
 
 pub fn add_reads(edit router: http.Router<Bearer>) {
   router.query("GET /drafts", list_drafts)
@@ -23,7 +25,7 @@ pub fn add_writes(edit router: http.Router<Bearer>) {
   router.change("DELETE /drafts/:id", delete_draft)
   router.with(http.Options { max_body: max_draft_bytes }, group => {
     group.change_then("POST /drafts", add_draft, show_added)
-    group.change_then("PUT /drafts/:id", replace_draft, draft.show)
+    group.change_then("PUT /drafts/:id", replace_draft, view.show)
   })
 }
 
@@ -46,7 +48,7 @@ fn list_drafts(
 }
 
 fn show_draft(caller: Planner, edit tx: Tx, id: Id<Drafts>) -> View {
-  draft.find(caller, edit tx, id).view()
+  View.of(draft.find(caller, edit tx, id))
 }
 
 data Content is Json { title: Name, changes: List<Change> }
@@ -76,7 +78,7 @@ fn add_draft(caller: Planner, edit tx: Tx, content: Content) -> Saved {
 }
 
 fn show_added(caller: Planner, edit tx: Tx, id: Id<Drafts>) -> Created<View>? {
-  Created(try draft.show(caller, edit tx, id))
+  Created(try view.show(caller, edit tx, id))
 }
 
 fn replace_draft(caller: Planner, edit tx: Tx, id: Id<Drafts>, content: Content) -> Saved {
@@ -92,6 +94,6 @@ fn replace_draft(caller: Planner, edit tx: Tx, id: Id<Drafts>, content: Content)
 fn delete_draft(caller: Planner, edit tx: Tx, id: Id<Drafts>) {
   found = draft.find(caller, edit tx, id)
   caller.check_may_delete(found.author)
-  if found.review.status == :applied { fail draft.error_for(:already_applied) }
+  if found.review.status == :applied { fail Refusal.already_applied.error() }
   tx.delete(access.drafts(caller), found)
 }

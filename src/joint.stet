@@ -11,7 +11,7 @@ import ./draft { Draft }
 import ./outcome { is_outcome, is_placed_by }
 import ./plan { Clash, Plan }
 import ./records { Person }
-import ./review { Refusal }
+import ./refusals { Refusal }
 
 const max_drafts = 50
 const max_changes = 50_000
@@ -54,7 +54,7 @@ pub fn find_for_staff(staff: Personnel, edit tx: Tx, ids: DraftIds) -> DraftSet 
 pub fn DraftSet.check(self, check_state: fn(Draft) fails Refusal) {
   for member in @drafts {
     check_state(member) catch refusal {
-      fail error.with_field(draft.error_for(refusal), "{member.id.value}")
+      fail error.with_field(refusal.error(), "{member.id.value}")
     }
   }
 
@@ -101,7 +101,7 @@ pub fn DraftSet.plan(self, today: Company) -> Plan {
     }
   }
 
-  draft.plan_for(today, @changes())
+  Plan.of(today, @changes()) catch _ { fail Refusal.clash.error() }
 }
 
 pub spec fn DraftSet.is_approved_in(self, today: Company) -> Bool {

@@ -16,7 +16,7 @@ import ./figures { Figures }
 import ./joint { DraftIds }
 import ./plan { Clash, Plan }
 import ./records { PersonId }
-import ./review { Refusal }
+import ./refusals { Refusal }
 
 pub fn add_reads(edit router: http.Router<Bearer>) {
   router.query("GET /drafts/:id/preview", preview_draft)
@@ -51,7 +51,7 @@ data Filter is http.Query { changed_only: Bool = false }
 
 fn preview_draft(caller: Planner, edit tx: Tx, id: Id<Drafts>, filter: Filter) -> Preview {
   found = draft.find(caller, edit tx, id)
-  if found.review.status == :applied { fail draft.error_for(:already_applied) }
+  if found.review.status == :applied { fail Refusal.already_applied.error() }
 
   today = company.load(edit tx)
   planned = Plan.of(today, found.changes.value) catch clashes {

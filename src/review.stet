@@ -3,6 +3,7 @@ import json { Json }
 import sql { Row }
 import ./bars { Bar }
 import ./pay { PayColumns }
+import ./refusals { Refusal }
 
 pub type Status =
   | editing
@@ -46,17 +47,6 @@ pub type Review {
   claim bars.broken_by(@required, @by_deputy.value) is none
 
 pub Review is Row
-
-pub table Refusal   | message: Literal {
-  already_applied   | "the draft has been applied"
-  already_submitted | "the draft has been submitted already"
-  not_submitted     | "the draft isn't waiting for a decision"
-  empty_draft       | "the draft has no changes"
-  too_many_waiting  | "your submitted drafts can hold at most 20,000 changes in all"
-  old_round         | "the draft is in another round of approvals, so look at it again"
-  not_approved      | "the draft doesn't have all its approvals"
-  approvers_changed | "the draft's approvers have changed, so it has to be approved again"
-}
 
 pub fn Review.new() -> Review { Review {} }
 

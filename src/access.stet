@@ -159,7 +159,7 @@ pub fn salaries(caller: Employee) -> sql.Rows<People> {
 }
 
 // For adding people and changing their details. Of those, only a new salary can affect a draft's
-// approvers, so that goes inside `draft.change_salary`.
+// approvers, so that goes inside `sending_back.around_salary_change`.
 pub fn people_for_staff(_: Personnel) -> sql.Writable<People, sql.Everyone> { employed() }
 
 // For moving people and recording that they've left. Claims in main.stet say where that's allowed.

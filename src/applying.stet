@@ -9,6 +9,7 @@ import ./company
 import ./draft { Draft }
 import ./joint { DraftIds, DraftSet }
 import ./refusals { Refusal }
+import ./sending_back
 import ./view { View }
 
 pub fn add_writes(edit router: http.Router<Bearer>) {
@@ -51,19 +52,7 @@ fn apply(staff: Personnel, edit tx: Tx, set: DraftSet, rounds: [Int]) -> List<Dr
   planned = set.plan(today)
   required =
     set.drafts.map(member => member.approvers_in(today) else panic("a plan names only what exists"))
-
-  // The service sends drafts back as it changes the company, so this is for a change that was made
-  // directly in the database.
-  var has_sent_back = false
-  for at, before in set.drafts {
-    if required[at] == before.review.required { continue }
-    var after = copy before
-    after.review.follow(required[at])
-    draft.save_for_staff(staff, edit tx, before, after)
-    has_sent_back = true
-  }
-
-  if has_sent_back { return none }
+  if sending_back.before_applying(staff, edit tx, set.drafts, required) { return none }
 
   now = Clock.now()
   var applied = List<Draft>()
@@ -81,7 +70,7 @@ fn apply(staff: Personnel, edit tx: Tx, set: DraftSet, rounds: [Int]) -> List<Dr
   }
 
   prove set.is_approved_in(today)  // for the claims in main.stet
-  draft.change_company(
+  sending_back.around_company_change(
     staff,
     edit tx,
     same => company.reorganize(staff, edit same, today, planned),

@@ -4,15 +4,11 @@ import json
 import sql { Row }
 import server/db { Tx }
 import server/http
-import server/row
 import server/row_ids { Id }
 import ./access { Drafts, Personnel, Planner }
 import ./approvers
 import ./changes { Change, count_changes }
 import ./chart { Company }
-import ./company
-import ./pay
-import ./records { PersonId }
 import ./refusals { Refusal }
 import ./review { Required, Review }
 
@@ -88,134 +84,12 @@ pub fn count_waiting(caller: Planner, edit tx: Tx) -> Int {
   total
 }
 
-// Runs a write that moves or removes a person or a vacancy, and then sends back the drafts that it
-// affects. A claim in main.stet allows such a write nowhere else. If it applies drafts,
-// `reassigned` is the people whose manager, title or salary it changes.
-pub fn change_company(
-  staff: Personnel,
-  edit tx: Tx,
-  write: fn(edit Tx) fails error.Error,
-  reassigned: Set<Text> = Set(),
-) {
-  claim if succeeds {
-    after run_write returned _ { follow_company returned _ }
-  }
-
-  // This can take seconds, and would otherwise lose to any draft that's submitted meanwhile.
-  access.hold_other_writes(staff, edit tx)
-  run_write(edit tx, write)
-  follow_company(staff, edit tx, reassigned)
-}
-
-// Claims can't ask about the calls of a parameter, so they ask about this.
-fn run_write(edit tx: Tx, write: fn(edit Tx) fails error.Error) { write(edit tx) }
-
-// Runs a write that changes one person's salary, and then sends back the drafts that it affects.
-// A pay review makes thousands of these, so most neither read the company nor hold other writes.
-pub fn change_salary(
-  staff: Personnel,
-  edit tx: Tx,
-  person: PersonId,
-  is_increase: Bool,
-  write: fn(edit Tx),
-) {
-  affected = tx.all<Int>(
-    "select draft from {access.candidates(staff)} where person = {person} order by draft"
-  )
-  if affected.is_empty() { return write(edit tx) }
-
-  access.hold_other_writes(staff, edit tx)
-  write(edit tx)
-  increased: PersonId? = if is_increase { person } else { none }
-  recheck(staff, edit tx, affected, (today, each) => each.follow(today, increased: increased))
-}
-
-fn follow_company(staff: Personnel, edit tx: Tx, reassigned: Set<Text>) {
-  claim before Draft.follow(_, _, given, _) { identical(given, reassigned) }
-
-  rows = access.drafts_for_staff(staff)
-  submitted =
-    tx.all<Int>("select id from {rows} where status in ('pending', 'approved') order by id")
-  recheck(staff, edit tx, submitted, (today, each) => each.follow(today, reassigned))
-}
-
-// Looks again at the drafts that a migration has listed, when the rules on approvers have changed.
-pub fn follow_new_rules(staff: Personnel, edit tx: Tx) {
-  listed = tx.execute_all<Int>("delete from {access.rechecks(staff)} returning draft")
-  if listed.is_empty() { return }
-
-  access.hold_other_writes(staff, edit tx)
-  recheck(
-    staff,
-    edit tx,
-    listed,
-    (today, each) => each.review.follow_new_rules(each.approvers_in(today)),
-  )
-}
-
-// Saves what `follow` does to each of these drafts. It reads the company again, so it also stops a
-// transaction that would leave anyone without one chain to the top.
-fn recheck(staff: Personnel, edit tx: Tx, ids: [Int], follow: fn(Company, edit Draft)) {
-  today = company.load(edit tx)
-  rows = access.drafts_for_staff(staff)
-
-  // Drafts can be large, so only one is in memory at a time.
-  for id in ids {
-    before = row.required(tx.find<Draft>(rows, id))
-    var after = copy before
-    follow(today, edit after)
-    tx.save(rows, before, after)
-  }
-}
-
 // Who would have to approve it today. Returns none if it names something that doesn't exist.
 pub fn Draft.approvers_in(self, today: Company) -> Required? {
   // The approvals that it has are enough, if they're for the same requirements.
   claim if result == @review.required and @review.status == :approved { @is_approved_in(today) }
 
   approvers.summary(today, @changes.value)
-}
-
-// Sends it back if its approvers have changed, if it moves one of `reassigned`, or if it would
-// lower the pay of the person whose salary was just `increased`.
-fn Draft.follow(
-  edit self,
-  today: Company,
-  reassigned: Set<Text> = Set(),
-  increased: PersonId? = none,
-) {
-  // An overtaken draft keeps none of its approvals, so it can't be applied on them.
-  claim every id: Text {
-    if (old @review).is_submitted() and reassigned.has(id) and (old self).moves(id) {
-      @review.status is :pending | :outdated and @review.approved_by.is_empty()
-    }
-  }
-
-  claim if (old @review).is_submitted()
-      and increased is some(id)
-      and (old self).lowers_pay(today, id) {
-    @review.status is :pending | :outdated and @review.approved_by.is_empty()
-  }
-
-  var overtaken = @movers_among(reassigned)
-  if increased is some(id) and @cuts_pay_of(today, id) { overtaken.add(id) }
-  @review.follow(@approvers_in(today), overtaken)
-}
-
-fn Draft.cuts_pay_of(self, today: Company, id: PersonId) -> Bool {
-  @changes.value.any(change => {
-    change is :fill_vacancy(fill) and fill.person == id and pay.direction_of(today, fill) == :cut
-  })
-}
-
-spec fn Draft.lowers_pay(self, today: Company, id: PersonId) -> Bool {
-  place = today.chart.place_of(id) else return false
-  @changes.value.any(change => {
-    change is :fill_vacancy(fill)
-      and fill.person == id
-      and today.vacancies.get(fill.vacancy) is some(opening)
-      and opening.salary < today.chart.people[place].salary
-  })
 }
 
 pub spec fn Draft.moves(self, id: Str) -> Bool {

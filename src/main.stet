@@ -25,6 +25,7 @@ import ./people
 import ./plan { Plan }
 import ./preview
 import ./review { Review }
+import ./sending_back
 import ./tokens
 import ./turns { WritesTakeTurns }
 
@@ -68,23 +69,25 @@ claim before company.reorganize(_, _, _, _) inside db.change {
 
 // Only these functions write to people's rows, and only the first two are meant to move or remove
 // anyone. Before adding one to the other lists, make sure that it can't, and that it only changes a
-// salary inside `draft.change_salary`.
+// salary inside `sending_back.around_salary_change`.
 claim never uses access.places_for_staff except [company.reorganize, company.remove]
 claim never uses access.people_for_staff except [company.hire, people.change_details]
 claim never uses access.people_for_admin except [tokens.replace_token, tokens.revoke_token]
 
 // Whatever moves or removes a person or a vacancy goes on to send back the drafts that it affects.
-claim before access.places_for_staff(_) inside draft.run_write { true }
-claim before access.vacancies_for_staff(_) inside draft.run_write { true }
-claim never uses draft.run_write except [draft.change_company]
+claim before access.places_for_staff(_) inside sending_back.run_write { true }
+claim before access.vacancies_for_staff(_) inside sending_back.run_write { true }
+claim never uses sending_back.run_write except [sending_back.around_company_change]
 
 // Drafts are overtaken by just the people whom a reorganization in that transaction has reassigned.
-claim before draft.follow_company(_, _, reassigned) inside db.change {
+claim before sending_back.recheck(_, _, _, cause) inside db.change {
   if company.reorganize called {
-    last company.reorganize(_, _, today, planned) returned _ and every id: Text {
-      reassigned.has(id) == is_reassigned(today, planned.chart.people, id)
-    }
-  } else {
+    last company.reorganize(_, _, today, planned) returned _
+      and cause is :company_changed(reassigned)
+      and every id: Text {
+        reassigned.has(id) == is_reassigned(today, planned.chart.people, id)
+      }
+  } else if cause is :company_changed(reassigned) {
     reassigned.is_empty()
   }
 }
@@ -163,7 +166,7 @@ fn main() {
   opened.set_max_connections(connections)
   opened.migrate<database.Migrations>()
   with Db = opened {
-    db.transaction(tx => draft.follow_new_rules(access.at_startup(), edit tx))
+    db.transaction(tx => sending_back.after_upgrade(access.at_startup(), edit tx))
   }
 
   // Up to four cores serve requests. They share what's created above, and the database's

@@ -9,8 +9,8 @@ import server/owned
 import server/verbs { Verbs }
 import ./access { Bearer, Employee, Personnel }
 import ./company
-import ./draft
 import ./records { Name, Opening, Person, PersonId, Salary }
+import ./sending_back
 
 pub fn add_reads(edit router: http.Router<Bearer>) {
   router.query("GET /people", list_people)
@@ -64,7 +64,7 @@ fn hire(staff: Personnel, edit tx: Tx, new: Hires) -> Created<Hired> {
 data Recruit is Json { id: PersonId, name: Name }
 
 fn hire_into_vacancy(staff: Personnel, edit tx: Tx, id: Int, recruit: Recruit) -> Created<Hired> {
-  draft.change_company(staff, edit tx, same => {
+  sending_back.around_company_change(staff, edit tx, same => {
     Opening { title, manager, salary } = error.found(
       same.execute_one<Opening>(
         "delete from {access.vacancies_for_staff(staff)} where id = {id} returning *"
@@ -79,7 +79,7 @@ fn hire_into_vacancy(staff: Personnel, edit tx: Tx, id: Int, recruit: Recruit) -
 }
 
 fn record_departure(staff: Personnel, edit tx: Tx, id: PersonId) {
-  draft.change_company(staff, edit tx, same => company.remove(staff, edit same, id))
+  sending_back.around_company_change(staff, edit tx, same => company.remove(staff, edit same, id))
 }
 
 // A reporting line isn't here, since only a draft changes one.
@@ -92,5 +92,11 @@ fn change_details(staff: Personnel, edit tx: Tx, id: PersonId, patch: http.Patch
   after = Editable { id, details: patch.applied_to(before.details) }
   if after.details.salary == before.details.salary { return tx.save(rows, before, after) }
   is_increase = after.details.salary > before.details.salary
-  draft.change_salary(staff, edit tx, id, is_increase, same => same.save(rows, before, after))
+  sending_back.around_salary_change(
+    staff,
+    edit tx,
+    id,
+    is_increase,
+    same => same.save(rows, before, after),
+  )
 }

@@ -150,9 +150,10 @@ pub fn Review.follow(edit self, required: Required?, overtaken: Set<Text> = Set(
   }
 }
 
-// Like `follow`, for a draft that an older build may have saved without its limits on deputies. If
-// it keeps to those, and is asked for nothing new, it keeps its round and its approvals.
-pub fn Review.follow_new_rules(edit self, required: Required?) {
+// Like `follow`, for an upgrade. An older build may not have saved what the bars on deputies need,
+// so a draft that breaks none of those, and is asked for nothing new, keeps its round and
+// approvals.
+pub fn Review.carry_over(edit self, required: Required?) {
   claim if not (old self).is_submitted() { identical(self, old self) }
   claim if (old self).is_submitted() and required is some(now) {
     was = old @required

@@ -9,6 +9,7 @@ import server/row
 import server/row_ids { Id }
 import server/verbs { Verbs }
 import ./access { Bearer, Drafts, Planner }
+import ./bodies
 import ./changes { Change, count_changes }
 import ./draft { Saved }
 import ./records { Name }
@@ -23,13 +24,12 @@ pub fn add_reads(edit router: http.Router<Bearer>) {
 
 pub fn add_writes(edit router: http.Router<Bearer>) {
   router.change("DELETE /drafts/:id", delete_draft)
-  router.with(http.Options { max_body: max_draft_bytes }, group => {
+  router.with(http.Options { max_body: bodies.max_draft }, group => {
     group.change_then("POST /drafts", add_draft, show_added)
     group.change_then("PUT /drafts/:id", replace_draft, view.show)
   })
 }
 
-pub const max_draft_bytes = 2 << 20
 const max_changes = 10_000
 const max_open_drafts = 100  // for each author
 

@@ -13,6 +13,7 @@ import server/slots { SlotTable, Slots }
 import ./access { Bearer }
 import ./applying
 import ./approving
+import ./bodies
 import ./company
 import ./database
 import ./deputies
@@ -112,11 +113,11 @@ claim before Review.approve(review, approver, _, given_by, own_approvers) inside
 }
 
 fn add_routes(edit router: http.Router<Bearer>) {
-  max_body = 65_536
+  max_body = bodies.max_usual
   router.with(http.Options { max_body }, add_reads)
 
-  // This is the usual time limit. But routes that set one have their own share of the requests that
-  // the server runs at once, so waiting writes can't use up the share of reads.
+  // 30 s is the default, so setting it only has one effect: the server counts routes with a time
+  // limit apart from the rest. Writes that are waiting for a turn then can't crowd out reads.
   router.with(http.Options { max_body, time_limit: 30s }, add_writes)
   router.health("/healthz", () => true)
 }
@@ -151,9 +152,15 @@ fn main() {
     fail config.invalid("ADMIN_TOKEN", "it's under 16 bytes, so it could be guessed")
   }
 
-  // Most routes work on the whole company, which can take more than the usual time and memory. Most
-  // take smaller bodies, but only one within this limit is read before its write takes a turn.
-  http_config = http.Config { max_body: drafting.max_draft_bytes, cpu: 20s, memory: 1 << 30 }
+  http_config = http.Config {
+    // This is how much the server will read before a route runs. It isn't any route's limit, since
+    // `add_routes` gives each its own.
+    max_body: bodies.max_before_turn,
+
+    // Most routes work on the whole company, which can take more than the usual time and memory.
+    cpu: 20s,
+    memory: 1 << 30,
+  }
 
   // Check the settings first, since a migration can't be undone.
   http_config.validate(host)

@@ -8,6 +8,7 @@ import server/http { Created }
 import server/owned
 import server/verbs { Verbs }
 import ./access { Bearer, Employee, Personnel }
+import ./bodies
 import ./company
 import ./records { Name, Opening, Person, PersonId, Salary }
 import ./sending_back
@@ -21,9 +22,9 @@ pub fn add_writes(edit router: http.Router<Bearer>) {
   router.change("PATCH /people/:id", change_details)
   router.change("DELETE /people/:id", record_departure)
   router.change("POST /vacancies/:id/hire", hire_into_vacancy)
-
-  // A whole company can be loaded at once.
-  router.with(http.Options { max_body: 32 << 20 }, group => group.change("POST /people", hire))
+  router.with(http.Options { max_body: bodies.max_hires }, group => {
+    group.change("POST /people", hire)
+  })
 }
 
 // What anyone in the company may know about a person.

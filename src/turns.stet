@@ -4,7 +4,7 @@ import error
 import server/http
 import server/slots
 import ./access { Bearer }
-import ./drafting
+import ./bodies
 
 pub type WritesTakeTurns { at_once: Int }
 
@@ -23,10 +23,13 @@ pub WritesTakeTurns is http.Order<Bearer> {
     route = arrived.require_route()
     if not route.writes { return arrived.run(steps, route) }
 
-    // Neither a stranger nor a body that's slow to arrive takes a turn. If this can't read the
-    // body, `run` fails in the same way, in the usual order of refusals.
+    // A stranger is refused without taking a turn.
     arrived.require_caller()
-    arrived.read_body(steps, drafting.max_draft_bytes) catch _ {}
+
+    // The body is read before the turn, so that one that's slow to arrive holds nobody up. But this
+    // leaves a list of hires for `run` to read, during its turn, and bodies.stet says why. If the
+    // read fails, `run` fails in the same way, in the usual order of refusals.
+    arrived.read_body(steps, bodies.max_before_turn) catch _ {}
     slots.run_when_free("writes", () => @at_once, forever, () => arrived.run(steps, route))
       else fail error.new(503, "too many writes are waiting")
   }

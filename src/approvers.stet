@@ -73,7 +73,11 @@ pub fn summary(today: Company, changes: [Change]) -> Required? {
 
   requirements = try required(today, changes)
   var pay = PayColumns()
-  for needed in requirements {
+  for at, needed in requirements {
+    invariant every done in requirements[..at] {
+      if done.pay is some(change) { pay.pairs.value.get(change.lower) == change.higher }
+    }
+
     if needed.pay is some(change) { pay.add(needed.change, change) }
   }
 

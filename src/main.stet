@@ -81,7 +81,7 @@ claim before access.vacancies_for_staff(_) inside sending_back.run_write { true 
 claim never uses sending_back.run_write except [sending_back.around_company_change]
 
 // Drafts are overtaken by just the people whom a reorganization in that transaction has reassigned.
-claim before sending_back.recheck(_, _, _, cause) inside db.change {
+claim before sending_back.recheck(_, _, _, cause) inside db.change, sending_back.after_upgrade {
   if company.reorganize called {
     last company.reorganize(_, _, today, planned) returned _
       and cause is :company_changed(reassigned)

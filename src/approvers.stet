@@ -70,6 +70,18 @@ pub fn required(today: Company, changes: [Change]) -> List<Requirement>? {
 // What a review keeps of those requirements.
 pub fn summary(today: Company, changes: [Change]) -> Required? {
   claim if result is some(kept) { has_pairs(today, changes, kept.pay.pairs.value) }
+  claim if result is some(kept) {
+    required(today, changes) is some(listed)
+      and every needed in listed { kept.approvers.has(needed.approver) }
+  }
+
+  claim if result is some(kept) {
+    every person in today.chart.people {
+      if person.manager is none and (any change in changes { change.moves(person.id) }) {
+        kept.moved_top == person.id
+      }
+    }
+  }
 
   requirements = try required(today, changes)
   var pay = PayColumns()

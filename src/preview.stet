@@ -7,7 +7,7 @@ import server/http
 import server/row_ids { Id }
 import server/verbs { Verbs }
 import ./access { Bearer, Drafts, Planner }
-import ./approvers
+import ./approvers { Requirement }
 import ./changes { Change }
 import ./chart { Company }
 import ./company
@@ -28,16 +28,27 @@ data Comparison { id: PersonId, name: Text, before: Figures, after: Figures }
 // A requirement, as the API has it. A change of pay has a field that's named for its direction.
 data Approval { change: Int, person: PersonId?, approver: PersonId, raise: Bool?, cut: Bool? }
 
-// `changes` have to have a plan.
-fn approvals_for(today: Company, changes: [Change]) -> List<Approval> {
-  requirements = approvers.required(today, changes) else panic("a plan names only what exists")
-  requirements.map(needed => Approval {
+fn Approval.of(needed: Requirement) -> Approval {
+  claim result.change == needed.change
+    and result.person == needed.person
+    and result.approver == needed.approver
+  claim (result.raise == true) == (needed.pay is some(pay) and pay.direction is :raise)
+  claim (result.cut == true) == (needed.pay is some(pay) and pay.direction is :cut)
+
+  direction = needed.pay?.direction
+  Approval {
     change: needed.change,
     person: needed.person,
     approver: needed.approver,
-    raise: if needed.pay?.direction == :raise { true } else { none },
-    cut: if needed.pay?.direction == :cut { true } else { none },
-  })
+    raise: if direction == :raise { true } else { none },
+    cut: if direction == :cut { true } else { none },
+  }
+}
+
+// The changes mustn't clash.
+fn approvals_for(today: Company, changes: [Change]) -> List<Approval> {
+  requirements = approvers.required(today, changes) else panic("a plan names only what exists")
+  requirements.map(needed => Approval.of(needed))
 }
 
 // A draft that has clashes has no result to show, and nothing to approve yet.

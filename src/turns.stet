@@ -26,9 +26,9 @@ pub WritesTakeTurns is http.Order<Bearer> {
     // A stranger is refused without taking a turn.
     arrived.require_caller()
 
-    // The body is read before the turn, so that one that's slow to arrive holds nobody up. But this
-    // leaves a list of hires for `run` to read, during its turn, and bodies.stet says why. If the
-    // read fails, `run` fails in the same way, in the usual order of refusals.
+    // The body is read before the turn, unless it's a large list of hires, which `run` reads.
+    // bodies.stet says why. If this read fails, `run` fails in the same way, in the usual order of
+    // refusals.
     arrived.read_body(steps, bodies.max_before_turn) catch _ {}
     slots.run_when_free("writes", () => @at_once, forever, () => arrived.run(steps, route))
       else fail error.new(503, "too many writes are waiting")

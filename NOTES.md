@@ -56,4 +56,3 @@
 - The quotas are 100,000 people, 100,000 vacancies, 100 unapplied drafts for each author, and 10,000 changes in a draft, counting each member of a new team.
 - A request's body is at most 64 KiB, but a draft's may be 2 MiB, and a list of hires 32 MiB.
 - Only submitting is limited by waiting changes, so an author who is over that limit keeps their drafts, which can still go back for approval. `too_many_waiting` comes after every other refusal.
-- Other writes wait while a draft or a set is applied, a vacancy is filled from outside or a departure is recorded, and while the salary is changed of someone whom a submitted draft puts in a vacancy. Changing anyone else's details doesn't read the company or any draft.
